@@ -1,0 +1,134 @@
+// Finds the words that carry a sentence's logic: what binds, what negates, what sets a condition.
+import ./words { Role, Word, has_phrase_at, lower_at }
+
+// How firmly a requirement binds, from the firmest down.
+pub table Force | label: Str {
+  mandatory     | "Mandatory"
+  recommended   | "Recommended"
+  expected      | "Expected"
+  permitted     | "Permitted"
+}
+
+table force_of_word(lower: Str) -> Force? {
+  "shall" or "must" or "shan't" or "mustn't" => :mandatory
+  "required" or "has" or "have" or "needs" or "need" or "is" or "are" => :mandatory
+  "should" or "shouldn't" or "ought"         => :recommended
+  "will" or "won't"                          => :expected
+  "may"                                      => :permitted
+  else                                       => none
+}
+
+// The force of the firmest binding word, or none if nothing binds.
+pub fn force(words: [Word]) -> Force? {
+  var forces = List<Force>()
+  for at, word in words {
+    if word.role != :binding { continue }
+    found = force_of_word(word.lower) else continue
+    forces.push(if found == :permitted and forbids(words, at) { :mandatory } else { found })
+  }
+
+  forces.min_by(found => Int(found))
+}
+
+// "May not", "may only" and "no task may" permit nothing.
+fn forbids(words: [Word], may: Int) -> Bool {
+  lower_at(words, may + 1) is "not" | "never" | "only"
+    or words[..may].any(word => word.lower is "no" | "only")
+}
+
+// Gives each word of one sentence its role.
+pub fn assign(edit sentence: [Word]) {
+  for at in 0..sentence.size { sentence[at].role = role_at(sentence, at) }
+
+  // Beside a "shall", a milder word usually just describes, as in "if a task will overrun".
+  is_bound = words.has_role(sentence, :binding)
+  for at in 0..sentence.size {
+    starts_clause = lower_at(sentence, at - 1) is "and" | "but"
+    if binds_mildly(sentence, at) and (starts_clause or not is_bound) {
+      sentence[at].role = :binding
+    }
+  }
+}
+
+fn role_at(sentence: [Word], at: Int) -> Role {
+  if sets_limit(sentence, at) { return :limit }
+  if sets_condition(sentence, at) { return :condition }
+  if offers_alternative(sentence, at) { return :alternative }
+  match lower_at(sentence, at) {
+    "shall" | "must" | "should" | "shan't" | "mustn't" | "shouldn't" => {
+      if is_quoted(sentence, at) { :plain } else { :binding }
+    }
+    "not" | "no" | "never" | "neither" | "nor" | "none" | "nothing" | "cannot" => :negation
+    "and" | "but" => :conjunction
+    "," | ";" | ":" | "." => :separator
+    else => :plain
+  }
+}
+
+fn binds_mildly(sentence: [Word], at: Int) -> Bool {
+  (before, after) = (lower_at(sentence, at - 1), lower_at(sentence, at + 1))
+  if before is "that" | "which" | "who" or is_quoted(sentence, at) { return false }
+  match lower_at(sentence, at) {
+    "will" | "won't" => before != "at"
+    "may" => before is not "in" | "of" | "by" and not (sentence.get(at + 1)?.is_number() else false)
+    "required" => before is "is" | "are" and after is "to" | "that"
+    "has" | "have" | "needs" | "need" | "ought" => after == "to" and before != "not"
+    "is" | "are" => has_phrase_at(sentence, at + 1, "to be")
+    else => false
+  }
+}
+
+// A specification often explains the word "shall" before it uses it.
+fn is_quoted(sentence: [Word], at: Int) -> Bool {
+  lower_at(sentence, at - 1) is "\"" | "“" | "'" | "‘"
+    and lower_at(sentence, at + 1) is "\"" | "”" | "'" | "’"
+}
+
+fn sets_limit(sentence: [Word], at: Int) -> Bool {
+  match lower_at(sentence, at) {
+    "within" => true
+    "no" | "not" => lower_at(sentence, at + 2) == "than"
+    "every" => sentence.get(at + 1)?.is_number() else false
+    "once" => lower_at(sentence, at + 1) is "per" | "every"
+    else => false
+  }
+}
+
+fn sets_condition(sentence: [Word], at: Int) -> Bool {
+  (before, after) = (lower_at(sentence, at - 1), lower_at(sentence, at + 1))
+  ahead = sentence[at + 1..].first_items(3)
+  match lower_at(sentence, at) {
+    "if" | "when" | "whenever" | "while" | "whilst" | "where" | "wherever" | "unless" => true
+    "until" | "after" | "before" | "during" | "upon" | "except" | "excluding" => true
+    "assuming" | "without" | "under" | "whether" | "regardless" | "throughout" => true
+    "once" => before != "at" and after is not "" | "." | "," | "and"
+    "provided" | "providing" | "given" =>
+      after == "that" or before is "" | "," or (after == "the" and before != "be")
+    "following" => before != "the"
+    "should" => before is "" | "," | "and" and after is "a" | "an" | "the" | "any" | "it"
+    "subject" | "prior" => after == "to"
+    "as" | "so" => after is "long" | "soon" and lower_at(sentence, at + 2) == "as"
+    "each" | "every" => after == "time"
+    "in" => ahead.any(word => word.lower is "case" | "mode" | "modes" | "state" | "absence")
+      or has_phrase_at(sentence, at, "in the event of")
+      or has_phrase_at(sentence, at, "in the event that")
+    "on" | "at" => ahead.any(word => is_event(word.lower))
+    else => false
+  }
+}
+
+table is_event(lower: Str) -> Bool {
+  "startup" or "start-up" or "boot" or "power-up" or "power-on" or "reset" or "shutdown" => true
+  "receipt" or "request" or "demand" or "detection" or "completion" or "expiry" => true
+  "failure" or "error" or "loss" or "timeout" or "overflow" or "entry" or "exit" => true
+  "receiving" or "detecting" or "entering" or "leaving" or "condition" => true
+  else => false
+}
+
+fn offers_alternative(sentence: [Word], at: Int) -> Bool {
+  match lower_at(sentence, at) {
+    "or" | "and/or" | "or/and" | "and-or" | "either" | "alternatively" | "else" => true
+    "otherwise" => lower_at(sentence, at - 1) is not "unless" | "stated" | "specified" | "agreed"
+    else => false
+  }
+}

@@ -1,0 +1,104 @@
+// Cuts prose into words. A word says where it is in the source, and whatever is shown for it is
+// read from there, so no later stage can reword the customer.
+import unicode
+import ./span { Span }
+
+pub type Role =
+  | plain
+  | binding      // shall, must
+  | condition    // if, unless, during
+  | limit        // within, no later than
+  | negation     // not, never
+  | alternative  // or, otherwise
+  | conjunction  // and, but
+  | separator    // a comma, a colon, a semicolon or a full stop
+  | marker       // a bullet, or a list item's number
+
+// A word or a punctuation mark.
+pub data Word {
+  span: Span,
+  lower: Text,
+  is_capitalized: Bool = false,
+  role: Role = :plain,
+  // How many lists the word is inside.
+  depth: Int = 0,
+}
+
+// Whether the word only holds others together, so that a split may drop it.
+pub fn Word.is_glue(self) -> Bool { @role is :conjunction | :separator | :marker }
+
+// "Mustn't" binds and negates at once, so a role alone doesn't tell.
+pub fn Word.negates(self) -> Bool { @role == :negation or @lower.ends_with("n't") }
+
+pub fn Word.is_number(self) -> Bool { @lower.get(0) is some('0'..='9') }
+
+// The word at a position in lower case, or "" beyond either end.
+pub fn lower_at(words: [Word], at: Int) -> Str {
+  if 0 <= at < words.size { words[at].lower } else { "" }
+}
+
+pub fn has_role(words: [Word], role: Role) -> Bool { words.any(word => word.role == role) }
+
+pub fn find_role(words: [Word], role: Role) -> Int? { words.find_where(word => word.role == role) }
+
+// Whether a phrase, given in lower case, starts at a position.
+pub fn has_phrase_at(words: [Word], at: Int, phrase: Str) -> Bool {
+  var next = at
+  for part in phrase.split(' ') {
+    if lower_at(words, next) != part { return false }
+    next += 1
+  }
+
+  true
+}
+
+// The words in one stretch of the source. They have no roles yet.
+pub fn scan(source: Str, within: Span) -> List<Word> {
+  chars = source[within.from..within.to].char_list()
+  var spans = List<Span>(), at = within.from, was_in_word = false
+  for i, char in chars {
+    to = at + char.utf8_size()
+    is_in_word = unicode.is_word_char(char) or links_neighbors(chars, i)
+    if is_in_word and was_in_word {
+      spans[spans.size - 1].to = to
+    } else if not is_space(char) {
+      spans.push(Span { from: at, to })
+    }
+
+    was_in_word = is_in_word
+    at = to
+  }
+
+  spans.map(span => word_at(source, span))
+}
+
+pub fn word_at(source: Str, span: Span) -> Word {
+  text = source[span.from..span.to]
+  Word {
+    span,
+    lower: unicode.lower(text).replace("’", "'"),
+    is_capitalized: starts_with_capital(text),
+  }
+}
+
+pub fn starts_with_capital(text: Str) -> Bool {
+  text.first_chars(1).char_list().any(unicode.is_upper)
+}
+
+// Word processors leave no-break and zero-width spaces in what's copied from them.
+pub fn is_space(char: Char) -> Bool {
+  char.is_space()
+    or char is '\u{a0}' | '\u{2000}'..='\u{200b}' | '\u{2028}' | '\u{2029}' | '\u{202f}'
+      | '\u{feff}'
+}
+
+// Whether a mark is part of a word, as in "and/or", "2.5" and "1,000".
+fn links_neighbors(chars: [Char], at: Int) -> Bool {
+  if at == 0 or at + 1 >= chars.size { return false }
+  (before, after) = (chars[at - 1], chars[at + 1])
+  match chars[at] {
+    '-' | '.' | '/' | '\'' | '’' => unicode.is_word_char(before) and unicode.is_word_char(after)
+    ',' | ':' => before.is_digit() and after.is_digit()
+    else => false
+  }
+}
