@@ -1,0 +1,164 @@
+// Gathers lines into headings, paragraphs and list items, and works out how the lists nest.
+import ./lines { Line, Marker }
+import ./span { Span }
+import ./words { Word, lower_at }
+
+pub data Block {
+  marker: Marker?,
+  indent: Int,
+  words: List<Word>,
+  is_heading: Bool = false,
+  // How many lists it's inside. A numbered paragraph with no lead-in is inside none.
+  depth: Int = 0,
+}
+
+const longest_heading = 10
+
+// A line that's shorter than this wasn't broken for lack of room.
+const shortest_wrapped_line = 60
+
+pub fn read(source: Str) -> List<Block> {
+  var blocks = List<Block>(), last_size = 0
+  for line in lines.read(source) {
+    if start_block(blocks.last(), line, last_size) is some(block) {
+      blocks.push(block)
+    } else {
+      blocks[blocks.size - 1].words.extend(line.words)
+    }
+
+    last_size = line.size
+  }
+
+  nest(edit blocks)
+  for edit block in blocks {
+    block.is_heading = block.depth == 0 and block.looks_like_heading()
+  }
+
+  blocks
+}
+
+// The block that a line starts, or none if it goes on from the one before.
+fn start_block(before: read Block?, line: Line, last_size: Int) -> Block? {
+  paragraph = Block { marker: none, indent: line.indent, words: line.words }
+  marked = Block { marker: line.marker, indent: line.indent, words: line.after_marker() }
+  previous = before else return if marked.has_likely_marker(false) { marked } else { paragraph }
+
+  if is_lone_conjunction(line) { return none }
+  is_mid_sentence = not line.follows_gap and previous.breaks_off(last_size)
+  if marked.has_likely_marker(is_mid_sentence) { return marked }
+  if not is_mid_sentence and is_unmarked_item(previous, line) {
+    from = line.words[0].span.from
+    nothing = Word { span: Span { from, to: from }, lower: "" }
+    return Block { ..paragraph, marker: Marker { word: nothing, style: :unmarked } }
+  }
+
+  if goes_on(previous, line) { none } else { paragraph }
+}
+
+// An "or" often has a line to itself, between two items.
+fn is_lone_conjunction(line: Line) -> Bool {
+  spoken = line.words.filter(word => word.lower is not "-" | "–" | "—" | "," | ";" | ":" | "*")
+  spoken.size == 1 and spoken[0].lower is "or" | "and" | "and/or"
+}
+
+fn Block.has_likely_marker(self, is_mid_sentence: Bool) -> Bool {
+  marker = @marker else return false
+  match marker.style {
+    :bullet(_) => true
+    :letter(_) | :roman => marker.word.lower.ends_with(")") or not is_mid_sentence
+    :clause(0) => not is_mid_sentence and @looks_like_heading()
+    :clause(dots) => not is_mid_sentence and (dots > 1 or @starts_sentence())
+    else => not is_mid_sentence
+  }
+}
+
+// A unit can have a capital too, and "3.3 V" is no clause number.
+fn Block.starts_sentence(self) -> Bool {
+  first = @words.first() else return false
+  first.is_capitalized and first.lower is not "v" | "w" | "hz" | "mhz" | "ghz" | "mb" | "gb"
+}
+
+fn Block.breaks_off(self, last_size: Int) -> Bool {
+  if @last_word() is "the" | "a" | "an" | "of" | "to" | "than" | "section" | "clause" {
+    return true
+  }
+
+  last_size >= shortest_wrapped_line and @last_word() is not "." | ":" | ";" | "," | "and" | "or"
+}
+
+fn is_unmarked_item(previous: Block, line: Line) -> Bool {
+  if mentions_duty(line.words) or line.words[0].lower == "#" { return false }
+  if previous.last_word() == ":" { return true }
+  previous.marker?.style == :unmarked and not line.follows_gap and not closes_list(previous, line)
+}
+
+fn goes_on(previous: Block, line: Line) -> Bool {
+  first = line.words[0]
+  if line.follows_gap or first.lower == "#" or lower_at(previous.words, 0) == "#" { return false }
+  if first.is_capitalized and previous.looks_like_heading() { return false }
+  if previous.marker is not none and line.indent > previous.indent { return true }
+  if previous.marker is not none and closes_list(previous, line) { return false }
+  if not first.is_capitalized { return true }
+  previous.last_word() != "." and not (first.lower == "the" and previous.last_word() != ",")
+}
+
+// Words at the margin after a list are about all of it, and not just its last item.
+fn closes_list(item: Block, line: Line) -> Bool {
+  line.words[0].lower is "unless" | "except" | "provided" | "then" | "whichever"
+    or (item.last_word() is "," | ";" and item.marker?.style != :unmarked)
+}
+
+fn mentions_duty(line: [Word]) -> Bool {
+  line.any(word => word.lower is "shall" | "must" | "should" | "will" | "may")
+}
+
+fn Block.last_word(self) -> Str { lower_at(@words, @words.size - 1) }
+
+fn Block.looks_like_heading(self) -> Bool {
+  first = @words.first() else return false
+  if mentions_duty(@words) { return false }
+  if first.lower == "#" { return true }
+  if @marker?.style is some(:bullet(_)) { return false }
+  if @marker is none and first.lower is "if" | "when" | "while" | "unless" { return false }
+  first.is_capitalized
+    and @words.size <= longest_heading
+    and @last_word() is not "." | ":" | ";" | "," | "the" | "a" | "an" | "of" | "or" | "and"
+}
+
+fn Block.leads_in(self) -> Bool {
+  points_ahead = @words.any(word => word.lower is "following" | "follows" | "below")
+  not @looks_like_heading() and (@last_word() != "." or points_ahead)
+}
+
+fn Block.is_sibling_of(self, other: Block) -> Bool {
+  @marker?.style == other.marker?.style and (@indent - other.indent).abs() < 2
+}
+
+fn nest(edit blocks: [Block]) {
+  // The latest block at each depth, from the lead-in down.
+  var open = List<Int>()
+  for at in 0..blocks.size {
+    depth = depth_of(blocks, open, at)
+    blocks[at].depth = depth
+    open.truncate(depth)
+    open.push(at)
+  }
+}
+
+fn depth_of(blocks: [Block], open: [Int], at: Int) -> Int {
+  block = blocks[at]
+  style = block.marker?.style else return 0
+  previous = blocks.get(at - 1) else return 0
+  sibling = open.find_last_where(other => blocks[other].is_sibling_of(block))
+  if previous.last_word() == ":" and (sibling is none or style is :bullet(_) | :unmarked) {
+    return open.size
+  }
+
+  if sibling is some(depth) { return depth }
+  if style is :clause(_) | :tag { return 0 }
+  if previous.depth == 0 {
+    return if previous.leads_in() { 1 } else { 0 }
+  }
+
+  if block.indent > previous.indent or style is not :number(_) { open.size } else { 0 }
+}

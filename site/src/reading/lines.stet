@@ -1,0 +1,83 @@
+// Reads a text's lines, and the bullet or the number that each may start with.
+import unicode
+import ./span { Span }
+import ./words { Word }
+
+// Markers that have the same style and indent belong to the same list.
+pub type Style =
+  | bullet(Text)
+  | letter(is_upper: Bool)
+  | roman
+  | number(is_bracketed: Bool)
+  | clause(dots: Int)  // 3.2.1
+  | tag  // [SRS-12]
+  | unmarked  // An item whose bullet was lost when it was copied.
+
+pub data Marker { word: Word, style: Style }
+
+// `words` has the whole line, since what looks like a marker may only be a wrapped "2.5".
+pub data Line { indent: Int, size: Int, words: List<Word>, marker: Marker?, follows_gap: Bool }
+
+pub fn Line.after_marker(self) -> List<Word> {
+  end = @marker?.word.span.to else 0
+  @words.filter(word => word.span.from >= end)
+}
+
+// The lines that aren't blank.
+pub fn read(source: Str) -> List<Line> {
+  var lines = List<Line>(), from = 0, follows_gap = true, last_label = ""
+  for text in source.split('\n') {
+    found = words.scan(source, Span { from, to: from + text.size })
+    if found.first() is some(first) {
+      indent = source[from..first.span.from].replace("\t", "    ").char_count()
+      marker = marker_of(source, found, last_label)
+      if marker is some(it) { last_label = label_of(it.word.lower) }
+      lines.push(Line { indent, size: text.size, words: found, marker, follows_gap })
+    }
+
+    follows_gap = found.is_empty()
+    from += text.size + 1
+  }
+
+  lines
+}
+
+fn marker_of(source: Str, line: [Word], last_label: Str) -> Marker? {
+  if line[0].lower is "•" | "◦" | "▪" | "●" | "○" | "■" | "‣" | "·" | "\u{f0b7}" | "\u{f0a7}" {
+    return Marker { word: line[0], style: :bullet(line[0].lower) }
+  }
+
+  // Any other marker is all that comes before the line's first space.
+  var end = 1
+  while end < line.size and line[end].span.from == line[end - 1].span.to { end += 1 }
+  if end == line.size { return none }
+  word = words.word_at(source, Span { from: line[0].span.from, to: line[end - 1].span.to })
+  Marker { word, style: try style_of(source[word.span.from..word.span.to], last_label) }
+}
+
+fn style_of(text: Str, last_label: Str) -> Style? {
+  if text is "-" | "*" | "+" | "–" | "—" | "o" { return :bullet(text) }
+  label = label_of(text)
+  if label.is_empty() { return none }
+  is_closed = text.ends_with(")") or text.ends_with(".")
+  if label.split('.').all(part => part.parse_digits(10) is not none) {
+    dots = label.count(".")
+    return if is_closed and dots == 0 { :number(text.ends_with(")")) } else { :clause(dots) }
+  }
+
+  if is_tag(text) { return :tag }
+  if not is_closed { return none }
+  follows_letter = label.size == 1 and last_label is "h" | "u" | "w"
+  if label.bytes.all(c => c is 'i' | 'v' | 'x') and not follows_letter { return :roman }
+  if label.size == 1 and label[0] is 'a'..='z' { return :letter(unicode.lower(text) != text) }
+  none
+}
+
+const brackets_and_stops = ascii_set("().")
+
+fn label_of(marker: Str) -> Text { marker.trim_chars(brackets_and_stops).lower_ascii() }
+
+fn is_tag(text: Str) -> Bool {
+  is_set_off = (text.starts_with("[") and text.ends_with("]")) or text.ends_with(":")
+  is_set_off and text.upper_ascii() == text and text.bytes.any(c => c.is_digit())
+}
