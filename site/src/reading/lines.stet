@@ -10,8 +10,8 @@ pub type Style =
   | roman
   | number(is_bracketed: Bool)
   | clause(dots: Int)  // 3.2.1
-  | tag  // [SRS-12]
-  | unmarked  // An item whose bullet was lost when it was copied.
+  | tag                // [SRS-12]
+  | unmarked           // An item whose bullet was lost when it was copied.
 
 pub data Marker { word: Word, style: Style }
 

@@ -1,0 +1,115 @@
+// A passage is the least that can be read on its own: a heading, or a sentence along with its list
+// and any sentences that qualify it. A requirement never takes words from two passages.
+import ./blocks { Block }
+import ./quoting
+import ./roles
+import ./words { Word, has_role, lower_at }
+
+// `label` is the number that the customer gave it, if any.
+pub data Passage { label: Text, words: List<Word>, is_heading: Bool = false }
+
+pub fn read(source: Str) -> List<Passage> {
+  var passages = List<Passage>()
+  for block in blocks.read(source) {
+    marker = marker_words(block)
+    label = quoting.plain_text(source, marker)
+    if block.is_heading {
+      title = block.words.filter(word => word.lower != "#")
+      passages.push(Passage { label, words: title, is_heading: true })
+      continue
+    }
+
+    for i, sentence in sentences(block) {
+      if edit passages.last() is some(last) and (block.depth > 0 or continues(last, sentence)) {
+        if i == 0 { last.words.extend(marker) }
+        last.words.extend(sentence)
+      } else {
+        passages.push(Passage { label: if i == 0 { label } else { "" }, words: sentence })
+      }
+    }
+  }
+
+  passages
+}
+
+fn marker_words(block: Block) -> List<Word> {
+  marker = block.marker else return []
+  [Word { ..marker.word, role: :marker, depth: block.depth }]
+}
+
+fn sentences(block: Block) -> List<List<Word>> {
+  var found = List<List<Word>>(), from = 0
+  for to in 1..=block.words.size {
+    if to < block.words.size and not starts_sentence(block.words, to) { continue }
+    var sentence = block.words[from..to].map(word => Word { ..word, depth: block.depth })
+    roles.assign(edit sentence)
+    found.push(sentence)
+    from = to
+  }
+
+  found
+}
+
+fn starts_sentence(all: [Word], at: Int) -> Bool {
+  if all[at].span.from == all[at - 1].span.to { return false }
+  stop = if all[at - 1].lower is ")" | "\"" | "”" { at - 2 } else { at - 1 }
+  first = if all[at].lower is "(" | "\"" | "“" { at + 1 } else { at }
+  lower_at(all, stop) is "." | "!" | "?"
+    and not is_abbreviation(lower_at(all, stop - 1))
+    and (all.get(first)?.is_capitalized else false)
+}
+
+table is_abbreviation(lower: Str) -> Bool {
+  "e.g" or "i.e" or "cf" or "vs" or "fig" or "ref" or "incl" or "approx" or "rev" => true
+  else => false
+}
+
+// Whether a sentence would mislead if it were parted from the passage before it.
+fn continues(previous: Passage, sentence: [Word]) -> Bool {
+  if previous.is_heading { return false }
+  is_alternative(previous.words, sentence)
+    or is_rest_of(previous.words, sentence)
+    or is_exception(sentence)
+    or is_consequence(sentence)
+}
+
+fn is_alternative(previous: [Word], sentence: [Word]) -> Bool {
+  previous.last_where(word => not word.is_glue())?.role == :alternative
+    or sentence.first_where(word => word.lower != "(")?.lower is some("or" | "and/or" | "else")
+    or sentence.any(word => word.lower is "alternatively" | "instead")
+    or sentence[0].lower == "otherwise"
+    or words.has_phrase_at(sentence, 0, "failing that")
+}
+
+// A page break or a list can come in the middle of a sentence.
+fn is_rest_of(previous: [Word], sentence: [Word]) -> Bool {
+  awaits_duty = previous[0].role == :condition and not has_role(previous, :binding)
+  last = previous[previous.size - 1]
+  (last.lower != "." or last.depth > 0) and (awaits_duty or starts_in_lower_case(sentence))
+}
+
+fn starts_in_lower_case(sentence: [Word]) -> Bool {
+  not sentence[0].is_capitalized and sentence[0].lower.bytes.all(c => c is 'a'..='z')
+}
+
+// "This does not apply during boot."
+fn is_exception(sentence: [Word]) -> Bool {
+  refers_back =
+    sentence[0].lower is "this" | "these" | "however" | "but" | "except" | "unless" | "only"
+  if not refers_back { return false }
+  if sentence.any(word => word.lower is "apply" | "applies" | "waived") { return true }
+  not has_role(sentence, :binding)
+    and (has_role(sentence, :condition) or has_role(sentence, :negation))
+}
+
+// "It shall then restart" and "In that case…" are under the condition of the sentence before.
+fn is_consequence(sentence: [Word]) -> Bool {
+  if lower_at(sentence, 0) is "in" | "if"
+      and lower_at(sentence, 1) is "that" | "this" | "such" | "so" | "not" {
+    return true
+  }
+
+  binding = words.find_role(sentence, :binding) else return false
+  sentence[0].lower == "then"
+    or (lower_at(sentence, binding + 1) == "then" and sentence[0].role != :condition)
+}

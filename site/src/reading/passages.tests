@@ -1,0 +1,43 @@
+fn texts(source: Str) -> List<Text> {
+  read(source).map(passage => quoting.plain_text(source, passage.words))
+}
+
+test "a paragraph is cut into sentences" {
+  expect texts("It shall obey Fig. A in 2.5 ms. It shall say \"Up.\" (It is small.)")
+    == ["It shall obey Fig. A in 2.5 ms.", "It shall say \"Up.\"", "(It is small.)"]
+}
+
+test "a list goes with the sentence that leads in to it" {
+  expect texts("It boots. It shall:\n- log\n- halt\n\nIt ends.")
+    == ["It boots.", "It shall: - log - halt", "It ends."]
+}
+
+test "a clause's number is a label, and not one of its words" {
+  expect read("4.1.2 It shall boot. It shall log.").map(passage => passage.label) == ["4.1.2", ""]
+}
+
+test "a sentence stays with one that it qualifies" {
+  second = each(
+    "Or it shall halt.",
+    "Alternatively, it shall halt.",
+    "It may halt instead.",
+    "Otherwise it shall halt.",
+    "This does not apply during boot.",
+    "It shall then halt.",
+    "In that case it shall halt.",
+  )
+  gap = each(" ", "\n\n")
+  expect texts("If late, it shall log.{gap}{second}") == ["If late, it shall log. {second}"]
+}
+
+test "bullets that are joined by or stay together, even with no lead-in" {
+  expect texts("- It shall log, or\n- It shall halt.") == ["It shall log, or - It shall halt."]
+}
+
+test "a duty stays with a list of conditions that comes before it" {
+  expect texts("If:\n- it is hot.\n- it is late.\n\nThe fan shall run.").size == 1
+}
+
+test "any text can be read" (source: Text) {
+  expect read(source).all(passage => passage.is_heading or not passage.words.is_empty())
+}
