@@ -56,14 +56,16 @@ fn follows_space(chosen: [Word], at: Int) -> Bool {
 
 // Only everyday words change, since the case of a name such as "errno" or "RESET" matters.
 fn recase(text: Str, chosen: [Word], at: Int) -> Text {
+  claim result.equals_no_case_ascii(text)
+
   word = chosen[at]
   is_everyday = lexicon.is_determiner(word.lower)
     or lexicon.is_pronoun(word.lower)
     or lexicon.is_verb(word.lower)
     or word.role == :condition
   is_letter = word.lower == "a" and (chosen.get(at + 1)?.role != :plain)
-  if not is_everyday or is_letter { return text }
-  (initial, rest) = (text.first_bytes(1), text.last_bytes(text.size - 1))
+  if not is_everyday or is_letter or not text.is_boundary(1) { return text }
+  (initial, rest) = (text[..1], text[1..])
   if at == 0 { return initial.upper_ascii() + rest }
   if word.depth > chosen[at - 1].depth or follows_cut_comma(chosen, at) {
     if rest == rest.lower_ascii() { return text.lower_ascii() }

@@ -1,0 +1,135 @@
+// The one place where a sentence is divided. The other files here only propose a fork, by rules of
+// thumb, and `divide` refuses any that would change what the customer asked for.
+import ../reading/span { Span }
+import ../reading/words { Word }
+import ./promises
+
+pub type Kind = list | clauses | verbs | objects | subjects
+
+// A way to divide some words, by their positions. Each piece is the words before `head`, then one
+// of the branches, and then the words from `tail` on.
+pub data Fork { kind: Kind, head: Size, branches: List<Span>, tail: Size }
+
+// Why words have to stay together.
+pub type Hold = alternatives | negation | condition | tangled
+
+fn Fork.keeps(self, branch: Span, at: Int) -> Bool { at < @head or branch.has(at) or at >= @tail }
+
+// Returns the positions of each piece's words.
+pub fn divide(all: [Word], fork: Fork) -> List<List<Int>> fails Hold {
+  claim if succeeds { result.size == fork.branches.size }
+  claim if succeeds {
+    every n, branch in fork.branches { promises.is_faithful(all, fork, branch, result[n]) }
+  }
+
+  // Only bullets, punctuation, "and" and "but" can go missing.
+  claim if succeeds {
+    every at, word in all {
+      word.is_glue() or any piece in result { piece.has(at) }
+    }
+  }
+
+  pieces = fork.branches.map(branch => piece_for(all, fork, branch))
+  if loses_word(all, fork) { fail Hold.tangled }
+  pieces
+}
+
+fn piece_for(all: [Word], fork: Fork, branch: Span) -> List<Int> fails Hold {
+  claim if succeeds { promises.has_just_its_words(all, fork, branch, result) }
+  claim if succeeds { promises.keeps_alternatives_together(all, result) }
+  claim if succeeds and fork.kind == :list { promises.keeps_lead_in(all, branch, result) }
+  claim if succeeds and fork.kind != :list { promises.keeps_every_or(all, result) }
+  claim if succeeds and fork.kind != :list { promises.keeps_negations(all, branch, result) }
+  claim if succeeds and fork.kind != :list { promises.keeps_conditions(all, fork, branch, result) }
+
+  if not (branch.from < branch.to <= all.size) { fail Hold.tangled }
+  if parts_alternatives(all, fork, branch) { fail Hold.alternatives }
+  if fork.kind == :list {
+    if loses_lead_in(all, fork, branch) { fail Hold.tangled }
+  } else {
+    if loses_negation(all, fork, branch) { fail Hold.negation }
+    if loses_condition(all, fork, branch) { fail Hold.condition }
+  }
+
+  positions(fork, branch, all.size)
+}
+
+fn positions(fork: Fork, branch: Span, count: Size) -> List<Int> {
+  claim every at: Int {
+    result.has(at) == (0 <= at < count and fork.keeps(branch, at))
+  }
+
+  claim every i in 1..result.size { result[i - 1] < result[i] }
+
+  var kept = List<Int>()
+  for at in 0..count {
+    if fork.keeps(branch, at) { kept.push(at) }
+  }
+
+  kept
+}
+
+fn loses_word(all: [Word], fork: Fork) -> Bool {
+  any at, word in all {
+    not word.is_glue() and not fork.branches.any(branch => fork.keeps(branch, at))
+  }
+}
+
+fn loses_lead_in(all: [Word], fork: Fork, item: Span) -> Bool {
+  depth = all[item.from].depth
+  any at, word in all {
+    word.depth < depth and not word.is_glue() and not fork.keeps(item, at)
+  }
+}
+
+// "A and B or C" can be read two ways, so only a bullet can fence an "or" in.
+fn parts_alternatives(all: [Word], fork: Fork, branch: Span) -> Bool {
+  any at, word in all {
+    word.role == :alternative
+      and if fork.keeps(branch, at) {
+        not fork.keeps(branch, at - 1) or (at + 1 < all.size and not fork.keeps(branch, at + 1))
+      } else {
+        fork.kind != :list
+      }
+  }
+}
+
+fn loses_negation(all: [Word], fork: Fork, branch: Span) -> Bool {
+  not binds(all, branch.from, branch.to) and any at, word in all {
+    word.negates() and at < branch.from and not fork.keeps(branch, at)
+  }
+}
+
+fn loses_condition(all: [Word], fork: Fork, branch: Span) -> Bool {
+  require branch.from < branch.to <= all.size
+  claim result or every at, word in all {
+    if word.role == :condition {
+      fork.keeps(branch, at) or promises.belongs_elsewhere(all, fork, branch, at)
+    }
+  }
+
+  for at, word in all {
+    is_left_out = word.role == :condition and not fork.keeps(branch, at)
+    if is_left_out and may_govern(all, fork, at, branch) { return true }
+  }
+
+  false
+}
+
+// Whether the condition at a position could be read as applying to a branch that it's outside of.
+fn may_govern(all: [Word], fork: Fork, at: Int, branch: Span) -> Bool {
+  require 0 <= at < all.size and branch.from < branch.to <= all.size and not branch.has(at)
+  claim result or promises.belongs_elsewhere(all, fork, branch, at)
+
+  home = fork.branches.first_where(other => other.has(at)) else return true
+  if not binds(all, 0, at) { return true }
+  has_its_own = any i in branch.from..branch.to { all[i].role == :condition }
+  opens_home = every i in home.from..at { all[i].is_glue() }
+  if at >= branch.from { return not has_its_own and not opens_home }
+  is_up_front = opens_home or binds(all, at, min(home.to, all.size))
+  is_up_front or not (has_its_own or binds(all, branch.from, branch.to))
+}
+
+fn binds(all: [Word], from: Int, to: Int) -> Bool {
+  any i in from..to { all[i].role == :binding }
+}

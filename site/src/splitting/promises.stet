@@ -1,0 +1,85 @@
+// What `forks.divide` is proved to do for every piece, whatever fork it's given. A piece is a list
+// of positions in `all`, and `branch` is the part of it that the other pieces don't share.
+import ../reading/span { Span }
+import ../reading/words { Role, Word }
+import ./forks { Fork }
+
+pub spec fn is_faithful(all: [Word], fork: Fork, branch: Span, piece: [Int]) -> Bool {
+  keeps_meaning = if fork.kind == :list {
+    keeps_lead_in(all, branch, piece)
+  } else {
+    keeps_every_or(all, piece)
+      and keeps_negations(all, branch, piece)
+      and keeps_conditions(all, fork, branch, piece)
+  }
+
+  keeps_meaning
+    and has_just_its_words(all, fork, branch, piece)
+    and keeps_alternatives_together(all, piece)
+}
+
+// It has its branch and all that the branches share, in the customer's order, and nothing else.
+pub spec fn has_just_its_words(all: [Word], fork: Fork, branch: Span, piece: [Int]) -> Bool {
+  (every i in 1..piece.size { piece[i - 1] < piece[i] }) and every at: Int {
+    piece.has(at)
+      == (0 <= at < all.size
+        and (at < fork.head or branch.from <= at < branch.to or at >= fork.tail))
+  }
+}
+
+// An "or" is never parted from the words on either side of it.
+pub spec fn keeps_alternatives_together(all: [Word], piece: [Int]) -> Bool {
+  every at, word in all {
+    if word.role == :alternative and piece.has(at) {
+      (at == 0 or piece.has(at - 1)) and (at == all.size - 1 or piece.has(at + 1))
+    }
+  }
+}
+
+// An item gets every word from around its list, and so all of their conditions and negations.
+pub spec fn keeps_lead_in(all: [Word], item: Span, piece: [Int]) -> Bool {
+  item.from < all.size and every at, word in all {
+    if word.depth < all[item.from].depth and not word.is_glue() { piece.has(at) }
+  }
+}
+
+// If a sentence is split at all, each piece gets every "or" in it.
+pub spec fn keeps_every_or(all: [Word], piece: [Int]) -> Bool {
+  every at, word in all {
+    if word.role == :alternative { piece.has(at) }
+  }
+}
+
+// It gets every earlier negation, unless it starts afresh with a "shall" of its own.
+pub spec fn keeps_negations(all: [Word], branch: Span, piece: [Int]) -> Bool {
+  has_between(all, branch.from, branch.to, :binding) or every at, word in all {
+    if at < branch.from and word.negates() { piece.has(at) }
+  }
+}
+
+// It gets every condition, apart from those that plainly belong to another branch.
+pub spec fn keeps_conditions(all: [Word], fork: Fork, branch: Span, piece: [Int]) -> Bool {
+  every at, word in all {
+    if word.role == :condition { piece.has(at) or belongs_elsewhere(all, fork, branch, at) }
+  }
+}
+
+pub spec fn belongs_elsewhere(all: [Word], fork: Fork, branch: Span, at: Int) -> Bool {
+  // "shall open if hot and close if cold"
+  has_its_own = has_between(all, branch.from, branch.to, :condition)
+
+  // "shall open if hot and shall log"
+  starts_afresh = at < branch.from and has_between(all, branch.from, branch.to, :binding)
+
+  // "shall log and, if hot, open"
+  opens_later_branch = at >= branch.to and any other in fork.branches {
+    other.from <= at < other.to and every i in other.from..at { all.get(i)?.is_glue() == true }
+  }
+
+  // One that comes before the first "shall" always belongs to every piece.
+  has_between(all, 0, at, :binding) and (has_its_own or starts_afresh or opens_later_branch)
+}
+
+spec fn has_between(all: [Word], from: Int, to: Int, role: Role) -> Bool {
+  any at in from..to { all.get(at)?.role == role }
+}
