@@ -1,0 +1,86 @@
+// Breaks a passage into single obligations, and records each split that was made, offered or
+// refused.
+import ../reading/quoting
+import ../reading/words { Word, has_role }
+import ./forks { Hold, Kind }
+import ./holds
+import ./lists
+import ./pieces { Doubt, Piece, Proposal }
+
+// Whether the engineer wants each split made, by its key. The rest are made unless they're in
+// doubt.
+pub type Choices = Map<Text, Bool>
+
+pub type Outcome = made | not_made | held(Hold)
+
+pub data Split {
+  // It's made of the wording, so a choice carries over to an edition that has the same words.
+  key: Text,
+  kind: Kind,
+  outcome: Outcome,
+  doubt: Doubt?,
+  // The words that each piece has, or would have, to itself.
+  branches: List<Text>,
+  // The words after the last branch that every piece gets.
+  shared_ending: Text,
+}
+
+pub data Breakdown { pieces: List<Piece> = [], splits: List<Split> = [] }
+
+pub fn break_down(source: Str, passage: [Word], choices: Choices) -> Breakdown {
+  var found = Breakdown {}
+  var waiting: List<Piece> = [pieces.whole(passage)]
+  while waiting.pop() is some(piece) {
+    if not has_role(piece.words, :binding) { continue }
+    if split_once(source, piece, choices, edit found.splits) is some(parts) {
+      waiting.append(parts.reversed())
+    } else {
+      found.pieces.push(piece)
+    }
+  }
+
+  found
+}
+
+fn split_once(
+  source: Str,
+  piece: Piece,
+  choices: Choices,
+  edit splits: List<Split>,
+) -> List<Piece>? {
+  attempt(source, piece, try lists.propose(piece), choices, edit splits)
+}
+
+fn attempt(
+  source: Str,
+  piece: Piece,
+  proposal: Proposal,
+  choices: Choices,
+  edit splits: List<Split>,
+) -> List<Piece>? {
+  split = describe(source, piece, proposal)
+  parts = {
+    holds.check(piece, proposal.fork)
+    piece.divide(proposal.fork)
+  } catch hold {
+    splits.push(Split { ..split, outcome: :held(hold) })
+    return none
+  }
+
+  is_wanted = choices.get(split.key) else (proposal.doubt is none)
+  splits.push(Split { ..split, outcome: if is_wanted { :made } else { :not_made } })
+  if is_wanted { parts } else { none }
+}
+
+fn describe(source: Str, piece: Piece, proposal: Proposal) -> Split {
+  fork = proposal.fork
+  ending = pieces.trim(piece.words, fork.tail, max(piece.own.to, fork.tail))
+  Split {
+    key: "{fork.kind.name}: {quoting.plain_text(source, piece.words)}",
+    kind: fork.kind,
+    outcome: :not_made,
+    doubt: proposal.doubt,
+    branches: fork.branches.map(branch => quoting.plain_text(source, piece.at(branch))),
+    shared_ending: quoting.plain_text(source, piece.at(ending)),
+  }
+}

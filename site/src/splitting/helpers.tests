@@ -1,0 +1,36 @@
+import ../reading/passages
+import ../reading/quoting
+import ./breakdown { Breakdown, Choices, Outcome }
+import ./forks { Hold }
+import ./pieces { Doubt }
+
+fn break_all(source: Str, choices: Choices) -> List<Breakdown> {
+  passages.read(source).map(passage => breakdown.break_down(source, passage.words, choices))
+}
+
+// The requirements that come of a text if nobody steps in.
+pub fn split(source: Str, choices: Choices = Map()) -> List<Text> {
+  break_all(source, choices).flat_map(found => {
+    found.pieces.map(piece => quoting.sentence(source, piece.words))
+  })
+}
+
+// The requirements that come of a text if the engineer takes every split on offer.
+pub fn split_fully(source: Str) -> List<Text> {
+  var choices: Choices = Map()
+  loop {
+    count = choices.size
+    for it in break_all(source, choices).flat_map(found => found.splits) { choices[it.key] = true }
+    if choices.size == count { return split(source, choices: choices) }
+  }
+}
+
+// Whether the text is one requirement for this reason, whatever the engineer asks for.
+pub fn is_held(source: Str, hold: Hold) -> Bool {
+  split_fully(source).size == 1
+    and break_all(source, Map()).any(found => found.splits.any(it => it.outcome == :held(hold)))
+}
+
+pub fn doubts(source: Str) -> List<Doubt> {
+  break_all(source, Map()).flat_map(found => found.splits.filter_map(it => it.doubt))
+}

@@ -1,0 +1,93 @@
+// A fork can keep every word and still change the sense, as when "one of the following" is repeated
+// for each item. These are the wordings that are known to do that.
+import ../reading/lexicon
+import ../reading/words { Word, has_role, lower_at }
+import ./forks { Fork, Hold }
+import ./pieces { Piece }
+
+pub fn check(piece: Piece, fork: Fork) fails Hold {
+  head = piece.words[..fork.head]
+  main = head[main_clause_start(piece, fork)..]
+  tail = piece.words[fork.tail..]
+  if offers_choice(main) or tail_offers_choice(tail) { fail Hold.alternatives }
+
+  // "Only A and B" allows both, while "only A" forbids B.
+  if fork.kind != :clauses and main.any(word => word.lower == "only") { fail Hold.negation }
+  if fork.kind == :list {
+    if fork.branches.any(item => links_to_next(piece.at(item))) { fail Hold.alternatives }
+    if lists_conditions(head, piece.words[fork.head..fork.tail]) { fail Hold.condition }
+    if has_role(tail, :marker) { fail Hold.tangled }
+  } else if fork.kind != :clauses and main.any(word => word.negates()) {
+    // "Shall not A and B" may forbid only the two together.
+    fail Hold.negation
+  }
+}
+
+// An "or" or a "not" in an opening condition is simply carried into each piece.
+fn main_clause_start(piece: Piece, fork: Fork) -> Int {
+  binding = words.find_role(piece.words, :binding) else return 0
+  if fork.kind != :list or binding < fork.head {
+    return min(piece.subject_start(0, binding), fork.head)
+  }
+
+  if piece.words[0].role != :condition { return 0 }
+  piece.words[..fork.head].find_last_where(word => word.lower == ",") else fork.head
+}
+
+fn offers_choice(clause: [Word]) -> Bool {
+  is_negated = clause.any(word => word.negates())
+  for at, word in clause {
+    is_before_of = lower_at(clause, at + 1) == "of"
+    is_choice = match word.lower {
+      "option" | "options" | "alternative" | "alternatives" | "choice" | "choose" => true
+      "one" => is_before_of or has_role(clause[..at], :binding)
+      "any" => is_before_of and not is_negated
+      "two" | "three" | "some" | "subset" => is_before_of
+      else => word.role == :alternative or (word.is_number() and is_before_of)
+    }
+
+    if is_choice { return true }
+  }
+
+  false
+}
+
+// "…, or it shall halt" and "…, whichever is sooner" make a choice of all that came before.
+fn tail_offers_choice(tail: [Word]) -> Bool {
+  for at, word in tail {
+    starts_clause = at == 0 or tail[at - 1].role == :separator or has_role(tail[at..], :binding)
+    if word.lower == "whichever" or (word.role == :alternative and starts_clause) { return true }
+  }
+
+  false
+}
+
+// An item can end in "; or, failing that," as well as in a bare "or".
+fn links_to_next(item: [Word]) -> Bool {
+  for at, word in item {
+    is_set_off =
+      lower_at(item, at - 1) == ";" or lower_at(item, at + 1) is "," | ")" | "-" | "failing"
+    if word.role == :alternative and word.depth == item[0].depth and is_set_off { return true }
+  }
+
+  false
+}
+
+// In "shall halt when:", the items are parts of one condition, and no duty follows from just one.
+fn lists_conditions(lead_in: [Word], items: [Word]) -> Bool {
+  if has_role(items, :binding) { return false }
+  binding = lead_in.find_last_where(word => word.role == :binding) else return true
+  pointer =
+    lead_in.find_last_where(word => word.lower is "following" | "these" | "below") else lead_in.size
+  condition = lead_in[..pointer].find_last_where(word => word.role == :condition) else return false
+  is_closed = pointer > binding > condition
+    or (lower_at(lead_in, condition - 1) == ","
+      and lead_in[condition..pointer].any(word => word.lower == ","))
+  not is_closed and not starts_with_verb(items, lead_in[binding + 1..max(condition, binding + 1)])
+}
+
+// "Shall: during boot: test the memory" has a condition, but its items are still duties.
+fn starts_with_verb(items: [Word], before_condition: [Word]) -> Bool {
+  before_condition.all(word => word.is_glue())
+    and lexicon.is_verb(items.first_where(word => not word.is_glue())?.lower else "")
+}

@@ -1,0 +1,77 @@
+import ./helpers { doubts, is_held, split, split_fully }
+
+test "each item gets the lead-in, with its condition" {
+  expect split("If A or B fails, the unit shall:\n(a) log it; and\n(b) halt.")
+    == ["If A or B fails, the unit shall log it.", "If A or B fails, the unit shall halt."]
+}
+
+test "each item gets the lead-in's negation" {
+  expect split("An ISR shall not:\n- Block\n- allocate memory")
+    == ["An ISR shall not block.", "An ISR shall not allocate memory."]
+  expect split("It shall not use any of these:\n- x\n- y").size == 2
+}
+
+test "an inner list gets both lead-ins" {
+  expect split("It shall:\n- during boot:\n  - test RAM\n  - test ROM\n- run")
+    == ["It shall during boot: test RAM.", "It shall during boot: test ROM.", "It shall run."]
+}
+
+test "each item gets an exception that follows the list" {
+  expect split("It shall:\n- log\n- halt\nunless it is idle.")
+    == ["It shall log unless it is idle.", "It shall halt unless it is idle."]
+}
+
+test "items that bind get a lead-in that doesn't, and other items are left out" {
+  expect split("In safe mode:\n- The fan shall run.\n- It is loud.")
+    == ["In safe mode: the fan shall run."]
+}
+
+test "a condition after the words that point to the list is carried into each item" {
+  expect split("It shall log the following when it fails:\n- the time\n- the task") == [
+    "It shall log the following when it fails: the time.",
+    "It shall log the following when it fails: the task.",
+  ]
+}
+
+test "a list of alternatives stays whole" {
+  source = each(
+    "It shall:\n- log;\n- wait; or\n- halt.",
+    "It shall:\n- log\n- or halt",
+    "It shall:\n- log\n\nOR\n\n- halt",
+    "It shall:\n- log and/or\n- halt",
+    "It shall:\n- log or, failing that,\n- halt",
+    "It shall either:\n- log\n- halt",
+    "It shall use at least one of:\n- CAN\n- SPI",
+    "One of the following shall be used:\n- CAN\n- SPI",
+    "One of these applies:\n- It shall log.\n- It shall halt.",
+    "If it is hot, either:\n- the fan shall run\n- the unit shall halt",
+    "It shall wait for:\n- a reply\n- a second\nwhichever comes first.",
+  )
+  expect is_held(source, :alternatives)
+}
+
+test "alternatives inside one item don't stop the others from being expanded" {
+  expect split("It shall:\n- log\n- use:\n  - CAN; or\n  - SPI")
+    == ["It shall log.", "It shall use: - CAN; or - SPI."]
+}
+
+test "a list of conditions stays whole" {
+  source = each(
+    "It shall halt when:\n- it is hot; and\n- it is idle.",
+    "It shall halt if, for a second:\n- it is hot\n- it is idle",
+    "It shall halt under the following conditions:\n- heat\n- damp",
+    "If all of the following hold, it shall halt:\n- it is hot\n- it is idle",
+    "If:\n- it is hot; and\n- it is idle,\nthe unit shall halt.",
+  )
+  expect is_held(source, :condition)
+}
+
+test "a list of all that's allowed stays whole" {
+  expect is_held("It shall accept only:\n- CAN\n- SPI", :negation)
+}
+
+test "steps in an order are only expanded on request" {
+  source = "It shall do these in order:\n1. save\n2. halt"
+  expect doubts(source) == [:order]
+  expect split(source).size == 1 and split_fully(source).size == 2
+}

@@ -1,0 +1,115 @@
+// A sentence on its way to being single obligations, and the landmarks that proposals go by.
+import ../reading/lexicon
+import ../reading/span { Span }
+import ../reading/words { Word, lower_at }
+import ./forks { Fork }
+
+// The words at the positions in `own` are this piece's alone. It inherited the rest.
+pub data Piece { words: List<Word>, own: Span }
+
+// Why a fork that's safe may still be the wrong reading.
+pub type Doubt = ambiguous | together | order | pronoun | reach
+
+pub data Proposal { fork: Fork, doubt: Doubt? = none }
+
+pub fn whole(passage: [Word]) -> Piece {
+  own = Span { from: 0, to: trim(passage, 0, passage.size).to }
+  Piece { words: passage[..own.to], own }
+}
+
+pub fn Piece.divide(self, fork: Fork) -> List<Piece> {
+  claim if succeeds {
+    every piece in result {
+      every word in piece.words { @words.has(word) }
+    }
+  }
+
+  kept = forks.divide(@words, fork)
+  List.filled_by(kept.size, n => Piece {
+    words: kept[n].map(at => @words[at]),
+    own: @own_in(fork, fork.branches[n]),
+  })
+}
+
+fn Piece.own_in(self, fork: Fork, branch: Span) -> Span {
+  inherited = max(@own.from - branch.from, 0)
+  Span { from: fork.head + inherited, to: fork.head + branch.size() }
+}
+
+// What's left of a stretch without the glue at its ends.
+pub fn trim(all: [Word], from: Int, to: Int) -> Span {
+  var span = Span { from, to }
+  while span.size() > 0 and all[span.to - 1].is_glue() { span.to -= 1 }
+  while span.size() > 0 and all[span.from].is_glue() { span.from += 1 }
+  span
+}
+
+pub fn Piece.first_bullet(self) -> Int? {
+  @words.find_where(word => word.role == :marker and word.depth > 0)
+}
+
+// The positions in a stretch, without those in brackets, in quotes or in a list that's still whole.
+pub fn Piece.exposed(self, from: Int, to: Int) -> List<Int> {
+  var found = List<Int>(), brackets = 0, is_quoted = false
+  for at in 0..min(to, @first_bullet() else to) {
+    if at >= from and brackets == 0 and not is_quoted { found.push(at) }
+    match lower_at(@words, at) {
+      "(" | "[" | "“" => brackets += 1
+      ")" | "]" | "”" => brackets = max(brackets - 1, 0)
+      "\"" => is_quoted = not is_quoted
+      else => {}
+    }
+  }
+
+  found
+}
+
+// Each run of glue in a stretch, such as ", and". Only the piece's own words can be cut.
+pub fn Piece.joints(self, from: Int, to: Int) -> List<Span> {
+  var found = List<Span>()
+  for at in @exposed(max(from, @own.from), min(to, @own.to)) {
+    if not @words[at].is_glue() { continue }
+    if edit found.last() is some(last) and last.to == at {
+      last.to += 1
+    } else {
+      found.push(Span { from: at, to: at + 1 })
+    }
+  }
+
+  found.filter(joint => not @has(joint, ":"))
+}
+
+pub fn Piece.at(self, span: Span) -> [Word] { @words[span.from..span.to] }
+
+pub fn Piece.has(self, span: Span, lower: Str) -> Bool {
+  @at(span).any(word => word.lower == lower)
+}
+
+// The binding word that the piece's own words answer to.
+pub fn Piece.binding(self) -> Int? {
+  @exposed(0, @own.to).last_where(at => @words[at].role == :binding)
+}
+
+// Where a clause's subject starts, after any opening such as "When the link fails,".
+pub fn Piece.subject_start(self, clause: Int, binding: Int) -> Int {
+  first = @words[clause]
+  has_opening = first.role is :condition | :limit
+    or lexicon.is_preposition(first.lower)
+    or first.lower is "only" | "even"
+    or lexicon.is_adverb(first.lower)
+  for at in reverse @exposed(clause, binding - 1) {
+    if @words[at].lower == ":" or (has_opening and @words[at].lower is "," | "then") {
+      return at + 1
+    }
+  }
+
+  clause
+}
+
+// The stretches that are left between two positions when the cuts are taken out.
+pub fn between(from: Int, cuts: [Span], to: Int) -> List<Span> {
+  List.filled_by(cuts.size + 1, n => Span {
+    from: if n == 0 { from } else { cuts[n - 1].to },
+    to: if n == cuts.size { to } else { cuts[n].from },
+  })
+}
