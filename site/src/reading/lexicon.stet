@@ -7,7 +7,7 @@ pub table is_determiner(lower: Str) -> Bool {
   else => false
 }
 
-pub fn is_pronoun(lower: Str) -> Bool { lower is "it" | "they" | "them" | "itself" }
+pub fn is_pronoun(lower: Str) -> Bool { lower is "it" | "they" | "them" }
 
 pub table is_preposition(lower: Str) -> Bool {
   "to" or "in" or "into" or "on" or "onto" or "at" or "by" or "for" or "from" or "with" => true
@@ -39,25 +39,31 @@ pub table is_collective(lower: Str) -> Bool {
   else => false
 }
 
-// The list needn't be complete. A verb that it lacks is usually given away by the "the" after it.
-pub fn is_verb(lower: Str) -> Bool { verbs.has(lower) }
+// The lists needn't be complete. A verb that they lack is usually given away by the "the" after it.
+pub fn is_verb(lower: Str) -> Bool { only_verbs.has(lower) or verbs_and_nouns.has(lower) }
 
-const verbs = Set.of(verb_list.words().list().map(verb => "{verb}"))
+pub fn is_only_verb(lower: Str) -> Bool { only_verbs.has(lower) }
 
-const verb_list = """
-  abort accept acknowledge acquire activate add alert allocate allow apply assert assign
-  authenticate be begin block boot broadcast buffer calculate calibrate cancel capture check clear
-  close collect compare complete comply compress compute configure confirm contain continue convert
-  copy correct count create deactivate decode decrypt delete deliver deny detect disable discard
-  disconnect dispatch display document drop emit enable encode encrypt enforce ensure enter erase
-  exceed execute exit export expose fail filter flag flush forward free generate grant guarantee
-  halt handle have hold identify ignore implement include increment indicate inform inhibit
-  initialise initialize initiate invoke isolate issue keep leave limit load lock log maintain mark
-  mask measure meet modify monitor move notify offer open operate overwrite pause perform permit
-  poll preempt preserve prevent process produce protect provide publish put queue raise read reboot
-  receive record recover reduce refresh refuse reject release reload remain remove reply report
-  request reset respond restart restore resume retain retransmit retry return run sample save
+fn set_of(list: Str) -> Set<Text> { Set.of(list.words().list().map(word => "{word}")) }
+
+const only_verbs = set_of("""
+  accept acquire activate add allocate allow apply assign authenticate be begin calculate
+  calibrate collect compare comply compress configure confirm contain continue convert create
+  deactivate decrypt deliver deny detect discard emit encrypt enforce ensure enter exceed expose
+  generate halt have identify ignore implement include indicate inform initialise initialize
+  initiate invoke isolate keep leave maintain meet modify notify operate perform preempt preserve
+  prevent produce protect provide raise recover reduce refuse reject remain remove respond retain
+  retransmit synchronise synchronize terminate tolerate validate verify warn
+  """)
+
+const verbs_and_nouns = set_of("""
+  abort acknowledge alert assert block boot broadcast buffer cancel capture check clear close
+  complete compute copy correct count decode delete disable disconnect dispatch display document
+  drop enable encode erase execute exit export fail filter flag flush forward free grant guarantee
+  handle hold increment inhibit issue limit load lock log mark mask measure monitor move offer
+  open overwrite pause permit poll process publish put queue read reboot receive record refresh
+  release reload reply report request reset restart restore resume retry return run sample save
   schedule select send service set shut sign signal sleep start stop store supply support suspend
-  switch synchronise synchronize terminate test timestamp tolerate trace track transfer transmit
-  trigger turn unlock update use validate verify wait wake warn write yield
-  """
+  switch test timestamp trace track transfer transmit trigger turn unlock update use wait wake
+  write yield
+  """)

@@ -2,10 +2,12 @@
 // refused.
 import ../reading/quoting
 import ../reading/words { Word, has_role }
+import ./clauses
 import ./forks { Hold, Kind }
 import ./holds
 import ./lists
 import ./pieces { Doubt, Piece, Proposal }
+import ./verbs
 
 // Whether the engineer wants each split made, by its key. The rest are made unless they're in
 // doubt.
@@ -48,7 +50,16 @@ fn split_once(
   choices: Choices,
   edit splits: List<Split>,
 ) -> List<Piece>? {
+  if propose_within_sentence(piece) is some(proposal) {
+    if attempt(source, piece, proposal, choices, edit splits) is some(parts) { return parts }
+  }
+
   attempt(source, piece, try lists.propose(piece), choices, edit splits)
+}
+
+// Only the widest cut is proposed, since a narrower one would be inside a branch of it.
+fn propose_within_sentence(piece: Piece) -> Proposal? {
+  clauses.propose(piece) else verbs.propose(piece)
 }
 
 fn attempt(

@@ -7,7 +7,7 @@ import ./pieces { Piece }
 
 pub fn check(piece: Piece, fork: Fork) fails Hold {
   head = piece.words[..fork.head]
-  main = head[main_clause_start(piece, fork)..]
+  main = without_asides(head[main_clause_start(piece, fork)..])
   tail = piece.words[fork.tail..]
   if offers_choice(main) or tail_offers_choice(tail) { fail Hold.alternatives }
 
@@ -32,6 +32,22 @@ fn main_clause_start(piece: Piece, fork: Fork) -> Int {
 
   if piece.words[0].role != :condition { return 0 }
   piece.words[..fork.head].find_last_where(word => word.lower == ",") else fork.head
+}
+
+// So is one in a condition between commas, as in "shall, if not idle, halt".
+fn without_asides(clause: [Word]) -> List<Word> {
+  var kept = List<Word>(), at = 0
+  while at < clause.size {
+    opens_aside = clause[at].role == :condition and lower_at(clause, at - 1) == ","
+    if opens_aside {
+      at += (clause[at..].find_where(word => word.lower == ",") else 0)
+    }
+
+    kept.push(clause[at])
+    at += 1
+  }
+
+  kept
 }
 
 fn offers_choice(clause: [Word]) -> Bool {

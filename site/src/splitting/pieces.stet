@@ -79,6 +79,22 @@ pub fn Piece.joints(self, from: Int, to: Int) -> List<Span> {
   found.filter(joint => not @has(joint, ":"))
 }
 
+// Whether a joint is more than a comma.
+pub fn Piece.is_link(self, joint: Span) -> Bool { @at(joint).any(word => word.lower != ",") }
+
+// In "and, if idle, halt", the branch needs both of its commas.
+pub fn Piece.without_opening_comma(self, joint: Span) -> Span {
+  has_comma = joint.size() > 1 and @words[joint.to - 1].lower == ","
+  if has_comma { Span { ..joint, to: joint.to - 1 } } else { joint }
+}
+
+// Where the piece's own words end, or else the sentence that's at a position, if another follows.
+pub fn Piece.sentence_end(self, from: Int) -> Int {
+  @exposed(from + 1, @own.to - 1)
+      .first_where(at => @words[at].lower == "." and @words[at + 1].is_capitalized)
+    else @own.to
+}
+
 pub fn Piece.at(self, span: Span) -> [Word] { @words[span.from..span.to] }
 
 pub fn Piece.has(self, span: Span, lower: Str) -> Bool {

@@ -1,0 +1,77 @@
+// Proposes to cut between clauses that each have a binding word: "shall log and shall halt".
+import ../reading/lexicon
+import ../reading/span { Span }
+import ../reading/words { lower_at }
+import ./endings
+import ./pieces { Piece, Proposal }
+
+data Cut { joint: Span, has_new_subject: Bool, is_sure: Bool = true }
+
+pub fn propose(piece: Piece) -> Proposal? {
+  (start, bindings) = find_bindings(piece)
+  if bindings.size < 2 { return none }
+  var cuts = List<Cut>()
+  for n in 1..bindings.size {
+    cuts.push(try cut_between(piece, bindings[n - 1], bindings[n]))
+  }
+
+  // Subjects are parted first, so that each later "shall" inherits the right one.
+  var head = bindings[0]
+  if cuts.any(cut => cut.has_new_subject) {
+    cuts.retain(cut => cut.has_new_subject)
+    head = shared_opening(piece, start, bindings[0], cuts)
+  }
+
+  proposal = endings.propose(piece, :clauses, head, cuts.map(cut => cut.joint))
+  if cuts.all(cut => cut.is_sure) { proposal } else { Proposal { ..proposal, doubt: :ambiguous } }
+}
+
+// Where the first clause starts, and where each clause's binding words do.
+fn find_bindings(piece: Piece) -> (Int, List<Int>) {
+  all = piece.words
+  found = piece.exposed(0, piece.own.to)
+    .filter(at => all[at].role == :binding)
+    .map(at => if all[at].lower == "required" { max(at - 1, 0) } else { at })
+  own = found.filter(at => at >= piece.own.from)
+  inherited = found.last_where(at => at < piece.own.from) else return (0, own)
+  if own.first() is some(first) and cut_between(piece, inherited, first) is not none {
+    return (0, [inherited].list() + own)
+  }
+
+  (Int(piece.own.from), own)
+}
+
+// "If hot, A shall run; if cold, B shall" may or may not mean "if hot and cold". Then the opening
+// is left in the first branch, for `forks.divide` to refuse.
+fn shared_opening(piece: Piece, start: Int, binding: Int, cuts: [Cut]) -> Int {
+  has_rival = cuts.any(cut => piece.words[cut.joint.to].role == :condition)
+  if has_rival { start } else { piece.subject_start(start, binding) }
+}
+
+fn cut_between(piece: Piece, previous: Int, binding: Int) -> Cut? {
+  joints = piece.joints(previous + 1, binding)
+  if joints.first_where(joint => leads_straight_to(piece, joint, binding)) is some(joint) {
+    return Cut { joint: piece.without_opening_comma(joint), has_new_subject: false }
+  }
+
+  if lower_at(piece.words, binding - 1) is "which" | "that" | "who" { return none }
+  links = joints.filter(joint => piece.is_link(joint))
+  if links.last_where(joint => piece.words[joint.from].role == :separator) is some(joint) {
+    return Cut { joint, has_new_subject: true }
+  }
+
+  Cut { joint: try links.last(), has_new_subject: true, is_sure: links.size == 1 }
+}
+
+// Whether no subject comes between, as in "and shall" or "and, if idle, shall".
+fn leads_straight_to(piece: Piece, joint: Span, binding: Int) -> Bool {
+  rest = piece.words[joint.to..binding]
+  if rest.all(word => lexicon.is_adverb(word.lower)) {
+    return piece.is_link(joint)
+      or piece.joints(0, joint.from).all(other => not piece.is_link(other))
+  }
+
+  piece.is_link(joint)
+    and rest[0].role == :condition
+    and rest.find_where(word => word.lower == ",") == rest.size - 1
+}

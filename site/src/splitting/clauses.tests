@@ -1,0 +1,52 @@
+import ./helpers { doubts, is_held, split, split_fully }
+
+test "a second shall inherits the subject and the opening condition" {
+  expect split("If hot or wet, the unit shall log the fault and shall not restart.") == [
+    "If hot or wet, the unit shall log the fault.",
+    "If hot or wet, the unit shall not restart.",
+  ]
+}
+
+test "each shall inherits the nearest subject" {
+  expect split("On reset, the unit shall boot, and the host must wait and should log.") == [
+    "On reset, the unit shall boot.",
+    "On reset, the host must wait.",
+    "On reset, the host should log.",
+  ]
+}
+
+test "a negated subject is inherited" {
+  expect split("No task shall block and shall sleep.")
+    == ["No task shall block.", "No task shall sleep."]
+}
+
+test "a closing exception goes to every clause, and an inner condition to just its own" {
+  expect split("The unit shall log if hot and shall halt unless idle.")
+    == ["The unit shall log if hot unless idle.", "The unit shall halt unless idle."]
+  expect split("The unit shall log and, if hot, shall halt.")
+    == ["The unit shall log.", "The unit, if hot, shall halt."]
+}
+
+test "alternative clauses stay together" {
+  source = each(
+    "The unit shall log or shall halt.",
+    "The unit shall log and shall wait, or the host shall halt.",
+    "The unit shall log; otherwise the host shall halt.",
+    "The unit shall log. Alternatively, the host shall halt.",
+  )
+  expect split_fully(source) == [source]
+}
+
+test "a condition whose reach is unclear keeps the sentence whole" {
+  source = each(
+    "When hot the fan shall run and the unit shall halt.",
+    "If hot, the fan shall run; if cold, the heater shall run.",
+  )
+  expect is_held(source, :condition)
+}
+
+test "a clause that leans on the one before is only split on request" {
+  expect doubts("The unit shall send a frame and it shall be short.") == [:pronoun]
+  expect split_fully("If hot, the unit shall log. It shall then halt.")
+    == ["If hot, the unit shall log.", "If hot, it shall then halt."]
+}

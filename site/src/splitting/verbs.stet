@@ -1,0 +1,144 @@
+// Proposes to cut between verbs that share one binding word: "shall log the fault and halt".
+import ../reading/lexicon
+import ../reading/span { Span }
+import ../reading/words { Word, has_role, lower_at }
+import ./endings
+import ./forks { Fork }
+import ./pieces { Piece, Proposal }
+
+data Cut { joint: Span, verb: Int, is_sure: Bool }
+
+pub fn propose(piece: Piece) -> Proposal? {
+  start = try first_verb(piece)
+  if propose_from(piece, start, is_passive: false) is some(active) { return active }
+  if lower_at(piece.words, start) != "be" or not is_participle(lower_at(piece.words, start + 1)) {
+    return none
+  }
+
+  propose_from(piece, start + 1, is_passive: true)
+}
+
+// The position of the first verb among the piece's own words.
+pub fn first_verb(piece: Piece) -> Int? {
+  all = piece.words
+  var at = skip_asides(all, try piece.binding() + 1)
+  if words.has_phrase_at(all, at, "be able to") { at += 3 }
+  if piece.own.has(at) { return at }
+  own = skip_asides(all, piece.own.from)
+  if piece.own.has(own) and lexicon.is_verb(all[own].lower) and at < own { own } else { none }
+}
+
+// Steps over adverbs, and over a condition between commas.
+fn skip_asides(all: [Word], from: Int) -> Int {
+  var at = from
+  while all.get(at) is some(word) {
+    if word.role is :condition | :limit {
+      at += (all[at..].find_where(next => next.lower is "," | ":") else break) + 1
+    } else if lexicon.is_adverb(word.lower)
+        or word.lower is "," | ":"
+        or (at == from and word.lower == "to") {
+      at += 1
+    } else {
+      break
+    }
+  }
+
+  at
+}
+
+fn propose_from(piece: Piece, start: Int, is_passive: Bool = false) -> Proposal? {
+  cuts = find_cuts(piece, start, is_passive)
+  last = try cuts.last()
+
+  // A verb with nothing after it stays with the next one, whose object it shares.
+  var joints = List<Span>(), verb = start
+  for cut in cuts {
+    if cut.joint.from > verb + 1 { joints.push(cut.joint) }
+    verb = cut.verb
+  }
+
+  proposal = if not joints.is_empty() {
+    endings.propose(piece, :verbs, start, joints)
+  } else if has_object(piece, last.verb) {
+    share_object(piece, start, cuts)
+  } else {
+    endings.propose(piece, :verbs, start, cuts.map(cut => cut.joint))
+  }
+
+  is_sure = (joints.is_empty() or cuts.any(cut => cut.is_sure))
+    and not has_inner_clause(piece.words[start..last.joint.from])
+  if is_sure { proposal } else { Proposal { ..proposal, doubt: :ambiguous } }
+}
+
+fn find_cuts(piece: Piece, start: Int, is_passive: Bool) -> List<Cut> {
+  all = piece.words
+  end = piece.sentence_end(start)
+  var cuts = List<Cut>()
+  for joint in piece.joints(start + 1, end) {
+    verb = skip_asides(all, joint.to)
+    if verb >= end or verb <= (cuts.last()?.verb else start) { continue }
+    if not (if is_passive { is_participle(all[verb].lower) } else { may_be_verb(all, verb) }) {
+      continue
+    }
+
+    is_sure = is_passive or is_surely_verb(all, verb)
+
+    // In "when the read and write flags are set", "write" is no duty.
+    if is_sure or not has_role(all[start..joint.from], :condition) {
+      cuts.push(Cut { joint: piece.without_opening_comma(joint), verb, is_sure })
+    }
+  }
+
+  if cuts.any(cut => cut.is_sure and piece.is_link(cut.joint)) {
+    cuts.retain(cut => cut.is_sure or all[cut.joint.from].role == :separator)
+  }
+
+  // Commas only count in a series that ends with "and".
+  cuts.truncate((cuts.find_last_where(cut => piece.is_link(cut.joint)) else -1) + 1)
+  cuts
+}
+
+fn may_be_verb(all: [Word], at: Int) -> Bool {
+  word = all[at]
+  is_small_word = lexicon.is_preposition(word.lower)
+    or lexicon.is_determiner(word.lower)
+    or word.lower is "that" | "which" | "both" | "only"
+    or word.lower.ends_with("ing")
+  lexicon.is_verb(word.lower)
+    or (word.role == :plain and not is_small_word and lower_at(all, at + 1) is "the" | "a" | "an")
+}
+
+// Many verbs are nouns too, as in "start and stop commands".
+fn is_surely_verb(all: [Word], at: Int) -> Bool {
+  next = lower_at(all, at + 1)
+  lexicon.is_determiner(next) or lexicon.is_pronoun(next) or lexicon.is_only_verb(all[at].lower)
+}
+
+pub fn is_participle(lower: Str) -> Bool {
+  (lower.ends_with("ed") and not lexicon.is_verb(lower))
+    or lower is "sent" | "written" | "kept" | "held" | "shown"
+}
+
+// After "allow the user to start the pump and", the next verb may be the user's.
+fn has_inner_clause(branches: [Word]) -> Bool {
+  any at, word in branches {
+    word.lower is "that" | "which"
+      or (word.lower == "to" and lexicon.is_verb(lower_at(branches, at + 1)))
+  }
+}
+
+fn has_object(piece: Piece, verb: Int) -> Bool {
+  verb + 1 < piece.sentence_end(verb) and piece.words[verb + 1].role is not :condition | :limit
+}
+
+// "Shall detect and report overruns"
+fn share_object(piece: Piece, start: Int, cuts: [Cut]) -> Proposal {
+  tail = cuts[cuts.size - 1].verb + 1
+  branches = pieces.between(start, cuts.map(cut => cut.joint), tail)
+  may_not_share = lexicon.is_preposition(piece.words[tail].lower)
+    or branches[..cuts.size].any(branch => lexicon.stands_alone(piece.words[branch.to - 1].lower))
+  Proposal {
+    fork: Fork { kind: :verbs, head: start, branches, tail },
+    doubt: if may_not_share { :reach } else { none },
+  }
+}

@@ -1,0 +1,79 @@
+import ./helpers { doubts, is_held, split, split_fully }
+
+test "each verb inherits the subject and the conditions at both ends" {
+  expect split("If late, it shall log the task, reset counters and quiesce the bus only when idle.")
+    == [
+      "If late, it shall log the task only when idle.",
+      "If late, it shall reset counters only when idle.",
+      "If late, it shall quiesce the bus only when idle.",
+    ]
+}
+
+test "a condition between commas is inherited" {
+  expect split("It shall, if not idle, log the task and halt.")
+    == ["It shall, if not idle, log the task.", "It shall, if not idle, halt."]
+}
+
+test "a deadline at the end is shared, unless an earlier verb has its own" {
+  expect split("It shall log the task and halt within 2 ms.")
+    == ["It shall log the task within 2 ms.", "It shall halt within 2 ms."]
+  expect split("It shall log the task within 1 ms and halt within 2 ms.")
+    == ["It shall log the task within 1 ms.", "It shall halt within 2 ms."]
+}
+
+test "an exception in the next sentence is shared" {
+  expect split("It shall log the task and halt. This does not apply to tests.") == [
+    "It shall log the task. This does not apply to tests.",
+    "It shall halt. This does not apply to tests.",
+  ]
+}
+
+test "verbs can share an object, or a list" {
+  expect split("It shall detect and report overruns.")
+    == ["It shall detect overruns.", "It shall report overruns."]
+  expect split("It shall detect and report:\n- x\n- y")
+    == ["It shall detect x.", "It shall detect y.", "It shall report x.", "It shall report y."]
+}
+
+test "passive verbs are split" {
+  expect split("Faults shall be logged and counted.")
+    == ["Faults shall be logged.", "Faults shall be counted."]
+}
+
+test "a later negation stays with its own verb" {
+  expect split("It shall log the task but not restart the bus.")
+    == ["It shall log the task.", "It shall not restart the bus."]
+}
+
+test "verbs under one negation stay together" {
+  source = each(
+    "It shall not open the door and start the pump.",
+    "It mustn't open the door and start the pump.",
+    "No task shall open the door and start the pump.",
+  )
+  expect is_held(source, :negation)
+}
+
+test "an or among the verbs keeps them all together" {
+  source = each(
+    "It shall log the task and halt or wait.",
+    "It shall wait or log the task and halt.",
+    "It shall either log the task and halt, or wait.",
+    "It shall log the task and halt if hot, or wait.",
+  )
+  expect is_held(source, :alternatives)
+}
+
+test "an and inside a condition is never cut" {
+  expect is_held("It shall halt if tasks overrun and miss the tick.", :condition)
+  expect split_fully("It shall halt if the read and write flags are set.").size == 1
+}
+
+test "a cut that may be a misreading is only offered" {
+  expect doubts("It shall provide start and stop commands.") == [:ambiguous]
+  expect doubts("It shall allow users to start the pump and stop the fan.") == [:ambiguous]
+  expect doubts("It shall halt and report the fault.") == [:reach]
+  expect doubts("It shall log the fault and halt until reset.") == [:reach]
+  expect doubts("It shall open the valve and close it.") == [:pronoun]
+  expect doubts("It shall save the log and then halt.") == [:order]
+}
