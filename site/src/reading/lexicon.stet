@@ -32,7 +32,7 @@ pub table stands_alone(lower: Str) -> Bool {
 
 // Words that make one duty of several things, as "compare the input and the output" does.
 pub table is_collective(lower: Str) -> Bool {
-  "between" or "together" or "simultaneously" or "concurrently" or "atomically" => true
+  "between" or "both" or "together" or "simultaneously" or "concurrently" or "atomically" => true
   "respectively" or "same" or "single" or "combined" or "total" or "sum" or "difference" => true
   "compare" or "combine" or "merge" or "swap" or "exchange" or "separate" or "connect" => true
   "synchronize" or "synchronise" or "distinguish" or "correlate" or "add" or "multiply" => true

@@ -6,6 +6,7 @@ import ./clauses
 import ./forks { Hold, Kind }
 import ./holds
 import ./lists
+import ./nouns
 import ./pieces { Doubt, Piece, Proposal }
 import ./verbs
 
@@ -59,7 +60,10 @@ fn split_once(
 
 // Only the widest cut is proposed, since a narrower one would be inside a branch of it.
 fn propose_within_sentence(piece: Piece) -> Proposal? {
-  clauses.propose(piece) else verbs.propose(piece)
+  clauses.propose(piece)
+    else verbs.propose(piece)
+    else nouns.propose_objects(piece)
+    else nouns.propose_subjects(piece)
 }
 
 fn attempt(

@@ -53,8 +53,11 @@ table is_clear_condition(lower: Str) -> Bool {
   else => false
 }
 
-fn doubt_about(later_branches: [Word]) -> Doubt? {
+pub fn doubt_about(later_branches: [Word]) -> Doubt? {
   if later_branches.any(word => word.lower == "then") { return :order }
-  if later_branches.any(word => lexicon.is_pronoun(word.lower)) { return :pronoun }
+  if later_branches.any(word => lexicon.is_pronoun(word.lower) or word.lower is "its" | "their") {
+    return :pronoun
+  }
+
   none
 }

@@ -7,7 +7,10 @@ import ./pieces { Piece }
 
 pub fn check(piece: Piece, fork: Fork) fails Hold {
   head = piece.words[..fork.head]
-  main = without_asides(head[main_clause_start(piece, fork)..])
+
+  // The start of the first object can govern them all, as in "use only CAN and SPI".
+  main_end = if fork.kind == :objects { fork.branches[0].to } else { fork.head }
+  main = without_asides(piece.words[main_clause_start(piece, fork)..main_end])
   tail = piece.words[fork.tail..]
   if offers_choice(main) or tail_offers_choice(tail) { fail Hold.alternatives }
 

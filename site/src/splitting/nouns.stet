@@ -1,0 +1,112 @@
+// Proposes to cut between the things that a duty is about: "shall record the task and the time".
+import ../reading/lexicon
+import ../reading/span { Span }
+import ../reading/words { Word, has_role, lower_at }
+import ./endings
+import ./forks { Fork }
+import ./pieces { Doubt, Piece, Proposal }
+import ./verbs
+
+pub fn propose_objects(piece: Piece) -> Proposal? {
+  all = piece.words
+  if piece.first_bullet() is not none { return none }
+  verb = verbs.first_verb(piece)
+  start = if verb is some(at) { at + 1 } else { Int(piece.own.from) }
+  if start <= try piece.binding() { return none }
+  end = end_of_objects(piece, start)
+  cuts = series(piece, start, end)
+  first = Span { from: start, to: (try cuts.first()).from }
+  last = Span { from: cuts[cuts.size - 1].to, to: end }
+  if piece.has(Span { from: start, to: last.from }, "between") { return none }
+
+  // In "the log to the disk and the status to the host", each object is complete as it stands.
+  are_complete = has_preposition(piece.at(first)) and has_preposition(piece.at(last))
+  head = if are_complete { start } else { after_shared_start(all, first) }
+  tail = if are_complete { end } else { before_shared_end(all, last, first.to - head) }
+  fork = Fork { kind: :objects, head, branches: pieces.between(head, cuts, tail), tail }
+  Proposal { fork, doubt: doubt_about(piece, fork, Span { from: start - 1, to: end }) }
+}
+
+// "The host and the target shall agree" is one duty, so this is never made unasked.
+pub fn propose_subjects(piece: Piece) -> Proposal? {
+  binding = try piece.binding()
+  if not piece.own.has(binding) { return none }
+  head = piece.subject_start(piece.own.from, binding)
+  cuts = series(piece, head, binding)
+  branches = pieces.between(head, cuts, binding)
+  are_plain = branches.all(branch => {
+    lexicon.is_determiner(lower_at(piece.words, branch.from))
+      and piece.at(branch).all(word => word.role == :plain and not starts_complement(word))
+  })
+
+  if cuts.is_empty() or not are_plain or piece.words[binding].lower == "required" { return none }
+  Proposal { fork: Fork { kind: :subjects, head, branches, tail: binding }, doubt: :together }
+}
+
+// The joints of "A, B and C".
+fn series(piece: Piece, from: Int, to: Int) -> List<Span> {
+  var joints = piece.joints(from + 1, to - 1)
+  joints.truncate((joints.find_last_where(joint => piece.has(joint, "and")) else -1) + 1)
+  if joints.any(joint => piece.has(joint, "but")) { [] } else { joints }
+}
+
+fn end_of_objects(piece: Piece, start: Int) -> Int {
+  end = piece.sentence_end(start)
+  condition =
+    piece.exposed(start, end).first_where(at => piece.words[at].role is :condition | :limit)
+  condition.map(at => endings.with_modifiers(piece.words, start, at)) else end
+}
+
+fn has_preposition(phrase: [Word]) -> Bool {
+  phrase.any(word => lexicon.is_preposition(word.lower))
+}
+
+fn starts_complement(word: Word) -> Bool {
+  lexicon.is_preposition(word.lower) or word.lower is "that" | "which"
+}
+
+// In "send the log to the host and the disk", the series starts after "to".
+fn after_shared_start(all: [Word], first: Span) -> Int {
+  first.from + (all[first.from..first.to - 1].find_last_where(starts_complement) else -1) + 1
+}
+
+// It ends before "to" in "the log and the status to the host", and before "access" in "read and
+// write access".
+fn before_shared_end(all: [Word], last: Span, first_size: Int) -> Int {
+  for at in last.from + 1..last.to {
+    if starts_complement(all[at]) or all[at].lower.ends_with("ly") { return at }
+  }
+
+  if first_size == 1 and not lexicon.is_determiner(all[last.from].lower) {
+    last.from + 1
+  } else {
+    last.to
+  }
+}
+
+// `predicate` runs from the verb to the end of its objects.
+fn doubt_about(piece: Piece, fork: Fork, predicate: Span) -> Doubt? {
+  all = piece.words
+  if piece.at(predicate).any(word => lexicon.is_collective(word.lower)) { return :together }
+  if fork.head > predicate.from + 1 or lower_at(all, fork.tail) is "of" | "that" | "which" {
+    return :reach
+  }
+
+  if takes_result(all[predicate.from].lower) or describes(all[fork.tail - 1].lower) {
+    return :reach
+  }
+
+  shares_noun = fork.tail < predicate.to and not starts_complement(all[fork.tail])
+  are_alike = fork.branches.all(branch => lexicon.is_determiner(all[branch.from].lower))
+    or (fork.branches.all(branch => branch.size() == 1) and not shares_noun)
+  if not are_alike or piece.has(predicate, "of") { return :ambiguous }
+  endings.doubt_about(all[fork.branches[0].to..fork.tail])
+}
+
+// In "keep the pump and the fan on", the last word is about both.
+table takes_result(verb: Str) -> Bool {
+  "keep" or "leave" or "make" or "let" or "turn" or "switch" or "give" or "hold" => true
+  else => false
+}
+
+fn describes(lower: Str) -> Bool { verbs.is_participle(lower) or lower.ends_with("ing") }

@@ -1,0 +1,52 @@
+import ./helpers { doubts, is_held, split, split_fully }
+
+test "each object inherits the verb, and what follows the last" {
+  expect split("It shall send the task, the time and the cause to the host if idle.") == [
+    "It shall send the task to the host if idle.",
+    "It shall send the time to the host if idle.",
+    "It shall send the cause to the host if idle.",
+  ]
+}
+
+test "objects that each go somewhere keep their own destination" {
+  expect split("It shall send the log to the disk and the time to the host.")
+    == ["It shall send the log to the disk.", "It shall send the time to the host."]
+}
+
+test "the objects in a list's item are split" {
+  expect split("It shall support:\n- CAN and SPI\n- USB")
+    == ["It shall support CAN.", "It shall support SPI.", "It shall support USB."]
+}
+
+test "a range, a bracket and a quotation are never cut" {
+  source = each(
+    "It shall take between 5 and 10 ms.",
+    "It shall log faults (overruns and stalls).",
+    "It shall show \"Save and halt\".",
+  )
+  expect split_fully(source) == [source]
+}
+
+test "alternative objects stay together" {
+  source = each("It shall use CAN and SPI or USB.", "It shall use one of CAN, SPI and USB.")
+  expect is_held(source, :alternatives)
+}
+
+test "objects under a negation stay together" {
+  expect is_held(each("It shall not use CAN and SPI.", "It shall use only CAN and SPI."), :negation)
+}
+
+test "a doubtful series is only split on request" {
+  expect doubts("It shall compare the input and the output.") == [:together]
+  expect doubts("It shall keep the pump and the fan running.") == [:reach]
+  source = "It shall log the name and the size of each file."
+  expect split(source) == [source]
+  expect split_fully(source)
+    == ["It shall log the name of each file.", "It shall log the size of each file."]
+}
+
+test "subjects are only split on request" {
+  source = "If hot, the fan and the pump shall run."
+  expect split(source) == [source]
+  expect split_fully(source) == ["If hot, the fan shall run.", "If hot, the pump shall run."]
+}
