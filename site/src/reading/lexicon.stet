@@ -34,6 +34,7 @@ pub table stands_alone(lower: Str) -> Bool {
 pub table is_collective(lower: Str) -> Bool {
   "between" or "both" or "together" or "simultaneously" or "concurrently" or "atomically" => true
   "respectively" or "same" or "single" or "combined" or "total" or "sum" or "difference" => true
+  "prevent" or "avoid" or "prohibit" or "forbid" => true
   "compare" or "combine" or "merge" or "swap" or "exchange" or "separate" or "connect" => true
   "synchronize" or "synchronise" or "distinguish" or "correlate" or "add" or "multiply" => true
   else => false

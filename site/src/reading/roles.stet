@@ -1,4 +1,5 @@
 // Finds the words that carry a sentence's logic: what binds, what negates, what sets a condition.
+import json { Json }
 import ./words { Role, Word, has_phrase_at, lower_at }
 
 // How firmly a requirement binds, from the firmest down.
@@ -8,6 +9,8 @@ pub table Force | label: Str {
   expected      | "Expected"
   permitted     | "Permitted"
 }
+
+Force is Json
 
 table force_of_word(lower: Str) -> Force? {
   "shall" or "must" or "shan't" or "mustn't" => :mandatory
@@ -59,11 +62,16 @@ fn role_at(sentence: [Word], at: Int) -> Role {
       if is_quoted(sentence, at) { :plain } else { :binding }
     }
     "not" | "no" | "never" | "neither" | "nor" | "none" | "nothing" | "cannot" => :negation
+    "unable" | "forbidden" | "prohibited" => :negation
     "and" | "but" => :conjunction
     "," | ";" | ":" | "." => :separator
     else => :plain
   }
 }
+
+const rulings: List<Text> = [
+  "to be", "mandatory", "forbidden", "prohibited", "not allowed", "not permitted",
+]
 
 fn binds_mildly(sentence: [Word], at: Int) -> Bool {
   (before, after) = (lower_at(sentence, at - 1), lower_at(sentence, at + 1))
@@ -73,7 +81,7 @@ fn binds_mildly(sentence: [Word], at: Int) -> Bool {
     "may" => before is not "in" | "of" | "by" and not (sentence.get(at + 1)?.is_number() else false)
     "required" => before is "is" | "are" and after is "to" | "that"
     "has" | "have" | "needs" | "need" | "ought" => after == "to" and before != "not"
-    "is" | "are" => has_phrase_at(sentence, at + 1, "to be")
+    "is" | "are" => rulings.any(phrase => has_phrase_at(sentence, at + 1, phrase))
     else => false
   }
 }
@@ -100,21 +108,30 @@ fn sets_condition(sentence: [Word], at: Int) -> Bool {
   match lower_at(sentence, at) {
     "if" | "when" | "whenever" | "while" | "whilst" | "where" | "wherever" | "unless" => true
     "until" | "after" | "before" | "during" | "upon" | "except" | "excluding" => true
-    "assuming" | "without" | "under" | "whether" | "regardless" | "throughout" => true
+    "without" => not ahead.any(word => word.lower == "delay")
+    "under" => before != "in"
+    "above" | "below" => ahead.any(word => word.is_number())
+    "for" | "with" => compares(ahead) or after is "each" | "every" | "all" | "any"
+    "assuming" | "whether" | "regardless" | "throughout" => true
     "once" => before != "at" and after is not "" | "." | "," | "and"
     "provided" | "providing" | "given" =>
       after == "that" or before is "" | "," or (after == "the" and before != "be")
     "following" => before != "the"
-    "should" => before is "" | "," | "and" and after is "a" | "an" | "the" | "any" | "it"
+    "should" => after is "a" | "an" | "the" | "any" | "it"
     "subject" | "prior" => after == "to"
     "as" | "so" => after is "long" | "soon" and lower_at(sentence, at + 2) == "as"
     "each" | "every" => after == "time"
     "in" => ahead.any(word => word.lower is "case" | "mode" | "modes" | "state" | "absence")
       or has_phrase_at(sentence, at, "in the event of")
       or has_phrase_at(sentence, at, "in the event that")
-    "on" | "at" => ahead.any(word => is_event(word.lower))
+    "on" | "at" => compares(ahead) or ahead.any(word => is_event(word.lower))
     else => false
   }
+}
+
+// "For pressures above 5 bar"
+fn compares(phrase: [Word]) -> Bool {
+  phrase.any(word => word.lower is "above" | "below" | "exceeding" | "greater" | "less")
 }
 
 table is_event(lower: Str) -> Bool {
@@ -127,8 +144,17 @@ table is_event(lower: Str) -> Bool {
 
 fn offers_alternative(sentence: [Word], at: Int) -> Bool {
   match lower_at(sentence, at) {
-    "or" | "and/or" | "or/and" | "and-or" | "either" | "alternatively" | "else" => true
+    "or" => not states_bound(sentence, at)
+    "and/or" | "or/and" | "and-or" | "either" | "alternatively" | "else" => true
     "otherwise" => lower_at(sentence, at - 1) is not "unless" | "stated" | "specified" | "agreed"
     else => false
   }
+}
+
+// The "or" of "5 ms or less" and of "less than or equal to" offers no choice.
+fn states_bound(sentence: [Word], at: Int) -> Bool {
+  follows_amount = sentence[..at].last_items(2).any(word => word.is_number())
+  ends_phrase = lower_at(sentence, at + 2) is "" | "." | "," | ";" | "and"
+  (follows_amount and lower_at(sentence, at + 1) is "less" | "more" and ends_phrase)
+    or has_phrase_at(sentence, at - 1, "than or equal")
 }

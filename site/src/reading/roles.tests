@@ -38,3 +38,5 @@ expect with_role(:condition, "In safe mode it must log in the event log on reset
 expect with_role(:negation, "It must not wait, and end no later than noon.") == ["not"]
 expect with_role(:alternative, "Use A and/or B unless otherwise agreed.") == ["and/or"]
 expect read("It mustn’t block.")[1].negates()
+expect with_role(:alternative, "It must boot in 2 s or less, and log.").is_empty()
+expect force(read("Recursion is not permitted.")) == :mandatory

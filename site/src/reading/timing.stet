@@ -1,4 +1,5 @@
 // Finds phrases that ask for a timing without giving a number that a test could check.
+import json { Json }
 import ./lexicon
 import ./span { Span }
 import ./words { Word, has_phrase_at, lower_at }
@@ -10,6 +11,8 @@ pub table Gap | question: Str {
   duration    | "For how long, at least and at most?"
   bound       | "What is the worst case allowed?"
 }
+
+Gap is Json
 
 // `at` has the positions of the phrase's words.
 pub data Vague { at: Span, gap: Gap }

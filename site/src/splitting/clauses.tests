@@ -50,3 +50,9 @@ test "a clause that leans on the one before is only split on request" {
   expect split_fully("If hot, the unit shall log. It shall then halt.")
     == ["If hot, the unit shall log.", "If hot, it shall then halt."]
 }
+
+test "an opening with no word such as if is still carried, or else keeps the sentence whole" {
+  expect split("Having lost the link, the node shall stop and the host shall retry.")
+    == ["Having lost the link, the node shall stop.", "Having lost the link, the host shall retry."]
+  expect is_held("The link being down, the node shall stop and the host shall retry.", :condition)
+}

@@ -20,7 +20,9 @@ pub fn check(piece: Piece, fork: Fork) fails Hold {
     if fork.branches.any(item => links_to_next(piece.at(item))) { fail Hold.alternatives }
     if lists_conditions(head, piece.words[fork.head..fork.tail]) { fail Hold.condition }
     if has_role(tail, :marker) { fail Hold.tangled }
-  } else if fork.kind != :clauses and main.any(word => word.negates()) {
+  } else if fork.kind == :clauses {
+    if has_unshared_opening(piece.at(fork.branches[0])) { fail Hold.condition }
+  } else if main.any(word => word.negates()) {
     // "Shall not A and B" may forbid only the two together.
     fail Hold.negation
   }
@@ -51,6 +53,12 @@ fn without_asides(clause: [Word]) -> List<Word> {
   }
 
   kept
+}
+
+// Whatever comes before the first clause's subject may be a condition on the later clauses too.
+fn has_unshared_opening(clause: [Word]) -> Bool {
+  subject = clause[..words.find_role(clause, :binding) else 0]
+  lexicon.is_preposition(lower_at(subject, 0)) or subject.any(word => word.lower == ",")
 }
 
 fn offers_choice(clause: [Word]) -> Bool {

@@ -22,7 +22,7 @@ pub fn propose_objects(piece: Piece) -> Proposal? {
   // In "the log to the disk and the status to the host", each object is complete as it stands.
   are_complete = has_preposition(piece.at(first)) and has_preposition(piece.at(last))
   head = if are_complete { start } else { after_shared_start(all, first) }
-  tail = if are_complete { end } else { before_shared_end(all, last, first.to - head) }
+  tail = if are_complete { end } else { before_shared_end(all, last, all[head..first.to]) }
   fork = Fork { kind: :objects, head, branches: pieces.between(head, cuts, tail), tail }
   Proposal { fork, doubt: doubt_about(piece, fork, Span { from: start - 1, to: end }) }
 }
@@ -72,12 +72,13 @@ fn after_shared_start(all: [Word], first: Span) -> Int {
 
 // It ends before "to" in "the log and the status to the host", and before "access" in "read and
 // write access".
-fn before_shared_end(all: [Word], last: Span, first_size: Int) -> Int {
+fn before_shared_end(all: [Word], last: Span, first: [Word]) -> Int {
   for at in last.from + 1..last.to {
     if starts_complement(all[at]) or all[at].lower.ends_with("ly") { return at }
   }
 
-  if first_size == 1 and not lexicon.is_determiner(all[last.from].lower) {
+  is_modifier = first.size == 1 and not first[0].lower.ends_with("s")
+  if is_modifier and not lexicon.is_determiner(all[last.from].lower) {
     last.from + 1
   } else {
     last.to
@@ -97,9 +98,12 @@ fn doubt_about(piece: Piece, fork: Fork, predicate: Span) -> Doubt? {
   }
 
   shares_noun = fork.tail < predicate.to and not starts_complement(all[fork.tail])
+  is_bare_series = fork.branches.all(branch => branch.size() == 1)
+    or (fork.branches.size > 2 and not lexicon.is_determiner(all[fork.head].lower))
   are_alike = fork.branches.all(branch => lexicon.is_determiner(all[branch.from].lower))
-    or (fork.branches.all(branch => branch.size() == 1) and not shares_noun)
-  if not are_alike or piece.has(predicate, "of") { return :ambiguous }
+    or (is_bare_series and not shares_noun)
+  is_tangled = piece.has(predicate, "of") or piece.has(fork.branches[0], "be")
+  if not are_alike or is_tangled { return :ambiguous }
   endings.doubt_about(all[fork.branches[0].to..fork.tail])
 }
 

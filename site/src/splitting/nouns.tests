@@ -50,3 +50,11 @@ test "subjects are only split on request" {
   expect split(source) == [source]
   expect split_fully(source) == ["If hot, the fan shall run.", "If hot, the pump shall run."]
 }
+
+test "a long series needs no articles" {
+  expect split("It shall provide semaphores, mutexes and message queues.") == [
+    "It shall provide semaphores.",
+    "It shall provide mutexes.",
+    "It shall provide message queues.",
+  ]
+}

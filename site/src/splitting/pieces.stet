@@ -113,6 +113,7 @@ pub fn Piece.subject_start(self, clause: Int, binding: Int) -> Int {
     or lexicon.is_preposition(first.lower)
     or first.lower is "only" | "even"
     or lexicon.is_adverb(first.lower)
+    or first.lower.ends_with("ing")
   for at in reverse @exposed(clause, binding - 1) {
     if @words[at].lower == ":" or (has_opening and @words[at].lower is "," | "then") {
       return at + 1

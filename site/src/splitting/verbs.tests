@@ -77,3 +77,11 @@ test "a cut that may be a misreading is only offered" {
   expect doubts("It shall open the valve and close it.") == [:pronoun]
   expect doubts("It shall save the log and then halt.") == [:order]
 }
+
+test "a condition needn't start with if" {
+  expect split("It shall log the event and halt should the door open.").size == 1
+  expect split_fully("It shall log the event and halt for pressures above 5 bar.") == [
+    "It shall log the event for pressures above 5 bar.",
+    "It shall halt for pressures above 5 bar.",
+  ]
+}

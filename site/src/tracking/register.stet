@@ -1,0 +1,66 @@
+// Gives out identifiers. Matching only proposes which to reuse, and the register has the last word.
+import json { Json }
+import ./requirements { Requirement }
+
+// An identifier's requirement as it was last issued.
+pub data Entry is Json { requirement: Requirement, is_retired: Bool = false }
+
+// An identifier is a position in `entries`, which never gets shorter.
+pub type Register { pub readonly entries: List<Entry> = [] }
+  claim every method { keeps_retired(old @entries, @entries) }
+
+pub Register is Json
+
+// No identifier is forgotten, and one that's retired stays with the same words and heading.
+pub spec fn keeps_retired(before: [Entry], after: [Entry]) -> Bool {
+  after.size >= before.size and every id, was in before {
+    if was.is_retired {
+      after[id].requirement.wording == was.requirement.wording
+        and after[id].requirement.section == was.requirement.section
+    }
+  }
+}
+
+pub fn Register.new() -> Register { Register {} }
+
+pub fn label(id: Int) -> Text { "REQ-{(id + 1).zero_pad(3)}" }
+
+// Numbers an edition's requirements, and retires the identifiers that none of them got.
+pub fn Register.issue(edit self, edition: [Requirement], proposed: [Int?]) -> List<Int> {
+  require proposed.size == edition.size
+  claim keeps_retired(old @entries, @entries)
+  claim result.size == edition.size
+  claim every n, id in result { @entries.get(id) == Entry { requirement: edition[n] } }
+  claim every n, id in result { not result[..n].has(id) }
+  claim every id, entry in @entries { entry.is_retired == not result.has(id) }
+
+  // An identifier is reused only if that was proposed, and always if it's in force and still free.
+  claim every n, id in result { id >= old @entries.size or proposed[n] == id }
+  claim every n, wish in proposed {
+    if wish is some(id)
+        and (old @entries).get(id)?.is_retired == false
+        and not result[..n].has(id) {
+      result[n] == id
+    }
+  }
+
+  before = copy @entries
+  @entries = before.map(entry => Entry { ..entry, is_retired: true })
+  var ids = List<Int>()
+  for n, requirement in edition {
+    if proposed[n] is some(id) and may_reuse(before, id, requirement) and @entries[id].is_retired {
+      @entries[id] = Entry { requirement }
+      ids.push(id)
+    } else {
+      ids.push(@entries.size)
+      @entries.push(Entry { requirement })
+    }
+  }
+
+  ids
+}
+
+fn may_reuse(entries: [Entry], id: Int, requirement: Requirement) -> Bool {
+  entry = entries.get(id) else return false
+  not entry.is_retired or entry.requirement.is_same_as(requirement)
+}

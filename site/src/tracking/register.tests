@@ -1,0 +1,20 @@
+fn worded(wording: Str, section: Str = "") -> Requirement {
+  Requirement { wording, own_words: wording, section }
+}
+
+test "a retired identifier comes back only for the same words under the same heading" {
+  var register = Register()
+  expect register.issue([worded("a"), worded("b")], [none, none]) == [0, 1]
+  expect register.issue([worded("b, reworded")], [1]) == [1]
+  expect register.issue([worded("c"), worded("a", section: "Other")], [0, 0]) == [2, 3]
+  expect register.issue([worded("a")], [0]) == [0]
+  expect register.entries.map(entry => entry.is_retired) == [false, true, true, true]
+}
+
+test "an identifier that's proposed twice, or was never given, isn't used" {
+  var register = Register()
+  _ = register.issue([worded("a")], [none])
+  expect register.issue([worded("a"), worded("a"), worded("b")], [0, 0, 7]) == [0, 1, 2]
+}
+
+expect label(0) == "REQ-001" and label(1233) == "REQ-1234"

@@ -1,0 +1,54 @@
+import json { Json }
+import ../analysis { Finding }
+import ../reading/quoting
+import ../reading/roles { Force }
+import ../reading/span { Span }
+import ../reading/timing { Gap }
+import ../splitting/pieces { Piece }
+
+// A vague phrase, to take back to the customer.
+pub data Query is Json { phrase: Text, gap: Gap }
+
+// One obligation. It's saved whole, so a later version of the page can't change what was issued.
+pub data Requirement is Json {
+  wording: Text,
+  // The words that it doesn't share with the other pieces of its sentence.
+  own_words: Text,
+  section: Text = "",
+  clause: Text = "",
+  force: Force = :mandatory,
+  // Where its words are in the edition's text, in bytes.
+  spans: List<Span> = [],
+  queries: List<Query> = [],
+}
+
+// "It shall be logged" means something else under another heading.
+pub fn Requirement.is_same_as(self, other: Requirement) -> Bool {
+  @wording == other.wording and @section == other.section
+}
+
+// The customer's own words, with a gap marked wherever some were left out.
+pub fn Requirement.quotation(self, source: Str) -> Text {
+  @spans
+    .map(span => source[span.from..span.to].words().list().map(word => "{word}").join(" "))
+    .join(" […] ")
+}
+
+pub fn gather(source: Str, findings: [Finding]) -> List<Requirement> {
+  findings.flat_map(finding => finding.pieces.map(piece => requirement_of(source, finding, piece)))
+}
+
+fn requirement_of(source: Str, finding: Finding, piece: Piece) -> Requirement {
+  Requirement {
+    wording: quoting.sentence(source, piece.words),
+    own_words: quoting.plain_text(source, piece.at(piece.own)),
+    section: finding.section,
+    clause: finding.clause,
+    force: roles.force(piece.words) else panic("every piece has a binding word"),
+    spans: quoting.spans(source, piece.words),
+    queries: timing.find_vague(piece.words).map(vague => Query {
+      phrase: quoting.plain_text(source, piece.at(vague.at)),
+      gap: vague.gap,
+    }),
+  }
+}

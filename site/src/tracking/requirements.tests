@@ -1,0 +1,27 @@
+import ../samples/samples
+
+fn found_in(source: Str) -> List<Requirement> { gather(source, analysis.analyze(source, Map())) }
+
+fn letters(text: Str) -> List<u8> {
+  text.replace("[…]", "").lower_ascii().bytes.filter(c => c is not ' ' | '.')
+}
+
+test "a requirement points to its source words, even after letters of several bytes" {
+  source = "5 µs is short. If hot, it should log it\nall promptly."
+  [requirement] = found_in(source) else panic("only one sentence binds")
+  expect requirement.quotation(source) == "If hot, it should log it all promptly"
+  expect requirement.force == :recommended
+  expect requirement.queries == [Query { phrase: "promptly", gap: :deadline }]
+}
+
+test "a quotation marks the words that were left out" {
+  source = "It shall log the task and halt if hot."
+  expect found_in(source).map(it => it.quotation(source))
+    == ["It shall log the task […] if hot", "It shall […] halt if hot"]
+}
+
+test "every wording is the words that it points to" {
+  for it in found_in(samples.first) {
+    expect letters(it.wording) == letters(it.quotation(samples.first))
+  }
+}
