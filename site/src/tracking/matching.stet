@@ -1,0 +1,133 @@
+// Proposes which identifier each requirement of a new edition should keep.
+import ../reading/lexicon
+import ../reading/span { Span }
+import ../reading/words
+import ./register { Entry }
+import ./requirements { Requirement }
+
+// What the engineer has said about a wording: that it has this identifier, or that it's new.
+pub type Rulings = Map<Text, Int?>
+
+// How alike two wordings have to be, as a percentage, to be taken for one requirement.
+const least_likeness = 55
+
+// The identifier for each requirement so far, and those that have been given out.
+type Pairing { ids: List<Int?>, taken: Set<Int> = Set() }
+
+fn Pairing.offer(edit self, n: Int, id: Int) {
+  if @ids[n] is none and not @taken.has(id) {
+    @ids[n] = id
+    @taken.add(id)
+  }
+}
+
+// The surest evidence goes first, so a lookalike can't take an identifier from a survivor.
+pub fn propose(entries: [Entry], edition: [Requirement], rulings: Rulings) -> List<Int?> {
+  var pairing = Pairing { ids: List.filled(edition.size, none) }
+  twins = with_same_wording(entries, edition)
+  for (n, id) in twins {
+    if not entries[id].is_retired and entries[id].requirement.is_same_as(edition[n]) {
+      pairing.offer(n, id)
+    }
+  }
+
+  for n, requirement in edition {
+    if rulings.get(requirement.wording) is some(some(id)) and entries.get(id)?.is_retired == false {
+      pairing.offer(n, id)
+    }
+  }
+
+  for (n, id) in twins {
+    is_back = entries[id].requirement.is_same_as(edition[n])
+    has_moved = not entries[id].is_retired and not rulings.has(edition[n].wording)
+    if is_back or has_moved { pairing.offer(n, id) }
+  }
+
+  pair_lookalikes(edit pairing, entries, edition, rulings)
+  pairing.ids
+}
+
+// Each position in the edition, with each identifier that has its very words.
+fn with_same_wording(entries: [Entry], edition: [Requirement]) -> List<(Int, Int)> {
+  var ids = Map<Text, List<Int>>(), pairs = List<(Int, Int)>()
+  for id, entry in entries { ids.get_or_insert(entry.requirement.wording, []).push(id) }
+  for n, requirement in edition {
+    for id in ids.get(requirement.wording) else continue { pairs.push((n, id)) }
+  }
+
+  pairs
+}
+
+fn pair_lookalikes(
+  edit pairing: Pairing,
+  entries: [Entry],
+  edition: [Requirement],
+  rulings: Rulings,
+) {
+  var leaving = List<(Int, Gist)>()
+  for id, entry in entries {
+    if not entry.is_retired and not pairing.taken.has(id) {
+      leaving.push((id, gist(entry.requirement)))
+    }
+  }
+
+  var candidates = List<(Int, Int, Int)>()
+  for n, requirement in edition {
+    if leaving.is_empty() or pairing.ids[n] is not none or rulings.has(requirement.wording) {
+      continue
+    }
+
+    arriving = gist(requirement)
+    for (id, other) in leaving {
+      score = likeness(arriving, other)
+      if score >= least_likeness { candidates.push((-score, n, id)) }
+    }
+  }
+
+  for (_, n, id) in candidates.sorted() { pairing.offer(n, id) }
+}
+
+// The words that say something, in all of a requirement and in what it asks for.
+data Gist { whole: Set<Text>, duty: Set<Text> }
+
+fn gist(requirement: Requirement) -> Gist {
+  own = lower_words(requirement.own_words)
+  duty = own[(own.find_where(is_modal) else -1) + 1..]
+
+  // A vague phrase is expected to give way to a number, so it doesn't count.
+  vague = requirement.queries.flat_map(query => lower_words(query.phrase))
+  Gist { whole: telling(lower_words(requirement.wording), vague), duty: telling(duty, vague) }
+}
+
+fn telling(all: [Text], ignored: [Text]) -> Set<Text> {
+  Set.of(all.filter(word => is_telling(word) and not ignored.has(word)))
+}
+
+fn lower_words(text: Str) -> List<Text> {
+  words.scan(text, Span { from: 0, to: text.size }).map(word => word.lower)
+}
+
+fn is_modal(lower: Text) -> Bool { lower is "shall" | "must" | "should" | "will" | "may" }
+
+fn is_telling(lower: Text) -> Bool {
+  not is_modal(lower)
+    and not lexicon.is_preposition(lower)
+    and lower is not "the" | "a" | "an" | "be" | "." | "," | ":" | ";"
+}
+
+// The pieces of one sentence share most of their words, so their duties have to be alike too.
+fn likeness(a: Gist, b: Gist) -> Int {
+  duties = (percent_within(a.duty, b.whole) + percent_within(b.duty, a.whole)) / 2
+  if duties < least_likeness { return 0 }
+  wholes = (percent_within(a.whole, b.whole) + percent_within(b.whole, a.whole)) / 2
+  if wholes < least_likeness { 0 } else { (duties + wholes) / 2 }
+}
+
+fn percent_within(part: Set<Text>, other: Set<Text>) -> Int {
+  var shared = 0
+  for word in part {
+    if other.has(word) { shared += 1 }
+  }
+
+  100 * shared / max(part.size, 1)
+}

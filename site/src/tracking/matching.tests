@@ -1,0 +1,87 @@
+import ../analysis
+import ./register { Register }
+
+fn found_in(source: Str) -> List<Requirement> {
+  requirements.gather(source, analysis.analyze(source, Map()))
+}
+
+fn issue(edit numbered: Register, source: Str, rulings: Rulings = Map()) -> List<Int> {
+  edition = found_in(source)
+  numbered.issue(edition, propose(numbered.entries, edition, rulings))
+}
+
+fn ids_after(first: Str, second: Str, rulings: Rulings = Map()) -> List<Int> {
+  var numbered = Register()
+  _ = issue(edit numbered, first)
+  issue(edit numbered, second, rulings: rulings)
+}
+
+test "a requirement keeps its identifier when it's moved, renumbered or made into a list" {
+  expect ids_after(
+    "1.1 It shall log the task and halt.",
+    "Faults\n\n7.4 It shall:\n- halt\n- log the\n  task",
+  ) == [1, 0]
+}
+
+test "a reworded requirement keeps its identifier, and the closest wording wins" {
+  expect ids_after(
+    "It shall notify the monitor promptly.",
+    "It must notify the monitor within 2 ms.",
+  ) == [0]
+  expect ids_after(
+    "The fan shall start within 5 ms. The pump shall start within 5 ms.",
+    "The pump shall start within 2 ms. The fan shall start within 2 ms.",
+  ) == [1, 0]
+}
+
+test "a lookalike can't take the identifier of a requirement that survives" {
+  expect ids_after(
+    "It shall boot within 5 s.",
+    "It shall boot within 4 s. It shall boot within 5 s.",
+  ) == [1, 0]
+}
+
+test "a different duty under the same long condition is a new requirement" {
+  start = "When any periodic task misses its deadline twice, the scheduler shall"
+  expect ids_after("{start} log the task.", "{start} restart the task.") == [1]
+}
+
+test "the same words under two headings keep their own identifiers" {
+  expect ids_after("Fan\nIt shall run.\nPump\nIt shall run.", "Pump\nIt shall run.") == [1]
+}
+
+test "the engineer can overrule a match, or make one" {
+  var rulings: Rulings = Map()
+  rulings["It shall boot within 4 s."] = none
+  rulings["Startup must be quick."] = 0
+  expect ids_after("It shall boot within 5 s.", "It shall boot within 4 s.", rulings: rulings)
+    == [1]
+  expect ids_after("It shall boot within 5 s.", "Startup must be quick.", rulings: rulings) == [0]
+}
+
+type Few = Int where 0 <= it <= 3
+
+test "through any run of editions, survivors keep their identifiers and retired ones stay put" (
+  editions: List<Set<(Few, Few)>>,
+) {
+  var numbered = Register(), in_force = Map<Text, Int>(), last_wording = Map<Int, Text>()
+  for edition in editions {
+    var sentences = List<Text>()
+    for (unit, limit) in edition {
+      sentences.push("Unit {unit} shall start within 1{limit} ms.")
+    }
+
+    ids = issue(edit numbered, sentences.join(" "))
+    for n, id in ids {
+      if in_force.get(sentences[n]) is some(before) { expect id == before }
+      if not in_force.values().has(id) and last_wording.get(id) is some(was) {
+        expect was == sentences[n]
+      }
+
+      last_wording[id] = sentences[n]
+    }
+
+    in_force = Map()
+    for n, id in ids { in_force[sentences[n]] = id }
+  }
+}
