@@ -1,0 +1,47 @@
+fn after(texts: [Str]) -> Specification {
+  var kept = Specification()
+  for text in texts {
+    kept.paste(text)
+    kept.issue()
+  }
+
+  kept
+}
+
+fn last_changes(kept: Specification) -> List<Text> {
+  last = kept.issued.size - 1
+  editions.changes(kept.issued[..last], kept.issued[last]).map(it => "{it.id} {it.fate.name}")
+}
+
+test "each identifier's fate is reported" {
+  kept = after([
+    "Fan\nIt shall spin. It shall hum. It shall stop in 5 s. It shall glow. It shall rust.",
+    "Fan\nIt shall spin. It shall stop in 5 s. It shall glow. It shall rust.",
+    "Fan\nIt shall spin. It shall hum. It shall stop in 2 s.\nLamp\nIt shall glow. It shall dim.",
+  ])
+  expect last_changes(kept)
+    == ["0 unchanged", "1 reinstated", "2 reworded", "3 moved", "5 added", "4 retired"]
+}
+
+test "a draft that's discarded uses up no identifiers" {
+  var kept = after(["It shall spin."])
+  kept.paste("It shall hum. It shall glow.")
+  kept.discard_draft()
+  kept.issue()
+  expect kept == after(["It shall spin."])
+}
+
+test "pasting the same text, or undoing a choice, leaves no draft" {
+  var kept = after(["It shall spin.", "It shall spin."])
+  kept.choose("a split", false)
+  expect kept.newest_number() == 2
+  kept.choose("a split", none)
+  expect kept.draft is none and kept.issued.size == 1
+}
+
+test "a specification reads back as it was saved" {
+  var kept = after(["It shall spin promptly."])
+  kept.paste("It shall hum.")
+  kept.rule("It shall hum.", each(none, some(0)))
+  expect json.try_decode<Specification>(json.encode(kept)) == kept
+}
