@@ -1,12 +1,16 @@
 // All that's kept for one customer's specification. Pasted text is a draft until it's issued, so
 // trying a split or pasting the wrong thing uses up no identifiers.
 import json { Json }
+import unicode
 import ../analysis
 import ../splitting/breakdown { Choices }
 import ./editions { Edition, Numbered }
 import ./matching { Rulings }
 import ./register { Register }
 import ./requirements { Requirement }
+
+const longest_title = 60
+const heading_marks = ascii_set("# \t\r")
 
 pub data Draft is Json { text: Text, choices: Choices = Map(), rulings: Rulings = Map() }
 
@@ -42,6 +46,16 @@ fn Specification.set_draft(edit self, draft: Draft) {
 }
 
 pub fn Specification.paste(edit self, text: Str) { @set_draft(Draft { ..@working_draft(), text }) }
+
+// With no title, it goes by the start of its text.
+pub fn Specification.rename(edit self, title: Str) {
+  first_line = "{@working_draft().text.trim().cut('\n').0.trim_chars(heading_marks)}"
+  @title = if not title.is_blank() {
+    title.trim()
+  } else {
+    unicode.truncate(first_line, longest_title)
+  }
+}
 
 // A choice of none leaves the split as it was proposed.
 pub fn Specification.choose(edit self, split: Str, choice: Bool?) {

@@ -1,0 +1,46 @@
+// The page's state: the saved specifications, the one that's open, and what follows from it.
+import page
+import storage
+import ./analysis
+import ./tracking/editions
+import ./tracking/requirements
+import ./tracking/specification { Specification }
+
+live saved = storage.records<Specification>("specifications")
+
+// Each tab has its own, so that two specifications can be open side by side.
+live chosen_key = storage.slot("open", "", area: :session)
+
+pub live is_loading = @saved.is_loading
+
+pub live open_key = if @saved.all.has(@chosen_key.value) {
+  @chosen_key.value
+} else {
+  @saved.all.keys().last() else ""
+}
+
+pub live is_empty = @saved.all.is_empty()
+pub live open = @saved.all.get(@open_key) else Specification()
+
+live draft = @open.working_draft()
+pub live source = @draft.text
+pub live findings = analysis.analyze(@source, @draft.choices)
+live found = requirements.gather(@source, @findings)
+
+// The newest edition is the draft, if there is one.
+pub live newest = @open.newest(@found)
+pub live newest_number = @open.newest_number()
+pub live changes = editions.changes(@open.issued.first_items(max(@newest_number - 1, 0)), @newest)
+
+pub fn start(title: Str, text: Str) {
+  var started = Specification()
+  started.paste(text)
+  started.rename(title)
+  add(started)
+}
+
+fn add(added: Specification) {
+  key = page.uuid()
+  @saved.set(key, added)
+  @chosen_key.set(key)
+}

@@ -1,0 +1,15 @@
+import test_tabs { BrowserTab, css, open_tab }
+
+// A tab in which this text has just been pasted.
+pub fn pasted(text: Str) -> BrowserTab {
+  tab = open_tab("/")
+  tab.type("The customer’s text", text)
+  tab.click("Break it down")
+  tab
+}
+
+// Each requirement of the breakdown, after its identifier.
+pub fn listed(tab: BrowserTab) -> List<Text> {
+  (ids, wordings) = (tab.texts(css(".requirements .id")), tab.texts(css(".requirements .wording")))
+  List.filled_by(ids.size, n => "{ids[n]} {wordings[n]}")
+}

@@ -1,0 +1,91 @@
+// Works out how to color a passage and its requirements, and which source words to light up.
+import ./analysis { Finding }
+import ./reading/quoting { Quoted }
+import ./reading/timing { Vague }
+import ./reading/words { Word }
+import ./splitting/pieces { Piece }
+
+pub type Ink = plain | binding | condition | negation | alternative | vague
+
+// What a word is to one requirement.
+pub type Share = apart | inherited | own
+
+pub data Run { text: Text, ink: Ink, share: Share }
+
+pub data Line { depth: Int, runs: List<Run> }
+
+// The customer's words, with a line for each list item. `traced` is one of the passage's pieces.
+pub fn source_lines(source: Str, finding: Finding, traced: Int?) -> List<Line> {
+  all = finding.passage.words
+  var lines = List<Line>()
+  for at, quoted in quoting.quote(source, all) {
+    word = quoted.word
+    if word.role == :marker or lines.last()?.depth != word.depth {
+      lines.push(Line { depth: word.depth, runs: [] })
+    }
+
+    share = if finding.pieces.get(traced else -1) is some(piece) {
+      share_of(piece, word)
+    } else {
+      Share.apart
+    }
+
+    add_word(edit lines[lines.size - 1].runs, quoted, ink_of(all, at, finding.vague), share)
+  }
+
+  lines
+}
+
+pub fn wording_runs(source: Str, piece: Piece) -> List<Run> {
+  vague = timing.find_vague(piece.words)
+  var runs = List<Run>()
+  for at, quoted in quoting.quote_as_sentence(source, piece.words) {
+    add_word(
+      edit runs,
+      quoted,
+      ink_of(piece.words, at, vague),
+      if piece.own.has(at) { :own } else { :inherited },
+    )
+  }
+
+  add_run(edit runs, Run { text: ".", ink: :plain, share: :inherited })
+  runs
+}
+
+fn share_of(piece: Piece, word: Word) -> Share {
+  at = piece.words.find_where(other => other.span == word.span) else return :apart
+  if piece.own.has(at) { :own } else { :inherited }
+}
+
+fn ink_of(all: [Word], at: Int, vague: [Vague]) -> Ink {
+  if vague.any(phrase => phrase.at.has(at)) { return :vague }
+  if all[at].negates() { return :negation }
+  match all[at].role {
+    :binding => :binding
+    :condition | :limit => :condition
+    :alternative => :alternative
+    else => :plain
+  }
+}
+
+fn add_word(edit runs: List<Run>, quoted: Quoted, ink: Ink, share: Share) {
+  if quoted.follows_space and runs.last() is some(last) {
+    space = Run {
+      text: " ",
+      ink: if last.ink == ink { ink } else { :plain },
+      share: if last.share == share { share } else { :apart },
+    }
+
+    add_run(edit runs, space)
+  }
+
+  add_run(edit runs, Run { text: quoted.text, ink, share })
+}
+
+fn add_run(edit runs: List<Run>, run: Run) {
+  if edit runs.last() is some(last) and last.ink == run.ink and last.share == run.share {
+    last.text.add(run.text)
+  } else {
+    runs.push(run)
+  }
+}
