@@ -75,10 +75,34 @@ button.id[aria-pressed="true"] { background: var(--binding); color: var(--paper)
 .query { display: flex; gap: 0.3rem; padding-top: 0.2rem; color: var(--vague); font-size: 0.82rem; }
 .query svg { flex: none; margin-top: 0.15em; }
 
+/* The stages, and the splits that they propose */
+.stages { display: grid; grid-template-columns: repeat(4, minmax(0, 1fr)); gap: 0.5rem 1.5rem; margin: 0; padding: 0; list-style: none; }
+.stages li { position: relative; margin: 0; }
+.stages li + li::before { content: "→" / ""; position: absolute; top: 50%; right: 100%; width: 1.5rem; translate: 0 -50%; color: var(--muted-foreground); text-align: center; }
+.stages button { display: flex; gap: 0.75rem; align-items: center; width: 100%; height: 100%; padding: 0.6rem 0.9rem; text-align: start; }
+.stages button:hover { border-color: var(--stage); }
+.stages button[aria-pressed="true"] { border-color: var(--stage); box-shadow: 0 0 0 1px var(--stage); }
+.stages strong { color: var(--stage); font: 700 2rem / 1 var(--font-prose); }
+.stages small, .proposal small { display: block; color: var(--muted-foreground); font-size: 0.8rem; }
+.stage-binding, .stage-lists, .stage-splits { --stage: var(--binding); }
+.stage-timing { --stage: var(--vague); }
+.legend { display: flex; flex-wrap: wrap; gap: 0 0.7rem; margin: 0.15rem 0 0; font-size: 0.8rem; }
+p.legend { color: var(--muted-foreground); }
+.passage .proposal, .passage .held { display: flex; gap: 0.55rem; align-items: start; margin-top: 0.6rem; font-size: 0.82rem; font-weight: 400; line-height: 1.6; }
+.proposal input, .held svg { flex: none; }
+.held { color: var(--muted-foreground); }
+.held svg { margin-top: 0.2em; }
+.held b { color: var(--foreground); }
+.branch { margin-inline-start: 0.15rem; padding: 0.05rem 0.35rem; background: var(--desk); border: 1px solid var(--rule); border-radius: 4px; }
+.in-doubt { margin-inline: -0.5rem; padding: 0.5rem; border: 1px dashed var(--binding); border-radius: var(--radius); }
+.proposal .doubt { color: var(--binding); }
+
 @media (max-width: 48rem) {
-  .passage, .welcome .passage { grid-template-columns: minmax(0, 1fr); padding-inline: 0.75rem; }
+  .stages { grid-template-columns: repeat(2, minmax(0, 1fr)); gap: 0.5rem; }
+  .stages li + li::before, .stages small { display: none; }
+  .column-heads, .passage, .welcome .passage { grid-template-columns: minmax(0, 1fr); padding-inline: 0.75rem; }
   .column-heads, .heading { padding-inline: 0.75rem; }
-  .column-heads h2:first-child, .nothing { display: none; }
+  .column-heads > :first-child, .nothing { display: none; }
   .requirements li { grid-template-columns: auto minmax(0, 1fr); row-gap: 0; padding-inline: 0.25rem; }
   .tags { grid-column: 2; display: flex; }
 }

@@ -49,8 +49,17 @@ pub type Stage = binding | lists | splits | timing
 pub fn Finding.count(self, stage: Stage) -> Int {
   match stage {
     :binding => @passage.words.count(word => word.role == :binding)
-    :lists => @splits.count(split => split.kind == :list and split.outcome == :made)
-    :splits => @splits.count(split => split.kind != :list and split.outcome is not :held(_))
+    :lists => @splits_in(stage).count(split => split.outcome == :made)
+    :splits => @splits_in(stage).count(split => split.outcome is not :held(_))
     :timing => @vague.size
   }
+}
+
+pub fn Finding.splits_in(self, stage: Stage) -> List<Split> {
+  @splits.filter(split => stage == (if split.kind == :list { Stage.lists } else { Stage.splits }))
+}
+
+// A stage that refused to split a passage has still had a say in it.
+pub fn Finding.concerns(self, stage: Stage) -> Bool {
+  @count(stage) > 0 or not @splits_in(stage).is_empty()
 }

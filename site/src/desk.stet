@@ -2,6 +2,7 @@
 import page
 import storage
 import ./analysis
+import ./splitting/breakdown { Split }
 import ./tracking/editions
 import ./tracking/requirements
 import ./tracking/specification { Specification }
@@ -43,4 +44,12 @@ fn add(added: Specification) {
   key = page.uuid()
   @saved.set(key, added)
   @chosen_key.set(key)
+}
+
+pub fn choose(split: Split, is_wanted: Bool) {
+  is_as_proposed = is_wanted == (split.doubt is none)
+  @saved.change(
+    @open_key,
+    it => it.choose(split.key, if is_as_proposed { none } else { is_wanted }),
+  )
 }

@@ -1,19 +1,55 @@
 // The whole text and its requirements, side by side.
-import ../analysis { Finding }
+import ../analysis { Finding, Stage }
 import ../desk
+import ../highlights { Ink }
 import ../reading/quoting
 import ./passage { PassageRow }
+import ./splits { Splits }
+import ./stages { Stages }
 
 pub view BreakdownView() {
+  var stage: Stage? = none
+  live shown = desk.findings.filter(finding => @stage.map(it => finding.concerns(it)) else true)
+
+  total = desk.newest.items.size.with_noun("requirement", "requirements")
+
+  <Stages chosen={edit @stage}/>
+  if desk.newest.items.is_empty() {
+    <p class="alert warning">
+      "Nothing here binds anyone. A requirement needs a word such as “shall” or “must”."
+    </p>
+  }
   <div class="paper">
     <div class="column-heads">
-      <h2>"The customer wrote"</h2>
-      <h2>{desk.newest.items.size.with_noun("requirement", "requirements")}</h2>
+      <div>
+        <h2>"The customer wrote"</h2>
+        <Legend/>
+      </div>
+      <div>
+        if @stage is none {
+          <h2>{total}</h2>
+          <p class="legend">
+            "Inherited words are gray. Point at a requirement to see its source."
+          </p>
+        } else {
+          <h2>"{@shown.sum(finding => finding.pieces.size)} of {total}"</h2>
+          <button class="link legend" on.click={@stage = none}>"Show all"</button>
+        }
+      </div>
     </div>
+    if @shown.is_empty() { <p class="empty">"This stage found nothing."</p> }
     <div>
-      for finding in desk.findings row_height 120 { <Row finding={finding}/> }
+      for finding in @shown row_height 120 { <Row finding={finding}/> }
     </div>
   </div>
+}
+
+view Legend() {
+  <p class="legend">
+    for ink in Ink.all {
+      if ink != :plain { <span class="ink-{ink.name}">{ink.name}</span> }
+    }
+  </p>
 }
 
 view Row(finding: Finding) {
@@ -25,10 +61,11 @@ view Row(finding: Finding) {
     </h3>
   } else {
     <PassageRow
-      key={finding.pieces.size}
       source={desk.source}
       finding={finding}
       changes={desk.changes[finding.offset..finding.offset + finding.pieces.size]}
-    />
+    >
+      <Splits splits={finding.splits}/>
+    </PassageRow>
   }
 }

@@ -12,6 +12,12 @@ pub view PassageRow(source: Str, finding: Finding, changes: [Change], children: 
   var pinned: Int? = none
   live traced = if @pointed is none { @pinned } else { @pointed }
 
+  task let_go {
+    restart on finding.pieces
+
+    (@pointed, @pinned) = (none, none)
+  }
+
   <div class="passage" class.idle={finding.pieces.is_empty()}>
     <div class="original">
       <span class="clause">{finding.passage.label}</span>

@@ -1,0 +1,50 @@
+import test_tabs { css }
+import ../helpers { listed, pasted }
+import ../samples/samples
+
+with test_tabs
+
+test "a split can be undone and made again" {
+  tab = pasted("It shall log the task and halt if hot.")
+  expect tab.is_visible("Each also gets “if hot”.")
+  tab.click("Split 2 actions: log the task / halt")
+  tab.reload()
+  expect listed(tab) == ["REQ-001 It shall log the task and halt if hot."]
+  tab.click("Split 2 actions: log the task / halt")
+  expect listed(tab) == ["REQ-001 It shall log the task if hot.", "REQ-002 It shall halt if hot."]
+}
+
+test "a doubtful split waits for the engineer" {
+  tab = pasted("The fan and the pump shall run.")
+  expect tab.is_visible("Your call. These may only make sense together.")
+  expect not tab.is_checked("Split 2 subjects: The fan / the pump")
+  tab.click("Split 2 subjects: The fan / the pump")
+  expect listed(tab) == ["REQ-001 The fan shall run.", "REQ-002 The pump shall run."]
+}
+
+test "alternatives get a reason, and no switch" {
+  tab = pasted("It shall log the task and halt or wait.")
+  expect listed(tab).size == 1 and tab.count(css("[role=switch]")) == 0
+  expect tab.has_text(css(".held"), "It offers alternatives")
+}
+
+test "each stage counts its work, and narrows the text to it" {
+  tab = pasted(samples.first)
+  expect tab.texts(css(".stages strong")) == ["11", "2", "4", "3"]
+  expect tab.texts(css(".stages small"))[1..3]
+    == ["1 kept whole", "1 switched off · 2 more refused"]
+  tab.click(css(".stage-timing"))
+  expect tab.texts(css(".passage .clause")) == ["2.1", "3.1", "4.1"]
+  tab.click(css(".stage-lists"))
+  expect tab.texts(css(".passage .clause")) == ["2.3", "3.1", "4.3"]
+  expect tab.texts(css(".column-heads h2"))[1] == "6 of 18 requirements"
+}
+
+test "a text or a stage with nothing in it says so" {
+  tab = pasted("It is a fine day.")
+  expect tab.has_text(css(".alert"), "Nothing here binds anyone")
+  tab.click(css(".stage-timing"))
+  expect tab.is_visible("This stage found nothing.")
+  tab.click("Show all")
+  expect tab.texts(css("blockquote")) == ["It is a fine day."]
+}
