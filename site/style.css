@@ -29,6 +29,10 @@ h1 { font: 700 clamp(1.4rem, 3vw, 1.9rem) / 1.15 var(--font-prose); letter-spaci
 .paper { margin: 0; background: var(--paper); border: 1px solid var(--rule); border-radius: 12px; box-shadow: 0 1px 3px #0000000d; }
 textarea.paste { min-height: 8rem; max-height: 45vh; background: var(--paper); font: 1.05rem / 1.45 var(--font-prose); }
 
+dialog.text-dialog { width: min(52rem, 100vw - 1rem); max-width: none; }
+.text-dialog form { max-width: none; }
+.text-dialog textarea.paste { min-height: 35vh; }
+
 /* The first screen */
 .welcome { padding-top: 1.5rem; gap: 1.4rem; }
 .welcome h1 { font-size: clamp(2rem, 5vw, 3.2rem); }

@@ -1,7 +1,9 @@
 import icons { Icon }
+import widgets/dialog
+import widgets/toasts
 import ./desk
-import ./views/breakdown_view { BreakdownView }
 import ./views/welcome { Welcome }
+import ./views/workbench { Workbench }
 
 view Page() {
   <div class="frame">
@@ -13,10 +15,9 @@ view Page() {
     } else if desk.is_empty {
       <Welcome/>
     } else {
-      <main class="sheet">
-        <h1>{desk.open.title}</h1>
-        <BreakdownView/>
-      </main>
+      <Workbench key={desk.open_key}/>
     }
+    <dialog.ConfirmDialog/>
+    <toasts.ToastList/>
   </div>
 }

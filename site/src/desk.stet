@@ -30,7 +30,8 @@ live found = requirements.gather(@source, @findings)
 
 // The newest edition is the draft, if there is one.
 pub live newest = @open.newest(@found)
-pub live newest_number = @open.newest_number()
+pub live is_draft = @open.has_more_to_issue(@found)
+pub live newest_number = @open.issued.size + (if @is_draft { 1 } else { 0 })
 pub live changes = editions.changes(@open.issued.first_items(max(@newest_number - 1, 0)), @newest)
 
 pub fn start(title: Str, text: Str) {
@@ -53,3 +54,14 @@ pub fn choose(split: Split, is_wanted: Bool) {
     it => it.choose(split.key, if is_as_proposed { none } else { is_wanted }),
   )
 }
+
+pub fn revise(title: Str, text: Str) {
+  @saved.change(@open_key, it => {
+    it.paste(text)
+    it.rename(title)
+  })
+}
+
+pub fn discard_draft() { @saved.change(@open_key, it => it.discard_draft()) }
+
+pub fn issue() { @saved.change(@open_key, it => it.issue()) }

@@ -13,3 +13,16 @@ pub fn listed(tab: BrowserTab) -> List<Text> {
   (ids, wordings) = (tab.texts(css(".requirements .id")), tab.texts(css(".requirements .wording")))
   List.filled_by(ids.size, n => "{ids[n]} {wordings[n]}")
 }
+
+// A tab in which this text is edition 1.
+pub fn issued(text: Str) -> BrowserTab {
+  tab = pasted(text)
+  tab.click("Issue edition 1")
+  tab
+}
+
+pub fn revise(tab: BrowserTab, text: Str) {
+  tab.click("Paste a revision")
+  tab.type("The customer’s text", text)
+  tab.click("Break it down")
+}

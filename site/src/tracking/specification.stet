@@ -80,21 +80,29 @@ pub fn Specification.rule(edit self, wording: Str, id: Int?) {
 pub fn Specification.discard_draft(edit self) { @draft = none }
 
 pub fn Specification.issue(edit self) {
-  draft = @draft.take() else return
+  draft = @working_draft()
   found = requirements.gather(draft.text, analysis.analyze(draft.text, draft.choices))
+  if not @has_more_to_issue(found) { return }
   @issued.push(number(edit @identifiers, draft, found))
+  @draft = none
 }
 
-// The edition that the draft would be, given its requirements, or else the last to be issued.
+// `found` has the working draft's requirements. If a later version of the page reads the issued
+// text differently, that counts as a draft too.
+pub fn Specification.has_more_to_issue(self, found: [Requirement]) -> Bool {
+  @draft is not none or @in_force().map(item => item.requirement) != found
+}
+
+// The requirements of the last edition to be issued.
+pub fn Specification.in_force(self) -> List<Numbered> {
+  @issued.last_items(1).flat_map(last => last.items)
+}
+
+// The edition that the draft would be, or else the last to be issued.
 pub fn Specification.newest(self, found: [Requirement]) -> Edition {
-  draft = @draft else return @issued.last() else Edition {}
+  if not @has_more_to_issue(found) { return @issued.last() else Edition {} }
   var scratch = copy @identifiers
-  number(edit scratch, draft, found)
-}
-
-// Editions are counted from 1.
-pub fn Specification.newest_number(self) -> Int {
-  @issued.size + (if @draft is none { 0 } else { 1 })
+  number(edit scratch, @working_draft(), found)
 }
 
 fn number(edit identifiers: Register, draft: Draft, found: [Requirement]) -> Edition {

@@ -34,7 +34,7 @@ test "a draft that's discarded uses up no identifiers" {
 test "pasting the same text, or undoing a choice, leaves no draft" {
   var kept = after(["It shall spin.", "It shall spin."])
   kept.choose("a split", false)
-  expect kept.newest_number() == 2
+  expect kept.draft is not none
   kept.choose("a split", none)
   expect kept.draft is none and kept.issued.size == 1
 }

@@ -62,6 +62,7 @@ view Row(finding: Finding) {
   } else {
     <PassageRow
       source={desk.source}
+      shows_fates={desk.newest_number > 1}
       finding={finding}
       changes={desk.changes[finding.offset..finding.offset + finding.pieces.size]}
     >

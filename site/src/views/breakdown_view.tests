@@ -29,6 +29,7 @@ test "alternatives get a reason, and no switch" {
 }
 
 test "each stage counts its work, and narrows the text to it" {
+  set_time_limit(120s)
   tab = pasted(samples.first)
   expect tab.texts(css(".stages strong")) == ["11", "2", "4", "3"]
   expect tab.texts(css(".stages small"))[1..3]

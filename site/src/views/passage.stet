@@ -2,12 +2,18 @@
 import icons { Icon }
 import ../analysis { Finding }
 import ../highlights { Run }
-import ../tracking/editions { Change }
+import ../tracking/editions { Change, Fate }
 import ../tracking/register
 import ../tracking/requirements { Query }
 
 // `changes` has an item for each of the passage's requirements.
-pub view PassageRow(source: Str, finding: Finding, changes: [Change], children: view()) {
+pub view PassageRow(
+  source: Str,
+  finding: Finding,
+  changes: [Change],
+  shows_fates: Bool = false,
+  children: view(),
+) {
   var pointed: Int? = none
   var pinned: Int? = none
   live traced = if @pointed is none { @pinned } else { @pointed }
@@ -54,6 +60,7 @@ pub view PassageRow(source: Str, finding: Finding, changes: [Change], children: 
               <Queries queries={change.requirement.queries}/>
             </div>
             <span class="tags">
+              if shows_fates and change.fate != :unchanged { <FateBadge fate={change.fate}/> }
               force = change.requirement.force
               if force != :mandatory { <span class="badge">{force.label}</span> }
             </span>
@@ -74,4 +81,15 @@ pub view Queries(queries: [Query]) {
   for i, query in queries key i {
     <p class="query"><Icon name={icons.timer}/>"“{query.phrase}” is vague. {query.gap.question}"</p>
   }
+}
+
+pub view FateBadge(fate: Fate) {
+  <span class="badge {tone_of(fate)}">{fate.label}</span>
+}
+
+table tone_of(fate: Fate) -> Literal {
+  :reworded or :moved   => "warning"
+  :added or :reinstated => "success"
+  :retired              => "danger"
+  :unchanged            => "muted"
 }

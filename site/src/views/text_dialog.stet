@@ -1,0 +1,65 @@
+// Takes the text of a revised edition, or a correction to the draft's.
+import widgets/dialog
+import widgets/toasts
+import ../desk
+import ../samples/samples
+
+pub view TextDialog(on.close) {
+  var is_revision = not desk.is_draft
+  var text = if desk.is_draft { "{desk.source}" } else { "" }
+  var title = copy desk.open.title
+
+  fn save() {
+    desk.revise(@title, @text)
+    if not desk.is_draft {
+      toasts.show("The text is the same as edition {desk.newest_number}.")
+    }
+
+    on.close()
+  }
+
+  action cancel() {
+    skip if running
+
+    is_untouched = @text.is_blank() or @text == desk.source
+    if is_untouched
+        or await dialog.confirm(
+          "Throw this text away?",
+          accept: "Throw away",
+          decline: "Keep editing",
+        ) {
+      await on.close()
+    }
+  }
+
+  heading = if @is_revision { "Paste a revised edition" } else { "Edit the draft" }
+
+  <dialog.AlertDialog class="text-dialog" aria-label={heading} on.close={cancel()}>
+    <form on.submit={save()}>
+      <hgroup>
+        <h2>{heading}</h2>
+        <p>"Give the whole text. No identifier is fixed or retired until you issue it."</p>
+      </hgroup>
+      <label>"Title" <input value={edit @title}/></label>
+      <label>
+        "The customer’s text" <textarea class="paste" autofocus value={edit @text}></textarea>
+      </label>
+      <div class="row">
+        if @text.is_blank() {
+          <button type="button" class="small" on.click={@text = desk.source}>
+            "Start from the current text"
+          </button>
+          if desk.source == samples.first {
+            <button type="button" class="small" on.click={@text = samples.second}>
+              "Use the sample’s revision"
+            </button>
+          }
+        }
+      </div>
+      <footer>
+        <button type="button" class="ghost" on.click={cancel()}>"Cancel"</button>
+        <button class="primary" disabled={@text.is_blank()}>"Break it down"</button>
+      </footer>
+    </form>
+  </dialog.AlertDialog>
+}

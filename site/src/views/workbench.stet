@@ -1,0 +1,78 @@
+// The open specification: its heading, what can be done with its edition, and its tabs.
+import icons { Icon }
+import widgets/dialog
+import widgets/toasts
+import ../desk
+import ../tracking/specification { Specification }
+import ./breakdown_view { BreakdownView }
+import ./text_dialog { TextDialog }
+
+pub view Workbench() {
+  var is_pasting = false
+
+  <main class="sheet">
+    <header class="row">
+      <h1>{desk.open.title}</h1>
+      <span class="badge edition" class.warning={desk.is_draft} class.success={not desk.is_draft}>
+        "Edition {desk.newest_number}, {if desk.is_draft { "draft" } else { "issued" }}"
+      </span>
+      <div class="row end actions">
+        if desk.is_draft {
+          if desk.newest_number > 1 and desk.open.draft is not none {
+            <button class="ghost" on.click={discard()}>"Discard draft"</button>
+          }
+          <button on.click={@is_pasting = true}><Icon name={icons.pencil}/>"Edit text"</button>
+          <button class="primary" disabled={desk.newest.items.is_empty()} on.click={issue()}>
+            <Icon name={icons.stamp}/>"Issue edition {desk.newest_number}"
+          </button>
+        } else {
+          <button class="primary" on.click={@is_pasting = true}>
+            <Icon name={icons.clipboard_paste}/>"Paste a revision"
+          </button>
+        }
+      </div>
+    </header>
+    <BreakdownView/>
+    if @is_pasting { <TextDialog on.close={@is_pasting = false}/> }
+  </main>
+}
+
+pub action issue() {
+  skip if running
+
+  seen = copy desk.open
+  retiring = desk.changes.count(change => change.fate == :retired)
+  if retiring > 0 {
+    question = "Retire {retiring.with_noun("identifier", "identifiers")}?"
+    detail = "A retired identifier is never given to a different requirement."
+    if not await dialog.confirm(question, detail: detail, accept: "Retire and issue") { return }
+    if has_changed_since(seen) { return }
+  }
+
+  desk.issue()
+  toasts.show(
+    "Edition {desk.newest_number} is issued, and its identifiers are fixed.",
+    kind: :success,
+  )
+}
+
+action discard() {
+  skip if running
+
+  seen = copy desk.open
+  detail = "Its text and your choices go, and edition {desk.newest_number - 1} stays as it was."
+  is_sure = await dialog.confirm(
+    "Discard this draft?",
+    detail: detail,
+    accept: "Discard",
+    is_destructive: true,
+  )
+  if is_sure and not has_changed_since(seen) { desk.discard_draft() }
+}
+
+// An answer only holds for what the engineer was asked about.
+fn has_changed_since(seen: Specification) -> Bool {
+  if desk.open == seen { return false }
+  toasts.show("Another tab changed this specification, so nothing was done.", kind: :warning)
+  true
+}
