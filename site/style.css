@@ -24,7 +24,9 @@ html, body { background: var(--desk); }
 .bar, .sheet { max-width: 78rem; margin-inline: auto; padding-inline: clamp(0.75rem, 3vw, 2rem); }
 .bar { display: flex; align-items: center; gap: 0.5rem; min-height: 3.5rem; }
 .logo { display: flex; align-items: center; gap: 0.45rem; margin-inline-end: auto; color: var(--binding); font: italic 700 1.45rem var(--font-prose); }
-.sheet { display: grid; grid-template-columns: minmax(0, 1fr); gap: 1rem; padding-block: 0.25rem 4rem; }
+.sheet, .panel { display: grid; grid-template-columns: minmax(0, 1fr); gap: 1rem; }
+.sheet { padding-block: 0.25rem 4rem; }
+.panel { margin: 0; padding: 0; }
 h1 { font: 700 clamp(1.4rem, 3vw, 1.9rem) / 1.15 var(--font-prose); letter-spacing: -0.01em; overflow-wrap: anywhere; }
 .paper { margin: 0; background: var(--paper); border: 1px solid var(--rule); border-radius: 12px; box-shadow: 0 1px 3px #0000000d; }
 textarea.paste { min-height: 8rem; max-height: 45vh; background: var(--paper); font: 1.05rem / 1.45 var(--font-prose); }
@@ -101,7 +103,22 @@ p.legend { color: var(--muted-foreground); }
 .in-doubt { margin-inline: -0.5rem; padding: 0.5rem; border: 1px dashed var(--binding); border-radius: var(--radius); }
 .proposal .doubt { color: var(--binding); }
 
+/* Changes between editions */
+.compared { width: auto; background-color: var(--paper); }
+.tally { margin: 0; color: var(--muted-foreground); }
+.changes { margin: 0; padding: 0; list-style: none; overflow: clip; }
+.change { display: grid; grid-template-columns: 4.5rem 5.5rem minmax(0, 1fr) 12.5rem; gap: 0.4rem 0.75rem; align-items: baseline; margin: -1px 0 0; padding: 0.75rem 1.25rem; border-top: 1px solid var(--rule); }
+.change p { margin: 0; }
+.change .bare { margin: 0; padding: 0; border: 0; background: none; }
+.fate-retired .wording { color: var(--muted-foreground); text-decoration: line-through; }
+.ruling { justify-self: end; }
+.candidates { max-width: min(36rem, 95vw); }
+.candidates button { height: auto; white-space: normal; text-align: start; }
+.whole-text { padding: 1.25rem; font-family: var(--font-prose); }
+
 @media (max-width: 48rem) {
+  .change { grid-template-columns: auto 1fr; padding-inline: 0.75rem; }
+  .change .wording, .ruling { grid-column: 1 / -1; justify-self: start; }
   .stages { grid-template-columns: repeat(2, minmax(0, 1fr)); gap: 0.5rem; }
   .stages li + li::before, .stages small { display: none; }
   .column-heads, .passage, .welcome .passage { grid-template-columns: minmax(0, 1fr); padding-inline: 0.75rem; }

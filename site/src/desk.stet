@@ -62,6 +62,8 @@ pub fn revise(title: Str, text: Str) {
   })
 }
 
+pub fn rule(wording: Str, id: Int?) { @saved.change(@open_key, it => it.rule(wording, id)) }
+
 pub fn discard_draft() { @saved.change(@open_key, it => it.discard_draft()) }
 
 pub fn issue() { @saved.change(@open_key, it => it.issue()) }

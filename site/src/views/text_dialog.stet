@@ -4,7 +4,7 @@ import widgets/toasts
 import ../desk
 import ../samples/samples
 
-pub view TextDialog(on.close) {
+pub view TextDialog(on.revise, on.close) {
   var is_revision = not desk.is_draft
   var text = if desk.is_draft { "{desk.source}" } else { "" }
   var title = copy desk.open.title
@@ -13,6 +13,8 @@ pub view TextDialog(on.close) {
     desk.revise(@title, @text)
     if not desk.is_draft {
       toasts.show("The text is the same as edition {desk.newest_number}.")
+    } else if @is_revision {
+      on.revise()
     }
 
     on.close()

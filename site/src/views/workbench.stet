@@ -1,14 +1,22 @@
 // The open specification: its heading, what can be done with its edition, and its tabs.
 import icons { Icon }
 import widgets/dialog
+import widgets/tabs
 import widgets/toasts
 import ../desk
 import ../tracking/specification { Specification }
 import ./breakdown_view { BreakdownView }
+import ./changes_view { ChangesView }
 import ./text_dialog { TextDialog }
+
+table Tab   | label: Str {
+  breakdown | "Breakdown"
+  changes   | "Changes"
+}
 
 pub view Workbench() {
   var is_pasting = false
+  var tab = Tab.breakdown
 
   <main class="sheet">
     <header class="row">
@@ -32,8 +40,24 @@ pub view Workbench() {
         }
       </div>
     </header>
-    <BreakdownView/>
-    if @is_pasting { <TextDialog on.close={@is_pasting = false}/> }
+    <tabs.Tabs
+      id="views"
+      aria-label="Views"
+      items={Tab.all}
+      selected={@tab}
+      on.select={@tab = value}
+    >
+      view label(item) { {item.label} }
+    </tabs.Tabs>
+    <tabs.Panel id="views" class="panel">
+      match @tab {
+        :breakdown => <BreakdownView/>
+        :changes => <ChangesView key={desk.newest_number}/>
+      }
+    </tabs.Panel>
+    if @is_pasting {
+      <TextDialog on.revise={@tab = :changes} on.close={@is_pasting = false}/>
+    }
   </main>
 }
 

@@ -11,6 +11,7 @@ test "survivors keep their identifiers, and a retired one isn't given out again"
   tab.click("Retire and issue")
   tab.reload()
   revise(tab, "It shall glow. It shall spin.")
+  tab.click("Breakdown")
   expect listed(tab) == ["REQ-003 It shall glow.", "REQ-001 It shall spin."]
   expect tab.texts(css(".tags .badge")) == ["New"]
   expect tab.texts(css(".edition")) == ["Edition 3, draft"]
@@ -22,6 +23,7 @@ test "the wrong text can be discarded" {
   expect tab.is_disabled("Issue edition 2")
   tab.click("Discard draft")
   tab.click("Discard")
+  tab.click("Breakdown")
   expect listed(tab) == ["REQ-001 It shall spin."]
   expect tab.texts(css(".edition")) == ["Edition 1, issued"]
 }

@@ -1,0 +1,46 @@
+import test_tabs { css }
+import ../helpers { issued, revise }
+import ../samples/samples
+
+with test_tabs
+
+test "the sample's revision rewords three requirements, adds three and retires one" {
+  set_time_limit(120s)
+  tab = issued(samples.first)
+  tab.click("Changes")
+  expect tab.is_visible("Nothing to compare yet")
+  tab.click("Paste a revision")
+  tab.click("Use the sample’s revision")
+  tab.click("Break it down")
+  expect tab.texts(css(".tally")) == ["3 reworded · 3 new · 1 retired · 14 unchanged"]
+  expect tab.texts(css(".fate-reworded .id")) == ["REQ-005", "REQ-007", "REQ-015"]
+  expect tab.texts(css(".fate-added .id")) == ["REQ-019", "REQ-020", "REQ-021"]
+  expect tab.texts(css(".fate-retired .wording")) == ["The runtime shall provide a serial console."]
+  expect tab.texts(css(".change del")).any(text => text.contains("promptly"))
+  tab.click("Compare the whole text")
+  expect tab.has_text(css(".whole-text"), "5 Security")
+}
+
+test "a match can be overruled and restored, but only until it's issued" {
+  tab = issued("It shall boot within 5 s.")
+  revise(tab, "It shall boot within 4 s.")
+  tab.click("Not the same requirement as REQ-001")
+  expect tab.texts(css(".change .id, .change .badge")) == ["REQ-002", "New", "REQ-001", "Retired"]
+  tab.click("REQ-002 is a rewording of")
+  tab.click("REQ-001 It shall boot within 5 s.")
+  tab.click("Issue edition 2")
+  tab.click("Changes")
+  expect tab.texts(css(".change .id, .change .badge")) == ["REQ-001", "Reworded"]
+  expect not tab.is_visible("Not the same requirement as REQ-001")
+}
+
+test "an earlier edition's changes can be looked up" {
+  tab = issued("It shall spin.")
+  revise(tab, "Fan\nIt shall spin.")
+  tab.click("Issue edition 2")
+  revise(tab, "Fan\nIt shall spin. It is blue.")
+  expect tab.is_visible("No requirement has changed.")
+  tab.type("Editions to compare", "From edition 1 to 2")
+  expect tab.is_visible("It was under no heading, and is now under “Fan”.")
+  expect tab.count(css(".ruling button")) == 0
+}
