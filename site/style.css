@@ -116,6 +116,28 @@ p.legend { color: var(--muted-foreground); }
 .candidates button { height: auto; white-space: normal; text-align: start; }
 .whole-text { padding: 1.25rem; font-family: var(--font-prose); }
 
+/* The checklist */
+.passed { --status: var(--condition); }
+.failed { --status: var(--negation); }
+.retest { --status: #e0a020; }
+.untested { --status: light-dark(#d9d3c6, #46433e); }
+.progress, .progress ul { display: flex; flex-wrap: wrap; gap: 0.4rem 1.25rem; align-items: center; margin: 0; padding: 0; list-style: none; }
+.progress li { margin: 0; }
+.progress li::before { content: ""; display: inline-block; width: 0.6rem; height: 0.6rem; margin-inline-end: 0.4rem; background: var(--status); border-radius: 50%; }
+.meter { display: flex; flex: 1 1 16rem; height: 0.7rem; border-radius: 1rem; overflow: hidden; }
+.meter span { background: var(--status); transition: flex-grow 0.2s; }
+.checklist { --background: var(--paper); padding: 1rem; }
+.checklist td.wrap { width: 100%; }
+.checklist td input { min-width: 11rem; }
+.duty { padding-block: 0.25rem; overflow-wrap: anywhere; text-align: start; }
+.duty p { margin: 0; }
+.verdict { display: grid; grid-template-columns: auto auto; gap: 0.3rem; justify-content: start; }
+.verdict .badge { grid-column: 1 / -1; }
+.verdict [aria-pressed="true"] { background: var(--status); color: var(--paper); }
+.excerpt { --popover-width: min(32rem, 92vw); }
+.excerpt p { margin: 0; color: var(--muted-foreground); font: 1.05rem / 1.55 var(--font-prose); white-space: pre-wrap; }
+.excerpt mark { background: var(--own-wash); color: var(--foreground); }
+
 @media (max-width: 48rem) {
   .change { grid-template-columns: auto 1fr; padding-inline: 0.75rem; }
   .change .wording, .ruling { grid-column: 1 / -1; justify-self: start; }

@@ -3,6 +3,7 @@ import page
 import storage
 import ./analysis
 import ./splitting/breakdown { Split }
+import ./tracking/checklist { Row, Status }
 import ./tracking/editions
 import ./tracking/requirements
 import ./tracking/specification { Specification }
@@ -33,6 +34,10 @@ pub live newest = @open.newest(@found)
 pub live is_draft = @open.has_more_to_issue(@found)
 pub live newest_number = @open.issued.size + (if @is_draft { 1 } else { 0 })
 pub live changes = editions.changes(@open.issued.first_items(max(@newest_number - 1, 0)), @newest)
+
+live issued_items = @open.in_force()
+pub live in_force = Map.of(@issued_items, item => (item.id, item.requirement))
+pub live checklist_rows = checklist.rows(@issued_items, @open.log)
 
 pub fn start(title: Str, text: Str) {
   var started = Specification()
@@ -67,3 +72,7 @@ pub fn rule(wording: Str, id: Int?) { @saved.change(@open_key, it => it.rule(wor
 pub fn discard_draft() { @saved.change(@open_key, it => it.discard_draft()) }
 
 pub fn issue() { @saved.change(@open_key, it => it.issue()) }
+
+pub fn mark(row: Row, status: Status) { @saved.change(@open_key, it => it.log.mark(row, status)) }
+
+pub fn set_note(id: Int, note: Str) { @saved.change(@open_key, it => it.log.notes[id] = note) }

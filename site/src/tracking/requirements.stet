@@ -34,6 +34,11 @@ pub fn Requirement.quotation(self, source: Str) -> Text {
     .join(" […] ")
 }
 
+// The line of the source that it starts on, counting from 1.
+pub fn Requirement.line(self, source: Str) -> Int {
+  source[..@spans.first()?.from else 0].count("\n") + 1
+}
+
 pub fn gather(source: Str, findings: [Finding]) -> List<Requirement> {
   findings.flat_map(finding => finding.pieces.map(piece => requirement_of(source, finding, piece)))
 }

@@ -4,6 +4,7 @@ import json { Json }
 import unicode
 import ../analysis
 import ../splitting/breakdown { Choices }
+import ./checklist { TestLog }
 import ./editions { Edition, Numbered }
 import ./matching { Rulings }
 import ./register { Register }
@@ -16,6 +17,7 @@ pub data Draft is Json { text: Text, choices: Choices = Map(), rulings: Rulings 
 
 pub type Specification {
   pub title: Text = "",
+  pub log: TestLog = TestLog {},
   pub readonly draft: Draft? = none,
   pub readonly issued: List<Edition> = [],
   pub readonly identifiers: Register = Register(),

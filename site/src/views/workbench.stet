@@ -7,10 +7,12 @@ import ../desk
 import ../tracking/specification { Specification }
 import ./breakdown_view { BreakdownView }
 import ./changes_view { ChangesView }
+import ./checklist_view { ChecklistView }
 import ./text_dialog { TextDialog }
 
 table Tab   | label: Str {
   breakdown | "Breakdown"
+  checklist | "Checklist"
   changes   | "Changes"
 }
 
@@ -30,7 +32,11 @@ pub view Workbench() {
             <button class="ghost" on.click={discard()}>"Discard draft"</button>
           }
           <button on.click={@is_pasting = true}><Icon name={icons.pencil}/>"Edit text"</button>
-          <button class="primary" disabled={desk.newest.items.is_empty()} on.click={issue()}>
+          <button
+            class="primary"
+            disabled={desk.newest.items.is_empty()}
+            on.click={if await issue() { @tab = :checklist }}
+          >
             <Icon name={icons.stamp}/>"Issue edition {desk.newest_number}"
           </button>
         } else {
@@ -52,6 +58,7 @@ pub view Workbench() {
     <tabs.Panel id="views" class="panel">
       match @tab {
         :breakdown => <BreakdownView/>
+        :checklist => <ChecklistView/>
         :changes => <ChangesView key={desk.newest_number}/>
       }
     </tabs.Panel>
@@ -61,16 +68,18 @@ pub view Workbench() {
   </main>
 }
 
-pub action issue() {
-  skip if running
-
+// Returns whether the edition was issued.
+fn issue() -> Bool {
   seen = copy desk.open
   retiring = desk.changes.count(change => change.fate == :retired)
   if retiring > 0 {
     question = "Retire {retiring.with_noun("identifier", "identifiers")}?"
     detail = "A retired identifier is never given to a different requirement."
-    if not await dialog.confirm(question, detail: detail, accept: "Retire and issue") { return }
-    if has_changed_since(seen) { return }
+    if not await dialog.confirm(question, detail: detail, accept: "Retire and issue") {
+      return false
+    }
+
+    if has_changed_since(seen) { return false }
   }
 
   desk.issue()
@@ -78,6 +87,7 @@ pub action issue() {
     "Edition {desk.newest_number} is issued, and its identifiers are fixed.",
     kind: :success,
   )
+  true
 }
 
 action discard() {

@@ -30,7 +30,7 @@ test "the wrong text can be discarded" {
 
 test "changing a split of an issued edition starts a draft, and changing it back ends that" {
   tab = issued("It shall log the task and halt.")
-  expect listed(tab).size == 2
+  tab.click("Breakdown")
   tab.click(css("[role=switch]"))
   expect tab.texts(css(".edition")) == ["Edition 2, draft"]
   tab.click(css("[role=switch]"))

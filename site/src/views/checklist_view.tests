@@ -1,0 +1,60 @@
+import test_tabs { becomes_true, css, open_tab }
+import ../helpers { issued, pasted, revise }
+
+with test_tabs
+
+test "there's no checklist until an edition is issued" {
+  tab = pasted("It shall spin.")
+  tab.click("Checklist")
+  expect tab.is_visible("No checklist yet")
+  tab.click("Issue edition 1")
+  expect tab.texts(css("td .id, td .wording")) == ["REQ-001", "It shall spin."]
+}
+
+test "results and notes are counted and kept, and a second press clears a result" {
+  tab = issued("It shall spin. It shall hum. It shall glow. It shall stop.")
+  for button in [
+    "Pass REQ-001", "Fail REQ-002", "Pass REQ-002", "Fail REQ-003", "Pass REQ-004", "Pass REQ-004",
+  ] {
+    tab.click(button)
+  }
+
+  tab.type("Note on REQ-003", "TC-7")
+  tab.reload()
+  tab.click("Checklist")
+  expect tab.texts(css(".progress li")) == ["2 passed", "1 failed", "0 to retest", "1 untested"]
+  expect tab.value("Note on REQ-003") == "TC-7"
+}
+
+test "a pass survives a revision only if the requirement is unchanged" {
+  tab = issued("It shall spin. It shall boot within 5 s. It shall hum.")
+  for n in 1..=3 { tab.click("Pass REQ-00{n}") }
+  revise(tab, "It shall boot within 4 s. It shall spin.")
+  tab.click("Checklist")
+  expect tab.has_text(css(".alert"), "edition 1’s checklist")
+  expect tab.texts(css(".progress b")) == ["3", "0", "0", "0"]
+  tab.click("Issue edition 2")
+  tab.click("Retire and issue")
+  expect tab.texts(css(".progress b")) == ["1", "0", "1", "0"]
+  expect tab.texts(css("td .id, td .badge")) == ["REQ-002", "Changed since tested", "REQ-001"]
+}
+
+test "an identifier opens its words in the issued text, even while there's a draft" {
+  tab = issued("Café\n\nIf hot, it shall:\n- spin\n- hum")
+  revise(tab, "It shall glow.")
+  tab.click("Checklist")
+  tab.click("Source of REQ-002")
+  expect tab.texts(css(".excerpt mark")) == ["If hot, it shall", "hum"]
+  expect tab.is_visible("Edition 1, line 3")
+}
+
+test "two tabs can tick off the same checklist" {
+  tab = issued("It shall spin. It shall hum.")
+  other = open_tab("/")
+  other.click("Checklist")
+  tab.click("Pass REQ-001")
+  other.click("Fail REQ-002")
+  for it in [tab, other] {
+    expect becomes_true(5s, () => it.texts(css(".progress b")) == ["1", "1", "0", "0"])
+  }
+}
