@@ -5,6 +5,7 @@ import widgets/menus
 import ../desk
 import ../reading/roles { Force }
 import ../tracking/checklist { Row, Status }
+import ./export_menu { ExportMenu }
 import ./passage { Queries }
 
 const statuses = Status.all.map(it => FilterOption { value: it.name, label: it.label })
@@ -44,6 +45,7 @@ pub view ChecklistView() {
   <Progress rows={desk.checklist_rows}/>
   <div class="paper checklist">
     <DataTable table={@table} label="Checklist">
+      view buttons() { <ExportMenu/> }
       view cell(row, field) {
         match field {
           "label" => <SourceButton row={row}/>
