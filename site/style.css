@@ -31,6 +31,8 @@ h1 { font: 700 clamp(1.4rem, 3vw, 1.9rem) / 1.15 var(--font-prose); letter-spaci
 .paper { margin: 0; background: var(--paper); border: 1px solid var(--rule); border-radius: 12px; box-shadow: 0 1px 3px #0000000d; }
 textarea.paste { min-height: 8rem; max-height: 45vh; background: var(--paper); font: 1.05rem / 1.45 var(--font-prose); }
 
+.text-field { display: grid; gap: 0.75rem; justify-items: stretch; padding: 0; border: 0; text-align: start; }
+.text-field.dropping { outline: 2px dashed var(--binding); outline-offset: 6px; }
 dialog.text-dialog { width: min(52rem, 100vw - 1rem); max-width: none; }
 .text-dialog form { max-width: none; }
 .text-dialog textarea.paste { min-height: 35vh; }

@@ -13,7 +13,11 @@ live saved = storage.records<Specification>("specifications")
 // Each tab has its own, so that two specifications can be open side by side.
 live chosen_key = storage.slot("open", "", area: :session)
 
+var wants_another = false
+
 pub live is_loading = @saved.is_loading
+pub live is_starting = @wants_another or @saved.all.is_empty()
+pub live has_unreadable = not @saved.unreadable.is_empty()
 
 pub live open_key = if @saved.all.has(@chosen_key.value) {
   @chosen_key.value
@@ -21,7 +25,7 @@ pub live open_key = if @saved.all.has(@chosen_key.value) {
   @saved.all.keys().last() else ""
 }
 
-pub live is_empty = @saved.all.is_empty()
+pub live titles = @saved.all.map((key, it) => (key, it.title))
 pub live open = @saved.all.get(@open_key) else Specification()
 
 live draft = @open.working_draft()
@@ -39,6 +43,13 @@ live issued_items = @open.in_force()
 pub live in_force = Map.of(@issued_items, item => (item.id, item.requirement))
 pub live checklist_rows = checklist.rows(@issued_items, @open.log)
 
+// Otherwise a tab that was never told what to open would jump to one that another tab adds.
+task stay_on_open {
+  restart on @open_key
+
+  if not @open_key.is_empty() { @chosen_key.set(@open_key) }
+}
+
 pub fn start(title: Str, text: Str) {
   var started = Specification()
   started.paste(text)
@@ -46,11 +57,20 @@ pub fn start(title: Str, text: Str) {
   add(started)
 }
 
-fn add(added: Specification) {
+pub fn add(added: Specification) {
   key = page.uuid()
   @saved.set(key, added)
-  @chosen_key.set(key)
+  switch_to(key)
 }
+
+pub fn ask_for_another() { @wants_another = true }
+
+pub fn switch_to(key: Str) {
+  @chosen_key.set(key)
+  @wants_another = false
+}
+
+pub fn delete(key: Str) { @saved.remove(key) }
 
 pub fn choose(split: Split, is_wanted: Bool) {
   is_as_proposed = is_wanted == (split.doubt is none)

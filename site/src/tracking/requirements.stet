@@ -34,6 +34,11 @@ pub fn Requirement.quotation(self, source: Str) -> Text {
     .join(" […] ")
 }
 
+pub fn Requirement.lies_in(self, source: Str) -> Bool {
+  edges = @spans.flat_map(span => [span.from, span.to])
+  edges.is_sorted() and edges.all(at => source.is_boundary(at))
+}
+
 // The line of the source that it starts on, counting from 1.
 pub fn Requirement.line(self, source: Str) -> Int {
   source[..@spans.first()?.from else 0].count("\n") + 1

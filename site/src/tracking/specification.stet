@@ -35,6 +35,19 @@ pub Specification is Json
 
 pub fn Specification.new() -> Specification { Specification {} }
 
+// A file may have been edited by hand, so its editions have to agree with its register.
+pub fn from_backup(text: Str) -> Specification? {
+  restored = try json.try_decode<Specification>(text)
+  entries = restored.identifiers.entries
+  is_sound = restored.issued.all(edition => {
+    edition.items.all(
+      item => 0 <= item.id < entries.size and item.requirement.lies_in(edition.text)
+    )
+  })
+
+  if is_sound and not restored.working_draft().text.is_blank() { restored } else { none }
+}
+
 // The draft, or else one that would change nothing.
 pub fn Specification.working_draft(self) -> Draft { @draft else @as_issued() }
 

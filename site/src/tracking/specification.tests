@@ -45,3 +45,11 @@ test "a specification reads back as it was saved" {
   kept.rule("It shall hum.", each(none, some(0)))
   expect json.try_decode<Specification>(json.encode(kept)) == kept
 }
+
+test "a backup whose editions don't fit its register or its text is refused" {
+  backup = json.encode(after(["It shall spin."]))
+  expect from_backup(backup) is not none
+  expect from_backup(backup.replace(`"id":0`, `"id":1`)) is none
+  expect from_backup(backup.replace(`"to":13`, `"to":99`)) is none
+  expect from_backup(`{"name":"something else"}`) is none
+}

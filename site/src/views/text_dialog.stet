@@ -3,6 +3,7 @@ import widgets/dialog
 import widgets/toasts
 import ../desk
 import ../samples/samples
+import ./text_field { TextField }
 
 pub view TextDialog(on.revise, on.close) {
   var is_revision = not desk.is_draft
@@ -43,21 +44,23 @@ pub view TextDialog(on.revise, on.close) {
         <p>"Give the whole text. No identifier is fixed or retired until you issue it."</p>
       </hgroup>
       <label>"Title" <input value={edit @title}/></label>
-      <label>
-        "The customer’s text" <textarea class="paste" autofocus value={edit @text}></textarea>
-      </label>
-      <div class="row">
+      <TextField
+        text={edit @text}
+        file_label="Open a text file"
+        takes_focus={true}
+        on.file={@text = value}
+      >
         if @text.is_blank() {
-          <button type="button" class="small" on.click={@text = desk.source}>
+          <button type="button" on.click={@text = desk.source}>
             "Start from the current text"
           </button>
           if desk.source == samples.first {
-            <button type="button" class="small" on.click={@text = samples.second}>
+            <button type="button" on.click={@text = samples.second}>
               "Use the sample’s revision"
             </button>
           }
         }
-      </div>
+      </TextField>
       <footer>
         <button type="button" class="ghost" on.click={cancel()}>"Cancel"</button>
         <button class="primary" disabled={@text.is_blank()}>"Break it down"</button>
