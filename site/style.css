@@ -8,6 +8,7 @@
   --font-code: ui-monospace, "SF Mono", Menlo, Consolas, "Liberation Mono", monospace;
   --desk: light-dark(#f5f2ec, #161514);
   --paper: light-dark(#fff, #201f1d);
+  --background: var(--paper);
   --rule: light-dark(#e7e2d8, #35332f);
   --binding: light-dark(#2f4bb5, #a3b5ff);
   --condition: light-dark(#0a6e62, #62d3c2);
@@ -87,7 +88,7 @@ button.id[aria-pressed="true"] { background: var(--binding); color: var(--paper)
 .stages { display: grid; grid-template-columns: repeat(4, minmax(0, 1fr)); gap: 0.5rem 1.5rem; margin: 0; padding: 0; list-style: none; }
 .stages li { position: relative; margin: 0; }
 .stages li + li::before { content: "→" / ""; position: absolute; top: 50%; right: 100%; width: 1.5rem; translate: 0 -50%; color: var(--muted-foreground); text-align: center; }
-.stages button { display: flex; gap: 0.75rem; align-items: center; width: 100%; height: 100%; padding: 0.6rem 0.9rem; text-align: start; }
+.stages button { display: flex; gap: 0.75rem; align-items: center; justify-content: start; width: 100%; height: 100%; padding: 0.6rem 0.9rem; text-align: start; }
 .stages button:hover { border-color: var(--stage); }
 .stages button[aria-pressed="true"] { border-color: var(--stage); box-shadow: 0 0 0 1px var(--stage); }
 .stages strong { color: var(--stage); font: 700 2rem / 1 var(--font-prose); }
@@ -101,17 +102,18 @@ p.legend { color: var(--muted-foreground); }
 .held { color: var(--muted-foreground); }
 .held svg { margin-top: 0.2em; }
 .held b { color: var(--foreground); }
-.branch { margin-inline-start: 0.15rem; padding: 0.05rem 0.35rem; background: var(--desk); border: 1px solid var(--rule); border-radius: 4px; }
+.branch { display: inline-block; margin-bottom: 0.2rem; padding: 0 0.35rem; background: var(--desk); border: 1px solid var(--rule); border-radius: 4px; }
 .in-doubt { margin-inline: -0.5rem; padding: 0.5rem; border: 1px dashed var(--binding); border-radius: var(--radius); }
 .proposal .doubt { color: var(--binding); }
 
 /* Changes between editions */
 .compared { width: auto; background-color: var(--paper); }
 .tally { margin: 0; color: var(--muted-foreground); }
-.changes { margin: 0; padding: 0; list-style: none; overflow: clip; }
+.changes { display: flow-root; margin: 0; padding: 0; list-style: none; overflow: clip; }
 .change { display: grid; grid-template-columns: 4.5rem 5.5rem minmax(0, 1fr) 12.5rem; gap: 0.4rem 0.75rem; align-items: baseline; margin: -1px 0 0; padding: 0.75rem 1.25rem; border-top: 1px solid var(--rule); }
 .change p { margin: 0; }
-.change .bare { margin: 0; padding: 0; border: 0; background: none; }
+/* One sentence needs no count of changed paragraphs. */
+.change .bare > :first-child { display: none; }
 .fate-retired .wording { color: var(--muted-foreground); text-decoration: line-through; }
 .ruling { justify-self: end; }
 .candidates { max-width: min(36rem, 95vw); }
@@ -128,9 +130,8 @@ p.legend { color: var(--muted-foreground); }
 .progress li::before { content: ""; display: inline-block; width: 0.6rem; height: 0.6rem; margin-inline-end: 0.4rem; background: var(--status); border-radius: 50%; }
 .meter { display: flex; flex: 1 1 16rem; height: 0.7rem; border-radius: 1rem; overflow: hidden; }
 .meter span { background: var(--status); transition: flex-grow 0.2s; }
-.checklist { --background: var(--paper); padding: 1rem; }
-.checklist td.wrap { width: 100%; }
-.checklist td input { min-width: 11rem; }
+.checklist { padding: 1rem 1.25rem; }
+.checklist td input { width: 100%; }
 .duty { padding-block: 0.25rem; overflow-wrap: anywhere; text-align: start; }
 .duty p { margin: 0; }
 .verdict { display: grid; grid-template-columns: auto auto; gap: 0.3rem; justify-content: start; }
@@ -141,6 +142,7 @@ p.legend { color: var(--muted-foreground); }
 .excerpt mark { background: var(--own-wash); color: var(--foreground); }
 
 @media (max-width: 48rem) {
+  .checklist td.wrap { flex: 1 0 100%; grid-column: 1 / -1; }
   .change { grid-template-columns: auto 1fr; padding-inline: 0.75rem; }
   .change .wording, .ruling { grid-column: 1 / -1; justify-self: start; }
   .stages { grid-template-columns: repeat(2, minmax(0, 1fr)); gap: 0.5rem; }
@@ -150,4 +152,12 @@ p.legend { color: var(--muted-foreground); }
   .column-heads > :first-child, .nothing { display: none; }
   .requirements li { grid-template-columns: auto minmax(0, 1fr); row-gap: 0; padding-inline: 0.25rem; }
   .tags { grid-column: 2; display: flex; }
+}
+
+@media print {
+  html, body { background: none; }
+  .bar, .actions, [role="tablist"] { display: none; }
+  .paper { border: 0; box-shadow: none; }
+  .passage { break-inside: avoid; }
+  .verdict [aria-pressed="true"] { print-color-adjust: exact; }
 }

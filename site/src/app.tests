@@ -1,5 +1,5 @@
 import test_tabs { css, open_tab }
-import ./helpers { listed, pasted }
+import ./helpers { issued, listed, pasted, revise }
 
 with test_tabs
 
@@ -24,4 +24,21 @@ test "pasted text is broken down, named by its first line, and kept" {
   expect tab.texts(css(".idle blockquote")) == ["It is small."]
   expect tab.texts(css(".tags .badge")) == ["Recommended"]
   expect tab.is_visible("3 requirements")
+}
+
+test "every tab fits a phone" {
+  tab = issued("It shall log the task and halt within 5 ms.")
+  revise(tab, "It shall log the task and halt within 2 ms.")
+  tab.resize(390, 800)
+  for name in ["Breakdown", "Changes", "Checklist"] {
+    tab.click(name)
+    expect not tab.overflows_horizontally(css("html"))
+  }
+}
+
+test "clicking about at random breaks nothing" {
+  set_time_limit(120s)
+  tab = issued("It shall log the task and halt promptly. It shall:\n- spin\n- hum")
+  revise(tab, "It shall log the task and halt within 2 ms. It shall glow.")
+  expect tab.run_random_steps(40) succeeds
 }

@@ -17,13 +17,13 @@ const timings = [
 ]
 
 const columns = [
-  column("label", "Identifier", cell_class: "card-top"),
+  column("label", "Identifier", width: 112, cell_class: "card-top"),
   column("wording", "Requirement", sortable: false, cell_class: "wrap", also_shows: ["clause"]),
-  column("section", "Section", filter: true, hidden: true),
-  column("force", "Force", options: forces, hidden: true),
-  column("is_vague", "Timing", options: timings, hidden: true),
-  column("status", "Result", options: statuses),
-  column("note", "Note", sortable: false),
+  column("section", "Section", filter: true, hidden: true, width: 140),
+  column("force", "Force", options: forces, hidden: true, width: 130),
+  column("is_vague", "Timing", options: timings, hidden: true, width: 100),
+  column("status", "Result", options: statuses, width: 172),
+  column("note", "Note", sortable: false, width: 210),
 ]
 
 pub view ChecklistView() {

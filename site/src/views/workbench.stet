@@ -83,10 +83,7 @@ fn issue() -> Bool {
   }
 
   desk.issue()
-  toasts.show(
-    "Edition {desk.newest_number} is issued, and its identifiers are fixed.",
-    kind: :success,
-  )
+  toasts.show("Edition {desk.newest_number} is issued.", kind: :success)
   true
 }
 
