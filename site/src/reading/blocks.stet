@@ -87,9 +87,15 @@ fn Block.breaks_off(self, last_size: Int) -> Bool {
 }
 
 fn is_unmarked_item(previous: Block, line: Line) -> Bool {
-  if mentions_duty(line.words) or line.words[0].lower == "#" { return false }
-  if previous.last_word() == ":" { return true }
-  previous.marker?.style == :unmarked and not line.follows_gap and not closes_list(previous, line)
+  if line.words[0].lower == "#" { return false }
+
+  // Either the lead-in binds, or else all of its items do.
+  (binds, previous_binds) = (mentions_duty(line.words), mentions_duty(previous.words))
+  if previous.last_word() == ":" { return not (binds and previous_binds) }
+  previous.marker?.style == :unmarked
+    and binds == previous_binds
+    and not line.follows_gap
+    and not closes_list(previous, line)
 }
 
 fn goes_on(previous: Block, line: Line) -> Bool {

@@ -5,8 +5,13 @@ import ./quoting
 import ./roles
 import ./words { Word, has_role, lower_at }
 
-// `label` is the number that the customer gave it, if any.
-pub data Passage { label: Text, words: List<Word>, is_heading: Bool = false }
+// `marker` is the number or the bullet that the customer gave it, if any, and `label` is its text.
+pub data Passage {
+  label: Text = "",
+  marker: List<Word> = [],
+  words: List<Word>,
+  is_heading: Bool = false,
+}
 
 pub fn read(source: Str) -> List<Passage> {
   var passages = List<Passage>()
@@ -15,7 +20,7 @@ pub fn read(source: Str) -> List<Passage> {
     label = quoting.plain_text(source, marker)
     if block.is_heading {
       title = block.words.filter(word => word.lower != "#")
-      passages.push(Passage { label, words: title, is_heading: true })
+      passages.push(Passage { label, marker, words: title, is_heading: true })
       continue
     }
 
@@ -23,13 +28,34 @@ pub fn read(source: Str) -> List<Passage> {
       if edit passages.last() is some(last) and (block.depth > 0 or continues(last, sentence)) {
         if i == 0 { last.words.extend(marker) }
         last.words.extend(sentence)
+      } else if i == 0 {
+        passages.push(Passage { label, marker, words: sentence })
       } else {
-        passages.push(Passage { label: if i == 0 { label } else { "" }, words: sentence })
+        passages.push(Passage { words: sentence })
       }
+
+      if block.depth == 0 and ends_with_alternative(sentence) { gather_series(edit passages) }
     }
   }
 
   passages
+}
+
+// In "(a) …; (b) …; or (c) …" with no lead-in, only the "or" shows that (a) was an alternative.
+fn gather_series(edit passages: List<Passage>) {
+  while passages.get(passages.size - 2) is some(earlier) and is_unfinished(earlier) {
+    last = passages.remove(passages.size - 1)
+    passages[passages.size - 1].words.extend(last.marker + last.words)
+  }
+}
+
+fn is_unfinished(passage: Passage) -> Bool {
+  last = passage.words.last() else return false
+  not passage.is_heading and last.lower != "." and last.depth == 0
+}
+
+fn ends_with_alternative(all: [Word]) -> Bool {
+  all.last_where(word => not word.is_glue())?.role == :alternative
 }
 
 fn marker_words(block: Block) -> List<Word> {
@@ -74,7 +100,7 @@ fn continues(previous: Passage, sentence: [Word]) -> Bool {
 }
 
 fn is_alternative(previous: [Word], sentence: [Word]) -> Bool {
-  previous.last_where(word => not word.is_glue())?.role == :alternative
+  ends_with_alternative(previous)
     or sentence.first_where(word => word.lower != "(")?.lower is some("or" | "and/or" | "else")
     or sentence.any(word => word.lower is "alternatively" | "instead")
     or sentence[0].lower == "otherwise"
@@ -111,5 +137,6 @@ fn is_consequence(sentence: [Word]) -> Bool {
 
   binding = words.find_role(sentence, :binding) else return false
   sentence[0].lower == "then"
+    or (sentence[0].lower is "it" | "they" and lower_at(sentence, binding + 1) == "also")
     or (lower_at(sentence, binding + 1) == "then" and sentence[0].role != :condition)
 }

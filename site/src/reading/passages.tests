@@ -24,6 +24,7 @@ test "a sentence stays with one that it qualifies" {
     "Otherwise it shall halt.",
     "This does not apply during boot.",
     "It shall then halt.",
+    "It shall also halt.",
     "In that case it shall halt.",
   )
   gap = each(" ", "\n\n")
@@ -32,6 +33,8 @@ test "a sentence stays with one that it qualifies" {
 
 test "bullets that are joined by or stay together, even with no lead-in" {
   expect texts("- It shall log, or\n- It shall halt.") == ["It shall log, or - It shall halt."]
+  expect texts("It boots.\n(a) It shall log;\n(b) It shall wait; or\n(c) It shall halt.")
+    == ["It boots.", "It shall log; (b) It shall wait; or (c) It shall halt."]
 }
 
 test "a duty stays with a list of conditions that comes before it" {

@@ -93,7 +93,7 @@ fn tail_offers_choice(tail: [Word]) -> Bool {
 fn links_to_next(item: [Word]) -> Bool {
   for at, word in item {
     is_set_off =
-      lower_at(item, at - 1) == ";" or lower_at(item, at + 1) is "," | ")" | "-" | "failing"
+      lower_at(item, at - 1) == ";" or lower_at(item, at + 1) is "," | "(" | ")" | "-" | "failing"
     if word.role == :alternative and word.depth == item[0].depth and is_set_off { return true }
   }
 

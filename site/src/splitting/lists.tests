@@ -40,6 +40,7 @@ test "a list of alternatives stays whole" {
     "It shall:\n- log\n\nOR\n\n- halt",
     "It shall:\n- log and/or\n- halt",
     "It shall:\n- log or, failing that,\n- halt",
+    "It shall use:\n- CAN or (if absent)\n- SPI",
     "It shall either:\n- log\n- halt",
     "It shall use at least one of:\n- CAN\n- SPI",
     "One of the following shall be used:\n- CAN\n- SPI",
@@ -74,4 +75,9 @@ test "steps in an order are only expanded on request" {
   source = "It shall do these in order:\n1. save\n2. halt"
   expect doubts(source) == [:order]
   expect split(source).size == 1 and split_fully(source).size == 2
+}
+
+test "a condition reaches every line under it, even with no bullets" {
+  expect split("When idle:\nThe unit shall log.\nThe fan shall stop.\n\nIt shall hum.")
+    == ["When idle: the unit shall log.", "When idle: the fan shall stop.", "It shall hum."]
 }
