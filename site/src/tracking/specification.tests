@@ -53,3 +53,10 @@ test "a backup whose editions don't fit its register or its text is refused" {
   expect from_backup(backup.replace(`"to":13`, `"to":99`)) is none
   expect from_backup(`{"name":"something else"}`) is none
 }
+
+test "a long specification keeps every identifier when it's turned upside down" {
+  sentences = List.filled_by(1000, n => "Unit {n} shall log the fault and halt.")
+  kept = after([sentences.join("\n"), sentences.reversed().join("\n")])
+  expect kept.in_force()[0].id == 1998
+  expect last_changes(kept).count(change => change.ends_with("unchanged")) == 2000
+}

@@ -24,6 +24,10 @@ test "results and notes are counted and kept, and a second press clears a result
   tab.click("Checklist")
   expect tab.texts(css(".progress li")) == ["2 passed", "1 failed", "0 to retest", "1 untested"]
   expect tab.value("Note on REQ-003") == "TC-7"
+  expect (tab.attribute(css(".meter .passed"), "style") else "").contains("flex-grow: 2")
+  expect (tab.attribute(css(".meter .retest"), "style") else "").contains("flex-grow: 0")
+  tab.type("Search", "glow")
+  expect becomes_true(2s, () => tab.texts(css("td .id")) == ["REQ-003"])
 }
 
 test "a pass survives a revision only if the requirement is unchanged" {

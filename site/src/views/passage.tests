@@ -19,3 +19,10 @@ test "vague timing is marked in the source, and queried on just the requirement 
   expect tab.texts(css(".query"))
     == ["“promptly” is vague. How soon, and measured from which event?"]
 }
+
+test "each kind of word has the color that the legend gives it" {
+  tab = pasted("If hot or wet, it shall not start.")
+  inks = ["condition", "alternative", "binding", "negation"]
+  expect inks.flat_map(ink => tab.texts(css("blockquote .ink-{ink}")))
+    == ["If", "or", "shall", "not"]
+}
