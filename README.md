@@ -24,11 +24,11 @@ The proofs about splitting go by the role that each word was given. **Finding se
 
 **Every requirement points to its exact source words.**
 - Proved: a split adds no word and reorders none, and can only drop words that were read as bullets, punctuation, "and" or "but". Each word of a wording is the source's text at that word's place, apart from capitals.
-- Only tested: joining those words into a sentence, which adds a full stop, and the positions and line numbers that are saved, highlighted and exported.
+- Only tested: applying one split after another to get the final pieces, joining their words into a sentence, which adds a full stop, and the positions and line numbers that are saved, highlighted and exported.
 
 **It retains their conditions and negations.**
 - Proved: each item of a list gets every word around the list. Each piece of a sentence gets every condition before the first binding word. It gets every other condition too, unless the piece has a condition of its own, or has its own binding word after the condition, or the condition opens a later piece ("and, if hot, open"). It gets every earlier negation, unless it has a binding word of its own.
-- Only tested: that "shall not A and B", "only A and B" and a list of conditions stay whole, and that safe splits are made at all.
+- Only tested: that "shall not A and B", "only A and B" and a list of conditions stay whole, that a closing deadline such as "within 5 ms" is shared, and that safe splits are made at all.
 
 **Alternatives joined by "or" are never split.**
 - Proved: no split parts an "or" from the words on either side of it, and a sentence is split only if every piece gets every "or" in it. No switch overrides this, so "shall log A or B, and shall halt" stays whole too.
