@@ -85,3 +85,35 @@ test "a condition needn't start with if" {
     "It shall halt for pressures above 5 bar.",
   ]
 }
+
+test "any phrase between commas after the binding word is inherited" {
+  phrase = each(
+    "on a watchdog alarm",
+    "at a minimum",
+    "by default",
+    "with the door open",
+    "at the end of each frame",
+  )
+  expect split("The drive shall, {phrase}, stop the motor and apply the brake.")
+    == ["The drive shall, {phrase}, stop the motor.", "The drive shall, {phrase}, apply the brake."]
+}
+
+test "a phrase between commas and a closing condition are both inherited" {
+  expect split(
+    "The kernel shall, at a minimum, log the fault and notify the host if the queue is full."
+  )
+    == [
+      "The kernel shall, at a minimum, log the fault if the queue is full.",
+      "The kernel shall, at a minimum, notify the host if the queue is full.",
+    ]
+}
+
+test "steps in an order are only split on request" {
+  source = "The kernel shall, in order, stop the tasks, flush the log and reset."
+  expect split(source) == [source] and doubts(source) == [:order]
+  expect split_fully(source) == [
+    "The kernel shall, in order, stop the tasks.",
+    "The kernel shall, in order, flush the log.",
+    "The kernel shall, in order, reset.",
+  ]
+}
