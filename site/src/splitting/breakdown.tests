@@ -1,4 +1,4 @@
-import ./helpers { split, split_fully }
+import ./helpers { split, split_by, split_fully }
 
 type Link = comma | and_too | or_else
 type Shape = one_shall | a_shall_each | a_subject_each | bullets | letters
@@ -76,6 +76,57 @@ test "no split loses a condition, a negation or an alternative" (
 test "duties that are all joined by and are all parted" (sentence: Sentence) {
   duties = sentence.duties.map(_ => Duty { link: :and_too, is_negated: false })
   expect split(Sentence { ..sentence, duties }.text()).size == duties.size
+}
+
+fn pick(choices: [Text], number: u8) -> Text { choices[number % choices.size] }
+
+const bindings: List<Text> = ["shall", "must also", "will", "is required to", "shall be able to"]
+
+// A phrase is made of one or two of these.
+const phrase_parts: List<Text> = [
+  "on a watchdog alarm",
+  "by default",
+  "if hot",
+  "however",
+  "within 2 bar",
+  "time permitting",
+  "with the door open and the key held",
+  "with no operator present",
+  "on an alarm or a stall",
+  "only on Mondays",
+  "to protect the motor",
+  "in a safe, controlled manner",
+  "in turn",
+  "on start, reset and shutdown",
+  "for tasks, timers and queues",
+  "where the host must wait",
+  "to limit the current, protect the motor and avoid the stall",
+  "for faults (slips, stalls)",
+]
+
+const predicates: List<Text> = [
+  "stop the thing0 and apply the thing1",
+  "log thing0, quiesce the thing1 and notify the thing2 if idle",
+  "record the thing0, the thing1 and the thing2",
+  "detect and report the thing0",
+  "be logged and counted as thing0",
+  "provide the following:\n- the thing0 and the thing1\n- the thing2",
+]
+
+test "a phrase after a binding word is in all of that word's requirements, and is never one itself" (
+  binding: u8,
+  first_part: u8,
+  second_part: u8?,
+  predicate: u8,
+  follows_clause: Bool,
+  switches: u8,
+) {
+  rest = second_part.map(it => ", {pick(phrase_parts, it)}") else ""
+  start = "unit {pick(bindings, binding)}, {pick(phrase_parts, first_part)}{rest}, "
+  opening = if follows_clause { "The fan shall spin, and the" } else { "The" }
+  for wording in split_by("{opening} {start}{pick(predicates, predicate)}.", switches) {
+    expect wording == "The fan shall spin." or wording.contains(start) and wording.contains("thing")
+  }
 }
 
 const soup: List<Text> = [

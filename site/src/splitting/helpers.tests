@@ -16,11 +16,17 @@ pub fn split(source: Str, choices: Choices = Map()) -> List<Text> {
 }
 
 // The requirements that come of a text if the engineer takes every split on offer.
-pub fn split_fully(source: Str) -> List<Text> {
+pub fn split_fully(source: Str) -> List<Text> { split_by(source, 0xff) }
+
+// The same, if each switch that appears is set by the next bit of `switches`.
+pub fn split_by(source: Str, switches: u8) -> List<Text> {
   var choices: Choices = Map()
   loop {
     count = choices.size
-    for it in break_all(source, choices).flat_map(found => found.splits) { choices[it.key] = true }
+    for it in break_all(source, choices).flat_map(found => found.splits) {
+      if not choices.has(it.key) { choices[it.key] = (switches >> (choices.size % 8)) & 1 == 1 }
+    }
+
     if choices.size == count { return split(source, choices: choices) }
   }
 }
