@@ -34,6 +34,11 @@ The proofs about splitting go by the role that each word was given. **Finding se
 - Proved: no split parts an "or" from the words on either side of it, and a sentence is split only if every piece gets every "or" in it. No switch overrides this, so "shall log A or B, and shall halt" stays whole too.
 - Only tested: that "one of the following", "; or, failing that," and a next sentence starting "Alternatively" keep their alternatives together.
 
+**A phrase between commas straight after a binding word is in every requirement that answers to that word.** "Shall, on an alarm, stop and brake" gives "on an alarm" to both duties, whatever its words are, and it's never a requirement itself. If it speaks of an order, as "in turn" does and "in order to" doesn't, the split starts switched off.
+- Proved: however the switches are set, a split within a sentence gives a piece the whole of a phrase that was found, if it gives it the word before. A sentence in which a phrase's end was found unclear isn't split, apart from its list.
+- Only tested: finding the phrase and where it ends, that it's never a piece by itself, and which phrases speak of an order.
+- Limits: the phrase ends at the first comma that a verb could follow. If there's none, or a later one could end it too ("shall, on start, reset and shutdown, log…"), the sentence stays whole. The rules above come first, so "shall, at no time, A and B" and "shall A and shall, if hot, B" stay whole too. A phrase in another place, as in "shall A and, by default, B", isn't protected unless it was read as a condition.
+
 **A retired identifier is never given to a different requirement.**
 - Proved: whatever is done to a specification, a retired identifier can come back only for the very same wording under the same heading, and an issued edition never changes. No two requirements of an edition are given the same identifier. A row of the checklist is passed only if a pass was recorded for its present wording and heading.
 - Only tested: that an unchanged requirement keeps its identifier, which rewordings count as the same requirement, and saving, backups and all that the page draws.

@@ -85,7 +85,7 @@ fn starts_sentence(all: [Word], at: Int) -> Bool {
     and (all.get(first)?.is_capitalized else false)
 }
 
-table is_abbreviation(lower: Str) -> Bool {
+pub table is_abbreviation(lower: Str) -> Bool {
   "e.g" or "i.e" or "cf" or "vs" or "fig" or "ref" or "incl" or "approx" or "rev" => true
   else => false
 }

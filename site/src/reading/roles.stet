@@ -73,7 +73,7 @@ const rulings: List<Text> = [
   "to be", "mandatory", "forbidden", "prohibited", "not allowed", "not permitted",
 ]
 
-fn binds_mildly(sentence: [Word], at: Int) -> Bool {
+pub fn binds_mildly(sentence: [Word], at: Int) -> Bool {
   (before, after) = (lower_at(sentence, at - 1), lower_at(sentence, at + 1))
   if before is "that" | "which" | "who" or is_quoted(sentence, at) { return false }
   match lower_at(sentence, at) {

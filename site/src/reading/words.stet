@@ -14,12 +14,19 @@ pub type Role =
   | separator    // a comma, a colon, a semicolon or a full stop
   | marker       // a bullet, or a list item's number
 
+// The part of its sentence that a word is in.
+pub type Part =
+  | main
+  | aside    // "shall, by default, halt", with both of its commas
+  | unclear  // the start of a phrase whose end can't be told
+
 // A word or a punctuation mark.
 pub data Word {
   span: Span,
   lower: Text,
   is_capitalized: Bool = false,
   role: Role = :plain,
+  part: Part = :main,
   // How many lists the word is inside.
   depth: Int = 0,
 }

@@ -1,7 +1,9 @@
 // Breaks a passage into single obligations, and records each split that was made, offered or
 // refused.
+import ../reading/passages
 import ../reading/quoting
 import ../reading/words { Word, has_role }
+import ./asides
 import ./clauses
 import ./forks { Hold, Kind }
 import ./holds
@@ -32,7 +34,7 @@ pub data Breakdown { pieces: List<Piece> = [], splits: List<Split> = [] }
 
 pub fn break_down(source: Str, passage: [Word], choices: Choices) -> Breakdown {
   var found = Breakdown {}
-  var waiting: List<Piece> = [pieces.whole(passage)]
+  var waiting: List<Piece> = [pieces.whole(with_parts(passage))]
   while waiting.pop() is some(piece) {
     if not has_role(piece.words, :binding) { continue }
     if split_once(source, piece, choices, edit found.splits) is some(parts) {
@@ -43,6 +45,29 @@ pub fn break_down(source: Str, passage: [Word], choices: Choices) -> Breakdown {
   }
 
   found
+}
+
+// Parts are marked once, before any split has moved the words that tell where they end.
+fn with_parts(passage: [Word]) -> List<Word> {
+  var all = passage.list(), from = 0
+  for to in 1..=all.size {
+    if to < all.size and not starts_afresh(all, to) { continue }
+    leads_in = to < all.size and all[to].depth > all[from].depth
+    asides.mark(edit all[from..to], leads_in)
+    from = to
+  }
+
+  all
+}
+
+// Whether a sentence, a bullet or a list's item starts at a position.
+fn starts_afresh(all: [Word], at: Int) -> Bool {
+  (before, word) = (all[at - 1], all[at])
+  follows_stop = before.lower == "." and not passages.is_abbreviation(words.lower_at(all, at - 2))
+  word.depth != before.depth
+    or word.role == :marker
+    or before.role == :marker
+    or (follows_stop and word.is_capitalized)
 }
 
 fn split_once(
@@ -82,7 +107,7 @@ fn attempt(
     return none
   }
 
-  is_wanted = choices.get(split.key) else (proposal.doubt is none)
+  is_wanted = choices.get(split.key) else (split.doubt is none)
   splits.push(Split { ..split, outcome: if is_wanted { :made } else { :not_made } })
   if is_wanted { parts } else { none }
 }
@@ -90,11 +115,12 @@ fn attempt(
 fn describe(source: Str, piece: Piece, proposal: Proposal) -> Split {
   fork = proposal.fork
   ending = pieces.trim(piece.words, fork.tail, max(piece.own.to, fork.tail))
+  is_ordered = asides.speaks_of_order(asides.before(piece, fork.head))
   Split {
     key: "{fork.kind.name}: {quoting.plain_text(source, piece.words)}",
     kind: fork.kind,
     outcome: :not_made,
-    doubt: proposal.doubt,
+    doubt: if is_ordered { :order } else { proposal.doubt },
     branches: fork.branches.map(branch => quoting.plain_text(source, piece.at(branch))),
     shared_ending: quoting.plain_text(source, piece.at(ending)),
   }

@@ -125,7 +125,8 @@ test "a phrase after a binding word is in all of that word's requirements, and i
   start = "unit {pick(bindings, binding)}, {pick(phrase_parts, first_part)}{rest}, "
   opening = if follows_clause { "The fan shall spin, and the" } else { "The" }
   for wording in split_by("{opening} {start}{pick(predicates, predicate)}.", switches) {
-    expect wording == "The fan shall spin." or wording.contains(start) and wording.contains("thing")
+    if wording is "The fan shall spin." | "The fan shall spin if idle." { continue }
+    expect wording.contains(start) and wording.contains("thing")
   }
 }
 

@@ -11,7 +11,7 @@ pub type Kind = list | clauses | verbs | objects | subjects
 pub data Fork { kind: Kind, head: Size, branches: List<Span>, tail: Size }
 
 // Why words have to stay together.
-pub type Hold = alternatives | negation | condition | tangled
+pub type Hold = alternatives | negation | condition | phrase | tangled
 
 fn Fork.keeps(self, branch: Span, at: Int) -> Bool { at < @head or branch.has(at) or at >= @tail }
 
@@ -41,12 +41,14 @@ fn piece_for(all: [Word], fork: Fork, branch: Span) -> List<Int> fails Hold {
   claim if succeeds and fork.kind != :list { promises.keeps_every_or(all, result) }
   claim if succeeds and fork.kind != :list { promises.keeps_negations(all, branch, result) }
   claim if succeeds and fork.kind != :list { promises.keeps_conditions(all, fork, branch, result) }
+  claim if succeeds and fork.kind != :list { promises.keeps_phrases_whole(all, result) }
 
   if not (branch.from < branch.to <= all.size) { fail Hold.tangled }
   if parts_alternatives(all, fork, branch) { fail Hold.alternatives }
   if fork.kind == :list {
     if loses_lead_in(all, fork, branch) { fail Hold.tangled }
   } else {
+    if parts_phrase(all, fork, branch) { fail Hold.phrase }
     if loses_negation(all, fork, branch) { fail Hold.negation }
     if loses_condition(all, fork, branch) { fail Hold.condition }
   }
@@ -91,6 +93,13 @@ fn parts_alternatives(all: [Word], fork: Fork, branch: Span) -> Bool {
       } else {
         fork.kind != :list
       }
+  }
+}
+
+fn parts_phrase(all: [Word], fork: Fork, branch: Span) -> Bool {
+  any at, word in all {
+    word.part == :unclear
+      or (word.part != :main and fork.keeps(branch, at) != fork.keeps(branch, at - 1))
   }
 }
 

@@ -10,7 +10,10 @@ pub fn check(piece: Piece, fork: Fork) fails Hold {
 
   // The start of the first object can govern them all, as in "use only CAN and SPI".
   main_end = if fork.kind == :objects { fork.branches[0].to } else { fork.head }
-  main = without_asides(piece.words[main_clause_start(piece, fork)..main_end])
+  clause = without_conditions(piece.words[main_clause_start(piece, fork)..main_end])
+
+  // A lead-in's aside can be what introduces its list, as in "shall, by one of these means, report".
+  main = if fork.kind == :list { clause } else { without_asides(clause) }
   tail = piece.words[fork.tail..]
   if offers_choice(main) or tail_offers_choice(tail) { fail Hold.alternatives }
 
@@ -40,7 +43,7 @@ fn main_clause_start(piece: Piece, fork: Fork) -> Int {
 }
 
 // So is one in a condition between commas, as in "shall, if not idle, halt".
-fn without_asides(clause: [Word]) -> List<Word> {
+fn without_conditions(clause: [Word]) -> List<Word> {
   var kept = List<Word>(), at = 0
   while at < clause.size {
     opens_aside = clause[at].role == :condition and lower_at(clause, at - 1) == ","
@@ -50,6 +53,24 @@ fn without_asides(clause: [Word]) -> List<Word> {
 
     kept.push(clause[at])
     at += 1
+  }
+
+  kept
+}
+
+// So is one in any other aside, unless it's about the duties, as in "shall, at no time, halt".
+fn without_asides(clause: [Word]) -> List<Word> {
+  var kept = List<Word>()
+  for at, word in clause {
+    is_first = lower_at(clause, at - 1) == ","
+    is_about_duties = match word.lower {
+      "never" | "option" | "alternative" | "alternatively" | "otherwise" | "choice" => true
+      "no" => lower_at(clause, at - 1) != "with"
+      "not" | "or" => is_first
+      else => false
+    }
+
+    if word.part != :aside or is_about_duties { kept.push(word) }
   }
 
   kept

@@ -48,11 +48,13 @@ pub fn Piece.first_bullet(self) -> Int? {
   @words.find_where(word => word.role == :marker and word.depth > 0)
 }
 
-// The positions in a stretch, without those in brackets, in quotes or in a list that's still whole.
+// The positions in a stretch, without those in brackets, in quotes, in an aside or in a list that's
+// still whole.
 pub fn Piece.exposed(self, from: Int, to: Int) -> List<Int> {
   var found = List<Int>(), brackets = 0, is_quoted = false
   for at in 0..min(to, @first_bullet() else to) {
-    if at >= from and brackets == 0 and not is_quoted { found.push(at) }
+    is_hidden = brackets > 0 or is_quoted or @words[at].part == :aside
+    if at >= from and not is_hidden { found.push(at) }
     match lower_at(@words, at) {
       "(" | "[" | "“" => brackets += 1
       ")" | "]" | "”" => brackets = max(brackets - 1, 0)

@@ -11,6 +11,7 @@ pub spec fn is_faithful(all: [Word], fork: Fork, branch: Span, piece: [Int]) -> 
     keeps_every_or(all, piece)
       and keeps_negations(all, branch, piece)
       and keeps_conditions(all, fork, branch, piece)
+      and keeps_phrases_whole(all, piece)
   }
 
   keeps_meaning
@@ -47,6 +48,16 @@ pub spec fn keeps_lead_in(all: [Word], item: Span, piece: [Int]) -> Bool {
 pub spec fn keeps_every_or(all: [Word], piece: [Int]) -> Bool {
   every at, word in all {
     if word.role == :alternative { piece.has(at) }
+  }
+}
+
+// It gets the whole of an aside if it gets the word before, and otherwise none of it. A sentence
+// with a phrase whose end is unclear has no pieces at all.
+pub spec fn keeps_phrases_whole(all: [Word], piece: [Int]) -> Bool {
+  every at, word in all {
+    word.part != :unclear and if word.part != :main and at > 0 {
+      piece.has(at) == piece.has(at - 1)
+    }
   }
 }
 

@@ -22,17 +22,19 @@ pub fn propose(piece: Piece) -> Proposal? {
 pub fn first_verb(piece: Piece) -> Int? {
   all = piece.words
   var at = skip_asides(all, try piece.binding() + 1)
-  if words.has_phrase_at(all, at, "be able to") { at += 3 }
+  if words.has_phrase_at(all, at, "be able to") { at = skip_asides(all, at + 3) }
   if piece.own.has(at) { return at }
   own = skip_asides(all, piece.own.from)
   if piece.own.has(own) and lexicon.is_verb(all[own].lower) and at < own { own } else { none }
 }
 
-// Steps over adverbs, and over a condition between commas.
+// Steps over adverbs, over an aside, and over a condition between commas.
 fn skip_asides(all: [Word], from: Int) -> Int {
   var at = from
   while all.get(at) is some(word) {
-    if word.role is :condition | :limit {
+    if word.part == :aside {
+      at += 1
+    } else if word.role is :condition | :limit {
       at += (all[at..].find_where(next => next.lower is "," | ":") else break) + 1
     } else if lexicon.is_adverb(word.lower)
         or word.lower is "," | ":"
@@ -98,7 +100,7 @@ fn find_cuts(piece: Piece, start: Int, is_passive: Bool) -> List<Cut> {
   cuts
 }
 
-fn may_be_verb(all: [Word], at: Int) -> Bool {
+pub fn may_be_verb(all: [Word], at: Int) -> Bool {
   word = all[at]
   is_small_word = lexicon.is_preposition(word.lower)
     or lexicon.is_determiner(word.lower)
@@ -109,7 +111,7 @@ fn may_be_verb(all: [Word], at: Int) -> Bool {
 }
 
 // Many verbs are nouns too, as in "start and stop commands".
-fn is_surely_verb(all: [Word], at: Int) -> Bool {
+pub fn is_surely_verb(all: [Word], at: Int) -> Bool {
   next = lower_at(all, at + 1)
   lexicon.is_determiner(next) or lexicon.is_pronoun(next) or lexicon.is_only_verb(all[at].lower)
 }
