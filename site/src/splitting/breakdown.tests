@@ -130,6 +130,49 @@ test "a phrase after a binding word is in all of that word's requirements, and i
   }
 }
 
+// In each, the last duty is the one with thing1.
+const pairs_of_duties: List<Text> = [
+  "start the thing0 and keep the thing1",
+  "start the thing0, log the time, and keep the thing1",
+  "start the thing0 within 1 ms and keep the thing1",
+  "start the thing0 and shall keep the thing1",
+  "keep the thing0 and the thing1",
+  "send the thing0 and the thing1 to the host",
+  "send the thing0 to the disk and the thing1 to the host",
+  "detect and report1 the thing0",
+]
+
+const amounts: List<Text> = [
+  "within 77 bar of the setpoint", "no more than 77 kB", "not less than 77 V", "within zone 77",
+  "using no fewer than 77 bits", "to within 77 m", "no longer than 77 ms",
+  "no more than once every 77 ms",
+]
+
+const before_amounts: List<Text> = ["", " within 2 ms", " every 5 ms", ", when hot,", " on reset"]
+
+const after_amounts: List<Text> = [
+  "",
+  " within 3 s",
+  " unless the key is held",
+  ". It shall then hum",
+]
+
+test "a duty's amount stays with that duty, and no other gets it" (
+  duties: u8,
+  before: u8,
+  amount: u8,
+  after: u8,
+  switches: u8,
+) {
+  limit = pick(amounts, amount)
+  ending = "{pick(before_amounts, before)} {limit}{pick(after_amounts, after)}"
+  for wording in split_by("It shall {pick(pairs_of_duties, duties)}{ending}.", switches) {
+    is_last_duty = wording.contains("thing1") or wording.contains("report1")
+    expect if is_last_duty { wording.contains(limit) } else { not wording.contains("77") }
+    if ending.contains("unless") { expect wording.contains("unless the key is held") }
+  }
+}
+
 const soup: List<Text> = [
   "shall", "shall", "and", "and", ",", ",", "or", "not", "if", "the", "The", "log", "halt", "be",
   "logged", "x", "to", "of", "only", "within", "is required to", "may", ";", ":", ".", "(", ")",
