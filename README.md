@@ -39,6 +39,11 @@ The proofs about splitting go by the role that each word was given. **Finding se
 - Only tested: finding the phrase and where it ends, that it's never a piece by itself, and which phrases speak of an order.
 - Limits: the phrase ends at the first comma that a verb could follow. If there's none, or a later one could end it too ("shall, on start, reset and shutdown, log…"), the sentence stays whole. The rules above come first, so "shall, at no time, A and B" and "shall A and shall, if hot, B" stay whole too. A phrase in another place, as in "shall A and, by default, B", isn't protected unless it was read as a condition.
 
+**No duty is given another duty's limit, unless it's a deadline or a period.** A deadline is "no later than" or "not later than" with whatever follows, or "within" with a number and a unit of time, which can be ticks or cycles. A closing deadline is shared between verbs, unless an earlier one has a limit or a condition of its own. So is a period such as "every 100 ms", though for that and for "not later than" the split starts switched off. If the last verb or object closes with any other "within", or with "no more than", "not less than" or the like, the split starts switched off and says why. Switched on, it leaves that limit with the last piece, and a closing condition still goes to them all.
+- Proved: words that are set aside for the last piece go to no other.
+- Only tested: all the rest, including telling the kinds of limit apart and finding where one ends.
+- Limits: "at most 32 kB" isn't read as a limit, so it goes wherever the words around it go. "Below 5 bar" is read as a condition, so its split starts switched off, and shares it if switched on. A limit inside a condition is shared with it, and if it only may be ("keep the load during boot within 2 kg"), the sentence stays whole. In "no more than 5 frames every 10 ms", the period is part of the limit. A clause with its own "shall" keeps its own limit, and is split without asking.
+
 **A retired identifier is never given to a different requirement.**
 - Proved: whatever is done to a specification, a retired identifier can come back only for the very same wording under the same heading, and an issued edition never changes. No two requirements of an edition are given the same identifier. A row of the checklist is passed only if a pass was recorded for its present wording and heading.
 - Only tested: that an unchanged requirement keeps its identifier, which rewordings count as the same requirement, and saving, backups and all that the page draws.
@@ -48,7 +53,7 @@ The proofs about splitting go by the role that each word was given. **Finding se
 
 | In site/src | |
 |-|-|
-| reading/ | Text into words, roles, lists, passages and vague timing |
+| reading/ | Text into words, roles, lists, passages, limits and vague timing |
 | splitting/ | The proposals, and forks.stet, which decides. promises.stet says what's proved of it |
 | tracking/ | The register, matching, editions, the checklist and exports |
 | analysis.stet, highlights.stet | Running the stages, and coloring what they found |

@@ -55,7 +55,7 @@ pub fn assign(edit sentence: [Word]) {
 
 fn role_at(sentence: [Word], at: Int) -> Role {
   if sets_limit(sentence, at) { return :limit }
-  if sets_condition(sentence, at) { return :condition }
+  if sets_condition(sentence, at) and not opens_closing_limit(sentence, at) { return :condition }
   if offers_alternative(sentence, at) { return :alternative }
   match lower_at(sentence, at) {
     "shall" | "must" | "should" | "shan't" | "mustn't" | "shouldn't" => {
@@ -127,6 +127,18 @@ fn sets_condition(sentence: [Word], at: Int) -> Bool {
     "on" | "at" => compares(ahead) or ahead.any(word => is_event(word.lower))
     else => false
   }
+}
+
+// The "at" of "shall keep the pressure at not less than 2 bar" only leads up to the limit.
+fn opens_closing_limit(sentence: [Word], at: Int) -> Bool {
+  is_preposition = sentence[at].lower is "at" | "on" | "for" | "with"
+  if at == 0 or not is_preposition or not sets_limit(sentence, at + 1) { return false }
+  for later in at + 1..sentence.size {
+    if sets_condition(sentence, later) { break }
+    if sentence[later].lower is "and" | "but" | ";" | ":" | "shall" | "must" { return false }
+  }
+
+  true
 }
 
 // "For pressures above 5 bar"

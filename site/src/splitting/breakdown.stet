@@ -3,6 +3,7 @@
 import ../reading/passages
 import ../reading/quoting
 import ../reading/words { Word, has_role }
+import ./amounts
 import ./asides
 import ./clauses
 import ./forks { Hold, Kind }
@@ -85,9 +86,8 @@ fn split_once(
 
 // Only the widest cut is proposed, since a narrower one would be inside a branch of it.
 fn propose_within_sentence(piece: Piece) -> Proposal? {
-  clauses.propose(piece)
-    else verbs.propose(piece)
-    else nouns.propose_objects(piece)
+  duties = clauses.propose(piece) else verbs.propose(piece) else nouns.propose_objects(piece)
+  duties.map(proposal => amounts.leave_with_last(piece, proposal))
     else nouns.propose_subjects(piece)
 }
 
@@ -114,14 +114,17 @@ fn attempt(
 
 fn describe(source: Str, piece: Piece, proposal: Proposal) -> Split {
   fork = proposal.fork
-  ending = pieces.trim(piece.words, fork.tail, max(piece.own.to, fork.tail))
+  ending = piece.words[fork.tail..max(piece.own.to, fork.tail)].filter(
+    word => not piece.at(fork.reserved).has(word)
+  )
+  trimmed = pieces.trim(ending, 0, ending.size)
   is_ordered = asides.speaks_of_order(asides.before(piece, fork.head))
   Split {
     key: "{fork.kind.name}: {quoting.plain_text(source, piece.words)}",
     kind: fork.kind,
     outcome: :not_made,
-    doubt: if is_ordered { :order } else { proposal.doubt },
+    doubt: if is_ordered and proposal.doubt != :amount { :order } else { proposal.doubt },
     branches: fork.branches.map(branch => quoting.plain_text(source, piece.at(branch))),
-    shared_ending: quoting.plain_text(source, piece.at(ending)),
+    shared_ending: quoting.plain_text(source, ending[trimmed.from..trimmed.to]),
   }
 }

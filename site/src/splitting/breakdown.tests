@@ -142,9 +142,15 @@ const pairs_of_duties: List<Text> = [
   "detect and report1 the thing0",
 ]
 
-const amounts: List<Text> = [
-  "within 77 bar of the setpoint", "no more than 77 kB", "not less than 77 V", "within zone 77",
-  "using no fewer than 77 bits", "to within 77 m", "no longer than 77 ms",
+const closing_amounts: List<Text> = [
+  "within 77 bar of the setpoint",
+  "no more than 77 kB",
+  "not less than 77 V",
+  "within zone 77",
+  "at not less than 77 bar",
+  "using no fewer than 77 bits",
+  "to within 77 m",
+  "no longer than 77 ms",
   "no more than once every 77 ms",
 ]
 
@@ -164,7 +170,7 @@ test "a duty's amount stays with that duty, and no other gets it" (
   after: u8,
   switches: u8,
 ) {
-  limit = pick(amounts, amount)
+  limit = pick(closing_amounts, amount)
   ending = "{pick(before_amounts, before)} {limit}{pick(after_amounts, after)}"
   for wording in split_by("It shall {pick(pairs_of_duties, duties)}{ending}.", switches) {
     is_last_duty = wording.contains("thing1") or wording.contains("report1")

@@ -7,13 +7,24 @@ import ./promises
 pub type Kind = list | clauses | verbs | objects | subjects
 
 // A way to divide some words, by their positions. Each piece is the words before `head`, then one
-// of the branches, and then the words from `tail` on.
-pub data Fork { kind: Kind, head: Size, branches: List<Span>, tail: Size }
+// of the branches, and then the words from `tail` on. Of those, only the last piece gets the
+// ones that are `reserved`.
+pub data Fork {
+  kind: Kind,
+  head: Size,
+  branches: List<Span>,
+  tail: Size,
+  reserved: Span = Span { from: 0, to: 0 },
+}
 
 // Why words have to stay together.
 pub type Hold = alternatives | negation | condition | phrase | tangled
 
-fn Fork.keeps(self, branch: Span, at: Int) -> Bool { at < @head or branch.has(at) or at >= @tail }
+fn Fork.keeps(self, branch: Span, at: Int) -> Bool {
+  at < @head
+    or branch.has(at)
+    or (at >= @tail and (not @reserved.has(at) or @branches.last() == branch))
+}
 
 // Returns the positions of each piece's words.
 pub fn divide(all: [Word], fork: Fork) -> List<List<Int>> fails Hold {

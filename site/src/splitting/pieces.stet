@@ -8,7 +8,7 @@ import ./forks { Fork }
 pub data Piece { words: List<Word>, own: Span }
 
 // Why a fork that's safe may still be the wrong reading.
-pub type Doubt = ambiguous | together | order | pronoun | reach
+pub type Doubt = ambiguous | together | order | pronoun | reach | amount
 
 pub data Proposal { fork: Fork, doubt: Doubt? = none }
 

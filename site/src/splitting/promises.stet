@@ -20,12 +20,17 @@ pub spec fn is_faithful(all: [Word], fork: Fork, branch: Span, piece: [Int]) -> 
 }
 
 // It has its branch and all that the branches share, in the customer's order, and nothing else.
+// Only the last piece has the words that are reserved for it.
 pub spec fn has_just_its_words(all: [Word], fork: Fork, branch: Span, piece: [Int]) -> Bool {
   (every i in 1..piece.size { piece[i - 1] < piece[i] }) and every at: Int {
     piece.has(at)
       == (0 <= at < all.size
-        and (at < fork.head or branch.from <= at < branch.to or at >= fork.tail))
+        and (at < fork.head or branch.from <= at < branch.to or is_in_ending(fork, branch, at)))
   }
+}
+
+spec fn is_in_ending(fork: Fork, branch: Span, at: Int) -> Bool {
+  at >= fork.tail and if fork.reserved.from <= at < fork.reserved.to { fork.branches.last() == branch }
 }
 
 // An "or" is never parted from the words on either side of it.

@@ -22,6 +22,18 @@ test "a doubtful split waits for the engineer" {
   expect listed(tab) == ["REQ-001 The fan shall run.", "REQ-002 The pump shall run."]
 }
 
+test "a closing amount waits for the engineer, who is told why" {
+  tab = pasted("It shall measure and report the load within 2 kg if hot.")
+  expect tab.is_visible("Each also gets “the load if hot”.")
+  expect tab.has_text(css(".doubt"), "The closing limit may be meant for every part")
+  expect listed(tab).size == 1
+  tab.click("Split 2 actions: measure / report")
+  expect listed(tab) == [
+    "REQ-001 It shall measure the load if hot.",
+    "REQ-002 It shall report the load within 2 kg if hot.",
+  ]
+}
+
 test "alternatives get a reason, and no switch" {
   tab = pasted("It shall log the task and halt or wait.")
   expect listed(tab).size == 1 and tab.count(css("[role=switch]")) == 0

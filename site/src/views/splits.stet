@@ -69,4 +69,5 @@ table reason_to_doubt(doubt: Doubt) -> Str {
   :order     => "The order matters, and separate tests wouldn’t check it."
   :pronoun   => "A later part refers back to an earlier one."
   :reach     => "The shared words may belong to just one part."
+  :amount    => "The closing limit may be meant for every part, and a split leaves it with the last."
 }

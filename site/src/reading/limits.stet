@@ -1,0 +1,55 @@
+// Tells what kind of limit a word such as "within" starts.
+import ./words { Word, lower_at }
+
+// Whatever isn't a deadline or a period is an amount, even "within the partition".
+pub type Limit = deadline | period | amount
+
+pub fn limit_at(all: [Word], at: Int) -> Limit? {
+  if all[at].role != :limit { return none }
+  match all[at].lower {
+    "every" | "once" => :period
+    "within" => if starts_with_time(all[at + 1..]) { :deadline } else { :amount }
+    else => if lower_at(all, at + 1) == "later" { :deadline } else { :amount }
+  }
+}
+
+const digit_marks = ascii_set("0123456789.,-")
+
+// "2 ms", "2ms", "ten (10) seconds" or "50 clock cycles"
+fn starts_with_time(phrase: [Word]) -> Bool {
+  for at, word in phrase {
+    is_digits = word.is_number() and word.lower.skip(0, digit_marks) == word.lower.size
+    if is_digits or is_number_word(word.lower.cut('-').0) or word.lower is "(" | ")" { continue }
+    if word.is_number() { return is_time_unit(word.lower[word.lower.skip(0, digit_marks)..]) }
+    is_counted = is_kind_of_time(word.lower) and is_time_unit(lower_at(phrase, at + 1))
+    return at > 0 and (is_time_unit(word.lower) or is_counted)
+  }
+
+  false
+}
+
+table is_number_word(lower: Str) -> Bool {
+  "one" or "two" or "three" or "four" or "five" or "six" or "seven" or "eight" or "nine" => true
+  "ten" or "eleven" or "twelve" or "thirteen" or "fourteen" or "fifteen" or "sixteen" => true
+  "seventeen" or "eighteen" or "nineteen" or "twenty" or "thirty" or "forty" or "fifty" => true
+  "sixty" or "seventy" or "eighty" or "ninety" or "hundred" or "thousand" => true
+  else => false
+}
+
+fn is_time_unit(lower: Str) -> Bool {
+  lower is "ps" | "ns" | "us" | "µs" | "μs" | "ms" | "s" | "h"
+    or is_time_noun(lower.strip_suffix("s") else lower)
+}
+
+table is_time_noun(singular: Str) -> Bool {
+  "nanosecond" or "microsecond" or "millisecond" or "second" or "minute" or "hour" => true
+  "nsec" or "usec" or "µsec" or "μsec" or "msec" or "sec" or "min" or "hr" => true
+  "day" or "week" or "month" or "year" or "tick" or "cycle" => true
+  else => false
+}
+
+table is_kind_of_time(lower: Str) -> Bool {
+  "clock" or "cpu" or "processor" or "system" or "timer" or "scheduler" or "control" => true
+  "bus" or "kernel" or "working" or "business" or "calendar" => true
+  else => false
+}

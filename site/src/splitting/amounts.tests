@@ -1,0 +1,102 @@
+import ./helpers { doubts, is_held, split, split_fully }
+
+test "a closing amount is left with the last duty, and the split is only offered" {
+  source = "The kernel shall support 64 tasks and use no more than 32 kB of RAM."
+  expect split(source) == [source] and doubts(source) == [:amount]
+  expect split_fully(source)
+    == ["The kernel shall support 64 tasks.", "The kernel shall use no more than 32 kB of RAM."]
+}
+
+test "a condition after a closing amount still goes to every piece" {
+  start = "The regulator shall"
+  limit = "within 2 bar of the setpoint"
+  source = "{start} start the pump and keep the pressure {limit} unless the key is held."
+  expect split(source) == [source] and doubts(source) == [:amount]
+  expect split_fully(source) == [
+    "{start} start the pump unless the key is held.",
+    "{start} keep the pressure {limit} unless the key is held.",
+  ]
+}
+
+test "a closing deadline is shared" {
+  expect split("The kernel shall block the sender and raise an event within 2 ms.") == [
+    "The kernel shall block the sender within 2 ms.",
+    "The kernel shall raise an event within 2 ms.",
+  ]
+}
+
+test "a deadline is no later than anything, or within a number and a unit of time" {
+  deadline = each(
+    "no later than the next tick",
+    "no later than the last tick within the frame",
+    "within 1.5 s of the fault",
+    "within 500µs",
+    "within twenty-five milliseconds",
+    "within ten (10) seconds",
+    "within 50 clock cycles",
+  )
+  expect split("It shall log the task and halt {deadline}.")
+    == ["It shall log the task {deadline}.", "It shall halt {deadline}."]
+}
+
+test "a period, or not later than, is shared on request" {
+  ending = each("every 100 ms", "once per second", "not later than noon")
+  source = "It shall log the task and halt {ending}."
+  expect doubts(source) == [:reach]
+  expect split_fully(source) == ["It shall log the task {ending}.", "It shall halt {ending}."]
+}
+
+test "any other limit is an amount" {
+  limit = each(
+    "within 5 m",
+    "within seconds",
+    "within the partition",
+    "to within 2 %",
+    "at not less than 2 bar",
+    "for no longer than 5 s",
+    "no more than once per second",
+  )
+  source = "It shall log the task and hold the load {limit}."
+  expect doubts(source) == [:amount]
+  expect split_fully(source) == ["It shall log the task.", "It shall hold the load {limit}."]
+}
+
+test "what's shared on either side of an amount is still shared" {
+  expect split_fully("It shall measure and report the load to within 2 kg within 5 s.") == [
+    "It shall measure the load within 5 s.",
+    "It shall report the load to within 2 kg within 5 s.",
+  ]
+  expect split_fully("It shall start the pump and keep the load, when hot, within 2 kg.")
+    == ["It shall start the pump, when hot.", "It shall keep the load, when hot, within 2 kg."]
+  expect split_fully("It shall detect and report these within the partition:\n- x")
+    == ["It shall detect these: x.", "It shall report these within the partition: x."]
+}
+
+test "the last object's amount is its own too" {
+  source = "It shall provide a timer and a heap of no more than 32 kB."
+  expect doubts(source) == [:amount]
+  expect split_fully(source)
+    == ["It shall provide a timer.", "It shall provide a heap of no more than 32 kB."]
+}
+
+test "a closing amount is in doubt even after another limit, but not after another shall" {
+  expect doubts("It shall respond within 2 ms and use no more than 32 kB.") == [:amount]
+  expect split("It shall respond and shall use no more than 32 kB.")
+    == ["It shall respond.", "It shall use no more than 32 kB."]
+}
+
+test "a limit inside a closing condition goes to every piece" {
+  condition = each(
+    "if the load is within 2 kg",
+    "after no more than 3 retries",
+    "on a failure within the kernel",
+  )
+  expect split("It shall log the task and halt {condition}.")
+    == ["It shall log the task {condition}.", "It shall halt {condition}."]
+}
+
+test "a sentence stays whole if leaving out its amount could lose a condition or an alternative" {
+  expect is_held("It shall start the pump and keep the load during boot within 2 kg.", :condition)
+  expect is_held("It shall start the pump and keep the load within 2 kg or 5 %.", :alternatives)
+  expect is_held("It shall open the valve at no less than 5 bar and close the vent.", :condition)
+}
