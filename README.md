@@ -44,6 +44,11 @@ The proofs about splitting go by the role that each word was given. **Finding se
 - Only tested: all the rest, including telling the kinds of limit apart and finding where one ends.
 - Limits: "at most 32 kB" isn't read as a limit, so it goes wherever the words around it go. "Below 5 bar" is read as a condition, so its split starts switched off, and shares it if switched on. A limit inside a condition is shared with it, and if it only may be ("keep the load during boot within 2 kg"), the sentence stays whole. In "no more than 5 frames every 10 ms", the period is part of the limit. A clause with its own "shall" keeps its own limit, and is split without asking.
 
+**An example is never a requirement by itself.** Within a sentence, what follows "such as", "e.g.", "i.e.", "for example" or "for instance" stays whole with the thing that it illustrates, and no switch parts them. The sentence's other duties are still split off.
+- Proved: however the switches are set, a split within a sentence gives a piece the whole of an example that was found if it gives it the word before, and otherwise none of it.
+- Only tested: finding an example and where it ends, and that the other duties are split off.
+- Limits: unless it's in brackets, an example runs on to what's plainly the next duty, or to a closing condition. So a later object stays with it, as in "record the cause, e.g. a stall, and the time". The rules above come first, so an example with an "or" or a condition of its own keeps the whole sentence together. A sentence that starts "For example" stays whole, and is still a requirement if it binds. A bulleted list after "such as" is still expanded, with "such as" in each item. Words *before* a closing "for example" aren't read as an example.
+
 **A retired identifier is never given to a different requirement.**
 - Proved: whatever is done to a specification, a retired identifier can come back only for the very same wording under the same heading, and an issued edition never changes. No two requirements of an edition are given the same identifier. A row of the checklist is passed only if a pass was recorded for its present wording and heading.
 - Only tested: that an unchanged requirement keeps its identifier, which rewordings count as the same requirement, and saving, backups and all that the page draws.

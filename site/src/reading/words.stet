@@ -18,6 +18,7 @@ pub type Role =
 pub type Part =
   | main
   | aside    // "shall, by default, halt", with both of its commas
+  | example  // "buses, such as CAN", from the comma on
   | unclear  // the start of a phrase whose end can't be told
 
 // A word or a punctuation mark.

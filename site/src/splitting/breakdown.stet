@@ -6,6 +6,7 @@ import ../reading/words { Word, has_role }
 import ./amounts
 import ./asides
 import ./clauses
+import ./examples
 import ./forks { Hold, Kind }
 import ./holds
 import ./lists
@@ -55,6 +56,8 @@ fn with_parts(passage: [Word]) -> List<Word> {
     if to < all.size and not starts_afresh(all, to) { continue }
     leads_in = to < all.size and all[to].depth > all[from].depth
     asides.mark(edit all[from..to], leads_in)
+    examples.mark(edit all[from..to])
+    if leads_in { examples.mark_list(edit all[from..], to - from) }
     from = to
   }
 
@@ -77,7 +80,7 @@ fn split_once(
   choices: Choices,
   edit splits: List<Split>,
 ) -> List<Piece>? {
-  if propose_within_sentence(piece) is some(proposal) {
+  if examples.propose_around(piece, propose_within_sentence) is some(proposal) {
     if attempt(source, piece, proposal, choices, edit splits) is some(parts) { return parts }
   }
 

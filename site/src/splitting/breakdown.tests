@@ -232,7 +232,8 @@ test "an example stays whole with what it illustrates, and is in no other requir
 const soup: List<Text> = [
   "shall", "shall", "and", "and", ",", ",", "or", "not", "if", "the", "The", "log", "halt", "be",
   "logged", "x", "to", "of", "only", "within", "is required to", "may", ";", ":", ".", "(", ")",
-  "\n-", "\n  -", "\n(a)", "\n", "\n\n", "be able to", "then", "but", "unless",
+  "\n-", "\n  -", "\n(a)", "\n", "\n\n", "be able to", "then", "but", "unless", "such as", "e.g.",
+  "for example", "no more than", "shall,", "\"",
 ]
 
 test "any jumble of words can be broken down" (picks: List<u8>) {

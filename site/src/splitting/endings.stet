@@ -44,7 +44,7 @@ fn is_modifier(lower: Str) -> Bool {
   lower is "only" | "even" | "but" | "not" | "immediately" | ","
 }
 
-fn is_exception(lower: Str) -> Bool { lower is "unless" | "except" | "provided" }
+pub fn is_exception(lower: Str) -> Bool { lower is "unless" | "except" | "provided" }
 
 // Other words can just complete the last verb, as in "wait until" or "run in safe mode".
 table is_clear_condition(lower: Str) -> Bool {

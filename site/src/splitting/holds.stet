@@ -12,7 +12,8 @@ pub fn check(piece: Piece, fork: Fork) fails Hold {
   main_end = if fork.kind == :objects { fork.branches[0].to } else { fork.head }
   clause = without_conditions(piece.words[main_clause_start(piece, fork)..main_end])
 
-  // A lead-in's aside can be what introduces its list, as in "shall, by one of these means, report".
+  // A lead-in's aside can be what introduces its list, as in "shall, by one of these means,
+  // report".
   main = if fork.kind == :list { clause } else { without_asides(clause) }
   tail = piece.words[fork.tail..]
   if offers_choice(main) or tail_offers_choice(tail) { fail Hold.alternatives }

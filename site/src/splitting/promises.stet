@@ -30,7 +30,8 @@ pub spec fn has_just_its_words(all: [Word], fork: Fork, branch: Span, piece: [In
 }
 
 spec fn is_in_ending(fork: Fork, branch: Span, at: Int) -> Bool {
-  at >= fork.tail and if fork.reserved.from <= at < fork.reserved.to { fork.branches.last() == branch }
+  at >= fork.tail
+    and if fork.reserved.from <= at < fork.reserved.to { fork.branches.last() == branch }
 }
 
 // An "or" is never parted from the words on either side of it.
@@ -56,13 +57,12 @@ pub spec fn keeps_every_or(all: [Word], piece: [Int]) -> Bool {
   }
 }
 
-// It gets the whole of an aside if it gets the word before, and otherwise none of it. A sentence
-// with a phrase whose end is unclear has no pieces at all.
+// It gets the whole of an aside or an example if it gets the word before, and otherwise none of it.
+// A sentence with a phrase whose end is unclear has no pieces at all.
 pub spec fn keeps_phrases_whole(all: [Word], piece: [Int]) -> Bool {
   every at, word in all {
-    word.part != :unclear and if word.part != :main and at > 0 {
-      piece.has(at) == piece.has(at - 1)
-    }
+    word.part != :unclear
+      and if word.part != :main and at > 0 { piece.has(at) == piece.has(at - 1) }
   }
 }
 

@@ -29,7 +29,7 @@ pub fn first_verb(piece: Piece) -> Int? {
 }
 
 // Steps over adverbs, over an aside, and over a condition between commas.
-fn skip_asides(all: [Word], from: Int) -> Int {
+pub fn skip_asides(all: [Word], from: Int) -> Int {
   var at = from
   while all.get(at) is some(word) {
     if word.part == :aside {
@@ -55,7 +55,7 @@ fn propose_from(piece: Piece, start: Int, is_passive: Bool = false) -> Proposal?
   // A verb with nothing after it stays with the next one, whose object it shares.
   var joints = List<Span>(), verb = start
   for cut in cuts {
-    if cut.joint.from > verb + 1 { joints.push(cut.joint) }
+    if cut.joint.from > verb + 1 or piece.words[verb].part == :example { joints.push(cut.joint) }
     verb = cut.verb
   }
 
@@ -67,7 +67,10 @@ fn propose_from(piece: Piece, start: Int, is_passive: Bool = false) -> Proposal?
     endings.propose(piece, :verbs, start, cuts.map(cut => cut.joint))
   }
 
+  // In "detect and report e.g. stalls", the example may be the object of both.
+  may_share_example = joints.is_empty() and piece.words[last.verb].part == :example
   is_sure = (joints.is_empty() or cuts.any(cut => cut.is_sure))
+    and not may_share_example
     and not has_inner_clause(piece.words[start..last.joint.from])
   if is_sure { proposal } else { Proposal { ..proposal, doubt: :ambiguous } }
 }
@@ -122,7 +125,7 @@ pub fn is_participle(lower: Str) -> Bool {
 }
 
 // After "allow the user to start the pump and", the next verb may be the user's.
-fn has_inner_clause(branches: [Word]) -> Bool {
+pub fn has_inner_clause(branches: [Word]) -> Bool {
   any at, word in branches {
     word.lower is "that" | "which"
       or (word.lower == "to" and lexicon.is_verb(lower_at(branches, at + 1)))

@@ -1,0 +1,231 @@
+// Finds each example, which is what follows "such as", "e.g." or the like, and keeps it out of the
+// way of the proposals. When its end is in doubt it takes in more, since that only splits less.
+import ../reading/lexicon
+import ../reading/span { Span }
+import ../reading/words { Word, has_phrase_at, has_role, lower_at }
+import ./endings
+import ./forks { Fork }
+import ./pieces { Piece, Proposal }
+import ./verbs
+
+// Proposes a split as if the examples weren't there. Each then goes with the word before it.
+pub fn propose_around(piece: Piece, propose: fn(Piece) -> Proposal?) -> Proposal? {
+  all = piece.words
+  kept = List.filled_by(all.size, at => at).filter(at => all[at].part != :example)
+  own = Span {
+    from: kept.count(at => at < piece.own.from),
+    to: kept.count(at => at < piece.own.to),
+  }
+
+  bare = try propose(Piece { words: kept.map(at => stand_in(all, at)), own })
+  places = kept + [Int(all.size)]
+  fork = Fork {
+    kind: bare.fork.kind,
+    head: places[bare.fork.head],
+    branches: bare.fork.branches.map(branch => placed(branch, places)),
+    tail: places[bare.fork.tail],
+    reserved: placed(bare.fork.reserved, places),
+  }
+
+  Proposal {
+    fork,
+    doubt: if may_hide_ending(piece, fork) and bare.doubt is none { :reach } else { bare.doubt },
+  }
+}
+
+// A word that has an example after it is marked as standing for both.
+fn stand_in(all: [Word], at: Int) -> Word {
+  is_illustrated = all[at].part == :main and all.get(at + 1)?.part == :example
+  if is_illustrated { Word { ..all[at], part: :example } } else { all[at] }
+}
+
+fn placed(span: Span, places: [Int]) -> Span {
+  Span { from: places[span.from], to: places[span.to] }
+}
+
+// In "send the time and faults such as stalls to the host", the time may go to the host too.
+fn may_hide_ending(piece: Piece, fork: Fork) -> Bool {
+  last = piece.at(fork.branches[fork.branches.size - 1])
+  fork.kind == :objects and any at, word in last {
+    word.part == :example
+      and lexicon.is_preposition(word.lower)
+      and word.lower is not "as" | "of"
+      and after_opening(last, at) is none
+  }
+}
+
+// The sentence's asides have to be marked already.
+pub fn mark(edit sentence: [Word]) {
+  piece = Piece { words: sentence, own: Span { from: 0, to: sentence.size } }
+  for at in 0..sentence.size {
+    if sentence[at].part == :example { continue }
+    content = after_opening(sentence, at) else continue
+    found = find(piece, at, content) catch Unclear(_) {
+      sentence[at].part = :unclear
+      continue
+    }
+
+    example = found else continue
+    for edit word in sentence[example.from..example.to] { word.part = :example }
+  }
+}
+
+// An example that ends a lead-in goes on through the list that starts at a position. The list is
+// still expanded, but its items are split no further.
+pub fn mark_list(edit all: [Word], list: Int) {
+  last = all[..list].last_where(word => not word.is_glue()) else return
+  if last.part != :example or last.lower is ")" | "]" { return }
+  depth = all[0].depth
+  for edit word in all[list..] {
+    if word.depth <= depth { break }
+    word.part = :example
+  }
+}
+
+type Unclear {}
+
+// The position after the words that open an example, if they start here.
+fn after_opening(all: [Word], at: Int) -> Int? {
+  match (all[at].lower[..], lower_at(all, at + 1)) {
+    ("e.g" | "i.e", _) => at + 1
+    ("such", "as") | ("for", "example" | "instance") => at + 2
+    else => none
+  }
+}
+
+// An example starts with the comma or the bracket before it. There are none inside quotes.
+fn find(piece: Piece, opening: Int, content: Int) -> Span? fails Unclear {
+  all = piece.words
+  end = pieces.trim(all, opening, all.size).to
+  if all[opening].part == :aside {
+    // After "shall, for example," the duties are the example. Any other is safe in its aside.
+    is_last = lower_at(all, content) == "," and all.get(content + 1)?.part == :main
+    return if is_last { Span { from: min(content + 1, end), to: end } } else { none }
+  }
+
+  before = piece.exposed(0, opening + 1).last() else opening
+  if before < opening {
+    after = piece.exposed(opening, all.size).first() else all.size
+    return if all[before].lower is "(" | "[" { Span { from: before, to: after } } else { none }
+  }
+
+  from = pieces.trim(all, 0, opening).to
+
+  // With no thing before it to illustrate, all the rest of the sentence is the example.
+  if from == 0 or all[from - 1].role == :binding { return Span { from, to: end } }
+  Span { from, to: find_end(piece, Span { from, to: min(content, end) }, end) }
+}
+
+fn find_end(piece: Piece, opening: Span, end: Int) -> Int fails Unclear {
+  all = piece.words
+  start = pieces.trim(all, opening.to, end).from
+
+  // "A bus, CAN for example, and" has nothing after its opening.
+  if has_role(all[opening.to..start], :conjunction) and all[opening.to - 1].lower != "as" {
+    return opening.to
+  }
+
+  earlier = piece.exposed(0, opening.from).last_where(at => all[at].role == :binding)
+  later = piece.exposed(start, end).first_where(at => all[at].role == :binding)
+  if earlier is none and later is some(binding) { return end_in_subject(piece, start, binding) }
+  if end_in_predicate(piece, start, later else end) is some(found) { return found }
+  (some(previous), some(binding)) = (earlier, later) else return end
+
+  // It has run up to another binding word, and may be part of that word's subject.
+  may_be_subject = piece.joints(previous, opening.from).any(joint => piece.is_link(joint))
+  links = piece.joints(start, binding).filter(joint => piece.is_link(joint))
+  if links.last_where(joint => closes(piece, start, joint)) is some(joint) { return joint.from }
+  if all[binding - 1].lower == "," { return binding }
+  if may_be_subject { fail Unclear {} }
+
+  // Only "such as" can't be followed by a clause, as in "i.e. the fan and the pump shall stop".
+  if all[opening.to - 1].lower == "as" { links.last()?.from else end } else { end }
+}
+
+// "Faults, such as stalls, shall be logged" and "On faults such as stalls, it shall halt"
+fn end_in_subject(piece: Piece, start: Int, binding: Int) -> Int {
+  verb = if piece.words[binding].lower == "required" { binding - 1 } else { binding }
+  last = piece.joints(start, verb).last() else return verb
+  if piece.is_link(last) or last.to == verb { verb } else { last.from }
+}
+
+// It ends before the next duty, or before words that go on with the duty that it's in.
+fn end_in_predicate(piece: Piece, start: Int, end: Int) -> Int? {
+  all = piece.words
+  joints = piece.joints(start, end)
+  for joint in joints {
+    if starts_duty(piece, start, joint) { return joint.from }
+    if piece.is_link(joint) or joint.to == end { continue }
+    next = all[joint.to]
+    is_like_start = all[start].role == next.role and next.role != :plain
+    if next.role is :condition | :limit
+        and (not is_like_start or endings.is_exception(next.lower)) {
+      return joint.from
+    }
+
+    is_complement = lexicon.is_preposition(next.lower) and after_opening(all, joint.to) is none
+    if is_complement and names_things(all[start..joint.from]) { return joint.to }
+  }
+
+  // With no comma, a closing condition has to come after the last thing that's named.
+  ending = try piece.exposed(joints.last()?.to else start, end)
+    .first_where(at => { at > start and all[at].role is :condition | :limit })
+
+  if names_things(all[start..ending]) { endings.with_modifiers(all, start, ending) } else { none }
+}
+
+fn starts_duty(piece: Piece, start: Int, joint: Span) -> Bool {
+  all = piece.words
+  so_far = all[start..joint.from]
+  verb = verbs.skip_asides(all, joint.to)
+  if verb >= all.size { return false }
+  if all[verb].role == :binding { return piece.is_link(joint) }
+  if not verbs.may_be_verb(all, verb) { return false }
+
+  // In "i.e. stop the motor, and brake", the comma needn't close anything.
+  if has_verbs(all, start, joint.from) {
+    is_whole_series = has_role(so_far, :conjunction) or not is_surely_duty(all, start)
+    return closes(piece, start, joint) and is_whole_series
+  }
+
+  if closes(piece, start, joint) { return true }
+  has_object = all.get(verb + 1)?.is_glue() == false
+  all[start].role != :condition
+    and has_object
+    and verbs.is_surely_verb(all, verb)
+    and not (is_open_series(so_far) and not lexicon.is_determiner(all[verb + 1].lower))
+}
+
+// Whether a joint such as ", and" comes after the example's last item, and not before it.
+fn closes(piece: Piece, start: Int, joint: Span) -> Bool {
+  piece.is_link(joint)
+    and piece.words[joint.from].role == :separator
+    and not is_open_series(piece.words[min(start, joint.from)..joint.from])
+}
+
+// "CAN, SPI" is still waiting for its "and".
+fn is_open_series(items: [Word]) -> Bool {
+  last = items.last_where(word => word.lower is "," | ";" | "and" | "or" | "etc")
+  last?.lower is some("," | ";")
+}
+
+fn names_things(items: [Word]) -> Bool {
+  items[0].role == :plain
+    and not lexicon.is_preposition(items[0].lower)
+    and not verbs.has_inner_clause(items)
+}
+
+// Whether an example is one of things to do, so that a later verb may belong to it too.
+fn has_verbs(all: [Word], start: Int, end: Int) -> Bool {
+  first = verbs.skip_asides(all, start)
+  if verbs.has_inner_clause(all[start..end]) { return true }
+  if first >= end or not verbs.may_be_verb(all, first) { return false }
+
+  // "Such as read errors" names things.
+  lower_at(all, start - 1) != "as" or all[first + 1].is_glue() or verbs.is_surely_verb(all, first)
+}
+
+fn is_surely_duty(all: [Word], start: Int) -> Bool {
+  first = verbs.skip_asides(all, start)
+  first < all.size and verbs.may_be_verb(all, first) and verbs.is_surely_verb(all, first)
+}
