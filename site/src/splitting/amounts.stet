@@ -2,18 +2,16 @@
 import ../reading/lexicon
 import ../reading/limits { limit_at }
 import ../reading/span { Span }
-import ../reading/words { Word, has_role, lower_at }
+import ../reading/words { Word, lower_at }
 import ./endings
 import ./forks { Fork }
 import ./pieces { Piece, Proposal }
+import ./verbs
 
 pub fn leave_with_last(piece: Piece, proposal: Proposal) -> Proposal {
   fork = proposal.fork
   last = fork.branches[fork.branches.size - 1]
-  duty = Span {
-    from: pieces.trim(piece.words, last.from, last.to).from,
-    to: piece.sentence_end(last.from),
-  }
+  duty = Span { from: verbs.skip_asides(piece.words, last.from), to: piece.sentence_end(last.from) }
 
   amounts = piece.exposed(duty.from + 1, duty.to).filter(at => {
     limit_at(piece.words, at) == :amount and not completes_phrase(piece, duty.from, at)
@@ -35,12 +33,16 @@ pub fn leave_with_last(piece: Piece, proposal: Proposal) -> Proposal {
 // Whether a limit is part of a condition or a deadline, as in "if the load is within 2 kg".
 fn completes_phrase(piece: Piece, duty: Int, limit: Int) -> Bool {
   all = piece.words
-  opener = piece.exposed(duty, limit).last_where(at => {
+  openers = piece.exposed(duty, limit).filter(at => {
     all[at].role == :condition or (all[at].role == :limit and lower_at(all, at + 1) == "later")
-  }) else return false
+  })
 
-  comma = piece.exposed(opener, limit).first_where(at => all[at].lower == ",")
-  if comma == phrase_start(all, opener, limit) { return false }
+  opener =
+    openers.first_where(at => opens_clause(all[at].lower)) else openers.last() else return false
+  if piece.exposed(opener, limit).first_where(at => all[at].lower == ",") is some(comma) {
+    if all[opener - 1].lower == "," or comma == phrase_start(all, opener, limit) { return false }
+  }
+
   is_place =
     all[limit].lower == "within" and not all[limit..].first_items(3).any(word => word.is_number())
   opens_clause(all[opener].lower)
@@ -61,11 +63,7 @@ fn reserve(piece: Piece, fork: Fork, amounts: [Int], duty_end: Int) -> Fork {
   all = piece.words
   from = phrase_start(all, fork.tail, amounts[0])
   to = phrase_end(piece, amounts[amounts.size - 1], duty_end)
-
-  // In "halt on any load within 2 kg", the limit may be part of the condition. Then they're both
-  // left in the last branch, for `forks.divide` to refuse.
-  may_be_condition = has_role(all[fork.tail..from], :condition) and all[from].lower != ","
-  if from == fork.tail or may_be_condition {
+  if from == fork.tail {
     var branches = fork.branches
     branches[branches.size - 1].to = to
     return Fork { ..fork, branches, tail: to }

@@ -72,6 +72,12 @@ test "what's shared on either side of an amount is still shared" {
     == ["It shall detect these: x.", "It shall report these within the partition: x."]
 }
 
+test "an amount isn't part of a condition that a comma has closed" {
+  expect split_fully("It shall start the pump and, if hot, keep the load within 2 kg.")
+    == ["It shall start the pump.", "It shall, if hot, keep the load within 2 kg."]
+  expect is_held("It shall start the pump and keep, when hot, the load within 2 kg.", :condition)
+}
+
 test "the last object's amount is its own too" {
   source = "It shall provide a timer and a heap of no more than 32 kB."
   expect doubts(source) == [:amount]
@@ -88,6 +94,7 @@ test "a closing amount is in doubt even after another limit, but not after anoth
 test "a limit inside a closing condition goes to every piece" {
   condition = each(
     "if the load is within 2 kg",
+    "if the load on startup falls within 2 kg",
     "after no more than 3 retries",
     "on a failure within the kernel",
   )

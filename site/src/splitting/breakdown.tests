@@ -135,6 +135,8 @@ const pairs_of_duties: List<Text> = [
   "start the thing0 and keep the thing1",
   "start the thing0, log the time, and keep the thing1",
   "start the thing0 within 1 ms and keep the thing1",
+  "start the thing0 and, if idle, keep the thing1",
+  "start the thing0 and keep, if idle, the thing1",
   "start the thing0 and shall keep the thing1",
   "keep the thing0 and the thing1",
   "send the thing0 and the thing1 to the host",

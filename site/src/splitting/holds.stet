@@ -17,6 +17,7 @@ pub fn check(piece: Piece, fork: Fork) fails Hold {
   main = if fork.kind == :list { clause } else { without_asides(clause) }
   tail = piece.words[fork.tail..]
   if offers_choice(main) or tail_offers_choice(tail) { fail Hold.alternatives }
+  if may_cut_condition(piece.words, fork) { fail Hold.condition }
 
   // "Only A and B" allows both, while "only A" forbids B.
   if fork.kind != :clauses and main.any(word => word.lower == "only") { fail Hold.negation }
@@ -30,6 +31,15 @@ pub fn check(piece: Piece, fork: Fork) fails Hold {
     // "Shall not A and B" may forbid only the two together.
     fail Hold.negation
   }
+}
+
+// In "halt on any load within 2 kg", the limit that's reserved may be part of the condition. It
+// isn't if the condition's first comma comes just before it, as in "halt, when hot, within 2 m".
+fn may_cut_condition(all: [Word], fork: Fork) -> Bool {
+  if fork.reserved.size() == 0 { return false }
+  condition = words.find_role(all[fork.tail..fork.reserved.from], :condition) else return false
+  from = fork.tail + condition
+  all[from..].find_where(word => word.lower == ",") != fork.reserved.from - from
 }
 
 // An "or" or a "not" in an opening condition is simply carried into each piece.
