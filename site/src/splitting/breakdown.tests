@@ -192,6 +192,8 @@ const example_series: List<Text> = [
   "sample0, sample1 and sample2",
   "the sample0, the sample1, and the sample2",
   "sample0 and sample1 timers to the sample2",
+  "the sample0, in particular sample1, and the sample2",
+  "stop the sample0, within 2 ms, and apply the sample1",
   "sample0, read sample1 and write sample2",
   "sample0 that log the sample1 and clear the sample2",
   "stop the sample0, log the sample1, and apply the sample2",

@@ -2,7 +2,7 @@
 // way of the proposals. When its end is in doubt it takes in more, since that only splits less.
 import ../reading/lexicon
 import ../reading/span { Span }
-import ../reading/words { Word, has_phrase_at, has_role, lower_at }
+import ../reading/words { Word, has_role, lower_at }
 import ./endings
 import ./forks { Fork }
 import ./pieces { Piece, Proposal }
@@ -153,9 +153,10 @@ fn end_in_subject(piece: Piece, start: Int, binding: Int) -> Int {
 fn end_in_predicate(piece: Piece, start: Int, end: Int) -> Int? {
   all = piece.words
   joints = piece.joints(start, end)
-  for joint in joints {
+  for n, joint in joints {
     if starts_duty(piece, start, joint) { return joint.from }
     if piece.is_link(joint) or joint.to == end { continue }
+    if may_go_on(piece, start, joint, joints[n + 1..]) { continue }
     next = all[joint.to]
     is_like_start = all[start].role == next.role and next.role != :plain
     if next.role is :condition | :limit
@@ -169,9 +170,22 @@ fn end_in_predicate(piece: Piece, start: Int, end: Int) -> Int? {
 
   // With no comma, a closing condition has to come after the last thing that's named.
   ending = try piece.exposed(joints.last()?.to else start, end)
-    .first_where(at => { at > start and all[at].role is :condition | :limit })
+    .first_where(at => at > start and all[at].role is :condition | :limit)
 
   if names_things(all[start..ending]) { endings.with_modifiers(all, start, ending) } else { none }
+}
+
+// Whether another item may come after a comma, as in "such as CAN, in particular CAN FD, and SPI".
+fn may_go_on(piece: Piece, start: Int, comma: Span, later: [Span]) -> Bool {
+  all = piece.words
+  later.any(joint => {
+    next = verbs.skip_asides(all, joint.to)
+    is_duty = next < all.size and (all[next].role == :binding or verbs.may_be_verb(all, next))
+    is_in_condition = all[comma.to].role == :condition and all[joint.from].role != :separator
+    piece.is_link(joint)
+      and not is_in_condition
+      and (has_verbs(all, start, comma.from) or not is_duty)
+  })
 }
 
 fn starts_duty(piece: Piece, start: Int, joint: Span) -> Bool {

@@ -43,6 +43,8 @@ test "examples that look like duties stay together" {
     "It shall be safe, e.g. stop the motor, apply the brake, and notify the host.",
     "It shall be safe, i.e. it shall stop the motor and shall apply the brake.",
     "It shall be safe, i.e. the fan and the pump shall stop.",
+    "It shall be safe, i.e. stop the motor, within 2 ms, and apply the brake.",
+    "It shall support the buses, such as the CAN, in particular CAN FD, and the SPI.",
     "It shall provide calls such as spawn, join and terminate.",
     "It shall support CAN and, for example, SPI.",
     "It shall, for example, log the fault and halt.",
