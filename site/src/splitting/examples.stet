@@ -11,6 +11,7 @@ import ./verbs
 // Proposes a split as if the examples weren't there. Each then goes with the word before it.
 pub fn propose_around(piece: Piece, propose: fn(Piece) -> Proposal?) -> Proposal? {
   all = piece.words
+  if all.all(word => word.part != :example) { return propose(piece) }
   kept = List.filled_by(all.size, at => at).filter(at => all[at].part != :example)
   own = Span {
     from: kept.count(at => at < piece.own.from),
@@ -56,6 +57,8 @@ fn may_hide_ending(piece: Piece, fork: Fork) -> Bool {
 
 // The sentence's asides have to be marked already.
 pub fn mark(edit sentence: [Word]) {
+  has_example = any at in 0..sentence.size { after_opening(sentence, at) is not none }
+  if not has_example { return }
   piece = Piece { words: sentence, own: Span { from: 0, to: sentence.size } }
   for at in 0..sentence.size {
     if sentence[at].part == :example { continue }
