@@ -14,6 +14,8 @@ A web page that breaks a customer's specification into single numbered obligatio
 4. **Work through the checklist.** Pass or fail each requirement, and export a spreadsheet, Markdown, or the timing questions for the customer.
 5. **Paste a revision.** *Changes* shows what becomes of each identifier, and lets you overrule a match before you issue it. A result lapses if its requirement is reworded or moves to another heading.
 
+If a newer version of the page breaks an issued text down differently, the issued edition and its checklist stay as they were, and the new breakdown appears as the next draft.
+
 The *Specifications* menu switches between customers' texts and downloads a backup. Open a backup from *Start another*.
 
 ## The rules, and how each is kept
@@ -40,14 +42,14 @@ The proofs about splitting go by the role that each word was given. **Finding se
 - Limits: the phrase ends at the first comma that a verb could follow. If there's none, or a later one could end it too ("shall, on start, reset and shutdown, log…"), the sentence stays whole. The rules above come first, so "shall, at no time, A and B" and "shall A and shall, if hot, B" stay whole too. A phrase in another place, as in "shall A and, by default, B", isn't protected unless it was read as a condition.
 
 **No duty is given another duty's limit, unless it's a deadline or a period.** A deadline is "no later than" or "not later than" with whatever follows, or "within" with a number and a unit of time, which can be ticks or cycles. A closing deadline is shared between verbs, unless an earlier one has a limit or a condition of its own. So is a period such as "every 100 ms", though for that and for "not later than" the split starts switched off. If the last verb or object closes with any other "within", or with "no more than", "not less than" or the like, the split starts switched off and says why. Switched on, it leaves that limit with the last piece, and a closing condition still goes to them all.
-- Proved: words that are set aside for the last piece go to no other.
+- Proved: words of a sentence's ending that were set aside for the last piece go to no other.
 - Only tested: all the rest, including telling the kinds of limit apart and finding where one ends.
-- Limits: "at most 32 kB" isn't read as a limit, so it goes wherever the words around it go. "Below 5 bar" is read as a condition, so its split starts switched off, and shares it if switched on. A limit inside a condition is shared with it, and if it only may be ("keep the load during boot within 2 kg"), the sentence stays whole. In "no more than 5 frames every 10 ms", the period is part of the limit. A clause with its own "shall" keeps its own limit, and is split without asking.
+- Limits: "at most 32 kB" isn't read as a limit, so it goes wherever the words around it go. "Below 5 bar" is read as a condition, so its split starts switched off, and shares it if switched on. A limit inside a condition is shared with it. If it only may be inside one ("keep the load during boot within 2 kg"), or has an "or" in it, the sentence stays whole. In "no more than 5 frames every 10 ms", the period is part of the limit. A clause with its own "shall" keeps its own limit, and is split without asking.
 
 **An example is never a requirement by itself.** Within a sentence, what follows "such as", "e.g.", "i.e.", "for example" or "for instance" stays whole with the thing that it illustrates, and no switch parts them. The sentence's other duties are still split off.
 - Proved: however the switches are set, a split within a sentence gives a piece the whole of an example that was found if it gives it the word before, and otherwise none of it.
 - Only tested: finding an example and where it ends, and that the other duties are split off.
-- Limits: unless it's in brackets, an example runs on to what's plainly the next duty, or to a closing condition. So a later object stays with it, as in "record the cause, e.g. a stall, and the time". The rules above come first, so an example with an "or" or a condition of its own keeps the whole sentence together. A sentence that starts "For example" stays whole, and is still a requirement if it binds. A bulleted list after "such as" is still expanded, with "such as" in each item. Words *before* a closing "for example" aren't read as an example.
+- Limits: unless it's in brackets, an example runs on to what's plainly the next duty, or to a closing condition. So a later object stays with it, as in "record the cause, e.g. a stall, and the time". The rules above come first, so an example with an "or" or a condition of its own keeps the whole sentence together. So does one that may run on into the next clause's subject. A sentence that starts "For example" stays whole, and is still a requirement if it binds. A bulleted list after "such as" is still expanded, with "such as" in each item. Words *before* a closing "for example" aren't read as an example.
 
 **A retired identifier is never given to a different requirement.**
 - Proved: whatever is done to a specification, a retired identifier can come back only for the very same wording under the same heading, and an issued edition never changes. No two requirements of an edition are given the same identifier. A row of the checklist is passed only if a pass was recorded for its present wording and heading.
@@ -59,7 +61,7 @@ The proofs about splitting go by the role that each word was given. **Finding se
 | In site/src | |
 |-|-|
 | reading/ | Text into words, roles, lists, passages, limits and vague timing |
-| splitting/ | The proposals, and forks.stet, which decides. promises.stet says what's proved of it |
+| splitting/ | Finding asides and examples, the proposals, and forks.stet, which decides. promises.stet says what's proved of it |
 | tracking/ | The register, matching, editions, the checklist and exports |
 | analysis.stet, highlights.stet | Running the stages, and coloring what they found |
 | desk.stet, views/ | The page's state, and its views |
