@@ -62,7 +62,7 @@ fn recase(text: Str, chosen: [Word], at: Int) -> Text {
   is_everyday = lexicon.is_determiner(word.lower)
     or lexicon.is_pronoun(word.lower)
     or lexicon.is_verb(word.lower)
-    or word.role == :condition
+    or word.is_condition()
   is_letter = word.lower == "a" and (chosen.get(at + 1)?.role != :plain)
   if not is_everyday or is_letter or not text.is_boundary(1) { return text }
   (initial, rest) = (text[..1], text[1..])

@@ -28,12 +28,20 @@ pub data Word {
   is_capitalized: Bool = false,
   role: Role = :plain,
   part: Part = :main,
+  // Whether it's in the "by default," of "and, by default, halt", which an example can contain.
+  is_in_opener: Bool = false,
   // How many lists the word is inside.
   depth: Int = 0,
 }
 
 // Whether the word only holds others together, so that a split may drop it.
 pub fn Word.is_glue(self) -> Bool { @role is :conjunction | :separator | :marker }
+
+// Whether it's in a phrase between commas that comes before a duty.
+pub fn Word.is_set_off(self) -> Bool { @part == :aside or @is_in_opener }
+
+// An opener counts as a condition, whatever its words are.
+pub fn Word.is_condition(self) -> Bool { @role == :condition or @is_in_opener }
 
 // "Mustn't" binds and negates at once, so a role alone doesn't tell.
 pub fn Word.negates(self) -> Bool { @role == :negation or @lower.ends_with("n't") }

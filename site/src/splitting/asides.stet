@@ -34,8 +34,7 @@ fn opening_comma(all: [Word], binding: Int) -> Int? {
 // The position after the aside, or none if the words don't settle it.
 fn find_end(piece: Piece, comma: Int, leads_in: Bool) -> Int? {
   all = piece.words
-  is_stray = lexicon.is_verb(lower_at(all, comma + 1)) and verbs.is_surely_verb(all, comma + 1)
-  if is_stray { return none }
+  if follows_stray_comma(all, comma + 1) { return none }
   for at in piece.exposed(comma + 1, all.size) {
     next = at + 1
     match all[at].lower {
@@ -51,6 +50,11 @@ fn find_end(piece: Piece, comma: Int, leads_in: Bool) -> Int? {
   if leads_in { all.size } else { none }
 }
 
+// Whether what would be a phrase is plainly a duty, as in "shall, stop the motor".
+pub fn follows_stray_comma(all: [Word], at: Int) -> Bool {
+  lexicon.is_verb(lower_at(all, at)) and verbs.is_surely_verb(all, at)
+}
+
 // The first word after any adverbs, unless it's one that can't be a verb.
 fn possible_verb(all: [Word], from: Int) -> Int? {
   at = from + try all[from..].find_where(word => not lexicon.is_adverb(word.lower))
@@ -61,7 +65,7 @@ fn possible_verb(all: [Word], from: Int) -> Int? {
   if word.role == :plain and not is_small_word and not word.is_number() { at } else { none }
 }
 
-table opens_phrase(lower: Str) -> Bool {
+pub table opens_phrase(lower: Str) -> Bool {
   "inside" or "outside" or "near" or "behind" or "beyond" or "above" or "below" or "along" => true
   "around" or "about" or "towards" or "toward" or "despite" or "since" or "without" => true
   "like" or "unlike" or "such" or "e.g" or "i.e" or "that" or "which" or "(" => true
@@ -70,7 +74,7 @@ table opens_phrase(lower: Str) -> Bool {
 
 // Whether a later comma could be the one that closes the aside, as in "shall, on start, reset and
 // shutdown, log the time".
-fn may_be_more_aside(piece: Piece, verb: Int) -> Bool {
+pub fn may_be_more_aside(piece: Piece, verb: Int) -> Bool {
   all = piece.words
   rival = last_rival(piece, verb) else return false
   if not verbs.may_be_verb(all, verb) { return true }

@@ -11,6 +11,7 @@ import ./forks { Hold, Kind }
 import ./holds
 import ./lists
 import ./nouns
+import ./openers
 import ./pieces { Doubt, Piece, Proposal }
 import ./verbs
 
@@ -56,6 +57,7 @@ fn with_parts(passage: [Word]) -> List<Word> {
     if to < all.size and not starts_afresh(all, to) { continue }
     leads_in = to < all.size and all[to].depth > all[from].depth
     asides.mark(edit all[from..to], leads_in)
+    openers.mark(edit all[from..to])
     examples.mark(edit all[from..to])
     if leads_in { examples.mark_list(edit all[from..], to - from) }
     from = to
@@ -121,7 +123,7 @@ fn describe(source: Str, piece: Piece, proposal: Proposal) -> Split {
     word => not piece.at(fork.reserved).has(word)
   )
   trimmed = pieces.trim(ending, 0, ending.size)
-  is_ordered = asides.speaks_of_order(asides.before(piece, fork.head))
+  is_ordered = asides.speaks_of_order(asides.before(piece, fork.head) + openers.around(piece, fork))
   Split {
     key: "{fork.kind.name}: {quoting.plain_text(source, piece.words)}",
     kind: fork.kind,

@@ -44,7 +44,7 @@ fn find_bindings(piece: Piece) -> (Int, List<Int>) {
 // "If hot, A shall run; if cold, B shall" may or may not mean "if hot and cold". Then the opening
 // is left in the first branch, for `forks.divide` to refuse.
 fn shared_opening(piece: Piece, start: Int, binding: Int, cuts: [Cut]) -> Int {
-  has_rival = cuts.any(cut => piece.words[cut.joint.to].role == :condition)
+  has_rival = cuts.any(cut => piece.words[cut.joint.to].is_condition())
   if has_rival { start } else { piece.subject_start(start, binding) }
 }
 
@@ -71,7 +71,9 @@ fn leads_straight_to(piece: Piece, joint: Span, binding: Int) -> Bool {
       or piece.joints(0, joint.from).all(other => not piece.is_link(other))
   }
 
-  piece.is_link(joint)
-    and rest[0].role == :condition
-    and rest.find_where(word => word.lower == ",") == rest.size - 1
+  is_condition =
+    rest[0].role == :condition and rest.find_where(word => word.lower == ",") == rest.size - 1
+  is_opener =
+    rest.all(word => word.is_in_opener or lexicon.is_adverb(word.lower) or word.lower == ",")
+  piece.is_link(joint) and (is_condition or is_opener)
 }

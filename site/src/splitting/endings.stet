@@ -23,7 +23,7 @@ pub fn propose(piece: Piece, kind: Kind, head: Int, cuts: [Span]) -> Proposal {
 fn first_shared(piece: Piece, kind: Kind, earlier: [Word], last: Span) -> Int? {
   all = piece.words
   start = pieces.trim(all, last.from, last.to).from
-  has_condition = has_role(earlier, :condition)
+  has_condition = earlier.any(word => word.is_condition())
   has_exception = earlier.any(word => is_exception(word.lower))
   shares_limit = kind == :verbs and not has_condition and not has_role(earlier, :limit)
   piece.exposed(start + 1, last.to).first_where(at => match all[at].role {

@@ -55,7 +55,7 @@ fn may_hide_ending(piece: Piece, fork: Fork) -> Bool {
   }
 }
 
-// The sentence's asides have to be marked already.
+// The sentence's asides and openers have to be marked already.
 pub fn mark(edit sentence: [Word]) {
   has_example = any at in 0..sentence.size { after_opening(sentence, at) is not none }
   if not has_example { return }
@@ -69,7 +69,9 @@ pub fn mark(edit sentence: [Word]) {
     }
 
     example = found else continue
-    for edit word in sentence[example.from..example.to] { word.part = :example }
+    for edit word in sentence[example.from..example.to] {
+      if word.part != :unclear { word.part = :example }
+    }
   }
 }
 
@@ -88,7 +90,7 @@ pub fn mark_list(edit all: [Word], list: Int) {
 type Unclear {}
 
 // The position after the words that open an example, if they start here.
-fn after_opening(all: [Word], at: Int) -> Int? {
+pub fn after_opening(all: [Word], at: Int) -> Int? {
   match (all[at].lower[..], lower_at(all, at + 1)) {
     ("e.g" | "i.e", _) => at + 1
     ("such", "as") | ("for", "example" | "instance") => at + 2
@@ -100,9 +102,9 @@ fn after_opening(all: [Word], at: Int) -> Int? {
 fn find(piece: Piece, opening: Int, content: Int) -> Span? fails Unclear {
   all = piece.words
   end = pieces.trim(all, opening, all.size).to
-  if all[opening].part == :aside {
-    // After "shall, for example," the duties are the example. Any other is safe in its aside.
-    is_last = lower_at(all, content) == "," and all.get(content + 1)?.part == :main
+  if all[opening].is_set_off() {
+    // After "shall, for example," the duties are the example. Any other is safe in its phrase.
+    is_last = lower_at(all, content) == "," and all.get(content + 1)?.is_set_off() == false
     return if is_last { Span { from: min(content + 1, end), to: end } } else { none }
   }
 
@@ -214,7 +216,7 @@ fn starts_duty(piece: Piece, start: Int, joint: Span) -> Bool {
 }
 
 // Whether a joint such as ", and" comes after the example's last item, and not before it.
-fn closes(piece: Piece, start: Int, joint: Span) -> Bool {
+pub fn closes(piece: Piece, start: Int, joint: Span) -> Bool {
   piece.is_link(joint)
     and piece.words[joint.from].role == :separator
     and not is_open_series(piece.words[min(start, joint.from)..joint.from])

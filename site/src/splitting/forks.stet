@@ -53,6 +53,7 @@ fn piece_for(all: [Word], fork: Fork, branch: Span) -> List<Int> fails Hold {
   claim if succeeds and fork.kind != :list { promises.keeps_negations(all, branch, result) }
   claim if succeeds and fork.kind != :list { promises.keeps_conditions(all, fork, branch, result) }
   claim if succeeds and fork.kind != :list { promises.keeps_phrases_whole(all, result) }
+  claim if succeeds and fork.kind != :list { promises.keeps_openers(all, fork, branch, result) }
 
   if not (branch.from < branch.to <= all.size) { fail Hold.tangled }
   if parts_alternatives(all, fork, branch) { fail Hold.alternatives }
@@ -62,6 +63,7 @@ fn piece_for(all: [Word], fork: Fork, branch: Span) -> List<Int> fails Hold {
     if parts_phrase(all, fork, branch) { fail Hold.phrase }
     if loses_negation(all, fork, branch) { fail Hold.negation }
     if loses_condition(all, fork, branch) { fail Hold.condition }
+    if loses_opener(all, fork, branch) { fail Hold.condition }
   }
 
   positions(fork, branch, all.size)
@@ -120,16 +122,31 @@ fn loses_negation(all: [Word], fork: Fork, branch: Span) -> Bool {
   }
 }
 
+fn loses_opener(all: [Word], fork: Fork, branch: Span) -> Bool {
+  starts_afresh = fork.kind == :clauses and binds(all, branch.from, branch.to)
+  any at, word in all {
+    word.is_in_opener
+      and (parts_opener(all, fork, branch, at)
+        or not (fork.keeps(branch, at) or at >= branch.to or starts_afresh))
+  }
+}
+
+// One that ends just before the branches opens them all.
+fn parts_opener(all: [Word], fork: Fork, branch: Span, at: Int) -> Bool {
+  opens_all = at + 1 == fork.head and all.get(at + 1)?.is_in_opener == false
+  not opens_all and fork.keeps(branch, at) != fork.keeps(branch, at + 1)
+}
+
 fn loses_condition(all: [Word], fork: Fork, branch: Span) -> Bool {
   require branch.from < branch.to <= all.size
   claim result or every at, word in all {
-    if word.role == :condition {
+    if word.is_condition() {
       fork.keeps(branch, at) or promises.belongs_elsewhere(all, fork, branch, at)
     }
   }
 
   for at, word in all {
-    is_left_out = word.role == :condition and not fork.keeps(branch, at)
+    is_left_out = word.is_condition() and not fork.keeps(branch, at)
     if is_left_out and may_govern(all, fork, at, branch) { return true }
   }
 
@@ -143,9 +160,12 @@ fn may_govern(all: [Word], fork: Fork, at: Int, branch: Span) -> Bool {
 
   home = fork.branches.first_where(other => other.has(at)) else return true
   if not binds(all, 0, at) { return true }
-  has_its_own = any i in branch.from..branch.to { all[i].role == :condition }
+  has_its_own = any i in branch.from..branch.to { all[i].is_condition() }
   opens_home = every i in home.from..at { all[i].is_glue() }
-  if at >= branch.from { return not has_its_own and not opens_home }
+  if at >= branch.from {
+    return not (has_its_own or opens_home or all[at].is_in_opener)
+  }
+
   is_up_front = opens_home or binds(all, at, min(home.to, all.size))
   is_up_front or not (has_its_own or binds(all, branch.from, branch.to))
 }

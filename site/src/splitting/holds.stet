@@ -3,6 +3,7 @@
 import ../reading/lexicon
 import ../reading/words { Word, has_role, lower_at }
 import ./forks { Fork, Hold }
+import ./openers
 import ./pieces { Piece }
 
 pub fn check(piece: Piece, fork: Fork) fails Hold {
@@ -27,6 +28,7 @@ pub fn check(piece: Piece, fork: Fork) fails Hold {
     if has_role(tail, :marker) { fail Hold.tangled }
   } else if fork.kind == :clauses {
     if has_unshared_opening(piece.at(fork.branches[0])) { fail Hold.condition }
+    if openers.may_cut_subject(piece, fork) { fail Hold.condition }
   } else if main.any(word => word.negates()) {
     // "Shall not A and B" may forbid only the two together.
     fail Hold.negation
@@ -69,11 +71,12 @@ fn without_conditions(clause: [Word]) -> List<Word> {
   kept
 }
 
-// So is one in any other aside, unless it's about the duties, as in "shall, at no time, halt".
+// So is one in any other aside or opener, unless it's about the duties, as in "shall, at no time,
+// halt".
 fn without_asides(clause: [Word]) -> List<Word> {
   var kept = List<Word>()
   for at, word in clause {
-    is_first = lower_at(clause, at - 1) == ","
+    is_first = lower_at(clause, at - 1) == "," or clause.get(at - 1)?.is_set_off() == false
     is_about_duties = match word.lower {
       "never" | "option" | "alternative" | "alternatively" | "otherwise" | "choice" => true
       "no" => lower_at(clause, at - 1) != "with"
@@ -81,7 +84,7 @@ fn without_asides(clause: [Word]) -> List<Word> {
       else => false
     }
 
-    if word.part != :aside or is_about_duties { kept.push(word) }
+    if not word.is_set_off() or is_about_duties { kept.push(word) }
   }
 
   kept

@@ -14,6 +14,10 @@ pub fn propose_objects(piece: Piece) -> Proposal? {
   start = if verb is some(at) { at + 1 } else { Int(piece.own.from) }
   if start <= try piece.binding() { return none }
   end = end_of_objects(piece, start)
+
+  // In "mutexes and, by default, spinlocks and barriers", there's no telling what the opener
+  // covers.
+  if all[start..end].any(word => word.is_in_opener) { return none }
   cuts = series(piece, start, end)
   first = Span { from: start, to: (try cuts.first()).from }
   last = Span { from: cuts[cuts.size - 1].to, to: end }

@@ -1,4 +1,4 @@
-import ./helpers { doubts, is_held, split, split_fully }
+import ./helpers { doubts, is_held, split, split_by, split_fully }
 
 test "a sentence stays whole if more duties may fall under a phrase after and" {
   phrase = each("on a watchdog alarm", "for critical tasks", "with the door open", "by default")
@@ -39,4 +39,85 @@ test "a split at a phrase that speaks of an order is only offered" {
   source = "It shall log the fault and, in turn, restart the task."
   expect split(source) == [source] and doubts(source) == [:order]
   expect split_fully(source) == ["It shall log the fault.", "It shall, in turn, restart the task."]
+}
+
+test "a phrase is treated as if hot is, whatever its words are" {
+  source = each(
+    "It shall log the fault and, *, record the task and the time unless idle.",
+    "It shall log the fault but, *, not restart the task.",
+    "It shall log the fault, and *, restart the task within 2 ms.",
+    "It shall log the fault if the queue is full and, *, restart the task.",
+    "It shall log the fault, and *, shall stop the motor and apply the brake.",
+    "It shall log the fault and, *, stop the motor and shall apply the brake.",
+    "It shall detect and, *, report overruns.",
+    "It shall provide buses such as CAN and SPI and, *, log the fault.",
+    "Faults shall be logged and, *, counted.",
+  )
+  phrase = each(
+    "on a watchdog alarm",
+    "time permitting",
+    "with no operator present and the key held",
+    "only on Mondays",
+    "for faults such as stalls",
+  )
+  with_condition = split(source.replace("*", "if hot"))
+  expect with_condition.size > 1
+  expect split(source.replace("*", phrase))
+    == with_condition.map(it => it.replace("if hot", phrase))
+}
+
+test "a phrase goes with the clause that it opens, and with no earlier one" {
+  expect split("It shall log, and by default, the host shall stop the motor and apply the brake.")
+    == [
+      "It shall log.",
+      "By default, the host shall stop the motor.",
+      "By default, the host shall apply the brake.",
+    ]
+  expect split("It shall hum and shall log the fault and, if hot, open the vent.")
+    == ["It shall hum.", "It shall log the fault.", "It shall, if hot, open the vent."]
+  expect split("It shall log the fault and, 5 ms after reset, open the vent.")
+    == ["It shall log the fault.", "It shall, 5 ms after reset, open the vent."]
+}
+
+test "any split under a phrase that speaks of an order is only offered" {
+  expect doubts("It shall log, and in that order, shall stop the motor and halt.") == [:order]
+  source = "It shall log the fault and, in turn, record the task and the time."
+  expect split_by(source, 0b01)
+    == ["It shall log the fault.", "It shall, in turn, record the task and the time."]
+}
+
+test "a duty, an object or a subject between commas after and is no phrase" {
+  expect split("It shall log the fault, and notify the host, restart the task and halt.").size == 4
+  expect split("It shall support CAN, SPI, and USB, log the fault and halt.").size == 5
+  expect split("It shall run on ARM, on RISC-V, and on x86, unless idle.").size == 3
+  expect split(
+    "It shall log, and when idle the host shall stop the motor, log the time and halt."
+  ).size == 4
+  expect split("It shall log, and the host, on an alarm, shall halt.")
+    == ["It shall log.", "The host, on an alarm, shall halt."]
+}
+
+test "an and inside a condition isn't cut for having a phrase after it" {
+  source = each(
+    "It shall halt if a task overruns and, as a result, misses the tick.",
+    "It shall halt if tasks overrun and, as a result, block the bus.",
+  )
+  expect split_fully(source) == [source]
+}
+
+test "a sentence stays whole if it's unclear where a phrase ends, or what it opens" {
+  expect is_held("It shall log the fault and, on start, reset and shutdown, log the time.", :phrase)
+  expect is_held("It shall log, and on an alarm the host, by default, shall halt.", :phrase)
+  expect is_held(
+    "It shall log the fault and, by default, the fan and the pump shall run.",
+    :condition,
+  )
+}
+
+test "the rules for alternatives, negations and examples come first" {
+  expect is_held("It shall log the fault and, on an alarm or a stall, halt.", :alternatives)
+  expect is_held("It shall not log the fault and, by default, halt.", :negation)
+  expect split_fully("It shall log the fault, and at no time, open the door and the vent.")
+    == ["It shall log the fault.", "It shall at no time, open the door and the vent."]
+  expect split_fully("It shall log the fault and, for example, restart the task.").size == 1
 }

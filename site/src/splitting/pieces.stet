@@ -48,12 +48,12 @@ pub fn Piece.first_bullet(self) -> Int? {
   @words.find_where(word => word.role == :marker and word.depth > 0)
 }
 
-// The positions in a stretch, without those in brackets, in quotes, in an aside or in a list that's
-// still whole.
+// The positions in a stretch, without those in brackets, in quotes, in an aside, in an opener or in
+// a list that's still whole.
 pub fn Piece.exposed(self, from: Int, to: Int) -> List<Int> {
   var found = List<Int>(), brackets = 0, is_quoted = false
   for at in 0..min(to, @first_bullet() else to) {
-    is_hidden = brackets > 0 or is_quoted or @words[at].part == :aside
+    is_hidden = brackets > 0 or is_quoted or @words[at].is_set_off()
     if at >= from and not is_hidden { found.push(at) }
     match lower_at(@words, at) {
       "(" | "[" | "“" => brackets += 1
@@ -111,15 +111,16 @@ pub fn Piece.binding(self) -> Int? {
 // Where a clause's subject starts, after any opening such as "When the link fails,".
 pub fn Piece.subject_start(self, clause: Int, binding: Int) -> Int {
   first = @words[clause]
-  has_opening = first.role is :condition | :limit
+  has_opening = first.is_condition()
+    or first.role == :limit
     or lexicon.is_preposition(first.lower)
     or first.lower is "only" | "even"
     or lexicon.is_adverb(first.lower)
     or first.lower.ends_with("ing")
-  for at in reverse @exposed(clause, binding - 1) {
-    if @words[at].lower == ":" or (has_opening and @words[at].lower is "," | "then") {
-      return at + 1
-    }
+  for at in reverse @exposed(clause, binding) {
+    ends_opening = @words[at].lower == ":" or (has_opening and @words[at].lower is "," | "then")
+    if ends_opening and at + 1 < binding { return at + 1 }
+    if has_opening and at > clause and @words[at - 1].is_in_opener { return at }
   }
 
   clause

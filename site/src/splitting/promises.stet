@@ -12,6 +12,7 @@ pub spec fn is_faithful(all: [Word], fork: Fork, branch: Span, piece: [Int]) -> 
       and keeps_negations(all, branch, piece)
       and keeps_conditions(all, fork, branch, piece)
       and keeps_phrases_whole(all, piece)
+      and keeps_openers(all, fork, branch, piece)
   }
 
   keeps_meaning
@@ -66,6 +67,20 @@ pub spec fn keeps_phrases_whole(all: [Word], piece: [Int]) -> Bool {
   }
 }
 
+// It gets the whole of an opener if it gets the word after, or if the opener comes before all the
+// branches, and otherwise none of it. It goes without one only if it comes earlier, or is a later
+// clause with a "shall" of its own.
+pub spec fn keeps_openers(all: [Word], fork: Fork, branch: Span, piece: [Int]) -> Bool {
+  is_clause = fork.kind == :clauses and has_between(all, branch.from, branch.to, :binding)
+  every at, word in all {
+    if word.is_in_opener {
+      opens_all = at + 1 == fork.head and all.get(at + 1)?.is_in_opener == false
+      (at == all.size - 1 or opens_all or piece.has(at) == piece.has(at + 1))
+        and (piece.has(at) or at >= branch.to or is_clause)
+    }
+  }
+}
+
 // It gets every earlier negation, unless it starts afresh with a "shall" of its own.
 pub spec fn keeps_negations(all: [Word], branch: Span, piece: [Int]) -> Bool {
   has_between(all, branch.from, branch.to, :binding) or every at, word in all {
@@ -76,13 +91,13 @@ pub spec fn keeps_negations(all: [Word], branch: Span, piece: [Int]) -> Bool {
 // It gets every condition, apart from those that plainly belong to another branch.
 pub spec fn keeps_conditions(all: [Word], fork: Fork, branch: Span, piece: [Int]) -> Bool {
   every at, word in all {
-    if word.role == :condition { piece.has(at) or belongs_elsewhere(all, fork, branch, at) }
+    if word.is_condition() { piece.has(at) or belongs_elsewhere(all, fork, branch, at) }
   }
 }
 
 pub spec fn belongs_elsewhere(all: [Word], fork: Fork, branch: Span, at: Int) -> Bool {
   // "shall open if hot and close if cold"
-  has_its_own = has_between(all, branch.from, branch.to, :condition)
+  has_its_own = any i in branch.from..branch.to { all.get(i)?.is_condition() == true }
 
   // "shall open if hot and shall log"
   starts_afresh = at < branch.from and has_between(all, branch.from, branch.to, :binding)
@@ -92,8 +107,12 @@ pub spec fn belongs_elsewhere(all: [Word], fork: Fork, branch: Span, at: Int) ->
     other.from <= at < other.to and every i in other.from..at { all.get(i)?.is_glue() == true }
   }
 
+  // "shall hum and shall log and, if hot, open", and "shall log and, only if hot, open"
+  is_in_later_opener = at >= branch.to and all.get(at)?.is_in_opener == true
+
   // One that comes before the first "shall" always belongs to every piece.
-  has_between(all, 0, at, :binding) and (has_its_own or starts_afresh or opens_later_branch)
+  has_between(all, 0, at, :binding)
+    and (has_its_own or starts_afresh or opens_later_branch or is_in_later_opener)
 }
 
 spec fn has_between(all: [Word], from: Int, to: Int, role: Role) -> Bool {

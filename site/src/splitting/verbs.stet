@@ -1,7 +1,7 @@
 // Proposes to cut between verbs that share one binding word: "shall log the fault and halt".
 import ../reading/lexicon
 import ../reading/span { Span }
-import ../reading/words { Word, has_role, lower_at }
+import ../reading/words { Word, lower_at }
 import ./endings
 import ./forks { Fork }
 import ./pieces { Piece, Proposal }
@@ -28,11 +28,11 @@ pub fn first_verb(piece: Piece) -> Int? {
   if piece.own.has(own) and lexicon.is_verb(all[own].lower) and at < own { own } else { none }
 }
 
-// Steps over adverbs, over an aside, and over a condition between commas.
+// Steps over adverbs, over an aside or an opener, and over a condition between commas.
 pub fn skip_asides(all: [Word], from: Int) -> Int {
   var at = from
   while all.get(at) is some(word) {
-    if word.part == :aside {
+    if word.is_set_off() {
       at += 1
     } else if word.role is :condition | :limit {
       at += (all[at..].find_where(next => next.lower is "," | ":") else break) + 1
@@ -86,10 +86,11 @@ fn find_cuts(piece: Piece, start: Int, is_passive: Bool) -> List<Cut> {
       continue
     }
 
+    if may_continue_condition(piece, start, joint, verb) { continue }
     is_sure = is_passive or is_surely_verb(all, verb)
 
     // In "when the read and write flags are set", "write" is no duty.
-    if is_sure or not has_role(all[start..joint.from], :condition) {
+    if is_sure or not all[start..joint.from].any(word => word.is_condition()) {
       cuts.push(Cut { joint: piece.without_opening_comma(joint), verb, is_sure })
     }
   }
@@ -101,6 +102,26 @@ fn find_cuts(piece: Piece, start: Int, is_passive: Bool) -> List<Cut> {
   // Commas only count in a series that ends with "and".
   cuts.truncate((cuts.find_last_where(cut => piece.is_link(cut.joint)) else -1) + 1)
   cuts
+}
+
+// In "halt if tasks overrun and, as a result, block the bus", the opener and its verb are part of
+// the condition. They can't be if the verb is in its plain form and the condition has no plural.
+fn may_continue_condition(piece: Piece, start: Int, joint: Span, verb: Int) -> Bool {
+  all = piece.words
+  opener = all[joint.to..verb].first_where(word => word.is_in_opener) else return false
+  from = piece.exposed(start, joint.from)
+      .last_where(at => all[at].role == :condition or all[at].lower == ",")
+    else return false
+  if opener.role == :condition or all[from].role != :condition { return false }
+  has_plural = any at in from + 1..joint.from - 1 {
+    is_plural(all[at].lower) and not lexicon.is_determiner(all[at + 1].lower)
+  }
+
+  has_plural or not lexicon.is_verb(all[verb].lower)
+}
+
+fn is_plural(lower: Str) -> Bool {
+  lower == "they" or (lower.ends_with("s") and lower is not "is" | "was" | "has" | "its" | "bus")
 }
 
 pub fn may_be_verb(all: [Word], at: Int) -> Bool {
