@@ -48,6 +48,12 @@ fn shared_opening(piece: Piece, start: Int, binding: Int, cuts: [Cut]) -> Int {
   if has_rival { start } else { piece.subject_start(start, binding) }
 }
 
+// Where the subject of a later binding word starts, if it has its own.
+pub fn new_subject(piece: Piece, previous: Int, binding: Int) -> Int? {
+  cut = try cut_between(piece, previous, binding)
+  if cut.has_new_subject { cut.joint.to } else { none }
+}
+
 fn cut_between(piece: Piece, previous: Int, binding: Int) -> Cut? {
   joints = piece.joints(previous + 1, binding)
   if joints.first_where(joint => leads_straight_to(piece, joint, binding)) is some(joint) {
@@ -73,7 +79,7 @@ fn leads_straight_to(piece: Piece, joint: Span, binding: Int) -> Bool {
 
   is_condition =
     rest[0].role == :condition and rest.find_where(word => word.lower == ",") == rest.size - 1
-  is_opener =
-    rest.all(word => word.is_in_opener or lexicon.is_adverb(word.lower) or word.lower == ",")
+  is_opener = rest.any(word => word.is_in_opener)
+    and rest.all(word => word.is_in_opener or lexicon.is_adverb(word.lower) or word.lower == ",")
   piece.is_link(joint) and (is_condition or is_opener)
 }

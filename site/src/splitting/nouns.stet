@@ -17,7 +17,8 @@ pub fn propose_objects(piece: Piece) -> Proposal? {
 
   // In "mutexes and, by default, spinlocks and barriers", there's no telling what the opener
   // covers.
-  if all[start..end].any(word => word.is_in_opener) { return none }
+  has_opener = any at in start..end { all[at].is_in_opener }
+  if has_opener { return none }
   cuts = series(piece, start, end)
   first = Span { from: start, to: (try cuts.first()).from }
   last = Span { from: cuts[cuts.size - 1].to, to: end }

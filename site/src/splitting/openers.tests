@@ -121,3 +121,8 @@ test "the rules for alternatives, negations and examples come first" {
     == ["It shall log the fault.", "It shall at no time, open the door and the vent."]
   expect split_fully("It shall log the fault and, for example, restart the task.").size == 1
 }
+
+test "looking for a phrase among objects copes with a piece that has no words of its own" {
+  expect not split_fully("It shall for example \n(a) shall be \n\n on log The then then and, The")
+    .is_empty()
+}
