@@ -271,11 +271,63 @@ test "an example stays whole with what it illustrates, and is in no other requir
   }
 }
 
+const description_openings: List<Text> = [
+  "including", "namely", "like", "especially", "in particular", "other than", "apart from",
+  "which hold", "which is", "which shall hold", "with", "for", "inside", "according to",
+]
+
+// Every item has "detail" in it.
+const description_series: List<Text> = [
+  "detail0",
+  "the detail0 and the detail1",
+  "detail0, detail1 and detail2",
+  "the detail0, and the detail1",
+  "the detail0, with detail1, and the detail2",
+  "the detail0, in particular detail1",
+  "the detail0, such as detail1 and detail2",
+  "detail0, read detail1 and write detail2",
+  "detail0 that log the detail1 and clear the detail2",
+]
+
+// A description goes at the star.
+const described: List<Text> = [
+  "It shall provide the things*.",
+  "It shall log the fault and provide the things*.",
+  "It shall provide the things*, and log the fault.",
+  "It shall provide the time and the things*, unless the key is held.",
+  "It shall run on ARM and provide queues, timers and things*.",
+  "It shall provide queues, support for things*.",
+  "It shall detect and report the things*.",
+  "It shall provide the things*, and the host shall log the fault.",
+  "It shall hum and shall, by default, provide the things*.",
+  "It shall log the fault and, by default, provide the time and the things*.",
+  "It shall be told of the things*.",
+  "It shall:\n- provide the things*\n- log the fault",
+  "It shall provide:\n- things*\n- queues",
+]
+
+test "a description stays whole with its object, and is in no other requirement" (
+  sentence: u8,
+  opening: u8,
+  series: u8,
+  switches: u8,
+) {
+  description = ", {pick(description_openings, opening)} {pick(description_series, series)}"
+  found = split_by(pick(described, sentence).replace("*", description), switches)
+  expect found.any(wording => wording.contains("things{description}"))
+  for wording in found {
+    if wording.contains("things") or wording.contains("detail") {
+      expect wording.contains("things{description}")
+    }
+  }
+}
+
 const soup: List<Text> = [
   "shall", "shall", "and", "and", ",", ",", "or", "not", "if", "the", "The", "log", "halt", "be",
   "logged", "x", "to", "of", "only", "within", "is required to", "may", ";", ":", ".", "(", ")",
   "\n-", "\n  -", "\n(a)", "\n", "\n\n", "be able to", "then", "but", "unless", "such as", "e.g.",
-  "for example", "no more than", "shall,", "\"",
+  "for example", "no more than", "shall,", "\"", "and,", ", and", ", including", ", which",
+  ", with",
 ]
 
 test "any jumble of words can be broken down" (picks: List<u8>) {
