@@ -56,6 +56,11 @@ The proofs about splitting go by the role that each word was given. **Finding se
 - Only tested: finding an example and where it ends, and that the other duties are split off.
 - Limits: unless it's in brackets, an example runs on to what's plainly the next duty, or to a closing condition. So a later object stays with it, as in "record the cause, e.g. a stall, and the time". The rules above come first, so an example with an "or" or a condition of its own keeps the whole sentence together. So does one that may run on into the next clause's subject. A sentence that starts "For example" stays whole, and is still a requirement if it binds. A bulleted list after "such as" is still expanded, with "such as" in each item. Words *before* a closing "for example" aren't read as an example.
 
+**A phrase that describes an object is never a requirement by itself.** Among objects, a phrase after a comma describes the object before it if it opens with "including", "namely", "like", "especially", "in particular", "other than", "apart from" or "which". So does one that opens with a preposition, unless the first object does too, as in "run on ARM, on RISC-V and on x86". It stays whole with its object, as an example does, and later objects stay with it. The sentence's other duties are still split off.
+- Proved: however the switches are set, a split within a sentence gives a piece the whole of a description that was found if it gives it the word before, and otherwise none of it.
+- Only tested: finding a description and where it ends, and that the other duties are split off.
+- Limits: it ends much as an example does, so a verb that isn't plainly the next duty stays with it. Earlier objects are split off only if an "and" comes before the described one. That split starts switched off if the phrase has a preposition that may be meant for them all, as in "send the log and the status, to the host", which an opening "with" isn't taken to be. The simple rule misreads "run on ARM, with an MMU, and on x86", and doesn't cover "buses including CAN", which has no comma. The rules above come first. So a preposition that's read as a condition or leads up to a limit ("on reset", "for each task", "without", "to within 2 kg") is treated as before. An "or" or a condition in a description keeps the sentence whole. An amount in one starts the split switched off, or keeps the sentence whole if the object is shared. A bulleted list after "including" is still expanded, but one after "other than" or "apart from" stays whole.
+
 **A retired identifier is never given to a different requirement.**
 - Proved: whatever is done to a specification, a retired identifier can come back only for the very same wording under the same heading, and an issued edition never changes. No two requirements of an edition are given the same identifier. A row of the checklist is passed only if a pass was recorded for its present wording and heading.
 - Only tested: that an unchanged requirement keeps its identifier, which rewordings count as the same requirement, and saving, backups and all that the page draws.
@@ -66,7 +71,7 @@ The proofs about splitting go by the role that each word was given. **Finding se
 | In site/src | |
 |-|-|
 | reading/ | Text into words, roles, lists, passages, limits and vague timing |
-| splitting/ | Finding asides, openers and examples, the proposals, and forks.stet, which decides. promises.stet says what's proved of it |
+| splitting/ | Finding asides, openers, examples and descriptions, the proposals, and forks.stet, which decides. promises.stet says what's proved of it |
 | tracking/ | The register, matching, editions, the checklist and exports |
 | analysis.stet, highlights.stet | Running the stages, and coloring what they found |
 | desk.stet, views/ | The page's state, and its views |

@@ -16,6 +16,14 @@ pub table is_preposition(lower: Str) -> Bool {
   else                              => false
 }
 
+// These never end a shared start or begin a shared ending, as the others can.
+pub table is_rarer_preposition(lower: Str) -> Bool {
+  "inside" or "outside" or "near" or "behind" or "beyond" or "above" or "below" or "along" => true
+  "around" or "about" or "towards" or "toward" or "despite" or "since" or "without" => true
+  "like" or "unlike" => true
+  else => false
+}
+
 // Words that can come between "and" and the verb that it introduces.
 pub fn is_adverb(lower: Str) -> Bool {
   lower is "then" | "also" | "not" | "never" | "always" | "first"

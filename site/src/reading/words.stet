@@ -19,6 +19,7 @@ pub type Part =
   | main
   | aside    // "shall, by default, halt", with both of its commas
   | example  // "buses, such as CAN", from the comma on
+  | description  // "buses, including CAN", likewise
   | unclear  // the start of a phrase whose end can't be told
 
 // A word or a punctuation mark.
@@ -39,6 +40,9 @@ pub fn Word.is_glue(self) -> Bool { @role is :conjunction | :separator | :marker
 
 // Whether it's in a phrase between commas that comes before a duty.
 pub fn Word.is_set_off(self) -> Bool { @part == :aside or @is_in_opener }
+
+// Whether it's in a phrase that stays with the thing before it.
+pub fn Word.is_attached(self) -> Bool { @part is :example | :description }
 
 // An opener counts as a condition, whatever its words are.
 pub fn Word.is_condition(self) -> Bool { @role == :condition or @is_in_opener }

@@ -65,11 +65,8 @@ fn possible_verb(all: [Word], from: Int) -> Int? {
   if word.role == :plain and not is_small_word and not word.is_number() { at } else { none }
 }
 
-pub table opens_phrase(lower: Str) -> Bool {
-  "inside" or "outside" or "near" or "behind" or "beyond" or "above" or "below" or "along" => true
-  "around" or "about" or "towards" or "toward" or "despite" or "since" or "without" => true
-  "like" or "unlike" or "such" or "e.g" or "i.e" or "that" or "which" or "(" => true
-  else => false
+pub fn opens_phrase(lower: Str) -> Bool {
+  lexicon.is_rarer_preposition(lower) or lower is "such" | "e.g" | "i.e" | "that" | "which" | "("
 }
 
 // Whether a later comma could be the one that closes the aside, as in "shall, on start, reset and

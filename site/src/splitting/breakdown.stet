@@ -6,6 +6,7 @@ import ../reading/words { Word, has_role }
 import ./amounts
 import ./asides
 import ./clauses
+import ./descriptions
 import ./examples
 import ./forks { Hold, Kind }
 import ./holds
@@ -59,6 +60,7 @@ fn with_parts(passage: [Word]) -> List<Word> {
     asides.mark(edit all[from..to], leads_in)
     openers.mark(edit all[from..to])
     examples.mark(edit all[from..to])
+    descriptions.mark(edit all[from..to])
     if leads_in { examples.mark_list(edit all[from..], to - from) }
     from = to
   }

@@ -1,8 +1,10 @@
 // Finds each example, which is what follows "such as", "e.g." or the like, and keeps it out of the
 // way of the proposals. When its end is in doubt it takes in more, since that only splits less.
+// Once its start is found, a description is treated as an example here too.
 import ../reading/lexicon
 import ../reading/span { Span }
-import ../reading/words { Word, has_role, lower_at }
+import ../reading/words { Part, Word, has_role, lower_at }
+import ./descriptions
 import ./endings
 import ./forks { Fork }
 import ./pieces { Piece, Proposal }
@@ -11,8 +13,8 @@ import ./verbs
 // Proposes a split as if the examples weren't there. Each then goes with the word before it.
 pub fn propose_around(piece: Piece, propose: fn(Piece) -> Proposal?) -> Proposal? {
   all = piece.words
-  if all.all(word => word.part != :example) { return propose(piece) }
-  kept = List.filled_by(all.size, at => at).filter(at => all[at].part != :example)
+  if all.all(word => not word.is_attached()) { return propose(piece) }
+  kept = List.filled_by(all.size, at => at).filter(at => not all[at].is_attached())
   own = Span {
     from: kept.count(at => at < piece.own.from),
     to: kept.count(at => at < piece.own.to),
@@ -28,10 +30,8 @@ pub fn propose_around(piece: Piece, propose: fn(Piece) -> Proposal?) -> Proposal
     reserved: placed(bare.fork.reserved, places),
   }
 
-  Proposal {
-    fork,
-    doubt: if may_hide_ending(piece, fork) and bare.doubt is none { :reach } else { bare.doubt },
-  }
+  doubt = if may_hide_ending(piece, fork) and bare.doubt is none { :reach } else { bare.doubt }
+  descriptions.with_their_doubts(piece, Proposal { fork, doubt })
 }
 
 // A word that has an example after it is marked as standing for both.
@@ -48,10 +48,11 @@ fn placed(span: Span, places: [Int]) -> Span {
 fn may_hide_ending(piece: Piece, fork: Fork) -> Bool {
   last = piece.at(fork.branches[fork.branches.size - 1])
   fork.kind == :objects and any at, word in last {
-    word.part == :example
+    word.is_attached()
       and lexicon.is_preposition(word.lower)
       and word.lower is not "as" | "of"
       and after_opening(last, at) is none
+      and not (word.part == :description and descriptions.is_plain_opening(last, at))
   }
 }
 
@@ -69,9 +70,14 @@ pub fn mark(edit sentence: [Word]) {
     }
 
     example = found else continue
-    for edit word in sentence[example.from..example.to] {
-      if word.part != :unclear { word.part = :example }
-    }
+    attach(edit sentence[example.from..example.to], :example)
+  }
+}
+
+// An opener whose end is unclear may reach beyond the phrase, and so stays unclear.
+pub fn attach(edit phrase: [Word], part: Part) {
+  for edit word in phrase {
+    if not (word.is_in_opener and word.part == :unclear) { word.part = part }
   }
 }
 
@@ -87,7 +93,7 @@ pub fn mark_list(edit all: [Word], list: Int) {
   }
 }
 
-type Unclear {}
+pub data Unclear {}
 
 // The position after the words that open an example, if they start here.
 pub fn after_opening(all: [Word], at: Int) -> Int? {
@@ -121,7 +127,8 @@ fn find(piece: Piece, opening: Int, content: Int) -> Span? fails Unclear {
   Span { from, to: find_end(piece, Span { from, to: min(content, end) }, end) }
 }
 
-fn find_end(piece: Piece, opening: Span, end: Int) -> Int fails Unclear {
+// `opening` runs from the example's start to its contents, and `end` is the end of the sentence.
+pub fn find_end(piece: Piece, opening: Span, end: Int) -> Int fails Unclear {
   all = piece.words
   start = pieces.trim(all, opening.to, end).from
 
@@ -131,7 +138,7 @@ fn find_end(piece: Piece, opening: Span, end: Int) -> Int fails Unclear {
   }
 
   earlier = piece.exposed(0, opening.from).last_where(at => all[at].role == :binding)
-  later = piece.exposed(start, end).first_where(at => all[at].role == :binding)
+  later = next_binding(piece, start, end)
   if earlier is none and later is some(binding) { return end_in_subject(piece, start, binding) }
   if end_in_predicate(piece, start, later else end) is some(found) { return found }
   (some(previous), some(binding)) = (earlier, later) else return end
@@ -143,8 +150,23 @@ fn find_end(piece: Piece, opening: Span, end: Int) -> Int fails Unclear {
   if all[binding - 1].lower == "," { return binding }
   if may_be_subject { fail Unclear {} }
 
-  // Only "such as" can't be followed by a clause, as in "i.e. the fan and the pump shall stop".
-  if all[opening.to - 1].lower == "as" { links.last()?.from else end } else { end }
+  if takes_only_things(all, opening.to) { links.last()?.from else end } else { end }
+}
+
+// The one in "which the host shall read" is the description's own, and doesn't count.
+pub fn next_binding(piece: Piece, start: Int, end: Int) -> Int? {
+  all = piece.words
+  piece.exposed(start, end).first_where(at => {
+    all[at].role == :binding
+      and (all[start].lower != "which" or not piece.joints(start, at).is_empty())
+  })
+}
+
+// "Such as" and "including" can't be followed by a clause, as "i.e." can in "i.e. the fan and the
+// pump shall stop".
+fn takes_only_things(all: [Word], start: Int) -> Bool {
+  before = all[start - 1]
+  not before.is_glue() and before.lower is not "e.g" | "i.e" | "example" | "instance" | "namely"
 }
 
 // "Faults, such as stalls, shall be logged" and "On faults such as stalls, it shall halt"
@@ -169,7 +191,9 @@ fn end_in_predicate(piece: Piece, start: Int, end: Int) -> Int? {
       return joint.from
     }
 
-    is_complement = lexicon.is_preposition(next.lower) and after_opening(all, joint.to) is none
+    is_complement = lexicon.is_preposition(next.lower)
+      and after_opening(all, joint.to) is none
+      and not descriptions.is_opening(all, joint.to)
     if is_complement and names_things(all[start..joint.from]) { return joint.to }
   }
 
@@ -198,8 +222,19 @@ fn starts_duty(piece: Piece, start: Int, joint: Span) -> Bool {
   so_far = all[start..joint.from]
   verb = verbs.skip_asides(all, joint.to)
   if verb >= all.size { return false }
-  if all[verb].role == :binding { return piece.is_link(joint) }
-  if not verbs.may_be_verb(all, verb) { return false }
+  if all[verb].role == :binding {
+    return if has_role(so_far, :binding) {
+      closes(piece, start, joint)
+    } else {
+      piece.is_link(joint)
+    }
+  }
+
+  // In "which resets the board, and notifies the host", the second verb isn't a duty either.
+  is_relative = all[start].lower == "which"
+    and not lexicon.is_verb(all[verb].lower)
+    and all[verb].lower.ends_with("s")
+  if is_relative or not verbs.may_be_verb(all, verb) { return false }
 
   // In "i.e. stop the motor, and brake", the comma needn't close anything.
   if has_verbs(all, start, joint.from) {
@@ -237,11 +272,18 @@ fn names_things(items: [Word]) -> Bool {
 // Whether an example is one of things to do, so that a later verb may belong to it too.
 fn has_verbs(all: [Word], start: Int, end: Int) -> Bool {
   first = verbs.skip_asides(all, start)
+
+  // No plain verb can go on from "which holds faults" or "which are small".
+  if all[start].lower == "which" {
+    is_inflected = lower_at(all, start + 1).ends_with("s") or lower_at(all, start + 1) == "are"
+    return not is_inflected or any at in start + 2..end { verbs.may_be_verb(all, at) }
+  }
+
   if verbs.has_inner_clause(all[start..end]) { return true }
   if first >= end or not verbs.may_be_verb(all, first) { return false }
 
   // "Such as read errors" names things.
-  lower_at(all, start - 1) != "as" or all[first + 1].is_glue() or verbs.is_surely_verb(all, first)
+  not takes_only_things(all, start) or all[first + 1].is_glue() or verbs.is_surely_verb(all, first)
 }
 
 fn is_surely_duty(all: [Word], start: Int) -> Bool {

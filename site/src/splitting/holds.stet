@@ -2,6 +2,7 @@
 // for each item. These are the wordings that are known to do that.
 import ../reading/lexicon
 import ../reading/words { Word, has_role, lower_at }
+import ./descriptions
 import ./forks { Fork, Hold }
 import ./openers
 import ./pieces { Piece }
@@ -20,11 +21,17 @@ pub fn check(piece: Piece, fork: Fork) fails Hold {
   if offers_choice(main) or tail_offers_choice(tail) { fail Hold.alternatives }
   if may_cut_condition(piece.words, fork) { fail Hold.condition }
 
+  // In "measure and report the load, with an error of no more than 2 kg", the description would go
+  // to both verbs, and its amount to just the last.
+  shared = tail[..words.find_role(tail, :condition) else tail.size]
+  if fork.kind is :verbs | :objects and descriptions.has_amount(shared) { fail Hold.phrase }
+
   // "Only A and B" allows both, while "only A" forbids B.
   if fork.kind != :clauses and main.any(word => word.lower == "only") { fail Hold.negation }
   if fork.kind == :list {
     if fork.branches.any(item => links_to_next(piece.at(item))) { fail Hold.alternatives }
     if lists_conditions(head, piece.words[fork.head..fork.tail]) { fail Hold.condition }
+    if descriptions.excludes_list(head) { fail Hold.negation }
     if has_role(tail, :marker) { fail Hold.tangled }
   } else if fork.kind == :clauses {
     if has_unshared_opening(piece.at(fork.branches[0])) { fail Hold.condition }

@@ -58,8 +58,8 @@ pub spec fn keeps_every_or(all: [Word], piece: [Int]) -> Bool {
   }
 }
 
-// It gets the whole of an aside or an example if it gets the word before, and otherwise none of it.
-// A sentence with a phrase whose end is unclear has no pieces at all.
+// It gets the whole of an aside, an example or a description if it gets the word before, and
+// otherwise none of it. A sentence with a phrase whose end is unclear has no pieces at all.
 pub spec fn keeps_phrases_whole(all: [Word], piece: [Int]) -> Bool {
   every at, word in all {
     word.part != :unclear
