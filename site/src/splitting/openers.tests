@@ -126,3 +126,9 @@ test "looking for a phrase among objects copes with a piece that has no words of
   expect not split_fully("It shall for example \n(a) shall be \n\n on log The then then and, The")
     .is_empty()
 }
+
+test "one comma comes between a phrase after shall and a phrase after and" {
+  start = "The kernel shall, on a watchdog alarm,"
+  expect split("{start} log the fault and, if possible, restart the task.")
+    == ["{start} log the fault.", "{start} if possible, restart the task."]
+}
