@@ -322,6 +322,54 @@ test "a description stays whole with its object, and is in no other requirement"
   }
 }
 
+// A sentence has one of each, in this order.
+const starts: List<Text> = [
+  "It shall",
+  "It shall, by default,",
+  "If hot, it shall",
+  "It, on reset, shall",
+  "Units, such as fans, shall",
+  "It shall, by default:",
+  "It shall, by default,\n-",
+  "It shall hum and shall, by default,",
+]
+
+const first_duties: List<Text> = [
+  "log the fault",
+  "detect",
+  "be logged",
+  "send the faults, such as stalls, to the host",
+  "log the fault, with its time",
+]
+
+const links: List<Text> = [
+  " and", ", and", " and,", " and, if idle,", ", but, in general,", "; and",
+]
+
+const last_duties: List<Text> = [
+  "restart the task",
+  "shall restart the task",
+  "the host shall wait",
+  "record the task and the faults, including stalls",
+  "counted",
+]
+
+const ends: List<Text> = ["", ", unless idle", ", to the host", ", within 2 kg, if wet"]
+
+test "no requirement has two marks of punctuation in a row" (
+  start: u8,
+  first: u8,
+  link: u8,
+  last: u8,
+  end: u8,
+  switches: u8,
+) {
+  duties = "{pick(first_duties, first)}{pick(links, link)} {pick(last_duties, last)}"
+  for wording in split_by("{pick(starts, start)} {duties}{pick(ends, end)}.", switches) {
+    expect [",,", ":,", ";,", ",.", ",;"].all(marks => not wording.contains(marks))
+  }
+}
+
 const soup: List<Text> = [
   "shall", "shall", "and", "and", ",", ",", "or", "not", "if", "the", "The", "log", "halt", "be",
   "logged", "x", "to", "of", "only", "within", "is required to", "may", ";", ":", ".", "(", ")",
