@@ -85,7 +85,8 @@ fn split_once(
   edit splits: List<Split>,
 ) -> List<Piece>? {
   if examples.propose_around(piece, propose_within_sentence) is some(proposal) {
-    if attempt(source, piece, proposal, choices, edit splits) is some(parts) { return parts }
+    tidied = Proposal { ..proposal, fork: piece.without_doubled_commas(proposal.fork) }
+    if attempt(source, piece, tidied, choices, edit splits) is some(parts) { return parts }
   }
 
   attempt(source, piece, try lists.propose(piece), choices, edit splits)

@@ -58,3 +58,7 @@ test "a long series needs no articles" {
     "It shall provide message queues.",
   ]
 }
+
+test "the comma after a verb with no object isn't split off as one" {
+  expect is_held("It shall halt, and idle, unless the key is held.", :tangled)
+}

@@ -2,7 +2,7 @@
 import ../reading/lexicon
 import ../reading/span { Span }
 import ../reading/words { Word, lower_at }
-import ./forks { Fork }
+import ./forks { Fork, Hold }
 
 // The words at the positions in `own` are this piece's alone. It inherited the rest.
 pub data Piece { words: List<Word>, own: Span }
@@ -25,6 +25,9 @@ pub fn Piece.divide(self, fork: Fork) -> List<Piece> {
   }
 
   kept = forks.divide(@words, fork)
+
+  // The comma of "shall halt, and…" is no object.
+  if fork.branches.any(branch => @at(branch).all(word => word.is_glue())) { fail Hold.tangled }
   List.filled_by(kept.size, n => Piece {
     words: kept[n].map(at => @words[at]),
     own: @own_in(fork, fork.branches[n]),
@@ -88,6 +91,20 @@ pub fn Piece.is_link(self, joint: Span) -> Bool { @at(joint).any(word => word.lo
 pub fn Piece.without_opening_comma(self, joint: Span) -> Span {
   has_comma = joint.size() > 1 and @words[joint.to - 1].lower == ","
   if has_comma { Span { ..joint, to: joint.to - 1 } } else { joint }
+}
+
+// A branch such as ", if idle, halt" needs no comma of its own after "shall, by default,".
+pub fn Piece.without_doubled_commas(self, fork: Fork) -> Fork {
+  if @words.get(fork.head - 1)?.role != :separator { return fork }
+  branches = fork.branches.map(branch => {
+    if lower_at(@words, branch.from) == "," {
+      Span { ..branch, from: branch.from + 1 }
+    } else {
+      branch
+    }
+  })
+
+  Fork { ..fork, branches }
 }
 
 // Where the piece's own words end, or else the sentence that's at a position, if another follows.
