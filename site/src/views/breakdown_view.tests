@@ -61,3 +61,20 @@ test "a text or a stage with nothing in it says so" {
   tab.click("Show all")
   expect tab.texts(css("blockquote")) == ["It is a fine day."]
 }
+
+test "phrases after and, and descriptions, are shown with what they belong to" {
+  tab = pasted("""
+    It shall, on an alarm, log the fault and, by default, restart the task.
+    It shall log the fault and, on an alarm, restart the task and notify the host.
+    It shall log the time and provide buses, including CAN, SPI and I2C.
+    """)
+  expect listed(tab) == [
+    "REQ-001 It shall, on an alarm, log the fault.",
+    "REQ-002 It shall, on an alarm, by default, restart the task.",
+    "REQ-003 It shall log the fault and, on an alarm, restart the task and notify the host.",
+    "REQ-004 It shall log the time.",
+    "REQ-005 It shall provide buses, including CAN, SPI and I2C.",
+  ]
+  expect tab.count(css("[role=switch]")) == 2
+  expect tab.has_text(css(".held"), "A split could leave a duty without all of its condition.")
+}
