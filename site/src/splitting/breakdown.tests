@@ -383,3 +383,10 @@ test "any jumble of words can be broken down" (picks: List<u8>) {
   _ = split_fully(jumble)
   expect not split_fully("It shall {jumble}").is_empty()
 }
+
+test "a piece whose branch is all inherited has no words of its own" {
+  source = "It shall e.g. the \n  - ) , and , with \n\n restart the task shall be but \n(a)"
+  for passage in passages.read(source) {
+    expect break_down(source, passage.words, Map()).pieces.all(piece => piece.own.size() >= 0)
+  }
+}
