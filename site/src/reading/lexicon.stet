@@ -21,7 +21,7 @@ pub table is_rarer_preposition(lower: Str) -> Bool {
   "inside" or "outside" or "near" or "behind" or "beyond" or "above" or "below" or "along" => true
   "around" or "about" or "towards" or "toward" or "despite" or "since" or "without" => true
   "like" or "unlike" => true
-  else => false
+  else               => false
 }
 
 // Words that can come between "and" and the verb that it introduces.

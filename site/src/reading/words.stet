@@ -17,10 +17,10 @@ pub type Role =
 // The part of its sentence that a word is in.
 pub type Part =
   | main
-  | aside    // "shall, by default, halt", with both of its commas
-  | example  // "buses, such as CAN", from the comma on
+  | aside        // "shall, by default, halt", with both of its commas
+  | example      // "buses, such as CAN", from the comma on
   | description  // "buses, including CAN", likewise
-  | unclear  // the start of a phrase whose end can't be told
+  | unclear      // the start of a phrase whose end can't be told
 
 // A word or a punctuation mark.
 pub data Word {
