@@ -24,6 +24,10 @@ pub fn Piece.divide(self, fork: Fork) -> List<Piece> {
     }
   }
 
+  claim if succeeds {
+    every piece in result { piece.own.from <= piece.own.to }
+  }
+
   kept = forks.divide(@words, fork)
 
   // The comma of "shall halt, and…" is no object.
