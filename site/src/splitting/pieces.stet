@@ -39,7 +39,8 @@ pub fn Piece.divide(self, fork: Fork) -> List<Piece> {
 }
 
 fn Piece.own_in(self, fork: Fork, branch: Span) -> Span {
-  inherited = max(@own.from - branch.from, 0)
+  // A branch may lie wholly among the words that were inherited.
+  inherited = min(max(@own.from - branch.from, 0), branch.size())
   Span { from: fork.head + inherited, to: fork.head + branch.size() }
 }
 
