@@ -64,7 +64,8 @@ fn may_end_later(piece: Piece, opener: Span) -> Bool {
   for comma in commas {
     between = all[next..comma]
     is_linked = all.get(comma + 1)?.is_glue() != false
-    if has_role(between, :binding) or (is_duty and is_linked) { break }
+    starts_opener = all[comma - 1].role == :conjunction
+    if starts_opener or has_role(between, :binding) or (is_duty and is_linked) { break }
     if is_linked or (comma == commas.last() and goes_on(all, comma + 1)) { continue }
     follows_and = has_role(between, :conjunction)
     may_close = if is_duty {
@@ -117,7 +118,13 @@ fn is_phrase_after_link(piece: Piece, link: Int, opener: Span) -> Bool {
     if inside[at].lower == "shall" or not has_role(inside[..at], :condition) { return false }
   }
 
-  if opens_like_phrase(all, opener.from) { return not goes_on(all, opener.to) }
+  if opens_like_phrase(all, opener.from) {
+    // "Is required to log, and by default, to halt"
+    repeats_to = all[opener.to].lower == "to"
+      and is_verb_at(all, opener.to + 1)
+      and verbs.has_inner_clause(all[..link])
+    return repeats_to or not goes_on(all, opener.to)
+  }
 
   // Other words need a duty straight after them. Before a "shall", they're its subject.
   next = after_adverbs(all, opener.to)
@@ -175,7 +182,7 @@ fn runs_into(piece: Piece, clause: Span, next: Span) -> Bool {
   opened < clause.to
     and not is_verb_at(all, opened)
     and not has_role(all[opened..clause.to], :binding)
-    and all[verbs.skip_asides(all, next.from)].role != :binding
+    and all.get(verbs.skip_asides(all, next.from))?.role != :binding
     and not examples.closes(piece, opened, Span { from: clause.to, to: next.from })
 }
 

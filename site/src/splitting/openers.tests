@@ -10,6 +10,17 @@ test "a sentence stays whole if more duties may fall under a phrase after and" {
   expect split(source) == [source] and is_held(source, :condition)
 }
 
+test "a phrase stays with a duty that repeats its to" {
+  link = each(" and,", ", and")
+  source = "It is required to log the fault{link} by default, to stop the motor and to halt."
+  expect split_fully(source) == [source]
+}
+
+test "a phrase doesn't run on into the next one" {
+  start = "It shall log the fault and, by default, stop the motor"
+  expect split("{start} and, in general, shall halt.").size == 3
+}
+
 test "a phrase that opens the last duty goes with it" {
   source =
     "The kernel shall log the fault, notify the host and, for critical tasks, restart the task."
@@ -131,4 +142,8 @@ test "one comma comes between a phrase after shall and a phrase after and" {
   start = "The kernel shall, on a watchdog alarm,"
   expect split("{start} log the fault and, if possible, restart the task.")
     == ["{start} log the fault.", "{start} if possible, restart the task."]
+}
+
+test "a clause that's all condition may follow a phrase" {
+  expect not split_fully("It shall:\n- , and , up to but and , to ; if shall , namely").is_empty()
 }
