@@ -42,7 +42,7 @@ The proofs about splitting go by the role that each word was given. **Finding se
 - Limits: the phrase ends at the first comma that a verb could follow. If there's none, or a later one could end it too ("shall, on start, reset and shutdown, log…"), the sentence stays whole. The rules above come first, so "shall, at no time, A and B" and "shall A and shall, if hot, B" stay whole too.
 
 **A phrase between commas after "and" or "but" is never parted from the duty or object that it opens.** Whatever its words are, the phrase in "shall A and, by default, B" is treated as "if hot" would be. So is the one in "shall A, and by default, B", and one after "and then" or "and also". It goes with the last duty if it opens that one, and with all the duties of a "shall" that it comes before. If more duties may fall under it, the sentence stays whole, and if it opens an object, the objects do. If it speaks of an order, the split starts switched off. Where it comes to follow another phrase, one comma stands between them.
-- Proved: however the switches are set, a split within a sentence gives a piece the whole of a phrase that was found if it gives it the word after, or if the phrase comes before all the parts, and otherwise none of it. A piece goes without the phrase only if it comes before it, or is a later clause with a binding word of its own.
+- Proved: however the switches are set, a split within a sentence gives a piece the whole of a phrase that was found if it gives it the word after, or if the phrase comes before all the parts, and otherwise none of it. The only pieces that go without the phrase are earlier ones, and later clauses with a binding word of their own.
 - Only tested: finding the phrase and where it ends, that it's never a piece by itself, which splits are still made, its commas, and that "and, by default, shall A and shall B" stays whole.
 - Limits: the phrase ends at the first comma that no other phrase follows. If it has a series in it ("and, for tasks, timers and queues, halt"), it stays with the duty before it too, or the sentence stays whole. With no comma straight after ", and", words that could be the next duty, the next subject or the last of several objects are read as that, as in ", and each night, shall halt". A preposition there starts a phrase if a duty or an object follows its comma, so "run on ARM, and on x86, log the fault and halt" stays whole. An "and" that may be inside a condition isn't cut ("if tasks overrun and, as a result, block the bus"). The other rules come first, so a phrase with an "or" in it keeps the sentence whole, and "and, for example," starts an example. A phrase that lacks either comma isn't protected unless it was read as a condition.
 
