@@ -12,13 +12,18 @@ import ./verbs
 // The sentence's asides have to be marked already.
 pub fn mark(edit sentence: [Word]) {
   last_comma = sentence.find_last_where(word => word.lower == ",") else return
+  has_link = any link in 0..last_comma { first_word(sentence, link) is not none }
+  if not has_link { return }
+  var piece = Piece { words: sentence, own: Span { from: 0, to: sentence.size } }
   for link in 0..last_comma {
     start = first_word(sentence, link) else continue
-    piece = Piece { words: copy sentence, own: Span { from: 0, to: sentence.size } }
     opener = find(piece, link, start) else continue
-    for edit word in sentence[opener.from..opener.to] { word.is_in_opener = true }
     if may_end_later(piece, opener) or may_hold_subject(sentence, opener) {
       sentence[start].part = :unclear
+    }
+
+    for at in opener.from..opener.to {
+      (sentence[at].is_in_opener, piece.words[at].is_in_opener) = (true, true)
     }
   }
 }
