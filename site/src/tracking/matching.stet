@@ -13,8 +13,44 @@ const least_likeness = 55
 
 // The identifier for each requirement so far, and those that have been given out.
 type Pairing { ids: List<Int?>, taken: Set<Int> = Set() }
+  claim is_one_each(@ids)
+  claim every id: Int { @taken.has(id) == @ids.has(id) }
+
+pub spec fn is_one_each(ids: [Int?]) -> Bool {
+  every n, id in ids {
+    id is none or every earlier in 0..n { ids[earlier] != id }
+  }
+}
+
+// No match is ever undone.
+spec fn extends(before: [Int?], after: [Int?]) -> Bool {
+  after.size == before.size and every n, id in before { id is none or after[n] == id }
+}
+
+// Whether a requirement is just what an identifier in force stands for.
+pub spec fn is_unchanged(entries: [Entry], id: Int?, requirement: Requirement) -> Bool {
+  entry = entries.get(id else -1) else return false
+  not entry.is_retired
+    and entry.requirement.wording == requirement.wording
+    and entry.requirement.section == requirement.section
+}
+
+// An unchanged requirement keeps its identifier. Where a heading has the same wording twice, it may
+// have its twin's instead, or go without if its twin has this one.
+pub spec fn keeps_unchanged(entries: [Entry], edition: [Requirement], ids: [Int?]) -> Bool {
+  ids.size == edition.size and every n, requirement in edition {
+    every id in 0..entries.size {
+      if is_unchanged(entries, id, requirement) {
+        is_unchanged(entries, ids[n], requirement)
+          or any twin, other in edition { ids[twin] == id and is_unchanged(entries, id, other) }
+      }
+    }
+  }
+}
 
 fn Pairing.offer(edit self, n: Int, id: Int) {
+  claim extends(old @ids, @ids)
+
   if @ids[n] is none and not @taken.has(id) {
     @ids[n] = id
     @taken.add(id)
@@ -23,21 +59,23 @@ fn Pairing.offer(edit self, n: Int, id: Int) {
 
 // The surest evidence goes first, so a lookalike can't take an identifier from a survivor.
 pub fn propose(entries: [Entry], edition: [Requirement], rulings: Rulings) -> List<Int?> {
-  var pairing = Pairing { ids: List.filled(edition.size, none) }
-  twins = with_same_wording(entries, edition)
-  for (n, id) in twins {
-    if not entries[id].is_retired and entries[id].requirement.is_same_as(edition[n]) {
-      pairing.offer(n, id)
-    }
-  }
+  claim is_one_each(result)
+  claim keeps_unchanged(entries, edition, result)
 
+  twins = with_same_wording(entries, edition)
+  var pairing = pair_unchanged(entries, edition, twins)
+  spec unchanged = pairing.ids
   for n, requirement in edition {
+    invariant extends(unchanged, pairing.ids)
+
     if rulings.get(requirement.wording) is some(some(id)) and entries.get(id)?.is_retired == false {
       pairing.offer(n, id)
     }
   }
 
   for (n, id) in twins {
+    invariant extends(unchanged, pairing.ids)
+
     is_back = entries[id].requirement.is_same_as(edition[n])
     has_moved = not entries[id].is_retired and not rulings.has(edition[n].wording)
     if is_back or has_moved { pairing.offer(n, id) }
@@ -47,12 +85,57 @@ pub fn propose(entries: [Entry], edition: [Requirement], rulings: Rulings) -> Li
   pairing.ids
 }
 
+fn pair_unchanged(entries: [Entry], edition: [Requirement], twins: [(Int, Int)]) -> Pairing {
+  proved require has_every_twin(entries, edition, twins)
+  claim keeps_unchanged(entries, edition, result.ids)
+
+  var pairing = Pairing { ids: List.filled(edition.size, none) }
+  for done, (n, id) in twins {
+    invariant pairing.ids.size == edition.size
+    invariant every at, given in pairing.ids {
+      given is none or is_unchanged(entries, given, edition[at])
+    }
+
+    invariant every i in 0..done {
+      if 0 <= twins[i].0 < edition.size and is_unchanged(entries, twins[i].1, edition[twins[i].0]) {
+        pairing.ids[twins[i].0] is not none or pairing.taken.has(twins[i].1)
+      }
+    }
+
+    if not entries[id].is_retired and entries[id].requirement.is_same_as(edition[n]) {
+      pairing.offer(n, id)
+    }
+  }
+
+  pairing
+}
+
+spec fn has_every_twin(entries: [Entry], edition: [Requirement], twins: [(Int, Int)]) -> Bool {
+  every n, requirement in edition {
+    every id, entry in entries {
+      if entry.requirement.wording == requirement.wording { twins.has((n, id)) }
+    }
+  }
+}
+
 // Each position in the edition, with each identifier that has its very words.
 fn with_same_wording(entries: [Entry], edition: [Requirement]) -> List<(Int, Int)> {
+  claim has_every_twin(entries, edition, result)
+
   var ids = Map<Text, List<Int>>(), pairs = List<(Int, Int)>()
-  for id, entry in entries { ids.get_or_insert(entry.requirement.wording, []).push(id) }
+  for id, entry in entries {
+    invariant every done in 0..id {
+      ids.get(entries[done].requirement.wording) is some(same) and same.has(done)
+    }
+
+    ids.get_or_insert(entry.requirement.wording, []).push(id)
+  }
+
   for n, requirement in edition {
-    for id in ids.get(requirement.wording) else continue { pairs.push((n, id)) }
+    invariant has_every_twin(entries, edition[..n], pairs)
+
+    same = ids.get(requirement.wording) else continue
+    pairs.append(same.map(id => (n, id)))
   }
 
   pairs
@@ -64,6 +147,8 @@ fn pair_lookalikes(
   edition: [Requirement],
   rulings: Rulings,
 ) {
+  claim extends(old pairing.ids, pairing.ids)
+
   var leaving = List<(Int, Gist)>()
   for id, entry in entries {
     if not entry.is_retired and not pairing.taken.has(id) {

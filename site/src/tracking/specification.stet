@@ -7,7 +7,7 @@ import ../splitting/breakdown { Choices }
 import ./checklist { TestLog }
 import ./editions { Edition, Numbered }
 import ./matching { Rulings }
-import ./register { Register }
+import ./register { Entry, Register }
 import ./requirements { Requirement }
 
 const longest_title = 60
@@ -30,13 +30,38 @@ pub type Specification {
   claim every method {
     every n, edition in old @issued { n < @issued.size and identical(@issued[n], edition) }
   }
+  // This isn't asked of what's read from storage, so that nothing that was saved becomes
+  // unreadable.
+  claim every method {
+    if agrees(old @issued, old @identifiers.entries) { agrees(@issued, @identifiers.entries) }
+  }
+
+// The identifiers in force are just those of the last edition, and stand for the same requirements.
+spec fn agrees(issued: [Edition], entries: [Entry]) -> Bool {
+  last = issued.last() else return every entry in entries { entry.is_retired }
+  shows_in_force(last.items, entries)
+}
+
+spec fn shows_in_force(items: [Numbered], entries: [Entry]) -> Bool {
+  are_listed = every id, entry in entries { entry.is_retired or items.any(item => item.id == id) }
+  are_listed and every n, item in items {
+    entries.get(item.id) == Entry { requirement: item.requirement }
+      and every earlier in 0..n { items[earlier].id != item.id }
+  }
+}
 
 pub Specification is Json
 
-pub fn Specification.new() -> Specification { Specification {} }
+pub fn Specification.new() -> Specification {
+  claim agrees(result.issued, result.identifiers.entries)
+
+  Specification {}
+}
 
 // A file may have been edited by hand, so its editions have to agree with its register.
 pub fn from_backup(text: Str) -> Specification? {
+  claim if result is some(it) { agrees(it.issued, it.identifiers.entries) }
+
   restored = try json.try_decode<Specification>(text)
   entries = restored.identifiers.entries
   is_sound = restored.issued.all(edition => {
@@ -45,7 +70,30 @@ pub fn from_backup(text: Str) -> Specification? {
     )
   })
 
-  if is_sound and not restored.working_draft().text.is_blank() { restored } else { none }
+  if not is_sound or not fits_register(restored.issued.last()?.items else [], entries) {
+    return none
+  }
+
+  if restored.working_draft().text.is_blank() { none } else { restored }
+}
+
+fn fits_register(items: [Numbered], entries: [Entry]) -> Bool {
+  claim if result { shows_in_force(items, entries) }
+
+  var seen = Set<Int>()
+  for n, item in items {
+    invariant every id: Int {
+      seen.has(id) == any done in items[..n] { done.id == id }
+    }
+
+    if seen.has(item.id) or entries.get(item.id) != (Entry { requirement: item.requirement }) {
+      return false
+    }
+
+    seen.add(item.id)
+  }
+
+  every id, entry in entries { entry.is_retired or seen.has(id) }
 }
 
 // The draft, or else one that would change nothing.
@@ -95,11 +143,33 @@ pub fn Specification.rule(edit self, wording: Str, id: Int?) {
 pub fn Specification.discard_draft(edit self) { @draft = none }
 
 pub fn Specification.issue(edit self) {
+  claim if agrees(old @issued, old @identifiers.entries) and (old @issued).last() is some(before) {
+    @issued.last() is some(after)
+      and (@issued.size == old @issued.size or keeps_identifiers(before, after))
+  }
+
   draft = @working_draft()
   found = requirements.gather(draft.text, analysis.analyze(draft.text, draft.choices))
   if not @has_more_to_issue(found) { return }
   @issued.push(number(edit @identifiers, draft, found))
   @draft = none
+}
+
+// A requirement with the same wording under the same heading keeps its identifier. If a heading has
+// that wording twice, in either edition, the twins may change places.
+pub spec fn keeps_identifiers(before: Edition, after: Edition) -> Bool {
+  every was in before.items {
+    every now in after.items {
+      if are_alike(was, now) {
+        before.items.any(twin => twin.id == now.id and are_alike(twin, now))
+          or after.items.any(twin => twin.id == was.id and are_alike(twin, was))
+      }
+    }
+  }
+}
+
+spec fn are_alike(a: Numbered, b: Numbered) -> Bool {
+  a.requirement.wording == b.requirement.wording and a.requirement.section == b.requirement.section
 }
 
 // `found` has the working draft's requirements. If a later version of the page reads the issued
@@ -121,18 +191,17 @@ pub fn Specification.newest(self, found: [Requirement]) -> Edition {
 }
 
 fn number(edit identifiers: Register, draft: Draft, found: [Requirement]) -> Edition {
-  // The edition shows each requirement under the identifier that the register has for it.
-  claim result.items.size == found.size
-  claim every n, item in result.items {
-    item.requirement == found[n]
-      and identifiers.entries.get(item.id) == register.Entry { requirement: found[n] }
-  }
+  claim result.text == draft.text and result.items.size == found.size
+  claim every n, item in result.items { item.requirement == found[n] }
+  claim shows_in_force(result.items, identifiers.entries)
+  claim matching.keeps_unchanged(
+    old identifiers.entries,
+    found,
+    result.items.map(item => some(item.id)),
+  )
 
-  claim every n, item in result.items {
-    every earlier in 0..n { result.items[earlier].id != item.id }
-  }
-
-  ids = identifiers.issue(found, matching.propose(identifiers.entries, found, draft.rulings))
+  proposed = matching.propose(identifiers.entries, found, draft.rulings)
+  ids = identifiers.issue(found, proposed)
   items = List.filled_by(found.size, n => Numbered { id: ids[n], requirement: found[n] })
   Edition { text: draft.text, choices: draft.choices, items }
 }

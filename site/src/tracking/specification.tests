@@ -54,6 +54,32 @@ test "a backup whose editions don't fit its register or its text is refused" {
   expect from_backup(`{"name":"something else"}`) is none
 }
 
+test "a backup whose register disagrees about what's in force is refused" {
+  backup = json.encode(after(["It shall spin. It shall hum.", "It shall spin. It shall glow."]))
+  expect from_backup(backup) is not none
+  (sound, damaged) = each(
+    (`"is_retired":false`, `"is_retired":true`),
+    (`"is_retired":true`, `"is_retired":false`),
+    (`"id":2`, `"id":1`),
+    (`"id":2`, `"id":0`),
+  )
+  expect from_backup(backup.replace(sound, damaged)) is none
+}
+
+test "no ruling takes an identifier from a requirement that hasn't changed" {
+  var kept = after(["It shall spin. It shall hum."])
+  kept.paste("It shall glow. It shall spin.")
+  kept.rule("It shall glow.", 0)
+  kept.rule("It shall spin.", each(none, some(1)))
+  kept.issue()
+  expect last_changes(kept) == ["2 added", "0 unchanged", "1 retired"]
+}
+
+test "of two twins under one heading, the one that's left has the older identifier" {
+  kept = after(["1.1 It shall spin.\n1.2 It shall spin.", "1.2 It shall spin."])
+  expect last_changes(kept) == ["0 unchanged", "1 retired"]
+}
+
 test "a long specification keeps every identifier when it's turned upside down" {
   sentences = List.filled_by(1000, n => "Unit {n} shall log the fault and halt.")
   kept = after([sentences.join("\n"), sentences.reversed().join("\n")])
