@@ -1,5 +1,6 @@
 // Finishes a proposal to cut between duties, by working out how much of the last one's ending is
 // shared with the rest, as "unless it is idle" is in "shall log and halt unless it is idle".
+import ../reading/conditions { is_exception }
 import ../reading/lexicon
 import ../reading/span { Span }
 import ../reading/words { Word, has_role, lower_at }
@@ -43,8 +44,6 @@ pub fn with_modifiers(all: [Word], branch_start: Int, condition: Int) -> Int {
 fn is_modifier(lower: Str) -> Bool {
   lower is "only" | "even" | "but" | "not" | "immediately" | ","
 }
-
-pub fn is_exception(lower: Str) -> Bool { lower is "unless" | "except" | "provided" }
 
 // Other words can just complete the last verb, as in "wait until" or "run in safe mode".
 table is_clear_condition(lower: Str) -> Bool {

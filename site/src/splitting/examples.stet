@@ -1,6 +1,7 @@
 // Finds each example, which is what follows "such as", "e.g." or the like, and keeps it out of the
 // way of the proposals. When its end is in doubt it takes in more, since that only splits less.
 // Once its start is found, a description is treated as an example here too.
+import ../reading/conditions
 import ../reading/lexicon
 import ../reading/span { Span }
 import ../reading/words { Part, Word, has_role, lower_at }
@@ -187,7 +188,7 @@ fn end_in_predicate(piece: Piece, start: Int, end: Int) -> Int? {
     next = all[joint.to]
     is_like_start = all[start].role == next.role and next.role != :plain
     if next.role is :condition | :limit
-        and (not is_like_start or endings.is_exception(next.lower)) {
+        and (not is_like_start or conditions.is_exception(next.lower)) {
       return joint.from
     }
 

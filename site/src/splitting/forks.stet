@@ -1,5 +1,6 @@
 // The one place where a sentence is divided. The other files here only propose a fork, by rules of
 // thumb, and `divide` refuses any that would change what the customer asked for.
+import ../reading/conditions { sense_at }
 import ../reading/span { Span }
 import ../reading/words { Word }
 import ./promises
@@ -50,7 +51,7 @@ fn piece_for(all: [Word], fork: Fork, branch: Span) -> List<Int> fails Hold {
   claim if succeeds { promises.keeps_alternatives_together(all, result) }
   claim if succeeds and fork.kind == :list { promises.keeps_lead_in(all, branch, result) }
   claim if succeeds and fork.kind != :list { promises.keeps_every_or(all, result) }
-  claim if succeeds and fork.kind != :list { promises.keeps_negations(all, branch, result) }
+  claim if succeeds and fork.kind != :list { promises.keeps_negations(all, fork, branch, result) }
   claim if succeeds and fork.kind != :list { promises.keeps_conditions(all, fork, branch, result) }
   claim if succeeds and fork.kind != :list { promises.keeps_phrases_whole(all, result) }
   claim if succeeds and fork.kind != :list { promises.keeps_openers(all, fork, branch, result) }
@@ -117,17 +118,17 @@ fn parts_phrase(all: [Word], fork: Fork, branch: Span) -> Bool {
 }
 
 fn loses_negation(all: [Word], fork: Fork, branch: Span) -> Bool {
-  not binds(all, branch.from, branch.to) and any at, word in all {
+  not starts_afresh(all, fork, branch) and any at, word in all {
     word.negates() and at < branch.from and not fork.keeps(branch, at)
   }
 }
 
 fn loses_opener(all: [Word], fork: Fork, branch: Span) -> Bool {
-  starts_afresh = fork.kind == :clauses and binds(all, branch.from, branch.to)
+  is_afresh = starts_afresh(all, fork, branch)
   any at, word in all {
     word.is_in_opener
       and (parts_opener(all, fork, branch, at)
-        or not (fork.keeps(branch, at) or at >= branch.to or starts_afresh))
+        or not (fork.keeps(branch, at) or at >= branch.to or is_afresh))
   }
 }
 
@@ -160,14 +161,31 @@ fn may_govern(all: [Word], fork: Fork, at: Int, branch: Span) -> Bool {
 
   home = fork.branches.first_where(other => other.has(at)) else return true
   if not binds(all, 0, at) { return true }
-  has_its_own = any i in branch.from..branch.to { all[i].is_condition() }
+  has_its_own = any own in branch.from..branch.to { can_replace(all, own, at) }
   opens_home = every i in home.from..at { all[i].is_glue() }
   if at >= branch.from {
     return not (has_its_own or opens_home or all[at].is_in_opener)
   }
 
   is_up_front = opens_home or binds(all, at, min(home.to, all.size))
-  is_up_front or not (has_its_own or binds(all, branch.from, branch.to))
+  is_up_front or not (has_its_own or starts_afresh(all, fork, branch))
+}
+
+// Whether a piece's own condition lets it go without another.
+pub fn can_replace(all: [Word], own: Int, other: Int) -> Bool {
+  claim result == promises.takes_place_of(all, own, other)
+
+  match (sense_at(all, own), sense_at(all, other)) {
+    (none, _) => false
+    (some(:trigger), some(:exception)) => other < own
+    (some(:trigger), _) => true
+    (mine, theirs) => mine == theirs
+  }
+}
+
+// The "shall" of "notify the host, which shall wait" doesn't make a clause of it.
+fn starts_afresh(all: [Word], fork: Fork, branch: Span) -> Bool {
+  fork.kind == :clauses and binds(all, branch.from, branch.to)
 }
 
 fn binds(all: [Word], from: Int, to: Int) -> Bool {

@@ -24,7 +24,8 @@ test "each piece gets what comes before and after the branches" {
 test "each branch may have a condition or a negation of its own" {
   expect divided("It shall [open if hot] and [close if cold]")
     == ["It shall open if hot", "It shall close if cold"]
-  expect divided("It [shall not log] and [shall halt]") == ["It shall not log", "It shall halt"]
+  expect divided("It [shall not log] and [shall halt]", kind: :clauses)
+    == ["It shall not log", "It shall halt"]
 }
 
 test "alternatives are refused, wherever the cut is" {

@@ -57,7 +57,6 @@ test "a phrase is treated as if hot is, whatever its words are" {
     "It shall log the fault and, *, record the task and the time unless idle.",
     "It shall log the fault but, *, not restart the task.",
     "It shall log the fault, and *, restart the task within 2 ms.",
-    "It shall log the fault if the queue is full and, *, restart the task.",
     "It shall log the fault, and *, shall stop the motor and apply the brake.",
     "It shall log the fault and, *, stop the motor and shall apply the brake.",
     "It shall detect and, *, report overruns.",
@@ -75,6 +74,28 @@ test "a phrase is treated as if hot is, whatever its words are" {
   expect with_condition.size > 1
   expect split(source.replace("*", phrase))
     == with_condition.map(it => it.replace("if hot", phrase))
+}
+
+test "a phrase after and doesn't free its duty from an earlier condition, unless it's one itself" {
+  start = "It shall log the fault if the queue is full"
+  phrase = each(
+    "for safety",
+    "if possible",
+    "for each task",
+    "on a watchdog alarm",
+    "time permitting",
+    "with no operator present and the key held",
+    "only on Mondays",
+    "for faults such as stalls",
+  )
+  expect is_held("{start} and, {phrase}, restart the task.", :condition)
+  expect split("{start} and, if hot, restart the task.")
+    == ["{start}.", "It shall, if hot, restart the task."]
+}
+
+test "a phrase after and doesn't free its clause from a closing condition" {
+  source = "It shall log the fault and, for safety, stop the motor, and shall halt if hot."
+  expect is_held(source, :condition)
 }
 
 test "a phrase goes with the clause that it opens, and with no earlier one" {

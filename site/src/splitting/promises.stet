@@ -1,5 +1,6 @@
 // What `forks.divide` is proved to do for every piece, whatever fork it's given. A piece is a list
 // of positions in `all`, and `branch` is the part of it that the other pieces don't share.
+import ../reading/conditions { sense_at }
 import ../reading/span { Span }
 import ../reading/words { Role, Word }
 import ./forks { Fork }
@@ -9,7 +10,7 @@ pub spec fn is_faithful(all: [Word], fork: Fork, branch: Span, piece: [Int]) -> 
     keeps_lead_in(all, branch, piece)
   } else {
     keeps_every_or(all, piece)
-      and keeps_negations(all, branch, piece)
+      and keeps_negations(all, fork, branch, piece)
       and keeps_conditions(all, fork, branch, piece)
       and keeps_phrases_whole(all, piece)
       and keeps_openers(all, fork, branch, piece)
@@ -71,19 +72,18 @@ pub spec fn keeps_phrases_whole(all: [Word], piece: [Int]) -> Bool {
 // branches, and otherwise none of it. It goes without one only if it comes earlier, or is a later
 // clause with a "shall" of its own.
 pub spec fn keeps_openers(all: [Word], fork: Fork, branch: Span, piece: [Int]) -> Bool {
-  is_clause = fork.kind == :clauses and has_between(all, branch.from, branch.to, :binding)
   every at, word in all {
     if word.is_in_opener {
       opens_all = at + 1 == fork.head and all.get(at + 1)?.is_in_opener == false
       (at == all.size - 1 or opens_all or piece.has(at) == piece.has(at + 1))
-        and (piece.has(at) or at >= branch.to or is_clause)
+        and (piece.has(at) or at >= branch.to or is_clause(all, fork, branch))
     }
   }
 }
 
-// It gets every earlier negation, unless it starts afresh with a "shall" of its own.
-pub spec fn keeps_negations(all: [Word], branch: Span, piece: [Int]) -> Bool {
-  has_between(all, branch.from, branch.to, :binding) or every at, word in all {
+// It gets every earlier negation, unless it's a clause with a "shall" of its own.
+pub spec fn keeps_negations(all: [Word], fork: Fork, branch: Span, piece: [Int]) -> Bool {
+  is_clause(all, fork, branch) or every at, word in all {
     if at < branch.from and word.negates() { piece.has(at) }
   }
 }
@@ -95,24 +95,35 @@ pub spec fn keeps_conditions(all: [Word], fork: Fork, branch: Span, piece: [Int]
   }
 }
 
+// A condition that comes before the first "shall" always belongs to every piece.
 pub spec fn belongs_elsewhere(all: [Word], fork: Fork, branch: Span, at: Int) -> Bool {
   // "shall open if hot and close if cold"
-  has_its_own = any i in branch.from..branch.to { all.get(i)?.is_condition() == true }
-
-  // "shall open if hot and shall log"
-  starts_afresh = at < branch.from and has_between(all, branch.from, branch.to, :binding)
-
-  // "shall log and, if hot, open"
-  opens_later_branch = at >= branch.to and any other in fork.branches {
-    other.from <= at < other.to and every i in other.from..at { all.get(i)?.is_glue() == true }
+  has_its_own = any own in branch.from..branch.to { takes_place_of(all, own, at) }
+  has_between(all, 0, at, :binding) and any home in fork.branches {
+    opens_home = every i in home.from..at { all.get(i)?.is_glue() == true }
+    home.has(at)
+      and if at >= branch.to {
+        // "shall log and, if hot, open", and "shall log and, only if hot, open"
+        has_its_own or opens_home or all.get(at)?.is_in_opener == true
+      } else {
+        // "shall open if hot and shall log", but not "shall hum and, if hot, shall open and shall
+        // log"
+        is_up_front = opens_home or has_between(all, at, home.to, :binding)
+        not is_up_front and (has_its_own or is_clause(all, fork, branch))
+      }
   }
+}
 
-  // "shall hum and shall log and, if hot, open", and "shall log and, only if hot, open"
-  is_in_later_opener = at >= branch.to and all.get(at)?.is_in_opener == true
+// One condition takes the place of another of its kind. A trigger does for any other too, apart
+// from a later exception. A phrase such as "for safety" has no sense, and so never does.
+pub spec fn takes_place_of(all: [Word], own: Int, other: Int) -> Bool {
+  sense = sense_at(all, own) else return false
+  sense_at(all, other) == sense
+    or (sense == :trigger and not (sense_at(all, other) == :exception and other > own))
+}
 
-  // One that comes before the first "shall" always belongs to every piece.
-  has_between(all, 0, at, :binding)
-    and (has_its_own or starts_afresh or opens_later_branch or is_in_later_opener)
+spec fn is_clause(all: [Word], fork: Fork, branch: Span) -> Bool {
+  fork.kind == :clauses and has_between(all, branch.from, branch.to, :binding)
 }
 
 spec fn has_between(all: [Word], from: Int, to: Int, role: Role) -> Bool {

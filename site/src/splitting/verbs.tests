@@ -69,6 +69,44 @@ test "an and inside a condition is never cut" {
   expect split_fully("It shall halt if the read and write flags are set.").size == 1
 }
 
+test "a duty goes without another's condition if its own says when it applies" {
+  (first, second) = each(
+    ("if hot", "if cold"),
+    ("during boot", "on reset"),
+    ("unless idle", "except in tests"),
+    ("for each task", "without braking"),
+  )
+  expect split("It shall log the fault {first} and stop the motor {second}.")
+    == ["It shall log the fault {first}.", "It shall stop the motor {second}."]
+}
+
+test "a duty that's only qualified may still be under another's condition" {
+  qualifier = each(
+    " without braking",
+    " for each axle",
+    " until idle",
+    " after 5 s",
+    " as soon as possible",
+    " where necessary",
+    ", which restarts on reset",
+    " (which shall coast)",
+  )
+  expect is_held("It shall log the fault if hot and stop the motor{qualifier}.", :condition)
+}
+
+test "a condition of a duty's own doesn't free it from a closing one of another kind" {
+  source = each(
+    "It shall log the fault for each task and stop the motor if hot.",
+    "It shall log the fault if hot and stop the motor if cold (unless idle).",
+  )
+  expect is_held(source, :condition)
+}
+
+test "a shall in brackets doesn't free a duty from an earlier negation" {
+  source = "It shall log the fault and not open the door and start the pump (which shall run)."
+  expect is_held(source, :negation)
+}
+
 test "a cut that may be a misreading is only offered" {
   expect doubts("It shall provide start and stop commands.") == [:ambiguous]
   expect doubts("It shall allow users to start the pump and stop the fan.") == [:ambiguous]

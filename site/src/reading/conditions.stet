@@ -1,0 +1,40 @@
+// Tells what kind of condition a word such as "if" starts.
+import ./words { Word }
+
+pub type Sense =
+  | trigger    // It says when a duty applies: "if hot", "during boot".
+  | exception  // "unless idle"
+  | qualifier  // It only says how, or how far: "without braking", "for each task", "if possible".
+
+// A condition in an example or a description is about a thing, and not a duty, so it has no sense.
+pub fn sense_at(all: [Word], at: Int) -> Sense? {
+  word = all.get(at) else return none
+  if word.role != :condition or word.is_attached() { return none }
+  if is_exception(word.lower) { return :exception }
+  is_delay = word.lower == "after" and all.get(at + 1)?.is_number() == true
+  if is_delay or qualifies(word.lower) or is_hedged(all[at + 1..]) { :qualifier } else { :trigger }
+}
+
+pub fn is_exception(lower: Str) -> Bool { lower is "unless" | "except" | "provided" }
+
+table qualifies(lower: Str) -> Bool {
+  "for" or "with" or "without" or "excluding" or "regardless" or "whether" => true
+  "until" or "before" or "prior" => true
+  else                           => false
+}
+
+// "If needed" and "as soon as possible"
+fn is_hedged(rest: [Word]) -> Bool {
+  for word in rest.first_items(3) {
+    if word.is_glue() { break }
+    if is_hedge(word.lower) { return true }
+  }
+
+  false
+}
+
+table is_hedge(lower: Str) -> Bool {
+  "possible" or "practicable" or "practical" or "feasible" or "appropriate" or "applicable" => true
+  "necessary" or "needed" or "required" => true
+  else                                  => false
+}
