@@ -17,6 +17,14 @@ pub fn sense_at(all: [Word], at: Int) -> Sense? {
 
 pub fn is_exception(lower: Str) -> Bool { lower is "unless" | "except" | "provided" }
 
+// Whether a condition has a subject and a verb, as "if it is hot" does and "during boot" doesn't.
+pub table opens_clause(lower: Str) -> Bool {
+  "if" or "when" or "whenever" or "while" or "whilst" or "where" or "wherever" or "until" => true
+  "unless" or "except" or "provided" or "providing" or "assuming" or "once" or "should" => true
+  "as" or "so" or "whether" => true
+  else                      => false
+}
+
 table qualifies(lower: Str) -> Bool {
   "for" or "with" or "without" or "excluding" or "regardless" or "whether" => true
   "until" or "before" or "prior" => true

@@ -1,4 +1,5 @@
 // Keeps an amount that closes the last duty, such as "no more than 32 kB", from the other duties.
+import ../reading/conditions { opens_clause }
 import ../reading/lexicon
 import ../reading/limits { limit_at }
 import ../reading/span { Span }
@@ -49,13 +50,6 @@ fn completes_phrase(piece: Piece, duty: Int, limit: Int) -> Bool {
     or is_place
     or limit == opener + 1
     or all[limit - 1].lower is "of" | "is" | "are"
-}
-
-table opens_clause(lower: Str) -> Bool {
-  "if" or "when" or "whenever" or "while" or "whilst" or "where" or "wherever" or "until" => true
-  "unless" or "except" or "provided" or "providing" or "assuming" or "once" or "should" => true
-  "as" or "so" or "whether" => true
-  else                      => false
 }
 
 // Takes the amounts at some positions out of the fork's shared ending.

@@ -6,6 +6,7 @@ import ./descriptions
 import ./forks { Fork, Hold }
 import ./openers
 import ./pieces { Piece }
+import ./verbs
 
 pub fn check(piece: Piece, fork: Fork) fails Hold {
   head = piece.words[..fork.head]
@@ -20,6 +21,7 @@ pub fn check(piece: Piece, fork: Fork) fails Hold {
   tail = piece.words[fork.tail..]
   if offers_choice(main) or tail_offers_choice(tail) { fail Hold.alternatives }
   if may_cut_condition(piece.words, fork) { fail Hold.condition }
+  if fork.kind == :verbs and verbs.may_cut_condition(piece, fork) { fail Hold.condition }
 
   // In "measure and report the load, with an error of no more than 2 kg", the description would go
   // to both verbs, and its amount to just the last.

@@ -1,4 +1,5 @@
 // Proposes to cut between verbs that share one binding word: "shall log the fault and halt".
+import ../reading/conditions
 import ../reading/lexicon
 import ../reading/span { Span }
 import ../reading/words { Word, lower_at }
@@ -109,15 +110,34 @@ fn find_cuts(piece: Piece, start: Int, is_passive: Bool) -> List<Cut> {
 fn may_continue_condition(piece: Piece, start: Int, joint: Span, verb: Int) -> Bool {
   all = piece.words
   opener = all[joint.to..verb].first_where(word => word.is_in_opener) else return false
-  from = piece.exposed(start, joint.from)
-      .last_where(at => all[at].role == :condition or all[at].lower == ",")
-    else return false
-  if opener.role == :condition or all[from].role != :condition { return false }
-  has_plural = any at in from + 1..joint.from - 1 {
+  opener.role != :condition and open_condition(piece, start, joint.from, verb) is not none
+}
+
+// Where a condition starts that runs up to `end`, and that the verb after it could go on with.
+fn open_condition(piece: Piece, start: Int, end: Int, verb: Int) -> Int? {
+  all = piece.words
+  from = try piece.exposed(start, end)
+    .last_where(at => all[at].role == :condition or all[at].lower == ",")
+  has_plural = any at in from + 1..end - 1 {
     is_plural(all[at].lower) and not lexicon.is_determiner(all[at + 1].lower)
   }
 
-  has_plural or not lexicon.is_verb(all[verb].lower)
+  may_go_on = has_plural or not lexicon.is_verb(all[verb].lower)
+  if all[from].role == :condition and may_go_on { from } else { none }
+}
+
+// In "halt if tasks overrun and miss the tick during boot", the second verb has a condition of its
+// own, but is still inside the first. A comma, or a second "if", shows that it's a duty.
+pub fn may_cut_condition(piece: Piece, fork: Fork) -> Bool {
+  any n in 1..fork.branches.size { runs_on(piece, fork.branches[n - 1], fork.branches[n]) }
+}
+
+fn runs_on(piece: Piece, duty: Span, next: Span) -> Bool {
+  all = piece.words
+  verb = skip_asides(all, next.from)
+  if verb >= next.to or all.get(duty.to)?.role != :conjunction { return false }
+  condition = open_condition(piece, duty.from, duty.to, verb) else return false
+  conditions.opens_clause(all[condition].lower) and not piece.has(next, all[condition].lower)
 }
 
 fn is_plural(lower: Str) -> Bool {

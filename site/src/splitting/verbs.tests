@@ -69,6 +69,18 @@ test "an and inside a condition is never cut" {
   expect split_fully("It shall halt if the read and write flags are set.").size == 1
 }
 
+test "an and inside a condition isn't cut for having another condition after it" {
+  source = each(
+    "It shall halt if tasks overrun and miss the tick during boot.",
+    "It shall halt if a task overruns and misses the tick during boot.",
+    "It shall halt if tasks overrun and, on reset, block the bus.",
+  )
+  expect is_held(source, :condition)
+  expect split("It shall start the fan if loads rise and stop the fan if loads fall.").size == 2
+  expect split("It shall halt if tasks overrun, and log the fault during boot.").size == 2
+  expect split("It shall halt if the task overruns and log the fault during boot.").size == 2
+}
+
 test "a duty goes without another's condition if its own says when it applies" {
   (first, second) = each(
     ("if hot", "if cold"),
