@@ -1,4 +1,5 @@
 // Tells what kind of limit a word such as "within" starts.
+import ./lexicon
 import ./words { Word, lower_at }
 
 // Whatever isn't a deadline or a period is an amount, even "within the partition".
@@ -11,6 +12,23 @@ pub fn limit_at(all: [Word], at: Int) -> Limit? {
     "within" => if starts_with_time(all[at + 1..]) { :deadline } else { :amount }
     else => if lower_at(all, at + 1) == "later" { :deadline } else { :amount }
   }
+}
+
+pub fn is_timing(all: [Word], at: Int) -> Bool { limit_at(all, at) is some(:deadline | :period) }
+
+// Where the figure after a limit's first word ends, as "5 ms" does in "within 5 ms of the fault".
+pub fn figure_end(all: [Word], at: Int) -> Int {
+  rest = all[at + 1..]
+  at
+    + 1
+    + (rest.find_where(word => word.role != :plain or lexicon.is_preposition(word.lower))
+      else rest.size)
+}
+
+// Whether a limit comes straight after a link, and so is about what follows it.
+pub fn follows_link(all: [Word], at: Int) -> Bool {
+  link = if lower_at(all, at - 1) is "then" | "also" { at - 2 } else { at - 1 }
+  all.get(link)?.role == :conjunction
 }
 
 const digit_marks = ascii_set("0123456789.,-")

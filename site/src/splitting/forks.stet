@@ -1,6 +1,7 @@
 // The one place where a sentence is divided. The other files here only propose a fork, by rules of
 // thumb, and `divide` refuses any that would change what the customer asked for.
 import ../reading/conditions { sense_at }
+import ../reading/limits { limit_at }
 import ../reading/span { Span }
 import ../reading/words { Word }
 import ./promises
@@ -19,7 +20,7 @@ pub data Fork {
 }
 
 // Why words have to stay together.
-pub type Hold = alternatives | negation | condition | phrase | tangled
+pub type Hold = alternatives | negation | condition | timing | phrase | tangled
 
 fn Fork.keeps(self, branch: Span, at: Int) -> Bool {
   at < @head
@@ -53,6 +54,7 @@ fn piece_for(all: [Word], fork: Fork, branch: Span) -> List<Int> fails Hold {
   claim if succeeds and fork.kind != :list { promises.keeps_every_or(all, result) }
   claim if succeeds and fork.kind != :list { promises.keeps_negations(all, fork, branch, result) }
   claim if succeeds and fork.kind != :list { promises.keeps_conditions(all, fork, branch, result) }
+  claim if succeeds and fork.kind != :list { promises.keeps_timings(all, fork, branch, result) }
   claim if succeeds and fork.kind != :list { promises.keeps_phrases_whole(all, result) }
   claim if succeeds and fork.kind != :list { promises.keeps_openers(all, fork, branch, result) }
 
@@ -67,7 +69,9 @@ fn piece_for(all: [Word], fork: Fork, branch: Span) -> List<Int> fails Hold {
     if loses_opener(all, fork, branch) { fail Hold.condition }
   }
 
-  positions(fork, branch, all.size)
+  piece = positions(fork, branch, all.size)
+  if fork.kind != :list and loses_timing(all, fork, branch, piece) { fail Hold.timing }
+  piece
 }
 
 fn positions(fork: Fork, branch: Span, count: Size) -> List<Int> {
@@ -181,6 +185,51 @@ pub fn can_replace(all: [Word], own: Int, other: Int) -> Bool {
     (some(:trigger), _) => true
     (mine, theirs) => mine == theirs
   }
+}
+
+fn loses_timing(all: [Word], fork: Fork, branch: Span, piece: [Int]) -> Bool {
+  require branch.from < branch.to <= all.size
+  claim result or promises.keeps_timings(all, fork, branch, piece)
+
+  for at in 0..all.size {
+    if not limits.is_timing(all, at) { continue }
+    if piece.has(at) {
+      if any i in at..limits.figure_end(all, at) { not piece.has(i) } { return true }
+    } else if may_time(all, fork, at, branch) or is_closing_deadline(all, fork, at) {
+      return true
+    }
+  }
+
+  false
+}
+
+// Whether a timing that's in front of an earlier duty could be read as applying to a branch.
+fn may_time(all: [Word], fork: Fork, at: Int, branch: Span) -> Bool {
+  require 0 <= at < all.size and branch.from < branch.to <= all.size
+  claim result or not promises.comes_over(all, fork, branch, at)
+
+  if at >= branch.from { return false }
+  limit = limit_at(all, at)
+  if any own in branch.from..branch.to { limit_at(all, own) == limit } { return false }
+  fork.branches.any(home => home.has(at) and leads(all, fork, home, at))
+}
+
+fn is_closing_deadline(all: [Word], fork: Fork, at: Int) -> Bool {
+  require 0 <= at < all.size
+  claim result or not promises.closes_all(all, fork, at)
+
+  last = fork.branches.last() else return false
+  if fork.kind == :clauses or at < last.from or limit_at(all, at) != :deadline { return false }
+  if all[at].is_attached() or all[at].is_in_opener or leads(all, fork, last, at) { return false }
+  has_rival = any i in fork.head..last.from { all[i].role == :limit or all[i].is_condition() }
+  not has_rival
+    and every i in last.from..min(at, last.to) { all[i].role != :condition or all[i].is_in_opener }
+}
+
+// Whether a timing comes before what a branch asks for, and not after it.
+fn leads(all: [Word], fork: Fork, home: Span, at: Int) -> Bool {
+  if fork.kind == :clauses { return not binds(all, home.from, at) }
+  limits.follows_link(all, at) or every i in home.from..at { all[i].is_glue() }
 }
 
 // The "shall" of "notify the host, which shall wait" doesn't make a clause of it.

@@ -49,3 +49,10 @@ test "a fork that would lose something is refused" {
   expect divided("[If hot it shall log] and [we shall halt]") fails Hold.condition
   expect divided("It shall [log] twice and [halt]") fails Hold.tangled
 }
+
+test "a fork that would lose a shared deadline, or its figure, is refused" {
+  expect divided("It shall [log] and [halt] within 5 ms")
+    == ["It shall log within 5 ms", "It shall halt within 5 ms"]
+  expect divided("It shall [log] and [halt within 5 ms]") fails Hold.timing
+  expect divided("It shall within [5 ms log] and [halt]") fails Hold.timing
+}

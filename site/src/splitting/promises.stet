@@ -1,6 +1,7 @@
 // What `forks.divide` is proved to do for every piece, whatever fork it's given. A piece is a list
 // of positions in `all`, and `branch` is the part of it that the other pieces don't share.
 import ../reading/conditions { sense_at }
+import ../reading/limits { figure_end, follows_link, is_timing, limit_at }
 import ../reading/span { Span }
 import ../reading/words { Role, Word }
 import ./forks { Fork }
@@ -12,6 +13,7 @@ pub spec fn is_faithful(all: [Word], fork: Fork, branch: Span, piece: [Int]) -> 
     keeps_every_or(all, piece)
       and keeps_negations(all, fork, branch, piece)
       and keeps_conditions(all, fork, branch, piece)
+      and keeps_timings(all, fork, branch, piece)
       and keeps_phrases_whole(all, piece)
       and keeps_openers(all, fork, branch, piece)
   }
@@ -120,6 +122,52 @@ pub spec fn takes_place_of(all: [Word], own: Int, other: Int) -> Bool {
   sense = sense_at(all, own) else return false
   sense_at(all, other) == sense
     or (sense == :trigger and not (sense_at(all, other) == :exception and other > own))
+}
+
+// It gets each deadline or period that the branches share, and never one without its figure.
+pub spec fn keeps_timings(all: [Word], fork: Fork, branch: Span, piece: [Int]) -> Bool {
+  opaque
+  every at in 0..all.size {
+    if is_timing(all, at) {
+      if piece.has(at) {
+        every i in at..figure_end(all, at) { piece.has(i) }
+      } else {
+        not comes_over(all, fork, branch, at) and not closes_all(all, fork, at)
+      }
+    }
+  }
+}
+
+// "Shall within 5 ms log and halt", unless the later branch has a timing of that kind itself.
+pub spec fn comes_over(all: [Word], fork: Fork, branch: Span, at: Int) -> Bool {
+  has_its_own = any own in branch.from..branch.to { limit_at(all, own) == limit_at(all, at) }
+  at < branch.from
+    and not has_its_own
+    and fork.branches.any(home => home.has(at) and is_in_front(all, fork, home, at))
+}
+
+// "Shall log and halt within 5 ms", unless an earlier branch has a limit or a condition of its own.
+// A deadline is the last branch's alone if that's a clause, or if it's inside a phrase there.
+pub spec fn closes_all(all: [Word], fork: Fork, at: Int) -> Bool {
+  last = fork.branches.last() else return false
+  has_rival = any i in fork.head..last.from {
+    all.get(i)?.role == :limit or all.get(i)?.is_condition() == true
+  }
+
+  is_in_condition = any i in last.from..min(at, last.to) {
+    all.get(i)?.role == :condition and all.get(i)?.is_in_opener == false
+  }
+
+  is_in_phrase = all.get(at) is some(word) and (word.is_attached() or word.is_in_opener)
+  fork.kind != :clauses
+    and at >= last.from
+    and limit_at(all, at) == :deadline
+    and not (has_rival or is_in_condition or is_in_phrase or is_in_front(all, fork, last, at))
+}
+
+spec fn is_in_front(all: [Word], fork: Fork, home: Span, at: Int) -> Bool {
+  if fork.kind == :clauses { return not has_between(all, home.from, at, :binding) }
+  follows_link(all, at) or every i in home.from..at { all.get(i)?.is_glue() == true }
 }
 
 spec fn is_clause(all: [Word], fork: Fork, branch: Span) -> Bool {

@@ -21,6 +21,32 @@ test "a deadline at the end is shared, unless an earlier verb has its own" {
     == ["It shall log the task within 1 ms.", "It shall halt within 2 ms."]
 }
 
+test "a sentence stays whole if a split would leave a duty without a timing that it may share" {
+  source = each(
+    "It shall within 5 ms log the fault and stop the motor.",
+    "It shall log the fault and within 5 ms, stop the motor and apply the brake.",
+    "It shall log the fault and then within 5 ms stop the motor and apply the brake.",
+    "It shall log the fault and stop the motor (within 5 ms).",
+    "It shall log the fault and hold the load within 2 kg within 5 ms within 3 m.",
+    "Within 5 ms of reset the fan shall stop and the pump shall start.",
+    "Every 5 ms the fan shall stop and the pump shall start within 1 ms.",
+  )
+  expect is_held(source, :timing)
+}
+
+test "a timing that's plainly one duty's own doesn't stop a split" {
+  source = each(
+    "It shall log the fault within 5 ms and stop the motor.",
+    "It shall log the fault, within 5 ms, and stop the motor.",
+    "It shall log the fault and within 5 ms, stop the motor.",
+    "It shall log the fault and shall stop the motor within 5 ms.",
+    "It shall log the fault and notify the host, which replies within 5 ms.",
+    "Within 5 ms the fan shall stop and within 9 ms the pump shall start.",
+  )
+  found = split(source)
+  expect found.size == 2 and found.count(wording => wording.contains("5 ms")) == 1
+}
+
 test "an exception in the next sentence is shared" {
   expect split("It shall log the task and halt. This does not apply to tests.") == [
     "It shall log the task. This does not apply to tests.",
