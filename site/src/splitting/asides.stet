@@ -4,11 +4,14 @@ import ../reading/lexicon
 import ../reading/roles
 import ../reading/span { Span }
 import ../reading/words { Word, has_phrase_at, lower_at }
+import ./guarantees
 import ./pieces { Piece }
 import ./verbs
 
 // `leads_in` says whether a list follows the sentence.
 pub fn mark(edit sentence: [Word], leads_in: Bool) {
+  claim guarantees.are_same_words(old sentence, sentence)
+
   piece = Piece { words: sentence, own: Span { from: 0, to: sentence.size } }
   for at in piece.exposed(0, sentence.size) {
     // Beside a "shall", a "will" isn't read as binding, so there's no telling what answers to it.

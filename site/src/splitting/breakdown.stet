@@ -9,6 +9,7 @@ import ./clauses
 import ./descriptions
 import ./examples
 import ./forks { Hold, Kind }
+import ./guarantees { are_same_words, is_taken_from }
 import ./holds
 import ./lists
 import ./nouns
@@ -34,25 +35,32 @@ pub data Split {
   shared_ending: Text,
 }
 
-pub data Breakdown { pieces: List<Piece> = [], splits: List<Split> = [] }
+// `words` is the passage, with its parts marked.
+pub data Breakdown { words: List<Word>, pieces: List<Piece> = [], splits: List<Split> = [] }
 
 pub fn break_down(source: Str, passage: [Word], choices: Choices) -> Breakdown {
-  var found = Breakdown {}
-  var waiting: List<Piece> = [pieces.whole(with_parts(passage))]
+  claim are_same_words(passage, result.words)
+  claim every piece in result.pieces { is_taken_from(result.words, piece) }
+
+  all = with_parts(passage)
+  var done = List<Piece>(), splits = List<Split>()
+  var waiting: List<Piece> = [pieces.whole(all)]
   while waiting.pop() is some(piece) {
     if not has_role(piece.words, :binding) { continue }
-    if split_once(source, piece, choices, edit found.splits) is some(parts) {
+    if split_once(source, all, piece, choices, edit splits) is some(parts) {
       waiting.append(parts.reversed())
     } else {
-      found.pieces.push(piece)
+      done.push(piece)
     }
   }
 
-  found
+  Breakdown { words: all, pieces: done, splits }
 }
 
 // Parts are marked once, before any split has moved the words that tell where they end.
 fn with_parts(passage: [Word]) -> List<Word> {
+  claim are_same_words(passage, result)
+
   var all = passage.list(), from = 0
   for to in 1..=all.size {
     if to < all.size and not starts_afresh(all, to) { continue }
@@ -80,16 +88,22 @@ fn starts_afresh(all: [Word], at: Int) -> Bool {
 
 fn split_once(
   source: Str,
+  all: [Word],
   piece: Piece,
   choices: Choices,
   edit splits: List<Split>,
 ) -> List<Piece>? {
-  if examples.propose_around(piece, propose_within_sentence) is some(proposal) {
-    tidied = Proposal { ..proposal, fork: piece.without_doubled_commas(proposal.fork) }
-    if attempt(source, piece, tidied, choices, edit splits) is some(parts) { return parts }
+  proved require is_taken_from(all, piece)
+  claim if result is some(parts) {
+    every part in parts { is_taken_from(all, part) }
   }
 
-  attempt(source, piece, try lists.propose(piece), choices, edit splits)
+  if examples.propose_around(piece, propose_within_sentence) is some(proposal) {
+    tidied = Proposal { ..proposal, fork: piece.without_doubled_commas(proposal.fork) }
+    if attempt(source, all, piece, tidied, choices, edit splits) is some(parts) { return parts }
+  }
+
+  attempt(source, all, piece, try lists.propose(piece), choices, edit splits)
 }
 
 // Only the widest cut is proposed, since a narrower one would be inside a branch of it.
@@ -101,15 +115,21 @@ fn propose_within_sentence(piece: Piece) -> Proposal? {
 
 fn attempt(
   source: Str,
+  all: [Word],
   piece: Piece,
   proposal: Proposal,
   choices: Choices,
   edit splits: List<Split>,
 ) -> List<Piece>? {
+  proved require is_taken_from(all, piece)
+  claim if result is some(parts) {
+    every part in parts { is_taken_from(all, part) }
+  }
+
   split = describe(source, piece, proposal)
   parts = {
     holds.check(piece, proposal.fork)
-    piece.divide(proposal.fork)
+    piece.divide(all, proposal.fork)
   } catch hold {
     splits.push(Split { ..split, outcome: :held(hold) })
     return none

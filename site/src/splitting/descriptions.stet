@@ -7,6 +7,7 @@ import ../reading/words { Word, has_phrase_at, lower_at }
 import ./clauses
 import ./endings
 import ./examples { Unclear }
+import ./guarantees
 import ./pieces { Piece, Proposal }
 import ./verbs
 
@@ -23,6 +24,8 @@ const more_prepositions: List<Text> = [
 
 // The sentence's asides, openers and examples have to be marked already.
 pub fn mark(edit sentence: [Word]) {
+  claim guarantees.are_same_words(old sentence, sentence)
+
   has_opening = any at in 1..sentence.size { opens_after_comma(sentence, at) }
   if not has_opening or sentence.any(word => word.part == :unclear) { return }
   var piece = Piece { words: sentence, own: Span { from: 0, to: sentence.size } }

@@ -8,6 +8,7 @@ import ../reading/words { Part, Word, has_role, lower_at }
 import ./descriptions
 import ./endings
 import ./forks { Fork }
+import ./guarantees
 import ./pieces { Piece, Proposal }
 import ./verbs
 
@@ -59,6 +60,8 @@ fn may_hide_ending(piece: Piece, fork: Fork) -> Bool {
 
 // The sentence's asides and openers have to be marked already.
 pub fn mark(edit sentence: [Word]) {
+  claim guarantees.are_same_words(old sentence, sentence)
+
   has_example = any at in 0..sentence.size { after_opening(sentence, at) is not none }
   if not has_example { return }
   piece = Piece { words: sentence, own: Span { from: 0, to: sentence.size } }
@@ -85,6 +88,8 @@ pub fn attach(edit phrase: [Word], part: Part) {
 // An example that ends a lead-in goes on through the list that starts at a position. The list is
 // still expanded, but its items are split no further.
 pub fn mark_list(edit all: [Word], list: Int) {
+  claim guarantees.are_same_words(old all, all)
+
   last = all[..list].last_where(word => not word.is_glue()) else return
   if last.part != :example or last.lower is ")" | "]" { return }
   depth = all[0].depth

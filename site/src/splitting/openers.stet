@@ -6,11 +6,14 @@ import ../reading/words { Word, has_role, lower_at }
 import ./asides
 import ./examples
 import ./forks { Fork }
+import ./guarantees
 import ./pieces { Piece }
 import ./verbs
 
 // The sentence's asides have to be marked already.
 pub fn mark(edit sentence: [Word]) {
+  claim guarantees.are_same_words(old sentence, sentence)
+
   last_comma = sentence.find_last_where(word => word.lower == ",") else return
   has_link = any link in 0..last_comma { first_word(sentence, link) is not none }
   if not has_link { return }

@@ -3,9 +3,15 @@ import ../reading/lexicon
 import ../reading/span { Span }
 import ../reading/words { Word, lower_at }
 import ./forks { Fork, Hold }
+import ./guarantees { is_taken_from }
 
 // The words at the positions in `own` are this piece's alone. It inherited the rest.
-pub data Piece { words: List<Word>, own: Span }
+pub data Piece {
+  words: List<Word>,
+  own: Span,
+  // Where each word is in the passage. A piece that's only made to be searched has none.
+  places: List<Int> = [],
+}
 
 // Why a fork that's safe may still be the wrong reading.
 pub type Doubt = ambiguous | together | order | pronoun | reach | amount
@@ -13,11 +19,26 @@ pub type Doubt = ambiguous | together | order | pronoun | reach | amount
 pub data Proposal { fork: Fork, doubt: Doubt? = none }
 
 pub fn whole(passage: [Word]) -> Piece {
+  claim is_taken_from(passage, result)
+  claim every at, word in passage { word.is_glue() or result.places.has(at) }
+
   own = Span { from: 0, to: trim(passage, 0, passage.size).to }
-  Piece { words: passage[..own.to], own }
+  Piece { words: passage[..own.to], own, places: List.filled_by(own.to, at => at) }
 }
 
-pub fn Piece.divide(self, fork: Fork) -> List<Piece> {
+// `passage` is what the piece was taken from.
+pub fn Piece.divide(self, passage: [Word], fork: Fork) -> List<Piece> {
+  proved require is_taken_from(passage, self)
+  claim if succeeds {
+    every piece in result { is_taken_from(passage, piece) }
+  }
+
+  claim if succeeds {
+    every at in @places {
+      passage[at].is_glue() or result.any(piece => piece.places.has(at))
+    }
+  }
+
   claim if succeeds {
     every piece in result {
       every word in piece.words { @words.has(word) }
@@ -35,6 +56,7 @@ pub fn Piece.divide(self, fork: Fork) -> List<Piece> {
   List.filled_by(kept.size, n => Piece {
     words: kept[n].map(at => @words[at]),
     own: @own_in(fork, fork.branches[n]),
+    places: kept[n].map(at => @places[at]),
   })
 }
 
