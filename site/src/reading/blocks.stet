@@ -10,6 +10,8 @@ pub data Block {
   is_heading: Bool = false,
   // How many lists it's inside. A numbered paragraph with no lead-in is inside none.
   depth: Int = 0,
+  // If it's in a list, its own position and those of the blocks that are nested in it.
+  item: Span = Span { from: 0, to: 0 },
 }
 
 const longest_heading = 10
@@ -148,6 +150,8 @@ fn nest(edit blocks: [Block]) {
     blocks[at].depth = depth
     open.truncate(depth)
     open.push(at)
+    if depth > 0 { blocks[at].item.from = at }
+    for outer in open[1..] { blocks[outer].item.to = at + 1 }
   }
 }
 

@@ -25,6 +25,11 @@ pub fn figure_end(all: [Word], at: Int) -> Int {
       else rest.size)
 }
 
+// Whether a limit starts at a position, with any words such as the "to" of "to within 2 kg".
+pub fn starts_limit(all: [Word], at: Int) -> Bool {
+  all[at..].first_where(word => not lexicon.is_preposition(word.lower))?.role == :limit
+}
+
 // Whether a limit comes straight after a link, and so is about what follows it.
 pub fn follows_link(all: [Word], at: Int) -> Bool {
   link = if lower_at(all, at - 1) is "then" | "also" { at - 2 } else { at - 1 }

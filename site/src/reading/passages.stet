@@ -60,14 +60,15 @@ fn ends_with_alternative(all: [Word]) -> Bool {
 
 fn marker_words(block: Block) -> List<Word> {
   marker = block.marker else return []
-  [Word { ..marker.word, role: :marker, depth: block.depth }]
+  [Word { ..marker.word, role: :marker, depth: block.depth, item: block.item }]
 }
 
 fn sentences(block: Block) -> List<List<Word>> {
   var found = List<List<Word>>(), from = 0
   for to in 1..=block.words.size {
     if to < block.words.size and not starts_sentence(block.words, to) { continue }
-    var sentence = block.words[from..to].map(word => Word { ..word, depth: block.depth })
+    var sentence =
+      block.words[from..to].map(word => Word { ..word, depth: block.depth, item: block.item })
     roles.assign(edit sentence)
     found.push(sentence)
     from = to

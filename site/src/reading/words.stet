@@ -33,10 +33,21 @@ pub data Word {
   is_in_opener: Bool = false,
   // How many lists the word is inside.
   depth: Int = 0,
+  // The blocks of its list item, which are the item's own and then those of any list inside it.
+  item: Span = Span { from: 0, to: 0 },
+}
+
+// Whether a word can govern another: it's outside any list, or in the other's item or a lead-in to
+// that.
+pub fn Word.reaches(self, other: Word) -> Bool {
+  @depth == 0 or @item == other.item or @item.has(other.item.from)
 }
 
 // Whether the word only holds others together, so that a split may drop it.
 pub fn Word.is_glue(self) -> Bool { @role is :conjunction | :separator | :marker }
+
+// Whether it's glue that's more than a comma.
+pub fn Word.is_link(self) -> Bool { @is_glue() and @lower != "," }
 
 // Whether it's in a phrase between commas that comes before a duty.
 pub fn Word.is_set_off(self) -> Bool { @part == :aside or @is_in_opener }

@@ -5,11 +5,12 @@ import ../reading/quoting
 import ../reading/words { Word, has_role }
 import ./amounts
 import ./asides
+import ./audit
 import ./clauses
 import ./descriptions
 import ./examples
 import ./forks { Hold, Kind }
-import ./guarantees { are_same_words, is_taken_from }
+import ./guarantees { are_same_words, has_place, is_taken_from, keeps_meaning }
 import ./holds
 import ./lists
 import ./nouns
@@ -41,12 +42,26 @@ pub data Breakdown { words: List<Word>, pieces: List<Piece> = [], splits: List<S
 pub fn break_down(source: Str, passage: [Word], choices: Choices) -> Breakdown {
   claim are_same_words(passage, result.words)
   claim every piece in result.pieces { is_taken_from(result.words, piece) }
+  claim every piece in result.pieces { keeps_meaning(result.words, piece.places) }
+  claim guarantees.leaves_nothing_out(result.words, result.pieces)
 
   all = with_parts(passage)
   var done = List<Piece>(), splits = List<Split>()
-  var waiting: List<Piece> = [pieces.whole(all)]
+  whole = pieces.whole(all)
+  proof guarantees.whole_keeps_meaning(all, whole)
+  var waiting: List<Piece> = [whole]
   while waiting.pop() is some(piece) {
-    if not has_role(piece.words, :binding) { continue }
+    invariant every it in waiting { is_taken_from(all, it) and keeps_meaning(all, it.places) }
+    invariant every it in done { is_taken_from(all, it) and keeps_meaning(all, it.places) }
+    invariant every at in 0..all.size {
+      if guarantees.is_asked_for(all, at) { has_place(waiting, at) or has_place(done, at) }
+    }
+
+    if not has_role(piece.words, :binding) {
+      proof guarantees.asks_for_nothing(all, piece)
+      continue
+    }
+
     if split_once(source, all, piece, choices, edit splits) is some(parts) {
       waiting.append(parts.reversed())
     } else {
@@ -94,9 +109,7 @@ fn split_once(
   edit splits: List<Split>,
 ) -> List<Piece>? {
   proved require is_taken_from(all, piece)
-  claim if result is some(parts) {
-    every part in parts { is_taken_from(all, part) }
-  }
+  claim if result is some(parts) { is_fair_split(all, piece, parts) }
 
   if examples.propose_around(piece, propose_within_sentence) is some(proposal) {
     tidied = Proposal { ..proposal, fork: piece.without_doubled_commas(proposal.fork) }
@@ -122,14 +135,14 @@ fn attempt(
   edit splits: List<Split>,
 ) -> List<Piece>? {
   proved require is_taken_from(all, piece)
-  claim if result is some(parts) {
-    every part in parts { is_taken_from(all, part) }
-  }
+  claim if result is some(parts) { is_fair_split(all, piece, parts) }
 
   split = describe(source, piece, proposal)
   parts = {
     holds.check(piece, proposal.fork)
-    piece.divide(all, proposal.fork)
+    divided = piece.divide(all, proposal.fork)
+    for part in divided { audit.check(all, part.places) }
+    divided
   } catch hold {
     splits.push(Split { ..split, outcome: :held(hold) })
     return none
@@ -138,6 +151,11 @@ fn attempt(
   is_wanted = choices.get(split.key) else (split.doubt is none)
   splits.push(Split { ..split, outcome: if is_wanted { :made } else { :not_made } })
   if is_wanted { parts } else { none }
+}
+
+spec fn is_fair_split(all: [Word], piece: Piece, parts: [Piece]) -> Bool {
+  (every part in parts { is_taken_from(all, part) and keeps_meaning(all, part.places) })
+    and every at in piece.places { all.get(at)?.is_glue() == true or has_place(parts, at) }
 }
 
 fn describe(source: Str, piece: Piece, proposal: Proposal) -> Split {

@@ -1,7 +1,9 @@
 // What's proved of the pieces that a passage ends up as, after any number of splits and however the
 // switches are set. `all` is the passage's words, and a piece's `places` are positions in it.
+import ../reading/limits
 import ../reading/words { Word }
 import ./pieces { Piece }
+import ./promises
 
 // Marking a passage's parts changes nothing else about its words.
 pub spec fn are_same_words(before: [Word], after: [Word]) -> Bool {
@@ -17,4 +19,127 @@ pub spec fn is_taken_from(all: [Word], piece: Piece) -> Bool {
     and every n, at in piece.places {
       every earlier in 0..n { piece.places[earlier] < at }
     }
+}
+
+// Every word that's under a binding word is in some piece, apart from bullets, punctuation, "and"
+// and "but".
+pub spec fn leaves_nothing_out(all: [Word], pieces: [Piece]) -> Bool {
+  every at in 0..all.size {
+    if is_asked_for(all, at) { has_place(pieces, at) }
+  }
+}
+
+pub spec fn has_place(pieces: [Piece], at: Int) -> Bool {
+  any piece in pieces { piece.places.has(at) }
+}
+
+pub spec fn is_asked_for(all: [Word], at: Int) -> Bool {
+  word = all.get(at) else return false
+  not word.is_glue() and all.any(other => other.role == :binding and other.reaches(word))
+}
+
+pub spec fn keeps_meaning(all: [Word], places: [Int]) -> Bool {
+  every at in 0..all.size { keeps_word(all, places, at) }
+}
+
+// What a piece has to do about one word of its own sentence, its lead-ins or its list item.
+pub spec fn keeps_word(all: [Word], places: [Int], at: Int) -> Bool {
+  word = all.get(at) else return true
+  if word.is_glue() or not is_over(all, places, at) { return true }
+  if word.role == :alternative and not has_alternatives(all, places, at) { return false }
+  places.has(at)
+    or ((if word.role == :binding { has_binding(all, places) })
+      and (if word.negates() {
+        starts_afresh(all, places, at) or is_cut_before(all, places, at)
+      })
+      and (if word.is_condition() { may_lack_condition(all, places, at) }))
+}
+
+spec fn is_over(all: [Word], places: [Int], at: Int) -> Bool {
+  0 <= at < all.size
+    and any place in places { 0 <= place < all.size and all[at].reaches(all[place]) }
+}
+
+// It has the "or", and the words on either side of it.
+spec fn has_alternatives(all: [Word], places: [Int], at: Int) -> Bool {
+  is_last = every later in at + 1..all.size { all.get(later)?.is_glue() == true }
+  places.has(at) and (at == 0 or places.has(at - 1)) and (is_last or places.has(at + 1))
+}
+
+spec fn has_binding(all: [Word], places: [Int]) -> Bool {
+  any place in places { all.get(place)?.role == :binding }
+}
+
+// A condition before the first "shall" is in every piece. A piece goes without another only if it
+// has one in its place, has a "shall" after it, or ends before the duty that the condition opens.
+pub spec fn may_lack_condition(all: [Word], places: [Int], at: Int) -> Bool {
+  has_its_own = any own in places {
+    share_item(all, own, at)
+      and promises.takes_place_of(all, own, at)
+      and follows_binding(all, places, own)
+  }
+
+  opens_duty = all.get(at)?.is_in_opener == true or all.get(at - 1)?.is_glue() == true
+  is_later = starts_afresh(all, places, at) and not opens_its_clause(all, places, at)
+  follows_binding(all, places, at)
+    and (has_its_own or is_later or (opens_duty and is_cut_before(all, places, at)))
+}
+
+// "And, if hot, shall open"
+pub spec fn opens_its_clause(all: [Word], places: [Int], at: Int) -> Bool {
+  follows_link =
+    all.get(at)?.is_in_opener == true or all.get(at - 1)?.role is some(:conjunction | :marker)
+  follows_link and any place in places {
+    place > at
+      and all.get(place)?.role == :binding
+      and every i in at..place { all.get(i)?.is_link() == false }
+  }
+}
+
+pub spec fn follows_binding(all: [Word], places: [Int], at: Int) -> Bool {
+  any before in 0..at {
+    all.get(before)?.role == :binding and is_over(all, places, before)
+  }
+}
+
+// It has a binding word after a position. One in a list's item doesn't free it from the lead-in.
+pub spec fn starts_afresh(all: [Word], places: [Int], at: Int) -> Bool {
+  any place in places {
+    place > at and all.get(place)?.role == :binding and share_item(all, place, at)
+  }
+}
+
+// The last word that it has before a position is followed by an "and" or a comma that it lacks, or
+// by a limit that was left with another piece. So it's an earlier duty, as in "shall log and not
+// halt".
+pub spec fn is_cut_before(all: [Word], places: [Int], at: Int) -> Bool {
+  any last in places {
+    last < at
+      and share_item(all, last, at)
+      and (all.get(last + 1)?.is_glue() == true or limits.starts_limit(all, last + 1))
+      and every place in places { place <= last or place >= at }
+  }
+}
+
+// Whether two words are in the same item of a list, or both outside any.
+spec fn share_item(all: [Word], a: Int, b: Int) -> Bool { all.get(a)?.item == all.get(b)?.item }
+
+// A passage that isn't split has lost nothing.
+pub proof fn whole_keeps_meaning(all: [Word], piece: Piece) {
+  require every at, word in all { word.is_glue() or piece.places.has(at) }
+  require every at: Int { piece.places.has(at) == (0 <= at < piece.places.size) }
+  claim keeps_meaning(all, piece.places)
+}
+
+// That's why a piece with no binding word can be dropped.
+pub proof fn asks_for_nothing(all: [Word], piece: Piece) {
+  require is_taken_from(all, piece) and keeps_meaning(all, piece.places)
+  require every word in piece.words { word.role != :binding }
+  claim every at in piece.places { not is_asked_for(all, at) }
+
+  prove every at, word in all {
+    if word.role == :binding {
+      keeps_word(all, piece.places, at) and not is_over(all, piece.places, at)
+    }
+  }
 }

@@ -21,6 +21,7 @@ pub data Proposal { fork: Fork, doubt: Doubt? = none }
 pub fn whole(passage: [Word]) -> Piece {
   claim is_taken_from(passage, result)
   claim every at, word in passage { word.is_glue() or result.places.has(at) }
+  claim every at: Int { result.places.has(at) == (0 <= at < result.places.size) }
 
   own = Span { from: 0, to: trim(passage, 0, passage.size).to }
   Piece { words: passage[..own.to], own, places: List.filled_by(own.to, at => at) }
