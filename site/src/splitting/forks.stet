@@ -181,9 +181,10 @@ pub fn can_replace(all: [Word], own: Int, other: Int) -> Bool {
 
   match (sense_at(all, own), sense_at(all, other)) {
     (none, _) => false
+    (some(:qualifier), theirs) => theirs == :qualifier
     (some(:trigger), some(:exception)) => other < own
-    (some(:trigger), _) => true
-    (mine, theirs) => mine == theirs
+    (some(:exception), some(:trigger)) => own < other
+    else => true
   }
 }
 

@@ -1,6 +1,6 @@
 // What `forks.divide` is proved to do for every piece, whatever fork it's given. A piece is a list
 // of positions in `all`, and `branch` is the part of it that the other pieces don't share.
-import ../reading/conditions { sense_at }
+import ../reading/conditions { Sense, sense_at }
 import ../reading/limits { figure_end, follows_link, is_timing, limit_at }
 import ../reading/span { Span }
 import ../reading/words { Role, Word }
@@ -116,12 +116,16 @@ pub spec fn belongs_elsewhere(all: [Word], fork: Fork, branch: Span, at: Int) ->
   }
 }
 
-// One condition takes the place of another of its kind. A trigger does for any other too, apart
-// from a later exception. A phrase such as "for safety" has no sense, and so never does.
+// One condition takes the place of another of its kind. A trigger and an exception do for each
+// other if the exception comes first, since a later one may be about both duties. Either does for a
+// qualifier. A phrase such as "for safety" has no sense, and so does for nothing.
 pub spec fn takes_place_of(all: [Word], own: Int, other: Int) -> Bool {
   sense = sense_at(all, own) else return false
+  theirs = sense_at(all, other) else Sense.qualifier
   sense_at(all, other) == sense
-    or (sense == :trigger and not (sense_at(all, other) == :exception and other > own))
+    or (sense != :qualifier and theirs == :qualifier)
+    or (sense == :trigger and theirs == :exception and other < own)
+    or (sense == :exception and theirs == :trigger and own < other)
 }
 
 // It gets each deadline or period that the branches share, and never one without its figure.

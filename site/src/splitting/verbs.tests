@@ -112,6 +112,7 @@ test "a duty goes without another's condition if its own says when it applies" {
     ("if hot", "if cold"),
     ("during boot", "on reset"),
     ("unless idle", "except in tests"),
+    ("unless idle", "if hot"),
     ("for each task", "without braking"),
   )
   expect split("It shall log the fault {first} and stop the motor {second}.")
