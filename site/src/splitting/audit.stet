@@ -1,7 +1,7 @@
 // `forks.divide` only sees the piece that it's dividing. So one split can let a piece off a
 // condition for having its own, and the next take that one away. This holds each piece against its
 // passage.
-import ../reading/limits
+import ../reading/limits { limit_at }
 import ../reading/words { Word }
 import ./forks { Hold }
 import ./guarantees
@@ -36,6 +36,7 @@ fn check_word(all: [Word], places: [Int], at: Int) fails Hold {
   }
 
   if word.is_condition() and needs_condition(all, places, at) { fail Hold.condition }
+  if word.role == :limit and needs_limit(all, places, at) { fail Hold.timing }
 }
 
 fn concerns(all: [Word], places: [Int], at: Int) -> Bool {
@@ -67,6 +68,28 @@ fn opens_own_clause(all: [Word], places: [Int], at: Int) -> Bool {
   places.any(place => {
     place > at and all[place].role == :binding and every i in at..place { not all[i].is_link() }
   })
+}
+
+fn needs_limit(all: [Word], places: [Int], at: Int) -> Bool {
+  require 0 <= at < all.size and every place in places { 0 <= place < all.size }
+  claim result or guarantees.may_lack_limit(all, places, at)
+
+  if not limits.is_timing(all, at) { return false }
+  (word, limit) = (all[at], limit_at(all, at))
+  if not is_bound(all, places, at) { return not places.any(own => limit_at(all, own) == limit) }
+  if limit != :deadline or word.part != :main or word.is_in_opener { return false }
+  if limits.follows_link(all, at) { return false }
+  for i, other in all {
+    if other.item != word.item or other.is_glue() { continue }
+    if i >= at {
+      is_linked = any between in at..i { all[between].is_link() }
+      if is_linked or other.role == :binding { return false }
+    } else if other.role is :binding | :limit | :condition and not other.is_set_off() {
+      if is_bound(all, places, i) { return false }
+    }
+  }
+
+  true
 }
 
 fn is_bound(all: [Word], places: [Int], at: Int) -> Bool {

@@ -16,6 +16,11 @@ test "a piece is still an earlier duty once a limit has been left with another" 
   expect split_fully("It shall measure and report the load to within 2 kg and not halt.").size == 3
 }
 
+test "a second shall in an item doesn't free it from an inner lead-in's condition" {
+  expect split_fully("It shall:\n- during boot:\n  - log the fault and shall halt\n  - hum")
+    == ["It shall during boot: log the fault and shall halt.", "It shall during boot: hum."]
+}
+
 // Audits a piece that has all of a passage but the words between square brackets.
 fn check_without(marked: Str) fails Hold {
   source = marked.replace("[", " ").replace("]", " ")
@@ -31,6 +36,8 @@ test "a piece may go without what belongs to another duty, or to another item" {
     "It shall open if hot[ and close if cold]",
     "It [shall not open if hot and ]shall close",
     "It shall open[ and not close]",
+    "It shall open[ and shall close within 5 ms]",
+    "It shall [open within 5 ms and ]close",
     "It shall open[ and, if cold, close]",
     "It shall:\n[ - ]open\n[ - if cold, not use x or y]",
   )
@@ -52,4 +59,13 @@ test "a piece can't go without a condition, a negation or an or that may govern 
   expect check_without(negated) fails Hold.negation
   parted = each("It shall hum[ and open or close]", "It shall open or[ close]")
   expect check_without(parted) fails Hold.alternatives
+}
+
+test "a piece can't go without a deadline that opens or closes its sentence" {
+  marked = each(
+    "[Within 5 ms, ]it shall open",
+    "If hot, it shall, by default, open[ and, if cold, close within 5 ms]",
+    "It shall:\n - open[ and close within 5 ms;\n - hum]",
+  )
+  expect check_without(marked) fails Hold.timing
 }

@@ -1,6 +1,6 @@
 // What's proved of the pieces that a passage ends up as, after any number of splits and however the
 // switches are set. `all` is the passage's words, and a piece's `places` are positions in it.
-import ../reading/limits
+import ../reading/limits { limit_at }
 import ../reading/words { Word }
 import ./pieces { Piece }
 import ./promises
@@ -52,7 +52,8 @@ pub spec fn keeps_word(all: [Word], places: [Int], at: Int) -> Bool {
       and (if word.negates() {
         starts_afresh(all, places, at) or is_cut_before(all, places, at)
       })
-      and (if word.is_condition() { may_lack_condition(all, places, at) }))
+      and (if word.is_condition() { may_lack_condition(all, places, at) })
+      and (if word.role == :limit { may_lack_limit(all, places, at) }))
 }
 
 spec fn is_over(all: [Word], places: [Int], at: Int) -> Bool {
@@ -83,6 +84,31 @@ pub spec fn may_lack_condition(all: [Word], places: [Int], at: Int) -> Bool {
   is_later = starts_afresh(all, places, at) and not opens_its_clause(all, places, at)
   follows_binding(all, places, at)
     and (has_its_own or is_later or (opens_duty and is_cut_before(all, places, at)))
+}
+
+// A deadline or a period before the first "shall" is in every piece that has no other of its kind,
+// and a deadline that closes a plain series of duties is in them all.
+pub spec fn may_lack_limit(all: [Word], places: [Int], at: Int) -> Bool {
+  if not limits.is_timing(all, at) { return true }
+  if follows_binding(all, places, at) { return not closes_series(all, places, at) }
+  any own in places { limit_at(all, own) == limit_at(all, at) }
+}
+
+// It ends the last duty, and no other "shall", limit or condition comes between the "shall" and it,
+// other than in a phrase between commas that comes before a duty.
+pub spec fn closes_series(all: [Word], places: [Int], at: Int) -> Bool {
+  word = all.get(at) else return false
+  is_own_phrase = word.part != :main or word.is_in_opener or limits.follows_link(all, at)
+  limit_at(all, at) == :deadline and not is_own_phrase and every i, other in all {
+    if other.item == word.item and not other.is_glue() {
+      is_rival = other.role is :binding | :limit | :condition and not other.is_set_off()
+      if i < at {
+        not (is_rival and follows_binding(all, places, i))
+      } else {
+        other.role != :binding and every between in at..i { all.get(between)?.is_link() == false }
+      }
+    }
+  }
 }
 
 // "And, if hot, shall open"

@@ -37,6 +37,7 @@ test "a sentence stays whole if a split would leave a duty without a timing that
 test "a timing that's plainly one duty's own doesn't stop a split" {
   source = each(
     "It shall log the fault within 5 ms and stop the motor.",
+    "It shall log the fault within 5 ms and, for safety, stop the motor.",
     "It shall log the fault, within 5 ms, and stop the motor.",
     "It shall log the fault and within 5 ms, stop the motor.",
     "It shall log the fault and shall stop the motor within 5 ms.",
