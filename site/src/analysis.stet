@@ -3,6 +3,7 @@ import ./reading/passages { Passage }
 import ./reading/quoting
 import ./reading/timing { Vague }
 import ./splitting/breakdown { Choices, Split }
+import ./splitting/guarantees
 import ./splitting/pieces { Piece }
 
 // A passage, and all that came of it.
@@ -19,16 +20,40 @@ pub data Finding {
   offset: Int,
 }
 
+spec fn is_faithful(finding: Finding) -> Bool {
+  all = finding.passage.words
+  guarantees.leaves_nothing_out(all, finding.pieces) and every piece in finding.pieces {
+    guarantees.is_taken_from(all, piece) and guarantees.keeps_meaning(all, piece.places)
+  }
+}
+
+pub spec fn are_counted(findings: [Finding]) -> Bool {
+  every n, finding in findings {
+    finding.offset == findings[..n].sum(earlier => earlier.pieces.size)
+  }
+}
+
 pub fn analyze(source: Str, choices: Choices) -> List<Finding> {
+  claim are_counted(result)
+  claim every finding in result { is_faithful(finding) }
+  claim if passages.read(source) returns read_passages {
+    result.size == read_passages.size and every n, finding in result {
+      guarantees.are_same_words(read_passages[n].words, finding.passage.words)
+    }
+  }
+
   var findings = List<Finding>(), section = "", clause = "", offset = 0
   for index, passage in passages.read(source) {
+    invariant every finding in findings { is_faithful(finding) }
+    invariant are_counted(findings) and offset == findings.sum(earlier => earlier.pieces.size)
+
     if passage.is_heading { section = quoting.plain_text(source, passage.words) }
     if passage.is_heading or passage.label.bytes.any(c => c.is_digit()) { clause = passage.label }
     found = breakdown.break_down(source, passage.words, choices)
     vague = if found.pieces.is_empty() { List<Vague>() } else { timing.find_vague(passage.words) }
     findings.push(Finding {
       index,
-      passage,
+      passage: Passage { ..passage, words: found.words },
       section,
       clause,
       pieces: found.pieces,

@@ -53,6 +53,8 @@ pub fn wording_runs(source: Str, piece: Piece) -> List<Run> {
 }
 
 fn share_of(piece: Piece, word: Word) -> Share {
+  claim (result != :apart) == piece.words.any(other => other.span == word.span)
+
   at = piece.words.find_where(other => other.span == word.span) else return :apart
   if piece.own.has(at) { :own } else { :inherited }
 }

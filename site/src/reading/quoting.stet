@@ -37,11 +37,67 @@ pub fn quote_as_sentence(source: Str, chosen: [Word]) -> List<Quoted> {
 pub fn plain_text(source: Str, chosen: [Word]) -> Text { join(quote(source, chosen)) }
 
 pub fn sentence(source: Str, chosen: [Word]) -> Text {
-  "{join(quote_as_sentence(source, chosen))}."
+  claim spells(source, chosen, result)
+  claim every word in chosen { word.span.from <= word.span.to }
+
+  quoted = quote_as_sentence(source, chosen)
+  prove every at, it in quoted {
+    letters(it.text) == letters(text_at(source, chosen[at].span))
+  } by {
+    same_letters(it.text, text_at(source, chosen[at].span))
+  }
+
+  proof flat_map_same(
+    quoted,
+    it => letters(it.text),
+    chosen,
+    word => letters(text_at(source, word.span)),
+  )
+  joined = join(quoted)
+  proof letters_add_up(joined, ".")
+  "{joined}."
+}
+
+// Spaces and capitals aside, a wording is the source's text at each word's place, and a full stop.
+pub spec fn spells(source: Str, chosen: [Word], wording: Str) -> Bool {
+  letters(wording) == chosen.flat_map(word => letters(text_at(source, word.span))) + ['.']
+}
+
+spec fn text_at(source: [u8], span: Span) -> [u8] {
+  if span.from <= span.to <= source.size { source[span.from..span.to] } else { [] }
+}
+
+spec fn letters(text: [u8]) -> [u8] {
+  text.filter(c => c != ' ').map(c => if c is 'A'..='Z' { c + 32 } else { c })
 }
 
 fn join(quoted: [Quoted]) -> Text {
-  quoted.map(it => if it.follows_space { " {it.text}" } else { it.text }).join("")
+  claim letters(result) == quoted.flat_map(it => letters(it.text))
+
+  var text = ""
+  for at, it in quoted {
+    invariant letters(text) == quoted[..at].flat_map(done => letters(done.text))
+
+    proof letters_add_up(text, " ")
+    if it.follows_space { text.add(" ") }
+    proof letters_add_up(text, it.text)
+    text.add(it.text)
+  }
+
+  text
+}
+
+proof fn letters_add_up(a: [u8], b: [u8]) { claim letters(a + b) == letters(a) + letters(b) }
+
+proof fn same_letters(a: [u8], b: [u8]) {
+  require a.equals_no_case_ascii(b)
+  claim letters(a) == letters(b)
+
+  if a.size > 0 {
+    same_letters(a[1..], b[1..])
+    letters_add_up(a[..1], a[1..])
+    letters_add_up(b[..1], b[1..])
+  }
 }
 
 fn follows_space(chosen: [Word], at: Int) -> Bool {
@@ -80,8 +136,21 @@ fn follows_cut_comma(chosen: [Word], at: Int) -> Bool {
 
 // The stretches of the source that the words come from. Neighbors share a stretch.
 pub fn spans(source: Str, chosen: [Word]) -> List<Span> {
+  claim if chosen.all(word => word.span.from <= word.span.to) {
+    marks_exactly(source, chosen, result)
+  }
+
   var found = List<Span>()
-  for word in chosen {
+  for done, word in chosen {
+    invariant if chosen.all(it => it.span.from <= it.span.to) {
+      marks_exactly(source, chosen[..done], found)
+    }
+
+    invariant found.last()?.to == chosen[..done].last()?.span.to
+    invariant if chosen.all(it => it.span.from <= it.span.to) {
+      every span in found { span.from <= span.to }
+    }
+
     if edit found.last() is some(last) and is_only_space(source[last.to..word.span.from]) {
       last.to = word.span.to
     } else {
@@ -90,6 +159,42 @@ pub fn spans(source: Str, chosen: [Word]) -> List<Span> {
   }
 
   found
+}
+
+// The stretches are in order, and each runs from a word's start to a word's end. They take in all
+// of the words, and nothing else but the blanks between two of them.
+pub spec fn marks_exactly(source: Str, chosen: [Word], marked: [Span]) -> Bool {
+  are_in_order = every n in 1..marked.size { marked[n - 1].to <= marked[n].from }
+  have_word_edges = every span in marked {
+    chosen.any(word => word.span.from == span.from) and chosen.any(word => word.span.to == span.to)
+  }
+
+  have_every_word = every word in chosen {
+    marked.any(span => span.from <= word.span.from and word.span.to <= span.to)
+  }
+
+  have_nothing_else = every span in marked {
+    every at in span.from..span.to { is_word_or_blank(source, chosen, at) }
+  }
+
+  marked.first()?.from == chosen.first()?.span.from
+    and are_in_order
+    and have_word_edges
+    and have_every_word
+    and have_nothing_else
+}
+
+spec fn is_word_or_blank(source: Str, chosen: [Word], at: Int) -> Bool {
+  any n, word in chosen {
+    word.span.has(at) or (n > 0 and is_in_blank(source, chosen[n - 1].span.to, word.span.from, at))
+  }
+}
+
+spec fn is_in_blank(source: Str, from: Int, to: Int, at: Int) -> Bool {
+  from <= at < to
+    and source.is_boundary(from)
+    and source.is_boundary(to)
+    and is_only_space(source[from..to])
 }
 
 fn is_only_space(text: Str) -> Bool {

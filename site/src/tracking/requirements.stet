@@ -4,6 +4,7 @@ import ../reading/quoting
 import ../reading/roles { Force }
 import ../reading/span { Span }
 import ../reading/timing { Gap }
+import ../reading/words { Word }
 import ../splitting/pieces { Piece }
 
 // A vague phrase, to take back to the customer.
@@ -41,14 +42,38 @@ pub fn Requirement.lies_in(self, source: Str) -> Bool {
 
 // The line of the source that it starts on, counting from 1.
 pub fn Requirement.line(self, source: Str) -> Int {
+  claim if @spans.first() is some(first) {
+    result == 1 + source.bytes[..first.from].count(c => c == '\n')
+  }
+
   source[..@spans.first()?.from else 0].count("\n") + 1
 }
 
 pub fn gather(source: Str, findings: [Finding]) -> List<Requirement> {
+  claim result.size == findings.sum(finding => finding.pieces.size)
+
+  // The page finds a piece's requirement, and so its identifier, by the offset.
+  claim if analysis.are_counted(findings) {
+    every finding in findings {
+      every n, piece in finding.pieces {
+        points_to(source, piece.words, result[finding.offset + n])
+      }
+    }
+  }
+
   findings.flat_map(finding => finding.pieces.map(piece => requirement_of(source, finding, piece)))
 }
 
+// Its wording and its positions are both those of these words.
+pub spec fn points_to(source: Str, chosen: [Word], requirement: Requirement) -> Bool {
+  opaque
+  quoting.spells(source, chosen, requirement.wording)
+    and quoting.marks_exactly(source, chosen, requirement.spans)
+}
+
 fn requirement_of(source: Str, finding: Finding, piece: Piece) -> Requirement {
+  claim points_to(source, piece.words, result)
+
   Requirement {
     wording: quoting.sentence(source, piece.words),
     own_words: quoting.plain_text(source, piece.at(piece.own)),

@@ -148,11 +148,20 @@ pub fn Specification.issue(edit self) {
       and (@issued.size == old @issued.size or keeps_identifiers(before, after))
   }
 
+  // What's saved is the draft's text, and just the requirements that were found in it.
+  claim @issued.size == old @issued.size
+    or (@issued.last() is some(it) and is_edition_of(it, old @working_draft()))
+
   draft = @working_draft()
   found = requirements.gather(draft.text, analysis.analyze(draft.text, draft.choices))
   if not @has_more_to_issue(found) { return }
   @issued.push(number(edit @identifiers, draft, found))
   @draft = none
+}
+
+spec fn is_edition_of(edition: Edition, draft: Draft) -> Bool {
+  found = requirements.gather(draft.text, analysis.analyze(draft.text, draft.choices))
+  edition.text == draft.text and edition.items.map(item => item.requirement) == found
 }
 
 // A requirement with the same wording under the same heading keeps its identifier. If a heading has
