@@ -80,6 +80,57 @@ test "duties that are all joined by and are all parted" (sentence: Sentence) {
 
 fn pick(choices: [Text], number: u8) -> Text { choices[number % choices.size] }
 
+// Each has the duty's number in it, in place of the star.
+const own_conditions: List<Text> = [
+  "", "", " if hot*", " during boot*", " unless idle*", " within 1* ms",
+]
+
+const duty_links: List<Text> = [" and", ", and", " but", " and shall", ", and the host shall"]
+
+// None of these says when a duty applies. Those with commas go before their duty.
+const harmless_phrases: List<Text> = [
+  ", for safety,", ", if possible,", ", for each task,", ", as a result,", " without delay",
+  " without braking", " as soon as possible", " where necessary", " for each task",
+]
+
+data Conditioned { link: u8, condition: u8 }
+
+type Series = List<Conditioned> where 2 <= it.size <= 4
+
+fn condition_of(n: Int, duty: Conditioned) -> Text {
+  pick(own_conditions, duty.condition).replace("*", "{n}")
+}
+
+fn series_text(duties: [Conditioned], phrase: Str, position: Int) -> Text {
+  var text = "It shall"
+  for n, duty in duties {
+    added = if n == position { phrase } else { "" }
+    (before, after) = if added.ends_with(",") { (added, "") } else { ("", added) }
+    if n > 0 { text.add(pick(duty_links, duty.link)) }
+    text.add("{before} log the thing{n}{after}{condition_of(n, duty)}")
+  }
+
+  "{text}."
+}
+
+test "a harmless phrase never frees a duty from a condition or a deadline" (
+  duties: Series,
+  phrase: u8,
+  position: u8,
+) {
+  plain = split_fully(series_text(duties, "", 0))
+  source = series_text(duties, pick(harmless_phrases, phrase), position % duties.size)
+  found = split_fully(source)
+  for n in 0..duties.size {
+    was = plain.first_where(it => it.contains("thing{n}")) else panic("no duty is lost")
+    now = found.first_where(it => it.contains("thing{n}")) else panic("no duty is lost")
+    for other, duty in duties {
+      condition = condition_of(other, duty)
+      expect now.contains(condition) or not was.contains(condition)
+    }
+  }
+}
+
 const bindings: List<Text> = ["shall", "must also", "will", "is required to", "shall be able to"]
 
 // A phrase is made of one or two of these.

@@ -34,6 +34,12 @@ test "a closing amount waits for the engineer, who is told why" {
   ]
 }
 
+test "a deadline that a split could lose gets a reason, and no switch" {
+  tab = pasted("Within 5 ms the fan shall stop and the pump shall start.")
+  expect listed(tab).size == 1 and tab.count(css("[role=switch]")) == 0
+  expect tab.has_text(css(".held"), "without its deadline")
+}
+
 test "alternatives get a reason, and no switch" {
   tab = pasted("It shall log the task and halt or wait.")
   expect listed(tab).size == 1 and tab.count(css("[role=switch]")) == 0
