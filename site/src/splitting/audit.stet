@@ -6,25 +6,79 @@ import ../reading/words { Word }
 import ./forks { Hold }
 import ./guarantees
 
+// The positions of the words that a piece may have to keep. A long list has a piece for each item,
+// so these are only looked for once.
+pub fn find_landmarks(all: [Word]) -> List<Int> {
+  claim are_landmarks(all, result)
+
+  var found = List<Int>()
+  for at, word in all {
+    if is_landmark(word) { found.push(at) }
+  }
+
+  found
+}
+
+pub spec fn are_landmarks(all: [Word], landmarks: [Int]) -> Bool {
+  (every at in landmarks { 0 <= at < all.size and is_landmark(all[at]) })
+    and every at, word in all {
+      if is_landmark(word) { landmarks.has(at) }
+    }
+}
+
+fn is_landmark(word: Word) -> Bool {
+  not word.is_glue() and (word.role != :plain or word.is_in_opener or word.negates())
+}
+
 // `places` has the positions of the piece's words in `all`.
-pub fn check(all: [Word], places: [Int]) fails Hold {
+pub fn check(all: [Word], landmarks: [Int], places: [Int]) fails Hold {
+  proved require are_landmarks(all, landmarks)
   require every place in places { 0 <= place < all.size }
   claim if succeeds { guarantees.keeps_meaning(all, places) }
 
-  for at, word in all {
-    invariant every done in 0..at { guarantees.keeps_word(all, places, done) }
+  around = landmarks_around(all, landmarks, places)
+  first_binding = around.filter(at => all[at].role == :binding).min() else all.size
+  prove is_first_binding(all, places, first_binding)
+  for done, at in around {
+    invariant every earlier in 0..done { guarantees.keeps_word(all, places, around[earlier]) }
 
-    if word.role == :plain and not word.is_in_opener and not word.negates() { continue }
-    check_word(all, places, at)
+    check_word(all, places, at, first_binding)
   }
 }
 
-fn check_word(all: [Word], places: [Int], at: Int) fails Hold {
+// Those that are outside any list, or in the piece's own item or a lead-in to it.
+fn landmarks_around(all: [Word], landmarks: [Int], places: [Int]) -> List<Int> {
+  require every place in places { 0 <= place < all.size }
+  require every at in landmarks { 0 <= at < all.size }
+  claim every at: Int {
+    result.has(at) == (landmarks.has(at) and guarantees.is_over(all, places, at))
+  }
+
+  var one_of_each_item = List<Int>()
+  for done, place in places {
+    invariant every kept in one_of_each_item { places.has(kept) }
+    invariant every earlier in 0..done {
+      one_of_each_item.any(kept => all[kept].item == all[places[earlier]].item)
+    }
+
+    if not one_of_each_item.any(kept => all[kept].item == all[place].item) {
+      one_of_each_item.push(place)
+    }
+  }
+
+  landmarks.filter(at => one_of_each_item.any(place => all[at].reaches(all[place])))
+}
+
+spec fn is_first_binding(all: [Word], places: [Int], first: Int) -> Bool {
+  every at in 0..all.size { guarantees.follows_binding(all, places, at) == (at > first) }
+}
+
+fn check_word(all: [Word], places: [Int], at: Int, first_binding: Int) fails Hold {
+  proved require is_first_binding(all, places, first_binding)
   require 0 <= at < all.size and every place in places { 0 <= place < all.size }
   claim if succeeds { guarantees.keeps_word(all, places, at) }
 
   word = all[at]
-  if word.is_glue() or not concerns(all, places, at) { return }
   if word.role == :alternative and parts_alternatives(all, places, at) { fail Hold.alternatives }
   if places.has(at) { return }
   if word.role == :binding and not places.any(place => all[place].role == :binding) {
@@ -35,12 +89,8 @@ fn check_word(all: [Word], places: [Int], at: Int) fails Hold {
     fail Hold.negation
   }
 
-  if word.is_condition() and needs_condition(all, places, at) { fail Hold.condition }
-  if word.role == :limit and needs_limit(all, places, at) { fail Hold.timing }
-}
-
-fn concerns(all: [Word], places: [Int], at: Int) -> Bool {
-  places.any(place => all[at].reaches(all[place]))
+  if word.is_condition() and needs_condition(all, places, at, first_binding) { fail Hold.condition }
+  if word.role == :limit and needs_limit(all, places, at, first_binding) { fail Hold.timing }
 }
 
 fn parts_alternatives(all: [Word], places: [Int], at: Int) -> Bool {
@@ -48,12 +98,14 @@ fn parts_alternatives(all: [Word], places: [Int], at: Int) -> Bool {
   not (places.has(at) and (at == 0 or places.has(at - 1)) and (is_last or places.has(at + 1)))
 }
 
-fn needs_condition(all: [Word], places: [Int], at: Int) -> Bool {
+fn needs_condition(all: [Word], places: [Int], at: Int, first_binding: Int) -> Bool {
+  proved require is_first_binding(all, places, first_binding)
+  require 0 <= at < all.size and every place in places { 0 <= place < all.size }
   claim result or guarantees.may_lack_condition(all, places, at)
 
-  if not is_bound(all, places, at) { return true }
+  if at <= first_binding { return true }
   has_its_own = places.any(own => {
-    all[own].item == all[at].item and forks.can_replace(all, own, at) and is_bound(all, places, own)
+    all[own].item == all[at].item and forks.can_replace(all, own, at) and own > first_binding
   })
 
   opens_duty = all[at].is_in_opener or all[at - 1].is_glue()
@@ -70,13 +122,14 @@ fn opens_own_clause(all: [Word], places: [Int], at: Int) -> Bool {
   })
 }
 
-fn needs_limit(all: [Word], places: [Int], at: Int) -> Bool {
+fn needs_limit(all: [Word], places: [Int], at: Int, first_binding: Int) -> Bool {
+  proved require is_first_binding(all, places, first_binding)
   require 0 <= at < all.size and every place in places { 0 <= place < all.size }
   claim result or guarantees.may_lack_limit(all, places, at)
 
   if not limits.is_timing(all, at) { return false }
   (word, limit) = (all[at], limit_at(all, at))
-  if not is_bound(all, places, at) { return not places.any(own => limit_at(all, own) == limit) }
+  if at <= first_binding { return not places.any(own => limit_at(all, own) == limit) }
   if limit != :deadline or word.part != :main or word.is_in_opener { return false }
   if limits.follows_link(all, at) { return false }
   for i, other in all {
@@ -85,19 +138,11 @@ fn needs_limit(all: [Word], places: [Int], at: Int) -> Bool {
       is_linked = any between in at..i { all[between].is_link() }
       if is_linked or other.role == :binding { return false }
     } else if other.role is :binding | :limit | :condition and not other.is_set_off() {
-      if is_bound(all, places, i) { return false }
+      if i > first_binding { return false }
     }
   }
 
   true
-}
-
-fn is_bound(all: [Word], places: [Int], at: Int) -> Bool {
-  claim result == guarantees.follows_binding(all, places, at)
-
-  any before in 0..at {
-    all[before].role == :binding and concerns(all, places, before)
-  }
 }
 
 fn binds_after(all: [Word], places: [Int], at: Int) -> Bool {

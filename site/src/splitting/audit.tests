@@ -25,10 +25,14 @@ test "a second shall in an item doesn't free it from an inner lead-in's conditio
 fn check_without(marked: Str) fails Hold {
   source = marked.replace("[", " ").replace("]", " ")
   all = breakdown.break_down(source, passages.read(source)[0].words, Map()).words
-  check(all, List.filled_by(all.size, at => at).filter(at => {
-    before = marked[..all[at].span.from]
-    before.count("[") == before.count("]")
-  }))
+  check(
+    all,
+    find_landmarks(all),
+    List.filled_by(all.size, at => at).filter(at => {
+      before = marked[..all[at].span.from]
+      before.count("[") == before.count("]")
+    }),
+  )
 }
 
 test "a piece may go without what belongs to another duty, or to another item" {

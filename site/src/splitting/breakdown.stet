@@ -46,6 +46,7 @@ pub fn break_down(source: Str, passage: [Word], choices: Choices) -> Breakdown {
   claim guarantees.leaves_nothing_out(result.words, result.pieces)
 
   all = with_parts(passage)
+  landmarks = audit.find_landmarks(all)
   var done = List<Piece>(), splits = List<Split>()
   whole = pieces.whole(all)
   proof guarantees.whole_keeps_meaning(all, whole)
@@ -62,7 +63,7 @@ pub fn break_down(source: Str, passage: [Word], choices: Choices) -> Breakdown {
       continue
     }
 
-    if split_once(source, all, piece, choices, edit splits) is some(parts) {
+    if split_once(source, all, landmarks, piece, choices, edit splits) is some(parts) {
       waiting.append(parts.reversed())
     } else {
       done.push(piece)
@@ -104,19 +105,22 @@ fn starts_afresh(all: [Word], at: Int) -> Bool {
 fn split_once(
   source: Str,
   all: [Word],
+  landmarks: [Int],
   piece: Piece,
   choices: Choices,
   edit splits: List<Split>,
 ) -> List<Piece>? {
-  proved require is_taken_from(all, piece)
+  proved require is_taken_from(all, piece) and audit.are_landmarks(all, landmarks)
   claim if result is some(parts) { is_fair_split(all, piece, parts) }
 
   if examples.propose_around(piece, propose_within_sentence) is some(proposal) {
     tidied = Proposal { ..proposal, fork: piece.without_doubled_commas(proposal.fork) }
-    if attempt(source, all, piece, tidied, choices, edit splits) is some(parts) { return parts }
+    if attempt(source, all, landmarks, piece, tidied, choices, edit splits) is some(parts) {
+      return parts
+    }
   }
 
-  attempt(source, all, piece, try lists.propose(piece), choices, edit splits)
+  attempt(source, all, landmarks, piece, try lists.propose(piece), choices, edit splits)
 }
 
 // Only the widest cut is proposed, since a narrower one would be inside a branch of it.
@@ -129,19 +133,20 @@ fn propose_within_sentence(piece: Piece) -> Proposal? {
 fn attempt(
   source: Str,
   all: [Word],
+  landmarks: [Int],
   piece: Piece,
   proposal: Proposal,
   choices: Choices,
   edit splits: List<Split>,
 ) -> List<Piece>? {
-  proved require is_taken_from(all, piece)
+  proved require is_taken_from(all, piece) and audit.are_landmarks(all, landmarks)
   claim if result is some(parts) { is_fair_split(all, piece, parts) }
 
   split = describe(source, piece, proposal)
   parts = {
     holds.check(piece, proposal.fork)
     divided = piece.divide(all, proposal.fork)
-    for part in divided { audit.check(all, part.places) }
+    for part in divided { audit.check(all, landmarks, part.places) }
     divided
   } catch hold {
     splits.push(Split { ..split, outcome: :held(hold) })

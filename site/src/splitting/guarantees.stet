@@ -56,7 +56,7 @@ pub spec fn keeps_word(all: [Word], places: [Int], at: Int) -> Bool {
       and (if word.role == :limit { may_lack_limit(all, places, at) }))
 }
 
-spec fn is_over(all: [Word], places: [Int], at: Int) -> Bool {
+pub spec fn is_over(all: [Word], places: [Int], at: Int) -> Bool {
   0 <= at < all.size
     and any place in places { 0 <= place < all.size and all[at].reaches(all[place]) }
 }
