@@ -44,7 +44,6 @@ pub fn analyze(source: Str, choices: Choices) -> List<Finding> {
 
   var findings = List<Finding>(), section = "", clause = "", offset = 0
   for index, passage in passages.read(source) {
-    invariant every finding in findings { is_faithful(finding) }
     invariant are_counted(findings) and offset == findings.sum(earlier => earlier.pieces.size)
 
     if passage.is_heading { section = quoting.plain_text(source, passage.words) }

@@ -53,9 +53,7 @@ pub fn sentence(source: Str, chosen: [Word]) -> Text {
     chosen,
     word => letters(text_at(source, word.span)),
   )
-  joined = join(quoted)
-  proof letters_add_up(joined, ".")
-  "{joined}."
+  "{join(quoted)}."
 }
 
 // Spaces and capitals aside, a wording is the source's text at each word's place, and a full stop.
@@ -75,29 +73,19 @@ fn join(quoted: [Quoted]) -> Text {
   claim letters(result) == quoted.flat_map(it => letters(it.text))
 
   var text = ""
-  for at, it in quoted {
-    invariant letters(text) == quoted[..at].flat_map(done => letters(done.text))
-
-    proof letters_add_up(text, " ")
+  for it in quoted {
     if it.follows_space { text.add(" ") }
-    proof letters_add_up(text, it.text)
     text.add(it.text)
   }
 
   text
 }
 
-proof fn letters_add_up(a: [u8], b: [u8]) { claim letters(a + b) == letters(a) + letters(b) }
-
 proof fn same_letters(a: [u8], b: [u8]) {
   require a.equals_no_case_ascii(b)
   claim letters(a) == letters(b)
 
-  if a.size > 0 {
-    same_letters(a[1..], b[1..])
-    letters_add_up(a[..1], a[1..])
-    letters_add_up(b[..1], b[1..])
-  }
+  if a.size > 0 { same_letters(a[1..], b[1..]) }
 }
 
 fn follows_space(chosen: [Word], at: Int) -> Bool {

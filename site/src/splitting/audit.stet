@@ -38,7 +38,6 @@ pub fn check(all: [Word], landmarks: [Int], places: [Int]) fails Hold {
 
   around = landmarks_around(all, landmarks, places)
   first_binding = around.filter(at => all[at].role == :binding).min() else all.size
-  prove is_first_binding(all, places, first_binding)
   for done, at in around {
     invariant every earlier in 0..done { guarantees.keeps_word(all, places, around[earlier]) }
 

@@ -122,6 +122,11 @@ fn parts_phrase(all: [Word], fork: Fork, branch: Span) -> Bool {
 }
 
 fn loses_negation(all: [Word], fork: Fork, branch: Span) -> Bool {
+  require branch.to <= all.size
+  claim result or promises.is_clause(all, fork, branch) or every at, word in all {
+    if at < branch.from and word.negates() { fork.keeps(branch, at) }
+  }
+
   not starts_afresh(all, fork, branch) and any at, word in all {
     word.negates() and at < branch.from and not fork.keeps(branch, at)
   }

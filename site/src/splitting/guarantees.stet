@@ -162,10 +162,4 @@ pub proof fn asks_for_nothing(all: [Word], piece: Piece) {
   require is_taken_from(all, piece) and keeps_meaning(all, piece.places)
   require every word in piece.words { word.role != :binding }
   claim every at in piece.places { not is_asked_for(all, at) }
-
-  prove every at, word in all {
-    if word.role == :binding {
-      keeps_word(all, piece.places, at) and not is_over(all, piece.places, at)
-    }
-  }
 }

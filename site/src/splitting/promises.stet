@@ -174,7 +174,7 @@ spec fn is_in_front(all: [Word], fork: Fork, home: Span, at: Int) -> Bool {
   follows_link(all, at) or every i in home.from..at { all.get(i)?.is_glue() == true }
 }
 
-spec fn is_clause(all: [Word], fork: Fork, branch: Span) -> Bool {
+pub spec fn is_clause(all: [Word], fork: Fork, branch: Span) -> Bool {
   fork.kind == :clauses and has_between(all, branch.from, branch.to, :binding)
 }
 

@@ -66,6 +66,7 @@ pub fn propose(entries: [Entry], edition: [Requirement], rulings: Rulings) -> Li
   var pairing = pair_unchanged(entries, edition, twins)
   spec unchanged = pairing.ids
   for n, requirement in edition {
+    // The later passes only fill gaps.
     invariant extends(unchanged, pairing.ids)
 
     if rulings.get(requirement.wording) is some(some(id)) and entries.get(id)?.is_retired == false {
@@ -91,7 +92,6 @@ fn pair_unchanged(entries: [Entry], edition: [Requirement], twins: [(Int, Int)])
 
   var pairing = Pairing { ids: List.filled(edition.size, none) }
   for done, (n, id) in twins {
-    invariant pairing.ids.size == edition.size
     invariant every at, given in pairing.ids {
       given is none or is_unchanged(entries, given, edition[at])
     }
