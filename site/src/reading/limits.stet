@@ -30,12 +30,6 @@ pub fn starts_limit(all: [Word], at: Int) -> Bool {
   all[at..].first_where(word => not lexicon.is_preposition(word.lower))?.role == :limit
 }
 
-// Whether a limit comes straight after a link, and so is about what follows it.
-pub fn follows_link(all: [Word], at: Int) -> Bool {
-  link = if lower_at(all, at - 1) is "then" | "also" { at - 2 } else { at - 1 }
-  all.get(link)?.role == :conjunction
-}
-
 const digit_marks = ascii_set("0123456789.,-")
 
 // "2 ms", "2ms", "ten (10) seconds" or "50 clock cycles"

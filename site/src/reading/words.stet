@@ -72,6 +72,13 @@ pub fn has_role(words: [Word], role: Role) -> Bool { words.any(word => word.role
 
 pub fn find_role(words: [Word], role: Role) -> Int? { words.find_where(word => word.role == role) }
 
+// Whether a position comes straight after "and" or "but", so that a condition or a limit there is
+// about what follows it.
+pub fn follows_link(words: [Word], at: Int) -> Bool {
+  link = if lower_at(words, at - 1) is "then" | "also" | "only" { at - 2 } else { at - 1 }
+  words.get(link)?.role == :conjunction
+}
+
 // Whether a phrase, given in lower case, starts at a position.
 pub fn has_phrase_at(words: [Word], at: Int, phrase: Str) -> Bool {
   var next = at

@@ -130,7 +130,7 @@ fn needs_limit(all: [Word], places: [Int], at: Int, first_binding: Int) -> Bool 
   (word, limit) = (all[at], limit_at(all, at))
   if at <= first_binding { return not places.any(own => limit_at(all, own) == limit) }
   if limit != :deadline or word.part != :main or word.is_in_opener { return false }
-  if limits.follows_link(all, at) { return false }
+  if words.follows_link(all, at) { return false }
   for i, other in all {
     if other.item != word.item or other.is_glue() { continue }
     if i >= at {

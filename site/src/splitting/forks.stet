@@ -176,7 +176,9 @@ fn may_govern(all: [Word], fork: Fork, at: Int, branch: Span) -> Bool {
     return not (has_its_own or opens_home or all[at].is_in_opener)
   }
 
-  is_up_front = opens_home or binds(all, at, min(home.to, all.size))
+  is_up_front = opens_home
+    or binds(all, at, min(home.to, all.size))
+    or (fork.kind != :clauses and words.follows_link(all, at))
   is_up_front or not (has_its_own or starts_afresh(all, fork, branch))
 }
 
@@ -235,7 +237,7 @@ fn is_closing_deadline(all: [Word], fork: Fork, at: Int) -> Bool {
 // Whether a timing comes before what a branch asks for, and not after it.
 fn leads(all: [Word], fork: Fork, home: Span, at: Int) -> Bool {
   if fork.kind == :clauses { return not binds(all, home.from, at) }
-  limits.follows_link(all, at) or every i in home.from..at { all[i].is_glue() }
+  words.follows_link(all, at) or every i in home.from..at { all[i].is_glue() }
 }
 
 // The "shall" of "notify the host, which shall wait" doesn't make a clause of it.

@@ -98,7 +98,7 @@ pub spec fn may_lack_limit(all: [Word], places: [Int], at: Int) -> Bool {
 // other than in a phrase between commas that comes before a duty.
 pub spec fn closes_series(all: [Word], places: [Int], at: Int) -> Bool {
   word = all.get(at) else return false
-  is_own_phrase = word.part != :main or word.is_in_opener or limits.follows_link(all, at)
+  is_own_phrase = word.part != :main or word.is_in_opener or words.follows_link(all, at)
   limit_at(all, at) == :deadline and not is_own_phrase and every i, other in all {
     if other.item == word.item and not other.is_glue() {
       is_rival = other.role is :binding | :limit | :condition and not other.is_set_off()
@@ -113,9 +113,9 @@ pub spec fn closes_series(all: [Word], places: [Int], at: Int) -> Bool {
 
 // "And, if hot, shall open"
 pub spec fn opens_its_clause(all: [Word], places: [Int], at: Int) -> Bool {
-  follows_link =
+  is_up_front =
     all.get(at)?.is_in_opener == true or all.get(at - 1)?.role is some(:conjunction | :marker)
-  follows_link and any place in places {
+  is_up_front and any place in places {
     place > at
       and all.get(place)?.role == :binding
       and every i in at..place { all.get(i)?.is_link() == false }

@@ -1,9 +1,9 @@
 // What `forks.divide` is proved to do for every piece, whatever fork it's given. A piece is a list
 // of positions in `all`, and `branch` is the part of it that the other pieces don't share.
 import ../reading/conditions { Sense, sense_at }
-import ../reading/limits { figure_end, follows_link, is_timing, limit_at }
+import ../reading/limits { figure_end, is_timing, limit_at }
 import ../reading/span { Span }
-import ../reading/words { Role, Word }
+import ../reading/words { Role, Word, follows_link }
 import ./forks { Fork }
 
 pub spec fn is_faithful(all: [Word], fork: Fork, branch: Span, piece: [Int]) -> Bool {
@@ -110,7 +110,9 @@ pub spec fn belongs_elsewhere(all: [Word], fork: Fork, branch: Span, at: Int) ->
       } else {
         // "shall open if hot and shall log", but not "shall hum and, if hot, shall open and shall
         // log"
-        is_up_front = opens_home or has_between(all, at, home.to, :binding)
+        is_up_front = opens_home
+          or has_between(all, at, home.to, :binding)
+          or (fork.kind != :clauses and follows_link(all, at))
         not is_up_front and (has_its_own or is_clause(all, fork, branch))
       }
   }

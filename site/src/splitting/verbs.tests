@@ -134,6 +134,12 @@ test "a duty that's only qualified may still be under another's condition" {
   expect is_held("It shall log the fault if hot and stop the motor{qualifier}.", :condition)
 }
 
+test "a condition that opens a duty may govern the next, even with no commas around it" {
+  opening = each("if hot", "only if hot", "then if hot")
+  source = "It shall log the fault and {opening} stop the motor and notify the host on reset."
+  expect is_held(source, :condition)
+}
+
 test "a condition of a duty's own doesn't free it from a closing one of another kind" {
   source = each(
     "It shall log the fault for each task and stop the motor if hot.",
