@@ -20,20 +20,24 @@ The *Specifications* menu switches between customers' texts and downloads a back
 
 ## The rules, and how each is kept
 
-English is read by rules of thumb, so those only *propose* a split or a match. Two small proved functions decide: `forks.divide` and `Register.issue`.
+English is read by rules of thumb, so those only *propose* a split or a match, and small proved functions decide. `forks.divide` checks each split, `audit.check` holds each new piece against its whole sentence, and `Register.issue` gives out identifiers. The first two run on every split, and refuse one that would break a rule. So what's proved of splitting holds however the switches are set, but it would hold too if nothing were ever split. **That safe splits are made at all is only tested.**
 
-The proofs about splitting go by the role that each word was given. **Finding sentences and lists, and telling which words are conditions, negations or alternatives, is only tested,** and goes by fixed lists of words. A condition in unusual words, or in another paragraph, can be missed. That's why every sentence is shown beside what came of it, including those that gave nothing.
+The proofs about splitting go by the role that each word was given. **Finding sentences, lists and their items, and telling which words are conditions, deadlines, negations, alternatives or mere punctuation, is only tested,** and goes by fixed lists of words. A condition in unusual words, or in another paragraph, can be missed. That's why every sentence is shown beside what came of it, including those that gave nothing. The proofs don't say that breaking a text down never panics, and always ends.
+
+Below, a requirement's *sentence* is all that's outside any list, along with its own item and the lead-ins to that.
 
 **Every requirement points to its exact source words.**
-- Proved: a split adds no word and reorders none, and can only drop words that were read as bullets, punctuation, "and" or "but". Each word of a wording is the source's text at that word's place, apart from capitals.
-- Only tested: applying one split after another to get the final pieces, joining their words into a sentence, which adds a full stop, and the positions and line numbers that are saved, highlighted and exported.
+- Proved: after any number of splits, a requirement has only words of its passage, in the customer's order. Every word under a binding word is in some requirement, apart from bullets, punctuation, "and" and "but". Spaces and capitals aside, a wording is the source's text at each of its words' places, and a full stop. The positions that are saved take in all of those words, and nothing else but blanks between them. Its line is the one that its first position is on. An edition is issued with just those requirements, and the text that they came from.
+- Only tested: that cutting a text into words skips nothing, which characters are blanks, the spaces in a wording, and what's highlighted and exported. Drawn texts with odd blanks, Windows line ends and letters of several bytes are followed to the highlights, the spreadsheet and a backup.
 
-**It retains their conditions and negations.**
-- Proved: each item of a list gets every word around the list. Each piece of a sentence gets every condition before the first binding word. It gets every other condition too, unless the piece has a condition of its own, or has its own binding word after the condition, or the condition opens a later duty or object ("and, if hot, open"). Any phrase between commas after "and" or "but" counts as a condition here. It gets every earlier negation, unless it has a binding word of its own.
-- Only tested: that "shall not A and B", "only A and B" and a list of conditions stay whole, that a closing deadline such as "within 5 ms" is shared, and that safe splits are made at all.
+**It retains their conditions and negations.** A duty goes without another's condition if it has its own in that place, as in "open if hot and close if cold". Its own has to say when it applies. "For safety", "if possible", "without braking" and "for each task" don't, so "log the fault if hot and, for safety, stop the motor" stays whole. A phrase of the last three kinds only takes the place of another like it. An exception such as "unless idle" and a condition such as "if hot" take each other's place only if the exception comes first.
+- Proved of the final requirements: each has every condition of its sentence that comes before the first binding word. It goes without a later one only if it has another in its place, has a binding word after it, or was cut off before the duty that the condition opens ("and, if hot, open"). It goes without a negation only if it has a binding word after it, or was cut off before it. Nothing in a list's item frees it from the lead-in, or from words after the list.
+- Proved of each split: each item of a list gets every word around the list. Within a sentence, a condition only takes another's place if it's in the piece's own duty, and only a clause with its own binding word starts afresh. A condition that opens a duty goes to the later duties of the same "shall", and one that opens a clause goes to the later clauses. Any phrase between commas after "and" or "but" has to be kept as a condition is.
+- Only tested: telling the kinds of condition apart, that the words after a condition's first go with it, that an "and" inside a condition isn't cut, and that "shall not A and B", "only A and B" and a list of conditions stay whole.
+- Limits: two conditions that say when are taken to be rivals, so "log the fault during boot and halt if the key is held" gives each duty one. An "and" is taken to be inside an "if" if a plural or a verb such as "misses" suggests it, and the "if" isn't repeated. So "halt if tasks overrun and miss the tick when busy" stays whole, but with a second "if" it's split.
 
 **Alternatives joined by "or" are never split.**
-- Proved: no split parts an "or" from the words on either side of it, and a sentence is split only if every piece gets every "or" in it. No switch overrides this, so "shall log A or B, and shall halt" stays whole too.
+- Proved: after any number of splits, a requirement has every "or" of its sentence, and the words on either side of each. No switch overrides this, so "shall log A or B, and shall halt" stays whole too.
 - Only tested: that "one of the following", "; or, failing that," and a next sentence starting "Alternatively" keep their alternatives together.
 
 **A phrase between commas straight after a binding word is in every requirement that answers to that word.** "Shall, on an alarm, stop and brake" gives "on an alarm" to both duties, whatever its words are, and it's never a requirement itself. If it speaks of an order, as "in turn" does and "in order to" doesn't, the split starts switched off.
@@ -41,15 +45,16 @@ The proofs about splitting go by the role that each word was given. **Finding se
 - Only tested: finding the phrase and where it ends, that it's never a piece by itself, and which phrases speak of an order.
 - Limits: the phrase ends at the first comma that a verb could follow. If there's none, or a later one could end it too ("shall, on start, reset and shutdown, log…"), the sentence stays whole. The rules above come first, so "shall, at no time, A and B" and "shall A and shall, if hot, B" stay whole too.
 
-**A phrase between commas after "and" or "but" is never parted from the duty or object that it opens.** Whatever its words are, the phrase in "shall A and, by default, B" is treated as "if hot" would be. So is the one in "shall A, and by default, B", and one after "and then" or "and also". It goes with the last duty if it opens that one, and with all the duties of a "shall" that it comes before. If more duties may fall under it, the sentence stays whole, and if it opens an object, the objects do. If it speaks of an order, the split starts switched off. Where it comes to follow another phrase, one comma stands between them.
+**A phrase between commas after "and" or "but" is never parted from the duty or object that it opens.** Whatever its words are, the phrase in "shall A and, by default, B" is treated as "if hot" would be, except that it doesn't take the place of another duty's condition. So is the one in "shall A, and by default, B", and one after "and then" or "and also". It goes with the last duty if it opens that one, and with all the duties of a "shall" that it comes before. If more duties may fall under it, the sentence stays whole, and if it opens an object, the objects do. If it speaks of an order, the split starts switched off. Where it comes to follow another phrase, one comma stands between them.
 - Proved: however the switches are set, a split within a sentence gives a piece the whole of a phrase that was found if it gives it the word after, or if the phrase comes before all the parts, and otherwise none of it. The only pieces that go without the phrase are earlier ones, and later clauses with a binding word of their own.
 - Only tested: finding the phrase and where it ends, that it's never a piece by itself, which splits are still made, its commas, and that "and, by default, shall A and shall B" stays whole.
 - Limits: the phrase ends at the first comma that no other phrase follows. If it has a series in it ("and, for tasks, timers and queues, halt"), it stays with the duty before it too, or the sentence stays whole. With no comma straight after ", and", words that could be the next duty, the next subject or the last of several objects are read as that, as in ", and each night, shall halt". A preposition there starts a phrase if a duty or an object follows its comma, so "run on ARM, and on x86, log the fault and halt" stays whole. An "and" that may be inside a condition isn't cut ("if tasks overrun and, as a result, block the bus"). The other rules come first, so a phrase with an "or" in it keeps the sentence whole, and "and, for example," starts an example. A phrase that lacks either comma isn't protected unless it was read as a condition.
 
 **No duty is given another duty's limit, unless it's a deadline or a period.** A deadline is "no later than" or "not later than" with whatever follows, or "within" with a number and a unit of time, which can be ticks or cycles. A closing deadline is shared between verbs, unless an earlier one has a limit or a condition of its own. So is a period such as "every 100 ms", though for that and for "not later than" the split starts switched off. If the last verb or object closes with any other "within", or with "no more than", "not less than" or the like, the split starts switched off and says why. Switched on, it leaves that limit with the last piece, and a closing condition still goes to them all.
-- Proved: words of a sentence's ending that were set aside for the last piece go to no other.
-- Only tested: all the rest, including telling the kinds of limit apart and finding where one ends.
-- Limits: "at most 32 kB" isn't read as a limit, so it goes wherever the words around it go. "Below 5 bar" is read as a condition, so its split starts switched off, and shares it if switched on. A limit inside a condition is shared with it. If it only may be inside one ("keep the load during boot within 2 kg"), or has an "or" in it, the sentence stays whole. In "no more than 5 frames every 10 ms", the period is part of the limit. A clause with its own "shall" keeps its own limit, and is split without asking.
+- Proved of each split within a sentence: a deadline in the last duty goes to every piece, unless an earlier duty has a limit or a condition, the last is a clause, or the deadline is in front of that duty or inside its condition, example or phrase. A deadline or a period in front of a duty goes to every later piece that has none of its kind. No piece gets one without its figure, such as "5 ms". A sentence that can't be split that way stays whole, as "Within 5 ms the fan shall stop and the pump shall start" does. Words of a sentence's ending that were set aside for the last piece go to no other.
+- Proved of the final requirements: a deadline or a period before the first binding word is in each that has no other of its kind. A deadline that closes a series of duties is in them all, if no other binding word, limit or condition comes between the sentence's first "shall" and it, and it isn't in an example or a description.
+- Only tested: that a closing period is shared, that an amount isn't, which splits start switched off, telling the kinds of limit apart, and finding where one ends, such as after "of the fault".
+- Limits: "at most 32 kB" isn't read as a limit, so it goes wherever the words around it go. "Below 5 bar" is read as a condition, so its split starts switched off, and shares it if switched on. A limit inside a condition is shared with it. If it only may be inside one ("keep the load during boot within 2 kg"), or has an "or" in it, the sentence stays whole. In "no more than 5 frames every 10 ms", the period is part of the limit. A clause with its own "shall" keeps its own limit, and is split without asking. A closing deadline in brackets keeps the sentence whole. One after a mere comma is read as closing the duty before it, so "log the fault, within 5 ms stop the motor and apply the brake" doesn't give it to the brake.
 
 **An example is never a requirement by itself.** Within a sentence, what follows "such as", "e.g.", "i.e.", "for example" or "for instance" stays whole with the thing that it illustrates, and no switch parts them. The sentence's other duties are still split off.
 - Proved: however the switches are set, a split within a sentence gives a piece the whole of an example that was found if it gives it the word before, and otherwise none of it.
@@ -61,17 +66,18 @@ The proofs about splitting go by the role that each word was given. **Finding se
 - Only tested: finding a description and where it ends, and that the other duties are split off.
 - Limits: it ends much as an example does, so a verb that isn't plainly the next duty stays with it. Earlier objects are split off only if an "and" comes before the described one. That split starts switched off if the phrase has a preposition that may be meant for them all, as in "send the log and the status, to the host", which an opening "with" isn't taken to be. The simple rule misreads "run on ARM, with an MMU, and on x86", and doesn't cover "buses including CAN", which has no comma. The rules above come first. So a preposition that's read as a condition or leads up to a limit ("on reset", "for each task", "without", "to within 2 kg") is treated as before. An "or" or a condition in a description keeps the sentence whole. An amount in one starts the split switched off, or keeps the sentence whole if the object is shared. A bulleted list after "including" is still expanded, but one after "other than" or "apart from" stays whole.
 
-**A retired identifier is never given to a different requirement.**
+**A retired identifier is never given to a different requirement, and an unchanged requirement keeps its own.**
 - Proved: whatever is done to a specification, a retired identifier can come back only for the very same wording under the same heading, and an issued edition never changes. No two requirements of an edition are given the same identifier. A row of the checklist is passed only if a pass was recorded for its present wording and heading.
-- Only tested: that an unchanged requirement keeps its identifier, which rewordings count as the same requirement, and saving, backups and all that the page draws.
+- Proved: a requirement with the same wording under the same heading keeps its identifier in the next edition, whatever matches the engineer overrules. If a heading has one wording twice, the twins may change places. That rests on the identifiers in force being just those of the last edition. Nothing that's done to a specification upsets that, and a backup in which it isn't so is refused, but what's already in the browser's storage is trusted.
+- Only tested: that the same sentence gives the same wording again, that a requirement which moves to another heading keeps its identifier, which rewordings count as the same requirement, and saving, backups and all that the page draws.
 - The rule is about one saved specification. A restored backup is a separate copy that numbers on from where it was made, and if two tabs save at the same instant, the later save wins.
 
 ## The code
 
 | In site/src | |
 |-|-|
-| reading/ | Text into words, roles, lists, passages, limits and vague timing |
-| splitting/ | Finding asides, openers, examples and descriptions, the proposals, and forks.stet, which decides. promises.stet says what's proved of it |
+| reading/ | Text into words, roles, lists, passages, kinds of condition, limits and vague timing |
+| splitting/ | Finding asides, openers, examples and descriptions, the proposals, and forks.stet and audit.stet, which decide. promises.stet says what's proved of one split, and guarantees.stet of the final pieces |
 | tracking/ | The register, matching, editions, the checklist and exports |
 | analysis.stet, highlights.stet | Running the stages, and coloring what they found |
 | desk.stet, views/ | The page's state, and its views |
