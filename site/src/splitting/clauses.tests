@@ -56,3 +56,12 @@ test "an opening with no word such as if is still carried, or else keeps the sen
     == ["Having lost the link, the node shall stop.", "Having lost the link, the host shall retry."]
   expect is_held("The link being down, the node shall stop and the host shall retry.", :condition)
 }
+
+test "a condition between a later clause's subject and its shall is that clause's alone" {
+  expect split("The pump shall stop and the current during start-up shall not exceed 5 A.")
+    == ["The pump shall stop.", "The current during start-up shall not exceed 5 A."]
+  expect split("The unit shall log the fault and the outputs, when disabled, shall float.")
+    == ["The unit shall log the fault.", "The outputs, when disabled, shall float."]
+  expect split("The unit shall log the fault and the state after reset shall be idle.")
+    == ["The unit shall log the fault.", "The state after reset shall be idle."]
+}
