@@ -1,6 +1,7 @@
 // Cuts prose into words. A word says where it is in the source, and whatever is shown for it is
 // read from there, so no later stage can reword the customer.
 import unicode
+import ./lexicon
 import ./span { Span }
 
 pub type Role =
@@ -57,6 +58,18 @@ pub fn Word.is_attached(self) -> Bool { @part is :example | :description }
 
 // An opener counts as a condition, whatever its words are.
 pub fn Word.is_condition(self) -> Bool { @role == :condition or @is_in_opener }
+
+// Whether it could be in a subject, if it comes before a binding word such as "is required to".
+pub fn Word.may_be_subject(self) -> Bool {
+  not (@is_glue()
+    or @is_in_opener
+    or @role == :binding
+    or lexicon.is_adverb(@lower)
+    or @lower is "is" | "are")
+}
+
+// Whether a clause with its own subject could come next.
+pub fn Word.may_open_clause(self) -> Bool { @is_link() or @lower is "(" | "[" | "“" | "\"" }
 
 // "Mustn't" binds and negates at once, so a role alone doesn't tell.
 pub fn Word.negates(self) -> Bool { @role == :negation or @lower.ends_with("n't") }

@@ -131,6 +131,46 @@ test "a harmless phrase never frees a duty from a condition or a deadline" (
   }
 }
 
+// In each of these, the clause's number goes at the star.
+const after_subjects: List<Text> = [
+  "", "", " during phase*", " after phase*", ", when in phase*,", " when the phase* starts",
+  " in mode phase*", ", unless the phase* is over and done,", " during phase* and phase*b",
+]
+
+const after_duties: List<Text> = ["", "", "", " if hot*", " unless idle*", " within 1* ms"]
+
+const clause_links: List<Text> = [" and", " and", ", and", " but", ";"]
+
+data Clause { link: u8, has_subject: Bool, after_subject: u8, after_duty: u8 }
+
+type Clauses = List<Clause> where 2 <= it.size <= 4
+
+// A clause with no subject has that of the nearest before it.
+fn subject_of(clauses: [Clause], n: Int) -> Text {
+  owner = clauses[..n + 1].find_last_where(clause => clause.has_subject) else 0
+  "unit{owner}{pick(after_subjects, clauses[owner].after_subject).replace("*", "{owner}")}"
+}
+
+fn clauses_text(clauses: [Clause]) -> Text {
+  var text = "The {subject_of(clauses, 0)}"
+  for n, clause in clauses {
+    if n > 0 { text.add(pick(clause_links, clause.link)) }
+    if n > 0 and clause.has_subject { text.add(" the {subject_of(clauses, n)}") }
+    text.add(" shall log the thing{n}{pick(after_duties, clause.after_duty).replace("*", "{n}")}")
+  }
+
+  "{text}."
+}
+
+test "a clause's shall never comes without its whole subject" (clauses: Clauses, switches: u8) {
+  for wording in split_by(clauses_text(clauses), switches) {
+    for n in 0..clauses.size {
+      if wording.contains("thing{n}") { expect wording.contains(subject_of(clauses, n)) }
+      if wording.contains("phase{n}") { expect wording.contains("unit{n}") }
+    }
+  }
+}
+
 const bindings: List<Text> = ["shall", "must also", "will", "is required to", "shall be able to"]
 
 // A phrase is made of one or two of these.

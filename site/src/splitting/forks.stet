@@ -57,6 +57,7 @@ fn piece_for(all: [Word], fork: Fork, branch: Span) -> List<Int> fails Hold {
   claim if succeeds and fork.kind != :list { promises.keeps_timings(all, fork, branch, result) }
   claim if succeeds and fork.kind != :list { promises.keeps_phrases_whole(all, result) }
   claim if succeeds and fork.kind != :list { promises.keeps_openers(all, fork, branch, result) }
+  claim if succeeds { promises.keeps_subjects(all, fork, branch) }
 
   if not (branch.from < branch.to <= all.size) { fail Hold.tangled }
   if parts_alternatives(all, fork, branch) { fail Hold.alternatives }

@@ -16,6 +16,7 @@ pub spec fn is_faithful(all: [Word], fork: Fork, branch: Span, piece: [Int]) -> 
       and keeps_timings(all, fork, branch, piece)
       and keeps_phrases_whole(all, piece)
       and keeps_openers(all, fork, branch, piece)
+      and keeps_subjects(all, fork, branch)
   }
 
   keeps_meaning
@@ -79,6 +80,38 @@ pub spec fn keeps_openers(all: [Word], fork: Fork, branch: Span, piece: [Int]) -
       opens_all = at + 1 == fork.head and all.get(at + 1)?.is_in_opener == false
       (at == all.size - 1 or opens_all or piece.has(at) == piece.has(at + 1))
         and (piece.has(at) or at >= branch.to or is_clause(all, fork, branch))
+    }
+  }
+}
+
+// A clause is never cut off before its binding word. One with no subject goes without no earlier
+// clause's, and a binding word in the shared ending brings its subject if a later clause has one.
+pub spec fn keeps_subjects(all: [Word], fork: Fork, branch: Span) -> Bool {
+  if fork.kind != :clauses { return true }
+  is_clause(all, fork, branch) and every other in fork.branches {
+    if has_subject(all, other) {
+      if other.from < branch.from {
+        has_subject(all, branch)
+      } else {
+        other.from == branch.from or every at in fork.tail..all.size {
+          if all[at].role == :binding { brings_subject(all, fork.tail, at) }
+        }
+      }
+    }
+  }
+}
+
+spec fn has_subject(all: [Word], clause: Span) -> Bool {
+  any at in clause.from..clause.to {
+    all.get(at)?.may_be_subject() == true and not has_between(all, clause.from, at, :binding)
+  }
+}
+
+// A new clause or a phrase starts before the binding word, and has a subject.
+spec fn brings_subject(all: [Word], from: Int, binding: Int) -> Bool {
+  any start in from..binding {
+    all.get(start)?.may_open_clause() == true and any at in start + 1..binding {
+      all.get(at)?.may_be_subject() == true and not has_between(all, start, at, :binding)
     }
   }
 }
