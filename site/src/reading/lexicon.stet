@@ -30,6 +30,14 @@ pub fn is_adverb(lower: Str) -> Bool {
     or (lower.ends_with("ly") and not is_verb(lower))
 }
 
+// These are only taken for adverbs before a phrase or a binding word, as in "and thus shall".
+pub table is_rarer_adverb(lower: Str) -> Bool {
+  "even" or "just" or "right" or "long" or "soon" or "again" or "later" or "afterwards" => true
+  "thus" or "hence" or "so" or "yet" or "still" or "instead" or "however" or "meanwhile" => true
+  "further" or "furthermore" or "moreover" or "likewise" or "nevertheless" => true
+  else => false
+}
+
 // Verbs that make sense with no object, so "stop and report the fault" needn't stop the fault.
 pub table stands_alone(lower: Str) -> Bool {
   "stop" or "halt" or "start" or "restart" or "reset" or "reboot" or "boot" or "wait" => true

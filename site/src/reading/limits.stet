@@ -56,7 +56,7 @@ table is_number_word(lower: Str) -> Bool {
   else => false
 }
 
-fn is_time_unit(lower: Str) -> Bool {
+pub fn is_time_unit(lower: Str) -> Bool {
   lower is "ps" | "ns" | "us" | "µs" | "μs" | "ms" | "s" | "h"
     or is_time_noun(lower.strip_suffix("s") else lower)
 }

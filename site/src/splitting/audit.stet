@@ -107,10 +107,24 @@ fn needs_condition(all: [Word], places: [Int], at: Int, first_binding: Int) -> B
     all[own].item == all[at].item and forks.can_replace(all, own, at) and own > first_binding
   })
 
-  opens_duty = all[at].is_in_opener or all[at - 1].is_glue()
+  opens_duty =
+    all[at].is_in_opener or all[at - 1].is_glue() or follows_later_subject(all, places, at)
   is_later = binds_after(all, places, at) and not opens_own_clause(all, places, at)
   not (has_its_own or is_later or (opens_duty and stops_before(all, places, at)))
 }
+
+fn follows_later_subject(all: [Word], places: [Int], at: Int) -> Bool {
+  require 0 <= at < all.size
+  claim if result { guarantees.is_in_later_subject(all, places, at) }
+
+  link = all[..at].find_last_where(bounds_subject) else return false
+  binding = at + (all[at..].find_where(bounds_subject) else return false)
+  all[link].is_link()
+    and all[binding].role == :binding
+    and not (places.has(binding) or all[at].is_attached())
+}
+
+fn bounds_subject(word: Word) -> Bool { word.is_link() or word.role == :binding }
 
 fn opens_own_clause(all: [Word], places: [Int], at: Int) -> Bool {
   claim result or not guarantees.opens_its_clause(all, places, at)

@@ -16,6 +16,7 @@ import ./lists
 import ./nouns
 import ./openers
 import ./pieces { Doubt, Piece, Proposal }
+import ./subjects
 import ./verbs
 
 // Whether the engineer wants each split made, by its key. The rest are made unless they're in
@@ -85,11 +86,21 @@ fn with_parts(passage: [Word]) -> List<Word> {
     openers.mark(edit all[from..to])
     examples.mark(edit all[from..to])
     descriptions.mark(edit all[from..to])
+    is_bound = is_under_binding(all, from)
+    subjects.mark(edit all[from..to], is_bound)
     if leads_in { examples.mark_list(edit all[from..], to - from) }
     from = to
   }
 
   all
+}
+
+// Whether a position is in a list whose lead-in has a binding word.
+fn is_under_binding(all: [Word], at: Int) -> Bool {
+  all[at].depth > 0
+    and all[..at].any(
+      word => word.role == :binding and word.depth < all[at].depth and word.reaches(all[at])
+    )
 }
 
 // Whether a sentence, a bullet or a list's item starts at a position.

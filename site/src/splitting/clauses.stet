@@ -5,7 +5,7 @@ import ../reading/words { lower_at }
 import ./endings
 import ./pieces { Piece, Proposal }
 
-data Cut { joint: Span, has_new_subject: Bool, is_sure: Bool = true }
+pub data Cut { joint: Span, has_new_subject: Bool, is_sure: Bool = true }
 
 pub fn propose(piece: Piece) -> Proposal? {
   (start, bindings) = find_bindings(piece)
@@ -28,10 +28,7 @@ pub fn propose(piece: Piece) -> Proposal? {
 
 // Where the first clause starts, and where each clause's binding words do.
 fn find_bindings(piece: Piece) -> (Int, List<Int>) {
-  all = piece.words
-  found = piece.exposed(0, piece.own.to)
-    .filter(at => all[at].role == :binding)
-    .map(at => if all[at].lower == "required" { max(at - 1, 0) } else { at })
+  found = binding_starts(piece)
   own = found.filter(at => at >= piece.own.from)
   inherited = found.last_where(at => at < piece.own.from) else return (0, own)
   if own.first() is some(first) and cut_between(piece, inherited, first) is not none {
@@ -39,6 +36,13 @@ fn find_bindings(piece: Piece) -> (Int, List<Int>) {
   }
 
   (Int(piece.own.from), own)
+}
+
+pub fn binding_starts(piece: Piece) -> List<Int> {
+  all = piece.words
+  piece.exposed(0, piece.own.to)
+    .filter(at => all[at].role == :binding)
+    .map(at => if all[at].lower == "required" { max(at - 1, 0) } else { at })
 }
 
 // "If hot, A shall run; if cold, B shall" may or may not mean "if hot and cold". Then the opening
@@ -54,19 +58,28 @@ pub fn new_subject(piece: Piece, previous: Int, binding: Int) -> Int? {
   if cut.has_new_subject { cut.joint.to } else { none }
 }
 
-fn cut_between(piece: Piece, previous: Int, binding: Int) -> Cut? {
+pub fn cut_between(piece: Piece, previous: Int, binding: Int) -> Cut? {
   joints = piece.joints(previous + 1, binding)
   if joints.first_where(joint => leads_straight_to(piece, joint, binding)) is some(joint) {
     return Cut { joint: piece.without_opening_comma(joint), has_new_subject: false }
   }
 
   if lower_at(piece.words, binding - 1) is "which" | "that" | "who" { return none }
-  links = joints.filter(joint => piece.is_link(joint))
+  end = closed_condition(piece, joints, binding) else binding
+  links = joints.filter(joint => piece.is_link(joint) and joint.to <= end)
   if links.last_where(joint => piece.words[joint.from].role == :separator) is some(joint) {
     return Cut { joint, has_new_subject: true }
   }
 
   Cut { joint: try links.last(), has_new_subject: true, is_sure: links.size == 1 }
+}
+
+// Where a condition between commas starts, if it ends at the binding word. No clause starts inside
+// it, as in "the outputs, when disabled and idle, shall".
+fn closed_condition(piece: Piece, joints: [Span], binding: Int) -> Int? {
+  [.., opening, closing] = joints.filter(joint => piece.has(joint, ",")) else return none
+  is_closed = closing.to == binding and not piece.is_link(opening) and not piece.is_link(closing)
+  if is_closed and piece.words[opening.to].role == :condition { opening.to } else { none }
 }
 
 // Whether no subject comes between, as in "and shall" or "and, if idle, shall".

@@ -65,3 +65,46 @@ test "a condition between a later clause's subject and its shall is that clause'
   expect split("The unit shall log the fault and the state after reset shall be idle.")
     == ["The unit shall log the fault.", "The state after reset shall be idle."]
 }
+
+test "every earlier clause goes without it, and a closing exception is still shared" {
+  subject = each(
+    "the current during start-up",
+    "each output when disabled",
+    "the current when the motor starts",
+    "the outputs, when disabled and idle,",
+    "power use after a reset",
+  )
+  source = "It shall stop and the fan shall run, and {subject} shall be low unless it is held."
+  expect split_fully(source).map(it => it.lower_ascii()) == [
+    "it shall stop unless it is held.",
+    "the fan shall run unless it is held.",
+    "{subject} shall be low unless it is held.",
+  ]
+}
+
+test "a clause in a list's item keeps the condition after its subject" {
+  expect split("It shall:\n- stop and the current during start-up shall be low\n- hum")
+    == ["It shall stop.", "The current during start-up shall be low.", "It shall hum."]
+}
+
+test "a sentence stays whole if it's unclear that a subject comes before the condition" {
+  front = each(
+    "restart after reset shall",
+    "5 ms after reset shall",
+    "a few ticks after reset shall",
+    "the time when the host must",
+    "the time before the host must",
+    "halt if the host must",
+    "the current during start-up and shutdown shall",
+    "the current when the motor starts and the brake is on shall",
+  )
+  expect is_held("It shall log the fault{each("", " if hot")} and {front} wait.", :phrase)
+}
+
+test "a condition before a later shall isn't shared as an ending" {
+  source = each(
+    "The pump shall stop and the fan shall run if hot and shall hum.",
+    "The pump shall stop and the fan shall run and if hot, shall hum.",
+  )
+  expect is_held(source, :condition)
+}

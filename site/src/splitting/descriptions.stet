@@ -56,7 +56,7 @@ fn after_phrase(all: [Word], at: Int, phrases: [Text]) -> Int? {
   at + phrase.count(" ") + 1
 }
 
-fn after_preposition(all: [Word], at: Int) -> Int? {
+pub fn after_preposition(all: [Word], at: Int) -> Int? {
   lower = lower_at(all, at)
   if lexicon.is_preposition(lower) or lexicon.is_rarer_preposition(lower) { return at + 1 }
   after_phrase(all, at, more_prepositions)

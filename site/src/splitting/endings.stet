@@ -9,8 +9,11 @@ import ./pieces { Doubt, Piece, Proposal }
 
 pub fn propose(piece: Piece, kind: Kind, head: Int, cuts: [Span]) -> Proposal {
   last = cuts[cuts.size - 1].to
-  end = piece.sentence_end(last)
-  shared = first_shared(piece, kind, piece.words[head..last], Span { from: last, to: end })
+
+  // What comes before the last binding word isn't an ending, and would take that word with it.
+  from = if kind == :clauses { max(last, piece.binding() else last) } else { last }
+  end = piece.sentence_end(from)
+  shared = first_shared(piece, kind, piece.words[head..last], Span { from, to: end })
   tail = shared.map(at => with_modifiers(piece.words, last, at)) else end
   fork = Fork { kind, head, branches: pieces.between(head, cuts, tail), tail }
   is_clear = shared.map(at => is_clear_condition(piece.words[at].lower)) else true

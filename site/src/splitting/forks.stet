@@ -20,7 +20,7 @@ pub data Fork {
 }
 
 // Why words have to stay together.
-pub type Hold = alternatives | negation | condition | timing | phrase | tangled
+pub type Hold = alternatives | negation | condition | timing | subject | phrase | tangled
 
 fn Fork.keeps(self, branch: Span, at: Int) -> Bool {
   at < @head
@@ -72,6 +72,7 @@ fn piece_for(all: [Word], fork: Fork, branch: Span) -> List<Int> fails Hold {
 
   piece = positions(fork, branch, all.size)
   if fork.kind != :list and loses_timing(all, fork, branch, piece) { fail Hold.timing }
+  if fork.kind == :clauses and loses_subject(all, fork, branch) { fail Hold.subject }
   piece
 }
 
@@ -148,6 +149,30 @@ fn parts_opener(all: [Word], fork: Fork, branch: Span, at: Int) -> Bool {
   not opens_all and fork.keeps(branch, at) != fork.keeps(branch, at + 1)
 }
 
+fn loses_subject(all: [Word], fork: Fork, branch: Span) -> Bool {
+  claim result or promises.keeps_subjects(all, fork, branch)
+
+  if not starts_afresh(all, fork, branch) { return true }
+  takes_earlier = not names_subject(all, branch.from, branch.to)
+    and fork.branches.any(
+      other => other.from < branch.from and names_subject(all, other.from, other.to)
+    )
+  has_later = fork.branches.any(
+    other => other.from > branch.from and names_subject(all, other.from, other.to)
+  )
+  takes_earlier
+    or (has_later and any at in fork.tail..all.size {
+      all[at].role == :binding and not any start in fork.tail..at {
+        all[start].may_open_clause() and names_subject(all, start + 1, at)
+      }
+    })
+}
+
+// Whether a stretch has a subject before any binding word.
+fn names_subject(all: [Word], from: Int, to: Int) -> Bool {
+  any at in from..min(to, all.size) { all[at].may_be_subject() and not binds(all, from, at) }
+}
+
 fn loses_condition(all: [Word], fork: Fork, branch: Span) -> Bool {
   require branch.from < branch.to <= all.size
   claim result or every at, word in all {
@@ -174,13 +199,23 @@ fn may_govern(all: [Word], fork: Fork, at: Int, branch: Span) -> Bool {
   has_its_own = any own in branch.from..branch.to { can_replace(all, own, at) }
   opens_home = every i in home.from..at { all[i].is_glue() }
   if at >= branch.from {
-    return not (has_its_own or opens_home or all[at].is_in_opener)
+    is_later = opens_home or all[at].is_in_opener or precedes_binding(all, fork, home, at)
+    return not (has_its_own or is_later)
   }
 
   is_up_front = opens_home
     or binds(all, at, min(home.to, all.size))
     or (fork.kind != :clauses and words.follows_link(all, at))
   is_up_front or not (has_its_own or starts_afresh(all, fork, branch))
+}
+
+fn precedes_binding(all: [Word], fork: Fork, clause: Span, at: Int) -> Bool {
+  require 0 <= at < all.size
+  claim if result { promises.is_before_binding(all, fork, clause, at) }
+
+  fork.kind == :clauses
+    and binds(all, clause.from, min(clause.to, all.size))
+    and not (binds(all, clause.from, at) or all[at].is_attached())
 }
 
 // Whether a piece's own condition lets it go without another.

@@ -56,3 +56,12 @@ test "a fork that would lose a shared deadline, or its figure, is refused" {
   expect divided("It shall [log] and [halt within 5 ms]") fails Hold.timing
   expect divided("It shall within [5 ms log] and [halt]") fails Hold.timing
 }
+
+test "a fork that would part a binding word from its subject is refused" {
+  marked = each(
+    "[It shall stop] and [the current] at rest shall be low",
+    "[It shall stop] and [the fan shall run] and shall hum",
+    "[It shall stop] and [shall hum]",
+  )
+  expect divided(marked, kind: :clauses) fails Hold.subject
+}

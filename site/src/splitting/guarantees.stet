@@ -72,7 +72,8 @@ spec fn has_binding(all: [Word], places: [Int]) -> Bool {
 }
 
 // A condition before the first "shall" is in every piece. A piece goes without another only if it
-// has one in its place, has a "shall" after it, or ends before the duty that the condition opens.
+// has one in its place, has a "shall" after it, or ends before the duty that the condition opens,
+// or before the clause whose subject it follows.
 pub spec fn may_lack_condition(all: [Word], places: [Int], at: Int) -> Bool {
   has_its_own = any own in places {
     share_item(all, own, at)
@@ -80,10 +81,26 @@ pub spec fn may_lack_condition(all: [Word], places: [Int], at: Int) -> Bool {
       and follows_binding(all, places, own)
   }
 
-  opens_duty = all.get(at)?.is_in_opener == true or all.get(at - 1)?.is_glue() == true
+  opens_duty = all.get(at)?.is_in_opener == true
+    or all.get(at - 1)?.is_glue() == true
+    or is_in_later_subject(all, places, at)
   is_later = starts_afresh(all, places, at) and not opens_its_clause(all, places, at)
   follows_binding(all, places, at)
     and (has_its_own or is_later or (opens_duty and is_cut_before(all, places, at)))
+}
+
+// "And the current during start-up shall": it's between a link and a binding word that the piece
+// lacks, with no other binding word before it and no other link after it.
+pub spec fn is_in_later_subject(all: [Word], places: [Int], at: Int) -> Bool {
+  follows_link = any link in 0..at {
+    all.get(link)?.is_link() == true and every i in link..at { all.get(i)?.role != :binding }
+  }
+
+  all.get(at)?.is_attached() == false and follows_link and any binding in at..all.size {
+    all.get(binding)?.role == :binding
+      and not places.has(binding)
+      and every i in at..binding { all.get(i)?.is_link() == false }
+  }
 }
 
 // A deadline or a period before the first "shall" is in every piece that has no other of its kind,

@@ -89,9 +89,9 @@ pub spec fn keeps_openers(all: [Word], fork: Fork, branch: Span, piece: [Int]) -
 pub spec fn keeps_subjects(all: [Word], fork: Fork, branch: Span) -> Bool {
   if fork.kind != :clauses { return true }
   is_clause(all, fork, branch) and every other in fork.branches {
-    if has_subject(all, other) {
+    if has_subject(all, other.from, other.to) {
       if other.from < branch.from {
-        has_subject(all, branch)
+        has_subject(all, branch.from, branch.to)
       } else {
         other.from == branch.from or every at in fork.tail..all.size {
           if all[at].role == :binding { brings_subject(all, fork.tail, at) }
@@ -101,18 +101,16 @@ pub spec fn keeps_subjects(all: [Word], fork: Fork, branch: Span) -> Bool {
   }
 }
 
-spec fn has_subject(all: [Word], clause: Span) -> Bool {
-  any at in clause.from..clause.to {
-    all.get(at)?.may_be_subject() == true and not has_between(all, clause.from, at, :binding)
+spec fn has_subject(all: [Word], from: Int, to: Int) -> Bool {
+  any at in from..to {
+    all.get(at)?.may_be_subject() == true and not has_between(all, from, at, :binding)
   }
 }
 
 // A new clause or a phrase starts before the binding word, and has a subject.
 spec fn brings_subject(all: [Word], from: Int, binding: Int) -> Bool {
   any start in from..binding {
-    all.get(start)?.may_open_clause() == true and any at in start + 1..binding {
-      all.get(at)?.may_be_subject() == true and not has_between(all, start, at, :binding)
-    }
+    all.get(start)?.may_open_clause() == true and has_subject(all, start + 1, binding)
   }
 }
 
@@ -139,7 +137,10 @@ pub spec fn belongs_elsewhere(all: [Word], fork: Fork, branch: Span, at: Int) ->
     home.has(at)
       and if at >= branch.to {
         // "shall log and, if hot, open", and "shall log and, only if hot, open"
-        has_its_own or opens_home or all.get(at)?.is_in_opener == true
+        has_its_own
+          or opens_home
+          or all.get(at)?.is_in_opener == true
+          or is_before_binding(all, fork, home, at)
       } else {
         // "shall open if hot and shall log", but not "shall hum and, if hot, shall open and shall
         // log"
@@ -149,6 +150,13 @@ pub spec fn belongs_elsewhere(all: [Word], fork: Fork, branch: Span, at: Int) ->
         not is_up_front and (has_its_own or is_clause(all, fork, branch))
       }
   }
+}
+
+// "The pump shall stop and the current during start-up shall be low"
+pub spec fn is_before_binding(all: [Word], fork: Fork, clause: Span, at: Int) -> Bool {
+  is_clause(all, fork, clause)
+    and not has_between(all, clause.from, at, :binding)
+    and all.get(at)?.is_attached() == false
 }
 
 // One condition takes the place of another of its kind. A trigger and an exception do for each

@@ -60,6 +60,7 @@ table reason_to_hold(hold: Hold) -> Str {
   :negation     => "It rules something out, and a split could change just what that is."
   :condition    => "A split could leave a duty without all of its condition."
   :timing       => "A split could leave a duty without its deadline or its period."
+  :subject      => "A split could leave a duty without its subject."
   :phrase       => "It isn’t clear where one of its phrases ends."
   :tangled      => "There’s no clean place to cut it."
 }
