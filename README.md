@@ -37,9 +37,14 @@ Below, a requirement's *sentence* is all that's outside any list, along with its
 - Limits: two conditions that say when are taken to be rivals, so "log the fault during boot and halt if the key is held" gives each duty one. An "and" is taken to be inside an "if" if a plural or a verb such as "misses" suggests it, and the "if" isn't repeated. So "halt if tasks overrun and miss the tick when busy" stays whole, but with a second "if" it's split.
 
 **No requirement gets a later clause's binding word without that clause's subject.** A condition between a clause's own subject and its binding word belongs to that subject, and earlier clauses go without it. So "the pump shall stop and the current during start-up shall be low" gives "The pump shall stop". Where it's unclear that a subject is there, the sentence stays whole.
-- Proved of each split between clauses: every piece has a binding word to itself. If nothing before that could be a subject, then no earlier clause had a subject to itself either, so it's among the words that they share. A binding word in a shared ending comes with a subject of its own, if any later clause has one.
+- Proved of each split between clauses: every piece has a binding word to itself. If nothing before that could be a subject, then no earlier clause had a subject to itself either, so it's among the words that they share. A binding word in a shared ending, other than in an example or a description, comes with a subject of its own, if any later clause has one.
 - Only tested: where a clause starts, and whether the words before its binding word really are a subject. The proof takes any word for one, other than an adverb or a phrase that was found after "and". Drawn sentences of up to four clauses are checked by how they were built.
-- Limits: a subject is unclear if it could be a verb or a delay ("and restart after reset shall", "and 5 ms after reset shall"), or if the binding word could be the condition's own ("and the time when the host must wait"). The sentence also stays whole if the condition has an "and" in it and isn't between commas, or if another subject's clause follows. A subject with an "and" in it can still be cut there, by a split that starts switched off.
+- Limits: a subject is unclear if it could be a verb or a delay ("and restart after reset shall", "and 5 ms after reset shall"), or if the binding word could be the condition's own ("and the time when the host must wait"), or if a lone comma follows it ("and the time, shall"). The sentence also stays whole if the condition has an "and" in it and isn't between commas, or if another subject's clause follows. A subject with an "and" in it can still be cut there, by a split that starts switched off.
+
+**A clause that opens with a phrase and no comma is never split off unasked.** That covers the words between "and" or "but" and the next binding word, if they have no comma and open with a condition, a limit, a preposition, "thereafter" or "therefore", after any adverbs. The split starts switched off, and says why. Switched on, the piece takes the earlier subject, and the phrase is kept as one between commas is: "The bootloader if the check fails shall erase the image". But if those words have a "the", "a", "an" or "it" that follows neither a preposition nor the words that open a condition or a limit, they're taken to hold a subject of their own: "On reset the host shall clear the log".
+- Only tested: which words the rule covers, that the split starts switched off, and which subject the piece takes. Once a phrase is found to have no subject, what's proved of phrases after "and" holds of it too.
+- Limits: the simple rule finds a subject in "and if the host sends a frame shall reply", so switched on, that piece has none. It misses the one in "and on reset each host shall" and in "and no more than 5 tasks shall", so those get the earlier subject as well. The older rules come first, so a sentence stays whole if a later clause may fall under the phrase. So does one in which the phrase may go on from a subject ("and the data in RAM and in flash shall").
+- Other words that plainly hold no subject are treated the same way, as in "and thus shall" and "and by default, shall". After a mere semicolon, that's only so of a phrase with no room for one, such as "; on reset shall". Any other words before a binding word are taken for its subject.
 
 **Alternatives joined by "or" are never split.**
 - Proved: after any number of splits, a requirement has every "or" of its sentence, and the words on either side of each. No switch overrides this, so "shall log A or B, and shall halt" stays whole too.
@@ -53,7 +58,7 @@ Below, a requirement's *sentence* is all that's outside any list, along with its
 **A phrase between commas after "and" or "but" is never parted from the duty or object that it opens.** Whatever its words are, the phrase in "shall A and, by default, B" is treated as "if hot" would be, except that it doesn't take the place of another duty's condition. So is the one in "shall A, and by default, B", and one after "and then" or "and also". It goes with the last duty if it opens that one, and with all the duties of a "shall" that it comes before. If more duties may fall under it, the sentence stays whole, and if it opens an object, the objects do. If it speaks of an order, the split starts switched off. Where it comes to follow another phrase, one comma stands between them.
 - Proved: however the switches are set, a split within a sentence gives a piece the whole of a phrase that was found if it gives it the word after, or if the phrase comes before all the parts, and otherwise none of it. The only pieces that go without the phrase are earlier ones, and later clauses with a binding word of their own.
 - Only tested: finding the phrase and where it ends, that it's never a piece by itself, which splits are still made, its commas, and that "and, by default, shall A and shall B" stays whole.
-- Limits: the phrase ends at the first comma that no other phrase follows. If it has a series in it ("and, for tasks, timers and queues, halt"), it stays with the duty before it too, or the sentence stays whole. With no comma straight after ", and", words that could be the next duty, the next subject or the last of several objects are read as that, as in ", and each night, shall halt". A preposition there starts a phrase if a duty or an object follows its comma, so "run on ARM, and on x86, log the fault and halt" stays whole. An "and" that may be inside a condition isn't cut ("if tasks overrun and, as a result, block the bus"). The other rules come first, so a phrase with an "or" in it keeps the sentence whole, and "and, for example," starts an example. A phrase that lacks either comma isn't protected unless it was read as a condition.
+- Limits: the phrase ends at the first comma that no other phrase follows. If it has a series in it ("and, for tasks, timers and queues, halt"), it stays with the duty before it too, or the sentence stays whole. With no comma straight after ", and", words that could be the next duty, the next subject or the last of several objects are read as that, as in ", and each night, shall halt". A preposition there starts a phrase if a duty or an object follows its comma, so "run on ARM, and on x86, log the fault and halt" stays whole. An "and" that may be inside a condition isn't cut ("if tasks overrun and, as a result, block the bus"). The other rules come first, so a phrase with an "or" in it keeps the sentence whole, and "and, for example," starts an example. A phrase that lacks either comma isn't protected unless it was read as a condition, or is all that comes before a later binding word.
 
 **No duty is given another duty's limit, unless it's a deadline or a period.** A deadline is "no later than" or "not later than" with whatever follows, or "within" with a number and a unit of time, which can be ticks or cycles. A closing deadline is shared between verbs, unless an earlier one has a limit or a condition of its own. So is a period such as "every 100 ms", though for that and for "not later than" the split starts switched off. If the last verb or object closes with any other "within", or with "no more than", "not less than" or the like, the split starts switched off and says why. Switched on, it leaves that limit with the last piece, and a closing condition still goes to them all.
 - Proved of each split within a sentence: a deadline in the last duty goes to every piece, unless an earlier duty has a limit or a condition, the last is a clause, or the deadline is in front of that duty or inside its condition, example or phrase. A deadline or a period in front of a duty goes to every later piece that has none of its kind. No piece gets one without its figure, such as "5 ms". A sentence that can't be split that way stays whole, as "Within 5 ms the fan shall stop and the pump shall start" does. Words of a sentence's ending that were set aside for the last piece go to no other.

@@ -31,6 +31,7 @@ pub data Word {
   role: Role = :plain,
   part: Part = :main,
   // Whether it's in the "by default," of "and, by default, halt", which an example can contain.
+  // The phrase in "and by default shall halt" is one too.
   is_in_opener: Bool = false,
   // How many lists the word is inside.
   depth: Int = 0,

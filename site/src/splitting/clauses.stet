@@ -3,9 +3,10 @@ import ../reading/lexicon
 import ../reading/span { Span }
 import ../reading/words { lower_at }
 import ./endings
-import ./pieces { Piece, Proposal }
+import ./pieces { Doubt, Piece, Proposal }
+import ./subjects
 
-pub data Cut { joint: Span, has_new_subject: Bool, is_sure: Bool = true }
+pub data Cut { joint: Span, has_new_subject: Bool, doubt: Doubt? = none }
 
 pub fn propose(piece: Piece) -> Proposal? {
   (start, bindings) = find_bindings(piece)
@@ -23,7 +24,8 @@ pub fn propose(piece: Piece) -> Proposal? {
   }
 
   proposal = endings.propose(piece, :clauses, head, cuts.map(cut => cut.joint))
-  if cuts.all(cut => cut.is_sure) { proposal } else { Proposal { ..proposal, doubt: :ambiguous } }
+  doubt = cuts.filter_map(cut => cut.doubt).first() else return proposal
+  Proposal { ..proposal, doubt }
 }
 
 // Where the first clause starts, and where each clause's binding words do.
@@ -61,17 +63,26 @@ pub fn new_subject(piece: Piece, previous: Int, binding: Int) -> Int? {
 pub fn cut_between(piece: Piece, previous: Int, binding: Int) -> Cut? {
   joints = piece.joints(previous + 1, binding)
   if joints.first_where(joint => leads_straight_to(piece, joint, binding)) is some(joint) {
-    return Cut { joint: piece.without_opening_comma(joint), has_new_subject: false }
+    doubt = if subjects.lacks_commas(piece, joint, binding) { some(Doubt.subject) } else { none }
+    return Cut { joint: piece.without_opening_comma(joint), has_new_subject: false, doubt }
   }
 
   if lower_at(piece.words, binding - 1) is "which" | "that" | "who" { return none }
   end = closed_condition(piece, joints, binding) else binding
   links = joints.filter(joint => piece.is_link(joint) and joint.to <= end)
-  if links.last_where(joint => piece.words[joint.from].role == :separator) is some(joint) {
-    return Cut { joint, has_new_subject: true }
+  after_comma = links.find_last_where(joint => piece.words[joint.from].role == :separator)
+  var doubt: Doubt? = none
+  for n in (after_comma else 0)..links.size {
+    joint = links[n]
+    if not subjects.leads_to_phrase(piece, joint, binding) { continue }
+    doubt = :subject
+    if subjects.goes_on_with_earlier(piece, previous, links, n, binding) { continue }
+    return Cut { joint, has_new_subject: not subjects.lacks_subject(piece, joint, binding), doubt }
   }
 
-  Cut { joint: try links.last(), has_new_subject: true, is_sure: links.size == 1 }
+  if after_comma is some(n) { return Cut { joint: links[n], has_new_subject: true, doubt } }
+  if links.size > 1 { doubt = :ambiguous }
+  Cut { joint: try links.last(), has_new_subject: true, doubt }
 }
 
 // Where a condition between commas starts, if it ends at the binding word. No clause starts inside

@@ -95,10 +95,16 @@ test "a sentence stays whole if it's unclear that a subject comes before the con
     "the time when the host must",
     "the time before the host must",
     "halt if the host must",
+    "the time, shall",
+    "the time on reset, the host shall",
     "the current during start-up and shutdown shall",
     "the current when the motor starts and the brake is on shall",
   )
   expect is_held("It shall log the fault{each("", " if hot")} and {front} wait.", :phrase)
+}
+
+test "a description's own shall can be in a shared ending" {
+  expect split("It shall stop and the fan shall run during boot, which shall be brief.").size == 2
 }
 
 test "a condition before a later shall isn't shared as an ending" {

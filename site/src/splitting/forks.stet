@@ -162,7 +162,7 @@ fn loses_subject(all: [Word], fork: Fork, branch: Span) -> Bool {
   )
   takes_earlier
     or (has_later and any at in fork.tail..all.size {
-      all[at].role == :binding and not any start in fork.tail..at {
+      all[at].role == :binding and not all[at].is_attached() and not any start in fork.tail..at {
         all[start].may_open_clause() and names_subject(all, start + 1, at)
       }
     })

@@ -122,7 +122,7 @@ test "a duty, an object or a subject between commas after and is no phrase" {
   expect split("It shall log the fault, and notify the host, restart the task and halt.").size == 4
   expect split("It shall support CAN, SPI, and USB, log the fault and halt.").size == 5
   expect split("It shall run on ARM, on RISC-V, and on x86, unless idle.").size == 3
-  expect split(
+  expect split_fully(
     "It shall log, and when idle the host shall stop the motor, log the time and halt."
   ).size == 4
   expect split("It shall log, and the host, on an alarm, shall halt.")

@@ -86,6 +86,7 @@ pub spec fn keeps_openers(all: [Word], fork: Fork, branch: Span, piece: [Int]) -
 
 // A clause is never cut off before its binding word. One with no subject goes without no earlier
 // clause's, and a binding word in the shared ending brings its subject if a later clause has one.
+// One in a description has the "which" before it.
 pub spec fn keeps_subjects(all: [Word], fork: Fork, branch: Span) -> Bool {
   if fork.kind != :clauses { return true }
   is_clause(all, fork, branch) and every other in fork.branches {
@@ -94,7 +95,9 @@ pub spec fn keeps_subjects(all: [Word], fork: Fork, branch: Span) -> Bool {
         has_subject(all, branch.from, branch.to)
       } else {
         other.from == branch.from or every at in fork.tail..all.size {
-          if all[at].role == :binding { brings_subject(all, fork.tail, at) }
+          if all[at].role == :binding and not all[at].is_attached() {
+            brings_subject(all, fork.tail, at)
+          }
         }
       }
     }

@@ -11,6 +11,7 @@ import ./guarantees
 import ./pieces { Piece }
 import ./verbs
 
+// A front with no subject is marked as an opener, so that it's kept as it would be between commas.
 // The sentence's other parts have to be marked already. `is_bound` says whether it's an item under
 // a lead-in's binding word.
 pub fn mark(edit sentence: [Word], is_bound: Bool) {
@@ -24,21 +25,115 @@ pub fn mark(edit sentence: [Word], is_bound: Bool) {
     if n == 0 and not is_bound { continue }
     previous = found.get(n - 1) else -1
     cut = clauses.cut_between(piece, previous, binding) else continue
-    if cut.has_new_subject and is_unclear(piece, previous, cut.joint, binding) {
-      sentence[places[cut.joint.to]].part = :unclear
+    (from, to) = (places[cut.joint.to], places[binding])
+    if cut.has_new_subject {
+      if is_unclear(piece, previous, cut.joint, binding) { sentence[from].part = :unclear }
+    } else if cut.doubt == :subject {
+      for edit word in sentence[from..to] { word.is_in_opener = true }
     }
   }
 }
 
-// A condition before a binding word is only its clause's own if there's plainly a subject.
+// Whether an opener was only taken for one by `mark`.
+pub fn lacks_commas(piece: Piece, link: Span, binding: Int) -> Bool {
+  (first, last) = (piece.words[link.to], piece.words[binding - 1])
+  (first.is_in_opener and piece.at(link).all(word => word.role != :separator))
+    or (last.is_in_opener and last.lower != ",")
+}
+
+// Whether a front opens with a phrase that no comma closes, or else has nothing but phrases.
+pub fn leads_to_phrase(piece: Piece, link: Span, binding: Int) -> Bool {
+  front = exposed_words(piece, link.to, binding)
+
+  // After a mere semicolon there's nearly always a subject, unless the phrase needs every word, as
+  // "on reset" and "if the check fails" do.
+  if not words.has_role(piece.at(link), :conjunction) {
+    has_clause = conditions.opens_clause(lower_at(front, 0)) and starts_noun(front[1..])
+    needed = if has_clause { 2 } else { 1 }
+    return lacks_subject(piece, link, binding) and front.count(is_full_word) <= needed
+  }
+
+  has_comma = piece.words[link.to - 1].lower == "," or front.any(word => word.lower == ",")
+  lacks_subject(piece, link, binding) or (not has_comma and opens_phrase(front))
+}
+
+pub fn lacks_subject(piece: Piece, link: Span, binding: Int) -> Bool {
+  front = exposed_words(piece, link.to, binding)
+  phrases = between_commas(front)
+  last = phrases[phrases.size - 1]
+  phrases.all(it => is_phrase(front[it.from..it.to]))
+    and not holds_subject(if last.size() > 0 { front[last.from..] } else { front })
+}
+
+// Of the two in "if the check fails the host", only the second "the" starts a subject.
+fn holds_subject(phrase: [Word]) -> Bool {
+  any at in 1..phrase.size {
+    phrase[at].lower is "the" | "a" | "an" | "it"
+      and descriptions.after_preposition(phrase, at - 1) != at
+      and not ends_opening(phrase, at - 1)
+  }
+}
+
+const long_openings: List<Text> = [
+  "provided that", "providing that", "given that", "assuming that", "except that", "in case",
+  "in the event that", "on condition that", "on the condition that", "each time", "every time",
+  "whether or not",
+]
+
+// Whether the words that open a condition or a limit end at a position.
+fn ends_opening(all: [Word], at: Int) -> Bool {
+  all[at].role is :condition | :limit
+    or (all.get(at - 2)?.role == :limit and all[at].lower == "than")
+    or long_openings.any(it => words.has_phrase_at(all, at - it.count(" "), it))
+}
+
+// Whether the phrase after one of some links is part of what comes before it, and opens no clause.
+pub fn goes_on_with_earlier(
+  piece: Piece,
+  previous: Int,
+  links: [Span],
+  n: Int,
+  binding: Int,
+) -> Bool {
+  stretches = pieces.between(previous + 1, links, binding)
+  (before, phrase) = (piece.at(stretches[n]), piece.at(stretches[n + 1]))
+  repeats = before.any(word => word.lower == lower_at(phrase, 0))
+
+  // "And the data in RAM and in flash shall"
+  if repeats and n > 0 and is_plain_subject(before) { return true }
+
+  // Otherwise the clause has to be able to start at the last link.
+  last = piece.at(stretches[links.size])
+  is_plural = lower_at(last, last.size - 1).ends_with("s")
+  if n + 1 == links.size or not (starts_noun(last) or opens_phrase(last) or is_plural) { return false }
+
+  // "Run on ARM and on x86 and the host shall"
+  if repeats and not holds_subject(phrase) { return true }
+
+  // "And by default stop the fan and the host shall"
+  any at in 2..phrase.size - 1 {
+    lexicon.is_verb(phrase[at].lower) and lexicon.is_determiner(phrase[at + 1].lower)
+  }
+}
+
+// Whether a front that's taken to hold a subject may not. A condition in it is only its clause's
+// own if one plainly comes first.
 fn is_unclear(piece: Piece, previous: Int, link: Span, binding: Int) -> Bool {
   front = exposed_words(piece, link.to, binding)
-  if may_continue_subject(piece, previous, link, front) { return true }
+  is_parted_phrase = leads_to_phrase(piece, link, binding) and lacks_subject(piece, link, binding)
+  if is_parted_phrase or may_continue_subject(piece, previous, link, front) { return true }
   start = between_commas(front).first_where(it => not is_phrase(front[it.from..it.to]))?.from
     else return false
-  condition = words.find_role(front[start..], :condition) else return false
-  not is_plain_subject(front[start..start + condition])
-    or may_be_in_condition(front, piece.words[binding])
+  rest = front[start..]
+
+  // In "shall log the fault and the time, shall halt…", a lone comma is what parts the clauses.
+  condition = words.find_role(rest, :condition)
+  if between_commas(rest) is [first, last] {
+    if last.size() == 0 or (condition else rest.size) < first.to { return true }
+  }
+
+  condition is some(at)
+    and (not is_plain_subject(rest[..at]) or may_be_in_condition(rest, piece.words[binding]))
 }
 
 fn exposed_words(piece: Piece, from: Int, to: Int) -> List<Word> {
@@ -52,23 +147,31 @@ fn between_commas(front: [Word]) -> List<Span> {
   pieces.between(0, commas, front.size)
 }
 
-// Whether some words are just adverbs, or go on from those as no subject would.
-fn is_phrase(all: [Word]) -> Bool {
-  start = after_adverbs(all)
-  start == all.size or opens_phrase(all, start)
+fn is_phrase(all: [Word]) -> Bool { after_adverbs(all) == all.size or opens_phrase(all) }
+
+fn opens_phrase(all: [Word]) -> Bool {
+  at = after_adverbs(all)
+  word = all.get(at) else return false
+  word.role is :condition | :limit
+    or word.lower is "thereafter" | "therefore"
+    or descriptions.after_preposition(all, at) is not none
 }
 
-fn opens_phrase(all: [Word], at: Int) -> Bool {
-  all[at].role is :condition | :limit or descriptions.after_preposition(all, at) is not none
+fn is_full_word(word: Word) -> Bool {
+  word.role == :plain
+    and not (word.is_number()
+      or lexicon.is_preposition(word.lower)
+      or lexicon.is_determiner(word.lower))
 }
 
 fn after_adverbs(all: [Word]) -> Int {
-  is_other = all.find_where(word => {
-    word.role is :condition | :limit
-      or not (lexicon.is_adverb(word.lower) or lexicon.is_rarer_adverb(word.lower))
-  })
+  all.find_where(word => not is_adverb(word)) else all.size
+}
 
-  is_other else all.size
+// The "not" of "not later than" and the "so" of "so long as" aren't adverbs.
+fn is_adverb(word: Word) -> Bool {
+  word.role is not :condition | :limit
+    and (lexicon.is_adverb(word.lower) or lexicon.is_rarer_adverb(word.lower))
 }
 
 // "Restart after reset shall" and "5 ms after reset shall" may have none.
@@ -92,7 +195,12 @@ fn may_be_in_condition(front: [Word], binding: Word) -> Bool {
 
 // In "and the current during start-up and shutdown shall", the clause may start at the first "and".
 fn may_continue_subject(piece: Piece, previous: Int, link: Span, front: [Word]) -> Bool {
-  is_plain = starts_noun(front) and not has_verb(front, counts_plurals: true)
+  is_plain = if opens_phrase(front) {
+    holds_subject(front)
+  } else {
+    starts_noun(front) and not has_verb(front, counts_plurals: true)
+  }
+
   if is_plain or piece.words[link.from].role == :separator { return false }
   piece.joints(previous + 1, link.from).any(joint => {
     earlier = exposed_words(piece, joint.to, link.from)
@@ -103,7 +211,8 @@ fn may_continue_subject(piece: Piece, previous: Int, link: Span, front: [Word]) 
 }
 
 fn starts_noun(all: [Word]) -> Bool {
-  lexicon.is_determiner(lower_at(all, 0)) or lexicon.is_pronoun(lower_at(all, 0))
+  first = lower_at(all, after_adverbs(all))
+  lexicon.is_determiner(first) or lexicon.is_pronoun(first)
 }
 
 // The "starts" of "the motor starts" looks just like a plural.

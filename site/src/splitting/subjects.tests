@@ -1,4 +1,4 @@
-import ./helpers { split, split_fully }
+import ./helpers { doubts, is_held, split, split_fully }
 
 test "a clause with only a phrase before its shall waits, and then takes the earlier subject" {
   source = "The bootloader shall verify the signature and if the check fails shall erase the image."
@@ -24,4 +24,87 @@ test "a clause with a subject after its phrase waits too, and keeps that subject
   expect split(source) == [source]
   expect split_fully(source)
     == ["The monitor shall sample the current.", "On reset the host shall clear the log."]
+}
+
+test "a phrase is taken to have no subject, whatever it opens with" {
+  phrase = each(
+    "on overcurrent",
+    "within 10 ms of a fault",
+    "no later than the next tick",
+    "by default",
+    "thereafter",
+    "therefore",
+    "if it fails",
+    "if hot and if wet",
+    "only if the key is not held",
+    "as soon as the link is up",
+    "provided that the link is up",
+    "each time the link drops",
+    "in the event that a task stalls",
+    "according to the plan",
+    "thus",
+  )
+  source = "The unit shall log{each(" and", ", and", " but")} {phrase} shall halt."
+  expect split(source) == [source] and doubts(source) == [:subject]
+  expect split_fully(source) == ["The unit shall log.", "The unit {phrase} shall halt."]
+}
+
+test "an article or an it that follows any other word is taken to start a subject" {
+  front = each(
+    "if hot it",
+    "if the check fails a timer",
+    "after that the host",
+    "thereafter an alarm",
+    "within 5 ms after reset the host",
+    "on reset the host and the target",
+  )
+  source = "The unit shall log the fault and the time at start-up and {front} shall start."
+  expect split(source) == [source] and doubts(source) == [:subject]
+  expect split_fully(source).last()?.lower_ascii() == "{front} shall start."
+}
+
+test "a phrase with no commas is kept as one between commas is" {
+  source = each(
+    "If hot, the unit shall log and* shall stop the motor and halt unless idle.",
+    "The fan shall spin and the unit shall log and* shall halt.",
+    "The unit shall log and* shall stop the motor and shall halt.",
+    "The unit is required to log but* is required to halt.",
+    "The unit shall:\n- log and* shall halt\n- hum",
+  )
+  phrase = each("on overcurrent", "if not idle", "within 2 ms")
+  expect split_fully(source.replace("*", " {phrase}"))
+    == split_fully(source.replace("*", ", {phrase},"))
+      .map(it => it.replace(", {phrase},", " {phrase}"))
+}
+
+test "a phrase that goes on from earlier words opens no clause" {
+  expect split("It shall run on ARM and on x86 and shall wait.").size == 2
+  expect split_fully("It shall run on ARM and on x86 and the host shall wait.")
+    == ["It shall run on ARM.", "It shall run on x86.", "The host shall wait."]
+  expect split_fully("It shall run on ARM and on x86 and tasks shall wait.").size == 3
+  expect split_fully("It shall stop, and the data in RAM and in flash shall be erased.")
+    == ["It shall stop.", "The data in RAM and in flash shall be erased."]
+  expect is_held("It shall stop and the data in RAM and in flash shall be erased.", :phrase)
+}
+
+test "a subject that the rule doesn't cover is still split off unasked" {
+  rest = each(
+    " and further requests",
+    " and thus the host",
+    " and, on reset, hosts",
+    " and in addition, hosts",
+    "; during boot interrupts",
+  )
+  found = split("The unit shall log{rest} shall wait.")
+  expect found.size == 2 and not found[1].contains("unit")
+}
+
+test "a phrase that lacks one comma, or is short and follows a semicolon, has no subject either" {
+  expect split_fully("The unit shall log and by default, shall halt.")
+    == ["The unit shall log.", "The unit by default, shall halt."]
+  expect split_fully("The unit shall log and, if hot, within 5 ms shall halt.")
+    == ["The unit shall log.", "The unit, if hot, within 5 ms shall halt."]
+  phrase = each("on reset", "if the check fails")
+  expect split_fully("The unit shall log; {phrase} shall halt.")
+    == ["The unit shall log.", "The unit {phrase} shall halt."]
 }

@@ -42,10 +42,16 @@ test "a timing that's plainly one duty's own doesn't stop a split" {
     "It shall log the fault and within 5 ms, stop the motor.",
     "It shall log the fault and shall stop the motor within 5 ms.",
     "It shall log the fault and notify the host, which replies within 5 ms.",
-    "Within 5 ms the fan shall stop and within 9 ms the pump shall start.",
   )
   found = split(source)
   expect found.size == 2 and found.count(wording => wording.contains("5 ms")) == 1
+}
+
+test "clauses that each open with a deadline can be split, and keep their own" {
+  source = "Within 5 ms the fan shall stop and within 9 ms the pump shall start."
+  expect split(source) == [source]
+  expect split_fully(source)
+    == ["Within 5 ms the fan shall stop.", "within 9 ms the pump shall start."]
 }
 
 test "an exception in the next sentence is shared" {

@@ -84,3 +84,14 @@ test "phrases after and, and descriptions, are shown with what they belong to" {
   expect tab.count(css("[role=switch]")) == 2
   expect tab.has_text(css(".held"), "A split could leave a duty without all of its condition.")
 }
+
+test "a clause that may have no subject waits for the engineer, who is told why" {
+  tab = pasted("The monitor shall sample the current and on overcurrent shall trip.")
+  expect tab.has_text(css(".doubt"), "whether a later clause has a subject of its own")
+  expect listed(tab).size == 1
+  tab.click("Split 2 clauses: shall sample the current / on overcurrent shall trip")
+  expect listed(tab) == [
+    "REQ-001 The monitor shall sample the current.",
+    "REQ-002 The monitor on overcurrent shall trip.",
+  ]
+}

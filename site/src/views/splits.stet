@@ -72,4 +72,5 @@ table reason_to_doubt(doubt: Doubt) -> Str {
   :pronoun   => "A later part refers back to an earlier one."
   :reach     => "The shared words may belong to just one part."
   :amount    => "The closing limit may be meant for every part, and a split leaves it with the last."
+  :subject   => "It isn’t clear whether a later clause has a subject of its own."
 }
