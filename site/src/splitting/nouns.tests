@@ -62,3 +62,40 @@ test "a long series needs no articles" {
 test "the comma after a verb with no object isn't split off as one" {
   expect is_held("It shall halt, and idle, unless the key is held.", :tangled)
 }
+
+test "what an object contains is only split on request, and stays in that object" {
+  source = "The monitor shall send a report containing the time and the cause and raise an alarm."
+  expect split(source) == [
+    "The monitor shall send a report containing the time and the cause.",
+    "The monitor shall raise an alarm.",
+  ]
+  expect split_fully(source) == [
+    "The monitor shall send a report containing the time.",
+    "The monitor shall send a report containing the cause.",
+    "The monitor shall raise an alarm.",
+  ]
+}
+
+test "objects stay whole by default, whichever of them has the contents" {
+  source = each(
+    "It shall reject a frame containing a bad checksum and a valid header.",
+    "The kernel shall support common buses including CAN, SPI and I2C.",
+    "The supplier shall deliver the source code and a manual describing the interface and the "
+      + "error codes.",
+  )
+  expect split(source) == [source]
+}
+
+test "other words that end in ing don't stop a split" {
+  expect split("The kernel shall encrypt the log and the configuration using the device key.") == [
+    "The kernel shall encrypt the log using the device key.",
+    "The kernel shall encrypt the configuration using the device key.",
+  ]
+  source = each(
+    "The supplier shall deliver the operating system and the test results.",
+    "It shall bring the pump and the fan.",
+    "It shall send a log (containing the time) and the status.",
+    "After receiving the frame, it shall log the time and the cause.",
+  )
+  expect split(source).size == 2
+}
