@@ -452,6 +452,52 @@ test "a description stays whole with its object, and is in no other requirement"
   }
 }
 
+const containing_words: List<Text> = [
+  "including", "containing", "comprising", "listing", "describing", "using", "summarizing",
+]
+
+// Every item has "detail" in it.
+const contents_series: List<Text> = [
+  "the detail0 and the detail1",
+  "a detail0, an extra detail1 and a detail2",
+  "its detail0, and its detail1",
+  "their detail0 of the day and the detail1",
+  "the detail0 from the disk and the detail1 from the bus",
+  "an old detail0 and a detail1, such as detail2",
+]
+
+// The contents go at the star. In all but the last two, they're in the first object.
+const containers: List<Text> = [
+  "It shall provide the things*.",
+  "It shall send the things* to the host if idle.",
+  "It shall send to the host the things*.",
+  "It shall log the fault and provide the things*, and raise an alarm.",
+  "It shall provide the things* within 2 kg.",
+  "It shall hum, and the host shall, by default, provide the things*.",
+  "It shall provide:\n- the things*\n- queues",
+  "It shall provide the time and the things*.",
+  "It shall provide queues, timers and things*.",
+]
+
+test "what an object contains is never split unasked, and isn't parted from a first object" (
+  sentence: u8,
+  word: u8,
+  series: u8,
+  switches: u8,
+) {
+  container = "things {pick(containing_words, word)} "
+  contents = pick(contents_series, series)
+  source = pick(containers, sentence).replace("things*", container + contents)
+  expect split(source)
+      .filter(it => it.contains("detail"))
+      .map(it => it.contains(container + contents))
+    == [true]
+  if sentence % containers.size >= containers.size - 2 { return }
+  for wording in split_by(source, switches) {
+    expect wording.contains("detail") == wording.contains(container)
+  }
+}
+
 // A sentence has one of each, in this order.
 const starts: List<Text> = [
   "It shall",
