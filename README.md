@@ -74,7 +74,11 @@ Below, a requirement's *sentence* is all that's outside any list, along with its
 **A phrase that describes an object is never a requirement by itself.** Among objects, a phrase after a comma describes the object before it if it opens with "including", "namely", "like", "especially", "in particular", "other than", "apart from" or "which". So does one that opens with a preposition, unless the first object does too, as in "run on ARM, on RISC-V and on x86". It stays whole with its object, as an example does, and later objects stay with it. The sentence's other duties are still split off.
 - Proved: however the switches are set, a split within a sentence gives a piece the whole of a description that was found if it gives it the word before, and otherwise none of it.
 - Only tested: finding a description and where it ends, and that the other duties are split off.
-- Limits: it ends much as an example does, so a verb that isn't plainly the next duty stays with it. Earlier objects are split off only if an "and" comes before the described one. That split starts switched off if the phrase has a preposition that may be meant for them all, as in "send the log and the status, to the host", which an opening "with" isn't taken to be. The simple rule misreads "run on ARM, with an MMU, and on x86", and doesn't cover "buses including CAN", which has no comma. The rules above come first. So a preposition that's read as a condition or leads up to a limit ("on reset", "for each task", "without", "to within 2 kg") is treated as before. An "or" or a condition in a description keeps the sentence whole. An amount in one starts the split switched off, or keeps the sentence whole if the object is shared. A bulleted list after "including" is still expanded, but one after "other than" or "apart from" stays whole.
+- Limits: it ends much as an example does, so a verb that isn't plainly the next duty stays with it. Earlier objects are split off only if an "and" comes before the described one. That split starts switched off if the phrase has a preposition that may be meant for them all, as in "send the log and the status, to the host", which an opening "with" isn't taken to be. The simple rule misreads "run on ARM, with an MMU, and on x86", and leaves "buses including CAN", which has no comma, to the next rule. The rules above come first. So a preposition that's read as a condition or leads up to a limit ("on reset", "for each task", "without", "to within 2 kg") is treated as before. An "or" or a condition in a description keeps the sentence whole. An amount in one starts the split switched off, or keeps the sentence whole if the object is shared. A bulleted list after "including" is still expanded, but one after "other than" or "apart from" stays whole.
+
+**What an object contains is never split off unasked.** That covers "including", "containing" and "comprising", and any other word that ends in "ing" and is followed by "a", "an", "the", "its" or "their", other than the duty's own verb. If such a word has no comma just before it, and an "and" between objects comes after it, the split of those objects starts switched off, and says why. Switched on, where the word is in the first object, each piece keeps the words up to it and the word itself: "a report containing the time", "a report containing the cause". The sentence's other duties are still split off.
+- Only tested: all of this, on drawn sentences too.
+- Limits: the word has to be among the objects, so one in a subject, a condition, brackets or a list's lead-in doesn't count. Nor does "listing faults", which has no article. Switched on, a word in a later object shares nothing, so its last items become objects, and one in the first object goes to every piece even if the objects were separate. The older rules come first. So "the log using the key and the image using the token" gives each its own, contents that look like verbs ("including start and halt") are read as duties, and a split that was in doubt for a closing limit, an order or a word such as "both" gives that reason.
 
 **A retired identifier is never given to a different requirement, and an unchanged requirement keeps its own.**
 - Proved: whatever is done to a specification, a retired identifier can come back only for the very same wording under the same heading, and an issued edition never changes. No two requirements of an edition are given the same identifier. A row of the checklist is passed only if a pass was recorded for its present wording and heading.

@@ -25,8 +25,9 @@ pub fn propose_objects(piece: Piece) -> Proposal? {
   if piece.has(Span { from: start, to: last.from }, "between") { return none }
 
   // In "the log to the disk and the status to the host", each object is complete as it stands.
-  are_complete = has_preposition(piece.at(first)) and has_preposition(piece.at(last))
-  head = if are_complete { start } else { after_shared_start(all, first) }
+  from = contents_start(piece, first, last) else start
+  are_complete = has_preposition(all[from..first.to]) and has_preposition(piece.at(last))
+  head = if are_complete or from > start { from } else { after_shared_start(all, first) }
   tail = if are_complete { end } else { before_shared_end(all, last, all[head..first.to]) }
   fork = Fork { kind: :objects, head, branches: pieces.between(head, cuts, tail), tail }
   Proposal { fork, doubt: doubt_about(piece, fork, Span { from: start - 1, to: end }) }
@@ -70,6 +71,23 @@ fn starts_complement(word: Word) -> Bool {
   lexicon.is_preposition(word.lower) or word.lower is "that" | "which"
 }
 
+// "A report containing the time" or "a manual describing the interface"
+fn opens_contents(all: [Word], at: Int) -> Bool {
+  has_article = lower_at(all, at + 1) is "a" | "an" | "the" | "its" | "their"
+  lower_at(all, at - 1) != ","
+    and (all[at].lower is "including" | "containing" | "comprising"
+      or (all[at].lower.ends_with("ing") and has_article))
+}
+
+// In "a report containing the time and the cause", the series starts after "containing". It doesn't
+// start after a preposition that the last object repeats, as "using" may be.
+fn contents_start(piece: Piece, first: Span, last: Span) -> Int? {
+  all = piece.words
+  at = try piece.exposed(first.from, first.to - 1).last_where(at => opens_contents(all, at))
+  is_repeated = lexicon.is_preposition(all[at].lower) and piece.has(last, all[at].lower)
+  if is_repeated { none } else { at + 1 }
+}
+
 // In "send the log to the host and the disk", the series starts after "to".
 fn after_shared_start(all: [Word], first: Span) -> Int {
   first.from + (all[first.from..first.to - 1].find_last_where(starts_complement) else -1) + 1
@@ -94,6 +112,11 @@ fn before_shared_end(all: [Word], last: Span, first: [Word]) -> Int {
 fn doubt_about(piece: Piece, fork: Fork, predicate: Span) -> Doubt? {
   all = piece.words
   if piece.at(predicate).any(word => lexicon.is_collective(word.lower)) { return :together }
+  last = fork.branches[fork.branches.size - 1]
+  if piece.exposed(predicate.from + 1, last.from).any(at => opens_contents(all, at)) {
+    return :contents
+  }
+
   if fork.head > predicate.from + 1 or lower_at(all, fork.tail) is "of" | "that" | "which" {
     return :reach
   }

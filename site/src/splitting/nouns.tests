@@ -86,6 +86,28 @@ test "objects stay whole by default, whichever of them has the contents" {
   expect split(source) == [source]
 }
 
+test "each of the contents gets the words before them, and a shared ending" {
+  source = "It shall send a report containing the time and the cause to the host."
+  expect doubts(source) == [:contents]
+  expect split_fully(source) == [
+    "It shall send a report containing the time to the host.",
+    "It shall send a report containing the cause to the host.",
+  ]
+  expect split_fully("It shall support buses including CAN, SPI and I2C.")
+    == ["CAN", "SPI", "I2C"].map(bus => "It shall support buses including {bus}.")
+  expect split_fully("It shall send a list naming the time of day and the cause of the reset.") == [
+    "It shall send a list naming the time of day.",
+    "It shall send a list naming the cause of the reset.",
+  ]
+}
+
+test "objects that each have a using of their own keep it" {
+  source = "It shall sign the log using the key and the image using the token."
+  expect doubts(source) == [:contents]
+  expect split_fully(source)
+    == ["It shall sign the log using the key.", "It shall sign the image using the token."]
+}
+
 test "other words that end in ing don't stop a split" {
   expect split("The kernel shall encrypt the log and the configuration using the device key.") == [
     "The kernel shall encrypt the log using the device key.",

@@ -14,7 +14,7 @@ pub data Piece {
 }
 
 // Why a fork that's safe may still be the wrong reading.
-pub type Doubt = ambiguous | together | order | pronoun | reach | amount | subject
+pub type Doubt = ambiguous | together | order | pronoun | reach | amount | subject | contents
 
 pub data Proposal { fork: Fork, doubt: Doubt? = none }
 

@@ -95,3 +95,14 @@ test "a clause that may have no subject waits for the engineer, who is told why"
     "REQ-002 The monitor on overcurrent shall trip.",
   ]
 }
+
+test "what an object contains waits for the engineer, who is told why" {
+  tab = pasted("It shall reject a frame containing a bad checksum and a valid header.")
+  expect tab.has_text(css(".doubt"), "what one object contains")
+  expect listed(tab).size == 1
+  tab.click("Split 2 objects: a bad checksum / a valid header")
+  expect listed(tab) == [
+    "REQ-001 It shall reject a frame containing a bad checksum.",
+    "REQ-002 It shall reject a frame containing a valid header.",
+  ]
+}

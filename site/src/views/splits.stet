@@ -73,4 +73,5 @@ table reason_to_doubt(doubt: Doubt) -> Str {
   :reach     => "The shared words may belong to just one part."
   :amount    => "The closing limit may be meant for every part, and a split leaves it with the last."
   :subject   => "It isn’t clear whether a later clause has a subject of its own."
+  :contents  => "The “and” may be joining what one object contains, and not two objects."
 }
