@@ -36,9 +36,9 @@ Below, a requirement's *sentence* is all that's outside any list, along with its
 - Only tested: telling the kinds of condition apart, that the words after a condition's first go with it, that an "and" inside a condition isn't cut, and that "shall not A and B", "only A and B" and a list of conditions stay whole.
 - Limits: two conditions that say when are taken to be rivals, so "log the fault during boot and halt if the key is held" gives each duty one. An "and" is taken to be inside an "if" if a plural or a verb such as "misses" suggests it, and the "if" isn't repeated. So "halt if tasks overrun and miss the tick when busy" stays whole, but with a second "if" it's split.
 
-**No requirement gets a later clause's binding word without that clause's subject.** A condition between a clause's own subject and its binding word belongs to that subject, and earlier clauses go without it. So "the pump shall stop and the current during start-up shall be low" gives "The pump shall stop". Where it's unclear that a subject is there, the sentence stays whole.
+**No requirement gets a later clause's binding word without that clause's subject,** as far as the words show one. The limits here and under the next rule say where they don't. A condition between a clause's own subject and its binding word belongs to that subject, and earlier clauses go without it. So "the pump shall stop and the current during start-up shall be low" gives "The pump shall stop". Where it's unclear that a subject is there, the sentence stays whole.
 - Proved of each split between clauses: every piece has a binding word to itself. If nothing before that could be a subject, then no earlier clause had a subject to itself either, so it's among the words that they share. A binding word in a shared ending, other than in an example or a description, comes with a subject of its own, if any later clause has one.
-- Only tested: where a clause starts, and whether the words before its binding word really are a subject. The proof takes any word for one, other than an adverb or a phrase that was found after "and". Drawn sentences of up to four clauses are checked by how they were built.
+- Only tested: where a clause starts, that a binding word isn't a condition's own, and whether the words before its binding word really are a subject. The proof takes any word for one, other than an adverb or a phrase that was found after "and". Drawn sentences of up to four clauses are checked by how they were built.
 - Limits: a subject is unclear if it could be a verb or a delay ("and restart after reset shall", "and 5 ms after reset shall"), or if the binding word could be the condition's own ("and the time when the host must wait"), or if a lone comma follows it ("and the time, shall"). The sentence also stays whole if the condition has an "and" in it and isn't between commas, or if another subject's clause follows. A subject with an "and" in it can still be cut there, by a split that starts switched off.
 
 **A clause that opens with a phrase and no comma is never split off unasked.** That covers the words between "and" or "but" and the next binding word, if they have no comma and open with a condition, a limit, a preposition, "thereafter" or "therefore", after any adverbs. The split starts switched off, and says why. Switched on, the piece takes the earlier subject, and the phrase is kept as one between commas is: "The bootloader if the check fails shall erase the image". But if those words have a "the", "a", "an" or "it" that follows neither a preposition nor the words that open a condition or a limit, they're taken to hold a subject of their own: "On reset the host shall clear the log".

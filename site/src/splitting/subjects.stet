@@ -105,7 +105,9 @@ pub fn goes_on_with_earlier(
   // Otherwise the clause has to be able to start at the last link.
   last = piece.at(stretches[links.size])
   is_plural = lower_at(last, last.size - 1).ends_with("s")
-  if n + 1 == links.size or not (starts_noun(last) or opens_phrase(last) or is_plural) { return false }
+  if n + 1 == links.size or not (starts_noun(last) or opens_phrase(last) or is_plural) {
+    return false
+  }
 
   // "Run on ARM and on x86 and the host shall"
   if repeats and not holds_subject(phrase) { return true }
@@ -164,9 +166,7 @@ fn is_full_word(word: Word) -> Bool {
       or lexicon.is_determiner(word.lower))
 }
 
-fn after_adverbs(all: [Word]) -> Int {
-  all.find_where(word => not is_adverb(word)) else all.size
-}
+fn after_adverbs(all: [Word]) -> Int { all.find_where(word => not is_adverb(word)) else all.size }
 
 // The "not" of "not later than" and the "so" of "so long as" aren't adverbs.
 fn is_adverb(word: Word) -> Bool {
