@@ -86,3 +86,10 @@ test "a long specification keeps every identifier when it's turned upside down" 
   expect kept.in_force()[0].id == 1998
   expect last_changes(kept).count(change => change.ends_with("unchanged")) == 2000
 }
+
+test "the same words under the same subheading of another chapter are another requirement" {
+  fan = "1 Fan\n1.1 Timing\nIt shall stop within 5 ms.\n"
+  pump = "2 Pump\n2.1 Timing\nIt shall stop within 5 ms.\n"
+  expect last_changes(after([fan + pump, pump])) == ["1 unchanged", "0 retired"]
+  expect last_changes(after([fan, "It shall hum.", pump])) == ["2 added", "1 retired"]
+}
