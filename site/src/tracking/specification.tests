@@ -93,3 +93,44 @@ test "the same words under the same subheading of another chapter are another re
   expect last_changes(after([fan + pump, pump])) == ["1 unchanged", "0 retired"]
   expect last_changes(after([fan, "It shall hum.", pump])) == ["2 added", "1 retired"]
 }
+
+type Numbering = numbers | zeros | bare_subheadings | markdown
+
+// Every chapter has the same subheading and the same words. Chapters are numbered as they come.
+fn chapters_text(units: [Bool], numbering: Numbering) -> Text {
+  var text = if numbering == :markdown { "# Title\n" } else { "Title\n\n" }, number = 0
+  for unit, is_present in units {
+    if not is_present { continue }
+    number += 1
+    text.add(match numbering {
+      :numbers => "{number}. Unit{unit}\n{number}.1 Timing\n"
+      :zeros => "{number}.0 Unit{unit}\n{number}.1 Timing\n"
+      :bare_subheadings => "{number} Unit{unit}\n\nTiming\n\n"
+      :markdown => "## Unit{unit}\n### Timing\n"
+    })
+
+    text.add("It shall stop.\n\n")
+  }
+
+  text
+}
+
+test "a pass never shows under a chapter that wasn't tested, and a chapter keeps its identifier" (
+  chapters: List<(Bool, Bool, Bool)>,
+  numbering: Numbering,
+) {
+  var kept = Specification(), ids = Map<Int, Int>()
+  for (first, second, third) in chapters.first_items(5) {
+    units = [first, second, third]
+    present = [0, 1, 2].filter(unit => units[unit])
+    kept.paste(chapters_text(units, numbering))
+    kept.issue()
+    rows = checklist.rows(kept.in_force(), kept.log)
+    for n, unit in present {
+      if unit == 0 { kept.log.mark(rows[n], :passed) } else { expect rows[n].status != :passed }
+      if ids.get(unit) is some(id) { expect rows[n].id == id }
+    }
+
+    ids = Map.of(List.filled_by(present.size, n => n), n => (present[n], rows[n].id))
+  }
+}
