@@ -84,13 +84,14 @@ Below, a requirement's *sentence* is all that's outside any list, along with its
 - Proved: whatever is done to a specification, a retired identifier can come back only for the very same wording under the same heading, and an issued edition never changes. No two requirements of an edition are given the same identifier. A row of the checklist is passed only if a pass was recorded for its present wording and heading.
 - Proved: a requirement with the same wording under the same heading keeps its identifier in the next edition, whatever matches the engineer overrules. If a heading has one wording twice, the twins may change places. That rests on the identifiers in force being just those of the last edition. Nothing that's done to a specification upsets that, and a backup in which it isn't so is refused, but what's already in the browser's storage is trusted.
 - Only tested: that the same sentence gives the same wording again, that a requirement which moves to another heading keeps its identifier, which rewordings count as the same requirement, and saving, backups and all that the page draws.
+- A requirement's *heading* is all the headings that it's under, as in "Fan › Timing", going by their numbers or their Markdown levels. One with neither is under the last numbered one, and the document's title is left out. Finding them is only tested, and so is that a result outlasts a newer version of the page naming the same headings differently.
 - The rule is about one saved specification. A restored backup is a separate copy that numbers on from where it was made, and if two tabs save at the same instant, the later save wins.
 
 ## The code
 
 | In site/src | |
 |-|-|
-| reading/ | Text into words, roles, lists, passages, kinds of condition, limits and vague timing |
+| reading/ | Text into words, roles, lists, passages, headings, kinds of condition, limits and vague timing |
 | splitting/ | Finding asides, openers, examples, descriptions and subjects, the proposals, and forks.stet and audit.stet, which decide. promises.stet says what's proved of one split, and guarantees.stet of the final pieces |
 | tracking/ | The register, matching, editions, the checklist and exports |
 | analysis.stet, highlights.stet | Running the stages, and coloring what they found |

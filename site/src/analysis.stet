@@ -1,6 +1,6 @@
 // Runs every stage over a whole text.
+import ./reading/outline
 import ./reading/passages { Passage }
-import ./reading/quoting
 import ./reading/timing { Vague }
 import ./splitting/breakdown { Choices, Split }
 import ./splitting/guarantees
@@ -10,7 +10,7 @@ import ./splitting/pieces { Piece }
 pub data Finding {
   key index: Int,
   passage: Passage,
-  // The heading that it's under, and the nearest number that the customer gave.
+  // The headings that it's under, and the nearest number that the customer gave.
   section: Text,
   clause: Text,
   pieces: List<Piece>,
@@ -42,18 +42,19 @@ pub fn analyze(source: Str, choices: Choices) -> List<Finding> {
     }
   }
 
-  var findings = List<Finding>(), section = "", clause = "", offset = 0
-  for index, passage in passages.read(source) {
+  all = passages.read(source)
+  sections = outline.sections(source, all)
+  var findings = List<Finding>(), clause = "", offset = 0
+  for index, passage in all {
     invariant are_counted(findings) and offset == findings.sum(earlier => earlier.pieces.size)
 
-    if passage.is_heading { section = quoting.plain_text(source, passage.words) }
     if passage.is_heading or passage.label.bytes.any(c => c.is_digit()) { clause = passage.label }
     found = breakdown.break_down(source, passage.words, choices)
     vague = if found.pieces.is_empty() { List<Vague>() } else { timing.find_vague(passage.words) }
     findings.push(Finding {
       index,
       passage: Passage { ..passage, words: found.words },
-      section,
+      section: sections[index],
       clause,
       pieces: found.pieces,
       splits: found.splits,

@@ -1,3 +1,4 @@
+import ./reading/quoting
 import ./samples/samples
 
 fn wordings(finding: Finding) -> List<Text> {

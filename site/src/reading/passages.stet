@@ -11,6 +11,8 @@ pub data Passage {
   marker: List<Word> = [],
   words: List<Word>,
   is_heading: Bool = false,
+  // How many "#" signs a Markdown heading starts with.
+  level: Int = 0,
 }
 
 pub fn read(source: Str) -> List<Passage> {
@@ -20,7 +22,8 @@ pub fn read(source: Str) -> List<Passage> {
     label = quoting.plain_text(source, marker)
     if block.is_heading {
       title = block.words.filter(word => word.lower != "#")
-      passages.push(Passage { label, marker, words: title, is_heading: true })
+      level = block.words.find_where(word => word.lower != "#") else 0
+      passages.push(Passage { label, marker, words: title, is_heading: true, level })
       continue
     }
 

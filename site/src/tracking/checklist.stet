@@ -4,6 +4,7 @@ import json { Json }
 import ../reading/roles { Force }
 import ./editions { Numbered }
 import ./register
+import ./requirements { Requirement }
 
 // A result only counts for the words that were tested, so those are kept with it.
 pub data Verdict is Json { has_passed: Bool, wording: Text, section: Text }
@@ -78,5 +79,16 @@ pub fn TestLog.mark(edit self, row: Row, status: Status) {
     }
   } else {
     _ = @verdicts.swap_remove(row.id)
+  }
+}
+
+// A newer version of the page may name an issued requirement's headings differently, which mustn't
+// make its result lapse. `reread` is what this version finds in the same text.
+pub fn TestLog.follow_headings(edit self, items: [Numbered], reread: [Requirement]) {
+  sections = Map.of(reread, it => ((it.wording, it.spans.first()), it.section))
+  for item in items {
+    was = item.requirement
+    section = sections.get((was.wording, was.spans.first())) else continue
+    if status_of(item, self) is :passed | :failed { @verdicts[item.id].section = section }
   }
 }

@@ -153,10 +153,15 @@ pub fn Specification.issue(edit self) {
     or (@issued.last() is some(it) and is_edition_of(it, old @working_draft()))
 
   draft = @working_draft()
-  found = requirements.gather(draft.text, analysis.analyze(draft.text, draft.choices))
+  found = found_in(draft)
   if not @has_more_to_issue(found) { return }
+  if @issued.last() is some(last) { @log.follow_headings(last.items, found_in(@as_issued())) }
   @issued.push(number(edit @identifiers, draft, found))
   @draft = none
+}
+
+fn found_in(draft: Draft) -> List<Requirement> {
+  requirements.gather(draft.text, analysis.analyze(draft.text, draft.choices))
 }
 
 spec fn is_edition_of(edition: Edition, draft: Draft) -> Bool {

@@ -134,3 +134,19 @@ test "a pass never shows under a chapter that wasn't tested, and a chapter keeps
     ids = Map.of(List.filled_by(present.size, n => n), n => (present[n], rows[n].id))
   }
 }
+
+test "results that were recorded under just the nearest heading stay with their own chapters" {
+  (fan, pump) = ("1 Fan\n1.1 Timing\nIt shall stop.\n", "2 Pump\n2.1 Timing\nIt shall stop.\n")
+  var tested = after([fan + pump])
+  rows = checklist.rows(tested.in_force(), tested.log)
+  tested.log.mark(rows[0], :passed)
+  tested.log.mark(rows[1], :failed)
+  earlier = json.encode(tested).replace("Fan › ", "").replace("Pump › ", "")
+  var kept = from_backup(earlier) else panic("the backup is sound")
+  (text, statuses): (Text, List<Text>) =
+    each((fan + pump, ["passed", "failed"]), (pump, ["retest"]))
+  kept.paste(text)
+  kept.issue()
+  expect kept.issued.size == 2
+  expect checklist.rows(kept.in_force(), kept.log).map(row => "{row.status.name}") == statuses
+}
