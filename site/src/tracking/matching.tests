@@ -85,3 +85,10 @@ test "through any run of editions, survivors keep their identifiers and retired 
     for n, id in ids { in_force[sentences[n]] = id }
   }
 }
+
+test "a reworded requirement doesn't take the identifier of its like under another heading" {
+  expect ids_after(
+    "Fan\nIt shall stop within 5 ms.\nPump\nIt shall stop within 5 ms.",
+    "Pump\nIt shall stop within 2 ms.",
+  ) == [1]
+}
