@@ -92,3 +92,15 @@ test "a reworded requirement doesn't take the identifier of its like under anoth
     "Pump\nIt shall stop within 2 ms.",
   ) == [1]
 }
+
+test "a heading that's in both editions keeps its identifier, however the figures are reworded" (
+  before: Map<Few, Few>,
+  after: Map<Few, Few>,
+) {
+  first = before.map((unit, limit) => "Unit{unit}\nIt shall stop in {limit} ms.\n").join("")
+  second = after.map((unit, limit) => "Unit{unit}\nIt must stop in {limit} ms.\n").join("")
+  ids = ids_after(first, second)
+  for n, unit in after.keys() {
+    if before.keys().find(unit) is some(id) { expect ids[n] == id }
+  }
+}
