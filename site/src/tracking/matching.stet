@@ -156,7 +156,8 @@ fn pair_lookalikes(
     }
   }
 
-  var candidates = List<(Int, Int, Int)>()
+  // One under the same heading goes first, since many headings can have nearly the same words.
+  var candidates = List<(Bool, Int, Int, Int)>()
   for n, requirement in edition {
     if leaving.is_empty() or pairing.ids[n] is not none or rulings.has(requirement.wording) {
       continue
@@ -165,11 +166,12 @@ fn pair_lookalikes(
     arriving = gist(requirement)
     for (id, other) in leaving {
       score = likeness(arriving, other)
-      if score >= least_likeness { candidates.push((-score, n, id)) }
+      if score < least_likeness { continue }
+      candidates.push((entries[id].requirement.section != requirement.section, -score, n, id))
     }
   }
 
-  for (_, n, id) in candidates.sorted() { pairing.offer(n, id) }
+  for (_, _, n, id) in candidates.sorted() { pairing.offer(n, id) }
 }
 
 // The words that say something, in all of a requirement and in what it asks for.
