@@ -44,3 +44,11 @@ test "an earlier edition's changes can be looked up" {
   expect tab.is_visible("It was under no heading, and is now under “Fan”.")
   expect tab.count(css(".ruling button")) == 0
 }
+
+test "overruling a match leaves the same wording under another heading alone" {
+  tab = issued("Fan\nIt shall stop within 5 s.\nPump\nIt shall stop within 5 s.")
+  revise(tab, "Fan\nIt shall stop within 4 s.\nPump\nIt shall stop within 4 s.")
+  tab.click("Not the same requirement as REQ-001")
+  expect tab.texts(css(".change .id, .change .badge"))
+    == ["REQ-002", "Reworded", "REQ-003", "New", "REQ-001", "Retired"]
+}

@@ -72,3 +72,12 @@ test "an edition that was split by earlier rules stays as issued, and the new re
   expect tab.has_text(css(".checklist"), "It shall hum no more than 5 W.")
   expect tab.has_text(css(".checklist"), "It shall use no more than 5 W.")
 }
+
+test "a match can be overruled in a draft that only comes of a new reading" {
+  tab = open_tab("/")
+  drop(tab, "backup.json", earlier_backup())
+  tab.click("Changes")
+  expect tab.count(css(".fate-reworded")) == 1
+  tab.click(css(".fate-reworded button"))
+  expect tab.texts(css(".tally")) == ["1 new · 2 retired"]
+}
