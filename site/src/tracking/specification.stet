@@ -134,6 +134,9 @@ pub fn Specification.choose(edit self, split: Str, choice: Bool?) {
 
 // Rules that a wording is the requirement with this identifier, or with none, that it's a new one.
 pub fn Specification.rule(edit self, wording: Str, id: Int?) {
+  claim @working_draft().rulings.get(wording) == some(id)
+  claim @working_draft().text == (old @working_draft()).text
+
   if edit @draft is some(draft) {
     draft.rulings.retain((_, other) => other is none or other != id)
     draft.rulings[wording] = id
