@@ -5,7 +5,8 @@ import ./analysis
 import ./splitting/breakdown { Split }
 import ./tracking/checklist { Row, Status }
 import ./tracking/editions
-import ./tracking/requirements
+import ./tracking/matching
+import ./tracking/requirements { Requirement }
 import ./tracking/specification { Specification }
 
 live saved = storage.records<Specification>("specifications")
@@ -87,7 +88,9 @@ pub fn revise(title: Str, text: Str) {
   })
 }
 
-pub fn rule(wording: Str, id: Int?) { @saved.change(@open_key, it => it.rule(wording, id)) }
+pub fn rule(requirement: Requirement, id: Int?) {
+  @saved.change(@open_key, it => it.rule(matching.ruling_key(requirement), id))
+}
 
 pub fn discard_draft() { @saved.change(@open_key, it => it.discard_draft()) }
 

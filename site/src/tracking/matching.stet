@@ -5,8 +5,18 @@ import ../reading/words
 import ./register { Entry }
 import ./requirements { Requirement }
 
-// What the engineer has said about a wording: that it has this identifier, or that it's new.
+// What the engineer has said about a requirement: that it has this identifier, or that it's new.
 pub type Rulings = Map<Text, Int?>
+
+pub fn ruling_key(requirement: Requirement) -> Text {
+  "{requirement.section}\n{requirement.wording}"
+}
+
+// A draft that an earlier version of the page saved has its rulings by wording alone.
+fn ruling_on(requirement: Requirement, rulings: Rulings) -> Int?? {
+  key = ruling_key(requirement)
+  if rulings.has(key) { rulings.get(key) } else { rulings.get(requirement.wording) }
+}
 
 // How alike two wordings have to be, as a percentage, to be taken for one requirement.
 const least_likeness = 55
@@ -69,7 +79,7 @@ pub fn propose(entries: [Entry], edition: [Requirement], rulings: Rulings) -> Li
     // The later passes only fill gaps.
     invariant extends(unchanged, pairing.ids)
 
-    if rulings.get(requirement.wording) is some(some(id)) and entries.get(id)?.is_retired == false {
+    if ruling_on(requirement, rulings) is some(some(id)) and entries.get(id)?.is_retired == false {
       pairing.offer(n, id)
     }
   }
@@ -78,7 +88,7 @@ pub fn propose(entries: [Entry], edition: [Requirement], rulings: Rulings) -> Li
     invariant extends(unchanged, pairing.ids)
 
     is_back = entries[id].requirement.is_same_as(edition[n])
-    has_moved = not entries[id].is_retired and not rulings.has(edition[n].wording)
+    has_moved = not entries[id].is_retired and ruling_on(edition[n], rulings) is none
     if is_back or has_moved { pairing.offer(n, id) }
   }
 
@@ -159,10 +169,8 @@ fn pair_lookalikes(
   // One under the same heading goes first, since many headings can have nearly the same words.
   var candidates = List<(Bool, Int, Int, Int)>()
   for n, requirement in edition {
-    if leaving.is_empty() or pairing.ids[n] is not none or rulings.has(requirement.wording) {
-      continue
-    }
-
+    is_settled = pairing.ids[n] is not none or ruling_on(requirement, rulings) is not none
+    if leaving.is_empty() or is_settled { continue }
     arriving = gist(requirement)
     for (id, other) in leaving {
       score = likeness(arriving, other)

@@ -132,15 +132,16 @@ pub fn Specification.choose(edit self, split: Str, choice: Bool?) {
   @set_draft(draft)
 }
 
-// Rules that a wording is the requirement with this identifier, or with none, that it's a new one.
-pub fn Specification.rule(edit self, wording: Str, id: Int?) {
-  claim @working_draft().rulings.get(wording) == some(id)
+// Rules that a requirement has this identifier, or with none, that it's a new one. `key` is from
+// `matching.ruling_key`.
+pub fn Specification.rule(edit self, key: Str, id: Int?) {
+  claim @working_draft().rulings.get(key) == some(id)
   claim @working_draft().text == (old @working_draft()).text
 
-  if edit @draft is some(draft) {
-    draft.rulings.retain((_, other) => other is none or other != id)
-    draft.rulings[wording] = id
-  }
+  var draft = @working_draft()
+  draft.rulings.retain((_, other) => other is none or other != id)
+  draft.rulings[key] = id
+  @draft = draft
 }
 
 pub fn Specification.discard_draft(edit self) { @draft = none }

@@ -90,13 +90,12 @@ fn heading(section: Str) -> Text {
 
 view Ruling(change: Change, retiring: [Change]) {
   name = register.label(change.id)
-  wording = change.requirement.wording
 
   if change.fate is :reworded | :moved {
     <button
       class="small"
       aria-label="Not the same requirement as {name}"
-      on.click={desk.rule(wording, none)}
+      on.click={desk.rule(change.requirement, none)}
     >
       "Not the same requirement"
     </button>
@@ -104,7 +103,7 @@ view Ruling(change: Change, retiring: [Change]) {
     <menus.Menu class="small" aria-label="{name} is a rewording of" popup_class="candidates">
       view label() { "It’s a rewording of…" }
       for other in retiring {
-        <menus.MenuItem on.click={desk.rule(wording, other.id)}>
+        <menus.MenuItem on.click={desk.rule(change.requirement, other.id)}>
           "{register.label(other.id)} {other.requirement.wording}"
         </menus.MenuItem>
       }
