@@ -1,5 +1,6 @@
 // Tells what kind of condition a word such as "if" starts.
-import ./words { Word }
+import ./limits
+import ./words { Word, lower_at }
 
 pub type Sense =
   | trigger    // It says when a duty applies: "if hot", "during boot".
@@ -45,4 +46,23 @@ table is_hedge(lower: Str) -> Bool {
   "possible" or "practicable" or "practical" or "feasible" or "appropriate" or "applicable" => true
   "necessary" or "needed" or "required" => true
   else                                  => false
+}
+
+// Whether the word before a condition changes what it says, as in "never when idle", "other than
+// during boot" and "5 ms after reset".
+pub fn is_modified(all: [Word], at: Int) -> Bool {
+  before = all.get(at - 1) else return false
+  match before.lower {
+    "only" | "even" | "just" | "solely" | "exclusively" | "than" | "latest" | "earliest" => true
+    "from" | "of" => lower_at(all, at - 2) is "apart" | "aside" | "instead"
+    "save" => all.get(at - 2)?.role is some(:plain | :separator)
+    else => before.negates() or has_delay(all, at)
+  }
+}
+
+// The figure in "within 5 ms after reset" is the limit's.
+fn has_delay(all: [Word], at: Int) -> Bool {
+  lower_at(all, at) is "after" | "before" | "prior"
+    and (limits.is_time_unit(lower_at(all, at - 1)) or all.get(at - 1)?.is_number() == true)
+    and not any start in at - 5..at { all.get(start)?.role == :limit }
 }

@@ -1,5 +1,6 @@
 // What's proved of the pieces that a passage ends up as, after any number of splits and however the
 // switches are set. `all` is the passage's words, and a piece's `places` are positions in it.
+import ../reading/conditions
 import ../reading/limits { limit_at }
 import ../reading/words { Word }
 import ./pieces { Piece }
@@ -47,6 +48,7 @@ pub spec fn keeps_word(all: [Word], places: [Int], at: Int) -> Bool {
   word = all.get(at) else return true
   if word.is_glue() or not is_over(all, places, at) { return true }
   if word.role == :alternative and not has_alternatives(all, places, at) { return false }
+  if word.is_condition() and places.has(at) and not has_modifier(all, places, at) { return false }
   places.has(at)
     or ((if word.role == :binding { has_binding(all, places) })
       and (if word.negates() {
@@ -65,6 +67,11 @@ pub spec fn is_over(all: [Word], places: [Int], at: Int) -> Bool {
 spec fn has_alternatives(all: [Word], places: [Int], at: Int) -> Bool {
   is_last = every later in at + 1..all.size { all.get(later)?.is_glue() == true }
   places.has(at) and (at == 0 or places.has(at - 1)) and (is_last or places.has(at + 1))
+}
+
+// It never has "when idle" without the "never" or the "than" that comes just before it.
+spec fn has_modifier(all: [Word], places: [Int], at: Int) -> Bool {
+  if all.get(at - 1)?.negates() == true or conditions.is_modified(all, at) { places.has(at - 1) }
 }
 
 spec fn has_binding(all: [Word], places: [Int]) -> Bool {
