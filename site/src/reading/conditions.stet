@@ -51,12 +51,15 @@ table is_hedge(lower: Str) -> Bool {
 // Whether the word before a condition changes what it says, as in "never when idle", "other than
 // during boot" and "5 ms after reset".
 pub fn is_modified(all: [Word], at: Int) -> Bool {
+  claim if all.get(at - 1)?.negates() == true { result }
+
   before = all.get(at - 1) else return false
+  if before.negates() { return true }
   match before.lower {
     "only" | "even" | "just" | "solely" | "exclusively" | "than" | "latest" | "earliest" => true
     "from" | "of" => lower_at(all, at - 2) is "apart" | "aside" | "instead"
     "save" => all.get(at - 2)?.role is some(:plain | :separator)
-    else => before.negates() or has_delay(all, at)
+    else => has_delay(all, at)
   }
 }
 

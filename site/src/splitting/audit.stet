@@ -1,6 +1,7 @@
 // `forks.divide` only sees the piece that it's dividing. So one split can let a piece off a
 // condition for having its own, and the next take that one away. This holds each piece against its
 // passage.
+import ../reading/conditions
 import ../reading/limits { limit_at }
 import ../reading/words { Word }
 import ./forks { Hold }
@@ -79,7 +80,12 @@ fn check_word(all: [Word], places: [Int], at: Int, first_binding: Int) fails Hol
 
   word = all[at]
   if word.role == :alternative and parts_alternatives(all, places, at) { fail Hold.alternatives }
-  if places.has(at) { return }
+  if places.has(at) {
+    is_modified = word.is_condition() and conditions.is_modified(all, at)
+    if is_modified and not places.has(at - 1) { fail Hold.condition }
+    return
+  }
+
   if word.role == :binding and not places.any(place => all[place].role == :binding) {
     fail Hold.tangled
   }

@@ -44,8 +44,10 @@ pub fn with_modifiers(all: [Word], branch_start: Int, condition: Int) -> Int {
   start
 }
 
-fn is_modifier(lower: Str) -> Bool {
-  lower is "only" | "even" | "but" | "not" | "immediately" | ","
+table is_modifier(lower: Str) -> Bool {
+  "only" or "even" or "solely" or "exclusively" or "just" or "immediately" => true
+  "but" or "not" or "never" or "," => true
+  else                             => false
 }
 
 // Other words can just complete the last verb, as in "wait until" or "run in safe mode".

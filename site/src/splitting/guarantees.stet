@@ -71,7 +71,7 @@ spec fn has_alternatives(all: [Word], places: [Int], at: Int) -> Bool {
 
 // It never has "when idle" without the "never" or the "than" that comes just before it.
 spec fn has_modifier(all: [Word], places: [Int], at: Int) -> Bool {
-  if all.get(at - 1)?.negates() == true or conditions.is_modified(all, at) { places.has(at - 1) }
+  if conditions.is_modified(all, at) { places.has(at - 1) }
 }
 
 spec fn has_binding(all: [Word], places: [Int]) -> Bool {
