@@ -1,4 +1,4 @@
-import ./helpers { is_held, split, split_fully }
+import ./helpers { doubts, is_held, split, split_fully }
 
 test "a closing condition is shared along with the words that modify it" {
   ending = each(", but never when idle", " solely when idle", " just before shutdown")
@@ -16,4 +16,12 @@ test "a word that only looks like one of them doesn't stop a split" {
   expect split(
     "It shall log the fault within 1 ms and stop the motor within 5 ms after reset."
   ).size == 2
+}
+
+test "the condition of a closing prohibition isn't given to other duties unasked" {
+  source =
+    "It shall log the fault and shall not restart {each("unless", "before")} the key is held."
+  expect split(source) == [source] and doubts(source) == [:reach]
+  expect split("It shall not log and shall not restart unless the key is held.").size == 2
+  expect split("It shall log the fault and shall not restart.").size == 2
 }
