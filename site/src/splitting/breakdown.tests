@@ -78,6 +78,16 @@ test "duties that are all joined by and are all parted" (sentence: Sentence) {
   expect split(Sentence { ..sentence, duties }.text()).size == duties.size
 }
 
+test "unasked, a prohibition's closing condition only goes to pieces that forbid something" (
+  sentence: Sentence,
+) {
+  is_list = sentence.shape is :bullets | :letters
+  if is_list or sentence.closing == 0 or sentence.duties.last()?.is_negated != true { return }
+  for wording in split(sentence.text()) {
+    expect verb_names.any(verb => wording.contains("not {verb}"))
+  }
+}
+
 fn pick(choices: [Text], number: u8) -> Text { choices[number % choices.size] }
 
 // Each has the duty's number in it, in place of the star.
