@@ -16,11 +16,23 @@ pub fn propose(piece: Piece, kind: Kind, head: Int, cuts: [Span]) -> Proposal {
   shared = first_shared(piece, kind, piece.words[head..last], Span { from, to: end })
   tail = shared.map(at => with_modifiers(piece.words, last, at)) else end
   fork = Fork { kind, head, branches: pieces.between(head, cuts, tail), tail }
-  is_clear = shared.map(at => is_clear_condition(piece.words[at].lower)) else true
+  is_clear = shared.map(at => {
+    is_clear_condition(piece.words[at].lower) and not closes_prohibition(piece, fork)
+  }) else true
+
   Proposal {
     fork,
     doubt: if is_clear { doubt_about(piece.words[cuts[0].to..tail]) } else { :reach },
   }
+}
+
+// In "shall log and shall not restart unless asked", the exception may be just to the ban.
+fn closes_prohibition(piece: Piece, fork: Fork) -> Bool {
+  forbids = fork.branches.map(branch => {
+    piece.at(branch).any(word => word.negates() and not word.is_set_off())
+  })
+
+  forbids.last() == true and forbids.has(false)
 }
 
 // If the earlier branches have conditions of their own, the last one's is taken to be its own too.
