@@ -508,6 +508,42 @@ test "what an object contains is never split unasked, and isn't parted from a fi
   }
 }
 
+const exclusions: List<Text> = [
+  " other than", ", other than", " apart from", " aside from", " rather than", " instead of",
+  " with the exception of", " save for", " except", " excluding", " but",
+]
+
+// Every item has "exempt" in it.
+const exempt_series: List<Text> = [
+  " the exempt0 and the exempt1",
+  " exempt0, exempt1 and exempt2",
+  " the exempt0 of the day and the exempt1 of the night",
+  ":\n- the exempt0\n- the exempt1",
+  " the following:\n(a) exempt0; and\n(b) exempt1",
+]
+
+// What's excluded goes at the star.
+const excluding: List<Text> = [
+  "It shall log the things*.",
+  "It shall log the time and the things*.",
+  "If hot, it shall stop the fan and log the things*.",
+  "It shall hum, and the host shall, by default, detect and report the things*.",
+]
+
+test "whatever is excluded together stays together, and with what it's excluded from" (
+  sentence: u8,
+  exclusion: u8,
+  series: u8,
+  switches: u8,
+) {
+  excluded = pick(exclusions, exclusion) + pick(exempt_series, series)
+  for wording in split_by(pick(excluding, sentence).replace("*", excluded), switches) {
+    if wording.contains("exempt") or wording.contains("things") {
+      expect wording.contains("things{excluded.replace("\n", " ")}")
+    }
+  }
+}
+
 // A sentence has one of each, in this order.
 const starts: List<Text> = [
   "It shall",
