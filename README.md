@@ -33,7 +33,7 @@ Below, a requirement's *sentence* is all that's outside any list, along with its
 **It retains their conditions and negations.** A duty goes without another's condition if it has its own in that place, as in "open if hot and close if cold". Its own has to say when it applies. "For safety", "if possible", "without braking" and "for each task" don't, so "log the fault if hot and, for safety, stop the motor" stays whole. A phrase of the last three kinds only takes the place of another like it. An exception such as "unless idle" and a condition such as "if hot" take each other's place only if the exception comes first.
 - Proved of the final requirements: each has every condition of its sentence that comes before the first binding word. It goes without a later one only if it has another in its place, has a binding word after it, or was cut off before the duty that the condition opens ("and, if hot, open"), or before a later clause in which the condition comes between the "and" and the binding word. It goes without a negation only if it has a binding word after it, or was cut off before it. Nothing in a list's item frees it from the lead-in, or from words after the list. If it has a condition, it has any negation just before that, as in "never when idle", and any other word there that was found to modify it, as in "other than when idle" and "5 ms after reset".
 - Proved of each split: each item of a list gets every word around the list. Within a sentence, a condition only takes another's place if it's in the piece's own duty, and only a clause with its own binding word starts afresh. A condition that opens a duty goes to the later duties of the same "shall", and one that opens a clause goes to the later clauses. Any phrase between commas after "and" or "but" has to be kept as a condition is.
-- Only tested: telling the kinds of condition apart, that the words after a condition's first go with it, that an "and" inside a condition isn't cut, and that "shall not A and B", "only A and B" and a list of conditions stay whole. So is that a split starts switched off if it would share the condition of a closing prohibition, as in "shall log and shall not restart unless asked".
+- Only tested: telling the kinds of condition apart, that the words after a condition's first go with it, that an "and" inside a condition isn't cut, and that "shall not A and B", "only A and B", "other than A and B" and a list of conditions stay whole. So is that a split starts switched off if it would share the condition of a closing prohibition, as in "shall log and shall not restart unless asked".
 - Limits: two conditions that say when are taken to be rivals, so "log the fault during boot and halt if the key is held" gives each duty one. An "and" is taken to be inside an "if" if a plural or a verb such as "misses" suggests it, and the "if" isn't repeated. So "halt if tasks overrun and miss the tick when busy" stays whole, but with a second "if" it's split.
 
 **No requirement gets a later clause's binding word without that clause's subject,** as far as the words show one. The limits here and under the next rule say where they don't. A condition between a clause's own subject and its binding word belongs to that subject, and earlier clauses go without it. So "the pump shall stop and the current during start-up shall be low" gives "The pump shall stop". Where it's unclear that a subject is there, the sentence stays whole.
@@ -92,7 +92,7 @@ Below, a requirement's *sentence* is all that's outside any list, along with its
 | In site/src | |
 |-|-|
 | reading/ | Text into words, roles, lists, passages, headings, kinds of condition, limits and vague timing |
-| splitting/ | Finding asides, openers, examples, descriptions and subjects, the proposals, and forks.stet and audit.stet, which decide. promises.stet says what's proved of one split, and guarantees.stet of the final pieces |
+| splitting/ | Finding asides, openers, examples, descriptions, exclusions and subjects, the proposals, and forks.stet and audit.stet, which decide. promises.stet says what's proved of one split, and guarantees.stet of the final pieces |
 | tracking/ | The register, matching, editions, the checklist and exports |
 | analysis.stet, highlights.stet | Running the stages, and coloring what they found |
 | desk.stet, views/ | The page's state, and its views |

@@ -539,7 +539,10 @@ test "whatever is excluded together stays together, and with what it's excluded 
   excluded = pick(exclusions, exclusion) + pick(exempt_series, series)
   for wording in split_by(pick(excluding, sentence).replace("*", excluded), switches) {
     if wording.contains("exempt") or wording.contains("things") {
-      expect wording.contains("things{excluded.replace("\n", " ")}")
+      expect wording.contains(excluded.replace("\n", " "))
+
+      // A closing condition goes to every piece.
+      expect wording.contains("things") or excluded.starts_with(" exc")
     }
   }
 }

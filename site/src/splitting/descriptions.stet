@@ -184,17 +184,3 @@ pub fn has_amount(all: [Word]) -> Bool {
     all[at - 1].part == :description and limit_at(all, at) == :amount
   }
 }
-
-// In "shall erase all memory, other than:", the items are exempt together, and not one at a time.
-pub fn excludes_list(lead_in: [Word]) -> Bool {
-  any at, word in lead_in {
-    word.part == :description
-      and (has_phrase_at(lead_in, at, "other than") or has_phrase_at(lead_in, at, "apart from"))
-      and points_to_list(lead_in[at + 2..])
-  }
-}
-
-fn points_to_list(rest: [Word]) -> Bool {
-  rest.all(word => word.is_glue())
-    or rest.any(word => word.lower is "following" | "these" | "below")
-}

@@ -1,8 +1,9 @@
 // A fork can keep every word and still change the sense, as when "one of the following" is repeated
 // for each item. These are the wordings that are known to do that.
 import ../reading/lexicon
-import ../reading/words { Word, has_role, lower_at }
+import ../reading/words { Word, has_phrase_at, has_role, lower_at }
 import ./descriptions
+import ./exclusions
 import ./forks { Fork, Hold }
 import ./openers
 import ./pieces { Piece }
@@ -28,20 +29,34 @@ pub fn check(piece: Piece, fork: Fork) fails Hold {
   shared = tail[..words.find_role(tail, :condition) else tail.size]
   if fork.kind is :verbs | :objects and descriptions.has_amount(shared) { fail Hold.phrase }
 
-  // "Only A and B" allows both, while "only A" forbids B.
-  if fork.kind != :clauses and main.any(word => word.lower == "only") { fail Hold.negation }
+  if fork.kind != :clauses and allows_no_others(main) { fail Hold.negation }
+  if exclusions.may_be_cut(piece, fork) { fail Hold.negation }
   if fork.kind == :list {
     if fork.branches.any(item => links_to_next(piece.at(item))) { fail Hold.alternatives }
     if lists_conditions(head, piece.words[fork.head..fork.tail]) { fail Hold.condition }
-    if descriptions.excludes_list(head) { fail Hold.negation }
     if has_role(tail, :marker) { fail Hold.tangled }
   } else if fork.kind == :clauses {
     if has_unshared_opening(piece.at(fork.branches[0])) { fail Hold.condition }
     if openers.may_cut_subject(piece, fork) { fail Hold.condition }
-  } else if main.any(word => word.negates()) {
+  } else if main.any(word => word.negates()) or opens_with_never(head) {
     // "Shall not A and B" may forbid only the two together.
     fail Hold.negation
   }
+}
+
+// "Only A and B" allows both, while "only A" forbids B.
+fn allows_no_others(clause: [Word]) -> Bool {
+  any at, word in clause {
+    word.lower is "only" | "solely" | "exclusively"
+      or has_phrase_at(clause, at, "be limited to")
+      or has_phrase_at(clause, at, "be restricted to")
+  }
+}
+
+// "At no time" and "under no circumstances" negate the duties, and don't say when they apply.
+fn opens_with_never(head: [Word]) -> Bool {
+  lower_at(head, 1) == "no"
+    and lower_at(head, 2) is "time" | "point" | "circumstances" | "case" | "event" | "account"
 }
 
 // In "halt on any load within 2 kg", the limit that's reserved may be part of the condition. It

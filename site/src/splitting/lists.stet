@@ -36,8 +36,9 @@ fn doubt_about(lead_in: [Word], before_last_bullet: Word) -> Doubt? {
   if predicate.any(word => word.lower is "order" | "sequence" | "turn") { return :order }
   if predicate.any(word => lexicon.is_collective(word.lower)) { return :together }
 
-  // "Shall not: A; and B" may only forbid doing both.
-  if predicate.any(word => word.negates()) and before_last_bullet.lower == "and" {
+  // "Shall not: A; and B" may only forbid doing both, and so may "shall not do all of these".
+  is_of_all = any at in 0..predicate.size { words.has_phrase_at(predicate, at, "all of") }
+  if predicate.any(word => word.negates()) and (before_last_bullet.lower == "and" or is_of_all) {
     return :together
   }
 
