@@ -114,3 +114,30 @@ test "a condition before a later shall isn't shared as an ending" {
   )
   expect is_held(source, :condition)
 }
+
+test "a binding word inside an object, a duty or a condition starts no clause" {
+  source = each(
+    "It shall send the time and the cause that the host shall read.",
+    "It shall log the faults and the events the host must read.",
+    "It shall log the fault and ensure that the pump shall stop.",
+    "It shall log the fault and stop the motor should power fail.",
+    "It shall log the fault and the time should power fail.",
+    "It shall halt if the fan is off and the pump must run.",
+    "It shall reject frames that are late and may be corrupt.",
+    "It shall not start the pump, and nor shall the host.",
+  )
+  expect is_held(source, :phrase)
+}
+
+test "a clause that only looks like one of those is still split off" {
+  source = each(
+    "It shall log the time and the frames that the host sends shall be kept.",
+    "It shall log the time and the tasks that overrun shall be stopped.",
+    "It shall log the time and all the tasks must wait.",
+    "It shall log the time and log entries shall be kept.",
+    "It shall halt if the fan is off, and the pump must run.",
+    "It must halt if the fan is off and the pump must run.",
+    "It shall log the time and the host should wait.",
+  )
+  expect split(source).size == 2
+}
