@@ -220,6 +220,34 @@ test "a clause keeps the phrase that opens it, and isn't split off unasked if th
   }
 }
 
+// A binding word goes at the star. It's never a clause's own, and "inner" is in the same phrase.
+const inner_clauses: List<Text> = [
+  " and the inner cause that the host * read",
+  ", and the inner cause to which a host * reply",
+  " and the inner events the host * read",
+  " and ensure that the inner pump * stop",
+  ", and tell the inner host that it * wait",
+  " but indicate which inner task * wait",
+  " if the fan is off and the inner pump * run",
+  " when tasks overrun and * miss the inner tick",
+  " that is late and * be an inner fault",
+]
+
+const inner_bindings: List<Text> = ["must", "should", "may", "will", "has to"]
+
+test "a binding word inside a phrase never comes without the sentence's subject and its shall" (
+  start: u8,
+  inner: u8,
+  binding: u8,
+  switches: u8,
+) {
+  first = pick(["The unit", "If hot, the unit", "The fan shall spin and the unit"], start)
+  rest = pick(inner_clauses, inner).replace("*", pick(inner_bindings, binding))
+  for wording in split_by("{first} shall log the frame{rest}.", switches) {
+    if wording.contains("inner") { expect wording.contains("unit shall") }
+  }
+}
+
 const bindings: List<Text> = ["shall", "must also", "will", "is required to", "shall be able to"]
 
 // A phrase is made of one or two of these.
