@@ -7,6 +7,7 @@ import ../reading/span { Span }
 import ../reading/words { Word, lower_at }
 import ./clauses
 import ./descriptions
+import ./embedded
 import ./guarantees
 import ./pieces { Piece }
 import ./verbs
@@ -26,7 +27,9 @@ pub fn mark(edit sentence: [Word], is_bound: Bool) {
     previous = found.get(n - 1) else -1
     cut = clauses.cut_between(piece, previous, binding) else continue
     (from, to) = (places[cut.joint.to], places[binding])
-    if cut.has_new_subject {
+    if embedded.may_be(piece, previous, cut.joint, binding) {
+      sentence[from].part = :unclear
+    } else if cut.has_new_subject {
       if is_unclear(piece, previous, cut.joint, binding) { sentence[from].part = :unclear }
     } else if cut.doubt == :subject {
       for edit word in sentence[from..to] { word.is_in_opener = true }
@@ -138,7 +141,7 @@ fn is_unclear(piece: Piece, previous: Int, link: Span, binding: Int) -> Bool {
     and (not is_plain_subject(rest[..at]) or may_be_in_condition(rest, piece.words[binding]))
 }
 
-fn exposed_words(piece: Piece, from: Int, to: Int) -> List<Word> {
+pub fn exposed_words(piece: Piece, from: Int, to: Int) -> List<Word> {
   piece.exposed(from, to).map(at => piece.words[at])
 }
 
@@ -151,7 +154,7 @@ fn between_commas(front: [Word]) -> List<Span> {
 
 fn is_phrase(all: [Word]) -> Bool { after_adverbs(all) == all.size or opens_phrase(all) }
 
-fn opens_phrase(all: [Word]) -> Bool {
+pub fn opens_phrase(all: [Word]) -> Bool {
   at = after_adverbs(all)
   word = all.get(at) else return false
   word.role is :condition | :limit
@@ -159,14 +162,16 @@ fn opens_phrase(all: [Word]) -> Bool {
     or descriptions.after_preposition(all, at) is not none
 }
 
-fn is_full_word(word: Word) -> Bool {
+pub fn is_full_word(word: Word) -> Bool {
   word.role == :plain
     and not (word.is_number()
       or lexicon.is_preposition(word.lower)
       or lexicon.is_determiner(word.lower))
 }
 
-fn after_adverbs(all: [Word]) -> Int { all.find_where(word => not is_adverb(word)) else all.size }
+pub fn after_adverbs(all: [Word]) -> Int {
+  all.find_where(word => not is_adverb(word)) else all.size
+}
 
 // The "not" of "not later than" and the "so" of "so long as" aren't adverbs.
 fn is_adverb(word: Word) -> Bool {
@@ -210,13 +215,13 @@ fn may_continue_subject(piece: Piece, previous: Int, link: Span, front: [Word]) 
   })
 }
 
-fn starts_noun(all: [Word]) -> Bool {
+pub fn starts_noun(all: [Word]) -> Bool {
   first = lower_at(all, after_adverbs(all))
   lexicon.is_determiner(first) or lexicon.is_pronoun(first)
 }
 
 // The "starts" of "the motor starts" looks just like a plural.
-fn has_verb(all: [Word], counts_plurals: Bool) -> Bool {
+pub fn has_verb(all: [Word], counts_plurals: Bool) -> Bool {
   any at, word in all {
     follows_noun = at > 0 and not lexicon.is_determiner(all[at - 1].lower)
     word.lower is "is" | "are" | "was" | "were" | "has" | "have"

@@ -1,0 +1,69 @@
+// Tells whether a later binding word may be embedded in the clause before it, and so start no
+// clause of its own, as in "log the time and the cause that the host shall read".
+import ../reading/conditions
+import ../reading/lexicon
+import ../reading/span { Span }
+import ../reading/words { Word, lower_at }
+import ./pieces { Piece }
+import ./subjects { after_adverbs, exposed_words, has_verb, is_full_word, starts_noun }
+import ./verbs
+
+// `link` is where its clause would start, and `previous` is the binding word before it, if any.
+pub fn may_be(piece: Piece, previous: Int, link: Span, binding: Int) -> Bool {
+  front = exposed_words(piece, link.to, binding)
+  is_plain = after_adverbs(front) < front.size and not subjects.opens_phrase(front)
+  (is_plain and (starts_with_duty(front) or ends_in_relative(front, piece.words[binding])))
+    or is_inverted(piece.words, front, binding)
+    or continues_open_clause(piece, previous, link, binding)
+}
+
+// "And ensure that the pump shall stop"
+fn starts_with_duty(front: [Word]) -> Bool {
+  at = after_adverbs(front)
+  verbs.may_be_verb(front, at) and verbs.is_surely_verb(front, at)
+}
+
+// "And the cause that the host shall read", with or without its "that"
+fn ends_in_relative(front: [Word], binding: Word) -> Bool {
+  is_shall = binding.lower == "shall"
+  for at in reverse after_adverbs(front) + 1..front.size {
+    if front[at].is_glue() or front[at].role == :condition { break }
+    follows_noun = is_full_word(front[at - 1]) and front[at - 1].lower is not "both" | "only"
+    if is_relative(front[at].lower) or (follows_noun and front[at].lower is "the" | "a" | "an") {
+      rest = if is_relative(front[at].lower) { front[at + 1..] } else { front[at..] }
+      return not has_verb(rest, counts_plurals: is_shall) and (starts_noun(rest) or not is_shall)
+    }
+  }
+
+  false
+}
+
+fn is_relative(lower: Str) -> Bool { lower is "that" | "which" | "who" }
+
+// The subject comes after the binding word in "should power fail" and "nor shall the host".
+fn is_inverted(all: [Word], front: [Word], binding: Int) -> Bool {
+  if lower_at(all, binding + 1) is "the" | "a" | "an" | "it" { return true }
+  all[binding].lower == "should"
+    and not front.is_empty()
+    and (lexicon.is_verb(front[0].lower)
+      or lower_at(all, binding + 1) == "both"
+      or lower_at(all, binding + 2) is "fail" | "occur")
+}
+
+// In "shall halt if the fan is off and the pump must run", a change of binding word and the lack of
+// a comma suggest that the condition goes on.
+fn continues_open_clause(piece: Piece, previous: Int, link: Span, binding: Int) -> Bool {
+  all = piece.words
+  word = all[binding].lower[..]
+  if word == "shall" or word == lower_at(all, previous) or all[link.from].role == :separator {
+    return false
+  }
+
+  last = exposed_words(piece, previous + 1, link.from).last_where(it => {
+    it.role == :separator
+      or is_relative(it.lower)
+      or (it.role == :condition and conditions.opens_clause(it.lower))
+  })
+
+  last is some(it) and it.role != :separator
+}
