@@ -108,3 +108,20 @@ test "a phrase that lacks one comma, or is short and follows a semicolon, has no
   expect split_fully("The unit shall log; {phrase} shall halt.")
     == ["The unit shall log.", "The unit {phrase} shall halt."]
 }
+
+test "a longer phrase after a semicolon waits too, and has a subject only if it may end in one" {
+  phrase = each("if the signature check fails", "on a watchdog alarm", "if both sensors fail")
+  source = "The unit shall log; {phrase} shall halt."
+  expect split(source) == [source] and doubts(source) == [:subject]
+  expect split_fully(source) == ["The unit shall log.", "The unit {phrase} shall halt."]
+  front = each("during boot interrupts", "if the check fails tasks")
+  expect split_fully("The unit shall log; {front} shall wait.").last()?.lower_ascii()
+    == "{front} shall wait."
+}
+
+test "a subject with an and in it isn't cut where no object could be" {
+  expect split_fully("The unit shall halt and the fan and the pump shall stop.")
+    == ["The unit shall halt.", "The fan shall stop.", "The pump shall stop."]
+  source = "It shall log and by default, the current during start-up and shutdown shall be low."
+  expect split_fully(source) == [source]
+}
