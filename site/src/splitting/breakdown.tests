@@ -251,6 +251,13 @@ test "a binding word inside a phrase never comes without the sentence's subject 
   }
 }
 
+test "no phrase after a semicolon is taken for a subject" (opening: u8, switches: u8) {
+  phrase = pick(bare_openings, opening).replace("*", " of step 1")
+  for wording in split_by("The unit shall log the fault;{phrase} shall halt.", switches) {
+    expect wording.starts_with("The unit")
+  }
+}
+
 const bindings: List<Text> = ["shall", "must also", "will", "is required to", "shall be able to"]
 
 // A phrase is made of one or two of these.
