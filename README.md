@@ -39,12 +39,12 @@ Below, a requirement's *sentence* is all that's outside any list, along with its
 **No requirement gets a later clause's binding word without that clause's subject,** as far as the words show one. The limits here and under the next rule say where they don't. A condition between a clause's own subject and its binding word belongs to that subject, and earlier clauses go without it. So "the pump shall stop and the current during start-up shall be low" gives "The pump shall stop". Where it's unclear that a subject is there, the sentence stays whole.
 - Proved of each split between clauses: every piece has a binding word to itself. If nothing before that could be a subject, then no earlier clause had a subject to itself either, so it's among the words that they share. A binding word in a shared ending, other than in an example or a description, comes with a subject of its own, if any later clause has one.
 - Only tested: where a clause starts, that a binding word isn't a condition's own, and whether the words before its binding word really are a subject. The proof takes any word for one, other than an adverb or a phrase that was found after "and". Drawn sentences of up to four clauses are checked by how they were built.
-- Limits: a subject is unclear if it could be a verb or a delay ("and restart after reset shall", "and 5 ms after reset shall"), or if the binding word could be the condition's own ("and the time when the host must wait"), or if a lone comma follows it ("and the time, shall"). So is one that may be an object or a duty with a clause inside it ("and the cause that the host shall read", "and halt should power fail"). A binding word other than "shall" or the one before may go on with an earlier "if" or "that", unless a comma comes between, so "shall halt if the fan is off and the pump must run" stays whole. The sentence also stays whole if the condition has an "and" in it and isn't between commas, or if another subject's clause follows. A subject with an "and" in it can still be cut there, by a split that starts switched off.
+- Limits: a subject is unclear if it could be a verb or a delay ("and restart after reset shall", "and 5 ms after reset shall"), or if the binding word could be the condition's own ("and the time when the host must wait"), or if a lone comma follows it ("and the time, shall"). So is one that may be an object or a duty with a clause inside it ("and the cause that the host shall read", "and halt should power fail"). A binding word other than "shall" or the one before may go on with an earlier "if" or "that", unless a comma comes between, so "shall halt if the fan is off and the pump must run" stays whole. The sentence also stays whole if the condition has an "and" in it and isn't between commas, or if another subject's clause follows. A subject with an "and" in it can still be cut there if the duty before it has an object, by a split that starts switched off.
 
 **A clause that opens with a phrase and no comma is never split off unasked.** That covers the words between "and" or "but" and the next binding word, if they have no comma and open with a condition, a limit, a preposition, "thereafter" or "therefore", after any adverbs. The split starts switched off, and says why. Switched on, the piece takes the earlier subject, and the phrase is kept as one between commas is: "The bootloader if the check fails shall erase the image". But if those words have a "the", "a", "an" or "it" that follows neither a preposition nor the words that open a condition or a limit, they're taken to hold a subject of their own: "On reset the host shall clear the log".
 - Only tested: which words the rule covers, that the split starts switched off, and which subject the piece takes. Once a phrase is found to have no subject, what's proved of phrases after "and" holds of it too.
 - Limits: the simple rule finds a subject in "and if the host sends a frame shall reply", so switched on, that piece has none. It misses the one in "and on reset each host shall" and in "and no more than 5 tasks shall", so those get the earlier subject as well. The older rules come first, so a sentence stays whole if a later clause may fall under the phrase. So does one in which the phrase may go on from a subject ("and the data in RAM and in flash shall").
-- Other words that plainly hold no subject are treated the same way, as in "and thus shall" and "and by default, shall". After a mere semicolon, that's only so of a phrase with no room for one, such as "; on reset shall". Any other words before a binding word are taken for its subject.
+- Other words that plainly hold no subject are treated the same way, as in "and thus shall" and "and by default, shall". So is a phrase after a mere semicolon, though there a plural that it can do without is taken for the subject, as in "; during boot interrupts shall". Any other words before a binding word are taken for its subject.
 
 **Alternatives joined by "or" are never split.**
 - Proved: after any number of splits, a requirement has every "or" of its sentence, and the words on either side of each. No switch overrides this, so "shall log A or B, and shall halt" stays whole too.

@@ -47,25 +47,34 @@ pub fn lacks_commas(piece: Piece, link: Span, binding: Int) -> Bool {
 // Whether a front opens with a phrase that no comma closes, or else has nothing but phrases.
 pub fn leads_to_phrase(piece: Piece, link: Span, binding: Int) -> Bool {
   front = exposed_words(piece, link.to, binding)
-
-  // After a mere semicolon there's nearly always a subject, unless the phrase needs every word, as
-  // "on reset" and "if the check fails" do.
-  if not words.has_role(piece.at(link), :conjunction) {
-    has_clause = conditions.opens_clause(lower_at(front, 0)) and starts_noun(front[1..])
-    needed = if has_clause { 2 } else { 1 }
-    return lacks_subject(piece, link, binding) and front.count(is_full_word) <= needed
-  }
-
   has_comma = piece.words[link.to - 1].lower == "," or front.any(word => word.lower == ",")
-  lacks_subject(piece, link, binding) or (not has_comma and opens_phrase(front))
+  has_and = words.has_role(piece.at(link), :conjunction)
+  has_only_phrases(front) or (has_and and not has_comma and opens_phrase(front))
 }
 
 pub fn lacks_subject(piece: Piece, link: Span, binding: Int) -> Bool {
   front = exposed_words(piece, link.to, binding)
+  has_and = words.has_role(piece.at(link), :conjunction)
+  has_only_phrases(front) and (has_and or not ends_in_plural(front))
+}
+
+fn has_only_phrases(front: [Word]) -> Bool {
   phrases = between_commas(front)
   last = phrases[phrases.size - 1]
   phrases.all(it => is_phrase(front[it.from..it.to]))
     and not holds_subject(if last.size() > 0 { front[last.from..] } else { front })
+}
+
+// After a mere semicolon there's nearly always a subject. So a plural that the phrase can do
+// without is taken for one, as in "; during boot interrupts shall".
+fn ends_in_plural(front: [Word]) -> Bool {
+  if not lower_at(front, front.size - 1).ends_with("s") { return false }
+  phrase = front[..front.size - 1]
+  if conditions.opens_clause(lower_at(phrase, 0)) and starts_noun(phrase[1..]) {
+    has_verb(phrase, counts_plurals: true)
+  } else {
+    phrase.any(is_full_word)
+  }
 }
 
 // Of the two in "if the check fails the host", only the second "the" starts a subject.
@@ -211,7 +220,7 @@ fn may_continue_subject(piece: Piece, previous: Int, link: Span, front: [Word]) 
     earlier = exposed_words(piece, joint.to, link.from)
     piece.is_link(joint)
       and words.find_role(earlier, :condition) is some(at)
-      and is_plain_subject(earlier[..at])
+      and between_commas(earlier[..at]).any(it => is_plain_subject(earlier[it.from..it.to]))
   })
 }
 

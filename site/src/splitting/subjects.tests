@@ -93,7 +93,6 @@ test "a subject that the rule doesn't cover is still split off unasked" {
     " and thus the host",
     " and, on reset, hosts",
     " and in addition, hosts",
-    "; during boot interrupts",
   )
   found = split("The unit shall log{rest} shall wait.")
   expect found.size == 2 and not found[1].contains("unit")
