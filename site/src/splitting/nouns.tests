@@ -121,3 +121,23 @@ test "other words that end in ing don't stop a split" {
   )
   expect split(source).size == 2
 }
+
+test "a clause with a milder binding word, or with none, is no object" {
+  source = each(
+    "It shall log the fault and the host will retry.",
+    "It shall log the fault, and the host may retry.",
+    "It shall log the fault and the host is notified.",
+    "It shall log the fault and can halt.",
+  )
+  expect split_fully(source) == [source]
+  expect split("It shall log the faults that may recur and the events that are late.").size == 2
+}
+
+test "contents that look like verbs aren't duties" {
+  source = "It shall support commands including start, halt and resume."
+  expect split(source) == [source]
+  expect split_fully(source)
+    == ["start", "halt", "resume"].map(it => "It shall support commands including {it}.")
+  expect split("It shall support commands including start and log the fault.").size == 2
+  expect split("It shall send a report containing the time and halt.").size == 2
+}
