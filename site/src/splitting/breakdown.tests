@@ -258,6 +258,24 @@ test "no phrase after a semicolon is taken for a subject" (opening: u8, switches
   }
 }
 
+const finite_verbs: List<Text> = [
+  "will", "may", "can", "cannot", "won't", "could", "has to", "is required to", "is to", "does not",
+]
+
+test "a later clause with any other verb is never given to the first duty as its object" (
+  first: u8,
+  link: u8,
+  verb: u8,
+  switches: u8,
+) {
+  duty =
+    pick(["log the fault", "log the fault, the time", "halt and send the log to the disk"], first)
+  clause = "the host {pick(finite_verbs, verb)} retry"
+  for wording in split_by("It shall {duty}{pick([" and", ", and"], link)} {clause}.", switches) {
+    if wording.contains("retry") { expect wording.contains("and {clause}") }
+  }
+}
+
 const bindings: List<Text> = ["shall", "must also", "will", "is required to", "shall be able to"]
 
 // A phrase is made of one or two of these.
@@ -544,6 +562,14 @@ test "what an object contains is never split unasked, and isn't parted from a fi
   for wording in split_by(source, switches) {
     expect wording.contains("detail") == wording.contains(container)
   }
+}
+
+test "unasked, contents stay whole even if each could be a verb" (word: u8, items: List<u8>) {
+  names = items.first_items(4).map(it => pick(["start", "halt", "reset", "read", "verify"], it))
+  if names.size < 2 { return }
+  series = "{names[..names.size - 1].join(", ")} and {names[names.size - 1]}"
+  source = "It shall provide things {pick(containing_words.first_items(3), word)} {series}."
+  expect split(source) == [source]
 }
 
 const exclusions: List<Text> = [
