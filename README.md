@@ -39,7 +39,7 @@ Below, a requirement's *sentence* is all that's outside any list, along with its
 **No requirement gets a later clause's binding word without that clause's subject,** as far as the words show one. The limits here and under the next rule say where they don't. A condition between a clause's own subject and its binding word belongs to that subject, and earlier clauses go without it. So "the pump shall stop and the current during start-up shall be low" gives "The pump shall stop". Where it's unclear that a subject is there, the sentence stays whole.
 - Proved of each split between clauses: every piece has a binding word to itself. If nothing before that could be a subject, then no earlier clause had a subject to itself either, so it's among the words that they share. A binding word in a shared ending, other than in an example or a description, comes with a subject of its own, if any later clause has one.
 - Only tested: where a clause starts, that a binding word isn't a condition's own, and whether the words before its binding word really are a subject. The proof takes any word for one, other than an adverb or a phrase that was found after "and". Drawn sentences of up to four clauses are checked by how they were built.
-- Limits: a subject is unclear if it could be a verb or a delay ("and restart after reset shall", "and 5 ms after reset shall"), or if the binding word could be the condition's own ("and the time when the host must wait"), or if a lone comma follows it ("and the time, shall"). So is one that may be an object or a duty with a clause inside it ("and the cause that the host shall read", "and halt should power fail"). A binding word other than "shall" or the one before may go on with an earlier "if" or "that", unless a comma comes between, so "shall halt if the fan is off and the pump must run" stays whole. The sentence also stays whole if the condition has an "and" in it and isn't between commas, or if another subject's clause follows. A subject with an "and" in it can still be cut there if the duty before it has an object, by a split that starts switched off.
+- Limits: a subject is unclear if it could be a verb or a delay ("and restart after reset shall", "and 5 ms after reset shall"), or if the binding word could be the condition's own ("and the time when the host must wait"), or if a lone comma follows it ("and the time, shall"). So is one that may be an object or a duty with a clause inside it ("and the cause that the host shall read", "and halt should power fail"). A binding word other than "shall" or the one before may go on with an earlier "if" or "that", unless a comma comes between, so "shall halt if the fan is off and the pump must run" stays whole. The sentence also stays whole if the condition has an "and" in it and isn't between commas, or if another subject's clause follows. A later clause with no "shall", "must" or "should" ("and the host will retry") stays with the duty before it, and is only told from an object by a verb such as "will", "can" or "is". A subject with an "and" in it can still be cut there if the duty before it has an object, by a split that starts switched off.
 
 **A clause that opens with a phrase and no comma is never split off unasked.** That covers the words between "and" or "but" and the next binding word, if they have no comma and open with a condition, a limit, a preposition, "thereafter" or "therefore", after any adverbs. The split starts switched off, and says why. Switched on, the piece takes the earlier subject, and the phrase is kept as one between commas is: "The bootloader if the check fails shall erase the image". But if those words have a "the", "a", "an" or "it" that follows neither a preposition nor the words that open a condition or a limit, they're taken to hold a subject of their own: "On reset the host shall clear the log".
 - Only tested: which words the rule covers, that the split starts switched off, and which subject the piece takes. Once a phrase is found to have no subject, what's proved of phrases after "and" holds of it too.
@@ -78,7 +78,7 @@ Below, a requirement's *sentence* is all that's outside any list, along with its
 
 **What an object contains is never split off unasked.** That covers "including", "containing" and "comprising", and any other word that ends in "ing" and is followed by "a", "an", "the", "its" or "their", other than the duty's own verb. If such a word has no comma just before it, and an "and" between objects comes after it, the split of those objects starts switched off, and says why. Switched on, where the word is in the first object, each piece keeps the words up to it and the word itself: "a report containing the time", "a report containing the cause". The sentence's other duties are still split off.
 - Only tested: all of this, on drawn sentences too.
-- Limits: the word has to be among the objects, so one in a subject, a condition, brackets or a list's lead-in doesn't count. Nor does "listing faults", which has no article. Switched on, a word in a later object shares nothing, so its last items become objects, and one in the first object goes to every piece even if the objects were separate. The older rules come first. So "the log using the key and the image using the token" gives each its own, contents that look like verbs ("including start and halt") are read as duties, and a split that was in doubt for a closing limit, an order or a word such as "both" gives that reason.
+- Limits: the word has to be among the objects, so one in a subject, a condition, brackets or a list's lead-in doesn't count. Nor does "listing faults", which has no article. Switched on, a word in a later object shares nothing, so its last items become objects, and one in the first object goes to every piece even if the objects were separate. The older rules come first. So "the log using the key and the image using the token" gives each its own, a last item that looks like a verb is read as a duty unless the first does too ("including start and halt"), and a split that was in doubt for a closing limit, an order or a word such as "both" gives that reason.
 
 **A retired identifier is never given to a different requirement, and an unchanged requirement keeps its own.**
 - Proved: whatever is done to a specification, a retired identifier can come back only for the very same wording under the same heading, and an issued edition never changes. No two requirements of an edition are given the same identifier. A row of the checklist is passed only if a pass was recorded for its present wording and heading.

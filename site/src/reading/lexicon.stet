@@ -38,6 +38,13 @@ pub table is_rarer_adverb(lower: Str) -> Bool {
   else => false
 }
 
+// Verbs that show a clause, though they aren't read as binding beside a "shall".
+pub table is_auxiliary(lower: Str) -> Bool {
+  "will" or "won't" or "may" or "can" or "cannot" or "can't" or "could" or "would" => true
+  "is" or "are" or "has" or "does" => true
+  else                             => false
+}
+
 // Verbs that make sense with no object, so "stop and report the fault" needn't stop the fault.
 pub table stands_alone(lower: Str) -> Bool {
   "stop" or "halt" or "start" or "restart" or "reset" or "reboot" or "boot" or "wait" => true

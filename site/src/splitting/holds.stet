@@ -24,6 +24,8 @@ pub fn check(piece: Piece, fork: Fork) fails Hold {
   if may_cut_condition(piece.words, fork) { fail Hold.condition }
   if fork.kind == :verbs and verbs.may_cut_condition(piece, fork) { fail Hold.condition }
 
+  if fork.kind is :verbs | :objects and cuts_unbound_clause(piece, fork) { fail Hold.subject }
+
   // In "measure and report the load, with an error of no more than 2 kg", the description would go
   // to both verbs, and its amount to just the last.
   shared = tail[..words.find_role(tail, :condition) else tail.size]
@@ -42,6 +44,30 @@ pub fn check(piece: Piece, fork: Fork) fails Hold {
     // "Shall not A and B" may forbid only the two together.
     fail Hold.negation
   }
+}
+
+// In "shall log the fault and the host will stop and wait", "the host" is no object, and "wait" is
+// no duty of the first subject. Such a clause can still end the last duty.
+fn cuts_unbound_clause(piece: Piece, fork: Fork) -> Bool {
+  // `forks.divide` has a better reason for these.
+  if piece.words.any(word => word.part == :unclear) { return false }
+  last = fork.branches[fork.branches.size - 1]
+  end = if fork.kind == :verbs { last.from } else { last.to }
+  var follows_link = false, is_inner = false
+  for at in piece.exposed(piece.binding() else 0, end) {
+    word = piece.words[at]
+    if word.is_attached() { continue }
+    if word.role == :separator { (follows_link, is_inner) = (false, false) }
+    if word.is_link() { follows_link = true }
+    if word.role == :condition or word.lower is "that" | "which" | "who" | "whose" | "as" {
+      is_inner = true
+    }
+
+    is_verb = lexicon.is_auxiliary(word.lower) and not word.is_capitalized
+    if is_verb and follows_link and not is_inner { return true }
+  }
+
+  false
 }
 
 // "Only A and B" allows both, while "only A" forbids B.

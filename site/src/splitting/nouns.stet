@@ -72,7 +72,7 @@ fn starts_complement(word: Word) -> Bool {
 }
 
 // "A report containing the time" or "a manual describing the interface"
-fn opens_contents(all: [Word], at: Int) -> Bool {
+pub fn opens_contents(all: [Word], at: Int) -> Bool {
   has_article = lower_at(all, at + 1) is "a" | "an" | "the" | "its" | "their"
   lower_at(all, at - 1) != ","
     and (all[at].lower is "including" | "containing" | "comprising"

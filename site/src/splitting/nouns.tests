@@ -128,9 +128,12 @@ test "a clause with a milder binding word, or with none, is no object" {
     "It shall log the fault, and the host may retry.",
     "It shall log the fault and the host is notified.",
     "It shall log the fault and can halt.",
+    "It shall log the fault and the host will start the pump and open the valve.",
   )
   expect split_fully(source) == [source]
-  expect split("It shall log the faults that may recur and the events that are late.").size == 2
+  expect split_fully("It shall check that it is on and the fan is off, and log the time.").size == 3
+  expect split_fully("It shall log the faults that may recur and the events that are late.").size
+    == 2
 }
 
 test "contents that look like verbs aren't duties" {

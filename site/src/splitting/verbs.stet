@@ -5,6 +5,7 @@ import ../reading/span { Span }
 import ../reading/words { Word, lower_at }
 import ./endings
 import ./forks { Fork }
+import ./nouns
 import ./pieces { Piece, Proposal }
 
 data Cut { joint: Span, verb: Int, is_sure: Bool }
@@ -88,6 +89,7 @@ fn find_cuts(piece: Piece, start: Int, is_passive: Bool) -> List<Cut> {
     }
 
     if may_continue_condition(piece, start, joint, verb) { continue }
+    if may_continue_contents(piece, cuts.last()?.verb else start, joint, verb) { continue }
     is_sure = is_passive or is_surely_verb(all, verb)
 
     // In "when the read and write flags are set", "write" is no duty.
@@ -111,6 +113,16 @@ fn may_continue_condition(piece: Piece, start: Int, joint: Span, verb: Int) -> B
   all = piece.words
   opener = all[joint.to..verb].first_where(word => word.is_in_opener) else return false
   opener.role != :condition and open_condition(piece, start, joint.from, verb) is not none
+}
+
+// In "support commands including start and halt", the last word looks just like the one before.
+fn may_continue_contents(piece: Piece, duty: Int, joint: Span, verb: Int) -> Bool {
+  all = piece.words
+  next = lower_at(all, verb + 1)
+  not (lexicon.is_determiner(next) or lexicon.is_pronoun(next))
+    and piece.exposed(duty + 1, joint.from - 1).any(at => {
+      nouns.opens_contents(all, at) and lexicon.is_verb(all[at + 1].lower)
+    })
 }
 
 // Where a condition starts that runs up to `end`, and that the verb after it could go on with.
