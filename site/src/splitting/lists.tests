@@ -81,3 +81,26 @@ test "a condition reaches every line under it, even with no bullets" {
   expect split("When idle:\nThe unit shall log.\nThe fan shall stop.\n\nIt shall hum.")
     == ["When idle: the unit shall log.", "When idle: the fan shall stop.", "It shall hum."]
 }
+
+test "an or holds a list together from the margin, or from inside marks" {
+  source = each(
+    "It shall support:\n- CAN\n- SPI\nor Ethernet.",
+    "It shall:\n- log, **or**\n- halt.",
+    "It shall:\n- log\n\n**OR**\n\n- halt.",
+    "It shall:\n- log\n- _or_ halt.",
+    "(a) It shall log;\n(b) It shall wait;\n(c) Or it shall halt.",
+    "It shall support at least two buses:\n- CAN\n- SPI\n- USB",
+    "It shall support any bus from:\n- CAN\n- SPI",
+  )
+  expect is_held(source, :alternatives)
+}
+
+test "an or that's inside an item, or a bound that's no choice, doesn't hold it" {
+  source = each(
+    "It shall support:\n- CAN\n- SPI\n  or Ethernet.",
+    "It shall support:\n- CAN\n- **SPI** or **Ethernet**",
+    "It shall support at least the following:\n- CAN\n- SPI",
+    "It shall, for at least 5 s, hold:\n- the brake\n- the door",
+  )
+  expect split(source).size == 2
+}
