@@ -88,6 +88,27 @@ test "unasked, a prohibition's closing condition only goes to pieces that forbid
   }
 }
 
+// Each goes between the last two items. The star stands for the last one's marker.
+const last_links: List<Text> = [
+  " OR\n* ", "; OR\n* ", "\nOR\n* ", "\n\nOR\n\n* ", "\n* OR ", ";\n* OR ", "\nOR ", ",\nOR ",
+]
+
+const written_ors: List<Text> = ["or", "Or", "OR", "**or**", "_or_", "[or]", "(or)", "and/or"]
+
+test "a list stays whole however the or before its last item is written" (
+  link: u8,
+  word: u8,
+  extra_items: Few,
+  has_letters: Bool,
+) {
+  markers = "abcde".char_list().map(it => if has_letters { "({it})" } else { "-" })
+  items = List.filled_by(extra_items + 1, n => "\n{markers[n]} log the thing{n}").join("")
+  last = pick(last_links, link)
+    .replace("*", markers[extra_items + 1])
+    .replace("OR", pick(written_ors, word))
+  expect split_fully("It shall:{items}{last}halt.").map(it => it.contains("halt")) == [true]
+}
+
 fn pick(choices: [Text], number: u8) -> Text { choices[number % choices.size] }
 
 // Each has the duty's number in it, in place of the star.
