@@ -48,7 +48,7 @@ Below, a requirement's *sentence* is all that's outside any list, along with its
 
 **Alternatives joined by "or" are never split.**
 - Proved: after any number of splits, a requirement has every "or" of its sentence, and the words on either side of each. No switch overrides this, so "shall log A or B, and shall halt" stays whole too.
-- Only tested: that "one of the following", "; or, failing that," and a next sentence starting "Alternatively" keep their alternatives together.
+- Only tested: that "one of the following", "at least two", "; or, failing that,", an "or" between items or at the margin after them, and a next sentence starting "Alternatively" keep their alternatives together.
 
 **A phrase between commas straight after a binding word is in every requirement that answers to that word.** "Shall, on an alarm, stop and brake" gives "on an alarm" to both duties, whatever its words are, and it's never a requirement itself. If it speaks of an order, as "in turn" does and "in order to" doesn't, the split starts switched off.
 - Proved: however the switches are set, a split within a sentence gives a piece the whole of a phrase that was found, if it gives it the word before. A sentence in which a phrase's end was found unclear isn't split, apart from its list.

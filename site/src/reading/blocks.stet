@@ -21,8 +21,11 @@ const shortest_wrapped_line = 60
 
 pub fn read(source: Str) -> List<Block> {
   var blocks = List<Block>(), last_size = 0
-  for line in lines.read(source) {
-    if start_block(blocks.last(), line, last_size) is some(block) {
+  all = lines.read(source)
+  for at, line in all {
+    if follows_list(blocks.last(), line, all.get(at + 1), last_size) {
+      blocks.push(Block { marker: none, indent: line.indent, words: line.words })
+    } else if start_block(blocks.last(), line, last_size) is some(block) {
       blocks.push(block)
     } else {
       blocks[blocks.size - 1].words.extend(line.words)
@@ -37,6 +40,20 @@ pub fn read(source: Str) -> List<Block> {
   }
 
   blocks
+}
+
+// An "or" at the margin after a list is about all of it, unless the last item may have wrapped.
+fn follows_list(before: read Block?, line: Line, next: read Line?, last_size: Int) -> Bool {
+  item = before else return false
+  style = item.marker?.style else return false
+  is_last = style is not :clause(_) | :tag | :unmarked and next?.marker?.style != style
+  is_at_margin = line.marker is none and line.indent <= item.indent
+  first = line.words.first_where(word => not word.is_mark()) else return false
+  is_last
+    and is_at_margin
+    and last_size < shortest_wrapped_line
+    and not is_lone_conjunction(line)
+    and first.lower is "or" | "and/or"
 }
 
 // The block that a line starts, or none if it goes on from the one before.
@@ -59,7 +76,7 @@ fn start_block(before: read Block?, line: Line, last_size: Int) -> Block? {
 
 // An "or" often has a line to itself, between two items.
 fn is_lone_conjunction(line: Line) -> Bool {
-  spoken = line.words.filter(word => word.lower is not "-" | "–" | "—" | "," | ";" | ":" | "*")
+  spoken = line.words.filter(word => not word.is_mark() and word.lower is not "," | ";" | ":")
   spoken.size == 1 and spoken[0].lower is "or" | "and" | "and/or"
 }
 
@@ -127,7 +144,7 @@ fn Block.looks_like_heading(self) -> Bool {
   if mentions_duty(@words) { return false }
   if first.lower == "#" { return true }
   if @marker?.style is some(:bullet(_)) { return false }
-  if @marker is none and first.lower is "if" | "when" | "while" | "unless" { return false }
+  if @marker is none and first.lower is "if" | "when" | "while" | "unless" | "or" { return false }
   first.is_capitalized
     and @words.size <= longest_heading
     and @last_word() is not "." | ":" | ";" | "," | "the" | "a" | "an" | "of" | "or" | "and"

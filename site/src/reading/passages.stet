@@ -37,7 +37,8 @@ pub fn read(source: Str) -> List<Passage> {
         passages.push(Passage { words: sentence })
       }
 
-      if block.depth == 0 and ends_with_alternative(sentence) { gather_series(edit passages) }
+      has_or = ends_with_alternative(sentence) or (i == 0 and opens_with_or(sentence))
+      if block.depth == 0 and has_or { gather_series(edit passages) }
     }
   }
 
@@ -58,7 +59,11 @@ fn is_unfinished(passage: Passage) -> Bool {
 }
 
 fn ends_with_alternative(all: [Word]) -> Bool {
-  all.last_where(word => not word.is_glue())?.role == :alternative
+  all.last_where(word => not (word.is_glue() or word.is_mark()))?.role == :alternative
+}
+
+fn opens_with_or(sentence: [Word]) -> Bool {
+  sentence.first_where(word => not word.is_mark())?.lower is some("or" | "and/or" | "else")
 }
 
 fn marker_words(block: Block) -> List<Word> {
@@ -105,7 +110,7 @@ fn continues(previous: Passage, sentence: [Word]) -> Bool {
 
 fn is_alternative(previous: [Word], sentence: [Word]) -> Bool {
   ends_with_alternative(previous)
-    or sentence.first_where(word => word.lower != "(")?.lower is some("or" | "and/or" | "else")
+    or opens_with_or(sentence)
     or sentence.any(word => word.lower is "alternatively" | "instead")
     or sentence[0].lower == "otherwise"
     or words.has_phrase_at(sentence, 0, "failing that")

@@ -75,6 +75,11 @@ pub fn Word.may_open_clause(self) -> Bool { @is_link() or @lower is "(" | "[" | 
 // "Mustn't" binds and negates at once, so a role alone doesn't tell.
 pub fn Word.negates(self) -> Bool { @role == :negation or @lower.ends_with("n't") }
 
+// Whether it only decorates the words beside it, as the stars of "**or**" do.
+pub fn Word.is_mark(self) -> Bool {
+  @lower is "*" | "_" | "(" | ")" | "[" | "]" | "-" | "–" | "—"
+}
+
 pub fn Word.is_number(self) -> Bool { @lower.get(0) is some('0'..='9') }
 
 // The word at a position in lower case, or "" beyond either end.

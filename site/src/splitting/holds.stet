@@ -1,6 +1,7 @@
 // A fork can keep every word and still change the sense, as when "one of the following" is repeated
 // for each item. These are the wordings that are known to do that.
 import ../reading/lexicon
+import ../reading/limits
 import ../reading/words { Word, has_phrase_at, has_role, lower_at }
 import ./descriptions
 import ./exclusions
@@ -35,6 +36,7 @@ pub fn check(piece: Piece, fork: Fork) fails Hold {
   if exclusions.may_be_cut(piece, fork) { fail Hold.negation }
   if fork.kind == :list {
     if fork.branches.any(item => links_to_next(piece.at(item))) { fail Hold.alternatives }
+    if asks_for_some(main) { fail Hold.alternatives }
     if lists_conditions(head, piece.words[fork.head..fork.tail]) { fail Hold.condition }
     if has_role(tail, :marker) { fail Hold.tangled }
   } else if fork.kind == :clauses {
@@ -167,8 +169,10 @@ fn offers_choice(clause: [Word]) -> Bool {
 // "…, or it shall halt" and "…, whichever is sooner" make a choice of all that came before.
 fn tail_offers_choice(tail: [Word]) -> Bool {
   for at, word in tail {
-    starts_clause = at == 0 or tail[at - 1].role == :separator or has_role(tail[at..], :binding)
-    if word.lower == "whichever" or (word.role == :alternative and starts_clause) { return true }
+    if word.role != :alternative and word.lower != "whichever" { continue }
+    starts_clause =
+      are_marks(tail[..at]) or tail[at - 1].role == :separator or has_role(tail[at..], :binding)
+    if word.lower == "whichever" or starts_clause { return true }
   }
 
   false
@@ -179,10 +183,24 @@ fn links_to_next(item: [Word]) -> Bool {
   for at, word in item {
     is_set_off =
       lower_at(item, at - 1) == ";" or lower_at(item, at + 1) is "," | "(" | ")" | "-" | "failing"
-    if word.role == :alternative and word.depth == item[0].depth and is_set_off { return true }
+    if word.role != :alternative or word.depth != item[0].depth { continue }
+    if is_set_off or are_marks(item[..at]) or are_marks(item[at + 1..]) { return true }
   }
 
   false
+}
+
+fn are_marks(all: [Word]) -> Bool { all.all(word => word.is_mark() or word.is_glue()) }
+
+// "At least two buses:" and "any bus from:" ask for just some of the items.
+fn asks_for_some(lead_in: [Word]) -> Bool {
+  any at, word in lead_in {
+    is_few = lower_at(lead_in, at + 1) is "two" | "three" | "2" | "3"
+    (word.lower is "least" | "most"
+        and is_few
+        and not limits.is_time_unit(lower_at(lead_in, at + 2)))
+      or (word.lower == "any" and lower_at(lead_in, at + 2) == "from")
+  }
 }
 
 // In "shall halt when:", the items are parts of one condition, and no duty follows from just one.

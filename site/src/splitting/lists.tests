@@ -85,6 +85,7 @@ test "a condition reaches every line under it, even with no bullets" {
 test "an or holds a list together from the margin, or from inside marks" {
   source = each(
     "It shall support:\n- CAN\n- SPI\nor Ethernet.",
+    "It shall support:\n- CAN\n- SPI\nOR Ethernet",
     "It shall:\n- log, **or**\n- halt.",
     "It shall:\n- log\n\n**OR**\n\n- halt.",
     "It shall:\n- log\n- _or_ halt.",
