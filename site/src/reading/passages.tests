@@ -44,3 +44,28 @@ test "a duty stays with a list of conditions that comes before it" {
 test "any text can be read" (source: Text) {
   expect read(source).all(passage => passage.is_heading or not passage.words.is_empty())
 }
+
+test "an abbreviation doesn't part a duty from its condition" {
+  source = each(
+    "If error No. E5 is raised, it shall halt.",
+    "If it is sold in the U.S. Market, it shall halt.",
+    "If the load exceeds the max. Torque setting, it shall halt.",
+    "It shall halt unless error No. E5 is masked.",
+  )
+  expect texts(source) == [source]
+}
+
+test "an abbreviation can still end a sentence" {
+  source = each(
+    "If hot, it shall halt in 5 sec. Tasks shall wait.",
+    "It shall halt in 5 ms max. It is small.",
+    "The bound is 5 ms max. Tasks shall wait.",
+  )
+  expect texts(source).size == 2
+}
+
+test "a page number is neither a heading nor the end of a sentence" {
+  gap = each("\n", "\n\n")
+  source = "It shall open the door{gap}{each("Page 3 of 10", "Page 3")}{gap}unless it is moving."
+  expect read(source).map(passage => passage.words.size) == [10]
+}
