@@ -69,3 +69,26 @@ test "a page number is neither a heading nor the end of a sentence" {
   source = "It shall open the door{gap}{each("Page 3 of 10", "Page 3")}{gap}unless it is moving."
   expect read(source).map(passage => passage.words.size) == [10]
 }
+
+const long_sentences: List<Text> = [
+  "If the link is not restored, the gateway shall close the session unless it is idle.",
+  "The pump shall not start while the door is open, except during a test.",
+]
+
+test "a sentence is one passage wherever a page number or an abbreviation falls in it" {
+  all = long_sentences[each(0..long_sentences.size)].split(' ').list().map(word => "{word}")
+  at = each(1..all.size)
+  inserted = each(
+    "\n\nPage 7 of 9\n\n",
+    "\nPage 7\n",
+    " No. E5 ",
+    " U.S. Market ",
+    " Sec. B2 ",
+    " min. Torque ",
+  )
+
+  // With nothing before it that shows the sentence is unfinished, a stop may well end it.
+  if all[0] == "The" and at <= 2 and inserted.has('.') { return }
+  source = all[..at].join(" ") + inserted + all[at..].join(" ")
+  expect read(source).map(passage => passage.is_heading) == [false]
+}
