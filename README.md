@@ -22,7 +22,7 @@ The *Specifications* menu switches between customers' texts and downloads a back
 
 English is read by rules of thumb, so those only *propose* a split or a match, and small proved functions decide. `forks.divide` checks each split, `audit.check` holds each new piece against its whole sentence, and `Register.issue` gives out identifiers. The first two run on every split, and refuse one that would break a rule. So what's proved of splitting holds however the switches are set, but it would hold too if nothing were ever split. **That safe splits are made at all is only tested.**
 
-The proofs about splitting go by the role that each word was given. **Finding sentences, lists and their items, and telling which words are conditions, deadlines, negations, alternatives or mere punctuation, is only tested,** and goes by fixed lists of words. A condition in unusual words, or in another paragraph, can be missed. That's why every sentence is shown beside what came of it, including those that gave nothing. The proofs don't say that breaking a text down never panics, and always ends.
+The proofs about splitting go by the role that each word was given. **Finding sentences, lists and their items, and telling which words are conditions, deadlines, negations, alternatives or mere punctuation, is only tested,** and goes by fixed lists of words. A condition in unusual words, in a heading or in another sentence can be missed. A line such as "Page 3 of 10" is skipped, but a page's other headers are read as headings. That's why every sentence is shown beside what came of it, including those that gave nothing. The proofs don't say that breaking a text down never panics, and always ends.
 
 Below, a requirement's *sentence* is all that's outside any list, along with its own item and the lead-ins to that.
 

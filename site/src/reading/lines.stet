@@ -23,23 +23,37 @@ pub fn Line.after_marker(self) -> List<Word> {
   @words.filter(word => word.span.from >= end)
 }
 
-// The lines that aren't blank.
+// The lines that are neither blank nor a page number.
 pub fn read(source: Str) -> List<Line> {
-  var lines = List<Line>(), from = 0, follows_gap = true, last_label = ""
+  var lines = List<Line>(), from = 0, follows_gap = true, follows_page = false, last_label = ""
   for text in source.split('\n') {
     found = words.scan(source, Span { from, to: from + text.size })
-    if found.first() is some(first) {
-      indent = source[from..first.span.from].replace("\t", "    ").char_count()
+    if found.is_empty() {
+      follows_gap = true
+    } else if is_page_number(found) {
+      follows_page = true
+    } else {
+      indent = source[from..found[0].span.from].replace("\t", "    ").char_count()
       marker = marker_of(source, found, last_label)
       if marker is some(it) { last_label = label_of(it.word.lower) }
+      if follows_page and marker is none and not found[0].is_capitalized { follows_gap = false }
       lines.push(Line { indent, size: text.size, words: found, marker, follows_gap })
+      (follows_gap, follows_page) = (false, false)
     }
 
-    follows_gap = found.is_empty()
     from += text.size + 1
   }
 
   lines
+}
+
+// Text from a PDF has "Page 3 of 10" wherever a page ended, even in the middle of a sentence.
+fn is_page_number(line: [Word]) -> Bool {
+  [first, number, ..] = line else return false
+  first.lower == "page"
+    and first.is_capitalized
+    and number.is_number()
+    and (line.size == 2 or (line.size == 4 and line[2].lower is "of" | "/" and line[3].is_number()))
 }
 
 fn marker_of(source: Str, line: [Word], last_label: Str) -> Marker? {

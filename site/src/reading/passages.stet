@@ -1,6 +1,7 @@
 // A passage is the least that can be read on its own: a heading, or a sentence along with its list
 // and any sentences that qualify it. A requirement never takes words from two passages.
 import ./blocks { Block }
+import ./lexicon
 import ./quoting
 import ./roles
 import ./words { Word, has_role, lower_at }
@@ -74,7 +75,11 @@ fn marker_words(block: Block) -> List<Word> {
 fn sentences(block: Block) -> List<List<Word>> {
   var found = List<List<Word>>(), from = 0
   for to in 1..=block.words.size {
-    if to < block.words.size and not starts_sentence(block.words, to) { continue }
+    is_last = to == block.words.size
+    if not is_last and (not starts_sentence(block.words, to) or runs_on(block.words, from, to)) {
+      continue
+    }
+
     var sentence =
       block.words[from..to].map(word => Word { ..word, depth: block.depth, item: block.item })
     roles.assign(edit sentence)
@@ -92,6 +97,35 @@ fn starts_sentence(all: [Word], at: Int) -> Bool {
   lower_at(all, stop) is "." | "!" | "?"
     and not is_abbreviation(lower_at(all, stop - 1))
     and (all.get(first)?.is_capitalized else false)
+}
+
+// An abbreviation such as "max." can end a sentence too. It doesn't if a condition before it still
+// has no duty, or if what comes after has none.
+fn runs_on(all: [Word], from: Int, at: Int) -> Bool {
+  if not may_be_inside_sentence(all, at - 1) { return false }
+  var before = all[from..at].list()
+  roles.assign(edit before)
+  if not has_role(before, :binding) { return has_role(before, :condition) }
+  var end = at + 1
+  while end < all.size and not starts_sentence(all, end) { end += 1 }
+  var after = all[at..end].list()
+  roles.assign(edit after)
+  not has_role(after, :binding)
+}
+
+// Whether a full stop may just be an abbreviation's. It isn't in "5 sec." or before "The".
+pub fn may_be_inside_sentence(all: [Word], stop: Int) -> Bool {
+  next = lower_at(all, stop + 1)
+  follows_figure = any at in stop - 3..stop - 1 { all.get(at)?.is_number() == true }
+  lower_at(all, stop) == "."
+    and may_be_abbreviation(lower_at(all, stop - 1))
+    and not (follows_figure or lexicon.is_determiner(next) or lexicon.is_pronoun(next))
+}
+
+table may_be_abbreviation(lower: Str) -> Bool {
+  "no" or "nos" or "sec" or "sect" or "para" or "ch" or "vol" or "ver" or "std" or "eq" => true
+  "max" or "min" or "nom" or "typ" or "temp" or "etc" or "u.s" or "u.k" or "dr" or "inc" => true
+  else => false
 }
 
 pub table is_abbreviation(lower: Str) -> Bool {

@@ -59,7 +59,7 @@ test "an abbreviation can still end a sentence" {
   source = each(
     "If hot, it shall halt in 5 sec. Tasks shall wait.",
     "It shall halt in 5 ms max. It is small.",
-    "The bound is 5 ms max. Tasks shall wait.",
+    "When idle the bound is 5 ms max. Tasks shall wait.",
   )
   expect texts(source).size == 2
 }

@@ -144,3 +144,8 @@ test "contents that look like verbs aren't duties" {
   expect split("It shall support commands including start and log the fault.").size == 2
   expect split("It shall send a report containing the time and halt.").size == 2
 }
+
+test "an abbreviation's full stop doesn't end the objects" {
+  expect split("It shall log the time and the max. Torque.")
+    == ["It shall log the time.", "It shall log the max. Torque."]
+}

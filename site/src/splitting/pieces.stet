@@ -1,5 +1,6 @@
 // A sentence on its way to being single obligations, and the landmarks that proposals go by.
 import ../reading/lexicon
+import ../reading/passages
 import ../reading/span { Span }
 import ../reading/words { Word, lower_at }
 import ./forks { Fork, Hold }
@@ -137,9 +138,11 @@ pub fn Piece.without_doubled_commas(self, fork: Fork) -> Fork {
 
 // Where the piece's own words end, or else the sentence that's at a position, if another follows.
 pub fn Piece.sentence_end(self, from: Int) -> Int {
-  @exposed(from + 1, @own.to - 1)
-      .first_where(at => @words[at].lower == "." and @words[at + 1].is_capitalized)
-    else @own.to
+  @exposed(from + 1, @own.to - 1).first_where(at => {
+    @words[at].lower == "."
+      and @words[at + 1].is_capitalized
+      and not passages.may_be_inside_sentence(@words, at)
+  }) else @own.to
 }
 
 pub fn Piece.at(self, span: Span) -> [Word] { @words[span.from..span.to] }
