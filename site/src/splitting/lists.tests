@@ -105,3 +105,25 @@ test "an or that's inside an item, or a bound that's no choice, doesn't hold it"
   )
   expect split(source).size == 2
 }
+
+test "items with no bullets can have blank lines between them" {
+  items = each("Log it.\n\nHalt the fan.", "log it;\n\nhalt the fan.", "Log it\n\nHalt the fan")
+  expect split("If hot, it shall:\n\n{items}\n\nTest results\n\nIt is small.")
+    == ["If hot, it shall log it.", "If hot, it shall halt the fan."]
+}
+
+test "each item gets a condition at the margin after the list" {
+  ending = each("if the key is held", "when idle", "within 5 ms")
+  expect split("It shall:\n- log\n- halt\n{ending}.")
+    == ["It shall log {ending}.", "It shall halt {ending}."]
+  expect split("It shall:\n- log\nif hot\n- halt\n  if idle")
+    == ["It shall log if hot.", "It shall halt if idle."]
+}
+
+test "numbered clauses get the condition of a clause above that points to them" {
+  rest = "\n3.1.1 It shall log.\n3.1.2 It shall halt.\n3.2 It shall hum."
+  expect split("3.1 If hot, the following apply.{rest}").map(it => it.contains("If hot"))
+    == [true, true, false]
+  expect split("3.1 The following clauses are new.{rest}")
+    == ["It shall log.", "It shall halt.", "It shall hum."]
+}
