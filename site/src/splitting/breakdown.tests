@@ -109,6 +109,26 @@ test "a list stays whole however the or before its last item is written" (
   expect split_fully("It shall:{items}{last}halt.").map(it => it.contains("halt")) == [true]
 }
 
+// The star stands for an item's number.
+const item_starts: List<Text> = ["\n- ", "\n\n• ", "\n*) ", "\n3.1.* ", "\n", "\n\n"]
+
+test "every item is a requirement with its list's conditions, however the list is laid out" (
+  start: u8,
+  end: u8,
+  closing: u8,
+  extra_items: Few,
+) {
+  marker = pick(item_starts, start)
+  items = List.filled_by(extra_items + 2, n => "{marker.replace("*", "{n + 1}")}log the thing{n}")
+  last = pick(["", "unless idle", "if wet", "during boot", "within 5 ms"], closing)
+  source = "3.1 If hot, it shall:{items.join(pick(["", ";", "."], end))}\n{last}"
+  found = split(source)
+  expect found.size == items.size
+  for n, wording in found {
+    expect wording.starts_with("If hot, it shall log the thing{n}") and wording.contains(last)
+  }
+}
+
 fn pick(choices: [Text], number: u8) -> Text { choices[number % choices.size] }
 
 // Each has the duty's number in it, in place of the star.
