@@ -1,5 +1,6 @@
 // Gathers lines into headings, paragraphs and list items, and works out how the lists nest.
-import ./lines { Line, Marker }
+import ./lexicon
+import ./lines { Line, Marker, Style }
 import ./span { Span }
 import ./words { Word, lower_at }
 
@@ -42,18 +43,36 @@ pub fn read(source: Str) -> List<Block> {
   blocks
 }
 
-// An "or" at the margin after a list is about all of it, unless the last item may have wrapped.
+// An "or" or a condition at the margin after a list is about all of it, unless the last item may
+// have wrapped.
 fn follows_list(before: read Block?, line: Line, next: read Line?, last_size: Int) -> Bool {
   item = before else return false
   style = item.marker?.style else return false
-  is_last = style is not :clause(_) | :tag | :unmarked and next?.marker?.style != style
-  is_at_margin = line.marker is none and line.indent <= item.indent
   first = line.words.first_where(word => not word.is_mark()) else return false
-  is_last
-    and is_at_margin
-    and last_size < shortest_wrapped_line
-    and not is_lone_conjunction(line)
-    and first.lower is "or" | "and/or"
+  is_at_margin = line.marker is none and line.indent <= item.indent
+  if not is_at_margin or last_size >= shortest_wrapped_line or may_be_item(next, style) {
+    return false
+  }
+
+  if first.lower is "or" | "and/or" { return not is_lone_conjunction(line) }
+
+  // With no bullets, "if hot, stop the fan" is just another item.
+  has_duty =
+    mentions_duty(line.words) or (style == :unmarked and line.words.any(word => word.lower == ","))
+  is_condition_word(first.lower) and not first.is_capitalized and not has_duty
+}
+
+// Whether a line may go on with a list in this style, or with one that it's inside.
+fn may_be_item(line: read Line?, style: Style) -> Bool {
+  it = line else return false
+  marker = it.marker else return style == :unmarked and not it.follows_gap
+  marker.style == style or marker.style is :bullet(_) | :letter(_) | :roman
+}
+
+// Words have no roles yet.
+table is_condition_word(lower: Str) -> Bool {
+  "if" or "when" or "whenever" or "while" or "unless" or "until" or "during" or "within" => true
+  else => false
 }
 
 // The block that a line starts, or none if it goes on from the one before.
@@ -113,8 +132,15 @@ fn is_unmarked_item(previous: Block, line: Line) -> Bool {
   if previous.last_word() == ":" { return not (binds and previous_binds) }
   previous.marker?.style == :unmarked
     and binds == previous_binds
-    and not line.follows_gap
+    and (not line.follows_gap or is_next_item(previous, line))
     and not closes_list(previous, line)
+}
+
+// After a blank line, it takes an unfinished item or a plain order to show that a list goes on.
+fn is_next_item(item: Block, line: Line) -> Bool {
+  (verb, object) = (line.words[0].lower[..], lower_at(line.words, 1))
+  is_order = lexicon.is_only_verb(verb) or (lexicon.is_verb(verb) and lexicon.is_determiner(object))
+  item.last_word() is ";" | "and" or (is_order and lexicon.is_verb(lower_at(item.words, 0)))
 }
 
 fn goes_on(previous: Block, line: Line) -> Bool {
@@ -151,8 +177,21 @@ fn Block.looks_like_heading(self) -> Bool {
 }
 
 fn Block.leads_in(self) -> Bool {
-  points_ahead = @words.any(word => word.lower is "following" | "follows" | "below")
-  not @looks_like_heading() and (@last_word() != "." or points_ahead)
+  not @looks_like_heading() and (@last_word() != "." or @points_ahead())
+}
+
+fn Block.points_ahead(self) -> Bool {
+  @words.any(word => word.lower is "following" | "follows" | "below")
+}
+
+// "3.1 If it is hot, the following apply." governs 3.1.1, as it would with a colon.
+fn Block.sets_condition_for(self, clause: Block) -> Bool {
+  (some(:clause(outer)), some(:clause(inner))) =
+    (@marker?.style, clause.marker?.style) else return false
+  inner > outer
+    and @points_ahead()
+    and is_condition_word(lower_at(@words, 0))
+    and not @looks_like_heading()
 }
 
 fn Block.is_sibling_of(self, other: Block) -> Bool {
@@ -182,6 +221,7 @@ fn depth_of(blocks: [Block], open: [Int], at: Int) -> Int {
   }
 
   if sibling is some(depth) { return depth }
+  if previous.sets_condition_for(block) { return open.size }
   if style is :clause(_) | :tag { return 0 }
   if previous.depth == 0 {
     return if previous.leads_in() { 1 } else { 0 }

@@ -118,6 +118,8 @@ test "each item gets a condition at the margin after the list" {
     == ["It shall log {ending}.", "It shall halt {ending}."]
   expect split("It shall:\n- log\nif hot\n- halt\n  if idle")
     == ["It shall log if hot.", "It shall halt if idle."]
+  expect split("It shall:\nif hot, log\nif cold, halt")
+    == ["It shall if hot, log.", "It shall if cold, halt."]
 }
 
 test "numbered clauses get the condition of a clause above that points to them" {
