@@ -25,6 +25,7 @@ test "a sentence stays whole if a split would leave a duty without a timing that
   source = each(
     "It shall within 5 ms log the fault and stop the motor.",
     "It shall log the fault and within 5 ms, stop the motor and apply the brake.",
+    "It shall log the fault, within 5 ms stop the motor and apply the brake.",
     "It shall log the fault and then within 5 ms stop the motor and apply the brake.",
     "It shall log the fault and stop the motor (within 5 ms).",
     "It shall log the fault and hold the load within 2 kg within 5 ms within 3 m.",
@@ -206,4 +207,18 @@ test "steps in an order are only split on request" {
     "The kernel shall, in order, flush the log.",
     "The kernel shall, in order, reset.",
   ]
+}
+
+test "a closing condition in other words isn't lost to the first duty" {
+  condition = each(
+    "in the event a stall occurs",
+    "in response to a stall",
+    "in the presence of a fault",
+    "till the key is held",
+    "iff the key is held",
+  )
+  source = "It shall log the fault and stop the motor {condition}."
+  expect split(source).all(wording => wording.contains(condition))
+  expect split_fully(source)
+    == ["It shall log the fault {condition}.", "It shall stop the motor {condition}."]
 }
