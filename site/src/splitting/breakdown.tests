@@ -182,6 +182,19 @@ test "a harmless phrase never frees a duty from a condition or a deadline" (
   }
 }
 
+test "a timing in front of a duty is never lost to the next, whatever leads up to it" (
+  link: u8,
+  timing: u8,
+  switches: u8,
+) {
+  start = "It shall log the fault{pick([",", ";", " and", ", and", ", then", " and then"], link)}"
+  limit =
+    pick(["within 5 ms", "within 5 ms of a stall", "no later than noon", "every 5 ms"], timing)
+  for wording in split_by("{start} {limit} stop the thing0 and apply the thing1.", switches) {
+    if wording.contains("thing") { expect wording.contains(limit) }
+  }
+}
+
 // In each of these, the clause's number goes at the star.
 const after_subjects: List<Text> = [
   "", "", " during phase*", " after phase*", ", when in phase*,", " when the phase* starts",
