@@ -64,7 +64,7 @@ Below, a requirement's *sentence* is all that's outside any list, along with its
 - Proved of each split within a sentence: a deadline in the last duty goes to every piece, unless an earlier duty has a limit or a condition, the last is a clause, or the deadline is in front of that duty or inside its condition, example or phrase. A deadline or a period in front of a duty goes to every later piece that has none of its kind. No piece gets one without its figure, such as "5 ms". A sentence that can't be split that way stays whole, as "Within 5 ms the fan shall stop and the pump shall start" does. Words of a sentence's ending that were set aside for the last piece go to no other.
 - Proved of the final requirements: a deadline or a period before the first binding word is in each that has no other of its kind. A deadline that closes a series of duties is in them all, if no other binding word, limit or condition comes between the sentence's first "shall" and it, and it isn't in an example or a description.
 - Only tested: that a closing period is shared, that an amount isn't, which splits start switched off, telling the kinds of limit apart, and finding where one ends, such as after "of the fault".
-- Limits: "at most 32 kB" isn't read as a limit, so it goes wherever the words around it go. "Below 5 bar" is read as a condition, so its split starts switched off, and shares it if switched on. A limit inside a condition is shared with it. If it only may be inside one ("keep the load during boot within 2 kg"), or has an "or" in it, the sentence stays whole. In "no more than 5 frames every 10 ms", the period is part of the limit. A clause with its own "shall" keeps its own limit, and is split without asking. A closing deadline in brackets keeps the sentence whole. One after a mere comma is read as closing the duty before it, so "log the fault, within 5 ms stop the motor and apply the brake" doesn't give it to the brake.
+- Limits: "at most 32 kB" isn't read as a limit, so it goes wherever the words around it go. "Below 5 bar" is read as a condition, so its split starts switched off, and shares it if switched on. A limit inside a condition is shared with it. If it only may be inside one ("keep the load during boot within 2 kg"), or has an "or" in it, the sentence stays whole. In "no more than 5 frames every 10 ms", the period is part of the limit. A clause with its own "shall" keeps its own limit, and is split without asking. A closing deadline in brackets keeps the sentence whole. One after a mere comma is read as closing the duty before it, unless a duty plainly follows it, so "log the fault, within 5 ms stop the motor and apply the brake" stays whole.
 
 **An example is never a requirement by itself.** Within a sentence, what follows "such as", "e.g.", "i.e.", "for example" or "for instance" stays whole with the thing that it illustrates, and no switch parts them. The sentence's other duties are still split off.
 - Proved: however the switches are set, a split within a sentence gives a piece the whole of an example that was found if it gives it the word before, and otherwise none of it.

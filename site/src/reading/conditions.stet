@@ -22,14 +22,14 @@ pub fn is_exception(lower: Str) -> Bool { lower is "unless" | "except" | "provid
 pub table opens_clause(lower: Str) -> Bool {
   "if" or "when" or "whenever" or "while" or "whilst" or "where" or "wherever" or "until" => true
   "unless" or "except" or "provided" or "providing" or "assuming" or "once" or "should" => true
-  "as" or "so" or "whether" => true
-  else                      => false
+  "as" or "so" or "whether" or "iff" or "till" => true
+  else                                         => false
 }
 
 table qualifies(lower: Str) -> Bool {
   "for" or "with" or "without" or "excluding" or "regardless" or "whether" => true
-  "until" or "before" or "prior" => true
-  else                           => false
+  "until" or "till" or "before" or "prior" => true
+  else                                     => false
 }
 
 // "If needed" and "as soon as possible"

@@ -102,11 +102,18 @@ fn sets_limit(sentence: [Word], at: Int) -> Bool {
   }
 }
 
+// "In the event log" sets none.
+const conditions_after_in: List<Text> = [
+  "the event of", "the event that", "the event a", "the event an", "the event the", "response to",
+  "the presence of",
+]
+
 fn sets_condition(sentence: [Word], at: Int) -> Bool {
   (before, after) = (lower_at(sentence, at - 1), lower_at(sentence, at + 1))
   ahead = sentence[at + 1..].first_items(3)
   match lower_at(sentence, at) {
     "if" | "when" | "whenever" | "while" | "whilst" | "where" | "wherever" | "unless" => true
+    "iff" | "till" => before != "the"
     "until" | "after" | "before" | "during" | "upon" | "except" | "excluding" => true
     "without" => not ahead.any(word => word.lower == "delay")
     "under" => before != "in"
@@ -122,8 +129,7 @@ fn sets_condition(sentence: [Word], at: Int) -> Bool {
     "as" | "so" => after is "long" | "soon" and lower_at(sentence, at + 2) == "as"
     "each" | "every" => after == "time"
     "in" => ahead.any(word => word.lower is "case" | "mode" | "modes" | "state" | "absence")
-      or has_phrase_at(sentence, at, "in the event of")
-      or has_phrase_at(sentence, at, "in the event that")
+      or conditions_after_in.any(phrase => has_phrase_at(sentence, at + 1, phrase))
     "on" | "at" => compares(ahead) or ahead.any(word => is_event(word.lower))
     else => false
   }

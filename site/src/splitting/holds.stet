@@ -27,6 +27,8 @@ pub fn check(piece: Piece, fork: Fork) fails Hold {
 
   if fork.kind is :verbs | :objects and cuts_unbound_clause(piece, fork) { fail Hold.subject }
 
+  if fork.kind == :verbs and verbs.may_cut_timing(piece, fork) { fail Hold.timing }
+
   // In "measure and report the load, with an error of no more than 2 kg", the description would go
   // to both verbs, and its amount to just the last.
   shared = tail[..words.find_role(tail, :condition) else tail.size]

@@ -1,6 +1,7 @@
 // Proposes to cut between verbs that share one binding word: "shall log the fault and halt".
 import ../reading/conditions
 import ../reading/lexicon
+import ../reading/limits
 import ../reading/span { Span }
 import ../reading/words { Word, lower_at }
 import ./endings
@@ -150,6 +151,18 @@ fn runs_on(piece: Piece, duty: Span, next: Span) -> Bool {
   if verb >= next.to or all.get(duty.to)?.role != :conjunction { return false }
   condition = open_condition(piece, duty.from, duty.to, verb) else return false
   conditions.opens_clause(all[condition].lower) and not piece.has(next, all[condition].lower)
+}
+
+// In "log the fault, within 5 ms stop the motor and brake", the deadline opens a duty, and so may
+// be meant for the next too.
+pub fn may_cut_timing(piece: Piece, fork: Fork) -> Bool {
+  all = piece.words
+  fork.branches[..fork.branches.size - 1].any(duty => any at in duty.from + 1..duty.to {
+    follows_comma = all[at - 1].role == :separator or all[at - 1].lower == "then"
+    follows_comma and limits.is_timing(all, at) and any verb in at + 1..duty.to {
+      lexicon.is_verb(all[verb].lower) and is_surely_verb(all, verb) and not all[verb].is_attached()
+    }
+  })
 }
 
 fn is_plural(lower: Str) -> Bool {
