@@ -40,3 +40,12 @@ expect with_role(:alternative, "Use A and/or B unless otherwise agreed.") == ["a
 expect read("It mustn’t block.")[1].negates()
 expect with_role(:alternative, "It must boot in 2 s or less, and log.").is_empty()
 expect force(read("Recursion is not permitted.")) == :mandatory
+
+test "a word in an opening condition doesn't change how firmly a sentence binds" {
+  expect force(read("If no key is held, the unit may halt.")) == :permitted
+  expect force(read("If the host must wait, the unit should log.")) == :recommended
+  expect force(read("If hot, no task may block.")) == :mandatory
+  expect force(read("Under no circumstances, tasks may block.")) == :mandatory
+  expect force(read("Only if hot, the unit may halt.")) == :mandatory
+  expect force(read("If hot the unit shall log, and should halt.")) == :mandatory
+}
