@@ -49,3 +49,10 @@ test "a word in an opening condition doesn't change how firmly a sentence binds"
   expect force(read("Only if hot, the unit may halt.")) == :mandatory
   expect force(read("If hot the unit shall log, and should halt.")) == :mandatory
 }
+
+test "any condition can be put in front of any sentence, which binds just as firmly" {
+  sentence = each("it", "no task") + " " + each("shall", "must", "should", "will", "may", "may not")
+  condition =
+    each("If no key is held", "When only one task runs", "Unless it is hot", "While no bus is up")
+  expect force(read("{condition}, {sentence} halt.")) == force(read("{sentence} halt."))
+}
