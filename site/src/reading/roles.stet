@@ -1,5 +1,6 @@
 // Finds the words that carry a sentence's logic: what binds, what negates, what sets a condition.
 import json { Json }
+import ./conditions
 import ./words { Role, Word, has_phrase_at, lower_at }
 
 // How firmly a requirement binds, from the firmest down.
@@ -22,15 +23,24 @@ table force_of_word(lower: Str) -> Force? {
 }
 
 // The force of the firmest binding word, or none if nothing binds.
-pub fn force(words: [Word]) -> Force? {
+pub fn force(sentence: [Word]) -> Force? {
+  clause = sentence[main_clause(sentence)..]
   var forces = List<Force>()
-  for at, word in words {
+  for at, word in clause {
     if word.role != :binding { continue }
     found = force_of_word(word.lower) else continue
-    forces.push(if found == :permitted and forbids(words, at) { :mandatory } else { found })
+    forces.push(if found == :permitted and forbids(clause, at) { :mandatory } else { found })
   }
 
   forces.min_by(found => Int(found))
+}
+
+// Where the main clause starts, if it plainly follows a condition such as "If no task must wait,".
+fn main_clause(sentence: [Word]) -> Int {
+  if not conditions.opens_clause(lower_at(sentence, 0)) { return 0 }
+  comma = sentence.find_where(word => word.lower is "," | "shall") else return 0
+  next = sentence[comma..].first_where(word => word.role == :binding or word.is_link())
+  if sentence[comma].lower == "," and next?.role == :binding { comma + 1 } else { 0 }
 }
 
 // "May not", "may only" and "no task may" permit nothing.
