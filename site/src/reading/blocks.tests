@@ -47,3 +47,10 @@ test "an exception at the margin isn't part of the last item" {
 test "bullets under a heading have no lead-in" {
   expect outline("Boot\n• It shall x\n• It shall y") == ["# boot", "0 it shall x", "0 it shall y"]
 }
+
+test "lines with no full stops are separate sentences if each binds" {
+  expect outline("It shall run\nIf cold, it shall heat\nAll tasks shall stop")
+    == ["0 it shall run", "0 if cold , it shall heat", "0 all tasks shall stop"]
+  expect outline("It shall run and\nAll tasks shall stop").size == 1
+  expect outline("It shall tell the\nHost that tasks must stop").size == 1
+}
