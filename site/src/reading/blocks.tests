@@ -54,3 +54,13 @@ test "lines with no full stops are separate sentences if each binds" {
   expect outline("It shall run and\nAll tasks shall stop").size == 1
   expect outline("It shall tell the\nHost that tasks must stop").size == 1
 }
+
+const unstopped: List<Text> = [
+  "The fan shall run", "It must stop within 5 ms", "When idle, the unit should sleep",
+  "Each task shall yield if asked", "During boot, it shall hum", "No task may block",
+]
+
+test "any lines that each bind are as many blocks, with or without full stops" (picks: List<u8>) {
+  chosen = picks.map(pick => unstopped[pick % unstopped.size])
+  expect read(chosen.join(each("\n", ".\n", "\r\n"))).size == chosen.size
+}
