@@ -150,7 +150,26 @@ fn goes_on(previous: Block, line: Line) -> Bool {
   if previous.marker is not none and line.indent > previous.indent { return true }
   if previous.marker is not none and closes_list(previous, line) { return false }
   if not first.is_capitalized { return true }
+  if is_next_duty(previous, line) { return false }
   previous.last_word() != "." and not (first.lower == "the" and previous.last_word() != ",")
+}
+
+// Cells of a spreadsheet often have no full stops. In text that's all capitals, there's no telling.
+fn is_next_duty(previous: Block, line: Line) -> Bool {
+  first = line.words[0].lower[..]
+  opens_sentence =
+    is_condition_word(first) or lexicon.is_pronoun(first) or lexicon.is_determiner(first)
+  awaits_more = previous.last_word() is "," | "and" | "or" | "but" | "that" | "then"
+    or is_condition_word(previous.last_word())
+    or previous.breaks_off(0)
+    or (is_condition_word(lower_at(previous.words, 0))
+      and previous.words.all(word => word.lower != ","))
+  opens_sentence
+    and first != "a"
+    and line.words.get(1)?.is_capitalized == false
+    and mentions_duty(line.words)
+    and mentions_duty(previous.words)
+    and not awaits_more
 }
 
 // Words at the margin after a list are about all of it, and not just its last item.
