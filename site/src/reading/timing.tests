@@ -23,3 +23,14 @@ test "a timing with a number isn't marked, and nor is a word that has nothing to
   )
   expect marked(source).is_empty()
 }
+
+test "other ways to leave a deadline open are marked too" {
+  phrase = each(
+    "as soon as feasible",
+    "straight away",
+    "reasonable amount of time",
+    "about 10ms",
+    "TBD ms",
+  )
+  expect marked("Reply {phrase}.").map(it => "{it.cut(':').0}") == ["{phrase}"]
+}
