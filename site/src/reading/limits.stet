@@ -37,15 +37,17 @@ fn starts_with_time(phrase: [Word]) -> Bool {
   for at, word in phrase {
     is_digits = word.is_number() and word.lower.skip(0, digit_marks) == word.lower.size
     if is_digits or is_number_word(word.lower.cut('-').0) or word.lower is "(" | ")" { continue }
-    if word.is_number() {
-      return is_time_unit(word.lower[word.lower.skip(0, digit_marks)..])
-    }
-
+    if word.is_number() { return is_joined_time(word) }
     is_counted = is_kind_of_time(word.lower) and is_time_unit(lower_at(phrase, at + 1))
     return at > 0 and (is_time_unit(word.lower) or is_counted)
   }
 
   false
+}
+
+// "2ms"
+pub fn is_joined_time(word: Word) -> Bool {
+  word.is_number() and is_time_unit(word.lower[word.lower.skip(0, digit_marks)..])
 }
 
 table is_number_word(lower: Str) -> Bool {

@@ -1,6 +1,7 @@
 // Finds phrases that ask for a timing without giving a number that a test could check.
 import json { Json }
 import ./lexicon
+import ./limits
 import ./span { Span }
 import ./words { Word, has_phrase_at, lower_at }
 
@@ -43,6 +44,9 @@ fn vague_at(all: [Word], at: Int) -> (Int, Gap)? {
   }
 
   if is_vague_amount(all[at].lower) {
+    if has_phrase_at(all, at + 1, "amount of time") { return (4, :bound) }
+    if all.get(at + 1) is some(next) and limits.is_joined_time(next) { return (2, :bound) }
+
     // One word may come between, as in "low interrupt latency" and "about 10 ms".
     for size in 2..=3 {
       if gap_of_noun(lower_at(all, at + size - 1)) is some(gap) { return (size, gap) }
@@ -57,6 +61,7 @@ const idioms: List<(Text, Gap)> = [
   ("as soon as possible", :deadline),
   ("as soon as practicable", :deadline),
   ("as soon as practical", :deadline),
+  ("as soon as feasible", :deadline),
   ("as quickly as possible", :deadline),
   ("as fast as possible", :deadline),
   ("as early as possible", :deadline),
@@ -64,6 +69,7 @@ const idioms: List<(Text, Gap)> = [
   ("as often as necessary", :period),
   ("at once", :deadline),
   ("right away", :deadline),
+  ("straight away", :deadline),
   ("at the earliest opportunity", :deadline),
   ("in a timely manner", :deadline),
   ("in a timely fashion", :deadline),
@@ -97,7 +103,8 @@ table is_vague_amount(lower: Str) -> Bool {
   "fast" or "quick" or "rapid" or "immediate" or "regular" or "frequent" or "extended" => true
   "undue" or "noticeable" or "excessive" or "significant" or "minimize" or "minimise" => true
   "few" or "several" or "some" or "about" or "approximately" or "around" or "roughly" => true
-  else => false
+  "tbd" or "tbc" => true
+  else           => false
 }
 
 table gap_of_noun(lower: Str) -> Gap? {
