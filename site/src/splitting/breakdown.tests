@@ -718,7 +718,8 @@ const soup: List<Text> = [
   "logged", "x", "to", "of", "only", "within", "is required to", "may", ";", ":", ".", "(", ")",
   "\n-", "\n  -", "\n(a)", "\n", "\n\n", "be able to", "then", "but", "unless", "such as", "e.g.",
   "for example", "no more than", "shall,", "\"", "and,", ", and", ", including", ", which",
-  ", with",
+  ", with", "other than", "that", "will", "should", "including", "never", "No. E5", "\nPage 3\n",
+  "*",
 ]
 
 test "any jumble of words can be broken down" (picks: List<u8>) {

@@ -141,3 +141,7 @@ test "a clause that only looks like one of those is still split off" {
   )
   expect split(source).size == 2
 }
+
+test "the rows of a table are still parted" {
+  expect split("| R1 | The fan shall run. |\n| R2 | The pump shall stop. |").size == 2
+}

@@ -11,7 +11,10 @@ import ./verbs
 // `link` is where its clause would start, and `previous` is the binding word before it, if any.
 pub fn may_be(piece: Piece, previous: Int, link: Span, binding: Int) -> Bool {
   front = exposed_words(piece, link.to, binding)
-  is_plain = after_adverbs(front) < front.size and not subjects.opens_phrase(front)
+
+  // A capital shows where a sentence starts, as after the label in a table's row.
+  has_start = front.any(word => word.lower == "the" and word.is_capitalized)
+  is_plain = after_adverbs(front) < front.size and not (has_start or subjects.opens_phrase(front))
   (is_plain and (starts_with_duty(front) or ends_in_relative(front, piece.words[binding])))
     or is_inverted(piece.words, front, binding)
     or continues_open_clause(piece, previous, link, binding)
