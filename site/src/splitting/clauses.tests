@@ -133,6 +133,8 @@ test "a clause that only looks like one of those is still split off" {
   source = each(
     "It shall log the time and the frames that the host sends shall be kept.",
     "It shall log the time and the tasks that overrun shall be stopped.",
+    "It shall log the time and the task holding the lock shall be stopped.",
+    "It shall log the time and the tasks inside the partition must stop.",
     "It shall log the time and all the tasks must wait.",
     "It shall log the time and log entries shall be kept.",
     "It shall halt if the fan is off, and the pump must run.",

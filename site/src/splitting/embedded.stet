@@ -31,14 +31,21 @@ fn ends_in_relative(front: [Word], binding: Word) -> Bool {
   is_shall = binding.lower == "shall"
   for at in reverse after_adverbs(front) + 1..front.size {
     if front[at].is_glue() or front[at].role == :condition { break }
-    follows_noun = is_full_word(front[at - 1]) and front[at - 1].lower is not "both" | "only"
-    if is_relative(front[at].lower) or (follows_noun and front[at].lower is "the" | "a" | "an") {
+    has_no_that = front[at].lower is "the" | "a" | "an" and may_be_noun(front[at - 1])
+    if is_relative(front[at].lower) or has_no_that {
       rest = if is_relative(front[at].lower) { front[at + 1..] } else { front[at..] }
       return not has_verb(rest, counts_plurals: is_shall) and (starts_noun(rest) or not is_shall)
     }
   }
 
   false
+}
+
+// "The task holding the lock" and "the tasks inside the partition" are whole subjects.
+fn may_be_noun(word: Word) -> Bool {
+  is_full_word(word)
+    and not (word.lower.ends_with("ing") or lexicon.is_rarer_preposition(word.lower))
+    and word.lower is not "both" | "only"
 }
 
 fn is_relative(lower: Str) -> Bool { lower is "that" | "which" | "who" }
