@@ -149,3 +149,13 @@ test "an abbreviation's full stop doesn't end the objects" {
   expect split("It shall log the time and the max. Torque.")
     == ["It shall log the time.", "It shall log the max. Torque."]
 }
+
+test "duties that are lettered within a sentence are offered one to a letter" {
+  source = "It shall (a) send the log to the host, (b) log the time and the cause, and (c) halt."
+  expect split(source) == [source]
+  expect split_fully(source) == [
+    "It shall (a) send the log to the host.",
+    "It shall (b) log the time and the cause.",
+    "It shall (c) halt.",
+  ]
+}
