@@ -713,6 +713,19 @@ test "no requirement has two marks of punctuation in a row" (
   }
 }
 
+test "no requirement has a bracket without its partner" (
+  start: u8,
+  first: u8,
+  link: u8,
+  last: u8,
+  switches: u8,
+) {
+  duties = "(a) {pick(first_duties, first)}{pick(links, link)} (b) {pick(last_duties, last)}"
+  for wording in split_by("{pick(starts, start)} {duties}.", switches) {
+    expect wording.count("(") == wording.count(")")
+  }
+}
+
 const soup: List<Text> = [
   "shall", "shall", "and", "and", ",", ",", "or", "not", "if", "the", "The", "log", "halt", "be",
   "logged", "x", "to", "of", "only", "within", "is required to", "may", ";", ":", ".", "(", ")",
