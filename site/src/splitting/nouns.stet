@@ -13,6 +13,7 @@ pub fn propose_objects(piece: Piece) -> Proposal? {
   verb = verbs.first_verb(piece)
   start = if verb is some(at) { at + 1 } else { Int(piece.own.from) }
   if start <= try piece.binding() { return none }
+  if verb is some(at) and all[at].lower == "(" { return propose_lettered(piece, at) }
   end = end_of_objects(piece, start)
 
   // In "mutexes and, by default, spinlocks and barriers", there's no telling what the opener
@@ -31,6 +32,18 @@ pub fn propose_objects(piece: Piece) -> Proposal? {
   tail = if are_complete { end } else { before_shared_end(all, last, all[head..first.to]) }
   fork = Fork { kind: :objects, head, branches: pieces.between(head, cuts, tail), tail }
   Proposal { fork, doubt: doubt_about(piece, fork, Span { from: start - 1, to: end }) }
+}
+
+// In "shall (a) log and (b) halt", there's no verb to share, and each letter starts a duty.
+fn propose_lettered(piece: Piece, start: Int) -> Proposal? {
+  end = end_of_objects(piece, start)
+  cuts = piece.joints(start + 1, end - 1).filter(joint => {
+    lower_at(piece.words, joint.to) == "(" and lower_at(piece.words, joint.to + 2) == ")"
+  })
+
+  if cuts.is_empty() { return none }
+  branches = pieces.between(start, cuts, end)
+  Proposal { fork: Fork { kind: :verbs, head: start, branches, tail: end }, doubt: :ambiguous }
 }
 
 // "The host and the target shall agree" is one duty, so this is never made unasked.
