@@ -85,6 +85,12 @@ pub fn TestLog.mark(edit self, row: Row, status: Status) {
 // A newer version of the page may name an issued requirement's headings differently, which mustn't
 // make its result lapse. `reread` is what this version finds in the same text.
 pub fn TestLog.follow_headings(edit self, items: [Numbered], reread: [Requirement]) {
+  // It never makes up a result, drops one, or moves one to other words.
+  claim every id: Int {
+    @verdicts.get(id)?.has_passed == (old @verdicts).get(id)?.has_passed
+      and @verdicts.get(id)?.wording == (old @verdicts).get(id)?.wording
+  }
+
   sections = Map.of(reread, it => ((it.wording, it.spans.first()), it.section))
   for item in items {
     was = item.requirement
