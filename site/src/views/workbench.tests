@@ -71,3 +71,21 @@ test "a draft that another tab has changed isn't issued unseen" {
   tab.click("Retire and issue")
   expect tab.texts(css(".edition")) == ["Edition 2, draft"]
 }
+
+test "text that another tab has saved isn't replaced unasked" {
+  tab = pasted("It shall spin.")
+  tab.click("Edit text")
+  tab.type("The customer’s text", "It shall hum.")
+  other = open_tab("/")
+  other.click("Edit text")
+  other.type("The customer’s text", "It shall glow.")
+  other.click("Break it down")
+  expect becomes_true(5s, () => tab.has_text(css("main"), "glow"))
+  tab.click("Break it down")
+  expect listed(tab) == ["REQ-001 It shall glow."]
+  tab.click("Keep editing")
+  expect tab.value("The customer’s text") == "It shall hum."
+  tab.click("Break it down")
+  tab.click("Replace")
+  expect listed(tab) == ["REQ-001 It shall hum."]
+}
