@@ -9,16 +9,24 @@ pub view TextDialog(on.revise, on.close) {
   var is_revision = not desk.is_draft
   var text = if desk.is_draft { "{desk.source}" } else { "" }
   var title = copy desk.open.title
+  var seen = "{desk.source}"
 
-  fn save() {
+  action save() {
+    skip if running
+
+    if desk.source != @seen and desk.open.draft is not none {
+      question = "Replace the text that another tab has saved?"
+      if not await dialog.confirm(question, accept: "Replace", decline: "Keep editing") { return }
+    }
+
     desk.revise(@title, @text)
     if not desk.is_draft {
       toasts.show("The text is the same as edition {desk.newest_number}.")
     } else if @is_revision {
-      on.revise()
+      await on.revise()
     }
 
-    on.close()
+    await on.close()
   }
 
   action cancel() {
