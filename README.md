@@ -6,6 +6,18 @@ A web page that breaks a customer's specification into single numbered obligatio
     stet prove          # proves the claims
     stet test           # runs the tests; the page tests need Chromium
 
+## Open questions
+
+Each of these is how it works today, and may not be what's wanted.
+
+- **Should a condition carry into the next sentence?** In "If hot, the unit shall halt. It shall log the fault.", the second has no condition, though it would with "also" or "then". Nor does one in a heading carry ("In safe mode"), or a later "Exception: …". Carrying them would give some duties a condition that the customer didn't mean.
+- **Should any closing phrase be in doubt?** "Log the fault and halt on overcurrent" gives "log the fault" unasked, since "on overcurrent" looks like "on ARM". So does "in less than 5 ms". Asking would switch off many good splits.
+- **Should a doubtful split between clauses be refused?** Switched on, "log the fault and the fan and the pump shall stop" gives "log the fan", and "and if the host sends a frame shall reply" has no subject. Refusing them would also keep "log the fault and the time and the host shall wait" whole for good.
+- **Should a list be held by an "or" inside its last item?** "CAN," and then "SPI or USB" as two bullets gives two duties, as "Either is acceptable" after a list does.
+- **Should a match across subjects or a negation need confirming?** "The fan shall start within 5 ms" passes its identifier to "The pump shall…", and "shall open" to "shall not open", unless that's overruled. The result does lapse. And "It shall stop" under one heading is always one requirement, whatever "it" is.
+- **Should "will" and "cannot" bind more often?** "Shall log and the host will retry" is one mandatory requirement, and "The unit cannot open the door" is none.
+- **Should a PDF's running headers be skipped?** They're read as headings, so a requirement's result lapses if a page break moves past it.
+
 ## Using it
 
 1. **Paste** English prose, open a text file, or press *Try a sample*.
@@ -22,7 +34,9 @@ The *Specifications* menu switches between customers' texts and downloads a back
 
 English is read by rules of thumb, so those only *propose* a split or a match, and small proved functions decide. `forks.divide` checks each split, `audit.check` holds each new piece against its whole sentence, and `Register.issue` gives out identifiers. The first two run on every split, and refuse one that would break a rule. So what's proved of splitting holds however the switches are set, but it would hold too if nothing were ever split. **That safe splits are made at all is only tested.**
 
-The proofs about splitting go by the role that each word was given. **Finding sentences, lists and their items, and telling which words are conditions, deadlines, negations, alternatives or mere punctuation, is only tested,** and goes by fixed lists of words. A condition in unusual words, in a heading or in another sentence can be missed. A line such as "Page 3 of 10" is skipped, but a page's other headers are read as headings. That's why every sentence is shown beside what came of it, including those that gave nothing. The proofs don't say that breaking a text down never panics, and always ends.
+The proofs about splitting go by the role that each word was given. **Finding sentences, lists and their items, and telling which words are conditions, deadlines, negations, alternatives or mere punctuation, is only tested,** and goes by fixed lists of words. A condition in unusual words, in a heading or in another sentence can be missed. That's why every sentence is shown beside what came of it, including those that gave nothing. The proofs don't say that breaking a text down never panics, and always ends.
+
+A list can have bullets, letters, clause numbers or none, and a condition or an "or" at the margin after its last item is about all of it. A line such as "Page 3 of 10" is skipped. An abbreviation such as "No." or "max." doesn't end a sentence that's plainly unfinished, and a line that plainly opens a sentence needs no full stop before it. All of that is only tested too.
 
 Below, a requirement's *sentence* is all that's outside any list, along with its own item and the lead-ins to that.
 

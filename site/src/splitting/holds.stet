@@ -24,9 +24,7 @@ pub fn check(piece: Piece, fork: Fork) fails Hold {
   if offers_choice(main) or tail_offers_choice(tail) { fail Hold.alternatives }
   if may_cut_condition(piece.words, fork) { fail Hold.condition }
   if fork.kind == :verbs and verbs.may_cut_condition(piece, fork) { fail Hold.condition }
-
   if fork.kind is :verbs | :objects and cuts_unbound_clause(piece, fork) { fail Hold.subject }
-
   if fork.kind == :verbs and verbs.may_cut_timing(piece, fork) { fail Hold.timing }
 
   // In "measure and report the load, with an error of no more than 2 kg", the description would go
