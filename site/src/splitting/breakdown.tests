@@ -182,6 +182,52 @@ test "a harmless phrase never frees a duty from a condition or a deadline" (
   }
 }
 
+// Each has the duty's number in it, in place of the star. None is a condition that's known.
+const unknown_conditions: List<Text> = [
+  " on signal*", " at level*", ", on a signal*", " (at level*)",
+]
+
+data Phrased { link: u8, phrase: u8? }
+
+fn phrase_of(n: Int, duty: Phrased) -> Text {
+  duty.phrase.map(it => pick(unknown_conditions, it).replace("*", "{n}")) else ""
+}
+
+test "unasked, only a duty with a phrase of its own goes without the one that closes its sentence" (
+  first: Phrased,
+  later: List<Phrased>,
+  switches: u8,
+) {
+  duties = [first].list() + later.first_items(3)
+  var source = "It shall"
+  for n, duty in duties {
+    if n > 0 { source.add(pick(duty_links, duty.link)) }
+    source.add(" log the thing{n}{phrase_of(n, duty)}")
+  }
+
+  last = duties.size - 1
+  closing = phrase_of(last, duties[last])
+  for n, duty in duties {
+    home = split(source).first_where(it => it.contains("thing{n}")) else panic("no duty is lost")
+    expect home.contains(closing) or duty.phrase is not none
+  }
+
+  for wording in split_by(source, switches) {
+    if not closing.is_empty() {
+      expect wording.contains(closing) == wording.contains("thing{last}")
+    }
+  }
+}
+
+test "unasked, no object goes without the phrase that closes its series" (phrase: u8) {
+  first = each("the thing0", "the thing0 to the disk")
+  last = each("the thing1", "the thing1 to the host")
+  closing = pick(unknown_conditions, phrase).replace("*", "1")
+  for wording in split("It shall send {first} and {last}{closing}.") {
+    expect wording.contains(closing)
+  }
+}
+
 test "a timing in front of a duty is never lost to the next, whatever leads up to it" (
   link: u8,
   timing: u8,
