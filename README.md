@@ -50,6 +50,10 @@ Below, a requirement's *sentence* is all that's outside any list, along with its
 - Only tested: telling the kinds of condition apart, that the words after a condition's first go with it, that an "and" inside a condition isn't cut, and that "shall not A and B", "only A and B", "other than A and B" and a list of conditions stay whole. So is that a split starts switched off if it would share the condition of a closing prohibition, as in "shall log and shall not restart unless asked".
 - Limits: two conditions that say when are taken to be rivals, so "log the fault during boot and halt if the key is held" gives each duty one. An "and" is taken to be inside an "if" if a plural or a verb such as "misses" suggests it, and the "if" isn't repeated. So "halt if tasks overrun and miss the tick when busy" stays whole, but with a second "if" it's split.
 
+**A closing phrase with "on" or "at" is never taken from a bare duty unasked.** If the last duty or object has such a phrase, and an earlier one has neither such a phrase nor a condition of its own, the split starts switched off and says why, even if "shall" is repeated. Switched on, the phrase stays with the last. So "stop the motor and apply the brake on an emergency stop signal" stays whole, and "stop the motor on overcurrent and apply the brake on overspeed" gives two.
+- Only tested: all of this, on drawn sentences too.
+- Limits: the rule goes by the two words alone. It asks about "run on ARM" and "at most 32 kB" too, and takes an earlier "turn on the lamp" to have a phrase of its own. A known condition such as "on reset" is shared, and so is a phrase that closes what the pieces share, as in "detect and report overruns on the bus". A phrase in a list's last item, or at the margin after it, is that item's alone. A split that's in doubt for another reason gives that one.
+
 **No requirement gets a later clause's binding word without that clause's subject,** as far as the words show one. The limits here and under the next rule say where they don't. A condition between a clause's own subject and its binding word belongs to that subject, and earlier clauses go without it. So "the pump shall stop and the current during start-up shall be low" gives "The pump shall stop". Where it's unclear that a subject is there, the sentence stays whole.
 - Proved of each split between clauses: every piece has a binding word to itself. If nothing before that could be a subject, then no earlier clause had a subject to itself either, so it's among the words that they share. A binding word in a shared ending, other than in an example or a description, comes with a subject of its own, if any later clause has one.
 - Only tested: where a clause starts, that a binding word isn't a condition's own, and whether the words before its binding word really are a subject. The proof takes any word for one, other than an adverb or a phrase that was found after "and". Drawn sentences of up to four clauses are checked by how they were built.

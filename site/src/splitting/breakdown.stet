@@ -7,6 +7,7 @@ import ./amounts
 import ./asides
 import ./audit
 import ./clauses
+import ./closing_phrases
 import ./descriptions
 import ./examples
 import ./forks { Hold, Kind }
@@ -125,7 +126,11 @@ fn split_once(
   claim if result is some(parts) { is_fair_split(all, piece, parts) }
 
   if examples.propose_around(piece, propose_within_sentence) is some(proposal) {
-    tidied = Proposal { ..proposal, fork: piece.without_doubled_commas(proposal.fork) }
+    var tidied = Proposal { ..proposal, fork: piece.without_doubled_commas(proposal.fork) }
+    if tidied.doubt is none and closing_phrases.may_be_lost(piece, proposal.fork) {
+      tidied.doubt = :closing_phrase
+    }
+
     if attempt(source, all, landmarks, piece, tidied, choices, edit splits) is some(parts) {
       return parts
     }

@@ -15,7 +15,7 @@ pub data Piece {
 }
 
 // Why a fork that's safe may still be the wrong reading.
-pub type Doubt = ambiguous | together | order | pronoun | reach | amount | subject | contents
+pub type Doubt = ambiguous | together | order | pronoun | reach | amount | subject | contents | closing_phrase
 
 pub data Proposal { fork: Fork, doubt: Doubt? = none }
 
@@ -60,6 +60,14 @@ pub fn Piece.divide(self, passage: [Word], fork: Fork) -> List<Piece> {
     own: @own_in(fork, fork.branches[n]),
     places: kept[n].map(at => @places[at]),
   })
+}
+
+// What a branch would become, to search before the fork has been checked.
+pub fn Piece.part(self, fork: Fork, branch: Span) -> Piece {
+  Piece {
+    words: @words[..fork.head].list() + @at(branch) + @words[fork.tail..],
+    own: @own_in(fork, branch),
+  }
 }
 
 fn Piece.own_in(self, fork: Fork, branch: Span) -> Span {

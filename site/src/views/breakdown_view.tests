@@ -106,3 +106,14 @@ test "what an object contains waits for the engineer, who is told why" {
     "REQ-002 It shall reject a frame containing a valid header.",
   ]
 }
+
+test "a closing phrase waits for the engineer, who is told why" {
+  tab = pasted("The drive shall stop the motor and apply the brake on an emergency stop signal.")
+  expect tab.has_text(css(".doubt"), "The “on” or “at” may be about every part")
+  expect listed(tab).size == 1
+  tab.click("Split 2 actions: stop the motor / apply the brake on an emergency stop signal")
+  expect listed(tab) == [
+    "REQ-001 The drive shall stop the motor.",
+    "REQ-002 The drive shall apply the brake on an emergency stop signal.",
+  ]
+}
