@@ -159,3 +159,10 @@ test "duties that are lettered within a sentence are offered one to a letter" {
     "It shall (c) halt.",
   ]
 }
+
+test "the ending that objects share never starts inside a bracket or a quotation" {
+  expect split("It shall send the log and the status (to the host).")
+    == ["It shall send the log (to the host).", "It shall send the status (to the host)."]
+  expect split("It shall show the time and the word “Ready to run”.")
+    == ["It shall show the time.", "It shall show the word “Ready to run”."]
+}
