@@ -29,7 +29,7 @@ pub fn propose_objects(piece: Piece) -> Proposal? {
   from = contents_start(piece, first, last) else start
   are_complete = has_preposition(all[from..first.to]) and has_preposition(piece.at(last))
   head = if are_complete or from > start { from } else { after_shared_start(all, first) }
-  tail = if are_complete { end } else { before_shared_end(all, last, all[head..first.to]) }
+  tail = if are_complete { end } else { before_shared_end(piece, last, all[head..first.to]) }
   fork = Fork { kind: :objects, head, branches: pieces.between(head, cuts, tail), tail }
   Proposal { fork, doubt: doubt_about(piece, fork, Span { from: start - 1, to: end }) }
 }
@@ -108,9 +108,11 @@ fn after_shared_start(all: [Word], first: Span) -> Int {
 
 // It ends before "to" in "the log and the status to the host", and before "access" in "read and
 // write access".
-fn before_shared_end(all: [Word], last: Span, first: [Word]) -> Int {
-  for at in last.from + 1..last.to {
-    if starts_complement(all[at]) or all[at].lower.ends_with("ly") { return at }
+fn before_shared_end(piece: Piece, last: Span, first: [Word]) -> Int {
+  all = piece.words
+  for at in piece.exposed(last.from + 1, last.to) {
+    word = if all[at].lower == "(" and at + 1 < last.to { all[at + 1] } else { all[at] }
+    if starts_complement(word) or word.lower.ends_with("ly") { return at }
   }
 
   is_modifier = first.size == 1 and not first[0].lower.ends_with("s")
