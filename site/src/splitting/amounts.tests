@@ -46,6 +46,20 @@ test "a period, or not later than, is shared on request" {
   expect split_fully(source) == ["It shall log the task {ending}.", "It shall halt {ending}."]
 }
 
+test "a closing in, with a time, is shared on request" {
+  ending = each("in 5 ms", "in less than 5 ms", "in under 5 ms")
+  source = "The drive shall stop the motor and apply the brake {ending}."
+  expect split(source) == [source] and doubts(source) == [:reach]
+  expect split_fully(source)
+    == ["The drive shall stop the motor {ending}.", "The drive shall apply the brake {ending}."]
+}
+
+test "any other in is no deadline" {
+  ending = each("in 5 kB", "in less than 5 kB", "in RAM", "in 1 ms steps", "in 24 hour format")
+  expect split("It shall stop the motor and log the time {ending}.")
+    == ["It shall stop the motor.", "It shall log the time {ending}."]
+}
+
 test "any other limit is an amount" {
   limit = each(
     "within 5 m",
