@@ -515,6 +515,33 @@ test "a duty's amount stays with that duty, and no other gets it" (
   }
 }
 
+const deadlines_with_in: List<Text> = [
+  "in 5 ms",
+  "in less than 5 ms",
+  "in under 5 ms",
+  "in 500µs",
+  "in less than ten (10) clock cycles",
+]
+
+const before_deadlines: List<Text> = [",", " on overcurrent", " to within 2 kg", " if hot"]
+
+test "in 5 ms is split just as not later than 5 ms is" (
+  duties: u8,
+  before: u8,
+  deadline: u8,
+  after: u8,
+  switches: u8,
+) {
+  start =
+    "It shall {pick(pairs_of_duties, duties)}{pick(before_amounts + before_deadlines, before)}"
+  (written, known) = (pick(deadlines_with_in, deadline), "not later than 5 ms")
+  source = "{start} {written}{pick(after_amounts, after)}."
+  model = source.replace(written, known)
+  expect split(source).map(it => it.replace(written, known)) == split(model)
+  expect split_by(source, switches).map(it => it.replace(written, known))
+    == split_by(model, switches)
+}
+
 const example_openings: List<Text> = [
   " such as", ", such as", ", e.g.", ", e.g.,", " i.e.", ", for example,", ", for instance",
 ]
