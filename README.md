@@ -78,11 +78,11 @@ Below, a requirement's *sentence* is all that's outside any list, along with its
 - Only tested: finding the phrase and where it ends, that it's never a piece by itself, which splits are still made, its commas, and that "and, by default, shall A and shall B" stays whole.
 - Limits: the phrase ends at the first comma that no other phrase follows. If it has a series in it ("and, for tasks, timers and queues, halt"), it stays with the duty before it too, or the sentence stays whole. With no comma straight after ", and", words that could be the next duty, the next subject or the last of several objects are read as that, as in ", and each night, shall halt". A preposition there starts a phrase if a duty or an object follows its comma, so "run on ARM, and on x86, log the fault and halt" stays whole. An "and" that may be inside a condition isn't cut ("if tasks overrun and, as a result, block the bus"). The other rules come first, so a phrase with an "or" in it keeps the sentence whole, and "and, for example," starts an example. A phrase that lacks either comma isn't protected unless it was read as a condition, or is all that comes before a later binding word.
 
-**No duty is given another duty's limit, unless it's a deadline or a period.** A deadline is "no later than" or "not later than" with whatever follows, or "within" with a number and a unit of time, which can be ticks or cycles. A closing deadline is shared between verbs, unless an earlier one has a limit or a condition of its own. So is a period such as "every 100 ms", though for that and for "not later than" the split starts switched off. If the last verb or object closes with any other "within", or with "no more than", "not less than" or the like, the split starts switched off and says why. Switched on, it leaves that limit with the last piece, and a closing condition still goes to them all.
+**No duty is given another duty's limit, unless it's a deadline or a period.** A deadline is "no later than" or "not later than" with whatever follows, or "within", "in", "in less than" or "in under" with a number and a unit of time, which can be ticks or cycles. A closing deadline is shared between verbs, unless an earlier one has a limit or a condition of its own. So is a period such as "every 100 ms", though for that, for "not later than" and for the three with "in" the split starts switched off. If the last verb or object closes with any other "within", or with "no more than", "not less than" or the like, the split starts switched off and says why. Switched on, it leaves that limit with the last piece, and a closing condition still goes to them all.
 - Proved of each split within a sentence: a deadline in the last duty goes to every piece, unless an earlier duty has a limit or a condition, the last is a clause, or the deadline is in front of that duty or inside its condition, example or phrase. A deadline or a period in front of a duty goes to every later piece that has none of its kind. No piece gets one without its figure, such as "5 ms". A sentence that can't be split that way stays whole, as "Within 5 ms the fan shall stop and the pump shall start" does. Words of a sentence's ending that were set aside for the last piece go to no other.
 - Proved of the final requirements: a deadline or a period before the first binding word is in each that has no other of its kind. A deadline that closes a series of duties is in them all, if no other binding word, limit or condition comes between the sentence's first "shall" and it, and it isn't in an example or a description.
 - Only tested: that a closing period is shared, that an amount isn't, which splits start switched off, telling the kinds of limit apart, and finding where one ends, such as after "of the fault".
-- Limits: "at most 32 kB" isn't read as a limit, so it goes wherever the words around it go. "Below 5 bar" is read as a condition, so its split starts switched off, and shares it if switched on. A limit inside a condition is shared with it. If it only may be inside one ("keep the load during boot within 2 kg"), or has an "or" in it, the sentence stays whole. In "no more than 5 frames every 10 ms", the period is part of the limit. A clause with its own "shall" keeps its own limit, and is split without asking. A closing deadline in brackets keeps the sentence whole. One after a mere comma is read as closing the duty before it, unless a duty plainly follows it, so "log the fault, within 5 ms stop the motor and apply the brake" stays whole.
+- Limits: "at most 32 kB" isn't read as a limit, so it goes wherever the words around it go. Nor is "in 1 ms steps", though it takes a fixed list of words such as "steps" to tell. "Below 5 bar" is read as a condition, so its split starts switched off, and shares it if switched on. A limit inside a condition is shared with it. If it only may be inside one ("keep the load during boot within 2 kg"), or has an "or" in it, the sentence stays whole. In "no more than 5 frames every 10 ms", the period is part of the limit. A clause with its own "shall" keeps its own limit, and is split without asking. A closing deadline in brackets keeps the sentence whole. One after a mere comma is read as closing the duty before it, unless a duty plainly follows it, so "log the fault, within 5 ms stop the motor and apply the brake" stays whole.
 
 **An example is never a requirement by itself.** Within a sentence, what follows "such as", "e.g.", "i.e.", "for example" or "for instance" stays whole with the thing that it illustrates, and no switch parts them. The sentence's other duties are still split off.
 - Proved: however the switches are set, a split within a sentence gives a piece the whole of an example that was found if it gives it the word before, and otherwise none of it.

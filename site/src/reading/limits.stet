@@ -1,6 +1,6 @@
 // Tells what kind of limit a word such as "within" starts.
 import ./lexicon
-import ./words { Word, lower_at }
+import ./words { Word, has_phrase_at, lower_at }
 
 // Whatever isn't a deadline or a period is an amount, even "within the partition".
 pub type Limit = deadline | period | amount
@@ -9,7 +9,8 @@ pub fn limit_at(all: [Word], at: Int) -> Limit? {
   if all[at].role != :limit { return none }
   match all[at].lower {
     "every" | "once" => :period
-    "within" => if starts_with_time(all[at + 1..]) { :deadline } else { :amount }
+    "in" => :deadline
+    "within" => if time_size(all[at + 1..]) is not none { :deadline } else { :amount }
     else => if lower_at(all, at + 1) == "later" { :deadline } else { :amount }
   }
 }
@@ -27,22 +28,42 @@ pub fn figure_end(all: [Word], at: Int) -> Int {
 
 // Whether a limit starts at a position, with any words such as the "to" of "to within 2 kg".
 pub fn starts_limit(all: [Word], at: Int) -> Bool {
-  all[at..].first_where(word => not lexicon.is_preposition(word.lower))?.role == :limit
+  first = all[at..].first_where(word => word.role == :limit or not lexicon.is_preposition(word.lower))
+  first?.role == :limit
+}
+
+// Whether "in 5 ms", "in less than 5 ms" or "in under 5 ms" starts at a position.
+pub fn is_in_time(all: [Word], at: Int) -> Bool {
+  if all[at].lower != "in" { return false }
+  var figure = at + 1
+  if has_phrase_at(all, figure, "less than") { figure += 2 }
+  if lower_at(all, figure) == "under" { figure += 1 }
+  size = time_size(all[figure..]) else return false
+  not is_measured_by_time(lower_at(all, figure + size))
+}
+
+// "In 1 ms steps" is no deadline.
+table is_measured_by_time(lower: Str) -> Bool {
+  "steps" or "increments" or "intervals" or "units" or "slices" or "slots" or "frames" => true
+  "windows" or "periods" or "cycles" or "ticks" or "bursts" or "resolution" or "format" => true
+  "mode" or "modes" or "state" => true
+  else => false
 }
 
 const digit_marks = ascii_set("0123456789.,-")
 
-// "2 ms", "2ms", "ten (10) seconds" or "50 clock cycles"
-fn starts_with_time(phrase: [Word]) -> Bool {
+// The number of words in the "2 ms", "2ms", "ten (10) seconds" or "50 clock cycles" that a phrase
+// starts with.
+fn time_size(phrase: [Word]) -> Int? {
   for at, word in phrase {
     is_digits = word.is_number() and word.lower.skip(0, digit_marks) == word.lower.size
     if is_digits or is_number_word(word.lower.cut('-').0) or word.lower is "(" | ")" { continue }
-    if word.is_number() { return is_joined_time(word) }
-    is_counted = is_kind_of_time(word.lower) and is_time_unit(lower_at(phrase, at + 1))
-    return at > 0 and (is_time_unit(word.lower) or is_counted)
+    if word.is_number() { return if is_joined_time(word) { at + 1 } else { none } }
+    unit = if is_kind_of_time(word.lower) { at + 1 } else { at }
+    return if at > 0 and is_time_unit(lower_at(phrase, unit)) { unit + 1 } else { none }
   }
 
-  false
+  none
 }
 
 // "2ms"

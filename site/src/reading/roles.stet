@@ -1,6 +1,7 @@
 // Finds the words that carry a sentence's logic: what binds, what negates, what sets a condition.
 import json { Json }
 import ./conditions
+import ./limits
 import ./words { Role, Word, has_phrase_at, lower_at }
 
 // How firmly a requirement binds, from the firmest down.
@@ -105,6 +106,7 @@ fn is_quoted(sentence: [Word], at: Int) -> Bool {
 fn sets_limit(sentence: [Word], at: Int) -> Bool {
   match lower_at(sentence, at) {
     "within" => true
+    "in" => limits.is_in_time(sentence, at)
     "no" | "not" => lower_at(sentence, at + 2) == "than"
     "every" => sentence.get(at + 1)?.is_number() else false
     "once" => lower_at(sentence, at + 1) is "per" | "every"
@@ -128,7 +130,7 @@ fn sets_condition(sentence: [Word], at: Int) -> Bool {
     "without" => not ahead.any(word => word.lower == "delay")
     "under" => before != "in"
     "above" | "below" => ahead.any(word => word.is_number())
-    "for" | "with" => compares(ahead) or after is "each" | "every" | "all" | "any"
+    "for" | "with" => compares(sentence, at) or after is "each" | "every" | "all" | "any"
     "assuming" | "whether" | "regardless" | "throughout" => true
     "once" => before != "at" and after is not "" | "." | "," | "and"
     "provided" | "providing" | "given" =>
@@ -140,7 +142,7 @@ fn sets_condition(sentence: [Word], at: Int) -> Bool {
     "each" | "every" => after == "time"
     "in" => ahead.any(word => word.lower is "case" | "mode" | "modes" | "state" | "absence")
       or conditions_after_in.any(phrase => has_phrase_at(sentence, at + 1, phrase))
-    "on" | "at" => compares(ahead) or ahead.any(word => is_event(word.lower))
+    "on" | "at" => compares(sentence, at) or ahead.any(word => is_event(word.lower))
     else => false
   }
 }
@@ -157,9 +159,12 @@ fn opens_closing_limit(sentence: [Word], at: Int) -> Bool {
   true
 }
 
-// "For pressures above 5 bar"
-fn compares(phrase: [Word]) -> Bool {
-  phrase.any(word => word.lower is "above" | "below" | "exceeding" | "greater" | "less")
+// "For pressures above 5 bar". The "less" of "on overcurrent in less than 5 ms" is the deadline's.
+fn compares(sentence: [Word], preposition: Int) -> Bool {
+  any at in preposition + 1..preposition + 4 {
+    lower_at(sentence, at) is "above" | "below" | "exceeding" | "greater" | "less"
+      and not limits.is_in_time(sentence, at - 1)
+  }
 }
 
 table is_event(lower: Str) -> Bool {

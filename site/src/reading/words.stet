@@ -8,7 +8,7 @@ pub type Role =
   | plain
   | binding      // shall, must
   | condition    // if, unless, during
-  | limit        // within, no later than
+  | limit        // within, no later than, in 5 ms
   | negation     // not, never
   | alternative  // or, otherwise
   | conjunction  // and, but
