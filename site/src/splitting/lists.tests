@@ -129,3 +129,31 @@ test "numbered clauses get the condition of a clause above that points to them" 
   expect split("3.1 The following clauses are new.{rest}")
     == ["It shall log.", "It shall halt.", "It shall hum."]
 }
+
+test "a list whose last item may end a series of alternatives is only expanded on request" {
+  source = "The unit shall support:\n- CAN,\n- SPI or USB."
+  expect split(source) == ["The unit shall support: - CAN, - SPI or USB."]
+  expect split_fully(source)
+    == ["The unit shall support CAN.", "The unit shall support SPI or USB."]
+  expect split(source.replace("CAN,", each("CAN, and", "CAN;", "CAN")))
+    == ["The unit shall support CAN.", "The unit shall support SPI or USB."]
+}
+
+test "a sentence after a list that opens with either or any one keeps it whole" {
+  gap = each("\n", "\n\n")
+  source = "The unit shall support:\n- CAN\n- SPI{gap}{each("Either", "Any one")} is acceptable."
+  expect is_held(source, :alternatives)
+  expect split(source)[0].ends_with("is acceptable.")
+}
+
+test "those words don't hold a list from anywhere else" {
+  source = each(
+    "It shall monitor:\n- the bus\n- Any one of the sensors",
+    "It shall monitor:\n- the bus\n- the state of any one sensor",
+    "It shall support:\n- CAN or SPI\n  Either is acceptable.\n- USB",
+    "It shall support:\n- CAN\n- SPI\n\nIt is small. Either is cheap.",
+    "It shall support:\n- CAN\n- SPI\n\nAny bus is slow.",
+    "It shall support CAN. Either channel shall halt.",
+  )
+  expect split(source).size == 2
+}
