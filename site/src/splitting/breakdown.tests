@@ -112,6 +112,43 @@ test "a list stays whole however the or before its last item is written" (
 // The star stands for an item's number.
 const item_starts: List<Text> = ["\n- ", "\n\n• ", "\n*) ", "\n3.1.* ", "\n", "\n\n"]
 
+fn list_of(items: [Text], start: u8) -> Text {
+  marker = pick(item_starts + ["\n  - ", "\n(*) "], start)
+  List.filled_by(items.size, n => marker.replace("*", "{n + 1}") + items[n]).join("")
+}
+
+test "unasked, a series that ends in an or stays whole, wherever its bullets fall" (
+  start: u8,
+  word: u8,
+  extra_items: Few,
+  are_clauses: Bool,
+) {
+  (lead_in, subject) = if are_clauses { ("If hot:", "it shall ") } else { ("It shall:", "") }
+  items = List.filled_by(extra_items + 1, n => "{subject}log the thing{n},")
+  last = "{subject}log the time {pick(written_ors, word)} halt."
+  expect split(lead_in + list_of(items + [last], start)).size == 1
+}
+
+const choices_after_lists: List<Text> = [
+  "Either is acceptable.", "Either is acceptable", "Either CAN or SPI may be used.",
+  "**Either** will do.", "Any one is enough.", "Any one of these shall suffice.",
+  "Alternatively, it shall halt.",
+]
+
+test "no switch parts a list from the choice that follows it, however it's laid out" (
+  start: u8,
+  end: u8,
+  gap: u8,
+  choice: u8,
+  extra_items: Few,
+  switches: u8,
+) {
+  items = List.filled_by(extra_items + 2, n => "Log the thing{n}{pick(["", ";", "."], end)}")
+  after = pick(["\n", "\n\n", "\n  ", " "], gap) + pick(choices_after_lists, choice)
+  source = "3.1 It shall:{list_of(items, start)}{after}{each("", "\n\n- The fan shall run.")}"
+  expect split_by(source, switches).count(it => it.contains("thing")) == 1
+}
+
 test "every item is a requirement with its list's conditions, however the list is laid out" (
   start: u8,
   end: u8,
