@@ -36,7 +36,7 @@ English is read by rules of thumb, so those only *propose* a split or a match, a
 
 The proofs about splitting go by the role that each word was given. **Finding sentences, lists and their items, and telling which words are conditions, deadlines, negations, alternatives or mere punctuation, is only tested,** and goes by fixed lists of words. A condition in unusual words, in a heading or in another sentence can be missed. That's why every sentence is shown beside what came of it, including those that gave nothing. The proofs don't say that breaking a text down never panics, and always ends.
 
-A list can have bullets, letters, clause numbers or none, and a condition or an "or" at the margin after its last item is about all of it. A line such as "Page 3 of 10" is skipped. An abbreviation such as "No." or "max." doesn't end a sentence that's plainly unfinished, and a line that plainly opens a sentence needs no full stop before it. All of that is only tested too.
+A list can have bullets, letters, clause numbers or none, and a condition or an "or" at the margin after its last item is about all of it. With none, either all of its lines have a binding word or none has. A line such as "Page 3 of 10" is skipped. An abbreviation such as "No." or "max." doesn't end a sentence that's plainly unfinished, and a line that plainly opens a sentence needs no full stop before it. All of that is only tested too.
 
 Below, a requirement's *sentence* is all that's outside any list, along with its own item and the lead-ins to that.
 
@@ -66,7 +66,8 @@ Below, a requirement's *sentence* is all that's outside any list, along with its
 
 **Alternatives joined by "or" are never split.**
 - Proved: after any number of splits, a requirement has every "or" of its sentence, and the words on either side of each. No switch overrides this, so "shall log A or B, and shall halt" stays whole too.
-- Only tested: that "one of the following", "at least two", "; or, failing that,", an "or" between items or at the margin after them, and a next sentence starting "Alternatively" keep their alternatives together.
+- Only tested: that "one of the following", "at least two", "; or, failing that,", an "or" between items or at the margin after them, and a next sentence starting "Alternatively" keep their alternatives together. So does a sentence straight after a list that opens with "Either" or "Any one". If a list's last item has an "or", and the item before ends in a comma, the list starts switched off and says why.
+- Limits: with no comma, the bullets "CAN" and "SPI or USB" are two duties, and the "or" of "5 ms or less" doesn't count. "Either channel shall halt" holds a list before it too, as does a capitalized "Either" further on in its last item, or in a middle one that has no "or". Bullets with no lead-in are separate sentences, which those words don't gather.
 
 **A phrase between commas straight after a binding word is in every requirement that answers to that word.** "Shall, on an alarm, stop and brake" gives "on an alarm" to both duties, whatever its words are, and it's never a requirement itself. If it speaks of an order, as "in turn" does and "in order to" doesn't, the split starts switched off.
 - Proved: however the switches are set, a split within a sentence gives a piece the whole of a phrase that was found, if it gives it the word before. A sentence in which a phrase's end was found unclear isn't split, apart from its list.

@@ -36,8 +36,11 @@ pub fn read(source: Str) -> List<Block> {
   }
 
   nest(edit blocks)
+  var follows_item = false
   for edit block in blocks {
-    block.is_heading = block.depth == 0 and block.looks_like_heading()
+    is_choice = follows_item and block.marker is none and words.opens_with_choice(block.words)
+    block.is_heading = block.depth == 0 and block.looks_like_heading() and not is_choice
+    follows_item = block.depth > 0
   }
 
   blocks

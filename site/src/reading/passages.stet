@@ -145,6 +145,7 @@ fn continues(previous: Passage, sentence: [Word]) -> Bool {
 fn is_alternative(previous: [Word], sentence: [Word]) -> Bool {
   ends_with_alternative(previous)
     or opens_with_or(sentence)
+    or (previous[previous.size - 1].depth > 0 and words.opens_with_choice(sentence))
     or sentence.any(word => word.lower is "alternatively" | "instead")
     or sentence[0].lower == "otherwise"
     or words.has_phrase_at(sentence, 0, "failing that")

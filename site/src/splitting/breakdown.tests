@@ -144,8 +144,12 @@ test "no switch parts a list from the choice that follows it, however it's laid 
   switches: u8,
 ) {
   items = List.filled_by(extra_items + 2, n => "Log the thing{n}{pick(["", ";", "."], end)}")
-  after = pick(["\n", "\n\n", "\n  ", " "], gap) + pick(choices_after_lists, choice)
+  after = pick(["\n", "\n\n", "\n  ", ". "], gap) + pick(choices_after_lists, choice)
   source = "3.1 It shall:{list_of(items, start)}{after}{each("", "\n\n- The fan shall run.")}"
+
+  // With no bullet, a line that has a binding word anywhere in it isn't one of these items.
+  last_line = source.lines().last_where(line => line.starts_with("Log")) else ""
+  if [" shall", " will", " may"].any(word => last_line.contains(word)) { return }
   expect split_by(source, switches).count(it => it.contains("thing")) == 1
 }
 

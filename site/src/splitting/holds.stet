@@ -36,6 +36,7 @@ pub fn check(piece: Piece, fork: Fork) fails Hold {
   if exclusions.may_be_cut(piece, fork) { fail Hold.negation }
   if fork.kind == :list {
     if fork.branches.any(item => links_to_next(piece.at(item))) { fail Hold.alternatives }
+    if has_choice_after_items(piece.words, fork) { fail Hold.alternatives }
     if asks_for_some(main) { fail Hold.alternatives }
     if lists_conditions(head, piece.words[fork.head..fork.tail]) { fail Hold.condition }
     if has_role(tail, :marker) { fail Hold.tangled }
@@ -185,6 +186,25 @@ fn links_to_next(item: [Word]) -> Bool {
       lower_at(item, at - 1) == ";" or lower_at(item, at + 1) is "," | "(" | ")" | "-" | "failing"
     if word.role != :alternative or word.depth != item[0].depth { continue }
     if is_set_off or are_marks(item[..at]) or are_marks(item[at + 1..]) { return true }
+  }
+
+  false
+}
+
+// With no blank line before it, "Either is acceptable" is read as part of the item above. Straight
+// after a bullet, those words only open an item.
+fn has_choice_after_items(all: [Word], fork: Fork) -> Bool {
+  [first, .., last] = fork.branches else return false
+  for at in first.to..all.size {
+    follows_bullet = all[at - 1].role == :marker and all[at - 1].span.size() > 0
+    if follows_bullet or not (all[at].is_capitalized and words.opens_with_choice(all[at..])) {
+      continue
+    }
+
+    // If more items follow, it may just be about an inner list, or about its own item's "or".
+    is_inner = all[at].depth > all[last.from].depth
+      or all[..at].any(word => word.item == all[at].item and word.role == :alternative)
+    if at >= last.from or not is_inner { return true }
   }
 
   false

@@ -17,7 +17,18 @@ pub fn propose(piece: Piece) -> Proposal? {
     List.filled_by(bullets.size, n => pieces.trim(all, bullets[n], bullets.get(n + 1) else tail))
   head = if has_needless_colon(all[..first]) { first - 1 } else { first }
   fork = Fork { kind: :list, head, branches: branches.filter(item => item.size() > 0), tail }
-  Proposal { fork, doubt: doubt_about(all[..first], all[bullets[bullets.size - 1] - 1]) }
+  last = bullets[bullets.size - 1]
+  if last > first and may_end_alternatives(all[first..last], all[last..tail]) {
+    return Proposal { fork, doubt: :alternatives }
+  }
+
+  Proposal { fork, doubt: doubt_about(all[..first], all[last - 1]) }
+}
+
+// The items "CAN," and "SPI or USB" may be three alternatives.
+fn may_end_alternatives(earlier: [Word], last: [Word]) -> Bool {
+  earlier.last_where(word => not word.is_mark())?.lower == ","
+    and last.any(word => word.role == :alternative and word.lower is "or" | "and/or")
 }
 
 // "Shall: log" reads better with no colon, but "shall log the following: the time" needs it.

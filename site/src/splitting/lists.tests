@@ -157,3 +157,9 @@ test "those words don't hold a list from anywhere else" {
   )
   expect split(source).size == 2
 }
+
+test "a choice that's about one item doesn't stop the others from being expanded" {
+  item = each("CAN or SPI. Either is acceptable.", "a bus:\n  - CAN\n  - SPI\n  Any one will do.")
+  found = split("It shall support:\n- USB\n- {item}\n- I2C")
+  expect found.map(it => it.contains("CAN") and it.contains("SPI")) == [false, true, false]
+}

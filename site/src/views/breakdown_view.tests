@@ -117,3 +117,12 @@ test "a closing phrase waits for the engineer, who is told why" {
     "REQ-002 The drive shall apply the brake on an emergency stop signal.",
   ]
 }
+
+test "a list that may be of alternatives waits for the engineer, who is told why" {
+  tab = pasted("The unit shall support:\n- CAN,\n- SPI or USB.")
+  expect tab.has_text(css(".doubt"), "may make alternatives of them all")
+  expect listed(tab).size == 1
+  tab.click("Expand over 2 items: CAN / SPI or USB")
+  expect listed(tab)
+    == ["REQ-001 The unit shall support CAN.", "REQ-002 The unit shall support SPI or USB."]
+}
