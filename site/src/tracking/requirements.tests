@@ -25,3 +25,26 @@ test "every wording is the words that it points to" {
     expect letters(it.wording) == letters(it.quotation(samples.first))
   }
 }
+
+test "a running header is neither a heading nor part of a requirement" {
+  source = """
+    3.1 Timing
+    The fan shall start within 5 ms.
+    ACME Controller Specification Rev B
+    Page 3 of 10
+    The pump shall start within 8 ms unless
+    ACME Controller Specification Rev B
+    Page 4 of 10
+    the door is open.
+    """
+  found = found_in(source)
+  expect found.map(it => it.wording) == [
+    "The fan shall start within 5 ms.",
+    "The pump shall start within 8 ms unless the door is open.",
+  ]
+  expect found.all(it => it.section == "Timing" and it.clause == "3.1")
+  expect found.map(it => it.quotation(source)) == [
+    "The fan shall start within 5 ms",
+    "The pump shall start within 8 ms unless […] the door is open",
+  ]
+}
