@@ -48,3 +48,58 @@ test "a running header is neither a heading nor part of a requirement" {
     "The pump shall start within 8 ms unless […] the door is open",
   ]
 }
+
+// Its pages can break at the end of any line. Two of the lines come twice.
+const paged_lines: List<Text> = [
+  "3.1 Timing",
+  "The fan shall start within",
+  "5 ms of a request",
+  "unless the door is open.",
+  "The pump shall not",
+  "start",
+  "unless the door is open.",
+  "The lamp shall glow unless",
+  "Channel A is",
+  "idle.",
+  "The horn shall sound for as long as the door is open and the main",
+  "CAN bus is down.",
+  "3.2 Faults",
+  "When the door is open:",
+  "- the unit shall log the fault;",
+  "- the unit shall halt.",
+  "3.3 Alarms",
+  "When the door is open:",
+  "(a) the horn shall sound.",
+]
+
+// The star stands for the page's number.
+const page_breaks: List<Text> = [
+  "ACME Rev B\nPage * of 20",
+  "Page *\nACME Rev B",
+  "Do not copy\nPage *\nACME Rev B",
+]
+
+test "where the pages break changes no requirement, nor its heading or its source words" (
+  first: u8,
+  later: List<u8>,
+  layout: u8,
+  has_gaps: Bool,
+) {
+  breaks = ([first].list() + later).map(it => it % (paged_lines.size - 1))
+  plain_break = page_breaks[layout % page_breaks.size]
+  page_break = if has_gaps { "\n{plain_break.replace("\n", "\n\n")}\n" } else { plain_break }
+  var source = ""
+  for at, line in paged_lines {
+    source.add("{line}\n")
+    is_last = at + 1 == paged_lines.size
+    if is_last or breaks.has(at) { source.add(page_break.replace("*", "{at + 1}") + "\n") }
+  }
+
+  expect summary(source) == summary(paged_lines.join("\n"))
+}
+
+fn summary(source: Str) -> List<Text> {
+  found_in(source).map(it => {
+    "{it.clause} {it.section}: {it.wording} {it.quotation(source).replace(" […]", "")}"
+  })
+}
