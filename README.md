@@ -36,7 +36,11 @@ English is read by rules of thumb, so those only *propose* a split or a match, a
 
 The proofs about splitting go by the role that each word was given. **Finding sentences, lists and their items, and telling which words are conditions, deadlines, negations, alternatives or mere punctuation, is only tested,** and goes by fixed lists of words. A condition in unusual words, in a heading or in another sentence can be missed. That's why every sentence is shown beside what came of it, including those that gave nothing. The proofs don't say that breaking a text down never panics, and always ends.
 
-A list can have bullets, letters, clause numbers or none, and a condition or an "or" at the margin after its last item is about all of it. With none, either all of its lines have a binding word or none has. A line such as "Page 3 of 10" is skipped. An abbreviation such as "No." or "max." doesn't end a sentence that's plainly unfinished, and a line that plainly opens a sentence needs no full stop before it. All of that is only tested too.
+A list can have bullets, letters, clause numbers or none, and a condition or an "or" at the margin after its last item is about all of it. With none, either all of its lines have a binding word or none has. An abbreviation such as "No." or "max." doesn't end a sentence that's plainly unfinished, and a line that plainly opens a sentence needs no full stop before it. All of that is only tested too.
+
+A line such as "Page 3 of 10" is skipped. So is a running header, wherever it comes, which is a line with no binding word that stands next to two or more page numbers, blank lines aside.
+- Only tested: that where the pages break changes no requirement, heading or source word.
+- Limits: a header is still read if it changes from page to page, or if another of its lines comes between it and the page number. A real heading or item that falls beside two page numbers is skipped. But keeping conditions comes first, so a line is read if it opens with a condition or an "or". So is one that starts in lower case and is an item, ends in punctuation or has a condition, a limit, a negation or an "or". And so is any other that has one of those, if it's an item, ends in a comma, a semicolon or a colon, or says "apply". "Uncontrolled when printed" is skipped, and "If printed, this copy is uncontrolled" isn't.
 
 Below, a requirement's *sentence* is all that's outside any list, along with its own item and the lead-ins to that.
 

@@ -1,5 +1,6 @@
 // Reads a text's lines, and the bullet or the number that each may start with.
 import unicode
+import ./pages
 import ./span { Span }
 import ./words { Word }
 
@@ -23,40 +24,36 @@ pub fn Line.after_marker(self) -> List<Word> {
   @words.filter(word => word.span.from >= end)
 }
 
-// The lines that are neither blank nor a page number.
+// The lines that aren't blank, a page number or a running header.
 pub fn read(source: Str) -> List<Line> {
-  var lines = List<Line>(), from = 0, follows_gap = true, follows_page = false, last_label = ""
+  var spans = List<Span>()
   for text in source.split('\n') {
-    found = words.scan(source, Span { from, to: from + text.size })
+    from = spans.last().map(span => span.to + 1) else 0
+    spans.push(Span { from, to: from + text.size })
+  }
+
+  all = spans.map(span => words.scan(source, span))
+  is_furniture = pages.find_furniture(source, all)
+  var lines = List<Line>(), follows_gap = true, follows_page = false, last_label = ""
+  for at, found in all {
     if found.is_empty() {
       follows_gap = true
-    } else if is_page_number(found) {
+    } else if is_furniture[at] {
       follows_page = true
     } else {
-      indent = source[from..found[0].span.from].replace("\t", "    ").char_count()
+      indent = source[spans[at].from..found[0].span.from].replace("\t", "    ").char_count()
       marker = marker_of(source, found, last_label)
       if marker is some(it) { last_label = label_of(it.word.lower) }
       if follows_page and marker is none and not found[0].is_capitalized { follows_gap = false }
-      lines.push(Line { indent, size: text.size, words: found, marker, follows_gap })
+      lines.push(Line { indent, size: spans[at].size(), words: found, marker, follows_gap })
       (follows_gap, follows_page) = (false, false)
     }
-
-    from += text.size + 1
   }
 
   lines
 }
 
-// Text from a PDF has "Page 3 of 10" wherever a page ended, even in the middle of a sentence.
-fn is_page_number(line: [Word]) -> Bool {
-  [first, number, ..] = line else return false
-  first.lower == "page"
-    and first.is_capitalized
-    and number.is_number()
-    and (line.size == 2 or (line.size == 4 and line[2].lower is "of" | "/" and line[3].is_number()))
-}
-
-fn marker_of(source: Str, line: [Word], last_label: Str) -> Marker? {
+pub fn marker_of(source: Str, line: [Word], last_label: Str) -> Marker? {
   if line[0].lower is "•" | "◦" | "▪" | "●" | "○" | "■" | "‣" | "·" | "\u{f0b7}" | "\u{f0a7}" {
     return Marker { word: line[0], style: :bullet(line[0].lower) }
   }

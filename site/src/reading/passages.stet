@@ -158,7 +158,7 @@ fn is_rest_of(previous: [Word], sentence: [Word]) -> Bool {
   (last.lower != "." or last.depth > 0) and (awaits_duty or starts_in_lower_case(sentence))
 }
 
-fn starts_in_lower_case(sentence: [Word]) -> Bool {
+pub fn starts_in_lower_case(sentence: [Word]) -> Bool {
   not sentence[0].is_capitalized and sentence[0].lower.bytes.all(c => c is 'a'..='z')
 }
 

@@ -75,6 +75,9 @@ pub fn Word.may_open_clause(self) -> Bool { @is_link() or @lower is "(" | "[" | 
 // "Mustn't" binds and negates at once, so a role alone doesn't tell.
 pub fn Word.negates(self) -> Bool { @role == :negation or @lower.ends_with("n't") }
 
+// Whether it says if, or how far, other words apply.
+pub fn Word.governs(self) -> Bool { @role is :condition | :limit | :alternative or @negates() }
+
 // Whether it only decorates the words beside it, as the stars of "**or**" do.
 pub fn Word.is_mark(self) -> Bool {
   @lower is "*" | "_" | "(" | ")" | "[" | "]" | "-" | "–" | "—"
