@@ -92,3 +92,19 @@ test "a sentence is one passage wherever a page number or an abbreviation falls 
   source = all[..at].join(" ") + inserted + all[at..].join(" ")
   expect read(source).map(passage => passage.is_heading) == [false]
 }
+
+test "blank lines around a page number don't end a sentence that's plainly unfinished" {
+  (start, rest) = each(
+    ("It shall run unless", "Channel A is idle."),
+    ("It shall start within", "5 ms."),
+    ("It shall not", "RESET"),
+    ("It shall hum for as long as the door is open and the tram's own main", "CAN bus is down."),
+  )
+  expect texts("{start}\n\nPage 3\n\n{rest}") == ["{start} {rest}"]
+}
+
+test "they still end one that has just lost its full stop" {
+  start = each("It shall run", "It shall hum for as long as the door is open and the bus is down")
+  expect texts("{start}\n\nPage 3\n\n{each("Timing", "3.2 Timing", "Channel A shall trip.")}").size
+    == 2
+}
