@@ -40,7 +40,7 @@ A list can have bullets, letters, clause numbers or none, and a condition or an 
 
 A line such as "Page 3 of 10" is skipped. So is a running header, wherever it comes, which is a line with no binding word that stands next to two or more page numbers, blank lines aside.
 - Only tested: that where the pages break changes no requirement, heading or source word.
-- Limits: a header is still read if it changes from page to page, or if another of its lines comes between it and the page number. A real heading or item that falls beside two page numbers is skipped. But keeping conditions comes first, so a line is read if it opens with a condition or an "or". So is one that starts in lower case and is an item, ends in punctuation or has a condition, a limit, a negation or an "or". And so is any other that has one of those, if it's an item, ends in a comma, a semicolon or a colon, or says "apply". "Uncontrolled when printed" is skipped, and "If printed, this copy is uncontrolled" isn't.
+- Limits: after blank lines, a capital or a number only goes on with the sentence if the line before is long, or ends in a comma or a word such as "the" or "unless". A header is still read if it changes from page to page, or if another of its lines comes between it and the page number. A real heading or item that falls beside two page numbers is skipped. But keeping conditions comes first, so a line is read if it opens with a condition or an "or". So is one that starts in lower case and is an item, ends in punctuation or has a condition, a limit, a negation or an "or". And so is any other that has one of those, if it's an item, ends in a comma, a semicolon or a colon, or says "apply". "Uncontrolled when printed" is skipped, and "If printed, this copy is uncontrolled" isn't.
 
 Below, a requirement's *sentence* is all that's outside any list, along with its own item and the lead-ins to that.
 

@@ -1,4 +1,5 @@
 // Gathers lines into headings, paragraphs and list items, and works out how the lists nest.
+import unicode
 import ./lexicon
 import ./lines { Line, Marker, Style }
 import ./span { Span }
@@ -22,7 +23,11 @@ const shortest_wrapped_line = 60
 
 pub fn read(source: Str) -> List<Block> {
   var blocks = List<Block>(), last_size = 0
-  all = lines.read(source)
+  var all = lines.read(source)
+  for at in 1..all.size {
+    if all[at].follows_page and spans_page(all[at - 1], all[at]) { all[at].follows_gap = false }
+  }
+
   for at, line in all {
     if follows_list(blocks.last(), line, all.get(at + 1), last_size) {
       blocks.push(Block { marker: none, indent: line.indent, words: line.words })
@@ -44,6 +49,32 @@ pub fn read(source: Str) -> List<Block> {
   }
 
   blocks
+}
+
+// Whether a sentence goes on over a page break, so that the blank lines around that mean nothing.
+fn spans_page(before: Line, line: Line) -> Bool {
+  if line.marker is none and not line.words[0].is_capitalized { return true }
+  last = lower_at(before.words, before.words.size - 1)
+  if awaits_word(before.words) or last is "," | "and" | "but" { return true }
+  marked = Block { marker: line.marker, indent: line.indent, words: line.after_marker() }
+  before.size >= shortest_wrapped_line
+    and ends_in_word(before.words)
+    and not (marked.has_likely_marker(false) or marked.looks_like_heading())
+    and not (line.words[0].is_capitalized and mentions_duty(line.words))
+}
+
+fn ends_in_word(all: [Word]) -> Bool {
+  lower_at(all, all.size - 1).first_chars(1).char_list().any(unicode.is_word_char)
+}
+
+// Whether some words end in one such as "the", "to" or "unless". The "A" of "Channel A" is a name.
+fn awaits_word(all: [Word]) -> Bool {
+  last = all.last() else return false
+  not last.is_capitalized
+    and (is_condition_word(last.lower)
+      or lexicon.is_determiner(last.lower)
+      or lexicon.is_preposition(last.lower)
+      or last.lower is "than" | "above" | "below" | "after" | "before" | "not" | "shall" | "must")
 }
 
 // An "or" or a condition at the margin after a list is about all of it, unless the last item may

@@ -17,7 +17,14 @@ pub type Style =
 pub data Marker { word: Word, style: Style }
 
 // `words` has the whole line, since what looks like a marker may only be a wrapped "2.5".
-pub data Line { indent: Int, size: Int, words: List<Word>, marker: Marker?, follows_gap: Bool }
+pub data Line {
+  indent: Int,
+  size: Int,
+  words: List<Word>,
+  marker: Marker?,
+  follows_gap: Bool,
+  follows_page: Bool,
+}
 
 pub fn Line.after_marker(self) -> List<Word> {
   end = @marker?.word.span.to else 0
@@ -44,8 +51,15 @@ pub fn read(source: Str) -> List<Line> {
       indent = source[spans[at].from..found[0].span.from].replace("\t", "    ").char_count()
       marker = marker_of(source, found, last_label)
       if marker is some(it) { last_label = label_of(it.word.lower) }
-      if follows_page and marker is none and not found[0].is_capitalized { follows_gap = false }
-      lines.push(Line { indent, size: spans[at].size(), words: found, marker, follows_gap })
+      lines.push(Line {
+        indent,
+        size: spans[at].size(),
+        words: found,
+        marker,
+        follows_gap,
+        follows_page,
+      })
+
       (follows_gap, follows_page) = (false, false)
     }
   }

@@ -96,6 +96,7 @@ test "a sentence is one passage wherever a page number or an abbreviation falls 
 test "blank lines around a page number don't end a sentence that's plainly unfinished" {
   (start, rest) = each(
     ("It shall run unless", "Channel A is idle."),
+    ("It shall run unless it is idle and", "Channel A is off."),
     ("It shall start within", "5 ms."),
     ("It shall not", "RESET"),
     ("It shall hum for as long as the door is open and the tram's own main", "CAN bus is down."),
