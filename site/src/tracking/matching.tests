@@ -104,3 +104,36 @@ test "a heading that's in both editions keeps its identifier, however the figure
     if before.keys().find(unit) is some(id) { expect ids[n] == id }
   }
 }
+
+test "an identifier passes to another subject only if that looks like a renaming" {
+  first = "The fan shall start within 5 ms. The fan shall run at 2000 rpm."
+  expect ids_after(first, first.replace("fan shall start", "pump shall start")) == [2, 1]
+  expect ids_after(first, first.replace("fan", "blower")) == [0, 1]
+  expect ids_after(
+    "The fan shall start within 5 ms. The pump shall hum.",
+    "The pump shall start within 5 ms. The pump shall hum.",
+  ) == [2, 1]
+}
+
+test "two subjects that swap their figures keep their identifiers" {
+  expect ids_after(
+    "Channel A shall trip at 90 degrees. Channel B shall trip at 80 degrees.",
+    "Channel A shall trip at 80 degrees. Channel B shall trip at 90 degrees.",
+  ) == [0, 1]
+}
+
+test "it and they match any subject, and don't stand in the way of a renaming" {
+  named = "The fan shall start within 5 ms. The fan shall hum."
+  unnamed = named.replace("The fan shall start", "{each("It", "They", "If hot, it")} shall start")
+  expect ids_after(named, unnamed) == [0, 1] and ids_after(unnamed, named) == [0, 1]
+  expect ids_after(
+    "The fan shall start within 5 ms. It shall hum.",
+    "The blower shall start within 5 ms. It shall hum.",
+  ) == [0, 1]
+}
+
+test "a match across a negation stands" {
+  first = "The fan shall start within 5 ms. The fan shall hum."
+  negated = each("The fan shall not start", "No fan shall start")
+  expect ids_after(first, first.replace("The fan shall start", negated)) == [0, 1]
+}

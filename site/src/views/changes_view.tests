@@ -52,3 +52,12 @@ test "overruling a match leaves the same wording under another heading alone" {
   expect tab.texts(css(".change .id, .change .badge"))
     == ["REQ-002", "Reworded", "REQ-003", "New", "REQ-001", "Retired"]
 }
+
+test "a like sentence about another subject is new, until the engineer joins the two" {
+  tab = issued("The fan shall start within 5 ms. The fan shall run at 2000 rpm.")
+  revise(tab, "The pump shall start within 5 ms. The fan shall run at 2000 rpm.")
+  expect tab.texts(css(".change .id, .change .badge")) == ["REQ-003", "New", "REQ-001", "Retired"]
+  tab.click("REQ-003 is a rewording of")
+  tab.click("REQ-001 The fan shall start within 5 ms.")
+  expect tab.texts(css(".change .id, .change .badge")) == ["REQ-001", "Reworded"]
+}
