@@ -137,3 +137,56 @@ test "a match across a negation stands" {
   negated = each("The fan shall not start", "No fan shall start")
   expect ids_after(first, first.replace("The fan shall start", negated)) == [0, 1]
 }
+
+const subjects: List<Text> = ["fan", "pump", "channel A", "channel B"]
+
+// The star stands for a subject. All of these say that it's the one to act.
+const phrasings: List<Text> = [
+  "The * shall",
+  "A * must",
+  "* shall",
+  "THE * is required to",
+  "If hot, the * shall",
+  "When the fan stops the * shall",
+  "If the pump must wait, * shall",
+  "On overcurrent, the * shall",
+  "If the door, the lid or the hatch is open, the * shall",
+  "The * during boot shall",
+  "If hot, the *, when idle, shall",
+  "The *, which is new, shall",
+  "In safe mode:\n- the * shall",
+]
+
+data Drawn { subject: Few, phrasing: u8, figure: Few }
+
+// Any two of these are alike enough to be matched, but for their subjects.
+fn drawn_text(edition: [Drawn]) -> Text {
+  sentences = edition.map(it => {
+    start = phrasings[it.phrasing % phrasings.size].replace("*", subjects[it.subject])
+    "{start} trip its main output relay at 9{it.figure} degrees within 5 ms, with no manual reset."
+  })
+
+  sentences.map(it => "Note.\n\n{it[..1].upper_ascii()}{it[1..]}").join("\n\n")
+}
+
+test "an identifier only leaves a subject that's gone, for one that's new, however they're put" (
+  before: List<Drawn>,
+  after: List<Drawn>,
+) {
+  (first, second) = (before.first_items(4), after.first_items(4))
+  ids = ids_after(drawn_text(first), drawn_text(second))
+  expect ids.size == second.size
+  for n, now in second {
+    was = first.get(ids[n]) else continue
+    is_renamed =
+      second.all(it => it.subject != was.subject) and first.all(it => it.subject != now.subject)
+    expect was.subject == now.subject or is_renamed
+  }
+
+  // And no requirement is new while one with its subject is retired.
+  for n, now in second {
+    for id, was in first {
+      expect ids[n] < first.size or ids.has(id) or was.subject != now.subject
+    }
+  }
+}
