@@ -37,7 +37,7 @@ pub fn force(sentence: [Word]) -> Force? {
 }
 
 // Where the main clause starts, if it plainly follows a condition such as "If no task must wait,".
-fn main_clause(sentence: [Word]) -> Int {
+pub fn main_clause(sentence: [Word]) -> Int {
   if not conditions.opens_clause(lower_at(sentence, 0)) { return 0 }
   comma = sentence.find_where(word => word.lower is "," | "shall") else return 0
   next = sentence[comma..].first_where(word => word.role == :binding or word.is_link())

@@ -80,10 +80,13 @@ fn ends_in_plural(front: [Word]) -> Bool {
 // Of the two in "if the check fails the host", only the second "the" starts a subject.
 fn holds_subject(phrase: [Word]) -> Bool {
   any at in 1..phrase.size {
-    phrase[at].lower is "the" | "a" | "an" | "it"
-      and descriptions.after_preposition(phrase, at - 1) != at
-      and not ends_opening(phrase, at - 1)
+    phrase[at].lower is "the" | "a" | "an" | "it" and may_follow_phrase(phrase, at)
   }
+}
+
+// Whether the phrase before a position could end there.
+pub fn may_follow_phrase(all: [Word], at: Int) -> Bool {
+  descriptions.after_preposition(all, at - 1) != at and not ends_opening(all, at - 1)
 }
 
 const long_openings: List<Text> = [

@@ -2,6 +2,7 @@
 import ../reading/lexicon
 import ../reading/span { Span }
 import ../reading/words
+import ./actors { Cast }
 import ./register { Entry }
 import ./requirements { Requirement }
 
@@ -166,13 +167,20 @@ fn pair_lookalikes(
     }
   }
 
+  if leaving.is_empty() { return }
+  cast = Cast {
+    before: Set.of(entries.filter(it => not it.is_retired).map(it => subject_of(it.requirement))),
+    after: Set.of(edition.map(subject_of)),
+  }
+
   // One under the same heading goes first, since many headings can have nearly the same words.
   var candidates = List<(Bool, Int, Int, Int)>()
   for n, requirement in edition {
     is_settled = pairing.ids[n] is not none or ruling_on(requirement, rulings) is not none
-    if leaving.is_empty() or is_settled { continue }
+    if is_settled { continue }
     arriving = gist(requirement)
     for (id, other) in leaving {
+      if not cast.allows(other.subject, arriving.subject) { continue }
       score = likeness(arriving, other)
       if score < least_likeness { continue }
       candidates.push((entries[id].requirement.section != requirement.section, -score, n, id))
@@ -182,8 +190,10 @@ fn pair_lookalikes(
   for (_, _, n, id) in candidates.sorted() { pairing.offer(n, id) }
 }
 
-// The words that say something, in all of a requirement and in what it asks for.
-data Gist { whole: Set<Text>, duty: Set<Text> }
+fn subject_of(requirement: Requirement) -> Text? { actors.subject_of(requirement.wording) }
+
+// A requirement's subject, and the words that say something in all of it and in what it asks for.
+data Gist { subject: Text?, whole: Set<Text>, duty: Set<Text> }
 
 fn gist(requirement: Requirement) -> Gist {
   own = lower_words(requirement.own_words)
@@ -191,7 +201,11 @@ fn gist(requirement: Requirement) -> Gist {
 
   // A vague phrase is expected to give way to a number, so it doesn't count.
   vague = requirement.queries.flat_map(query => lower_words(query.phrase))
-  Gist { whole: telling(lower_words(requirement.wording), vague), duty: telling(duty, vague) }
+  Gist {
+    subject: subject_of(requirement),
+    whole: telling(lower_words(requirement.wording), vague),
+    duty: telling(duty, vague),
+  }
 }
 
 fn telling(all: [Text], ignored: [Text]) -> Set<Text> {
