@@ -163,3 +163,31 @@ test "a choice that's about one item doesn't stop the others from being expanded
   found = split("It shall support:\n- USB\n- {item}\n- I2C")
   expect found.map(it => it.contains("CAN") and it.contains("SPI")) == [false, true, false]
 }
+
+test "a flat list under a bullet that binds ends before the next bullet that does" {
+  source =
+    "• The controller shall:\n• log the fault;\n• stop the motor.\n• The fan shall run at 2000 rpm."
+  expect split(source) == [
+    "The controller shall log the fault.",
+    "The controller shall stop the motor.",
+    "The fan shall run at 2000 rpm.",
+  ]
+  expect split("• It shall meet these:\n• the fan shall run.\n• The pump shall stop.")
+    == ["It shall meet these.", "The fan shall run.", "The pump shall stop."]
+}
+
+test "bullets that bind are still a flat list under a condition or a choice" {
+  items = "\n• the fan shall stop;\n• the lamp shall glow."
+  lead_in = each("When the door is open:", "When it is open, these shall all hold:")
+  expect split("• {lead_in}{items}")
+    == ["{lead_in} the fan shall stop.", "{lead_in} the lamp shall glow."]
+  expect is_held("• One of the following shall apply:{items}", :alternatives)
+}
+
+test "an indented bullet that binds is still an item, and a bare shall keeps its subject" {
+  expect split("• It shall ensure that:\n  • the fan shall stop\n  • it is cool")
+    == ["It shall ensure that the fan shall stop.", "It shall ensure that it is cool."]
+  for wording in split_fully("• The unit shall:\n• log the fault;\n• shall halt.") {
+    expect wording.starts_with("The unit")
+  }
+}
