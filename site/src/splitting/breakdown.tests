@@ -153,6 +153,32 @@ test "no switch parts a list from the choice that follows it, however it's laid 
   expect split_by(source, switches).count(it => it.contains("thing")) == 1
 }
 
+// A bullet that binds, and leads in to some bullets that don't.
+data Bullet { binding: u8, items: Few, is_in_lower_case: Bool }
+
+test "in a run of like bullets, each duty has the subject of the nearest one that binds" (
+  run: List<Bullet>,
+  marker: u8,
+  is_under_condition: Bool,
+) {
+  start = pick(["\n• ", "\n- ", "\n\n* ", "\n  - "], marker)
+  opening = if is_under_condition { "If hot: " } else { "" }
+  var source = if is_under_condition { "{start}If hot:" } else { "" }, expected = List<Text>()
+  for n, bullet in run.first_items(4) {
+    binding = pick(["shall", "must", "should", "will", "has to", "is required to"], bullet.binding)
+
+    // Only a list can be relied on to end the sentence before.
+    follows_list = run.get(n - 1)?.items is some(1..=3)
+    subject = if bullet.is_in_lower_case and follows_list { "the" } else { "The" }
+    duties = List.filled_by(max(bullet.items, 1), it => "log the thing{n}{it}")
+    rest = if bullet.items == 0 { " {duties[0]}" } else { ":{start}{duties.join(";{start}")}" }
+    source.add("{start}{subject} unit{n} {binding}{rest}.")
+    expected.extend(duties.map(duty => "{opening}the unit{n} {binding} {duty}.".lower_ascii()))
+  }
+
+  expect split(source).map(it => it.lower_ascii()) == expected
+}
+
 test "every item is a requirement with its list's conditions, however the list is laid out" (
   start: u8,
   end: u8,
