@@ -2,6 +2,7 @@
 import unicode
 import ./lexicon
 import ./lines { Line, Marker, Style }
+import ./roles
 import ./span { Span }
 import ./words { Word, lower_at }
 
@@ -14,6 +15,8 @@ pub data Block {
   depth: Int = 0,
   // If it's in a list, its own position and those of the blocks that are nested in it.
   item: Span = Span { from: 0, to: 0 },
+  // Whether it's a bullet that binds, and so ends a list of bullets just like it.
+  ends_flat_list: Bool = false,
 }
 
 const longest_heading = 10
@@ -172,9 +175,13 @@ fn is_unmarked_item(previous: Block, line: Line) -> Bool {
 
 // After a blank line, it takes an unfinished item or a plain order to show that a list goes on.
 fn is_next_item(item: Block, line: Line) -> Bool {
-  (verb, object) = (line.words[0].lower[..], lower_at(line.words, 1))
-  is_order = lexicon.is_only_verb(verb) or (lexicon.is_verb(verb) and lexicon.is_determiner(object))
-  item.last_word() is ";" | "and" or (is_order and lexicon.is_verb(lower_at(item.words, 0)))
+  item.last_word() is ";" | "and"
+    or (is_order(line.words) and lexicon.is_verb(lower_at(item.words, 0)))
+}
+
+fn is_order(all: [Word]) -> Bool {
+  (verb, object) = (lower_at(all, 0), lower_at(all, 1))
+  lexicon.is_only_verb(verb) or (lexicon.is_verb(verb) and lexicon.is_determiner(object))
 }
 
 fn goes_on(previous: Block, line: Line) -> Bool {
@@ -255,13 +262,49 @@ fn nest(edit blocks: [Block]) {
   // The latest block at each depth, from the lead-in down.
   var open = List<Int>()
   for at in 0..blocks.size {
-    depth = depth_of(blocks, open, at)
-    blocks[at].depth = depth
+    ended = flat_list_ended_by(blocks, open, at)
+    depth = ended else depth_of(blocks, open, at)
+    (blocks[at].depth, blocks[at].ends_flat_list) = (depth, ended is not none)
     open.truncate(depth)
     open.push(at)
     if depth > 0 { blocks[at].item.from = at }
     for outer in open[1..] { blocks[outer].item.to = at + 1 }
   }
+}
+
+// A list whose lead-in is a bullet just like its items has no other sign of where it ends. If the
+// lead-in binds, it ends before a bullet that does too. This is the depth of that lead-in.
+fn flat_list_ended_by(blocks: [Block], open: [Int], at: Int) -> Int? {
+  block = blocks[at]
+  if block.marker?.style is not some(:bullet(_)) { return none }
+  for depth, outer in open {
+    (lead_in, first) = (blocks[outer], blocks[outer + 1])
+    is_flat =
+      lead_in.last_word() == ":" and lead_in.is_sibling_of(block) and first.is_sibling_of(block)
+    if not (is_flat and block.binds() and lead_in.binds()) { continue }
+
+    // The items of "If hot, these shall hold:" all bind, and mustn't lose the condition.
+    if not (first.binds() and lead_in.governs()) { return depth }
+  }
+
+  none
+}
+
+// The "must" of "log the tasks that must wait" isn't the block's own.
+fn Block.binds(self) -> Bool {
+  not is_order(@words) and roles.main_binding(@with_roles()) is not none
+}
+
+fn Block.governs(self) -> Bool {
+  any at, word in @with_roles() {
+    word.governs() or (word.lower is "one" | "any" and lower_at(@words, at + 1) == "of")
+  }
+}
+
+fn Block.with_roles(self) -> List<Word> {
+  var all = @words
+  roles.assign(edit all)
+  all
 }
 
 fn depth_of(blocks: [Block], open: [Int], at: Int) -> Int {

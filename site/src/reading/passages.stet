@@ -29,7 +29,9 @@ pub fn read(source: Str) -> List<Passage> {
     }
 
     for i, sentence in sentences(block) {
-      if edit passages.last() is some(last) and (block.depth > 0 or continues(last, sentence)) {
+      is_apart = i == 0 and block.ends_flat_list and sentence[0].role != :binding
+      if edit passages.last() is some(last)
+          and (block.depth > 0 or continues(last, sentence, is_apart)) {
         if i == 0 { last.words.extend(marker) }
         last.words.extend(sentence)
       } else if i == 0 {
@@ -133,11 +135,12 @@ pub table is_abbreviation(lower: Str) -> Bool {
   else => false
 }
 
-// Whether a sentence would mislead if it were parted from the passage before it.
-fn continues(previous: Passage, sentence: [Word]) -> Bool {
+// Whether a sentence would mislead if it were parted from the passage before it. `is_apart` says
+// that it's known to be a sentence of its own, even if it has no capital.
+fn continues(previous: Passage, sentence: [Word], is_apart: Bool) -> Bool {
   if previous.is_heading { return false }
   is_alternative(previous.words, sentence)
-    or is_rest_of(previous.words, sentence)
+    or (not is_apart and is_rest_of(previous.words, sentence))
     or is_exception(sentence)
     or is_consequence(sentence)
 }

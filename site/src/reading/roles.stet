@@ -36,8 +36,18 @@ pub fn force(sentence: [Word]) -> Force? {
   forces.min_by(found => Int(found))
 }
 
+// The first binding word that isn't in an opening condition, or straight after "that".
+pub fn main_binding(sentence: [Word]) -> Int? {
+  for at in main_clause(sentence)..sentence.size {
+    is_relative = lower_at(sentence, at - 1) is "that" | "which" | "who"
+    if sentence[at].role == :binding and not is_relative { return at }
+  }
+
+  none
+}
+
 // Where the main clause starts, if it plainly follows a condition such as "If no task must wait,".
-pub fn main_clause(sentence: [Word]) -> Int {
+fn main_clause(sentence: [Word]) -> Int {
   if not conditions.opens_clause(lower_at(sentence, 0)) { return 0 }
   comma = sentence.find_where(word => word.lower is "," | "shall") else return 0
   next = sentence[comma..].first_where(word => word.role == :binding or word.is_link())

@@ -191,3 +191,8 @@ test "an indented bullet that binds is still an item, and a bare shall keeps its
     expect wording.starts_with("The unit")
   }
 }
+
+test "a binding word inside an item's duty doesn't end a flat list" {
+  item = each("log tasks that must wait", "halt unless the host must wait")
+  expect split("• It shall:\n• {item};\n• hum.") == ["It shall {item}.", "It shall hum."]
+}

@@ -21,22 +21,13 @@ pub fn Cast.allows(self, was: Text?, now: Text?) -> Bool {
 pub fn subject_of(wording: Str) -> Text? {
   var all = words.scan(wording, Span { from: 0, to: wording.size })
   roles.assign(edit all)
-  front = all[..try main_binding(all)]
+  front = all[..try roles.main_binding(all)]
   parts = stretches(front).map(it => front[it.from..it.to])
   names = parts.map(part => name_of(without_conditions(part)))
 
   // In "if hot channel A shall", there's no telling where the condition ends.
   name = names.last_where(it => not it.is_empty()) else name_of(parts[parts.size - 1])
   if name is "" | "it" | "they" { none } else { name }
-}
-
-fn main_binding(all: [Word]) -> Int? {
-  for at in roles.main_clause(all)..all.size {
-    is_relative = lower_at(all, at - 1) is "that" | "which" | "who"
-    if all[at].role == :binding and not is_relative { return at }
-  }
-
-  none
 }
 
 // What lies between the commas, apart from a last phrase such as that of "the fan, when hot,
