@@ -196,3 +196,22 @@ test "a binding word inside an item's duty doesn't end a flat list" {
   item = each("log tasks that must wait", "halt unless the host must wait")
   expect split("• It shall:\n• {item};\n• hum.") == ["It shall {item}.", "It shall hum."]
 }
+
+test "a minus at the start of a wrapped line is no bullet" {
+  minus = each("-", "–", "—")
+  expect split("The unit shall operate down to\n{minus} 40 C without a heater.")
+    == ["The unit shall operate down to {minus} 40 C without a heater."]
+}
+
+test "a dash before a number is still a bullet after a colon or a heading, or beside another" {
+  source = each(
+    "The unit shall support:\n- 40 tasks\n- 8 timers",
+    "The unit shall support\n- 40 tasks\n- 8 timers",
+    "The unit shall support\n\n- 40 tasks\n\n- 8 timers",
+    "The unit shall support\n- 40\n  tasks\n- 8 timers",
+  )
+  expect split(source) == ["The unit shall support 40 tasks.", "The unit shall support 8 timers."]
+  expect split("It shall support:\n- 40 tasks") == ["It shall support 40 tasks."]
+  heading = each("Capacity", "3.1 Power On", "# what to plan for")
+  expect split("{heading}\n- 40 tasks shall run.") == ["40 tasks shall run."]
+}
