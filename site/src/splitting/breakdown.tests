@@ -179,6 +179,29 @@ test "in a run of like bullets, each duty has the subject of the nearest one tha
   expect split(source).map(it => it.lower_ascii()) == expected
 }
 
+// A line is wrapped at the star, just before a minus.
+const wrapped_before_minus: List<Text> = [
+  "It shall operate down to*40 C without a heater.",
+  "It shall tolerate*40 C.",
+  "It shall operate between 85 C and*40 C.",
+  "Temperatures down to*40 C shall be tolerated.",
+  "If it is colder than*40 C, it shall log the fault and halt.",
+  "Limits\n3.1 It shall supply\nthe rail at*5 V.\n3.2 It shall hum.",
+  "It shall:\n(a) operate at*40 C;\n(b) hum.",
+  "It shall:\n- operate\n  down to*40 C.",
+  "It shall store*40 C.\n\n• The fan shall run.",
+]
+
+test "a line can be wrapped before any minus, and no requirement changes" (
+  sentence: u8,
+  wrap: u8,
+  dash: u8,
+) {
+  (source, minus) = (pick(wrapped_before_minus, sentence), pick(["- ", "– ", "— ", "-"], dash))
+  line_end = pick(["\n", "\r\n", "\n    ", "\nPage 3\n", "\n\nPage 3\n\n"], wrap)
+  expect split(source.replace("*", line_end + minus)) == split(source.replace("*", " " + minus))
+}
+
 test "every item is a requirement with its list's conditions, however the list is laid out" (
   start: u8,
   end: u8,
