@@ -42,6 +42,10 @@ Where a bullet that binds leads in to bullets of the same style and indent, its 
 - Only tested, on drawn lists too.
 - Limits: a binding word isn't a bullet's own if it comes straight after "that", "which" or "who", or if the bullet opens with a plain order such as "log the fault". Any other ends the list, and the items after it lose their lead-in. But if the lead-in has a condition, a limit, a negation or a choice, and its very first item binds, the list doesn't end, so that no item loses that.
 
+A hyphen or a dash that starts a line, before a number, stays in the wording if the line before ends in a word, isn't a heading, and neither neighboring line is a bullet.
+- Only tested, on drawn lines too.
+- Limits: the minus is still lost in "• It shall run down to" and then "- 40 C", or if the next line is a bullet or starts with another such minus. The later lines of an item count as its bullet, and a blank line ends a paragraph, unless the line before ends in a word such as "to". A list of one such item with no colon before it keeps its dash.
+
 A line such as "Page 3 of 10" is skipped. So is a running header, wherever it comes, which is a line with no binding word that stands next to two or more page numbers, blank lines aside.
 - Only tested: that where the pages break changes no requirement, heading or source word.
 - Limits: after blank lines, a capital or a number only goes on with the sentence if the line before is long, or ends in a comma or a word such as "the" or "unless". A header is still read if it changes from page to page, or if another of its lines comes between it and the page number. A real heading or item that falls beside two page numbers is skipped. But keeping conditions comes first, so a line is read if it opens with a condition or an "or". So is one that starts in lower case and is an item, ends in punctuation or has a condition, a limit, a negation or an "or". And so is any other that has one of those, if it's an item, ends in a comma, a semicolon or a colon, or says "apply". "Uncontrolled when printed" is skipped, and "If printed, this copy is uncontrolled" isn't.

@@ -32,7 +32,9 @@ pub fn read(source: Str) -> List<Block> {
   }
 
   for at, line in all {
-    if follows_list(blocks.last(), line, all.get(at + 1), last_size) {
+    if edit blocks.last() is some(last) and starts_with_minus(last, all, at) {
+      last.words.extend(line.words)
+    } else if follows_list(blocks.last(), line, all.get(at + 1), last_size) {
       blocks.push(Block { marker: none, indent: line.indent, words: line.words })
     } else if start_block(blocks.last(), line, last_size) is some(block) {
       blocks.push(block)
@@ -77,7 +79,26 @@ fn awaits_word(all: [Word]) -> Bool {
     and (is_condition_word(last.lower)
       or lexicon.is_determiner(last.lower)
       or lexicon.is_preposition(last.lower)
+      or lexicon.is_auxiliary(last.lower)
       or last.lower is "than" | "above" | "below" | "after" | "before" | "not" | "shall" | "must")
+}
+
+// Whether a line's dash isn't a bullet, but that of a "- 40 C" which goes on from the block before.
+fn starts_with_minus(previous: Block, all: [Line], at: Int) -> Bool {
+  (before, line) = (all[at - 1], all[at])
+  if not line.may_start_with_minus() or not ends_in_word(before.words) { return false }
+  is_unfinished = awaits_word(before.words) and lower_at(previous.words, 0) != "#"
+  is_item = previous.marker is some(it) and (it.style == :unmarked or it.word.lower.ends_with(")"))
+  is_set_apart =
+    (previous.looks_like_heading() and not is_item) or (line.follows_gap and not line.follows_page)
+  if before.has_bullet() or (is_set_apart and not is_unfinished) { return false }
+
+  // A bullet can have more lines than its first.
+  dash = Block { marker: line.marker, indent: line.indent, words: [] }
+  if previous.is_sibling_of(dash) and not is_unfinished { return false }
+  next = all[at + 1..].first_where(it => it.marker is not none or it.indent <= line.indent)
+    else return true
+  not next.has_bullet() or (next.follows_gap and next.marker?.style != line.marker?.style)
 }
 
 // An "or" or a condition at the margin after a list is about all of it, unless the last item may

@@ -31,6 +31,12 @@ pub fn Line.after_marker(self) -> List<Word> {
   @words.filter(word => word.span.from >= end)
 }
 
+pub fn Line.has_bullet(self) -> Bool { @marker?.style is some(:bullet(_)) }
+
+pub fn Line.may_start_with_minus(self) -> Bool {
+  @has_bullet() and @words[0].lower is "-" | "–" | "—" and @words[1].is_number()
+}
+
 // The lines that aren't blank, a page number or a running header.
 pub fn read(source: Str) -> List<Line> {
   var spans = List<Span>()

@@ -188,6 +188,8 @@ const wrapped_before_minus: List<Text> = [
   "If it is colder than*40 C, it shall log the fault and halt.",
   "Limits\n3.1 It shall supply\nthe rail at*5 V.\n3.2 It shall hum.",
   "It shall:\n(a) operate at*40 C;\n(b) hum.",
+  "It shall:\n(a) Hum\n(b) Tolerate*40 C",
+  "Where the limit is*40 C, it shall heat.",
   "It shall:\n- operate\n  down to*40 C.",
   "It shall store*40 C.\n\n• The fan shall run.",
 ]
