@@ -116,3 +116,12 @@ test "a list is expanded under a description, unless it's a list of exemptions" 
   opening = each("other than", "apart from the following")
   expect is_held("It shall erase all memory, {opening}:\n- the bootloader\n- the log", :negation)
 }
+
+test "a closing with may be meant for every object" {
+  source = "The unit shall encrypt the log and the configuration, with AES-256."
+  expect split(source) == [source] and doubts(source) == [:reach]
+  expect split_fully(source) == [
+    "The unit shall encrypt the log.",
+    "The unit shall encrypt the configuration, with AES-256.",
+  ]
+}
