@@ -737,6 +737,23 @@ test "a description stays whole with its object, and is in no other requirement"
   }
 }
 
+const prepositions: List<Text> = [
+  "with", "to", "in", "into", "on", "at", "by", "for", "from", "via", "over", "through", "using",
+  "per", "across", "against",
+]
+
+test "unasked, no object goes without a closing phrase, whatever preposition opens it" (
+  preposition: u8,
+  series: u8,
+) {
+  start = each("It shall send", "If hot, it shall hum and shall send", "It shall send:\n-")
+  objects = each("the thing0 and the thing1", "the thing0, the thing1, and the thing2")
+  phrase = ", {pick(prepositions, preposition)} {pick(description_series, series)}"
+  for wording in split("{start} {objects}{phrase}.") {
+    if wording.contains("thing") { expect wording.contains(phrase) }
+  }
+}
+
 const containing_words: List<Text> = [
   "including", "containing", "comprising", "listing", "describing", "using", "summarizing",
 ]
