@@ -105,7 +105,7 @@ Below, a requirement's *sentence* is all that's outside any list, along with its
 **A phrase that describes an object is never a requirement by itself.** Among objects, a phrase after a comma describes the object before it if it opens with "including", "namely", "like", "especially", "in particular", "other than", "apart from" or "which". So does one that opens with a preposition, unless the first object does too, as in "run on ARM, on RISC-V and on x86". It stays whole with its object, as an example does, and later objects stay with it. The sentence's other duties are still split off.
 - Proved: however the switches are set, a split within a sentence gives a piece the whole of a description that was found if it gives it the word before, and otherwise none of it.
 - Only tested: finding a description and where it ends, and that the other duties are split off.
-- Limits: it ends much as an example does, so a verb that isn't plainly the next duty stays with it. Earlier objects are split off only if an "and" comes before the described one. That split starts switched off if the phrase has a preposition that may be meant for them all, as in "send the log and the status, to the host", which an opening "with" isn't taken to be. The simple rule misreads "run on ARM, with an MMU, and on x86", and leaves "buses including CAN", which has no comma, to the next rule. The rules above come first. So a preposition that's read as a condition or leads up to a limit ("on reset", "for each task", "without", "to within 2 kg") is treated as before. An "or" or a condition in a description keeps the sentence whole. An amount in one starts the split switched off, or keeps the sentence whole if the object is shared. A bulleted list after "including" is still expanded, but one after "other than" or "apart from" stays whole.
+- Limits: it ends much as an example does, so a verb that isn't plainly the next duty stays with it. Earlier objects are split off only if an "and" comes before the described one. That split starts switched off if the phrase has a preposition that may be meant for them all, as in "send the log and the status, to the host" or "encrypt the log and the configuration, with AES-256". The simple rule misreads "run on ARM, with an MMU, and on x86", and leaves "buses including CAN", which has no comma, to the next rule. The rules above come first. So a preposition that's read as a condition or leads up to a limit ("on reset", "for each task", "without", "to within 2 kg") is treated as before. An "or" or a condition in a description keeps the sentence whole. An amount in one starts the split switched off, or keeps the sentence whole if the object is shared. A bulleted list after "including" is still expanded, but one after "other than" or "apart from" stays whole.
 
 **What an object contains is never split off unasked.** That covers "including", "containing" and "comprising", and any other word that ends in "ing" and is followed by "a", "an", "the", "its" or "their", other than the duty's own verb. If such a word has no comma just before it, and an "and" between objects comes after it, the split of those objects starts switched off, and says why. Switched on, where the word is in the first object, each piece keeps the words up to it and the word itself: "a report containing the time", "a report containing the cause". The sentence's other duties are still split off.
 - Only tested: all of this, on drawn sentences too.

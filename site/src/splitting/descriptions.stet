@@ -169,9 +169,7 @@ pub fn with_their_doubts(piece: Piece, proposal: Proposal) -> Proposal {
 
 // Whether a word is part of an opening that can only be about the object before it.
 pub fn is_plain_opening(all: [Word], at: Int) -> Bool {
-  has_phrase_at(all, at - 1, ", with")
-    or has_phrase_at(all, at, "in particular")
-    or has_phrase_at(all, at - 1, "apart from")
+  has_phrase_at(all, at, "in particular") or has_phrase_at(all, at - 1, "apart from")
 }
 
 // Whether one of the listed openings is at a position.

@@ -73,7 +73,7 @@ test "the verbs in a description aren't duties" {
 }
 
 test "a description goes with just its own object" {
-  expect split("It shall provide semaphores and mutexes, with priority inheritance.")
+  expect split_fully("It shall provide semaphores and mutexes, with priority inheritance.")
     == ["It shall provide semaphores.", "It shall provide mutexes, with priority inheritance."]
   expect split("It shall send the time and the faults, including stalls, to the host if idle.") == [
     "It shall send the time to the host if idle.",
@@ -90,7 +90,8 @@ test "a description goes with just its own object" {
 
 test "a split is only offered if a description may be about more than its object" {
   expect doubts("It shall send the log and the status, to the host.") == [:reach]
-  expect doubts("It shall record the task and the time, with the same clock.") == [:together]
+  expect doubts("It shall record the task and the time, with the same clock.") == [:reach]
+  expect doubts("It shall record the task and the time, which use the same clock.") == [:together]
   expect doubts("It shall open the valve and close the vent, with its motor.") == [:pronoun]
 }
 
