@@ -40,7 +40,7 @@ A list can have bullets, letters, clause numbers or none, and a condition or an 
 
 Where a bullet that binds leads in to bullets of the same style and indent, its list ends before the first that has a binding word of its own.
 - Only tested, on drawn lists too.
-- Limits: a binding word isn't a bullet's own if it comes straight after "that", "which" or "who", or if the bullet opens with a plain order such as "log the fault". Any other ends the list, and the items after it lose their lead-in. But if the lead-in has a condition, a limit, a negation or a choice, and its very first item binds, the list doesn't end, so that no item loses that.
+- Limits: a binding word isn't a bullet's own if it comes straight after "that", "which" or "who", or if the bullet opens with a plain order such as "log the fault". Any other ends the list, and the items after it lose their lead-in. So does a bullet such as "When hot:" whose own first item binds. But if the lead-in has a condition, a limit, a negation or a choice, and its very first item binds, the list doesn't end, so that no item loses that.
 
 A hyphen or a dash that starts a line, before a number, stays in the wording if the line before ends in a word, isn't a heading, and neither neighboring line is a bullet.
 - Only tested, on drawn lines too.

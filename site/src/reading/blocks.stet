@@ -302,13 +302,24 @@ fn flat_list_ended_by(blocks: [Block], open: [Int], at: Int) -> Int? {
     (lead_in, first) = (blocks[outer], blocks[outer + 1])
     is_flat =
       lead_in.last_word() == ":" and lead_in.is_sibling_of(block) and first.is_sibling_of(block)
-    if not (is_flat and block.binds() and lead_in.binds()) { continue }
+    if not (is_flat and lead_in.binds() and leads_to_duty(blocks, at)) { continue }
 
     // The items of "If hot, these shall hold:" all bind, and mustn't lose the condition.
-    if not (first.binds() and lead_in.governs()) { return depth }
+    if not (leads_to_duty(blocks, outer + 1) and lead_in.governs()) { return depth }
   }
 
   none
+}
+
+// A "When hot:" goes with the bullet after it, if that binds.
+fn leads_to_duty(blocks: [Block], at: Int) -> Bool {
+  for block in blocks[at..] {
+    if block.marker is none { break }
+    if block.binds() { return true }
+    if block.last_word() != ":" { break }
+  }
+
+  false
 }
 
 // The "must" of "log the tasks that must wait" isn't the block's own.

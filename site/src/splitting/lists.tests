@@ -197,6 +197,13 @@ test "a binding word inside an item's duty doesn't end a flat list" {
   expect split("• It shall:\n• {item};\n• hum.") == ["It shall {item}.", "It shall hum."]
 }
 
+test "a flat list ends before a condition whose own items bind" {
+  expect split("• It shall:\n• log;\n• When hot:\n• the fan shall run;\n• the lamp shall glow.")
+    == ["It shall log.", "When hot: the fan shall run.", "When hot: the lamp shall glow."]
+  expect split("• It shall:\n• when hot:\n• log;\n• The fan shall run.")
+    == ["It shall when hot: log.", "The fan shall run."]
+}
+
 test "a minus at the start of a wrapped line is no bullet" {
   minus = each("-", "–", "—")
   expect split("The unit shall operate down to\n{minus} 40 C without a heater.")
