@@ -46,7 +46,7 @@ A hyphen or a dash that starts a line, before a number, stays in the wording if 
 - Only tested, on drawn lines too.
 - Limits: the minus is still lost in "• It shall run down to" and then "- 40 C", or if the next line is a bullet or starts with another such minus. The later lines of an item count as its bullet, and a blank line ends a paragraph, unless the line before ends in a word such as "to". A list of one such item with no colon before it keeps its dash.
 
-A line such as "Page 3 of 10" is skipped. So is a running header, wherever it comes, which is a line with no binding word that stands next to two or more page numbers, blank lines aside.
+A line such as "Page 3 of 10" is skipped. So is a running header, wherever it comes, which is a repeated line with no binding word that stands next to two or more page numbers, blank lines aside.
 - Only tested: that where the pages break changes no requirement, heading or source word.
 - Limits: after blank lines, a capital or a number only goes on with the sentence if the line before is long, or ends in a comma or a word such as "the" or "unless". A header is still read if it changes from page to page, or if another of its lines comes between it and the page number. A real heading or item that falls beside two page numbers is skipped. But keeping conditions comes first, so a line is read if it opens with a condition or an "or". So is one that starts in lower case and is an item, ends in punctuation or has a condition, a limit, a negation or an "or". And so is any other that has one of those, if it's an item, ends in a comma, a semicolon or a colon, or says "apply". "Uncontrolled when printed" is skipped, and "If printed, this copy is uncontrolled" isn't.
 

@@ -20,8 +20,9 @@ test "a header is skipped on a page that has no number too, whatever its blanks 
   expect read("ACME Ltd\nText\nPage 1\n\n ACME  Ltd\r\nMore\nPage 2\nACME Ltd").size == 2
 }
 
-test "a line on both sides of one page number is no header" {
+test "a line on both sides of one page number, or alone on its page, is no header" {
   expect read("Timing\nPage 1\nTiming").size == 2
+  expect read("It shall run unless\nPage 1\nChannel A is idle.\nPage 2").size == 2
 }
 
 test "a line that binds, or may hold some of a sentence's conditions, is never skipped" {

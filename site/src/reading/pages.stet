@@ -21,15 +21,17 @@ fn is_page_number(line: [Word]) -> Bool {
     and (line.size == 2 or (line.size == 4 and line[2].lower is "of" | "/" and line[3].is_number()))
 }
 
-// How many page numbers each text stands next to, blank lines aside.
+// How many page numbers each text stands next to, blank lines aside. A line that's alone on its page
+// only counts once.
 fn count_neighbors(source: Str, all: [List<Word>]) -> Map<Text, Int> {
   filled = List.filled_by(all.size, at => at).filter(at => not all[at].is_empty())
-  var counts = Map<Text, Int>()
+  var counts = Map<Text, Int>(), counted = Set<Int>()
   for n, at in filled {
     if not is_page_number(all[at]) { continue }
-    neighbors = [n - 1, n + 1].filter_map(it => filled.get(it))
-    for text in Set.of(neighbors.map(it => quoting.plain_text(source, all[it]))) {
+    neighbors = [n + 1, n - 1].filter_map(it => filled.get(it)).filter(it => not counted.has(it))
+    for text, line in Map.of(neighbors, it => (quoting.plain_text(source, all[it]), it)) {
       counts.get_or_insert(text, 0) += 1
+      counted.add(line)
     }
   }
 

@@ -74,6 +74,7 @@ const paged_lines: List<Text> = [
 
 // The star stands for the page's number.
 const page_breaks: List<Text> = [
+  "Page *",
   "ACME Rev B\nPage * of 20",
   "Page *\nACME Rev B",
   "Do not copy\nPage *\nACME Rev B",
