@@ -44,7 +44,7 @@ Where a bullet that binds leads in to bullets of the same style and indent, its 
 
 A hyphen or a dash that starts a line, before a number, stays in the wording if the line before ends in a word, isn't a heading, and neither neighboring line is a bullet.
 - Only tested, on drawn lines too.
-- Limits: the minus is still lost in "• It shall run down to" and then "- 40 C", or if the next line is a bullet or starts with another such minus. The later lines of an item count as its bullet, and a blank line ends a paragraph, unless the line before ends in a word such as "to". A list of one such item with no colon before it keeps its dash.
+- Limits: the minus is still lost in "• It shall run down to" and then "- 40 C", or if the next line is a bullet. Another such minus is taken for one, unless a word such as "to" comes just before it. The later lines of an item count as its bullet, and a blank line ends a paragraph, unless the line before ends in a word such as "to". A list of one such item with no colon before it keeps its dash.
 
 A line such as "Page 3 of 10" is skipped. So is a running header, wherever it comes, which is a repeated line with no binding word that stands next to two or more page numbers, blank lines aside.
 - Only tested: that where the pages break changes no requirement, heading or source word.

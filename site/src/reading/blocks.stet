@@ -91,13 +91,15 @@ fn starts_with_minus(previous: Block, all: [Line], at: Int) -> Bool {
   is_item = previous.marker is some(it) and (it.style == :unmarked or it.word.lower.ends_with(")"))
   is_set_apart =
     (previous.looks_like_heading() and not is_item) or (line.follows_gap and not line.follows_page)
-  if before.has_bullet() or (is_set_apart and not is_unfinished) { return false }
+  follows_bullet = before.has_bullet() and before.marker == previous.marker
+  if follows_bullet or (is_set_apart and not is_unfinished) { return false }
 
   // A bullet can have more lines than its first.
   dash = Block { marker: line.marker, indent: line.indent, words: [] }
   if previous.is_sibling_of(dash) and not is_unfinished { return false }
   next = all[at + 1..].first_where(it => it.marker is not none or it.indent <= line.indent)
     else return true
+  if next.may_start_with_minus() and awaits_word(line.words) { return true }
   not next.has_bullet() or (next.follows_gap and next.marker?.style != line.marker?.style)
 }
 

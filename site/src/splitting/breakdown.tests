@@ -183,6 +183,7 @@ test "in a run of like bullets, each duty has the subject of the nearest one tha
 const wrapped_before_minus: List<Text> = [
   "It shall operate down to*40 C without a heater.",
   "It shall tolerate*40 C.",
+  "It shall run from*40 C to*5 C.",
   "It shall operate between 85 C and*40 C.",
   "Temperatures down to*40 C shall be tolerated.",
   "If it is colder than*40 C, it shall log the fault and halt.",
