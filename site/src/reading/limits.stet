@@ -28,8 +28,12 @@ pub fn figure_end(all: [Word], at: Int) -> Int {
 
 // Whether a limit starts at a position, with any words such as the "to" of "to within 2 kg".
 pub fn starts_limit(all: [Word], at: Int) -> Bool {
-  first = all[at..].first_where(word => word.role == :limit or not lexicon.is_preposition(word.lower))
-  first?.role == :limit
+  all[at..].first_where(word => not may_lead_to_limit(word))?.role == :limit
+}
+
+// The "in" of "in 5 ms" is the limit itself.
+fn may_lead_to_limit(word: Word) -> Bool {
+  word.role != :limit and lexicon.is_preposition(word.lower)
 }
 
 // Whether "in 5 ms", "in less than 5 ms" or "in under 5 ms" starts at a position.

@@ -21,8 +21,8 @@ fn is_page_number(line: [Word]) -> Bool {
     and (line.size == 2 or (line.size == 4 and line[2].lower is "of" | "/" and line[3].is_number()))
 }
 
-// How many page numbers each text stands next to, blank lines aside. A line that's alone on its page
-// only counts once.
+// How many page numbers each text stands next to, blank lines aside. A line that's alone on its
+// page only counts once.
 fn count_neighbors(source: Str, all: [List<Word>]) -> Map<Text, Int> {
   filled = List.filled_by(all.size, at => at).filter(at => not all[at].is_empty())
   var counts = Map<Text, Int>(), counted = Set<Int>()

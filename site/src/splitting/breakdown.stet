@@ -128,7 +128,7 @@ fn split_once(
   if examples.propose_around(piece, propose_within_sentence) is some(proposal) {
     var tidied = Proposal { ..proposal, fork: piece.without_doubled_commas(proposal.fork) }
     if tidied.doubt is none and closing_phrases.may_be_lost(piece, proposal.fork) {
-      tidied.doubt = :closing_phrase
+      tidied.doubt = :closing
     }
 
     if attempt(source, all, landmarks, piece, tidied, choices, edit splits) is some(parts) {

@@ -1,5 +1,6 @@
 // Finds a phrase in the last duty that may be a condition on them all, as in "stop the motor and
-// apply the brake on an emergency stop signal". It looks just like "on ARM", so the engineer is asked.
+// apply the brake on an emergency stop signal". It looks just like "on ARM", so the engineer is
+// asked.
 import ../reading/limits { limit_at }
 import ../reading/span { Span }
 import ../reading/words { Word }

@@ -19,7 +19,7 @@ pub fn propose(piece: Piece) -> Proposal? {
   fork = Fork { kind: :list, head, branches: branches.filter(item => item.size() > 0), tail }
   last = bullets[bullets.size - 1]
   if last > first and may_end_alternatives(all[first..last], all[last..tail]) {
-    return Proposal { fork, doubt: :alternatives }
+    return Proposal { fork, doubt: :choice }
   }
 
   Proposal { fork, doubt: doubt_about(all[..first], all[last - 1]) }

@@ -15,7 +15,17 @@ pub data Piece {
 }
 
 // Why a fork that's safe may still be the wrong reading.
-pub type Doubt = ambiguous | together | order | pronoun | reach | amount | subject | contents | closing_phrase | alternatives
+pub type Doubt =
+  | ambiguous
+  | together
+  | order
+  | pronoun
+  | reach
+  | amount
+  | subject
+  | contents
+  | closing
+  | choice
 
 pub data Proposal { fork: Fork, doubt: Doubt? = none }
 

@@ -74,6 +74,6 @@ table reason_to_doubt(doubt: Doubt) -> Str {
   :amount    => "The closing limit may be meant for every part, and a split leaves it with the last."
   :subject   => "It isn’t clear whether a later clause has a subject of its own."
   :contents  => "The “and” may be joining what one object contains, and not two objects."
-  :closing_phrase => "The “on” or “at” may be about every part, and a split leaves it with the last."
-  :alternatives => "The “or” in the last item may make alternatives of them all."
+  :closing   => "The “on” or “at” may be about every part, and a split leaves it with the last."
+  :choice    => "The “or” in the last item may make alternatives of them all."
 }
