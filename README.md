@@ -6,18 +6,6 @@ A web page that breaks a customer's specification into single numbered obligatio
     stet prove          # proves the claims
     stet test           # runs the tests; the page tests need Chromium
 
-## Open questions
-
-Each of these is how it works today, and may not be what's wanted.
-
-- **Should a condition carry into the next sentence?** In "If hot, the unit shall halt. It shall log the fault.", the second has no condition, though it would with "also" or "then". Nor does one in a heading carry ("In safe mode"), or a later "Exception: …". Carrying them would give some duties a condition that the customer didn't mean.
-- **Should any closing phrase be in doubt?** "Log the fault and halt on overcurrent" gives "log the fault" unasked, since "on overcurrent" looks like "on ARM". So does "in less than 5 ms". Asking would switch off many good splits.
-- **Should a doubtful split between clauses be refused?** Switched on, "log the fault and the fan and the pump shall stop" gives "log the fan", and "and if the host sends a frame shall reply" has no subject. Refusing them would also keep "log the fault and the time and the host shall wait" whole for good.
-- **Should a list be held by an "or" inside its last item?** "CAN," and then "SPI or USB" as two bullets gives two duties, as "Either is acceptable" after a list does.
-- **Should a match across subjects or a negation need confirming?** "The fan shall start within 5 ms" passes its identifier to "The pump shall…", and "shall open" to "shall not open", unless that's overruled. The result does lapse. And "It shall stop" under one heading is always one requirement, whatever "it" is.
-- **Should "will" and "cannot" bind more often?** "Shall log and the host will retry" is one mandatory requirement, and "The unit cannot open the door" is none.
-- **Should a PDF's running headers be skipped?** They're read as headings, so a requirement's result lapses if a page break moves past it.
-
 ## Using it
 
 1. **Paste** English prose, open a text file, or press *Try a sample*.
@@ -34,7 +22,8 @@ The *Specifications* menu switches between customers' texts and downloads a back
 
 English is read by rules of thumb, so those only *propose* a split or a match, and small proved functions decide. `forks.divide` checks each split, `audit.check` holds each new piece against its whole sentence, and `Register.issue` gives out identifiers. The first two run on every split, and refuse one that would break a rule. So what's proved of splitting holds however the switches are set, but it would hold too if nothing were ever split. **That safe splits are made at all is only tested.**
 
-The proofs about splitting go by the role that each word was given. **Finding sentences, lists and their items, and telling which words are conditions, deadlines, negations, alternatives or mere punctuation, is only tested,** and goes by fixed lists of words. A condition in unusual words, in a heading or in another sentence can be missed. That's why every sentence is shown beside what came of it, including those that gave nothing. The proofs don't say that breaking a text down never panics, and always ends.
+The proofs about splitting go by the role that each word was given. **Finding sentences, lists and their items, and telling which words are conditions, deadlines, negations, alternatives or mere punctuation, is only tested,** and goes by fixed lists of words. A condition in unusual words can be missed. That's why every sentence is shown beside what came of it, including those that gave nothing. The proofs don't say that breaking a text down never panics, and always ends.
+- Limits: "cannot" doesn't bind, so "The unit cannot open the door" is no requirement. Beside a "shall", "will" only binds straight after "and" or "but", so "shall log and the host will retry" is one mandatory requirement.
 
 A list can have bullets, letters, clause numbers or none, and a condition or an "or" at the margin after its last item is about all of it. With none, either all of its lines have a binding word or none has. An abbreviation such as "No." or "max." doesn't end a sentence that's plainly unfinished, and a line that plainly opens a sentence needs no full stop before it. All of that is only tested too.
 
@@ -54,22 +43,22 @@ Below, a requirement's *sentence* is all that's outside any list, along with its
 
 **Every requirement points to its exact source words.**
 - Proved: after any number of splits, a requirement has only words of its passage, in the customer's order. Every word under a binding word is in some requirement, apart from bullets, punctuation, "and" and "but". Spaces and capitals aside, a wording is the source's text at each of its words' places, and a full stop. The positions that are saved take in all of those words, and nothing else but blanks between them. Its line is the one that its first position is on. An edition is issued with just those requirements, and the text that they came from.
-- Only tested: that cutting a text into words skips nothing, which characters are blanks, the spaces in a wording, and what's highlighted and exported. Drawn texts with odd blanks, Windows line ends and letters of several bytes are followed to the highlights, the spreadsheet and a backup.
+- Only tested: that cutting a text into words skips nothing but page numbers and running headers, which characters are blanks, the spaces in a wording, and what's highlighted and exported. Drawn texts with odd blanks, Windows line ends and letters of several bytes are followed to the highlights, the spreadsheet and a backup.
 
 **It retains their conditions and negations.** A duty goes without another's condition if it has its own in that place, as in "open if hot and close if cold". Its own has to say when it applies. "For safety", "if possible", "without braking" and "for each task" don't, so "log the fault if hot and, for safety, stop the motor" stays whole. A phrase of the last three kinds only takes the place of another like it. An exception such as "unless idle" and a condition such as "if hot" take each other's place only if the exception comes first.
 - Proved of the final requirements: each has every condition of its sentence that comes before the first binding word. It goes without a later one only if it has another in its place, has a binding word after it, or was cut off before the duty that the condition opens ("and, if hot, open"), or before a later clause in which the condition comes between the "and" and the binding word. It goes without a negation only if it has a binding word after it, or was cut off before it. Nothing in a list's item frees it from the lead-in, or from words after the list. If it has a condition, it has any negation just before that, as in "never when idle", and any other word there that was found to modify it, as in "other than when idle" and "5 ms after reset".
 - Proved of each split: each item of a list gets every word around the list. Within a sentence, a condition only takes another's place if it's in the piece's own duty, and only a clause with its own binding word starts afresh. A condition that opens a duty goes to the later duties of the same "shall", and one that opens a clause goes to the later clauses. Any phrase between commas after "and" or "but" has to be kept as a condition is.
 - Only tested: telling the kinds of condition apart, that the words after a condition's first go with it, that an "and" inside a condition isn't cut, and that "shall not A and B", "only A and B", "other than A and B" and a list of conditions stay whole. So is that a split starts switched off if it would share the condition of a closing prohibition, as in "shall log and shall not restart unless asked".
-- Limits: two conditions that say when are taken to be rivals, so "log the fault during boot and halt if the key is held" gives each duty one. An "and" is taken to be inside an "if" if a plural or a verb such as "misses" suggests it, and the "if" isn't repeated. So "halt if tasks overrun and miss the tick when busy" stays whole, but with a second "if" it's split.
+- Limits: a condition doesn't carry from another sentence or a heading by itself. In "If hot, the unit shall halt. It shall log the fault.", the second has none, though it would with "also" or "then". Nor does the heading "In safe mode" carry, or a later "Exception: …". Two conditions that say when are taken to be rivals, so "log the fault during boot and halt if the key is held" gives each duty one. An "and" is taken to be inside an "if" if a plural or a verb such as "misses" suggests it, and the "if" isn't repeated. So "halt if tasks overrun and miss the tick when busy" stays whole, but with a second "if" it's split.
 
 **A closing phrase with "on" or "at" is never taken from a bare duty unasked.** If the last duty or object has such a phrase, and an earlier one has neither such a phrase nor a condition of its own, the split starts switched off and says why, even if "shall" is repeated. Switched on, the phrase stays with the last. So "stop the motor and apply the brake on an emergency stop signal" stays whole, and "stop the motor on overcurrent and apply the brake on overspeed" gives two.
 - Only tested: all of this, on drawn sentences too.
-- Limits: the rule goes by the two words alone. It asks about "run on ARM" and "at most 32 kB" too, and takes an earlier "turn on the lamp" to have a phrase of its own. A known condition such as "on reset" is shared, and so is a phrase that closes what the pieces share, as in "detect and report overruns on the bus". A phrase in a list's last item, or at the margin after it, is that item's alone. A split that's in doubt for another reason gives that one.
+- Limits: the rule goes by the two words alone. It asks about "run on ARM", "at most 32 kB" and an "on" inside an example or a description too, and takes an earlier "turn on the lamp" to have a phrase of its own. A known condition such as "on reset" is shared, and so is a phrase that closes what the pieces share, as in "detect and report overruns on the bus". After bare verbs, as in "halt and restart on overcurrent", the split starts switched off and shares the phrase if switched on. A phrase in a list's last item, or at the margin after it, is that item's alone. A split that's in doubt for another reason gives that one.
 
 **No requirement gets a later clause's binding word without that clause's subject,** as far as the words show one. The limits here and under the next rule say where they don't. A condition between a clause's own subject and its binding word belongs to that subject, and earlier clauses go without it. So "the pump shall stop and the current during start-up shall be low" gives "The pump shall stop". Where it's unclear that a subject is there, the sentence stays whole.
 - Proved of each split between clauses: every piece has a binding word to itself. If nothing before that could be a subject, then no earlier clause had a subject to itself either, so it's among the words that they share. A binding word in a shared ending, other than in an example or a description, comes with a subject of its own, if any later clause has one.
 - Only tested: where a clause starts, that a binding word isn't a condition's own, and whether the words before its binding word really are a subject. The proof takes any word for one, other than an adverb or a phrase that was found after "and". Drawn sentences of up to four clauses are checked by how they were built.
-- Limits: a subject is unclear if it could be a verb or a delay ("and restart after reset shall", "and 5 ms after reset shall"), or if the binding word could be the condition's own ("and the time when the host must wait"), or if a lone comma follows it ("and the time, shall"). So is one that may be an object or a duty with a clause inside it ("and the cause that the host shall read", "and halt should power fail"). A binding word other than "shall" or the one before may go on with an earlier "if" or "that", unless a comma comes between, so "shall halt if the fan is off and the pump must run" stays whole. The sentence also stays whole if the condition has an "and" in it and isn't between commas, or if another subject's clause follows. A later clause with no "shall", "must" or "should" ("and the host will retry") stays with the duty before it, and is only told from an object by a verb such as "will", "can" or "is". A subject with an "and" in it can still be cut there if the duty before it has an object, by a split that starts switched off.
+- Limits: a subject is unclear if it could be a verb or a delay ("and restart after reset shall", "and 5 ms after reset shall"), or if the binding word could be the condition's own ("and the time when the host must wait"), or if a lone comma follows it ("and the time, shall"). So is one that may be an object or a duty with a clause inside it ("and the cause that the host shall read", "and halt should power fail"). A binding word other than "shall" or the one before may go on with an earlier "if" or "that", unless a comma comes between, so "shall halt if the fan is off and the pump must run" stays whole. The sentence also stays whole if the condition has an "and" in it and isn't between commas, or if another subject's clause follows. A later clause with no "shall", "must" or "should" ("and the host will retry") stays with the duty before it, and is only told from an object by a verb such as "will", "can" or "is". A subject with an "and" in it can still be cut there if the duty before it has an object, by a split that starts switched off. A doubtful split keeps its switch, so switched on, "log the fault and the fan and the pump shall stop" gives "log the fan".
 
 **A clause that opens with a phrase and no comma is never split off unasked.** That covers the words between "and" or "but" and the next binding word, if they have no comma and open with a condition, a limit, a preposition, "thereafter" or "therefore", after any adverbs. The split starts switched off, and says why. Switched on, the piece takes the earlier subject, and the phrase is kept as one between commas is: "The bootloader if the check fails shall erase the image". But if those words have a "the", "a", "an" or "it" that follows neither a preposition nor the words that open a condition or a limit, they're taken to hold a subject of their own: "On reset the host shall clear the log".
 - Only tested: which words the rule covers, that the split starts switched off, and which subject the piece takes. Once a phrase is found to have no subject, what's proved of phrases after "and" holds of it too.
@@ -95,7 +84,7 @@ Below, a requirement's *sentence* is all that's outside any list, along with its
 - Proved of each split within a sentence: a deadline in the last duty goes to every piece, unless an earlier duty has a limit or a condition, the last is a clause, or the deadline is in front of that duty or inside its condition, example or phrase. A deadline or a period in front of a duty goes to every later piece that has none of its kind. No piece gets one without its figure, such as "5 ms". A sentence that can't be split that way stays whole, as "Within 5 ms the fan shall stop and the pump shall start" does. Words of a sentence's ending that were set aside for the last piece go to no other.
 - Proved of the final requirements: a deadline or a period before the first binding word is in each that has no other of its kind. A deadline that closes a series of duties is in them all, if no other binding word, limit or condition comes between the sentence's first "shall" and it, and it isn't in an example or a description.
 - Only tested: that a closing period is shared, that an amount isn't, which splits start switched off, telling the kinds of limit apart, and finding where one ends, such as after "of the fault".
-- Limits: "at most 32 kB" isn't read as a limit, so it goes wherever the words around it go. Nor is "in 1 ms steps", though it takes a fixed list of words such as "steps" to tell. "Below 5 bar" is read as a condition, so its split starts switched off, and shares it if switched on. A limit inside a condition is shared with it. If it only may be inside one ("keep the load during boot within 2 kg"), or has an "or" in it, the sentence stays whole. In "no more than 5 frames every 10 ms", the period is part of the limit. A clause with its own "shall" keeps its own limit, and is split without asking. A closing deadline in brackets keeps the sentence whole. One after a mere comma is read as closing the duty before it, unless a duty plainly follows it, so "log the fault, within 5 ms stop the motor and apply the brake" stays whole.
+- Limits: "at most 32 kB" isn't read as a limit, so it goes wherever the words around it go. Nor is "in 1 ms steps", though it takes a fixed list of words such as "steps" to tell. "Below 5 bar" is read as a condition, so its split starts switched off, and shares it if switched on. A limit inside a condition is shared with it. If it only may be inside one ("keep the load during boot within 2 kg"), or has an "or" in it, the sentence stays whole. In "no more than 5 frames every 10 ms", the period is part of the limit. A clause with its own "shall" keeps its own limit, and is split without asking, unless an "at" leads up to that. A closing deadline in brackets keeps the sentence whole, and so do objects that each have their own, as in "send the log in 5 ms and the status in 9 ms". At the margin after a list, only one with "within" goes to every item. One after a mere comma is read as closing the duty before it, unless a duty plainly follows it, so "log the fault, within 5 ms stop the motor and apply the brake" stays whole.
 
 **An example is never a requirement by itself.** Within a sentence, what follows "such as", "e.g.", "i.e.", "for example" or "for instance" stays whole with the thing that it illustrates, and no switch parts them. The sentence's other duties are still split off.
 - Proved: however the switches are set, a split within a sentence gives a piece the whole of an example that was found if it gives it the word before, and otherwise none of it.
@@ -116,17 +105,17 @@ Below, a requirement's *sentence* is all that's outside any list, along with its
 - Proved: a requirement with the same wording under the same heading keeps its identifier in the next edition, whatever matches the engineer overrules. If a heading has one wording twice, the twins may change places. That rests on the identifiers in force being just those of the last edition. Nothing that's done to a specification upsets that, and a backup in which it isn't so is refused, but what's already in the browser's storage is trusted.
 - Only tested: that the same sentence gives the same wording again, that a requirement which moves to another heading keeps its identifier, which rewordings count as the same requirement, and saving, backups and all that the page draws.
 - A rewording with a different subject is only proposed if it looks like a renaming: no requirement of the new edition has the old subject, and none of the last edition had the new one. Articles, capitals, conditions and a "no" aren't part of a subject, and "it" or "they" matches any. *It's a rewording of…* still joins any two. This is only tested, on drawn editions too.
-- Limits: a subject is the words before the binding word, so "each task" isn't "every task". If the fan's only requirement gives way to a like one about a new pump, that looks like a renaming. A condition with no comma or article after it is taken for part of the subject, as in "if hot channel A shall", and so is a phrase that isn't known for one, as in "the monitor on overcurrent shall". Of a series of subjects, only what follows the last comma counts.
-- A requirement's *heading* is all the headings that it's under, as in "Fan › Timing", going by their numbers or their Markdown levels. One with neither is under the last numbered one, and the document's title is left out. Finding them is only tested, and so is that a result outlasts a newer version of the page naming the same headings differently.
+- Limits: a match across a negation stands, so "shall open" passes its identifier to "shall not open" unless that's overruled, and the result lapses. "It shall stop" under one heading is always one requirement, whatever "it" is. A subject is the words before the binding word, so "each task" isn't "every task". If the fan's only requirement gives way to a like one about a new pump, that looks like a renaming. A condition with no comma or article after it is taken for part of the subject, as in "if hot channel A shall", and so is a phrase that isn't known for one, as in "the monitor on overcurrent shall". Of a series of subjects, only what follows the last comma counts.
+- A requirement's *heading* is all the headings that it's under, as in "Fan › Timing", going by their numbers or their Markdown levels. One with neither is under the last numbered one, and the document's title is left out. So renaming a chapter lapses the results under it. Finding them is only tested, and so is that a result outlasts a newer version of the page naming the same headings differently.
 - The rule is about one saved specification. A restored backup is a separate copy that numbers on from where it was made, and if two tabs save at the same instant, the later save wins.
 
 ## The code
 
 | In site/src | |
 |-|-|
-| reading/ | Text into words, roles, lists, passages, headings, kinds of condition, limits and vague timing |
-| splitting/ | Finding asides, openers, examples, descriptions, exclusions and subjects, the proposals, and forks.stet and audit.stet, which decide. promises.stet says what's proved of one split, and guarantees.stet of the final pieces |
-| tracking/ | The register, matching, editions, the checklist and exports |
+| reading/ | Text into words, roles, page headers, lists, passages, headings, kinds of condition, limits and vague timing |
+| splitting/ | Finding asides, openers, examples, descriptions, exclusions, closing phrases and subjects, the proposals, and forks.stet and audit.stet, which decide. promises.stet says what's proved of one split, and guarantees.stet of the final pieces |
+| tracking/ | The register, matching by wording and subject, editions, the checklist and exports |
 | analysis.stet, highlights.stet | Running the stages, and coloring what they found |
 | desk.stet, views/ | The page's state, and its views |
 
