@@ -51,7 +51,7 @@ table is_measured_by_time(lower: Str) -> Bool {
   "steps" or "increments" or "intervals" or "units" or "slices" or "slots" or "frames" => true
   "windows" or "periods" or "cycles" or "ticks" or "bursts" or "resolution" or "format" => true
   "mode" or "modes" or "state" => true
-  else => false
+  else                         => false
 }
 
 const digit_marks = ascii_set("0123456789.,-")
@@ -62,7 +62,10 @@ fn time_size(phrase: [Word]) -> Int? {
   for at, word in phrase {
     is_digits = word.is_number() and word.lower.skip(0, digit_marks) == word.lower.size
     if is_digits or is_number_word(word.lower.cut('-').0) or word.lower is "(" | ")" { continue }
-    if word.is_number() { return if is_joined_time(word) { at + 1 } else { none } }
+    if word.is_number() {
+      return if is_joined_time(word) { at + 1 } else { none }
+    }
+
     unit = if is_kind_of_time(word.lower) { at + 1 } else { at }
     return if at > 0 and is_time_unit(lower_at(phrase, unit)) { unit + 1 } else { none }
   }
