@@ -282,10 +282,12 @@ fn Block.is_sibling_of(self, other: Block) -> Bool {
 }
 
 fn nest(edit blocks: [Block]) {
+  bonds = bonds_of_bullets(blocks)
+
   // The latest block at each depth, from the lead-in down.
   var open = List<Int>()
   for at in 0..blocks.size {
-    ended = flat_list_ended_by(blocks, open, at)
+    ended = flat_list_ended_by(blocks, bonds, open, at)
     depth = ended else depth_of(blocks, open, at)
     (blocks[at].depth, blocks[at].ends_flat_list) = (depth, ended is not none)
     open.truncate(depth)
@@ -297,31 +299,36 @@ fn nest(edit blocks: [Block]) {
 
 // A list whose lead-in is a bullet just like its items has no other sign of where it ends. If the
 // lead-in binds, it ends before a bullet that does too. This is the depth of that lead-in.
-fn flat_list_ended_by(blocks: [Block], open: [Int], at: Int) -> Int? {
+fn flat_list_ended_by(blocks: [Block], bonds: [Bond], open: [Int], at: Int) -> Int? {
   block = blocks[at]
-  if block.marker?.style is not some(:bullet(_)) { return none }
+  if bonds[at] == :free { return none }
   for depth, outer in open {
     (lead_in, first) = (blocks[outer], blocks[outer + 1])
-    is_flat =
-      lead_in.last_word() == ":" and lead_in.is_sibling_of(block) and first.is_sibling_of(block)
-    if not (is_flat and lead_in.binds() and leads_to_duty(blocks, at)) { continue }
+    if bonds[outer] != :binds or lead_in.last_word() != ":" { continue }
+    if not (lead_in.is_sibling_of(block) and first.is_sibling_of(block)) { continue }
 
     // The items of "If hot, these shall hold:" all bind, and mustn't lose the condition.
-    if not (leads_to_duty(blocks, outer + 1) and lead_in.governs()) { return depth }
+    if bonds[outer + 1] == :free or not lead_in.governs() { return depth }
   }
 
   none
 }
 
-// A "When hot:" goes with the bullet after it, if that binds.
-fn leads_to_duty(blocks: [Block], at: Int) -> Bool {
-  for block in blocks[at..] {
-    if block.marker is none { break }
-    if block.binds() { return true }
-    if block.last_word() != ":" { break }
+// A bullet such as "When hot:" doesn't bind, but goes with the next if that does.
+type Bond = free | binds | leads_to_duty
+
+fn bonds_of_bullets(blocks: [Block]) -> List<Bond> {
+  var bonds = List.filled(blocks.size, Bond.free)
+  for at, block in reverse blocks {
+    if block.marker?.style is not some(:bullet(_)) { continue }
+    if block.binds() {
+      bonds[at] = :binds
+    } else if block.last_word() == ":" and bonds.get(at + 1) is some(:binds | :leads_to_duty) {
+      bonds[at] = :leads_to_duty
+    }
   }
 
-  false
+  bonds
 }
 
 // The "must" of "log the tasks that must wait" isn't the block's own.
