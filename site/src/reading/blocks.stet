@@ -103,8 +103,8 @@ fn starts_with_minus(previous: Block, all: [Line], at: Int) -> Bool {
   not next.has_bullet() or (next.follows_gap and next.marker?.style != line.marker?.style)
 }
 
-// An "or" or a condition at the margin after a list is about all of it, unless the last item may
-// have wrapped.
+// An "or", a choice or a condition at the margin after a list is about all of it, unless the last
+// item may have wrapped.
 fn follows_list(before: read Block?, line: Line, next: read Line?, last_size: Int) -> Bool {
   item = before else return false
   style = item.marker?.style else return false
@@ -115,6 +115,9 @@ fn follows_list(before: read Block?, line: Line, next: read Line?, last_size: In
   }
 
   if first.lower is "or" | "and/or" { return not is_lone_conjunction(line) }
+  if first.is_capitalized and words.opens_with_choice(line.words) {
+    return line.words.last()?.lower == "." and next?.marker is none
+  }
 
   // With no bullets, "if hot, stop the fan" is just another item.
   has_duty =

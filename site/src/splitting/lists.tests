@@ -144,6 +144,7 @@ test "a sentence after a list that opens with either or any one keeps it whole" 
   source = "The unit shall support:\n- CAN\n- SPI{gap}{each("Either", "Any one")} is acceptable."
   expect is_held(source, :alternatives)
   expect split(source)[0].ends_with("is acceptable.")
+  expect split("{source} The fan shall run.") == split(source) + split("The fan shall run.")
 }
 
 test "those words don't hold a list from anywhere else" {
