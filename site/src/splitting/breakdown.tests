@@ -915,7 +915,7 @@ const soup: List<Text> = [
   "\n-", "\n  -", "\n(a)", "\n", "\n\n", "be able to", "then", "but", "unless", "such as", "e.g.",
   "for example", "no more than", "shall,", "\"", "and,", ", and", ", including", ", which",
   ", with", "other than", "that", "will", "should", "including", "never", "No. E5", "\nPage 3\n",
-  "*",
+  "*", "on", "at", "in 5 ms", "in less than", "Either", "Any one", "\n- 40", ":\n-",
 ]
 
 test "any jumble of words can be broken down" (picks: List<u8>) {
@@ -929,4 +929,8 @@ test "a piece whose branch is all inherited has no words of its own" {
   for passage in passages.read(source) {
     expect break_down(source, passage.words, Map()).pieces.all(piece => piece.own.size() >= 0)
   }
+}
+
+test "a branch whose own first clause is inherited can be searched for a closing phrase" {
+  expect not split_fully("shall, \n- 40 shall, , shall").is_empty()
 }

@@ -24,7 +24,7 @@ pub fn may_be_lost(piece: Piece, fork: Fork) -> Bool {
 // The words of each duty in a branch, without those that the branches share.
 fn duties_in(piece: Piece, fork: Fork, branch: Span) -> List<List<Word>> {
   part = piece.part(Fork { ..fork, tail: piece.words.size }, branch)
-  duties(part).map(duty => before_list(duty.words[fork.head..]))
+  duties(part, fork.head).map(duty => before_list(duty.words[fork.head..]))
 }
 
 // An item's phrase is plainly its own.
@@ -32,10 +32,12 @@ fn before_list(all: [Word]) -> List<Word> {
   all[..all.find_where(word => word.role == :marker and word.depth > 0) else all.size]
 }
 
-fn duties(piece: Piece) -> List<Piece> {
+// The words before `shared` are in every one of them.
+fn duties(piece: Piece, shared: Int) -> List<Piece> {
   proposal = examples.propose_around(piece, it => clauses.propose(it) else verbs.propose(it))
     else return [piece]
-  proposal.fork.branches.flat_map(branch => duties(piece.part(proposal.fork, branch)))
+  if proposal.fork.head < shared { return [piece] }
+  proposal.fork.branches.flat_map(branch => duties(piece.part(proposal.fork, branch), shared))
 }
 
 // The "on" of "the lamp on the panel shall glow" is its subject's.
