@@ -10,9 +10,10 @@ A web page that breaks a customer's specification into single numbered obligatio
 
 1. **Paste** English prose, open a text file, or press *Try a sample*.
 2. **Read the breakdown.** Four stages find binding words, expand lead-ins over their lists, propose splits at "and", and mark vague timing. Point at a requirement to light up its source words. Each split has a switch, a doubtful one starts switched off, and one that's refused says why.
-3. **Issue the edition.** That fixes its identifiers. Until then it's a draft, and uses none up.
-4. **Work through the checklist.** Pass or fail each requirement, and export a spreadsheet, Markdown, or the timing questions for the customer.
-5. **Paste a revision.** *Changes* shows what becomes of each identifier, and lets you overrule a match before you issue it. A result lapses if its requirement is reworded or moves to another heading.
+3. **Attach context.** Where a heading or another sentence sets a condition, press its *Attach to…* and pick the sentence or the heading that it governs. Rows that may need this are marked. Each attachment is listed under the row that was attached, where it can be removed.
+4. **Issue the edition.** That fixes its identifiers. Until then it's a draft, and uses none up.
+5. **Work through the checklist.** Pass or fail each requirement, and export a spreadsheet, Markdown, or the timing questions for the customer.
+6. **Paste a revision.** *Changes* shows what becomes of each identifier, and lets you overrule a match before you issue it. A result lapses if its requirement is reworded, moves to another heading or has its context changed. An attachment that can't be carried over is *loose*, and has to be pointed at the new text or dropped first.
 
 If a newer version of the page breaks an issued text down differently, the issued edition and its checklist stay as they were, and the new breakdown appears as the next draft.
 
@@ -100,7 +101,13 @@ Below, a requirement's *sentence* is all that's outside any list, along with its
 - Only tested: all of this, on drawn sentences too.
 - Limits: the word has to be among the objects, so one in a subject, a condition, brackets or a list's lead-in doesn't count. Nor does "listing faults", which has no article. Switched on, a word in a later object shares nothing, so its last items become objects, and one in the first object goes to every piece even if the objects were separate. The older rules come first. So "the log using the key and the image using the token" gives each its own, a last item that looks like a verb is read as a duty unless the first does too ("including start and halt"), and a split that was in doubt for a closing limit, an order or a word such as "both" gives that reason.
 
-**A retired identifier is never given to a different requirement, and an unchanged requirement keeps its own.**
+**However the switches are set, a requirement has all of its context, which points to its exact source words.** A *row* is a heading, or a sentence with any list. A requirement's context is the whole of each other row that's attached to its own row or to a heading above it, each once, in the text's order. That's the customer's words on one line, without clause numbers or skipped page lines. It isn't passed on from row to row, and nothing is attached by itself.
+
+**A row that may govern others is marked until it's attached.** That's a heading, or a sentence with no binding word, that has a word that's read as a condition, or "apply", "applies" or "exception". A mark holds nothing up.
+
+**No edition is issued without an attachment that the engineer made, and none moves to other words unasked.** Only removing it, dropping it or discarding its draft takes one away. When the text changes, an attachment carries over if each of its rows occurs exactly once with the same words under the same headings, in both the old text and the new. Any other is loose. It gives no context, and issuing is refused until it's pointed at rows of the new text or dropped.
+
+**A retired identifier is never given to a different requirement, and an unchanged requirement keeps its own.** So does one whose context alone changes, though its result lapses. Where a heading has one wording twice, each keeps the identifier that had its context, and a retired identifier only comes back with the same context.
 - Proved: whatever is done to a specification, a retired identifier can come back only for the very same wording under the same heading, and an issued edition never changes. No two requirements of an edition are given the same identifier. A row of the checklist is passed only if a pass was recorded for its present wording and heading.
 - Proved: a requirement with the same wording under the same heading keeps its identifier in the next edition, whatever matches the engineer overrules. If a heading has one wording twice, the twins may change places. That rests on the identifiers in force being just those of the last edition. Nothing that's done to a specification upsets that, and a backup in which it isn't so is refused, but what's already in the browser's storage is trusted.
 - Only tested: that the same sentence gives the same wording again, that a requirement which moves to another heading keeps its identifier, which rewordings count as the same requirement, and saving, backups and all that the page draws.
