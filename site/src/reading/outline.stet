@@ -2,30 +2,41 @@
 import ./passages { Passage }
 import ./quoting
 
-// `number` is "2.1." for "2.1 Timing", and is empty if the heading has none.
-data Heading { title: Text, number: Text, level: Int }
+// `at` is its position among the passages. `number` is "2.1." for "2.1 Timing", and is empty if the
+// heading has none.
+data Heading { at: Int, number: Text, level: Int }
 
 const number_marks = ascii_set("0123456789.")
 
-// For each passage, its headings from the outermost in, as in "Fan › Timing".
+// For each passage, the positions of its headings from the outermost in. A heading is its own last.
+pub fn headings(all: [Passage]) -> List<List<Int>> {
+  claim result.size == all.size
+
+  var open = List<Heading>(), found = List<List<Int>>()
+  for at, passage in all {
+    if passage.is_heading {
+      heading = Heading { at, number: number_of(passage.label), level: passage.level }
+      open.retain(outer => outer.contains(heading))
+      open.push(heading)
+    }
+
+    found.push(open.map(it => it.at))
+  }
+
+  found
+}
+
+// For each passage, the names of its headings, as in "Fan › Timing".
 pub fn sections(source: Str, all: [Passage]) -> List<Text> {
   claim result.size == all.size
 
   // A document's title is left out, since it often names the edition.
   has_title = all.count(passage => passage.level == 1) == 1
-  var open = List<Heading>(), found = List<Text>()
-  for passage in all {
-    if passage.is_heading {
-      title = quoting.plain_text(source, passage.words)
-      heading = Heading { title, number: number_of(passage.label), level: passage.level }
-      open.retain(outer => outer.contains(heading) and not (has_title and outer.level == 1))
-      open.push(heading)
-    }
-
-    found.push(open.map(it => it.title).join(" › "))
-  }
-
-  found
+  names = all.map(it => if it.is_heading { quoting.plain_text(source, it.words) } else { "" })
+  headings(all).map(above => {
+    named = above.filter(at => at == above.last() or not (has_title and all[at].level == 1))
+    named.map(at => names[at]).join(" › ")
+  })
 }
 
 fn number_of(label: Str) -> Text {

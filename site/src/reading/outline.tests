@@ -14,3 +14,8 @@ test "a document's title is only the heading of what comes straight after it" {
 }
 
 expect last_section("It shall stop.") == ""
+
+test "a Markdown title is above all that follows, though it's left out of their names" {
+  all = passages.read("# Kestrel\n## Fan\nIt shall stop.\n## Pump\nIt shall run.")
+  expect headings(all) == [[0], [0, 1], [0, 1], [0, 3], [0, 3]]
+}

@@ -36,6 +36,27 @@ pub fn quote_as_sentence(source: Str, chosen: [Word]) -> List<Quoted> {
 
 pub fn plain_text(source: Str, chosen: [Word]) -> Text { join(quote(source, chosen)) }
 
+// The text as it would be if no line were wrapped.
+pub fn one_line(source: Str, chosen: [Word]) -> Text {
+  quoted = quote(source, chosen)
+  join(List.filled_by(quoted.size, at => Quoted {
+    ..quoted[at],
+    follows_space: quoted[at].follows_space and not is_wrapped_inside_word(source, chosen, at),
+  }))
+}
+
+// A line can end at the hyphen of "self-test". The space in "pre- and post-" is the customer's.
+fn is_wrapped_inside_word(source: Str, chosen: [Word], at: Int) -> Bool {
+  start = chosen.get(at - 2) else return false
+  (link, rest) = (chosen[at - 1], chosen[at])
+  link.lower is "-" | "/"
+    and link.role != :marker
+    and start.span.to == link.span.from
+    and rest.role != :marker
+    and rest.lower is not "and" | "or"
+    and source[link.span.to..rest.span.from].has('\n')
+}
+
 pub fn sentence(source: Str, chosen: [Word]) -> Text {
   claim spells(source, chosen, result)
   claim every word in chosen { word.span.from <= word.span.to }

@@ -1,0 +1,53 @@
+// A text's passages as rows that can be attached to each other. No switch has any effect on them.
+import ./outline
+import ./passages { Passage }
+import ./quoting
+import ./roles
+import ./span { Span }
+import ./words { Word, has_role }
+
+pub data TextRow {
+  // The customer's words on one line, and where they are in the text.
+  words: Text,
+  spans: List<Span>,
+  section: Text,
+  // The positions of the rows that it's under. A heading is under itself.
+  headings: List<Int>,
+  is_heading: Bool,
+  binds: Bool,
+  may_govern: Bool,
+}
+
+// There's a row for each passage.
+pub fn read(source: Str) -> List<TextRow> {
+  all = passages.read(source)
+  (sections, headings) = (outline.sections(source, all), outline.headings(all))
+  List.filled_by(all.size, n => row_of(source, all[n], sections[n], headings[n]))
+}
+
+fn row_of(source: Str, passage: Passage, section: Str, headings: [Int]) -> TextRow {
+  chosen = passage.words.filter(word => not is_clause_number(word))
+  binds = has_role(passage.words, :binding)
+  TextRow {
+    words: quoting.one_line(source, chosen),
+    spans: quoting.spans(source, chosen),
+    section,
+    headings,
+    is_heading: passage.is_heading,
+    binds,
+    may_govern: not binds and speaks_of_scope(passage),
+  }
+}
+
+// A passage's own number isn't among its words, but those of its list's items are.
+pub fn is_clause_number(word: Word) -> Bool {
+  word.role == :marker and word.lower.bytes.any(c => c.is_digit())
+}
+
+fn speaks_of_scope(passage: Passage) -> Bool {
+  var all = passage.words
+
+  // A heading's words have no roles yet.
+  if passage.is_heading { roles.assign(edit all) }
+  all.any(word => word.role == :condition or word.lower is "apply" | "applies" | "exception")
+}
