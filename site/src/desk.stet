@@ -2,7 +2,9 @@
 import page
 import storage
 import ./analysis
+import ./reading/text_rows
 import ./splitting/breakdown { Split }
+import ./tracking/attachments
 import ./tracking/checklist { Row, Status }
 import ./tracking/editions
 import ./tracking/matching
@@ -32,7 +34,9 @@ pub live open = @saved.all.get(@open_key) else Specification()
 live draft = @open.working_draft()
 pub live source = @draft.text
 pub live findings = analysis.analyze(@source, @draft.choices)
-live found = requirements.gather(@source, @findings)
+pub live rows = text_rows.read(@source)
+pub live governing = attachments.governing(@draft.attachments, @rows)
+live found = requirements.gather(@source, @findings, @rows, @governing)
 
 // The newest edition is the draft, if there is one.
 pub live newest = @open.newest(@found)

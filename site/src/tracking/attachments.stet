@@ -33,6 +33,11 @@ pub fn Attachment.link_in(self, rows: [TextRow]) -> Link? {
   if may_link(rows, link) { link } else { none }
 }
 
+// They're kept in the text's order, so that undoing a change gives the very same list again.
+pub fn in_order(all: [Attachment]) -> List<Attachment> {
+  all.sorted_by(it => (it.context.at else -1, it.target.at else -1))
+}
+
 pub fn loose(all: [Attachment], rows: [TextRow]) -> List<Attachment> {
   all.filter(it => it.link_in(rows) is none)
 }

@@ -2,11 +2,17 @@
 // last.
 import json { Json }
 import ../splitting/breakdown { Choices }
+import ./attachments { Attachment }
 import ./requirements { Requirement }
 
 pub data Numbered is Json { key id: Int, requirement: Requirement }
 
-pub data Edition is Json { text: Text = "", choices: Choices = Map(), items: List<Numbered> = [] }
+pub data Edition is Json {
+  text: Text = "",
+  choices: Choices = Map(),
+  attachments: List<Attachment> = [],
+  items: List<Numbered> = [],
+}
 
 pub table Fate | label: Str {
   reworded     | "Reworded"

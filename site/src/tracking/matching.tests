@@ -1,12 +1,7 @@
-import ../analysis
 import ./register { Register }
 
-fn found_in(source: Str) -> List<Requirement> {
-  requirements.gather(source, analysis.analyze(source, Map()))
-}
-
 fn issue(edit numbered: Register, source: Str, rulings: Rulings = Map()) -> List<Int> {
-  edition = found_in(source)
+  edition = requirements.as_proposed(source)
   numbered.issue(edition, propose(numbered.entries, edition, rulings))
 }
 

@@ -3,6 +3,7 @@ import ../analysis { Finding }
 import ../reading/quoting
 import ../reading/roles { Force }
 import ../reading/span { Span }
+import ../reading/text_rows { TextRow }
 import ../reading/timing { Gap }
 import ../reading/words { Word }
 import ../splitting/pieces { Piece }
@@ -21,6 +22,9 @@ pub data Requirement is Json {
   // Where its words are in the edition's text, in bytes.
   spans: List<Span> = [],
   queries: List<Query> = [],
+  // The words of each row that governs it, and where each row's words are.
+  context: List<Text> = [],
+  context_spans: List<List<Span>> = [],
 }
 
 // "It shall be logged" means something else under another heading.
@@ -36,7 +40,11 @@ pub fn Requirement.quotation(self, source: Str) -> Text {
 }
 
 pub fn Requirement.lies_in(self, source: Str) -> Bool {
-  edges = @spans.flat_map(span => [span.from, span.to])
+  lie_in(source, @spans) and @context_spans.all(spans => lie_in(source, spans))
+}
+
+fn lie_in(source: Str, spans: [Span]) -> Bool {
+  edges = spans.flat_map(span => [span.from, span.to])
   edges.is_sorted() and edges.all(at => source.is_boundary(at))
 }
 
@@ -49,7 +57,13 @@ pub fn Requirement.line(self, source: Str) -> Int {
   source[..@spans.first()?.from else 0].count("\n") + 1
 }
 
-pub fn gather(source: Str, findings: [Finding]) -> List<Requirement> {
+// `governing` has, for each finding, the positions of the `rows` that are its context.
+pub fn gather(
+  source: Str,
+  findings: [Finding],
+  rows: [TextRow],
+  governing: [List<Int>],
+) -> List<Requirement> {
   claim result.size == findings.sum(finding => finding.pieces.size)
 
   // The page finds a piece's requirement, and so its identifier, by the offset.
@@ -61,7 +75,16 @@ pub fn gather(source: Str, findings: [Finding]) -> List<Requirement> {
     }
   }
 
-  findings.flat_map(finding => finding.pieces.map(piece => requirement_of(source, finding, piece)))
+  findings.flat_map(finding => {
+    context = governing[finding.index].map(n => rows[n])
+    finding.pieces.map(piece => requirement_of(source, finding, piece, context))
+  })
+}
+
+// A text's requirements as they're proposed, with no switch set and nothing attached.
+pub fn as_proposed(source: Str) -> List<Requirement> {
+  findings = analysis.analyze(source, Map())
+  gather(source, findings, [], List.filled(findings.size, List<Int>()))
 }
 
 // Its wording and its positions are both those of these words.
@@ -71,7 +94,7 @@ pub spec fn points_to(source: Str, chosen: [Word], requirement: Requirement) -> 
     and quoting.marks_exactly(source, chosen, requirement.spans)
 }
 
-fn requirement_of(source: Str, finding: Finding, piece: Piece) -> Requirement {
+fn requirement_of(source: Str, finding: Finding, piece: Piece, context: [TextRow]) -> Requirement {
   claim points_to(source, piece.words, result)
 
   Requirement {
@@ -85,5 +108,7 @@ fn requirement_of(source: Str, finding: Finding, piece: Piece) -> Requirement {
       phrase: quoting.plain_text(source, piece.at(vague.at)),
       gap: vague.gap,
     }),
+    context: context.map(row => row.words),
+    context_spans: context.map(row => row.spans),
   }
 }

@@ -3,7 +3,9 @@
 import json { Json }
 import unicode
 import ../analysis
+import ../reading/text_rows
 import ../splitting/breakdown { Choices }
+import ./attachments { Attachment }
 import ./checklist { TestLog }
 import ./editions { Edition, Numbered }
 import ./matching { Rulings }
@@ -13,7 +15,12 @@ import ./requirements { Requirement }
 const longest_title = 60
 const heading_marks = ascii_set("# \t\r")
 
-pub data Draft is Json { text: Text, choices: Choices = Map(), rulings: Rulings = Map() }
+pub data Draft is Json {
+  text: Text,
+  choices: Choices = Map(),
+  rulings: Rulings = Map(),
+  attachments: List<Attachment> = [],
+}
 
 pub type Specification {
   pub title: Text = "",
@@ -101,14 +108,22 @@ pub fn Specification.working_draft(self) -> Draft { @draft else @as_issued() }
 
 fn Specification.as_issued(self) -> Draft {
   last = @issued.last() else return Draft { text: "" }
-  Draft { text: last.text, choices: last.choices }
+  Draft { text: last.text, choices: last.choices, attachments: last.attachments }
 }
 
 fn Specification.set_draft(edit self, draft: Draft) {
   @draft = if draft == @as_issued() { none } else { draft }
 }
 
-pub fn Specification.paste(edit self, text: Str) { @set_draft(Draft { ..@working_draft(), text }) }
+pub fn Specification.paste(edit self, text: Str) {
+  var draft = @working_draft()
+  if text != draft.text and not draft.attachments.is_empty() {
+    (before, after) = (text_rows.read(draft.text), text_rows.read(text))
+    draft.attachments = attachments.in_order(attachments.carry(draft.attachments, before, after))
+  }
+
+  @set_draft(Draft { ..draft, text })
+}
 
 // With no title, it goes by the start of its text.
 pub fn Specification.rename(edit self, title: Str) {
@@ -132,6 +147,21 @@ pub fn Specification.choose(edit self, split: Str, choice: Bool?) {
   @set_draft(draft)
 }
 
+// Two attachments that have each lost a row may look alike, and still be meant for different rows.
+pub fn Specification.attach(edit self, attachment: Attachment) {
+  draft = @working_draft()
+  has_lost_row = attachment.context.at is none or attachment.target.at is none
+  if draft.attachments.has(attachment) and not has_lost_row { return }
+  @set_draft(Draft { ..draft, attachments: attachments.in_order(draft.attachments + [attachment]) })
+}
+
+// Removes an attachment, or drops one that's loose.
+pub fn Specification.detach(edit self, attachment: Attachment) {
+  var draft = @working_draft()
+  _ = draft.attachments.remove(draft.attachments.find(attachment) else return)
+  @set_draft(draft)
+}
+
 // Rules that a requirement has this identifier, or with none, that it's a new one. `key` is from
 // `matching.ruling_key`.
 pub fn Specification.rule(edit self, key: Str, id: Int?) {
@@ -146,6 +176,7 @@ pub fn Specification.rule(edit self, key: Str, id: Int?) {
 
 pub fn Specification.discard_draft(edit self) { @draft = none }
 
+// It does nothing while an attachment is loose.
 pub fn Specification.issue(edit self) {
   claim if agrees(old @issued, old @identifiers.entries) and (old @issued).last() is some(before) {
     @issued.last() is some(after)
@@ -157,6 +188,7 @@ pub fn Specification.issue(edit self) {
     or (@issued.last() is some(it) and is_edition_of(it, old @working_draft()))
 
   draft = @working_draft()
+  if has_loose(draft) { return }
   found = found_in(draft)
   if not @has_more_to_issue(found) { return }
   if @issued.last() is some(last) { @log.follow_headings(last.items, found_in(@as_issued())) }
@@ -164,13 +196,22 @@ pub fn Specification.issue(edit self) {
   @draft = none
 }
 
+fn has_loose(draft: Draft) -> Bool {
+  not attachments.loose(draft.attachments, text_rows.read(draft.text)).is_empty()
+}
+
 fn found_in(draft: Draft) -> List<Requirement> {
-  requirements.gather(draft.text, analysis.analyze(draft.text, draft.choices))
+  (findings, rows) = (analysis.analyze(draft.text, draft.choices), text_rows.read(draft.text))
+  requirements.gather(draft.text, findings, rows, attachments.governing(draft.attachments, rows))
 }
 
 spec fn is_edition_of(edition: Edition, draft: Draft) -> Bool {
-  found = requirements.gather(draft.text, analysis.analyze(draft.text, draft.choices))
-  edition.text == draft.text and edition.items.map(item => item.requirement) == found
+  (findings, rows) = (analysis.analyze(draft.text, draft.choices), text_rows.read(draft.text))
+  governing = attachments.governing(draft.attachments, rows)
+  found = requirements.gather(draft.text, findings, rows, governing)
+  edition.text == draft.text
+    and edition.attachments == draft.attachments
+    and edition.items.map(item => item.requirement) == found
 }
 
 // A requirement with the same wording under the same heading keeps its identifier. If a heading has
@@ -209,7 +250,8 @@ pub fn Specification.newest(self, found: [Requirement]) -> Edition {
 }
 
 fn number(edit identifiers: Register, draft: Draft, found: [Requirement]) -> Edition {
-  claim result.text == draft.text and result.items.size == found.size
+  claim result.text == draft.text and result.attachments == draft.attachments
+  claim result.items.size == found.size
   claim every n, item in result.items { item.requirement == found[n] }
   claim shows_in_force(result.items, identifiers.entries)
   claim matching.keeps_unchanged(
@@ -221,5 +263,5 @@ fn number(edit identifiers: Register, draft: Draft, found: [Requirement]) -> Edi
   proposed = matching.propose(identifiers.entries, found, draft.rulings)
   ids = identifiers.issue(found, proposed)
   items = List.filled_by(found.size, n => Numbered { id: ids[n], requirement: found[n] })
-  Edition { text: draft.text, choices: draft.choices, items }
+  Edition { text: draft.text, choices: draft.choices, attachments: draft.attachments, items }
 }

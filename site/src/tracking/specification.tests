@@ -1,3 +1,6 @@
+import ../reading/span { Span }
+import ./helpers { attach, between, drafted, loose_in }
+
 fn after(texts: [Str]) -> Specification {
   var kept = Specification()
   for text in texts {
@@ -149,4 +152,64 @@ test "results that were recorded under just the nearest heading stay with their 
   kept.issue()
   expect kept.issued.size == 2
   expect checklist.rows(kept.in_force(), kept.log).map(row => "{row.status.name}") == statuses
+}
+
+const service = "Service\nThe key is in. It shall log the task and halt."
+
+fn issued_with_context() -> Specification {
+  var kept = drafted(service)
+  attach(edit kept, 1, 0)
+  attach(edit kept, 0, 2)
+  kept.issue()
+  kept
+}
+
+fn contexts(kept: Specification) -> List<Text> {
+  found_in(kept.working_draft()).map(it => it.context.join(" | "))
+}
+
+test "every piece of a sentence has its context, and so does the whole sentence" {
+  var kept = issued_with_context()
+  expect contexts(kept) == ["Service | The key is in.", "Service | The key is in."]
+  expect kept.in_force()[1].requirement.context_spans
+    == [[Span { from: 0, to: 7 }], [Span { from: 8, to: 22 }]]
+  kept.choose(analysis.analyze(service, Map())[2].splits[0].key, false)
+  expect contexts(kept) == ["Service | The key is in."]
+}
+
+test "removing an attachment starts a draft, which ends if it's attached again or discarded" {
+  var kept = issued_with_context()
+  kept.detach(between(kept, 0, 2))
+  expect kept.draft is not none and contexts(kept) == ["The key is in.", "The key is in."]
+  if each(true, false) { attach(edit kept, 0, 2) } else { kept.discard_draft() }
+  attach(edit kept, 1, 0)
+  expect kept == issued_with_context()
+}
+
+test "nothing is issued while an attachment is loose, even from a backup" {
+  var revised = issued_with_context()
+  revised.paste(service.replace("is in", "is out"))
+  var kept = from_backup(json.encode(revised)) else panic("the backup is sound")
+  expect contexts(kept) == ["Service", "Service"]
+  kept.issue()
+  expect kept == revised
+  kept.detach(loose_in(kept)[0])
+  kept.issue()
+  expect kept.issued.map(edition => edition.attachments.size) == [2, 1]
+}
+
+test "loose attachments that look alike are dropped one at a time" {
+  var kept = drafted("It is day. It shall flash. It shall flash.")
+  for target in [1, 2] { attach(edit kept, 0, target) }
+  kept.paste(kept.working_draft().text)
+  expect loose_in(kept).is_empty()
+  kept.paste("It is day. It shall flash.")
+  kept.detach(loose_in(kept)[0])
+  expect loose_in(kept).size == 1
+}
+
+test "a backup whose context isn't in its text is refused" {
+  backup = json.encode(issued_with_context())
+  expect from_backup(backup) == issued_with_context()
+  expect from_backup(backup.replace(`"to":22`, `"to":99`)) is none
 }

@@ -47,7 +47,7 @@ pub view Welcome() {
 
 view Example() {
   live findings = analysis.analyze(example, Map())
-  live found = requirements.gather(example, @findings)
+  live found = requirements.as_proposed(example)
   live changes = List.filled_by(@found.size, id => Change {
     id,
     fate: :unchanged,

@@ -1,0 +1,27 @@
+import ../reading/text_rows
+import ./attachments { Attachment }
+import ./specification { Specification }
+
+pub fn drafted(text: Str) -> Specification {
+  var kept = Specification()
+  kept.paste(text)
+  kept
+}
+
+// `context` and `target` are positions among the rows of the working draft.
+pub fn between(kept: Specification, context: Int, target: Int) -> Attachment {
+  rows = text_rows.read(kept.working_draft().text)
+  Attachment {
+    context: attachments.end_at(rows[context]),
+    target: attachments.end_at(rows[target]),
+  }
+}
+
+pub fn attach(edit kept: Specification, context: Int, target: Int) {
+  kept.attach(between(kept, context, target))
+}
+
+pub fn loose_in(kept: Specification) -> List<Attachment> {
+  draft = kept.working_draft()
+  attachments.loose(draft.attachments, text_rows.read(draft.text))
+}
