@@ -93,7 +93,8 @@ pub fn revise(title: Str, text: Str) {
 }
 
 pub fn rule(requirement: Requirement, id: Int?) {
-  @saved.change(@open_key, it => it.rule(matching.ruling_key(requirement), id))
+  key = matching.ruling_key(requirement, @found, @draft.rulings)
+  @saved.change(@open_key, it => it.rule(key, id))
 }
 
 pub fn discard_draft() { @saved.change(@open_key, it => it.discard_draft()) }

@@ -17,6 +17,7 @@ pub data Edition is Json {
 pub table Fate | label: Str {
   reworded     | "Reworded"
   moved        | "Moved"
+  new_context  | "Context changed"
   added        | "New"
   reinstated   | "Reinstated"
   retired      | "Retired"
@@ -60,5 +61,6 @@ fn Edition.ids(self) -> List<Int> { @items.map(item => item.id) }
 fn fate_of(item: Numbered, before: read Requirement?, ever_issued: Set<Int>) -> Fate {
   was = before else return if ever_issued.has(item.id) { :reinstated } else { :added }
   if was.wording != item.requirement.wording { return :reworded }
-  if was.section != item.requirement.section { :moved } else { :unchanged }
+  if was.section != item.requirement.section { return :moved }
+  if was.context != item.requirement.context { :new_context } else { :unchanged }
 }

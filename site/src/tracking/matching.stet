@@ -9,14 +9,27 @@ import ./requirements { Requirement }
 // What the engineer has said about a requirement: that it has this identifier, or that it's new.
 pub type Rulings = Map<Text, Int?>
 
-pub fn ruling_key(requirement: Requirement) -> Text {
-  "{requirement.section}\n{requirement.wording}"
+// A ruling should outlast a change of context, so that's only in its key if it tells twins apart,
+// or did when the requirement was last ruled on.
+pub fn ruling_key(requirement: Requirement, edition: [Requirement], rulings: Rulings) -> Text {
+  full = key_with_context(requirement)
+  has_twin = edition.any(it => it.is_twin_of(requirement) and not it.is_same_as(requirement))
+  if has_twin or rulings.has(full) { full } else { plain_key(requirement) }
+}
+
+fn plain_key(requirement: Requirement) -> Text { "{requirement.section}\n{requirement.wording}" }
+
+fn key_with_context(requirement: Requirement) -> Text {
+  "{plain_key(requirement)}\n{requirement.context.join("\n")}"
 }
 
 // A draft that an earlier version of the page saved has its rulings by wording alone.
 fn ruling_on(requirement: Requirement, rulings: Rulings) -> Int?? {
-  key = ruling_key(requirement)
-  if rulings.has(key) { rulings.get(key) } else { rulings.get(requirement.wording) }
+  for key in [key_with_context(requirement), plain_key(requirement)] {
+    if rulings.has(key) { return rulings.get(key) }
+  }
+
+  rulings.get(requirement.wording)
 }
 
 // How alike two wordings have to be, as a percentage, to be taken for one requirement.
@@ -38,7 +51,7 @@ spec fn extends(before: [Int?], after: [Int?]) -> Bool {
   after.size == before.size and every n, id in before { id is none or after[n] == id }
 }
 
-// Whether a requirement is just what an identifier in force stands for.
+// Whether a requirement is just what an identifier in force stands for, context aside.
 pub spec fn is_unchanged(entries: [Entry], id: Int?, requirement: Requirement) -> Bool {
   entry = entries.get(id else -1) else return false
   not entry.is_retired
@@ -62,11 +75,13 @@ pub spec fn keeps_unchanged(entries: [Entry], edition: [Requirement], ids: [Int?
 fn Pairing.offer(edit self, n: Int, id: Int) {
   claim extends(old @ids, @ids)
 
-  if @ids[n] is none and not @taken.has(id) {
+  if @is_open(n, id) {
     @ids[n] = id
     @taken.add(id)
   }
 }
+
+fn Pairing.is_open(self, n: Int, id: Int) -> Bool { @ids[n] is none and not @taken.has(id) }
 
 // The surest evidence goes first, so a lookalike can't take an identifier from a survivor.
 pub fn propose(entries: [Entry], edition: [Requirement], rulings: Rulings) -> List<Int?> {
@@ -85,7 +100,8 @@ pub fn propose(entries: [Entry], edition: [Requirement], rulings: Rulings) -> Li
     }
   }
 
-  for (n, id) in twins {
+  left = twins.filter(((n, id)) => pairing.is_open(n, id))
+  for (n, id) in left.sorted_by(((n, id)) => distance(entries[id].requirement, edition[n])) {
     invariant extends(unchanged, pairing.ids)
 
     is_back = entries[id].requirement.is_same_as(edition[n])
@@ -102,23 +118,68 @@ fn pair_unchanged(entries: [Entry], edition: [Requirement], twins: [(Int, Int)])
   claim keeps_unchanged(entries, edition, result.ids)
 
   var pairing = Pairing { ids: List.filled(edition.size, none) }
-  for done, (n, id) in twins {
+  in_force = twins.filter(((n, id)) => is_in_force_for(entries[id], edition[n]))
+  ranked = surest_first(entries, edition, in_force)
+  for done, (n, id) in ranked {
     invariant every at, given in pairing.ids {
       given is none or is_unchanged(entries, given, edition[at])
     }
 
     invariant every i in 0..done {
-      if 0 <= twins[i].0 < edition.size and is_unchanged(entries, twins[i].1, edition[twins[i].0]) {
-        pairing.ids[twins[i].0] is not none or pairing.taken.has(twins[i].1)
-      }
+      pairing.ids[ranked[i].0] is not none or pairing.taken.has(ranked[i].1)
     }
 
-    if not entries[id].is_retired and entries[id].requirement.is_same_as(edition[n]) {
-      pairing.offer(n, id)
-    }
+    pairing.offer(n, id)
   }
 
   pairing
+}
+
+fn is_in_force_for(entry: Entry, requirement: Requirement) -> Bool {
+  not entry.is_retired and entry.requirement.is_twin_of(requirement)
+}
+
+// Context tells twins apart. Where it can't, an identifier goes first to one that has no retired
+// identifier to come back to, and then to the one in its old place.
+fn surest_first(entries: [Entry], edition: [Requirement], pairs: [(Int, Int)]) -> List<(Int, Int)> {
+  retired = Set.of(entries.filter(it => it.is_retired).map(it => key_with_context(it.requirement)))
+  can_come_back = edition.map(it => retired.has(key_with_context(it)))
+  in_place = ids_by_place(entries, edition)
+  pairs.sorted_by(((n, id)) => {
+    (differs, by) = distance(entries[id].requirement, edition[n])
+    (differs, by, differs and can_come_back[n], in_place[n] != id)
+  })
+}
+
+// For each requirement, the identifier of the twin that came in its place in the last edition, if
+// its heading has that wording as many times as before.
+fn ids_by_place(entries: [Entry], edition: [Requirement]) -> List<Int?> {
+  var before = Map<Text, List<Int>>(), now = Map<Text, List<Int>>()
+  for id, entry in entries {
+    if not entry.is_retired {
+      before.get_or_insert(plain_key(entry.requirement), []).push(id)
+    }
+  }
+
+  for n, requirement in edition { now.get_or_insert(plain_key(requirement), []).push(n) }
+  var found: List<Int?> = List.filled(edition.size, none)
+  for key, places in now {
+    ids = before.get(key) else continue
+    if ids.size != places.size { continue }
+    for i, id in ids.sorted_by(id => entries[id].requirement.spans.first()?.from else 0) {
+      found[places[i]] = id
+    }
+  }
+
+  found
+}
+
+// The same context is nearest, and then the one that has the most rows in common.
+type Distance = (Bool, Int)
+
+fn distance(was: Requirement, now: Requirement) -> Distance {
+  if was.context == now.context { return (false, 0) }
+  (true, -now.context.count(words => was.context.has(words)))
 }
 
 spec fn has_every_twin(entries: [Entry], edition: [Requirement], twins: [(Int, Int)]) -> Bool {
@@ -174,7 +235,7 @@ fn pair_lookalikes(
   }
 
   // One under the same heading goes first, since many headings can have nearly the same words.
-  var candidates = List<(Bool, Int, Int, Int)>()
+  var candidates = List<(Bool, Int, Distance, Int, Int)>()
   for n, requirement in edition {
     is_settled = pairing.ids[n] is not none or ruling_on(requirement, rulings) is not none
     if is_settled { continue }
@@ -183,11 +244,14 @@ fn pair_lookalikes(
       if not cast.allows(other.subject, arriving.subject) { continue }
       score = likeness(arriving, other)
       if score < least_likeness { continue }
-      candidates.push((entries[id].requirement.section != requirement.section, -score, n, id))
+      was = entries[id].requirement
+      candidates.push(
+        (was.section != requirement.section, -score, distance(was, requirement), n, id)
+      )
     }
   }
 
-  for (_, _, n, id) in candidates.sorted() { pairing.offer(n, id) }
+  for (_, _, _, n, id) in candidates.sorted() { pairing.offer(n, id) }
 }
 
 fn subject_of(requirement: Requirement) -> Text? { actors.subject_of(requirement.wording) }

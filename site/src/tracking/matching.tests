@@ -185,3 +185,79 @@ test "an identifier only leaves a subject that's gone, for one that's new, howev
     }
   }
 }
+
+// Each letter is a row of context.
+fn lamps(contexts: [Str], text: Str = "The lamp shall flash.") -> List<Requirement> {
+  found = requirements.as_proposed(contexts.map(_ => "{text}").join("\n"))
+  List.filled_by(found.size, n => Requirement {
+    ..found[n],
+    context: contexts[n].char_list().map(letter => "{letter}"),
+  })
+}
+
+fn last_ids(editions: [List<Requirement>], rulings: Rulings = Map()) -> List<Int> {
+  var numbered = Register(), ids = List<Int>()
+  for edition in editions {
+    ids = numbered.issue(edition, propose(numbered.entries, edition, rulings))
+  }
+
+  ids
+}
+
+test "twins keep the identifiers that had their context, even if they're moved or reworded" {
+  text = each("The lamp shall flash.", "Lamps\nThe lamp shall flash.", "The lamp must flash.")
+  expect last_ids([lamps(["d", "n"]), lamps(["n", "d"], text: text)]) == [1, 0]
+  expect last_ids([lamps(["d", "n"]), lamps(["n"], text: text)]) == [1]
+}
+
+test "twins don't change places when one of them gains or loses context" {
+  expect last_ids([lamps(["", ""]), lamps(["d", ""])]) == [0, 1]
+  expect last_ids([lamps(["d", ""]), lamps(["", ""])]) == [0, 1]
+  expect last_ids([lamps(["d", "n"]), lamps(["n", "d"]), lamps(["a", "b"])]) == [1, 0]
+}
+
+test "twins that all gain a row are still told apart by the rest" {
+  expect last_ids([lamps(["d", "n"]), lamps(["sn", "sd"])]) == [1, 0]
+  expect last_ids([lamps(["d", "n"]), lamps(["sn"])]) == [1]
+}
+
+test "a requirement keeps its identifier when it gets the context of a retired twin" {
+  (both, night) = (lamps(["d", "n"]), lamps(["n"]))
+  expect last_ids([both, night, lamps(["d"])]) == [1]
+  expect last_ids([both, night, lamps(["d", "x"])]) == [0, 1]
+}
+
+test "a ruling is for just the twin that has its context, and otherwise outlasts a change of it" {
+  reworded = lamps(["d", "n"], text: "The beacon must blink.")
+  var rulings: Rulings = Map()
+  rulings[ruling_key(reworded[1], reworded, Map())] = 1
+  expect last_ids([lamps(["d", "n"]), reworded], rulings: rulings) == [2, 1]
+  expect rulings.has(ruling_key(reworded[1], reworded[1..], rulings))
+
+  alone = lamps(["a"], text: "The beacon must blink.")
+  rulings = Map()
+  rulings[ruling_key(alone[0], alone, Map())] = 0
+  expect last_ids([lamps(["d"]), reworded[1..].list()], rulings: rulings) == [0]
+}
+
+const few_contexts: List<Text> = ["", "d", "n", "dn"]
+
+test "through any run of twins, a context that stays keeps its identifiers" (
+  editions: List<List<Few>>,
+) {
+  var numbered = Register(), before = List<(Int, Few)>()
+  for drawn in editions.first_items(6) {
+    kinds = drawn.first_items(5)
+    edition = lamps(kinds.map(kind => few_contexts[kind][..]))
+    ids = numbered.issue(edition, propose(numbered.entries, edition, Map()))
+    now = List.filled_by(ids.size, n => (ids[n], kinds[n]))
+    for kind in 0..=3 {
+      (had, has) = (before.filter(it => it.1 == kind), now.filter(it => it.1 == kind))
+      expect has.count(it => had.has(it)) == min(had.size, has.size)
+    }
+
+    // And a change of context alone retires none.
+    expect before.count(it => ids.has(it.0)) == min(before.size, now.size)
+    before = now
+  }
+}

@@ -11,12 +11,14 @@ pub type Register { pub readonly entries: List<Entry> = [] }
 
 pub Register is Json
 
-// No identifier is forgotten, and one that's retired stays with the same words and heading.
+// No identifier is forgotten, and one that's retired stays with the same words, heading and
+// context.
 pub spec fn keeps_retired(before: [Entry], after: [Entry]) -> Bool {
   after.size >= before.size and every id, was in before {
     if was.is_retired {
       after[id].requirement.wording == was.requirement.wording
         and after[id].requirement.section == was.requirement.section
+        and after[id].requirement.context == was.requirement.context
     }
   }
 }

@@ -18,3 +18,12 @@ test "an identifier that's proposed twice, or was never given, isn't used" {
 }
 
 expect label(0) == "REQ-001" and label(1233) == "REQ-1234"
+
+test "a retired identifier comes back only with the same context" {
+  var register = Register()
+  by_day = Requirement { ..worded("a"), context: ["By day."] }
+  _ = register.issue([by_day], [none])
+  _ = register.issue([], [])
+  expect register.issue([worded("a")], [0]) == [1]
+  expect register.issue([by_day], [0]) == [0]
+}

@@ -27,8 +27,12 @@ pub data Requirement is Json {
   context_spans: List<List<Span>> = [],
 }
 
-// "It shall be logged" means something else under another heading.
+// "It shall be logged" means something else under another heading, or with other context.
 pub fn Requirement.is_same_as(self, other: Requirement) -> Bool {
+  @is_twin_of(other) and @context == other.context
+}
+
+pub fn Requirement.is_twin_of(self, other: Requirement) -> Bool {
   @wording == other.wording and @section == other.section
 }
 

@@ -213,3 +213,11 @@ test "a backup whose context isn't in its text is refused" {
   expect from_backup(backup) == issued_with_context()
   expect from_backup(backup.replace(`"to":22`, `"to":99`)) is none
 }
+
+test "a change of context alone is a fate of its own" {
+  var kept = after(["It is day. It shall spin. It shall hum in 5 s. It shall glow."])
+  kept.paste("It is day. It shall spin. It shall hum in 2 s. It shall glow.")
+  for target in [1, 2] { attach(edit kept, 0, target) }
+  kept.issue()
+  expect last_changes(kept) == ["0 new_context", "1 reworded", "2 unchanged"]
+}

@@ -88,8 +88,8 @@ pub view FateBadge(fate: Fate) {
 }
 
 table tone_of(fate: Fate) -> Literal {
-  :reworded or :moved   => "warning"
-  :added or :reinstated => "success"
-  :retired              => "danger"
-  :unchanged            => "muted"
+  :reworded or :moved or :new_context => "warning"
+  :added or :reinstated               => "success"
+  :retired                            => "danger"
+  :unchanged                          => "muted"
 }
