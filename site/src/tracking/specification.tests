@@ -221,3 +221,37 @@ test "a change of context alone is a fate of its own" {
   kept.issue()
   expect last_changes(kept) == ["0 new_context", "1 reworded", "2 unchanged"]
 }
+
+fn statuses_of(kept: Specification) -> List<Text> {
+  checklist.rows(kept.in_force(), kept.log).map(row => "{row.status.name}")
+}
+
+test "a result only counts for the context that was tested" {
+  var kept = issued_with_context()
+  rows = checklist.rows(kept.in_force(), kept.log)
+  kept.log.mark(rows[0], :passed)
+  kept.log.mark(rows[1], :failed)
+  kept.detach(between(kept, 0, 2))
+  expect statuses_of(kept) == ["passed", "failed"]
+  kept.issue()
+  expect statuses_of(kept) == ["retest", "retest"]
+
+  // Another tab may still be showing the last edition.
+  kept.log.mark(rows[1], :passed)
+  expect statuses_of(kept) == ["retest", "retest"]
+}
+
+test "work that was saved before there was context opens with none, and its results stand" {
+  spin = `{"wording":"It shall spin.","own_words":"It shall spin","section":"","clause":"",`
+    + `"force":"mandatory","spans":[{"from":0,"to":13}],"queries":[]}`
+  backup = `{"title":"Fan","log":{"verdicts":[[0,{"has_passed":true,"wording":"It shall spin.",`
+    + `"section":""}]],"notes":[]},"issued":[{"text":"It shall spin.","choices":{},`
+    + `"items":[{"id":0,"requirement":SPIN}]}],`
+    + `"identifiers":{"entries":[{"requirement":SPIN,"is_retired":false}]}}`
+  var kept = from_backup(backup.replace("SPIN", spin)) else panic("the backup is sound")
+  expect not kept.has_more_to_issue(found_in(kept.working_draft()))
+  expect statuses_of(kept) == ["passed"]
+  kept.paste("It shall spin. It shall hum.")
+  kept.issue()
+  expect statuses_of(kept) == ["passed", "untested"]
+}
