@@ -4,11 +4,13 @@ import ./checklist { TestLog }
 import ./editions { Edition }
 import ./register
 
+const between_rows = " | "
+
 pub fn spreadsheet(edition: Edition, log: TestLog) -> Text {
   var writer = csv.Writer.for_people(',', columns: [:words, :words, :words])
   writer.write_row([
     "Identifier", "Requirement", "Clause", "Section", "Force", "Vague timing", "Result", "Note",
-    "Source line", "Source words",
+    "Source line", "Source words", "Context",
   ])
   for n, row in checklist.rows(edition.items, log) {
     requirement = edition.items[n].requirement
@@ -23,6 +25,7 @@ pub fn spreadsheet(edition: Edition, log: TestLog) -> Text {
       row.note,
       "{requirement.line(edition.text)}",
       requirement.quotation(edition.text),
+      row.context.join(between_rows),
     ])
   }
 
@@ -33,14 +36,17 @@ pub fn spreadsheet(edition: Edition, log: TestLog) -> Text {
 pub fn markdown(edition: Edition, log: TestLog) -> Text {
   var text = ""
   for row in checklist.rows(edition.items, log) {
-    text.add(
-      "- [{if row.status == :passed { "x" } else { " " }}] **{row.label}** {escape(row.wording)}"
-    )
+    wording = escape(with_context(row.wording, row.context))
+    text.add("- [{if row.status == :passed { "x" } else { " " }}] **{row.label}** {wording}")
     if row.status is :failed | :retest { text.add(" ({row.status.label})") }
     text.add("\n")
   }
 
   text
+}
+
+pub fn with_context(wording: Str, context: [Text]) -> Text {
+  if context.is_empty() { wording } else { "{wording} (Context: {context.join(between_rows)})" }
 }
 
 // Otherwise "<stdio.h>" or "__init__" would lose characters when it's shown.
@@ -66,7 +72,8 @@ pub fn questions(edition: Edition) -> Text {
       " (your {item.requirement.clause})"
     }
 
-    paragraphs.push("{register.label(item.id)}{clause}: {item.requirement.wording}{asked.join("")}")
+    wording = with_context(item.requirement.wording, item.requirement.context)
+    paragraphs.push("{register.label(item.id)}{clause}: {wording}{asked.join("")}")
   }
 
   paragraphs.join("\n\n")

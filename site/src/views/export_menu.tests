@@ -15,9 +15,9 @@ test "the spreadsheet has each requirement's result and source" {
   file = tab.downloads()[0]
   expect file.name == "2 Fan, edition 1.csv"
   expect csv.rows(file.body.utf8_lossy(), ',').map(row => row.join("|")) == [
-    "Identifier|Requirement|Clause|Section|Force|Vague timing|Result|Note|Source line|Source words",
-    "REQ-001|If hot, it should log the *heat* promptly.|'2.1|Fan|Recommended|promptly|Untested||2|If hot, it should log the *heat* promptly",
-    "REQ-002|If hot, it should halt.|'2.1|Fan|Recommended||Failed|TC-7|2|If hot, it should […] halt",
+    "Identifier|Requirement|Clause|Section|Force|Vague timing|Result|Note|Source line|Source words|Context",
+    "REQ-001|If hot, it should log the *heat* promptly.|'2.1|Fan|Recommended|promptly|Untested||2|If hot, it should log the *heat* promptly|",
+    "REQ-002|If hot, it should halt.|'2.1|Fan|Recommended||Failed|TC-7|2|If hot, it should […] halt|",
   ]
 }
 
