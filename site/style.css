@@ -59,9 +59,10 @@ dialog.text-dialog { width: min(52rem, 100vw - 1rem); max-width: none; }
 /* A passage beside its requirements */
 .column-heads, .passage { display: grid; grid-template-columns: minmax(0, 5fr) minmax(0, 6fr); gap: 0.6rem 2rem; padding: 0.9rem 1.25rem; }
 .column-heads h2 { margin: 0; color: var(--muted-foreground); font-size: 0.75rem; letter-spacing: 0.07em; text-transform: uppercase; }
-.passage, .heading { border-top: 1px solid var(--rule); }
+.passage, .heading-row { border-top: 1px solid var(--rule); }
 .original, .heading { display: grid; grid-template-columns: minmax(2.2rem, max-content) minmax(0, 1fr); gap: 0.5rem; align-items: baseline; align-content: start; }
-.heading { margin: 0; padding: 0.6rem 1.25rem; background: color-mix(in srgb, var(--desk) 50%, var(--paper)); font: 700 1.15rem var(--font-prose); }
+.heading-row { display: flex; flex-wrap: wrap; gap: 0.2rem 1rem; align-items: baseline; padding: 0.6rem 1.25rem; background: color-mix(in srgb, var(--desk) 50%, var(--paper)); }
+.heading { margin: 0; font: 700 1.15rem var(--font-prose); }
 .clause { color: var(--muted-foreground); font: 0.78rem var(--font-code); }
 .original blockquote { margin: 0; padding: 0; border: 0; color: inherit; font: 1.1rem / 1.55 var(--font-prose); }
 .passage p { margin-block: 0; overflow-wrap: anywhere; }
@@ -106,6 +107,26 @@ p.legend { color: var(--muted-foreground); }
 .in-doubt { margin-inline: -0.5rem; padding: 0.5rem; border: 1px dashed var(--binding); border-radius: var(--radius); }
 .proposal .doubt { color: var(--binding); }
 
+/* Context, and attaching it */
+.context { display: block; margin: 0.25rem 0 0; padding-inline-start: 0.55rem; border-inline-start: 2px solid var(--condition); font-size: 0.85rem; line-height: 1.45; overflow-wrap: anywhere; }
+.context dt { color: var(--condition); font-size: 0.75rem; font-weight: 700; }
+.context dd { margin: 0; }
+.context dd + dd { margin-top: 0.2rem; }
+.mark-count { display: flex; gap: 0.4rem; align-items: center; margin: 0; color: var(--muted-foreground); font-size: 0.85rem; }
+.attachments { display: flex; flex-wrap: wrap; gap: 0.2rem 0.75rem; align-items: center; font-size: 0.8rem; outline: 0; }
+.original .attachments { margin-top: 0.35rem; }
+.attachments > button { display: inline-flex; gap: 0.25rem; align-items: center; color: var(--muted-foreground); text-decoration: none; }
+.attachments > button:hover { color: var(--binding); }
+.attachments button { font-size: inherit; }
+.attachment { margin: 0; color: var(--condition); overflow-wrap: anywhere; }
+.original .attachment { flex-basis: 100%; }
+.attachment button { margin-inline-start: 0.5rem; }
+dialog.row-picker { width: min(44rem, 100vw - 1rem); max-width: none; }
+.row-picker hgroup p { max-height: 6rem; overflow: auto; font-family: var(--font-prose); }
+.row-picker [role="listbox"] { max-height: 45vh; overflow: auto; }
+.row-picker [role="option"] { display: grid; gap: 0; height: auto; white-space: normal; overflow-wrap: anywhere; }
+.row-picker [role="option"] small { color: var(--muted-foreground); }
+
 /* Changes between editions */
 .compared { width: auto; background-color: var(--paper); }
 .tally { margin: 0; color: var(--muted-foreground); }
@@ -148,7 +169,7 @@ p.legend { color: var(--muted-foreground); }
   .stages { grid-template-columns: repeat(2, minmax(0, 1fr)); gap: 0.5rem; }
   .stages li + li::before, .stages small { display: none; }
   .column-heads, .passage, .welcome .passage { grid-template-columns: minmax(0, 1fr); padding-inline: 0.75rem; }
-  .column-heads, .heading { padding-inline: 0.75rem; }
+  .column-heads, .heading-row { padding-inline: 0.75rem; }
   .column-heads > :first-child, .nothing { display: none; }
   .requirements li { grid-template-columns: auto minmax(0, 1fr); row-gap: 0; padding-inline: 0.25rem; }
   .tags { grid-column: 2; display: flex; }
@@ -156,7 +177,7 @@ p.legend { color: var(--muted-foreground); }
 
 @media print {
   html, body { background: none; }
-  .bar, .actions, [role="tablist"] { display: none; }
+  .bar, .actions, [role="tablist"], .attachments button { display: none; }
   .paper { border: 0; box-shadow: none; }
   .passage { break-inside: avoid; }
   .verdict [aria-pressed="true"] { print-color-adjust: exact; }

@@ -4,10 +4,11 @@ import storage
 import ./analysis
 import ./reading/text_rows
 import ./splitting/breakdown { Split }
-import ./tracking/attachments
+import ./tracking/attachments { Attachment }
 import ./tracking/checklist { Row, Status }
 import ./tracking/editions
 import ./tracking/matching
+import ./tracking/register
 import ./tracking/requirements { Requirement }
 import ./tracking/specification { Specification }
 
@@ -38,6 +39,11 @@ pub live rows = text_rows.read(@source)
 pub live governing = attachments.governing(@draft.attachments, @rows)
 live found = requirements.gather(@source, @findings, @rows, @governing)
 
+pub live attached = attachments.by_context(@draft.attachments, @rows)
+pub live marked = Set.of(
+  List.filled_by(@rows.size, n => n).filter(n => @rows[n].may_govern and not @attached.has(n))
+)
+
 // The newest edition is the draft, if there is one.
 pub live newest = @open.newest(@found)
 pub live is_draft = @open.has_more_to_issue(@found)
@@ -53,6 +59,12 @@ task stay_on_open {
   restart on @open_key
 
   if not @open_key.is_empty() { @chosen_key.set(@open_key) }
+}
+
+// The identifiers of a row's requirements.
+pub fn labels_in(row: Int) -> List<Text> {
+  finding = @findings[row]
+  @newest.items[finding.offset..].first_items(finding.pieces.size).map(it => register.label(it.id))
 }
 
 pub fn start(title: Str, text: Str) {
@@ -84,6 +96,17 @@ pub fn choose(split: Split, is_wanted: Bool) {
     it => it.choose(split.key, if is_as_proposed { none } else { is_wanted }),
   )
 }
+
+pub fn attach(context: Int, target: Int) {
+  made = Attachment {
+    context: attachments.end_at(@rows[context]),
+    target: attachments.end_at(@rows[target]),
+  }
+
+  @saved.change(@open_key, it => it.attach(made))
+}
+
+pub fn detach(attachment: Attachment) { @saved.change(@open_key, it => it.detach(attachment)) }
 
 pub fn revise(title: Str, text: Str) {
   @saved.change(@open_key, it => {

@@ -26,3 +26,21 @@ pub fn revise(tab: BrowserTab, text: Str) {
   tab.type("The customer’s text", text)
   tab.click("Break it down")
 }
+
+// Picks the row with these words, or this identifier, in the dialog that's open.
+pub fn pick_row(tab: BrowserTab, search: Str) {
+  tab.type("Find a row", search)
+  tab.press("enter")
+}
+
+pub fn attach(tab: BrowserTab, words: Str, target: Str) {
+  tab.click("Attach “{words}” to…")
+  pick_row(tab, target)
+}
+
+// The context of each requirement in the breakdown.
+pub fn contexts(tab: BrowserTab) -> List<Text> {
+  tab.texts(css(".requirements .id")).map(id => {
+    tab.texts(css(`.requirements li:has([aria-label="Trace ID"]) dd`.replace("ID", id))).join(" | ")
+  })
+}

@@ -42,6 +42,16 @@ pub fn loose(all: [Attachment], rows: [TextRow]) -> List<Attachment> {
   all.filter(it => it.link_in(rows) is none)
 }
 
+// The attachments that aren't loose, by the position of the row that's attached.
+pub fn by_context(all: [Attachment], rows: [TextRow]) -> Map<Int, List<Attachment>> {
+  var found = Map<Int, List<Attachment>>()
+  for it in all {
+    if it.link_in(rows) is some(link) { found.get_or_insert(link.context, []).push(it) }
+  }
+
+  found
+}
+
 // For each row, the positions of the rows that are its requirements' context.
 pub fn governing(all: [Attachment], rows: [TextRow]) -> List<List<Int>> {
   links = all.filter_map(it => it.link_in(rows)).sorted_by(link => link.context)

@@ -3,6 +3,7 @@ import ../analysis { Finding, Stage }
 import ../desk
 import ../highlights { Ink }
 import ../reading/quoting
+import ./attaching { Attachments, MarkCount, TargetPicker }
 import ./passage { PassageRow }
 import ./splits { Splits }
 import ./stages { Stages }
@@ -10,6 +11,14 @@ import ./stages { Stages }
 pub view BreakdownView() {
   var stage: Stage? = none
   live shown = desk.findings.filter(finding => @stage.map(it => finding.concerns(it)) else true)
+  var being_attached: Int? = none
+
+  // A row is known by its position, which means something else if another tab changes the text.
+  task stop_attaching {
+    restart on desk.source
+
+    @being_attached = none
+  }
 
   total = desk.newest.items.size.with_noun("requirement", "requirements")
 
@@ -19,6 +28,7 @@ pub view BreakdownView() {
       "Nothing here binds anyone. A requirement needs a word such as “shall” or “must”."
     </p>
   }
+  <MarkCount/>
   <div class="paper">
     <div class="column-heads">
       <div>
@@ -39,9 +49,14 @@ pub view BreakdownView() {
     </div>
     if @shown.is_empty() { <p class="empty">"This stage found nothing."</p> }
     <div>
-      for finding in @shown row_height 120 { <Row finding={finding}/> }
+      for finding in @shown row_height 120 {
+        <Row finding={finding} on.attach={@being_attached = finding.index}/>
+      }
     </div>
   </div>
+  if @being_attached is some(row) {
+    <TargetPicker row={row} on.close={@being_attached = none}/>
+  }
 }
 
 view Legend() {
@@ -52,13 +67,16 @@ view Legend() {
   </p>
 }
 
-view Row(finding: Finding) {
+view Row(finding: Finding, on.attach) {
   passage = finding.passage
 
   if passage.is_heading {
-    <h3 class="heading">
-      <span class="clause">{passage.label}</span>{quoting.plain_text(desk.source, passage.words)}
-    </h3>
+    <div class="heading-row">
+      <h3 class="heading">
+        <span class="clause">{passage.label}</span>{quoting.plain_text(desk.source, passage.words)}
+      </h3>
+      <Attachments row={finding.index} on.attach={on.attach()}/>
+    </div>
   } else {
     <PassageRow
       source={desk.source}
@@ -67,6 +85,7 @@ view Row(finding: Finding) {
       changes={desk.changes[finding.offset..finding.offset + finding.pieces.size]}
     >
       <Splits splits={finding.splits}/>
+      <Attachments row={finding.index} on.attach={on.attach()}/>
     </PassageRow>
   }
 }

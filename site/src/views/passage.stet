@@ -57,6 +57,7 @@ pub view PassageRow(
             </button>
             <div>
               <p class="wording"><Runs runs={highlights.wording_runs(source, piece)}/></p>
+              <Context rows={change.requirement.context}/>
               <Queries queries={change.requirement.queries}/>
             </div>
             <span class="tags">
@@ -75,6 +76,15 @@ view Runs(runs: [Run]) {
   for i, run in runs key i {
     <span class="ink-{run.ink.name} {run.share.name}">{run.text}</span>
   }
+}
+
+pub view Context(rows: [Text], label: Str = "Context") {
+  if rows.is_empty() { return }
+
+  <dl class="context">
+    <dt>{label}</dt>
+    for i, words in rows key i { <dd>{words}</dd> }
+  </dl>
 }
 
 pub view Queries(queries: [Query]) {
