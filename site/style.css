@@ -112,6 +112,7 @@ p.legend { color: var(--muted-foreground); }
 .context dt { color: var(--condition); font-size: 0.75rem; font-weight: 700; }
 .context dd { margin: 0; }
 .context dd + dd { margin-top: 0.2rem; }
+.context.old, .context.old dt { border-color: var(--rule); color: var(--muted-foreground); }
 .mark-count { display: flex; gap: 0.4rem; align-items: center; margin: 0; color: var(--muted-foreground); font-size: 0.85rem; }
 .attachments { display: flex; flex-wrap: wrap; gap: 0.2rem 0.75rem; align-items: center; font-size: 0.8rem; outline: 0; }
 .original .attachments { margin-top: 0.35rem; }
@@ -131,7 +132,7 @@ dialog.row-picker { width: min(44rem, 100vw - 1rem); max-width: none; }
 .compared { width: auto; background-color: var(--paper); }
 .tally { margin: 0; color: var(--muted-foreground); }
 .changes { display: flow-root; margin: 0; padding: 0; list-style: none; overflow: clip; }
-.change { display: grid; grid-template-columns: 4.5rem 5.5rem minmax(0, 1fr) 12.5rem; gap: 0.4rem 0.75rem; align-items: baseline; margin: -1px 0 0; padding: 0.75rem 1.25rem; border-top: 1px solid var(--rule); }
+.change { display: grid; grid-template-columns: 4.5rem 7.5rem minmax(0, 1fr) 12.5rem; gap: 0.4rem 0.75rem; align-items: baseline; margin: -1px 0 0; padding: 0.75rem 1.25rem; border-top: 1px solid var(--rule); }
 .change p { margin: 0; }
 /* One sentence needs no count of changed paragraphs. */
 .change .bare > :first-child { display: none; }

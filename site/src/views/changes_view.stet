@@ -4,8 +4,9 @@ import extra/prose_diff
 import widgets/menus
 import ../desk
 import ../tracking/editions { Change, Fate }
+import ../tracking/exports
 import ../tracking/register
-import ./passage { FateBadge }
+import ./passage { Context, FateBadge }
 
 pub view ChangesView() {
   var chosen: Int? = none
@@ -74,6 +75,12 @@ view ChangeRow(change: Change, children: view()) {
       } else {
         <p>{now.wording}</p>
       }
+      if change.before is some(before) and before.context != now.context {
+        <Context rows={now.context} says_none={true}/>
+        <Context rows={before.context} says_none={true} is_old={true}/>
+      } else {
+        <Context rows={now.context}/>
+      }
       if change.before is some(before) and before.section != now.section {
         <small class="muted">
           "It was under {heading(before.section)}, and is now under {heading(now.section)}."
@@ -104,7 +111,8 @@ view Ruling(change: Change, retiring: [Change]) {
       view label() { "It’s a rewording of…" }
       for other in retiring {
         <menus.MenuItem on.click={desk.rule(change.requirement, other.id)}>
-          "{register.label(other.id)} {other.requirement.wording}"
+          was = other.requirement
+          "{register.label(other.id)} {exports.with_context(was.wording, was.context)}"
         </menus.MenuItem>
       }
     </menus.Menu>

@@ -1,5 +1,5 @@
 import test_tabs { css }
-import ../helpers { issued, revise }
+import ../helpers { attach, issued, pasted, revise }
 import ../samples/samples
 
 with test_tabs
@@ -60,4 +60,25 @@ test "a like sentence about another subject is new, until the engineer joins the
   tab.click("REQ-003 is a rewording of")
   tab.click("REQ-001 The fan shall start within 5 ms.")
   expect tab.texts(css(".change .id, .change .badge")) == ["REQ-001", "Reworded"]
+}
+
+test "the old context is shown beside the new, whatever else has changed" {
+  set_time_limit(120s)
+  tab = pasted(
+    "1 Fan\nIt is day. It shall spin. It shall stop in 5 s. It shall hum. It shall rust."
+  )
+  attach(tab, "It is day.", "1 Fan")
+  tab.click("Issue edition 1")
+  revise(tab, "1 Fan\nIt is day. It shall spin. It shall stop in 2 s.\n2 Horn\nIt shall hum.")
+  tab.click("Breakdown")
+  attach(tab, "Fan", "spin")
+  tab.click("Changes")
+  expect tab.texts(css(".tally")) == ["1 reworded · 1 moved · 1 context changed · 1 retired"]
+  expect tab.texts(css(".fate-new_context :is(.id, .badge, dt, dd)"))
+    == ["REQ-001", "Context changed", "Context", "Fan", "It is day.", "Old context", "It is day."]
+  expect tab.texts(css(".fate-moved :is(dt, dd)"))
+    == ["Context", "None", "Old context", "It is day."]
+  for fate in ["reworded", "retired"] {
+    expect tab.texts(css(".fate-{fate} :is(dt, dd)")) == ["Context", "It is day."]
+  }
 }

@@ -6,7 +6,7 @@ import ../desk
 import ../reading/roles { Force }
 import ../tracking/checklist { Row, Status }
 import ./export_menu { ExportMenu }
-import ./passage { Queries }
+import ./passage { Context, Queries }
 
 const statuses = Status.all.map(it => FilterOption { value: it.name, label: it.label })
 const forces = Force.all.map(it => FilterOption { value: it.name, label: it.label })
@@ -18,7 +18,9 @@ const timings = [
 
 const columns = [
   column("label", "Identifier", width: 112, cell_class: "card-top"),
-  column("wording", "Requirement", sortable: false, cell_class: "wrap", also_shows: ["clause"]),
+  column("wording", "Requirement", sortable: false, cell_class: "wrap", also_shows: [
+    "clause", "context",
+  ]),
   column("section", "Section", filter: true, hidden: true, width: 140),
   column("force", "Force", options: forces, hidden: true, width: 130),
   column("is_vague", "Timing", options: timings, hidden: true, width: 100),
@@ -114,6 +116,7 @@ view Excerpt(id: Int) {
 view Wording(row: Row) {
   <div class="duty">
     <p class="wording">{row.wording}</p>
+    <Context rows={row.context}/>
     <small class="muted">"{row.clause} {row.section}"</small>
     if row.force != :mandatory { " " <span class="badge">{row.force.label}</span> }
     if desk.in_force.get(row.id) is some(requirement) { <Queries queries={requirement.queries}/> }

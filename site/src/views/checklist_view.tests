@@ -1,5 +1,5 @@
 import test_tabs { becomes_true, css, open_tab }
-import ../helpers { issued, pasted, revise }
+import ../helpers { attach, issued, pasted, revise }
 
 with test_tabs
 
@@ -61,4 +61,14 @@ test "two tabs can tick off the same checklist" {
   for it in [tab, other] {
     expect becomes_true(5s, () => it.texts(css(".progress b")) == ["1", "1", "0", "0"])
   }
+}
+
+test "the checklist has the issued context, and can be searched by it" {
+  tab = pasted("It is day. It is dry. It shall spin. It shall hum.")
+  for words in ["It is dry.", "It is day."] { attach(tab, words, "hum") }
+  tab.click("Issue edition 1")
+  expect tab.texts(css("td .wording, td dt, td dd"))
+    == ["It shall spin.", "It shall hum.", "Context", "It is day.", "It is dry."]
+  tab.type("Search", "dry")
+  expect becomes_true(2s, () => tab.texts(css("td .id")) == ["REQ-002"])
 }

@@ -78,11 +78,12 @@ view Runs(runs: [Run]) {
   }
 }
 
-pub view Context(rows: [Text], label: Str = "Context") {
-  if rows.is_empty() { return }
+pub view Context(rows: [Text], says_none: Bool = false, is_old: Bool = false) {
+  if rows.is_empty() and not says_none { return }
 
-  <dl class="context">
-    <dt>{label}</dt>
+  <dl class="context" class.old={is_old}>
+    <dt>if is_old { "Old context" } else { "Context" }</dt>
+    if rows.is_empty() { <dd class="muted">"None"</dd> }
     for i, words in rows key i { <dd>{words}</dd> }
   </dl>
 }
