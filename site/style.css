@@ -122,6 +122,14 @@ p.legend { color: var(--muted-foreground); }
 .attachment { margin: 0; color: var(--condition); overflow-wrap: anywhere; }
 .original .attachment { flex-basis: 100%; }
 .attachment button { margin-inline-start: 0.5rem; }
+.loose { padding: 0.9rem 1.25rem 0; border-color: var(--vague); outline: 0; }
+.loose h2 { margin: 0; color: var(--vague); font-size: 1.05rem; }
+.loose ul { margin: 0.75rem 0 0; padding: 0; list-style: none; }
+.loose li { display: grid; gap: 0.5rem; margin: 0; padding-block: 0.75rem; border-top: 1px solid var(--rule); }
+.loose li > button { justify-self: end; }
+.loose-end { display: grid; grid-template-columns: 6rem minmax(0, 1fr) auto; gap: 0.2rem 0.75rem; align-items: baseline; font-size: 0.85rem; }
+.loose-end p { display: grid; margin: 0; overflow-wrap: anywhere; }
+.loose-end q { font: 1.05rem / 1.45 var(--font-prose); }
 dialog.row-picker { width: min(44rem, 100vw - 1rem); max-width: none; }
 .row-picker hgroup p { max-height: 6rem; overflow: auto; font-family: var(--font-prose); }
 .row-picker [role="listbox"] { max-height: 45vh; overflow: auto; }
@@ -165,6 +173,7 @@ dialog.row-picker { width: min(44rem, 100vw - 1rem); max-width: none; }
 
 @media (max-width: 48rem) {
   .checklist td.wrap { flex: 1 0 100%; grid-column: 1 / -1; }
+  .loose-end { grid-template-columns: minmax(0, 1fr); justify-items: start; }
   .change { grid-template-columns: auto 1fr; padding-inline: 0.75rem; }
   .change .wording, .ruling { grid-column: 1 / -1; justify-self: start; }
   .stages { grid-template-columns: repeat(2, minmax(0, 1fr)); gap: 0.5rem; }

@@ -4,7 +4,7 @@ import storage
 import ./analysis
 import ./reading/text_rows
 import ./splitting/breakdown { Split }
-import ./tracking/attachments { Attachment }
+import ./tracking/attachments { Attachment, Side }
 import ./tracking/checklist { Row, Status }
 import ./tracking/editions
 import ./tracking/matching
@@ -40,6 +40,7 @@ pub live governing = attachments.governing(@draft.attachments, @rows)
 live found = requirements.gather(@source, @findings, @rows, @governing)
 
 pub live attached = attachments.by_context(@draft.attachments, @rows)
+pub live loose = attachments.loose(@draft.attachments, @rows)
 pub live marked = Set.of(
   List.filled_by(@rows.size, n => n).filter(n => @rows[n].may_govern and not @attached.has(n))
 )
@@ -104,6 +105,15 @@ pub fn attach(context: Int, target: Int) {
   }
 
   @saved.change(@open_key, it => it.attach(made))
+}
+
+// The attachment stays loose if its other side still needs a row.
+pub fn point(attachment: Attachment, side: Side, row: Int) {
+  pointed = attachment.pointed_at(side, @rows[row])
+  @saved.change(@open_key, it => {
+    it.detach(attachment)
+    it.attach(pointed)
+  })
 }
 
 pub fn detach(attachment: Attachment) { @saved.change(@open_key, it => it.detach(attachment)) }

@@ -44,3 +44,14 @@ pub fn contexts(tab: BrowserTab) -> List<Text> {
     tab.texts(css(`.requirements li:has([aria-label="Trace ID"]) dd`.replace("ID", id))).join(" | ")
   })
 }
+
+// Picks from the Specifications menu.
+pub fn pick(tab: BrowserTab, item: Str) {
+  tab.click("Specifications")
+  tab.click(item)
+}
+
+pub fn drop(tab: BrowserTab, name: Str, contents: [u8]) {
+  tab.add_file(name, "text/plain", contents)
+  tab.drop_files(css(".drop-zone"), [name])
+}

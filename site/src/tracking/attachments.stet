@@ -8,6 +8,16 @@ pub data End is Json { at: Int?, words: Text, section: Text }
 
 pub data Attachment is Json { context: End, target: End }
 
+pub type Side = context | target
+
+pub fn Side.other(self) -> Side {
+  if self == :context { :target } else { :context }
+}
+
+pub fn Attachment.end(self, side: Side) -> read End {
+  if side == :context { @context } else { @target }
+}
+
 // The positions of an attachment's rows.
 pub data Link { context: Int, target: Int }
 
@@ -21,10 +31,28 @@ pub fn End.find_in(self, rows: [TextRow]) -> Int? {
   rows.find_where(row => row.spans.first()?.from == at and row.words == @words)
 }
 
-pub fn may_link(rows: [TextRow], link: Link) -> Bool {
-  (context, target) = (rows[link.context], rows[link.target])
-  has_words = not context.spans.is_empty() and not target.spans.is_empty()
-  has_words and (target.is_heading or (target.binds and link.target != link.context))
+fn may_link(rows: [TextRow], link: Link) -> Bool {
+  may_be(:context, rows[link.context])
+    and may_be(:target, rows[link.target])
+    and (link.target != link.context or rows[link.target].is_heading)
+}
+
+fn may_be(side: Side, row: TextRow) -> Bool {
+  not row.spans.is_empty() and (side == :context or row.is_heading or row.binds)
+}
+
+// The positions of the rows that one side can have, if the other has this row or has none yet.
+pub fn rows_for(side: Side, other: Int?, rows: [TextRow]) -> List<Int> {
+  List
+    .filled_by(rows.size, n => n)
+    .filter(n => may_be(side, rows[n]) and (n != other or rows[n].is_heading))
+}
+
+pub fn Attachment.pointed_at(self, side: Side, row: TextRow) -> Attachment {
+  match side {
+    :context => Attachment { ..self, context: end_at(row) }
+    :target => Attachment { ..self, target: end_at(row) }
+  }
 }
 
 // It's none if the attachment is loose.

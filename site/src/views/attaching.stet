@@ -2,7 +2,7 @@
 import icons { Icon }
 import unicode
 import ../desk
-import ../tracking/attachments { Attachment, Link }
+import ../tracking/attachments { Attachment }
 import ./row_picker { RowPicker }
 
 const longest_name = 80
@@ -58,16 +58,12 @@ fn reach_of(attachment: Attachment) -> Text {
 }
 
 pub view TargetPicker(row: Int, on.close) {
-  live targets = List.filled_by(desk.rows.size, n => n).filter(target => {
-    row < desk.rows.size and attachments.may_link(desk.rows, Link { context: row, target })
-  })
-
   context = desk.rows.get(row) else return
 
   <RowPicker
     title="Attach to…"
     about={context.words}
-    offered={@targets}
+    offered={attachments.rows_for(:target, row, desk.rows)}
     near={row}
     on.pick={
       desk.attach(row, value)

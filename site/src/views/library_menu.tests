@@ -1,17 +1,7 @@
-import test_tabs { BrowserTab, css, open_tab }
-import ../helpers { issued, listed, pasted, revise }
+import test_tabs { css, open_tab }
+import ../helpers { drop, issued, listed, pasted, pick, revise }
 
 with test_tabs
-
-fn pick(tab: BrowserTab, item: Str) {
-  tab.click("Specifications")
-  tab.click(item)
-}
-
-fn drop(tab: BrowserTab, name: Str, contents: [u8]) {
-  tab.add_file(name, "text/plain", contents)
-  tab.drop_files(css(".drop-zone"), [name])
-}
 
 test "each specification has its own identifiers, and can be deleted alone" {
   tab = issued("Fan\nIt shall spin.")

@@ -8,6 +8,7 @@ import ../tracking/specification { Specification }
 import ./breakdown_view { BreakdownView }
 import ./changes_view { ChangesView }
 import ./checklist_view { ChecklistView }
+import ./loose_list { LooseList }
 import ./text_dialog { TextDialog }
 
 table Tab   | label: Str {
@@ -34,7 +35,7 @@ pub view Workbench() {
           <button on.click={@is_pasting = true}><Icon name={icons.pencil}/>"Edit text"</button>
           <button
             class="primary"
-            disabled={desk.newest.items.is_empty()}
+            disabled={desk.newest.items.is_empty() or not desk.loose.is_empty()}
             on.click={if await issue() { @tab = :checklist }}
           >
             <Icon name={icons.stamp}/>"Issue edition {desk.newest_number}"
@@ -46,6 +47,12 @@ pub view Workbench() {
         }
       </div>
     </header>
+    if desk.is_draft and not desk.loose.is_empty() {
+      <p class="alert warning refusal" role="status">
+        "Edition {desk.newest_number} can’t be issued while an attachment is loose. "
+        "In Breakdown or Changes, point each at rows of the new text, or drop it."
+      </p>
+    }
     <tabs.Tabs
       id="views"
       aria-label="Views"
@@ -56,6 +63,7 @@ pub view Workbench() {
       view label(item) { {item.label} }
     </tabs.Tabs>
     <tabs.Panel id="views" class="panel">
+      if @tab != :checklist { <LooseList/> }
       match @tab {
         :breakdown => <BreakdownView/>
         :checklist => <ChecklistView/>
