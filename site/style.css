@@ -17,6 +17,7 @@
   --vague: light-dark(#855000, #f3c56b);
   --vague-wash: light-dark(#ffefc4, #463511);
   --own-wash: light-dark(#c9d6ff, #35448a);
+  --context-wash: light-dark(#d3f1ea, #17423b);
   --inherited-wash: light-dark(#ebf0ff, #262c47);
 }
 
@@ -71,6 +72,8 @@ dialog.text-dialog { width: min(52rem, 100vw - 1rem); max-width: none; }
 .nothing { align-self: center; padding-inline-start: 0.6rem; color: var(--muted-foreground); font-size: 0.8rem; }
 .tracing .own { background: var(--own-wash); box-shadow: 0 2px 0 var(--binding); }
 .tracing .inherited { background: var(--inherited-wash); }
+.governing, .excerpt .context mark { background: var(--context-wash); box-shadow: 0 2px 0 var(--condition); }
+.idle blockquote .governing { color: var(--foreground); }
 .tracing .apart { opacity: 0.45; }
 .requirements { display: grid; align-content: start; gap: 2px; margin: 0; padding: 0; list-style: none; }
 .requirements li { display: grid; grid-template-columns: auto minmax(0, 1fr) auto; gap: 0.75rem; align-items: baseline; margin: 0; padding: 0.4rem 0.6rem; border-radius: var(--radius); }

@@ -1,6 +1,7 @@
 // Works out how to color a passage and its requirements, and which source words to light up.
 import ./analysis { Finding }
 import ./reading/quoting { Quoted }
+import ./reading/text_rows
 import ./reading/timing { Vague }
 import ./reading/words { Word }
 import ./splitting/pieces { Piece }
@@ -8,14 +9,40 @@ import ./splitting/pieces { Piece }
 pub type Ink = plain | binding | condition | negation | alternative | vague
 
 // What a word is to one requirement.
-pub type Share = apart | inherited | own
+pub type Share = apart | inherited | own | governing
 
 pub data Run { text: Text, ink: Ink, share: Share }
 
 pub data Line { depth: Int, runs: List<Run> }
 
-// The customer's words, with a line for each list item. `traced` is one of the passage's pieces.
-pub fn source_lines(source: Str, finding: Finding, traced: Int?) -> List<Line> {
+// The requirement that's pointed at, and the one that's pinned in each passage, by that passage's
+// position. A piece that a switch or a new text has done away with lights nothing up.
+pub data Traces { pointed: (Int, Piece)? = none, pinned: Map<Int, Piece> = Map() }
+
+// Which of a passage's pieces has its words lit up.
+pub fn Traces.piece_in(self, finding: Finding) -> Int? {
+  if @pointed is some((index, piece)) and index == finding.index {
+    return finding.pieces.find(piece)
+  }
+
+  finding.pieces.find(try @pinned.get(finding.index))
+}
+
+pub fn Traces.toggle_pin(edit self, index: Int, piece: Piece) {
+  if @pinned.get(index) == piece { _ = @pinned.swap_remove(index) } else { @pinned[index] = piece }
+}
+
+// The positions of the rows that are context for a requirement that's lit up.
+pub fn Traces.lit_rows(self, findings: [Finding], governing: [List<Int>]) -> Set<Int> {
+  var indexes = @pinned.keys()
+  if @pointed is some((index, _)) { indexes.push(index) }
+  lit = indexes.filter(n => n < findings.size and @piece_in(findings[n]) is not none)
+  Set.of(lit.flat_map(n => governing[n]))
+}
+
+// The customer's words, with a line for each list item. `traced` is one of the passage's pieces,
+// and `governs` says that the passage is lit up as another's context.
+pub fn source_lines(source: Str, finding: Finding, traced: Int?, governs: Bool = false) -> List<Line> {
   all = finding.passage.words
   var lines = List<Line>()
   for at, quoted in quoting.quote(source, all) {
@@ -24,12 +51,13 @@ pub fn source_lines(source: Str, finding: Finding, traced: Int?) -> List<Line> {
       lines.push(Line { depth: word.depth, runs: [] })
     }
 
-    share = if finding.pieces.get(traced else -1) is some(piece) {
+    var share = if finding.pieces.get(traced else -1) is some(piece) {
       share_of(piece, word)
     } else {
       Share.apart
     }
 
+    if share == :apart and governs and not text_rows.is_clause_number(word) { share = :governing }
     add_word(edit lines[lines.size - 1].runs, quoted, ink_of(all, at, finding.vague), share)
   }
 

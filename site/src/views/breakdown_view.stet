@@ -1,7 +1,7 @@
 // The whole text and its requirements, side by side.
 import ../analysis { Finding, Stage }
 import ../desk
-import ../highlights { Ink }
+import ../highlights { Ink, Traces }
 import ../reading/quoting
 import ./attaching { Attachments, MarkCount, TargetPicker }
 import ./passage { PassageRow }
@@ -11,6 +11,8 @@ import ./stages { Stages }
 pub view BreakdownView() {
   var stage: Stage? = none
   live shown = desk.findings.filter(finding => @stage.map(it => finding.concerns(it)) else true)
+  var traces = Traces {}
+  live lit_rows = @traces.lit_rows(desk.findings, desk.governing)
   var being_attached: Int? = none
 
   // A row is known by its position, which means something else if another tab changes the text.
@@ -50,7 +52,7 @@ pub view BreakdownView() {
     if @shown.is_empty() { <p class="empty">"This stage found nothing."</p> }
     <div>
       for finding in @shown row_height 120 {
-        <Row finding={finding} on.attach={@being_attached = finding.index}/>
+        <Row finding={finding} traces={edit @traces} governs={@lit_rows.has(finding.index)} on.attach={@being_attached = finding.index}/>
       }
     </div>
   </div>
@@ -67,13 +69,14 @@ view Legend() {
   </p>
 }
 
-view Row(finding: Finding, on.attach) {
+view Row(finding: Finding, edit traces: Traces, governs: Bool, on.attach) {
   passage = finding.passage
 
   if passage.is_heading {
     <div class="heading-row">
       <h3 class="heading">
-        <span class="clause">{passage.label}</span>{quoting.plain_text(desk.source, passage.words)}
+        <span class="clause">{passage.label}</span>
+        <span class.governing={governs}>{quoting.plain_text(desk.source, passage.words)}</span>
       </h3>
       <Attachments row={finding.index} on.attach={on.attach()}/>
     </div>
@@ -82,6 +85,8 @@ view Row(finding: Finding, on.attach) {
       source={desk.source}
       shows_fates={desk.newest_number > 1}
       finding={finding}
+      traces={edit @traces}
+      governs={governs}
       changes={desk.changes[finding.offset..finding.offset + finding.pieces.size]}
     >
       <Splits splits={finding.splits}/>

@@ -4,6 +4,7 @@ import extra/data_table { DataTable, FilterOption, column }
 import widgets/menus
 import ../desk
 import ../reading/roles { Force }
+import ../reading/span { Span }
 import ../tracking/checklist { Row, Status }
 import ./export_menu { ExportMenu }
 import ./passage { Context, Queries }
@@ -105,10 +106,22 @@ view Excerpt(id: Int) {
   <small class="muted">
     "Edition {desk.open.issued.size}, line {requirement.line(edition.text)}"
   </small>
+  <Marked text={edition.text} spans={requirement.spans}/>
+  if not requirement.context.is_empty() {
+    <div class="context">
+      <small class="muted">"Context"</small>
+      for n, spans in requirement.context_spans key n {
+        <Marked text={edition.text} spans={spans}/>
+      }
+    </div>
+  }
+}
+
+view Marked(text: Str, spans: [Span]) {
   <p>
-    for n, span in requirement.spans key n {
-      if n > 0 { {edition.text[requirement.spans[n - 1].to..span.from]} }
-      <mark>{edition.text[span.from..span.to]}</mark>
+    for n, span in spans key n {
+      if n > 0 { {text[spans[n - 1].to..span.from]} }
+      <mark>{text[span.from..span.to]}</mark>
     }
   </p>
 }

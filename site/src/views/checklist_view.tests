@@ -72,3 +72,11 @@ test "the checklist has the issued context, and can be searched by it" {
   tab.type("Search", "dry")
   expect becomes_true(2s, () => tab.texts(css("td .id")) == ["REQ-002"])
 }
+
+test "an identifier opens its context's words too, without a page's lines" {
+  tab = pasted("It shall spin. Exception: the key\nPage 2\nis in.")
+  attach(tab, "Exception: the key is in.", "spin")
+  tab.click("Issue edition 1")
+  tab.click("Source of REQ-001")
+  expect tab.texts(css(".excerpt mark")) == ["It shall spin", "Exception: the key", "is in."]
+}

@@ -1,35 +1,30 @@
 // One passage of the customer's text, beside the requirements that came of it.
 import icons { Icon }
 import ../analysis { Finding }
-import ../highlights { Run }
+import ../highlights { Run, Traces }
 import ../tracking/editions { Change, Fate }
 import ../tracking/register
 import ../tracking/requirements { Query }
 
-// `changes` has an item for each of the passage's requirements.
+// `changes` has an item for each of the passage's requirements. The caller keeps `traces`, since a
+// requirement lights up other rows too, which may be too far off for both to be drawn.
 pub view PassageRow(
   source: Str,
   finding: Finding,
   changes: [Change],
+  edit traces: Traces,
+  governs: Bool = false,
   shows_fates: Bool = false,
   children: view(),
 ) {
-  var pointed: Int? = none
-  var pinned: Int? = none
-  live traced = if @pointed is none { @pinned } else { @pointed }
-
-  task let_go {
-    restart on finding.pieces
-
-    (@pointed, @pinned) = (none, none)
-  }
+  live traced = @traces.piece_in(finding)
 
   <div class="passage" class.idle={finding.pieces.is_empty()}>
     <div class="original">
       <span class="clause">{finding.passage.label}</span>
       <div>
-        <blockquote class.tracing={@traced is not none}>
-          for i, line in highlights.source_lines(source, finding, @traced) key i {
+        <blockquote class.tracing={@traced is not none or governs}>
+          for i, line in highlights.source_lines(source, finding, @traced, governs: governs) key i {
             <p style.margin-inline-start="{line.depth}rem"><Runs runs={line.runs}/></p>
           }
         </blockquote>
@@ -43,15 +38,15 @@ pub view PassageRow(
         for n, piece in finding.pieces key n {
           change = changes.get(n) else continue
           <li
-            on.pointerenter={@pointed = n}
-            on.pointerleave={@pointed = none}
+            on.pointerenter={@traces.pointed = (finding.index, piece)}
+            on.pointerleave={@traces.pointed = none}
             class.traced={@traced == n}
           >
             <button
               class="plain id"
               aria-label="Trace {register.label(change.id)}"
-              aria-pressed={@pinned == n}
-              on.click={@pinned = if @pinned == n { none } else { n }}
+              aria-pressed={@traces.pinned.get(finding.index) == piece}
+              on.click={@traces.toggle_pin(finding.index, piece)}
             >
               {register.label(change.id)}
             </button>
@@ -82,7 +77,9 @@ pub view Context(rows: [Text], says_none: Bool = false, is_old: Bool = false) {
   if rows.is_empty() and not says_none { return }
 
   <dl class="context" class.old={is_old}>
-    <dt>if is_old { "Old context" } else { "Context" }</dt>
+    <dt>
+      if is_old { "Old context" } else { "Context" }
+    </dt>
     if rows.is_empty() { <dd class="muted">"None"</dd> }
     for i, words in rows key i { <dd>{words}</dd> }
   </dl>

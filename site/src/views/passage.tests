@@ -1,5 +1,5 @@
 import test_tabs { css }
-import ../helpers { pasted }
+import ../helpers { attach, pasted }
 
 with test_tabs
 
@@ -25,4 +25,20 @@ test "each kind of word has the color that the legend gives it" {
   inks = ["condition", "alternative", "binding", "negation"]
   expect inks.flat_map(ink => tab.texts(css("blockquote .ink-{ink}")))
     == ["If", "or", "shall", "not"]
+}
+
+test "a requirement lights up its context too, for as long as it's pointed at or pinned" {
+  tab = pasted("1 When hot\nIt is day. It shall log the heat and halt. It shall hum.")
+  for words in ["When hot", "It is day."] { attach(tab, words, "heat") }
+  tab.hover("Trace REQ-003")
+  expect tab.count(css(".governing")) == 0
+  tab.hover("Trace REQ-002")
+  expect tab.texts(css(".governing")) == ["When hot", "It is day."]
+  tab.hover(css("h1"))
+  expect tab.count(css(".governing")) == 0
+  tab.click("Trace REQ-001")
+  tab.hover(css("h1"))
+  expect tab.texts(css(".governing")) == ["When hot", "It is day."]
+  tab.click(css("[role=switch]"))
+  expect tab.count(css(".governing, .tracing")) == 0
 }

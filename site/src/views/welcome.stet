@@ -1,6 +1,7 @@
 import widgets/toasts
 import ../analysis
 import ../desk
+import ../highlights { Traces }
 import ../samples/samples
 import ../tracking/editions { Change }
 import ../tracking/requirements
@@ -46,6 +47,7 @@ pub view Welcome() {
 }
 
 view Example() {
+  var traces = Traces {}
   live findings = analysis.analyze(example, Map())
   live found = requirements.as_proposed(example)
   live changes = List.filled_by(@found.size, id => Change {
@@ -56,7 +58,7 @@ view Example() {
   })
 
   <figure class="paper">
-    <PassageRow source={example} finding={@findings[0]} changes={@changes}/>
+    <PassageRow source={example} finding={@findings[0]} changes={@changes} traces={edit @traces}/>
     <figcaption>"Point at a requirement to see the words that it came from."</figcaption>
   </figure>
 }
