@@ -110,10 +110,7 @@ pub fn attach(context: Int, target: Int) {
 // The attachment stays loose if its other side still needs a row.
 pub fn point(attachment: Attachment, side: Side, row: Int) {
   pointed = attachment.pointed_at(side, @rows[row])
-  @saved.change(@open_key, it => {
-    it.detach(attachment)
-    it.attach(pointed)
-  })
+  @saved.change(@open_key, it => it.point(attachment, pointed))
 }
 
 pub fn detach(attachment: Attachment) { @saved.change(@open_key, it => it.detach(attachment)) }

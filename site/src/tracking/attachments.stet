@@ -62,8 +62,12 @@ pub fn Attachment.link_in(self, rows: [TextRow]) -> Link? {
 }
 
 // They're kept in the text's order, so that undoing a change gives the very same list again.
+// Those that have lost a row stay in the order that they had.
 pub fn in_order(all: [Attachment]) -> List<Attachment> {
-  all.sorted_by(it => (it.context.at else -1, it.target.at else -1))
+  all.sorted_by(it => match (it.context.at, it.target.at) {
+    (some(context), some(target)) => (context, target)
+    else => (-1, -1)
+  })
 }
 
 pub fn loose(all: [Attachment], rows: [TextRow]) -> List<Attachment> {

@@ -147,12 +147,24 @@ pub fn Specification.choose(edit self, split: Str, choice: Bool?) {
   @set_draft(draft)
 }
 
-// Two attachments that have each lost a row may look alike, and still be meant for different rows.
 pub fn Specification.attach(edit self, attachment: Attachment) {
   draft = @working_draft()
-  has_lost_row = attachment.context.at is none or attachment.target.at is none
-  if draft.attachments.has(attachment) and not has_lost_row { return }
+  if draft.attachments.has(attachment) { return }
   @set_draft(Draft { ..draft, attachments: attachments.in_order(draft.attachments + [attachment]) })
+}
+
+// Puts `now` in the place of a loose attachment. If it still lacks a row, it may look just like
+// another that's meant for a different one, so both are kept.
+pub fn Specification.point(edit self, was: Attachment, now: Attachment) {
+  var draft = @working_draft()
+  lacks_row = now.context.at is none or now.target.at is none
+  if lacks_row and draft.attachments.find(was) is some(n) {
+    draft.attachments[n] = now
+    @set_draft(draft)
+  } else {
+    @detach(was)
+    @attach(now)
+  }
 }
 
 // Removes an attachment, or drops one that's loose.

@@ -208,6 +208,16 @@ test "loose attachments that look alike are dropped one at a time" {
   expect loose_in(kept).size == 1
 }
 
+test "loose attachments stay in their order, and apart, while they're pointed a side at a time" {
+  var kept = drafted("It is day. It is dry. It shall flash. It shall flash.")
+  for (context, target) in [(0, 2), (0, 3), (1, 2)] { attach(edit kept, context, target) }
+  kept.paste("It is night. It is dry. It shall glow.")
+  night = text_rows.read(kept.working_draft().text)[0]
+  for it in loose_in(kept)[..2] { kept.point(it, it.pointed_at(:context, night)) }
+  expect loose_in(kept).map(it => it.context.words)
+    == ["It is night.", "It is night.", "It is dry."]
+}
+
 test "a backup whose context isn't in its text is refused" {
   backup = json.encode(issued_with_context())
   expect from_backup(backup) == issued_with_context()
