@@ -1,5 +1,15 @@
 import test_tabs { BrowserTab, css, open_tab }
 
+pub const maintenance = """
+  3 Maintenance
+  These requirements apply only in maintenance mode.
+  The unit shall accept the firmware and disable the watchdog.
+  3.1 Motor
+  The motor shall not exceed 100 rpm.
+  4 Running
+  The fan shall run.
+  """
+
 // A tab in which this text has just been pasted.
 pub fn pasted(text: Str) -> BrowserTab {
   tab = open_tab("/")
@@ -54,4 +64,10 @@ pub fn pick(tab: BrowserTab, item: Str) {
 pub fn drop(tab: BrowserTab, name: Str, contents: [u8]) {
   tab.add_file(name, "text/plain", contents)
   tab.drop_files(css(".drop-zone"), [name])
+}
+
+// Points one side of a loose attachment at the row that `at` finds.
+pub fn point(tab: BrowserTab, side: Str, context: Str, target: Str, at: Str) {
+  tab.click("Point the {side} of “{context}” for “{target}”")
+  pick_row(tab, at)
 }

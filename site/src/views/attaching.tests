@@ -1,19 +1,9 @@
 import test_tabs { becomes_true, css, open_tab }
-import ../helpers { attach, contexts, listed, pasted }
+import ../helpers { attach, contexts, listed, maintenance, pasted }
 
 with test_tabs
 
 const scope = "These requirements apply only in maintenance mode."
-
-const maintenance = """
-  3 Maintenance
-  These requirements apply only in maintenance mode.
-  The unit shall accept the firmware and disable the watchdog.
-  3.1 Motor
-  The motor shall not exceed 100 rpm.
-  4 Running
-  The fan shall run.
-  """
 
 test "a marked sentence is attached to a heading, and is context however the switches are set" {
   tab = pasted(maintenance)

@@ -1,12 +1,7 @@
 import test_tabs { BrowserTab, css, open_tab }
-import ../helpers { attach, contexts, drop, listed, pasted, pick, pick_row, revise }
+import ../helpers { attach, contexts, drop, pasted, pick, point, revise }
 
 with test_tabs
-
-fn point(tab: BrowserTab, side: Str, context: Str, target: Str, at: Str) {
-  tab.click("Point the {side} of “{context}” for “{target}”")
-  pick_row(tab, at)
-}
 
 fn with_loose() -> BrowserTab {
   tab = pasted("1 Lamps\nIt is day. It shall flash.")
