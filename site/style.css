@@ -125,6 +125,7 @@ p.legend { color: var(--muted-foreground); }
 .attachment { margin: 0; color: var(--condition); overflow-wrap: anywhere; }
 .original .attachment { flex-basis: 100%; }
 .attachment button { margin-inline-start: 0.5rem; }
+.refusal { margin: 0; }
 .loose { padding: 0.9rem 1.25rem 0; border-color: var(--vague); outline: 0; }
 .loose h2 { margin: 0; color: var(--vague); font-size: 1.05rem; }
 .loose ul { margin: 0.75rem 0 0; padding: 0; list-style: none; }
@@ -135,8 +136,9 @@ p.legend { color: var(--muted-foreground); }
 .loose-end q { font: 1.05rem / 1.45 var(--font-prose); }
 dialog.row-picker { width: min(44rem, 100vw - 1rem); max-width: none; }
 .row-picker hgroup p { max-height: 6rem; overflow: auto; font-family: var(--font-prose); }
+.row-picker input { width: 100%; }
 .row-picker [role="listbox"] { max-height: 45vh; overflow: auto; }
-.row-picker [role="option"] { display: grid; gap: 0; height: auto; white-space: normal; overflow-wrap: anywhere; }
+.row-picker [role="option"] { display: grid; flex: none; gap: 0; height: auto; padding-block: 0.35rem; white-space: normal; overflow-wrap: anywhere; }
 .row-picker [role="option"] small { color: var(--muted-foreground); }
 
 /* Changes between editions */

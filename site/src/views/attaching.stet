@@ -61,7 +61,7 @@ pub view TargetPicker(row: Int, on.close) {
   context = desk.rows.get(row) else return
 
   <RowPicker
-    title="Attach to…"
+    title="Pick what this row is context for"
     about={context.words}
     offered={attachments.rows_for(:target, row, desk.rows)}
     near={row}

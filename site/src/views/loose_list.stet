@@ -41,7 +41,7 @@ pub view LooseList() {
   if @pointing is some((attachment, side)) {
     other = attachment.end(side.other()).find_in(desk.rows)
     <RowPicker
-      title="Pick the row that takes the place of"
+      title="Pick the row that takes this one’s place"
       about={attachment.end(side).words}
       offered={attachments.rows_for(side, other, desk.rows)}
       near={other else 0}
