@@ -29,7 +29,7 @@ spec fn is_faithful(finding: Finding) -> Bool {
 
 pub spec fn are_counted(findings: [Finding]) -> Bool {
   every n, finding in findings {
-    finding.offset == findings[..n].sum(earlier => earlier.pieces.size)
+    finding.index == n and finding.offset == findings[..n].sum(earlier => earlier.pieces.size)
   }
 }
 

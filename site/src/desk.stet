@@ -41,6 +41,7 @@ live found = requirements.gather(@source, @findings, @rows, @governing)
 
 pub live attached = attachments.by_context(@draft.attachments, @rows)
 pub live loose = attachments.loose(@draft.attachments, @rows)
+
 pub live marked = Set.of(
   List.filled_by(@rows.size, n => n).filter(n => @rows[n].may_govern and not @attached.has(n))
 )

@@ -42,7 +42,12 @@ pub fn Traces.lit_rows(self, findings: [Finding], governing: [List<Int>]) -> Set
 
 // The customer's words, with a line for each list item. `traced` is one of the passage's pieces,
 // and `governs` says that the passage is lit up as another's context.
-pub fn source_lines(source: Str, finding: Finding, traced: Int?, governs: Bool = false) -> List<Line> {
+pub fn source_lines(
+  source: Str,
+  finding: Finding,
+  traced: Int?,
+  governs: Bool = false,
+) -> List<Line> {
   all = finding.passage.words
   var lines = List<Line>()
   for at, quoted in quoting.quote(source, all) {

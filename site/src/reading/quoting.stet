@@ -38,11 +38,27 @@ pub fn plain_text(source: Str, chosen: [Word]) -> Text { join(quote(source, chos
 
 // The text as it would be if no line were wrapped.
 pub fn one_line(source: Str, chosen: [Word]) -> Text {
+  claim copies(source, chosen, result)
+  claim every word in chosen { word.span.from <= word.span.to }
+
   quoted = quote(source, chosen)
-  join(List.filled_by(quoted.size, at => Quoted {
+  unwrapped = List.filled_by(quoted.size, at => Quoted {
     ..quoted[at],
     follows_space: quoted[at].follows_space and not is_wrapped_inside_word(source, chosen, at),
-  }))
+  })
+
+  proof flat_map_same(
+    unwrapped,
+    it => letters(it.text),
+    chosen,
+    word => letters(text_at(source, word.span)),
+  )
+  join(unwrapped)
+}
+
+// Spaces and capitals aside, it's the source's text at each word's place.
+pub spec fn copies(source: Str, chosen: [Word], text: Str) -> Bool {
+  letters(text) == chosen.flat_map(word => letters(text_at(source, word.span)))
 }
 
 // A line can end at the hyphen of "self-test". The space in "pre- and post-" is the customer's.

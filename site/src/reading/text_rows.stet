@@ -20,12 +20,25 @@ pub data TextRow {
 
 // There's a row for each passage.
 pub fn read(source: Str) -> List<TextRow> {
+  claim if passages.read(source) returns all {
+    result.size == all.size and every n, row in result { is_whole_of(source, all[n], row) }
+  }
+
   all = passages.read(source)
   (sections, headings) = (outline.sections(source, all), outline.headings(all))
   List.filled_by(all.size, n => row_of(source, all[n], sections[n], headings[n]))
 }
 
+// Its words and its positions are both those of all of the passage, clause numbers aside.
+spec fn is_whole_of(source: Str, passage: Passage, row: TextRow) -> Bool {
+  opaque
+  chosen = passage.words.filter(word => not is_clause_number(word))
+  quoting.copies(source, chosen, row.words) and quoting.marks_exactly(source, chosen, row.spans)
+}
+
 fn row_of(source: Str, passage: Passage, section: Str, headings: [Int]) -> TextRow {
+  claim is_whole_of(source, passage, result)
+
   chosen = passage.words.filter(word => not is_clause_number(word))
   binds = has_role(passage.words, :binding)
   TextRow {

@@ -27,6 +27,10 @@ pub fn end_at(row: TextRow) -> End {
 
 // The words have to match too, since a later version of the page may cut the text into other rows.
 pub fn End.find_in(self, rows: [TextRow]) -> Int? {
+  claim if result is some(n) {
+    rows[n].words == @words and rows[n].spans.first()?.from == @at
+  }
+
   at = try @at
   rows.find_where(row => row.spans.first()?.from == at and row.words == @words)
 }
@@ -57,6 +61,10 @@ pub fn Attachment.pointed_at(self, side: Side, row: TextRow) -> Attachment {
 
 // It's none if the attachment is loose.
 pub fn Attachment.link_in(self, rows: [TextRow]) -> Link? {
+  claim if result is some(link) {
+    rows[link.context].words == @context.words and rows[link.target].words == @target.words
+  }
+
   link = Link { context: try @context.find_in(rows), target: try @target.find_in(rows) }
   if may_link(rows, link) { link } else { none }
 }
@@ -86,11 +94,41 @@ pub fn by_context(all: [Attachment], rows: [TextRow]) -> Map<Int, List<Attachmen
 
 // For each row, the positions of the rows that are its requirements' context.
 pub fn governing(all: [Attachment], rows: [TextRow]) -> List<List<Int>> {
+  claim result.size == rows.size
+  claim every n, found in result {
+    every context: Int {
+      found.has(context) == all.any(it => gives(it, rows, context, n))
+    }
+  }
+
+  claim every found in result { is_rising(found) }
+
   links = all.filter_map(it => it.link_in(rows)).sorted_by(link => link.context)
   List.filled_by(rows.size, n => governing_row(links, n, rows[n].headings))
 }
 
+// Whether an attachment makes one row context for the requirements of another.
+spec fn gives(attachment: Attachment, rows: [TextRow], context: Int, n: Int) -> Bool {
+  link = attachment.link_in(rows) else return false
+  link.context == context and reaches(link, n, rows[n].headings)
+}
+
+spec fn reaches(link: Link, n: Int, headings: [Int]) -> Bool {
+  link.context != n and (link.target == n or headings.has(link.target))
+}
+
+// Each comes once, in the text's order.
+spec fn is_rising(positions: [Int]) -> Bool {
+  every i in 1..positions.size { positions[i - 1] < positions[i] }
+}
+
 fn governing_row(links: [Link], n: Int, headings: [Int]) -> List<Int> {
+  proved require every i in 1..links.size { links[i - 1].context <= links[i].context }
+  claim is_rising(result)
+  claim every context: Int {
+    result.has(context) == links.any(link => link.context == context and reaches(link, n, headings))
+  }
+
   var found = List<Int>()
   for link in links {
     applies = link.context != n and (link.target == n or headings.has(link.target))
@@ -102,13 +140,42 @@ fn governing_row(links: [Link], n: Int, headings: [Int]) -> List<Int> {
 
 // The attachments in a changed text. None is left out, and one that can't be carried over is loose.
 pub fn carry(all: [Attachment], before: [TextRow], after: [TextRow]) -> List<Attachment> {
+  claim result.size == all.size
+  claim every n, now in result { have_same_words(all[n], now) }
+  claim every n, now in result {
+    is_carried(all[n].context, now.context, before, after)
+      and is_carried(all[n].target, now.target, before, after)
+  }
+
   all.map(it => Attachment {
     context: it.context.carried(before, after),
     target: it.target.carried(before, after),
   })
 }
 
+pub spec fn have_same_words(a: Attachment, b: Attachment) -> Bool {
+  a.context.words == b.context.words and a.target.words == b.target.words
+}
+
+// A row is followed if it occurs just once in each text, with the same words under the same
+// headings, and is otherwise lost.
+spec fn is_carried(was: End, now: End, before: [TextRow], after: [TextRow]) -> Bool {
+  n = was.find_in(before) else return now.at is none
+  is_sure = copies_of(before[n], before) == 1 and copies_of(before[n], after) == 1
+  if not is_sure { return now.at is none }
+  after.any(row => is_copy(row, before[n]) and row.spans.first()?.from == now.at)
+}
+
+spec fn copies_of(row: TextRow, rows: [TextRow]) -> Int { rows.count(it => is_copy(it, row)) }
+
+spec fn is_copy(a: TextRow, b: TextRow) -> Bool {
+  (a.words, a.section, a.is_heading) == (b.words, b.section, b.is_heading)
+}
+
 fn End.carried(self, before: [TextRow], after: [TextRow]) -> End {
+  claim result.words == @words
+  claim is_carried(self, result, before, after)
+
   lost = End { ..self, at: none }
   was = before[@find_in(before) else return lost]
   if before.count(row => are_alike(row, was)) != 1 { return lost }

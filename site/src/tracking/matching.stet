@@ -120,6 +120,12 @@ fn pair_unchanged(entries: [Entry], edition: [Requirement], twins: [(Int, Int)])
   var pairing = Pairing { ids: List.filled(edition.size, none) }
   in_force = twins.filter(((n, id)) => is_in_force_for(entries[id], edition[n]))
   ranked = surest_first(entries, edition, in_force)
+  prove every n, requirement in edition {
+    every id in 0..entries.size {
+      if is_unchanged(entries, id, requirement) { ranked.has((n, id)) }
+    }
+  }
+
   for done, (n, id) in ranked {
     invariant every at, given in pairing.ids {
       given is none or is_unchanged(entries, given, edition[at])
@@ -142,6 +148,8 @@ fn is_in_force_for(entry: Entry, requirement: Requirement) -> Bool {
 // Context tells twins apart. Where it can't, an identifier goes first to one that has no retired
 // identifier to come back to, and then to the one in its old place.
 fn surest_first(entries: [Entry], edition: [Requirement], pairs: [(Int, Int)]) -> List<(Int, Int)> {
+  claim is_permutation(result, pairs)
+
   retired = Set.of(entries.filter(it => it.is_retired).map(it => key_with_context(it.requirement)))
   can_come_back = edition.map(it => retired.has(key_with_context(it)))
   in_place = ids_by_place(entries, edition)

@@ -79,6 +79,15 @@ pub fn gather(
     }
   }
 
+  // However a row is split, each of its pieces has all of its context.
+  claim if analysis.are_counted(findings) {
+    every at, finding in findings {
+      every n in 0..finding.pieces.size {
+        has_context(rows, governing[at], result[finding.offset + n])
+      }
+    }
+  }
+
   findings.flat_map(finding => {
     context = governing[finding.index].map(n => rows[n])
     finding.pieces.map(piece => requirement_of(source, finding, piece, context))
@@ -96,6 +105,15 @@ pub spec fn points_to(source: Str, chosen: [Word], requirement: Requirement) -> 
   opaque
   quoting.spells(source, chosen, requirement.wording)
     and quoting.marks_exactly(source, chosen, requirement.spans)
+}
+
+// Its context has the words and the positions of just the chosen rows, in their order.
+spec fn has_context(rows: [TextRow], chosen: [Int], requirement: Requirement) -> Bool {
+  requirement.context.size == chosen.size
+    and requirement.context_spans.size == chosen.size
+    and every i, n in chosen {
+      requirement.context[i] == rows[n].words and requirement.context_spans[i] == rows[n].spans
+    }
 }
 
 fn requirement_of(source: Str, finding: Finding, piece: Piece, context: [TextRow]) -> Requirement {

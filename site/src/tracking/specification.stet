@@ -42,6 +42,27 @@ pub type Specification {
   claim every method {
     if agrees(old @issued, old @identifiers.entries) { agrees(@issued, @identifiers.entries) }
   }
+  // Only the engineer takes an attachment away, or moves it to other words.
+  claim every method except [detach, point, discard_draft, set_draft] {
+    keeps_attachments(attached_in(old @draft, old @issued), attached_in(@draft, @issued))
+  }
+
+// The attachments that the next edition would have.
+spec fn attached_in(draft: read Draft?, issued: [Edition]) -> [Attachment] {
+  if draft is some(it) { return it.attachments }
+  last = issued.last() else return []
+  last.attachments
+}
+
+spec fn keeps_attachments(before: [Attachment], after: [Attachment]) -> Bool {
+  after.size >= before.size
+    and every was in before { after.any(now => attachments.have_same_words(was, now)) }
+}
+
+// Every one is still there, other than a single one like `gone`.
+spec fn keeps_all_but(gone: Attachment, before: [Attachment], after: [Attachment]) -> Bool {
+  after.size >= before.size - 1 and every was in before { was == gone or after.has(was) }
+}
 
 // The identifiers in force are just those of the last edition, and stand for the same requirements.
 spec fn agrees(issued: [Edition], entries: [Entry]) -> Bool {
@@ -148,6 +169,9 @@ pub fn Specification.choose(edit self, split: Str, choice: Bool?) {
 }
 
 pub fn Specification.attach(edit self, attachment: Attachment) {
+  claim @working_draft().attachments.has(attachment)
+  claim every was in (old @working_draft()).attachments { @working_draft().attachments.has(was) }
+
   draft = @working_draft()
   if draft.attachments.has(attachment) { return }
   @set_draft(Draft { ..draft, attachments: attachments.in_order(draft.attachments + [attachment]) })
@@ -156,6 +180,9 @@ pub fn Specification.attach(edit self, attachment: Attachment) {
 // Puts `now` in the place of a loose attachment. If it still lacks a row, it may look just like
 // another that's meant for a different one, so both are kept.
 pub fn Specification.point(edit self, was: Attachment, now: Attachment) {
+  claim @working_draft().attachments.has(now)
+    and keeps_all_but(was, (old @working_draft()).attachments, @working_draft().attachments)
+
   var draft = @working_draft()
   lacks_row = now.context.at is none or now.target.at is none
   if lacks_row and draft.attachments.find(was) is some(n) {
@@ -169,6 +196,8 @@ pub fn Specification.point(edit self, was: Attachment, now: Attachment) {
 
 // Removes an attachment, or drops one that's loose.
 pub fn Specification.detach(edit self, attachment: Attachment) {
+  claim keeps_all_but(attachment, (old @working_draft()).attachments, @working_draft().attachments)
+
   var draft = @working_draft()
   _ = draft.attachments.remove(draft.attachments.find(attachment) else return)
   @set_draft(draft)
@@ -199,6 +228,11 @@ pub fn Specification.issue(edit self) {
   claim @issued.size == old @issued.size
     or (@issued.last() is some(it) and is_edition_of(it, old @working_draft()))
 
+  // No attachment of an edition is loose as it's issued.
+  claim if @issued.size != old @issued.size and @issued.last() is some(edition) {
+    every it in edition.attachments { it.link_in(text_rows.read(edition.text)) is not none }
+  }
+
   draft = @working_draft()
   if has_loose(draft) { return }
   found = found_in(draft)
@@ -209,7 +243,9 @@ pub fn Specification.issue(edit self) {
 }
 
 fn has_loose(draft: Draft) -> Bool {
-  not attachments.loose(draft.attachments, text_rows.read(draft.text)).is_empty()
+  if draft.attachments.is_empty() { return false }
+  rows = text_rows.read(draft.text)
+  draft.attachments.any(it => it.link_in(rows) is none)
 }
 
 fn found_in(draft: Draft) -> List<Requirement> {

@@ -52,7 +52,12 @@ pub view BreakdownView() {
     if @shown.is_empty() { <p class="empty">"This stage found nothing."</p> }
     <div>
       for finding in @shown row_height 120 {
-        <Row finding={finding} traces={edit @traces} governs={@lit_rows.has(finding.index)} on.attach={@being_attached = finding.index}/>
+        <Row
+          finding={finding}
+          traces={edit @traces}
+          governs={@lit_rows.has(finding.index)}
+          on.attach={@being_attached = finding.index}
+        />
       }
     </div>
   </div>
