@@ -6,6 +6,11 @@ A web page that breaks a customer's specification into single numbered obligatio
     stet prove          # proves the claims
     stet test           # runs the tests; the page tests need Chromium
 
+## Open questions
+
+- Should a loose attachment come back by itself if a later edit restores its rows? For now it doesn't, since it's loose until the engineer acts. So after pasting the wrong text, discard the draft. A first draft can't be discarded, and each attachment has to be pointed again.
+- Are the numbers of a list's items, such as "1)", clause numbers? For now they are, so context leaves them out and renumbering them lapses nothing. Bullets and letters stay.
+
 ## Using it
 
 1. **Paste** English prose, open a text file, or press *Try a sample*.
@@ -50,7 +55,7 @@ Below, a requirement's *sentence* is all that's outside any list, along with its
 - Proved of the final requirements: each has every condition of its sentence that comes before the first binding word. It goes without a later one only if it has another in its place, has a binding word after it, or was cut off before the duty that the condition opens ("and, if hot, open"), or before a later clause in which the condition comes between the "and" and the binding word. It goes without a negation only if it has a binding word after it, or was cut off before it. Nothing in a list's item frees it from the lead-in, or from words after the list. If it has a condition, it has any negation just before that, as in "never when idle", and any other word there that was found to modify it, as in "other than when idle" and "5 ms after reset".
 - Proved of each split: each item of a list gets every word around the list. Within a sentence, a condition only takes another's place if it's in the piece's own duty, and only a clause with its own binding word starts afresh. A condition that opens a duty goes to the later duties of the same "shall", and one that opens a clause goes to the later clauses. Any phrase between commas after "and" or "but" has to be kept as a condition is.
 - Only tested: telling the kinds of condition apart, that the words after a condition's first go with it, that an "and" inside a condition isn't cut, and that "shall not A and B", "only A and B", "other than A and B" and a list of conditions stay whole. So is that a split starts switched off if it would share the condition of a closing prohibition, as in "shall log and shall not restart unless asked".
-- Limits: a condition doesn't carry from another sentence or a heading by itself. In "If hot, the unit shall halt. It shall log the fault.", the second has none, though it would with "also" or "then". Nor does the heading "In safe mode" carry, or a later "Exception: …". Two conditions that say when are taken to be rivals, so "log the fault during boot and halt if the key is held" gives each duty one. An "and" is taken to be inside an "if" if a plural or a verb such as "misses" suggests it, and the "if" isn't repeated. So "halt if tasks overrun and miss the tick when busy" stays whole, but with a second "if" it's split.
+- Limits: a condition doesn't carry from another sentence or a heading by itself. In "If hot, the unit shall halt. It shall log the fault.", the second has none, though it would with "also" or "then". Nor does the heading "In safe mode" carry, or a later "Exception: …". Those have to be attached as context. Two conditions that say when are taken to be rivals, so "log the fault during boot and halt if the key is held" gives each duty one. An "and" is taken to be inside an "if" if a plural or a verb such as "misses" suggests it, and the "if" isn't repeated. So "halt if tasks overrun and miss the tick when busy" stays whole, but with a second "if" it's split.
 
 **A closing phrase with "on" or "at" is never taken from a bare duty unasked.** If the last duty or object has such a phrase, and an earlier one has neither such a phrase nor a condition of its own, the split starts switched off and says why, even if "shall" is repeated. Switched on, the phrase stays with the last. So "stop the motor and apply the brake on an emergency stop signal" stays whole, and "stop the motor on overcurrent and apply the brake on overspeed" gives two.
 - Only tested: all of this, on drawn sentences too.
@@ -102,15 +107,24 @@ Below, a requirement's *sentence* is all that's outside any list, along with its
 - Limits: the word has to be among the objects, so one in a subject, a condition, brackets or a list's lead-in doesn't count. Nor does "listing faults", which has no article. Switched on, a word in a later object shares nothing, so its last items become objects, and one in the first object goes to every piece even if the objects were separate. The older rules come first. So "the log using the key and the image using the token" gives each its own, a last item that looks like a verb is read as a duty unless the first does too ("including start and halt"), and a split that was in doubt for a closing limit, an order or a word such as "both" gives that reason.
 
 **However the switches are set, a requirement has all of its context, which points to its exact source words.** A *row* is a heading, or a sentence with any list. A requirement's context is the whole of each other row that's attached to its own row or to a heading above it, each once, in the text's order. That's the customer's words on one line, without clause numbers or skipped page lines. It isn't passed on from row to row, and nothing is attached by itself.
+- Proved: a row's words are the source's text at each of its words' places, spaces and capitals aside, and its positions take in just those words. The rows that govern another are just those above, each once and in order. Every piece of a row has the words and the positions of just those rows, and an edition is issued with them.
+- Only tested: finding rows and the headings above them, which words are clause numbers, finding the rows that an attachment stands for, and what's shown, lit up and exported. Drawn sessions are compared with a plain model.
+- Limits: a Markdown title stands for the whole text. A title or a heading with no number or level only stands for what comes before the next heading, and the dialog says how many requirements each is over. A heading with no words can't be used.
 
 **A row that may govern others is marked until it's attached.** That's a heading, or a sentence with no binding word, that has a word that's read as a condition, or "apply", "applies" or "exception". A mark holds nothing up.
+- Only tested: all of this.
+- Limits: the rule goes by those words alone. It misses "Day mode follows", "Maintenance only", "Exceptions", "not applicable" and a limit such as "within 5 ms", and it marks "The lamp is off during boot" and "Paint is hard to apply". A row that binds anywhere is never marked, even if the next "It shall…" depends on it. Nor is a sentence such as "This does not apply during boot" or "These apply only in flight" straight after one that binds, since it's read as part of that row. A row that's attached once loses its mark, even if it governs more. One that only has others attached to it, or whose attachments are all loose, keeps it.
 
 **No edition is issued without an attachment that the engineer made, and none moves to other words unasked.** Only removing it, dropping it or discarding its draft takes one away. When the text changes, an attachment carries over if each of its rows occurs exactly once with the same words under the same headings, in both the old text and the new. Any other is loose. It gives no context, and issuing is refused until it's pointed at rows of the new text or dropped.
+- Proved: whatever else is done to a specification, each attachment is still there with the same words, and there are no fewer. Removing or pointing one leaves the others. An edition is issued with just its draft's attachments, and none of them is loose. Carrying one over follows a row just when it occurs once in each text, and then to the same words under the same headings.
+- Only tested: that pasting carries them over between the right two texts, that clause numbers, line wraps and page breaks make no difference, that discarding restores the issued ones, and reloads and backups.
+- Limits: any change to the text, even in a draft, loosens the attachments of a row that has a twin. So does a wrap that makes the text read as other rows, such as "These apply only in" before a line that starts with a capital, where the first line is taken for a heading. A loose attachment keeps whichever of its rows did carry over, and either can be pointed elsewhere. One also comes loose if a newer version of the page cuts its rows differently.
 
 **A retired identifier is never given to a different requirement, and an unchanged requirement keeps its own.** So does one whose context alone changes, though its result lapses. Where a heading has one wording twice, each keeps the identifier that had its context, and a retired identifier only comes back with the same context.
-- Proved: whatever is done to a specification, a retired identifier can come back only for the very same wording under the same heading, and an issued edition never changes. No two requirements of an edition are given the same identifier. A row of the checklist is passed only if a pass was recorded for its present wording and heading.
-- Proved: a requirement with the same wording under the same heading keeps its identifier in the next edition, whatever matches the engineer overrules. If a heading has one wording twice, the twins may change places. That rests on the identifiers in force being just those of the last edition. Nothing that's done to a specification upsets that, and a backup in which it isn't so is refused, but what's already in the browser's storage is trusted.
-- Only tested: that the same sentence gives the same wording again, that a requirement which moves to another heading keeps its identifier, which rewordings count as the same requirement, and saving, backups and all that the page draws.
+- Proved: whatever is done to a specification, a retired identifier can come back only for the very same wording under the same heading with the same context, and an issued edition never changes. No two requirements of an edition are given the same identifier. A row of the checklist is passed only if a pass was recorded for its present wording, heading and context.
+- Proved: a requirement with the same wording under the same heading keeps its identifier in the next edition, whatever its context is and whatever matches the engineer overrules. If a heading has one wording twice, the proof lets the twins change places. That rests on the identifiers in force being just those of the last edition. Nothing that's done to a specification upsets that, and a backup in which it isn't so is refused, but what's already in the browser's storage is trusted.
+- Only tested: that twins are told apart by their context, that the same sentence gives the same wording again, that a requirement which moves to another heading keeps its identifier, which rewordings count as the same requirement, and saving, backups and all that the page draws.
+- A twin whose context changed keeps the identifier whose context has the most rows in common with its own, or else the one in its old place. A requirement that gets the context of a retired twin keeps its own identifier, unless another twin can have that. Overruling a match for a twin leaves those with other context alone, and has to be done again if its context changes.
 - A rewording with a different subject is only proposed if it looks like a renaming: no requirement of the new edition has the old subject, and none of the last edition had the new one. Articles, capitals, conditions and a "no" aren't part of a subject, and "it" or "they" matches any. *It's a rewording of…* still joins any two. This is only tested, on drawn editions too.
 - Limits: a match across a negation stands, so "shall open" passes its identifier to "shall not open" unless that's overruled, and the result lapses. "It shall stop" under one heading is always one requirement, whatever "it" is. A subject is the words before the binding word, so "each task" isn't "every task". If the fan's only requirement gives way to a like one about a new pump, that looks like a renaming. A condition with no comma or article after it is taken for part of the subject, as in "if hot channel A shall", and so is a phrase that isn't known for one, as in "the monitor on overcurrent shall". Of a series of subjects, only what follows the last comma counts.
 - A requirement's *heading* is all the headings that it's under, as in "Fan › Timing", going by their numbers or their Markdown levels. One with neither is under the last numbered one, and the document's title is left out. So renaming a chapter lapses the results under it. Finding them is only tested, and so is that a result outlasts a newer version of the page naming the same headings differently.
@@ -120,10 +134,10 @@ Below, a requirement's *sentence* is all that's outside any list, along with its
 
 | In site/src | |
 |-|-|
-| reading/ | Text into words, roles, page headers, lists, passages, headings, kinds of condition, limits and vague timing |
+| reading/ | Text into words, roles, page headers, lists, passages, rows, headings, kinds of condition, limits and vague timing |
 | splitting/ | Finding asides, openers, examples, descriptions, exclusions, closing phrases and subjects, the proposals, and forks.stet and audit.stet, which decide. promises.stet says what's proved of one split, and guarantees.stet of the final pieces |
-| tracking/ | The register, matching by wording and subject, editions, the checklist and exports |
+| tracking/ | Attachments, the register, matching by wording and subject, editions, the checklist and exports |
 | analysis.stet, highlights.stet | Running the stages, and coloring what they found |
 | desk.stet, views/ | The page's state, and its views |
 
-The page uses Stet's look, data_table, diff_view, uploads, icons, dialog, toasts, tabs and menus. It leaves out panes, since each sentence has to stay level with its requirements, and tooltips and shortcuts, since every control has a visible label and there are few commands.
+The page uses Stet's look, data_table, diff_view, uploads, icons, dialog, combobox, toasts, tabs and menus. A row's attachments are a plain list and not a MultiSelect, which would put a field under every row. It leaves out panes, since each sentence has to stay level with its requirements, and tooltips and shortcuts, since every control has a visible label and there are few commands.
