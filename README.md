@@ -107,7 +107,7 @@ Below, a requirement's *sentence* is all that's outside any list, along with its
 - Limits: the word has to be among the objects, so one in a subject, a condition, brackets or a list's lead-in doesn't count. Nor does "listing faults", which has no article. Switched on, a word in a later object shares nothing, so its last items become objects, and one in the first object goes to every piece even if the objects were separate. The older rules come first. So "the log using the key and the image using the token" gives each its own, a last item that looks like a verb is read as a duty unless the first does too ("including start and halt"), and a split that was in doubt for a closing limit, an order or a word such as "both" gives that reason.
 
 **However the switches are set, a requirement has all of its context, which points to its exact source words.** A *row* is a heading, or a sentence with any list. A requirement's context is the whole of each other row that's attached to its own row or to a heading above it, each once, in the text's order. That's the customer's words on one line, without clause numbers or skipped page lines. It isn't passed on from row to row, and nothing is attached by itself.
-- Proved: a row's words are the source's text at each of its words' places, spaces and capitals aside, and its positions take in just those words. The rows that govern another are just those above, each once and in order. Every piece of a row has the words and the positions of just those rows, and an edition is issued with them.
+- Proved: a row's words are the source's text at each of its words' places, spaces and capitals aside, and its positions take in just those words. The rows that govern another are just those that are attached to it or to one of its headings, other than itself, each once and in order. Every piece of a row has the words and the positions of just those rows, and an edition is issued with them.
 - Only tested: finding rows and the headings above them, which words are clause numbers, finding the rows that an attachment stands for, and what's shown, lit up and exported. Drawn sessions are compared with a plain model.
 - Limits: a Markdown title stands for the whole text. A title or a heading with no number or level only stands for what comes before the next heading, and the dialog says how many requirements each is over. A heading with no words can't be used.
 

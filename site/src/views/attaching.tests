@@ -60,6 +60,19 @@ test "the dialog closes if another tab changes the text" {
   expect contexts(tab) == [""]
 }
 
+test "nothing breaks if another tab cuts away the rows that are attached, pinned and asked about" {
+  tab = pasted("It shall spin. It is day. It is dry. It shall hum.")
+  attach(tab, "It is day.", "hum")
+  tab.click("Trace REQ-002")
+  tab.click("Attach “It is dry.” to…")
+  other = open_tab("/")
+  other.click("Edit text")
+  other.type("The customer’s text", "It shall spin.")
+  other.click("Break it down")
+  expect becomes_true(5s, () => tab.is_visible("1 loose attachment"))
+  expect listed(tab) == ["REQ-001 It shall spin."] and tab.count(css("dialog, .governing")) == 0
+}
+
 test "two tabs can attach rows of the same text" {
   tab = pasted("It is day. It is dry. It shall hum.")
   other = open_tab("/")

@@ -60,6 +60,11 @@ test "a first draft's attachments come loose too" {
   expect tab.is_visible("1 loose attachment") and tab.is_disabled("Issue edition 1")
 }
 
+test "clicking about at random with a loose attachment breaks nothing" {
+  set_time_limit(120s)
+  expect with_loose().run_random_steps(40) succeeds
+}
+
 test "the list and its dialog fit a phone" {
   tab = with_loose()
   tab.resize(390, 800)
