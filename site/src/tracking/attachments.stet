@@ -103,8 +103,19 @@ pub fn governing(all: [Attachment], rows: [TextRow]) -> List<List<Int>> {
 
   claim every found in result { is_rising(found) }
 
-  links = all.filter_map(it => it.link_in(rows)).sorted_by(link => link.context)
+  links = links_in_order(all, rows)
   List.filled_by(rows.size, n => governing_row(links, n, rows[n].headings))
+}
+
+fn links_in_order(all: [Attachment], rows: [TextRow]) -> List<Link> {
+  claim every link in result { all.any(it => it.link_in(rows) == link) }
+  claim every it in all {
+    if it.link_in(rows) is some(link) { result.has(link) }
+  }
+
+  claim every i in 1..result.size { result[i - 1].context <= result[i].context }
+
+  all.filter_map(it => it.link_in(rows)).sorted_by(link => link.context)
 }
 
 // Whether an attachment makes one row context for the requirements of another.
