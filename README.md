@@ -6,11 +6,6 @@ A web page that breaks a customer's specification into single numbered obligatio
     stet prove          # proves the claims
     stet test           # runs the tests; the page tests need Chromium
 
-## Open questions
-
-- Should a loose attachment come back by itself if a later edit restores its rows? For now it doesn't, since it's loose until the engineer acts. So after pasting the wrong text, discard the draft. A first draft can't be discarded, and each attachment has to be pointed again.
-- Are the numbers of a list's items, such as "1)", clause numbers? For now they are, so context leaves them out and renumbering them lapses nothing. Bullets and letters stay.
-
 ## Using it
 
 1. **Paste** English prose, open a text file, or press *Try a sample*.
@@ -19,6 +14,7 @@ A web page that breaks a customer's specification into single numbered obligatio
 4. **Issue the edition.** That fixes its identifiers. Until then it's a draft, and uses none up.
 5. **Work through the checklist.** Pass or fail each requirement, and export a spreadsheet, Markdown, or the timing questions for the customer.
 6. **Paste a revision.** *Changes* shows what becomes of each identifier, and lets you overrule a match before you issue it. A result lapses if its requirement is reworded, moves to another heading or has its context changed. An attachment that can't be carried over is *loose*, and has to be pointed at the new text or dropped first.
+7. **Take back an edition** that was issued by mistake. While there's no draft, *Take back edition N* asks, and then turns the newest into the draft again, under the same number. Meanwhile the checklist and the exports are those of the edition before.
 
 If a newer version of the page breaks an issued text down differently, the issued edition and its checklist stay as they were, and the new breakdown appears as the next draft.
 
@@ -109,7 +105,7 @@ Below, a requirement's *sentence* is all that's outside any list, along with its
 **However the switches are set, a requirement has all of its context, which points to its exact source words.** A *row* is a heading, or a sentence with any list. A requirement's context is the whole of each other row that's attached to its own row or to a heading above it, each once, in the text's order. That's the customer's words on one line, without clause numbers or skipped page lines. It isn't passed on from row to row, and nothing is attached by itself.
 - Proved: a row's words are the source's text at each of its words' places, spaces and capitals aside, and its positions take in just those words. The rows that govern another are just those that are attached to it or to one of its headings, other than itself, each once and in order. Every piece of a row has the words and the positions of just those rows, and an edition is issued with them.
 - Only tested: finding rows and the headings above them, which words are clause numbers, finding the rows that an attachment stands for, and what's shown, lit up and exported. Drawn sessions are compared with a plain model.
-- Limits: a Markdown title stands for the whole text. A title or a heading with no number or level only stands for what comes before the next heading, and the dialog says how many requirements each is over. A heading with no words can't be used.
+- Limits: a Markdown title stands for the whole text. A title or a heading with no number or level only stands for what comes before the next heading, and the dialog says how many requirements each is over. A heading with no words can't be used. The numbers of a list's items, such as "1)", count as clause numbers, so context leaves them out and renumbering them lapses nothing. Bullets and letters stay.
 
 **A row that may govern others is marked until it's attached.** That's a heading, or a sentence with no binding word, that has a word that's read as a condition, or "apply", "applies" or "exception". A mark holds nothing up.
 - Only tested: all of this.
@@ -118,7 +114,7 @@ Below, a requirement's *sentence* is all that's outside any list, along with its
 **No edition is issued without an attachment that the engineer made, and none moves to other words unasked.** Only removing it, dropping it or discarding its draft takes one away. When the text changes, an attachment carries over if each of its rows occurs exactly once with the same words under the same headings, in both the old text and the new. Any other is loose. It gives no context, and issuing is refused until it's pointed at rows of the new text or dropped.
 - Proved: whatever else is done to a specification, each attachment is still there with the same words, and there are no fewer. Removing or pointing one leaves the others. An edition is issued with just its draft's attachments, and none of them is loose. Carrying one over follows a row just when it occurs once in each text, and then to the same words under the same headings.
 - Only tested: that pasting carries them over between the right two texts, that clause numbers, line wraps and page breaks make no difference, that discarding restores the issued ones, and reloads and backups.
-- Limits: any change to the text, even in a draft, loosens the attachments of a row that has a twin. So does a wrap that makes the text read as other rows, such as "These apply only in" before a line that starts with a capital, where the first line is taken for a heading. A loose attachment keeps whichever of its rows did carry over, and either can be pointed elsewhere. One also comes loose if a newer version of the page cuts its rows differently.
+- Limits: any change to the text, even in a draft, loosens the attachments of a row that has a twin. So does a wrap that makes the text read as other rows, such as "These apply only in" before a line that starts with a capital, where the first line is taken for a heading. A loose attachment keeps whichever of its rows did carry over, and either can be pointed elsewhere. One also comes loose if a newer version of the page cuts its rows differently. It stays loose until the engineer acts, even if a later edit restores its rows. So after pasting the wrong text, discard the draft. A first draft can't be discarded, and each attachment has to be pointed again.
 
 **A retired identifier is never given to a different requirement, and an unchanged requirement keeps its own.** So does one whose context alone changes, though its result lapses. Where a heading has one wording twice, each keeps the identifier that had its context, and a retired identifier only comes back with the same context.
 - Proved: whatever is done to a specification, a retired identifier can come back only for the very same wording under the same heading with the same context, and an issued edition never changes. No two requirements of an edition are given the same identifier. A row of the checklist is passed only if a pass was recorded for its present wording, heading and context.
@@ -129,6 +125,9 @@ Below, a requirement's *sentence* is all that's outside any list, along with its
 - Limits: a match across a negation stands, so "shall open" passes its identifier to "shall not open" unless that's overruled, and the result lapses. "It shall stop" under one heading is always one requirement, whatever "it" is. A subject is the words before the binding word, so "each task" isn't "every task". If the fan's only requirement gives way to a like one about a new pump, that looks like a renaming. A condition with no comma or article after it is taken for part of the subject, as in "if hot channel A shall", and so is a phrase that isn't known for one, as in "the monitor on overcurrent shall". Of a series of subjects, only what follows the last comma counts.
 - A requirement's *heading* is all the headings that it's under, as in "Fan › Timing", going by their numbers or their Markdown levels. One with neither is under the last numbered one, and the document's title is left out. So renaming a chapter lapses the results under it. Finding them is only tested, and so is that a result outlasts a newer version of the page naming the same headings differently.
 - The rule is about one saved specification. A restored backup is a separate copy that numbers on from where it was made, and if two tabs save at the same instant, the later save wins.
+
+**Taking an edition back changes no edition before it, and issuing it again untouched gives the very same checklist.** The draft has the edition's text, switches, attachments and overruled matches. The identifiers of the edition before are in force again, and no result or note is erased. An identifier that only the taken-back edition had may be in somebody's spreadsheet already, so it's retired, and isn't given to a different requirement.
+- Limits: such an identifier only comes back for the same wording, heading and context, as any retired one does. So if a requirement was new in that edition, and the draft rewords it, splits it or changes its context, it gets a new identifier, and its result and note stay with the old one. In a first edition, every requirement is new. An edition that a newer version of the page breaks down differently already has a draft, so it can't be taken back.
 
 ## The code
 
