@@ -3,6 +3,7 @@
 import json { Json }
 import ../splitting/breakdown { Choices }
 import ./attachments { Attachment }
+import ./matching { Rulings }
 import ./requirements { Requirement }
 
 pub data Numbered is Json { key id: Int, requirement: Requirement }
@@ -10,6 +11,8 @@ pub data Numbered is Json { key id: Int, requirement: Requirement }
 pub data Edition is Json {
   text: Text = "",
   choices: Choices = Map(),
+  // It's none in an edition that was issued before these were kept.
+  rulings: Rulings? = none,
   attachments: List<Attachment> = [],
   items: List<Numbered> = [],
 }

@@ -8,6 +8,17 @@ pub fn drafted(text: Str) -> Specification {
   kept
 }
 
+// Each text has been issued in turn.
+pub fn after(texts: [Str]) -> Specification {
+  var kept = Specification()
+  for text in texts {
+    kept.paste(text)
+    kept.issue()
+  }
+
+  kept
+}
+
 // `context` and `target` are positions among the rows of the working draft.
 pub fn between(kept: Specification, context: Int, target: Int) -> Attachment {
   rows = text_rows.read(kept.working_draft().text)

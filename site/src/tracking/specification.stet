@@ -29,12 +29,12 @@ pub type Specification {
   pub readonly issued: List<Edition> = [],
   pub readonly identifiers: Register = Register(),
 }
-  // Nothing that can be done to a specification gives a retired identifier to another requirement,
-  // or alters an edition that has been issued.
+  // Nothing that can be done to a specification gives a retired identifier to another requirement.
   claim every method {
     register.keeps_retired(old @identifiers.entries, @identifiers.entries)
   }
-  claim every method {
+  // An edition that has been issued is never altered, though the newest can be taken back.
+  claim every method except [take_back] {
     every n, edition in old @issued { n < @issued.size and identical(@issued[n], edition) }
   }
   // This isn't asked of what's read from storage, so that nothing that was saved becomes
@@ -242,6 +242,25 @@ pub fn Specification.issue(edit self) {
   @draft = none
 }
 
+// Turns the newest edition into the draft again. It does nothing while there's a draft, or if a
+// backup was edited so that the edition before can't have its identifiers back.
+pub fn Specification.take_back(edit self) {
+  claim identical(self, old self) or identical(@issued[..], (old @issued)[..old @issued.size - 1])
+
+  last = copy @issued.last() else return
+  if @has_more_to_issue(found_in(@as_issued())) { return }
+  before = @issued[..@issued.size - 1].last_items(1).flat_map(edition => edition.items)
+  @identifiers = with_in_force(copy @identifiers, before) else return
+  @draft = Draft { ..@as_issued(), rulings: last.rulings else Map() }
+  _ = @issued.pop()
+}
+
+// Every other identifier is retired and not freed, since it may have been exported or tested.
+fn with_in_force(take identifiers: Register, items: [Numbered]) -> Register? {
+  ids = identifiers.issue(items.map(item => item.requirement), items.map(item => some(item.id)))
+  if ids == items.map(item => item.id) { identifiers } else { none }
+}
+
 fn has_loose(draft: Draft) -> Bool {
   if draft.attachments.is_empty() { return false }
   rows = text_rows.read(draft.text)
@@ -311,5 +330,11 @@ fn number(edit identifiers: Register, draft: Draft, found: [Requirement]) -> Edi
   proposed = matching.propose(identifiers.entries, found, draft.rulings)
   ids = identifiers.issue(found, proposed)
   items = List.filled_by(found.size, n => Numbered { id: ids[n], requirement: found[n] })
-  Edition { text: draft.text, choices: draft.choices, attachments: draft.attachments, items }
+  Edition {
+    text: draft.text,
+    choices: draft.choices,
+    rulings: draft.rulings,
+    attachments: draft.attachments,
+    items,
+  }
 }

@@ -1,15 +1,5 @@
 import ../reading/span { Span }
-import ./helpers { attach, between, drafted, loose_in }
-
-fn after(texts: [Str]) -> Specification {
-  var kept = Specification()
-  for text in texts {
-    kept.paste(text)
-    kept.issue()
-  }
-
-  kept
-}
+import ./helpers { after, attach, between, drafted, loose_in }
 
 fn last_changes(kept: Specification) -> List<Text> {
   last = kept.issued.size - 1

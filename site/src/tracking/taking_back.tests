@@ -1,0 +1,87 @@
+import json
+import ../analysis
+import ./checklist
+import ./helpers { after, attach, drafted }
+import ./specification { Specification, from_backup }
+
+fn ids(kept: Specification) -> List<Int> { kept.in_force().map(item => item.id) }
+
+fn results(kept: Specification) -> List<Text> {
+  checklist.rows(kept.in_force(), kept.log)
+    .map(row => "{row.id} {row.status.name} {row.note}".trim())
+}
+
+fn pass_all(edit kept: Specification) {
+  for row in checklist.rows(kept.in_force(), kept.log) { kept.log.mark(row, :passed) }
+}
+
+test "taking an edition back gives the draft that it was issued from" {
+  text = "It is day. It shall log the task and halt. The horn shall sound."
+  var kept = after(["The lamp shall glow."])
+  kept.paste(text)
+  kept.choose(analysis.analyze(text, Map())[1].splits[0].key, false)
+  attach(edit kept, 0, 1)
+  kept.rule("The horn shall sound.", 0)
+  before = copy kept
+  kept.issue()
+  kept.take_back()
+  (was, now) = (before.working_draft(), kept.working_draft())
+  expect (now.text, now.choices, now.attachments, now.rulings)
+    == (was.text, was.choices, was.attachments, was.rulings)
+  expect kept.issued == before.issued
+  expect from_backup(json.encode(kept)) == kept
+}
+
+test "nothing is taken back while there's a draft, or no edition" {
+  var revised = after(["It shall spin."])
+  revised.paste("It shall hum.")
+  before = each(Specification(), drafted("It shall spin."), revised)
+  var kept = copy before
+  kept.take_back()
+  expect kept == before
+}
+
+test "an identifier that was taken back only returns for its own requirement, with its result" {
+  var kept = after(["The fan shall run.", "The fan shall run. The lamp shall glow."])
+  pass_all(edit kept)
+  kept.log.notes[1] = "bright"
+  kept.take_back()
+  if each(true, false) { kept.discard_draft() }
+  kept.paste("The fan shall run. The door shall lock.")
+  kept.issue()
+  expect results(kept) == ["0 passed", "2 untested"]
+  kept.paste("The fan shall run. The door shall lock. The lamp shall glow.")
+  kept.issue()
+  expect results(kept) == ["0 passed", "2 untested", "1 passed bright"]
+}
+
+test "a first edition's identifiers aren't given to the text that replaces it" {
+  var kept = after(["The fan shall run. The lamp shall glow."])
+  kept.take_back()
+  kept.paste("The door shall lock. The lamp shall glow.")
+  kept.issue()
+  expect ids(kept) == [2, 1] and kept.issued.size == 1
+}
+
+test "editions are taken back in turn, and what each retired is in force again" {
+  (fan, lamp) = ("The fan shall start in 5 ms.", "The lamp shall glow.")
+  var kept = after(["{fan} {lamp}", fan.replace("5", "8"), "{lamp} The door shall lock."])
+  for expected in [[0][..], [0, 1][..]] {
+    kept.take_back()
+    kept.discard_draft()
+    expect ids(kept) == expected
+  }
+
+  expect kept.issued == after(["{fan} {lamp}"]).issued
+  kept.paste("{fan} The lamp shall glow red. The horn shall sound.")
+  kept.issue()
+  expect ids(kept) == [0, 1, 3]
+}
+
+test "an edition isn't taken back if the one before doesn't fit the register" {
+  backup = json.encode(after(["It shall spin. It shall hum.", "It shall glow."]))
+  before = from_backup(backup.replace(`"id":1`, `"id":0`)) else panic("the last edition is sound")
+  var kept = copy before
+  kept.take_back()
+  expect kept == before
+}
