@@ -113,6 +113,20 @@ pub fn propose(entries: [Entry], edition: [Requirement], rulings: Rulings) -> Li
   pairing.ids
 }
 
+// Whether identifiers that weren't proposed here keep the rules that a proposal does.
+pub fn is_sound(entries: [Entry], edition: [Requirement], ids: [Int?]) -> Bool {
+  require ids.size == edition.size
+  claim result == (is_one_each(ids) and keeps_unchanged(entries, edition, ids))
+
+  given = ids.filter_map(id => id)
+  if Set.of(given).size != given.size { return false }
+  twins = with_same_wording(entries, edition)
+  unchanged = twins.filter(((n, id)) => is_in_force_for(entries[id], edition[n]))
+  kept = unchanged.filter(((n, id)) => ids[n] == id)
+  (places, kept_ids) = (Set.of(kept.map(((n, _)) => n)), Set.of(kept.map(((_, id)) => id)))
+  unchanged.all(((n, id)) => places.has(n) or kept_ids.has(id))
+}
+
 fn pair_unchanged(entries: [Entry], edition: [Requirement], twins: [(Int, Int)]) -> Pairing {
   proved require has_every_twin(entries, edition, twins)
   claim keeps_unchanged(entries, edition, result.ids)

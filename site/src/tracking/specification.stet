@@ -20,6 +20,9 @@ pub data Draft is Json {
   choices: Choices = Map(),
   rulings: Rulings = Map(),
   attachments: List<Attachment> = [],
+  // The requirements of the edition that it was, if that was taken back, until a match is
+  // overruled.
+  taken_back: List<Numbered> = [],
 }
 
 pub type Specification {
@@ -133,7 +136,7 @@ fn Specification.as_issued(self) -> Draft {
 }
 
 fn Specification.set_draft(edit self, draft: Draft) {
-  @draft = if draft == @as_issued() { none } else { draft }
+  @draft = if (Draft { ..draft, taken_back: [] }) == @as_issued() { none } else { draft }
 }
 
 pub fn Specification.paste(edit self, text: Str) {
@@ -212,6 +215,7 @@ pub fn Specification.rule(edit self, key: Str, id: Int?) {
   var draft = @working_draft()
   draft.rulings.retain((_, other) => other is none or other != id)
   draft.rulings[key] = id
+  draft.taken_back = []
   @draft = draft
 }
 
@@ -251,7 +255,7 @@ pub fn Specification.take_back(edit self) {
   if @has_more_to_issue(found_in(@as_issued())) { return }
   before = @issued[..@issued.size - 1].last_items(1).flat_map(edition => edition.items)
   @identifiers = with_in_force(copy @identifiers, before) else return
-  @draft = Draft { ..@as_issued(), rulings: last.rulings else Map() }
+  @draft = Draft { ..@as_issued(), rulings: last.rulings else Map(), taken_back: last.items }
   _ = @issued.pop()
 }
 
@@ -327,7 +331,8 @@ fn number(edit identifiers: Register, draft: Draft, found: [Requirement]) -> Edi
     result.items.map(item => some(item.id)),
   )
 
-  proposed = matching.propose(identifiers.entries, found, draft.rulings)
+  proposed = ids_as_before(identifiers.entries, draft.taken_back, found)
+    else matching.propose(identifiers.entries, found, draft.rulings)
   ids = identifiers.issue(found, proposed)
   items = List.filled_by(found.size, n => Numbered { id: ids[n], requirement: found[n] })
   Edition {
@@ -337,4 +342,12 @@ fn number(edit identifiers: Register, draft: Draft, found: [Requirement]) -> Edi
     attachments: draft.attachments,
     items,
   }
+}
+
+// An edition that was taken back and has the same requirements isn't matched afresh, which could
+// swap twins. But even that can't take an identifier from a requirement that hasn't changed.
+fn ids_as_before(entries: [Entry], taken_back: [Numbered], found: [Requirement]) -> List<Int?>? {
+  if taken_back.map(item => item.requirement) != found { return none }
+  ids = taken_back.map(item => some(item.id))
+  if matching.is_sound(entries, found, ids) { ids } else { none }
 }

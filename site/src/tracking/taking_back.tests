@@ -85,3 +85,44 @@ test "an edition isn't taken back if the one before doesn't fit the register" {
   kept.take_back()
   expect kept == before
 }
+
+test "twins are issued again with the identifiers that each had" {
+  before = after(["It shall stop in 5 s.", "1.1 It shall stop in 2 s.\n1.2 It shall stop in 2 s."])
+  var kept = copy before
+  kept.take_back()
+  if each(true, false) {
+    kept.paste("It shall glow.")
+    kept.paste(before.working_draft().text)
+  }
+
+  kept.issue()
+  expect ids(kept) == [0, 1] and kept == before
+}
+
+test "a match can be overruled either way once its edition is taken back" {
+  (text, ruling, issued_with, expected): (Text, Int?, Int, Int) =
+    each(("It shall stop in 2 s.", none, 0, 1), ("The door shall lock.", some(0), 1, 0))
+  var kept = after(["It shall stop in 5 s.", text])
+  expect ids(kept) == [issued_with]
+  kept.take_back()
+  kept.rule(text, ruling)
+  kept.issue()
+  expect ids(kept) == [expected]
+}
+
+test "a draft that was taken back ends if it's edited to be the edition before" {
+  var kept = after(["It shall spin.", "It shall hum."])
+  kept.take_back()
+  kept.paste("It shall spin.")
+  expect kept.draft is none and kept.issued.size == 1
+}
+
+test "an edited backup can't make an unchanged requirement lose its identifier" {
+  var taken = after(["It shall spin. It shall hum.", "It shall spin. It shall hum. It is red."])
+  taken.take_back()
+  backup = json.encode(taken).replace(`"taken_back":[{"id":0`, `"taken_back":[{"id":ID`)
+  var kept = from_backup(backup.replace("ID", each("1", "7", "-1"))) else panic("it's readable")
+  expect kept != taken
+  kept.issue()
+  expect ids(kept) == [0, 1]
+}
