@@ -59,7 +59,7 @@ pub fn changes(earlier: [Edition], edition: Edition) -> List<Change> {
   found
 }
 
-fn Edition.ids(self) -> List<Int> { @items.map(item => item.id) }
+pub fn Edition.ids(self) -> List<Int> { @items.map(item => item.id) }
 
 fn fate_of(item: Numbered, before: read Requirement?, ever_issued: Set<Int>) -> Fate {
   was = before else return if ever_issued.has(item.id) { :reinstated } else { :added }

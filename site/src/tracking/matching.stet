@@ -127,6 +127,27 @@ pub fn is_sound(entries: [Entry], edition: [Requirement], ids: [Int?]) -> Bool {
   unchanged.all(((n, id)) => places.has(n) or kept_ids.has(id))
 }
 
+// What the engineer must have ruled, for an edition to have got these identifiers. One ruling can
+// free an identifier for another lookalike, so it takes rounds.
+pub fn rulings_behind(entries: [Entry], edition: [Requirement], ids: [Int]) -> Rulings {
+  var rulings: Rulings = Map()
+  loop {
+    known = rulings.size
+    for n, proposed in propose(entries, edition, rulings) {
+      given = if_in_force(entries, ids[n])
+      if given != if_in_force(entries, proposed) {
+        _ = rulings.get_or_insert(ruling_key(edition[n], edition, rulings), given)
+      }
+    }
+
+    if rulings.size == known { return rulings }
+  }
+}
+
+fn if_in_force(entries: [Entry], id: Int?) -> Int? {
+  if entries.get(try id)?.is_retired == false { id } else { none }
+}
+
 fn pair_unchanged(entries: [Entry], edition: [Requirement], twins: [(Int, Int)]) -> Pairing {
   proved require has_every_twin(entries, edition, twins)
   claim keeps_unchanged(entries, edition, result.ids)

@@ -253,10 +253,19 @@ pub fn Specification.take_back(edit self) {
 
   last = copy @issued.last() else return
   if @has_more_to_issue(found_in(@as_issued())) { return }
-  before = @issued[..@issued.size - 1].last_items(1).flat_map(edition => edition.items)
+  earlier = @issued[..@issued.size - 1]
+  before = earlier.last_items(1).flat_map(edition => edition.items)
   @identifiers = with_in_force(copy @identifiers, before) else return
-  @draft = Draft { ..@as_issued(), rulings: last.rulings else Map(), taken_back: last.items }
+  rulings = last.rulings else rulings_behind(last, earlier, @identifiers.entries)
+  @draft = Draft { ..@as_issued(), rulings, taken_back: last.items }
   _ = @issued.pop()
+}
+
+// The edition was matched before the identifiers that it added were in the register.
+fn rulings_behind(edition: Edition, earlier: [Edition], entries: [Entry]) -> Rulings {
+  used = (earlier.flat_map(it => it.ids()).max() else -1) + 1
+  found = edition.items.map(item => item.requirement)
+  matching.rulings_behind(entries.first_items(used), found, edition.ids())
 }
 
 // Every other identifier is retired and not freed, since it may have been exported or tested.

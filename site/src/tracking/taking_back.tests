@@ -1,6 +1,7 @@
 import json
 import ../analysis
 import ./checklist
+import ./editions { Edition }
 import ./helpers { after, attach, drafted }
 import ./specification { Specification, from_backup }
 
@@ -125,4 +126,39 @@ test "an edited backup can't make an unchanged requirement lose its identifier" 
   expect kept != taken
   kept.issue()
   expect ids(kept) == [0, 1]
+}
+
+// The specification as a version of the page that kept no rulings would have saved it.
+fn as_older(kept: Specification) -> Specification {
+  older = kept.issued.map(edition => Edition { ..edition, rulings: none })
+  backup = json.encode(kept).replace(json.encode(kept.issued), json.encode(older))
+  restored = from_backup(backup.replace(`"rulings":null,`, "")) else panic("the backup is sound")
+  expect restored.issued == older
+  restored
+}
+
+test "overruled matches outlast edits and new context, even if the edition didn't keep them" {
+  text = "It is day. The indicator shall be lit. It shall stop in 2 s. It shall stop in 3 s."
+  var kept = after(["The lamp shall glow. It shall stop in 5 s."])
+  kept.paste(text)
+  kept.rule("The indicator shall be lit.", 0)
+  for seconds in [2, 3] { kept.rule("It shall stop in {seconds} s.", none) }
+  kept.issue()
+  expect ids(kept) == [0, 2, 3]
+  if each(true, false) { kept = as_older(kept) }
+  kept.take_back()
+  kept.paste("{text} The door shall lock.")
+  for target in 1..=3 { attach(edit kept, 0, target) }
+  kept.issue()
+  expect ids(kept) == [0, 4, 5, 6]
+}
+
+test "a match that nobody overruled is made afresh when an older edition is edited" {
+  pump = "The pump shall start within 5 ms."
+  var kept = as_older(after(["The fan shall start within 5 ms.", pump]))
+  expect ids(kept) == [0]
+  kept.take_back()
+  kept.paste("{pump} The fan shall start within 6 ms.")
+  kept.issue()
+  expect ids(kept) == [1, 0]
 }
