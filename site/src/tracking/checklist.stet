@@ -95,9 +95,34 @@ pub fn TestLog.mark(edit self, row: Row, status: Status) {
   }
 }
 
-// A newer version of the page may name an issued requirement's headings differently, which mustn't
-// make its result lapse. `reread` is what this version finds in the same text.
-pub fn TestLog.follow_headings(edit self, items: [Numbered], reread: [Requirement]) {
+// Another name for a requirement's headings.
+pub data Renaming { item: Numbered, section: Text }
+
+pub fn Renaming.reversed(self) -> Renaming {
+  requirement = Requirement { ..@item.requirement, section: @section }
+  Renaming { item: Numbered { id: @item.id, requirement }, section: @item.requirement.section }
+}
+
+// A newer version of the page may name an issued requirement's headings differently. `reread` is
+// what this version finds in the same text. A name that the taken-back edition uses too is left
+// alone, since a result under it may be for either edition.
+pub fn renamings(
+  items: [Numbered],
+  reread: [Requirement],
+  taken_back: [Numbered],
+) -> List<Renaming> {
+  sections = Map.of(reread, it => ((it.wording, it.spans.first()), it.section))
+  later = Map.of(taken_back, item => (item.id, item.requirement.section))
+  items.filter_map(item => {
+    was = item.requirement
+    section = try sections.get((was.wording, was.spans.first()))
+    if section == was.section or later.get(item.id) == was.section { return none }
+    Renaming { item, section }
+  })
+}
+
+// Renaming its headings mustn't make a result lapse.
+pub fn TestLog.follow_headings(edit self, renamings: [Renaming]) {
   // It never makes up a result, drops one, or moves one to other words or other context.
   claim every id: Int {
     @verdicts.get(id)?.has_passed == (old @verdicts).get(id)?.has_passed
@@ -105,10 +130,9 @@ pub fn TestLog.follow_headings(edit self, items: [Numbered], reread: [Requiremen
       and @verdicts.get(id)?.context == (old @verdicts).get(id)?.context
   }
 
-  sections = Map.of(reread, it => ((it.wording, it.spans.first()), it.section))
-  for item in items {
-    was = item.requirement
-    section = sections.get((was.wording, was.spans.first())) else continue
-    if status_of(item, self) is :passed | :failed { @verdicts[item.id].section = section }
+  for renaming in renamings {
+    if status_of(renaming.item, self) is :passed | :failed {
+      @verdicts[renaming.item.id].section = renaming.section
+    }
   }
 }

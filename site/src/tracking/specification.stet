@@ -6,7 +6,7 @@ import ../analysis
 import ../reading/text_rows
 import ../splitting/breakdown { Choices }
 import ./attachments { Attachment }
-import ./checklist { TestLog }
+import ./checklist { Renaming, TestLog }
 import ./editions { Edition, Numbered }
 import ./matching { Rulings }
 import ./register { Entry, Register }
@@ -241,7 +241,7 @@ pub fn Specification.issue(edit self) {
   if has_loose(draft) { return }
   found = found_in(draft)
   if not @has_more_to_issue(found) { return }
-  if @issued.last() is some(last) { @log.follow_headings(last.items, found_in(@as_issued())) }
+  @log.follow_headings(@renamings(draft.taken_back))
   @issued.push(number(edit @identifiers, draft, found))
   @draft = none
 }
@@ -259,6 +259,12 @@ pub fn Specification.take_back(edit self) {
   rulings = last.rulings else rulings_behind(last, earlier, @identifiers.entries)
   @draft = Draft { ..@as_issued(), rulings, taken_back: last.items }
   _ = @issued.pop()
+  @log.follow_headings(@renamings(last.items).map(it => it.reversed()))
+}
+
+fn Specification.renamings(self, taken_back: [Numbered]) -> List<Renaming> {
+  last = @issued.last() else return []
+  checklist.renamings(last.items, found_in(@as_issued()), taken_back)
 }
 
 // The edition was matched before the identifiers that it added were in the register.

@@ -162,3 +162,41 @@ test "a match that nobody overruled is made afresh when an older edition is edit
   kept.issue()
   expect ids(kept) == [1, 0]
 }
+
+const chapter = "1 Fan\n1.1 Timing\nIt shall stop.\n"
+
+// It was issued and passed in a version of the page that named just the nearest heading.
+fn with_older_headings() -> Specification {
+  var kept = after([chapter])
+  pass_all(edit kept)
+  from_backup(json.encode(kept).replace("Fan › ", "")) else panic("the backup is sound")
+}
+
+test "an edition that this version reads differently has a draft, so it isn't taken back" {
+  var kept = with_older_headings()
+  kept.take_back()
+  expect kept == with_older_headings()
+}
+
+test "a result counts again for the edition before, if that named its headings differently" {
+  var kept = with_older_headings()
+  kept.paste(each(chapter, "{chapter}It shall hum.", "The lamp shall glow."))
+  kept.issue()
+  before = copy kept
+  kept.take_back()
+  expect results(kept) == ["0 passed"]
+  kept.issue()
+  expect kept == before
+}
+
+test "a result stays as it is where two headings have had the same name" {
+  var kept = with_older_headings()
+  kept.paste("1 Timing\nIt shall stop.\n")
+  kept.issue()
+  expect results(kept) == ["0 retest"]
+  if each(true, false) { pass_all(edit kept) }
+  before = copy kept
+  kept.take_back()
+  kept.issue()
+  expect kept == before
+}
