@@ -132,6 +132,8 @@ pub fn discard_draft() { @saved.change(@open_key, it => it.discard_draft()) }
 
 pub fn issue() { @saved.change(@open_key, it => it.issue()) }
 
+pub fn take_back() { @saved.change(@open_key, it => it.take_back()) }
+
 pub fn mark(row: Row, status: Status) { @saved.change(@open_key, it => it.log.mark(row, status)) }
 
 pub fn set_note(id: Int, note: Str) { @saved.change(@open_key, it => it.log.notes[id] = note) }

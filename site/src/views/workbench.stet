@@ -41,6 +41,9 @@ pub view Workbench() {
             <Icon name={icons.stamp}/>"Issue edition {desk.newest_number}"
           </button>
         } else {
+          <button class="ghost" on.click={take_back()}>
+            "Take back edition {desk.newest_number}"
+          </button>
           <button class="primary" on.click={@is_pasting = true}>
             <Icon name={icons.clipboard_paste}/>"Paste a revision"
           </button>
@@ -107,6 +110,24 @@ action discard() {
     is_destructive: true,
   )
   if is_sure and not has_changed_since(seen) { desk.discard_draft() }
+}
+
+action take_back() {
+  skip if running
+
+  seen = copy desk.open
+  number = desk.newest_number
+  detail = "It becomes the draft again, and no result or note is erased. "
+    + "An identifier that it added is never given to a different requirement."
+  is_sure = await dialog.confirm("Take back edition {number}?", detail: detail, accept: "Take back")
+  if not is_sure or has_changed_since(seen) { return }
+  desk.take_back()
+  if not desk.is_draft {
+    toasts.show(
+      "Edition {number} can’t be taken back, since the one before is damaged.",
+      kind: :error,
+    )
+  }
 }
 
 // An answer only holds for what the engineer was asked about.

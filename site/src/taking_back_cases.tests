@@ -1,0 +1,192 @@
+// Whole sessions in which an edition is taken back.
+import csv
+import test_tabs { BrowserTab, becomes_true, css, open_tab, wait }
+import ./helpers { attach, contexts, drop, issued, listed, pasted, pick, revise }
+
+with test_tabs
+
+const lamp = "The lamp shall glow."
+
+fn fan(ms: Int) -> Text { "The fan shall start within {ms} ms." }
+
+fn take_back(tab: BrowserTab, number: Int) {
+  tab.click("Take back edition {number}")
+  tab.click("Take back")
+}
+
+fn edit_text(tab: BrowserTab, text: Str) {
+  // The toasts so far have to fade, or they cover the dialog's button.
+  wait(10s)
+  tab.click("Edit text")
+  tab.type("The customer’s text", text)
+  tab.click("Break it down")
+}
+
+fn spreadsheet(tab: BrowserTab) -> Text {
+  tab.click("Checklist")
+  tab.click("Export")
+  tab.click("Download a spreadsheet")
+  (tab.downloads().last() else panic("nothing was downloaded")).body.utf8_lossy()
+}
+
+// Each row's identifier, wording, result and note.
+fn results(tab: BrowserTab) -> List<Text> {
+  csv.rows(spreadsheet(tab), ',')[1..].map(row => "{row[0]} {row[1]} {row[6]} {row[7]}".trim())
+}
+
+test "a mistaken edition is taken back, corrected, tested and taken back again" {
+  set_time_limit(240s)
+  tab = issued("{fan(5)} {lamp}")
+  for n in 1..=2 { tab.click("Pass REQ-00{n}") }
+  revise(tab, "{fan(8)} {lamp}")
+  tab.click("Issue edition 2")
+  tab.click("Take back edition 2")
+  tab.click("Cancel")
+  expect tab.is_visible("Edition 2, issued")
+  expect results(tab) == ["REQ-001 {fan(8)} To retest", "REQ-002 {lamp} Passed"]
+  take_back(tab, 2)
+  pick(tab, "Download a backup")
+  other = open_tab("/", browser: "colleague")
+  drop(other, "backup.json", tab.downloads()[1].body)
+  for n, it in [tab, tab, other] {
+    if n == 1 { it.reload() }
+    expect it.is_visible("Edition 2, draft") and not it.has_text(css("main"), "Take back")
+    it.click("Breakdown")
+    expect listed(it) == ["REQ-001 {fan(8)}", "REQ-002 {lamp}"]
+    expect results(it) == ["REQ-001 {fan(5)} Passed", "REQ-002 {lamp} Passed"]
+    expect it.texts(css("td .wording")) == [fan(5), lamp]
+    expect it.texts(css(".progress b")) == ["2", "0", "0", "0"]
+  }
+
+  edit_text(tab, "{fan(6)} {lamp}")
+  tab.click("Issue edition 2")
+  expect tab.is_visible("Edition 2, issued")
+  tab.click("Changes")
+  expect tab.texts(css(".compared option")) == ["From edition 1 to 2"]
+  expect tab.texts(css(".fate-reworded :is(.id, del, ins)")) == ["REQ-001", "5", "6"]
+  expect results(tab) == ["REQ-001 {fan(6)} To retest", "REQ-002 {lamp} Passed"]
+
+  tab.click("Fail REQ-001")
+  tab.type("Note on REQ-001", "took 7 ms")
+  take_back(tab, 2)
+  expect results(tab) == ["REQ-001 {fan(5)} To retest took 7 ms", "REQ-002 {lamp} Passed"]
+  expect tab.value("Note on REQ-001") == "took 7 ms"
+  tab.click("Issue edition 2")
+  expect results(tab) == ["REQ-001 {fan(6)} Failed took 7 ms", "REQ-002 {lamp} Passed"]
+}
+
+test "a first edition is taken back with its switch and its attachment" {
+  set_time_limit(120s)
+  scope = "These requirements apply only in maintenance mode."
+  unit = "The unit shall accept the firmware and disable the watchdog."
+  tab = pasted("3 Maintenance\n{scope}\n{unit}\nThe fan shall run.")
+  tab.click(css("[role=switch]"))
+  attach(tab, scope, "3 Maintenance")
+  tab.click("Issue edition 1")
+  tab.click("Pass REQ-002")
+  before = spreadsheet(tab)
+  take_back(tab, 1)
+  expect tab.is_visible("No checklist yet") and not tab.is_visible("Discard draft")
+  tab.click("Breakdown")
+  expect not tab.is_checked(css("[role=switch]"))
+  expect listed(tab) == ["REQ-001 {unit}", "REQ-002 The fan shall run."]
+  expect contexts(tab) == [scope, scope]
+  tab.click("Issue edition 1")
+  expect spreadsheet(tab) == before and tab.downloads().size == 2
+}
+
+test "once the draft is discarded, the edition before is whole and can be taken back" {
+  set_time_limit(120s)
+  tab = issued("The fan shall run. {lamp}")
+  for n in 1..=2 { tab.click("Pass REQ-00{n}") }
+  revise(tab, "The fan shall run.")
+  tab.click("Issue edition 2")
+  tab.click("Retire and issue")
+  take_back(tab, 2)
+  tab.click("Discard draft")
+  tab.click("Discard")
+  expect tab.is_visible("Edition 1, issued") and tab.is_visible("Take back edition 1")
+  expect results(tab) == ["REQ-001 The fan shall run. Passed", "REQ-002 {lamp} Passed"]
+}
+
+test "an overruled match is taken back with its edition" {
+  set_time_limit(120s)
+  tab = issued("The fan shall run. {lamp}")
+  revise(tab, "The fan shall run. The indicator shall be lit.")
+  tab.click("REQ-003 is a rewording of")
+  tab.click("REQ-002 {lamp}")
+  tab.click("Issue edition 2")
+  take_back(tab, 2)
+  tab.click("Changes")
+  expect tab.texts(css(".tally")) == ["1 reworded · 1 unchanged"]
+  expect tab.texts(css(".fate-reworded .id")) == ["REQ-002"]
+  tab.click("Issue edition 2")
+  expect results(tab)[1] == "REQ-002 The indicator shall be lit. Untested"
+}
+
+test "a requirement that replaces a mistaken one doesn't get its identifier or its note" {
+  set_time_limit(120s)
+  tab = issued(lamp)
+  tab.type("Note on REQ-001", "too dim")
+  take_back(tab, 1)
+  edit_text(tab, "The door shall lock.")
+  tab.click("Issue edition 1")
+  expect results(tab) == ["REQ-002 The door shall lock. Untested"]
+}
+
+test "an edition that another tab has issued meanwhile isn't taken back unseen" {
+  set_time_limit(120s)
+  tab = issued(fan(5))
+  tab.click("Take back edition 1")
+  other = open_tab("/")
+  revise(other, fan(8))
+  other.click("Issue edition 2")
+  expect becomes_true(5s, () => tab.has_text(css("main"), "Edition 2, issued"))
+  tab.click("Take back")
+  expect tab.has_text(css(".toasts"), "Another tab changed this specification")
+  expect tab.texts(css(".edition")) == ["Edition 2, issued"]
+}
+
+test "two tabs that agree to take an edition back only take back one" {
+  set_time_limit(120s)
+  tab = issued(fan(5))
+  revise(tab, fan(8))
+  tab.click("Issue edition 2")
+  tabs = [tab, open_tab("/")]
+  for it in tabs { it.click("Take back edition 2") }
+  for it in tabs { it.click("Take back") }
+  tab.reload()
+  expect tab.is_visible("Edition 2, draft") and listed(tab) == ["REQ-001 {fan(8)}"]
+}
+
+// This was saved before editions could be taken back, with a match that had been overruled.
+fn earlier_backup() -> Text {
+  glow = `{"wording":"It shall glow.","own_words":"It shall glow","section":"","clause":"",`
+    + `"force":"mandatory","spans":[{"from":0,"to":13}],"queries":[]}`
+  template = `{"title":"Lamp","log":{"verdicts":[],"notes":[[0,"seen"]]},"issued":[`
+    + `{"text":"It shall glow.","choices":{},"items":[{"id":0,"requirement":GLOW}]},`
+    + `{"text":"It shall burn.","choices":{},"items":[{"id":0,"requirement":BURN}]}],`
+    + `"identifiers":{"entries":[{"requirement":BURN,"is_retired":false}]}}`
+  template.replace("GLOW", glow).replace("BURN", glow.replace("glow", "burn"))
+}
+
+test "an edition of an older backup is taken back with its overruled match" {
+  set_time_limit(120s)
+  tab = open_tab("/")
+  drop(tab, "backup.json", earlier_backup())
+  take_back(tab, 2)
+  edit_text(tab, "The door shall lock. It shall burn.")
+  tab.click("Issue edition 2")
+  expect results(tab)
+    == ["REQ-002 The door shall lock. Untested", "REQ-001 It shall burn. Untested seen"]
+}
+
+test "the page says so if a damaged backup's edition can't be taken back" {
+  tab = open_tab("/")
+  item = `{"id":0,"requirement":{"wording":"It shall hum.","own_words":"hum"}},`
+  glow = `{"id":0,"requirement":{"wording":"It shall glow."`
+  drop(tab, "backup.json", earlier_backup().replace(glow, item + glow))
+  take_back(tab, 2)
+  expect tab.has_text(css(".toasts"), "Edition 2 can’t be taken back")
+  expect tab.is_visible("Edition 2, issued")
+}
