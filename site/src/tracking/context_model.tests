@@ -18,6 +18,7 @@ type Step =
   | issue
   | pass_all
   | discard
+  | take_back
 
 fn Item.words(self) -> Text {
   match self {
@@ -96,7 +97,7 @@ fn expect_same(kept: Specification, model: Model) {
 }
 
 test "context, loose attachments and passes are what the model says" (steps: List<Step>) {
-  var model = Model { links: [(1, 0), (0, 4)] }, last_issued: Model? = none
+  var model = Model { links: [(1, 0), (0, 4)] }, editions = List<Model>()
   var kept = helpers.drafted(model.text()), passed = List<(Int, Text, Text, List<Text>)>()
   for (context, target) in model.links { kept.attach(between(kept, context, target)) }
   for step in steps.first_items(12) {
@@ -123,15 +124,21 @@ test "context, loose attachments and passes are what the model says" (steps: Lis
       :issue => {
         before = copy kept
         kept.issue()
-        if model.loose > 0 { expect kept == before } else { last_issued = model }
+        if model.loose > 0 { expect kept == before }
+        if kept.issued.size > editions.size { editions.push(model) }
       }
       :pass_all => for row in checklist.rows(kept.in_force(), kept.log) {
         kept.log.mark(row, :passed)
         passed.push((row.id, row.wording, row.section, row.context))
       }
-      :discard => if last_issued is some(it) {
+      :discard => if editions.last() is some(it) {
         kept.discard_draft()
         (model, next) = (it, copy it)
+      }
+      :take_back => {
+        if kept.draft is none { _ = editions.pop() }
+        kept.take_back()
+        expect kept.issued.map(it => it.text) == editions.map(it => it.text())
       }
     }
 

@@ -3,6 +3,8 @@ import ../analysis
 import ./checklist
 import ./editions { Edition }
 import ./helpers { after, attach, drafted }
+import ./matching
+import ./requirements { Requirement }
 import ./specification { Specification, from_backup }
 
 fn ids(kept: Specification) -> List<Int> { kept.in_force().map(item => item.id) }
@@ -199,4 +201,64 @@ test "a result stays as it is where two headings have had the same name" {
   kept.take_back()
   kept.issue()
   expect kept == before
+}
+
+// So few lines make twins, rewordings, moves and returns common.
+const lines = [
+  "The fan shall stop in 5 s.", "The fan shall stop in 2 s.", "The fan shall stop in 3 s.",
+  "The lamp shall glow.", "The door shall lock.", "Fan", "Pump",
+]
+
+type Then = keep | issue | take_back | take_back_and_discard | take_back_older
+
+// A text, a ruling on one of its requirements, a result for one in force, and what comes next.
+data Turn { picks: List<u8>, ruling: (u8, u8?)?, result: (u8, Bool)?, then: Then }
+
+fn edit_draft(edit kept: Specification, turn: Turn) {
+  chosen = turn.picks.first_items(4).map(n => "{lines[n % lines.size]}\n\n")
+  text = "Title\n\n{chosen.join("")}It shall hum."
+  kept.paste(text)
+  (at, id) = turn.ruling else return
+  found = requirements.as_proposed(text)
+  key = matching.ruling_key(found[at % found.size], found, kept.working_draft().rulings)
+  kept.rule(key, id.map(it => Int(it) % 6))
+}
+
+test "in any session, taking back can be undone, and no identifier goes to another requirement" (
+  turns: List<Turn>,
+) {
+  var kept = Specification(), editions = List<Edition>(), last_shown = Map<Int, Requirement>()
+  for turn in turns.first_items(8) {
+    edit_draft(edit kept, turn)
+    if turn.then == :keep { continue }
+    in_force = ids(kept)
+    kept.issue()
+    if kept.issued.size > editions.size { editions.push(kept.issued[editions.size]) }
+    for item in kept.in_force() {
+      if not in_force.has(item.id) and last_shown.get(item.id) is some(was) {
+        expect item.requirement.is_same_as(was)
+      }
+
+      last_shown[item.id] = item.requirement
+    }
+
+    if turn.result is some((at, has_passed)) {
+      rows = checklist.rows(kept.in_force(), kept.log)
+      kept.log.mark(rows[at % rows.size], if has_passed { :passed } else { :failed })
+      kept.log.notes[rows[at % rows.size].id] = "note {at}"
+    }
+
+    var taken = if turn.then == :take_back_older { as_older(kept) } else { copy kept }
+    taken.take_back()
+    expect taken.issued.map(it => it.items) == editions[..editions.size - 1].map(it => it.items)
+    expect taken.log == kept.log and from_backup(json.encode(taken)) == taken
+    var again = copy taken
+    again.issue()
+    expect again.in_force() == kept.in_force() and again.log == kept.log
+    if turn.then == :issue { continue }
+    kept = taken
+    _ = editions.pop()
+    if turn.then == :take_back_and_discard { kept.discard_draft() }
+    for item in kept.in_force() { last_shown[item.id] = item.requirement }
+  }
 }
