@@ -111,6 +111,14 @@ pub fn renamings(
   reread: [Requirement],
   taken_back: [Numbered],
 ) -> List<Renaming> {
+  claim every it in result {
+    items.has(it.item)
+      and it.section != it.item.requirement.section
+      and reread.any(
+        now => now.wording == it.item.requirement.wording and now.section == it.section
+      )
+  }
+
   sections = Map.of(reread, it => ((it.wording, it.spans.first()), it.section))
   later = Map.of(taken_back, item => (item.id, item.requirement.section))
   items.filter_map(item => {
@@ -121,14 +129,21 @@ pub fn renamings(
   })
 }
 
+// Every note and result is as it was, apart from the name of a result's headings.
+pub spec fn keeps_results(before: TestLog, after: TestLog) -> Bool {
+  identical(after.notes, before.notes) and every id: Int {
+    after.verdicts.get(id)?.has_passed == before.verdicts.get(id)?.has_passed
+      and after.verdicts.get(id)?.wording == before.verdicts.get(id)?.wording
+      and after.verdicts.get(id)?.context == before.verdicts.get(id)?.context
+  }
+}
+
 // Renaming its headings mustn't make a result lapse.
 pub fn TestLog.follow_headings(edit self, renamings: [Renaming]) {
+  claim if renamings.is_empty() { identical(self, old self) }
+
   // It never makes up a result, drops one, or moves one to other words or other context.
-  claim every id: Int {
-    @verdicts.get(id)?.has_passed == (old @verdicts).get(id)?.has_passed
-      and @verdicts.get(id)?.wording == (old @verdicts).get(id)?.wording
-      and @verdicts.get(id)?.context == (old @verdicts).get(id)?.context
-  }
+  claim keeps_results(old self, self)
 
   for renaming in renamings {
     if status_of(renaming.item, self) is :passed | :failed {

@@ -115,16 +115,36 @@ pub fn propose(entries: [Entry], edition: [Requirement], rulings: Rulings) -> Li
 
 // Whether identifiers that weren't proposed here keep the rules that a proposal does.
 pub fn is_sound(entries: [Entry], edition: [Requirement], ids: [Int?]) -> Bool {
-  require ids.size == edition.size
+  proved require ids.size == edition.size
   claim result == (is_one_each(ids) and keeps_unchanged(entries, edition, ids))
 
   given = ids.filter_map(id => id)
   if Set.of(given).size != given.size { return false }
-  twins = with_same_wording(entries, edition)
-  unchanged = twins.filter(((n, id)) => is_in_force_for(entries[id], edition[n]))
-  kept = unchanged.filter(((n, id)) => ids[n] == id)
-  (places, kept_ids) = (Set.of(kept.map(((n, _)) => n)), Set.of(kept.map(((_, id)) => id)))
-  unchanged.all(((n, id)) => places.has(n) or kept_ids.has(id))
+  var kept = Set<Int?>(), others = Set<(Text, Text)>()
+  for n, requirement in edition {
+    invariant every id: Int? {
+      kept.has(id) == any at in 0..n { ids[at] == id and is_unchanged(entries, id, edition[at]) }
+    }
+
+    invariant every words: (Text, Text) {
+      others.has(words) == any at in 0..n {
+        (edition[at].wording, edition[at].section) == words
+          and not is_unchanged(entries, ids[at], edition[at])
+      }
+    }
+
+    if entries.get(ids[n] else -1) is some(entry) and is_in_force_for(entry, requirement) {
+      kept.add(ids[n])
+    } else {
+      others.add((requirement.wording, requirement.section))
+    }
+  }
+
+  every id, entry in entries {
+    entry.is_retired
+      or kept.has(id)
+      or not others.has((entry.requirement.wording, entry.requirement.section))
+  }
 }
 
 // What the engineer must have ruled, for an edition to have got these identifiers. One ruling can

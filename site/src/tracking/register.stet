@@ -46,6 +46,13 @@ pub fn Register.issue(edit self, edition: [Requirement], proposed: [Int?]) -> Li
     }
   }
 
+  // So is one that's retired, for the very requirement that it has. Any other keeps its
+  // requirement.
+  claim if can_give(old @entries, edition, proposed) { result.map(id => some(id)) == proposed }
+  claim every id, was in old @entries {
+    result.has(id) or @entries[id].requirement == was.requirement
+  }
+
   before = copy @entries
   @entries = before.map(entry => Entry { ..entry, is_retired: true })
   var ids = List<Int>()
@@ -60,6 +67,16 @@ pub fn Register.issue(edit self, edition: [Requirement], proposed: [Int?]) -> Li
   }
 
   ids
+}
+
+// Each requirement is to have an identifier of its own, which is in force or was last its own.
+pub spec fn can_give(entries: [Entry], edition: [Requirement], ids: [Int?]) -> Bool {
+  every n, wish in ids {
+    wish is some(id)
+      and entries.get(id) is some(entry)
+      and (not entry.is_retired or entry.requirement.is_same_as(edition[n]))
+      and every earlier in 0..n { ids[earlier] != wish }
+  }
 }
 
 fn may_reuse(entries: [Entry], id: Int, requirement: Requirement) -> Bool {

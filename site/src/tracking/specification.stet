@@ -225,7 +225,7 @@ pub fn Specification.discard_draft(edit self) { @draft = none }
 pub fn Specification.issue(edit self) {
   claim if agrees(old @issued, old @identifiers.entries) and (old @issued).last() is some(before) {
     @issued.last() is some(after)
-      and (@issued.size == old @issued.size or keeps_identifiers(before, after))
+      and (@issued.size == old @issued.size or keeps_identifiers(before.items, after.items))
   }
 
   // What's saved is the draft's text, and just the requirements that were found in it.
@@ -235,6 +235,18 @@ pub fn Specification.issue(edit self) {
   // No attachment of an edition is loose as it's issued.
   claim if @issued.size != old @issued.size and @issued.last() is some(edition) {
     every it in edition.attachments { it.link_in(text_rows.read(edition.text)) is not none }
+  }
+
+  claim checklist.keeps_results(old @log, @log)
+  claim if (old @renamings(@working_draft().taken_back)).is_empty() { identical(@log, old @log) }
+
+  // A draft that was taken back, and is untouched, gets the identifiers that it had.
+  claim if old @draft is some(it)
+      and not has_loose(it)
+      and can_be_as_before(it, old @identifiers.entries) {
+    @issued.size == old @issued.size + 1
+      and @issued.last() is some(edition)
+      and edition.items == it.taken_back
   }
 
   draft = @working_draft()
@@ -250,16 +262,109 @@ pub fn Specification.issue(edit self) {
 // backup was edited so that the edition before can't have its identifiers back.
 pub fn Specification.take_back(edit self) {
   claim identical(self, old self) or identical(@issued[..], (old @issued)[..old @issued.size - 1])
+  claim if old @draft is not none { identical(self, old self) }
+  claim if (old @issued).size > 0
+      and not old @has_more_to_issue(found_in(@as_issued()))
+      and can_have_back(items_before(old @issued), old @identifiers.entries) {
+    @issued.size == old @issued.size - 1
+  }
+
+  claim checklist.keeps_results(old @log, @log)
+  claim if @renamings(@working_draft().taken_back).is_empty() { identical(@log, old @log) }
+  claim if @issued.size != old @issued.size and (old @issued).last() is some(last) {
+    @draft is some(draft) and is_draft_of(draft, last)
+  }
+
+  // None of its identifiers is freed. One that's now retired stays with the requirement that it
+  // had.
+  claim every id, was in old @identifiers.entries {
+    now = @identifiers.entries[id]
+    if now.is_retired { now.requirement == was.requirement }
+  }
+
+  claim if @issued.size != old @issued.size
+      and agrees(old @issued, old @identifiers.entries)
+      and follows_rules(old @issued) {
+    @draft is some(draft) and can_be_as_before(draft, @identifiers.entries)
+  }
 
   last = copy @issued.last() else return
   if @has_more_to_issue(found_in(@as_issued())) { return }
-  earlier = @issued[..@issued.size - 1]
-  before = earlier.last_items(1).flat_map(edition => edition.items)
-  @identifiers = with_in_force(copy @identifiers, before) else return
-  rulings = last.rulings else rulings_behind(last, earlier, @identifiers.entries)
+  @identifiers = with_in_force(copy @identifiers, items_before(@issued)) else return
+  prove if agrees(old @issued, old @identifiers.entries) and follows_rules(@issued) {
+    is_untouched(@identifiers.entries, last.items, last.items.map(item => item.requirement))
+  } by {
+    keeps_its_identifiers(items_before(@issued), last.items, @identifiers.entries)
+  }
+
+  rulings =
+    last.rulings else rulings_behind(last, @issued[..@issued.size - 1], @identifiers.entries)
   @draft = Draft { ..@as_issued(), rulings, taken_back: last.items }
   _ = @issued.pop()
   @log.follow_headings(@renamings(last.items).map(it => it.reversed()))
+}
+
+// The requirements of the edition before the newest.
+fn items_before(issued: [Edition]) -> List<Numbered> { issued.get(issued.size - 2)?.items else [] }
+
+spec fn can_have_back(items: [Numbered], entries: [Entry]) -> Bool {
+  register.can_give(entries, items.map(item => item.requirement), items.map(item => some(item.id)))
+}
+
+proof fn keeps_its_identifiers(before: [Numbered], after: [Numbered], entries: [Entry]) {
+  claim if shows_in_force(before, entries) and keeps_identifiers(before, after) {
+    matching.keeps_unchanged(
+      entries,
+      after.map(item => item.requirement),
+      after.map(item => some(item.id)),
+    )
+  }
+}
+
+// The newest edition left each unchanged requirement its identifier, as `issue` always does.
+spec fn follows_rules(issued: [Edition]) -> Bool {
+  keeps_identifiers(items_before(issued), issued.last()?.items else [])
+}
+
+spec fn can_be_as_before(draft: Draft, entries: [Entry]) -> Bool {
+  opaque
+  is_untouched(entries, draft.taken_back, found_in(draft))
+    and can_have_back(draft.taken_back, entries)
+}
+
+spec fn is_draft_of(draft: Draft, edition: Edition) -> Bool {
+  draft.text == edition.text
+    and identical(draft.choices, edition.choices)
+    and draft.attachments == edition.attachments
+    and (edition.rulings is none or edition.rulings == draft.rulings)
+    and draft.taken_back == edition.items
+}
+
+// Taking an edition back and issuing it again gives the same text, requirements, identifiers,
+// results and notes. Nothing calls this, since it's only here to be proved.
+pub fn is_issued_again(before: Specification) -> ProofOnly<Bool> {
+  claim result
+
+  var taken = copy before
+  taken.take_back()
+  var again = copy taken
+  again.issue()
+  last = before.issued.last() else return proof_only(true)
+  if taken.issued.size == before.issued.size or has_loose(taken.working_draft()) {
+    return proof_only(true)
+  }
+
+  is_renamed = not taken.renamings(taken.working_draft().taken_back).is_empty()
+  proof_only(
+    if agrees(before.issued, before.identifiers.entries) and follows_rules(before.issued) {
+      again.issued.size == before.issued.size
+        and again.issued.last() is some(it)
+        and it.text == last.text
+        and it.items == last.items
+        and checklist.keeps_results(before.log, again.log)
+        and (is_renamed or identical(again.log, before.log))
+    }
+  )
 }
 
 fn Specification.renamings(self, taken_back: [Numbered]) -> List<Renaming> {
@@ -276,6 +381,15 @@ fn rulings_behind(edition: Edition, earlier: [Edition], entries: [Entry]) -> Rul
 
 // Every other identifier is retired and not freed, since it may have been exported or tested.
 fn with_in_force(take identifiers: Register, items: [Numbered]) -> Register? {
+  claim if can_have_back(items, old identifiers.entries) { result is not none }
+  claim if result is some(it) {
+    shows_in_force(items, it.entries)
+      and register.keeps_retired(old identifiers.entries, it.entries)
+      and every id, was in old identifiers.entries {
+        if it.entries[id].is_retired { it.entries[id].requirement == was.requirement }
+      }
+  }
+
   ids = identifiers.issue(items.map(item => item.requirement), items.map(item => some(item.id)))
   if ids == items.map(item => item.id) { identifiers } else { none }
 }
@@ -302,12 +416,12 @@ spec fn is_edition_of(edition: Edition, draft: Draft) -> Bool {
 
 // A requirement with the same wording under the same heading keeps its identifier. If a heading has
 // that wording twice, in either edition, the twins may change places.
-pub spec fn keeps_identifiers(before: Edition, after: Edition) -> Bool {
-  every was in before.items {
-    every now in after.items {
+pub spec fn keeps_identifiers(before: [Numbered], after: [Numbered]) -> Bool {
+  every was in before {
+    every now in after {
       if are_alike(was, now) {
-        before.items.any(twin => twin.id == now.id and are_alike(twin, now))
-          or after.items.any(twin => twin.id == was.id and are_alike(twin, was))
+        before.any(twin => twin.id == now.id and are_alike(twin, now))
+          or after.any(twin => twin.id == was.id and are_alike(twin, was))
       }
     }
   }
@@ -346,6 +460,11 @@ fn number(edit identifiers: Register, draft: Draft, found: [Requirement]) -> Edi
     result.items.map(item => some(item.id)),
   )
 
+  claim if is_untouched(old identifiers.entries, draft.taken_back, found)
+      and can_have_back(draft.taken_back, old identifiers.entries) {
+    result.items == draft.taken_back
+  }
+
   proposed = ids_as_before(identifiers.entries, draft.taken_back, found)
     else matching.propose(identifiers.entries, found, draft.rulings)
   ids = identifiers.issue(found, proposed)
@@ -362,7 +481,21 @@ fn number(edit identifiers: Register, draft: Draft, found: [Requirement]) -> Edi
 // An edition that was taken back and has the same requirements isn't matched afresh, which could
 // swap twins. But even that can't take an identifier from a requirement that hasn't changed.
 fn ids_as_before(entries: [Entry], taken_back: [Numbered], found: [Requirement]) -> List<Int?>? {
+  claim (result is not none) == is_untouched(entries, taken_back, found)
+  claim if result is some(ids) {
+    ids == taken_back.map(item => some(item.id))
+      and matching.is_one_each(ids)
+      and matching.keeps_unchanged(entries, found, ids)
+  }
+
   if taken_back.map(item => item.requirement) != found { return none }
   ids = taken_back.map(item => some(item.id))
   if matching.is_sound(entries, found, ids) { ids } else { none }
+}
+
+spec fn is_untouched(entries: [Entry], taken_back: [Numbered], found: [Requirement]) -> Bool {
+  ids = taken_back.map(item => some(item.id))
+  taken_back.map(item => item.requirement) == found
+    and matching.is_one_each(ids)
+    and matching.keeps_unchanged(entries, found, ids)
 }
