@@ -117,7 +117,7 @@ Below, a requirement's *sentence* is all that's outside any list, along with its
 - Limits: any change to the text, even in a draft, loosens the attachments of a row that has a twin. So does a wrap that makes the text read as other rows, such as "These apply only in" before a line that starts with a capital, where the first line is taken for a heading. A loose attachment keeps whichever of its rows did carry over, and either can be pointed elsewhere. One also comes loose if a newer version of the page cuts its rows differently. It stays loose until the engineer acts, even if a later edit restores its rows. So after pasting the wrong text, discard the draft. A first draft can't be discarded, and each attachment has to be pointed again.
 
 **A retired identifier is never given to a different requirement, and an unchanged requirement keeps its own.** So does one whose context alone changes, though its result lapses. Where a heading has one wording twice, each keeps the identifier that had its context, and a retired identifier only comes back with the same context.
-- Proved: whatever is done to a specification, a retired identifier can come back only for the very same wording under the same heading with the same context, and an issued edition never changes. No two requirements of an edition are given the same identifier. A row of the checklist is passed only if a pass was recorded for its present wording, heading and context.
+- Proved: whatever is done to a specification, a retired identifier can come back only for the very same wording under the same heading with the same context, and an issued edition never changes, though the newest can be taken back. No two requirements of an edition are given the same identifier. A row of the checklist is passed only if a pass was recorded for its present wording, heading and context.
 - Proved: a requirement with the same wording under the same heading keeps its identifier in the next edition, whatever its context is and whatever matches the engineer overrules. If a heading has one wording twice, the proof lets the twins change places. That rests on the identifiers in force being just those of the last edition. Nothing that's done to a specification upsets that, and a backup in which it isn't so is refused, but what's already in the browser's storage is trusted.
 - Only tested: that twins are told apart by their context, that the same sentence gives the same wording again, that a requirement which moves to another heading keeps its identifier, which rewordings count as the same requirement, and saving, backups and all that the page draws.
 - A twin whose context changed keeps the identifier whose context has the most rows in common with its own, or else the one in its old place. A requirement that gets the context of a retired twin keeps its own identifier, unless another twin can have that. Overruling a match for a twin leaves those with other context alone, and has to be done again if its context changes.
@@ -127,7 +127,10 @@ Below, a requirement's *sentence* is all that's outside any list, along with its
 - The rule is about one saved specification. A restored backup is a separate copy that numbers on from where it was made, and if two tabs save at the same instant, the later save wins.
 
 **Taking an edition back changes no edition before it, and issuing it again untouched gives the very same checklist.** The draft has the edition's text, switches, attachments and overruled matches. The identifiers of the edition before are in force again, and no result or note is erased. An identifier that only the taken-back edition had may be in somebody's spreadsheet already, so it's retired, and isn't given to a different requirement.
-- Limits: such an identifier only comes back for the same wording, heading and context, as any retired one does. So if a requirement was new in that edition, and the draft rewords it, splits it or changes its context, it gets a new identifier, and its result and note stay with the old one. In a first edition, every requirement is new. An edition that a newer version of the page breaks down differently already has a draft, so it can't be taken back.
+- Proved: taking back removes just the newest edition, and does nothing while there's a draft. It goes ahead if the page reads that edition as it was issued, and the one before can have its identifiers back. The draft has its text, switches and attachments, and the overruled matches that were saved with it. An identifier that it retires stays with the requirement that it had, so what's proved above of retired ones holds. No note changes, and no result is made up, dropped or moved to other words or context.
+- Proved: issuing it again untouched gives the same text, requirements, identifiers, results and notes. That takes an edition that has no loose attachment and left each unchanged requirement its identifier, as every one does when this version issues it. If this version is found to name the headings of the edition before differently, the heading that's kept with a result is left out of the proof.
+- Only tested: that the edition before can always have its identifiers back, unless a backup was edited by hand. So are finding headings that are named differently and keeping their results, working out the overruled matches of an older edition, which didn't save them, reloads and backups, and the page. Drawn sessions take back and issue again at every edition.
+- Limits: an identifier that the edition added only comes back for the same wording, heading and context, as any retired one does. So if a requirement was new in that edition, and the draft rewords it, splits it or changes its context, it gets a new identifier, and its result and note stay with the old one. In a first edition, every requirement is new. Once the draft's requirements change, or a match is overruled, it's matched as any draft is, so twins with the same context may change places. An edition that a newer version of the page breaks down differently already has a draft, so it can't be taken back.
 
 ## The code
 
@@ -135,7 +138,7 @@ Below, a requirement's *sentence* is all that's outside any list, along with its
 |-|-|
 | reading/ | Text into words, roles, page headers, lists, passages, rows, headings, kinds of condition, limits and vague timing |
 | splitting/ | Finding asides, openers, examples, descriptions, exclusions, closing phrases and subjects, the proposals, and forks.stet and audit.stet, which decide. promises.stet says what's proved of one split, and guarantees.stet of the final pieces |
-| tracking/ | Attachments, the register, matching by wording and subject, editions, the checklist and exports |
+| tracking/ | Attachments, the register, matching by wording and subject, editions and taking them back, the checklist and exports |
 | analysis.stet, highlights.stet | Running the stages, and coloring what they found |
 | desk.stet, views/ | The page's state, and its views |
 

@@ -269,19 +269,21 @@ pub fn Specification.take_back(edit self) {
     @issued.size == old @issued.size - 1
   }
 
+  // No result or note is erased.
   claim checklist.keeps_results(old @log, @log)
   claim if @renamings(@working_draft().taken_back).is_empty() { identical(@log, old @log) }
+
   claim if @issued.size != old @issued.size and (old @issued).last() is some(last) {
     @draft is some(draft) and is_draft_of(draft, last)
   }
 
-  // None of its identifiers is freed. One that's now retired stays with the requirement that it
-  // had.
+  // No identifier is freed, and one that's now retired stays with the requirement that it had.
   claim every id, was in old @identifiers.entries {
     now = @identifiers.entries[id]
     if now.is_retired { now.requirement == was.requirement }
   }
 
+  // The draft meets what `issue` asks, to give it the same identifiers again.
   claim if @issued.size != old @issued.size
       and agrees(old @issued, old @identifiers.entries)
       and follows_rules(old @issued) {
