@@ -24,7 +24,7 @@ The *Specifications* menu switches between customers' texts and downloads a back
 
 English is read by rules of thumb, so those only *propose* a split or a match, and small proved functions decide. `forks.divide` checks each split, `audit.check` holds each new piece against its whole sentence, and `Register.issue` gives out identifiers. The first two run on every split, and refuse one that would break a rule. So what's proved of splitting holds however the switches are set, but it would hold too if nothing were ever split. **That safe splits are made at all is only tested.**
 
-The proofs about splitting go by the role that each word was given. **Finding sentences, lists and their items, and telling which words are conditions, deadlines, negations, alternatives or mere punctuation, is only tested,** and goes by fixed lists of words. A condition in unusual words can be missed. That's why every sentence is shown beside what came of it, including those that gave nothing. The proofs don't say that breaking a text down never panics, and always ends.
+The proofs about splitting start from the text as the page has read it. **That reading is only tested:** finding headings, sentences, lists and their items, and telling which words are conditions, deadlines, negations, alternatives, clause numbers or mere punctuation. It goes by fixed lists of words, and no proof notices if it's wrong. A condition in unusual words can be missed. A wrapped line can be taken for a heading, or a figure for a clause number, and its words are then left out of the requirement. REVIEWS.md has the known cases. That's why every sentence is shown beside what came of it, including those that gave nothing. The proofs also don't rule out a crash or a hang while a text is broken down.
 - Limits: "cannot" doesn't bind, so "The unit cannot open the door" is no requirement. Beside a "shall", "will" only binds straight after "and" or "but", so "shall log and the host will retry" is one mandatory requirement.
 
 A list can have bullets, letters, clause numbers or none, and a condition or an "or" at the margin after its last item is about all of it. With none, either all of its lines have a binding word or none has. An abbreviation such as "No." or "max." doesn't end a sentence that's plainly unfinished, and a line that plainly opens a sentence needs no full stop before it. All of that is only tested too.
@@ -41,16 +41,16 @@ A line such as "Page 3 of 10" is skipped. So is a running header, wherever it co
 - Only tested: that where the pages break changes no requirement, heading or source word.
 - Limits: after blank lines, a capital or a number only goes on with the sentence if the line before is long, or ends in a comma or a word such as "the" or "unless". A header is still read if it changes from page to page, or if another of its lines comes between it and the page number. A real heading or item that falls beside two page numbers is skipped. But keeping conditions comes first, so a line is read if it opens with a condition or an "or". So is one that starts in lower case and is an item, ends in punctuation or has a condition, a limit, a negation or an "or". And so is any other that has one of those, if it's an item, ends in a comma, a semicolon or a colon, or says "apply". "Uncontrolled when printed" is skipped, and "If printed, this copy is uncontrolled" isn't.
 
-Below, a requirement's *sentence* is all that's outside any list, along with its own item and the lead-ins to that.
+Below, a requirement's *sentence* is all that's outside any list, along with its own item and the lead-ins to that. A *piece* is one of the parts that a split makes, and a *binding word* is one such as "shall".
 
 **Every requirement points to its exact source words.**
-- Proved: after any number of splits, a requirement has only words of its passage, in the customer's order. Every word under a binding word is in some requirement, apart from bullets, punctuation, "and" and "but". Spaces and capitals aside, a wording is the source's text at each of its words' places, and a full stop. The positions that are saved take in all of those words, and nothing else but blanks between them. Its line is the one that its first position is on. An edition is issued with just those requirements, and the text that they came from.
+- Proved: after any number of splits, a requirement has only words of the sentence and the list that it came from, in the customer's order. Every word under a binding word is in some requirement, apart from punctuation, "and", "but" and whatever was read as a bullet or a clause number. Spaces and capitals aside, a wording is those words just as the customer wrote them, and a full stop. The source positions that are saved cover those words, and nothing else but the blanks between them. Its source line is the one that it starts on. An edition is issued with just those requirements, and the text that they came from.
 - Only tested: that cutting a text into words skips nothing but page numbers and running headers, which characters are blanks, the spaces in a wording, and what's highlighted and exported. Drawn texts with odd blanks, Windows line ends and letters of several bytes are followed to the highlights, the spreadsheet and a backup.
 
 **It retains their conditions and negations.** A duty goes without another's condition if it has its own in that place, as in "open if hot and close if cold". Its own has to say when it applies. "For safety", "if possible", "without braking" and "for each task" don't, so "log the fault if hot and, for safety, stop the motor" stays whole. A phrase of the last three kinds only takes the place of another like it. An exception such as "unless idle" and a condition such as "if hot" take each other's place only if the exception comes first.
-- Proved of the final requirements: each has every condition of its sentence that comes before the first binding word. It goes without a later one only if it has another in its place, has a binding word after it, or was cut off before the duty that the condition opens ("and, if hot, open"), or before a later clause in which the condition comes between the "and" and the binding word. It goes without a negation only if it has a binding word after it, or was cut off before it. Nothing in a list's item frees it from the lead-in, or from words after the list. If it has a condition, it has any negation just before that, as in "never when idle", and any other word there that was found to modify it, as in "other than when idle" and "5 ms after reset".
-- Proved of each split: each item of a list gets every word around the list. Within a sentence, a condition only takes another's place if it's in the piece's own duty, and only a clause with its own binding word starts afresh. A condition that opens a duty goes to the later duties of the same "shall", and one that opens a clause goes to the later clauses. Any phrase between commas after "and" or "but" has to be kept as a condition is.
-- Only tested: telling the kinds of condition apart, that the words after a condition's first go with it, that an "and" inside a condition isn't cut, and that "shall not A and B", "only A and B", "other than A and B" and a list of conditions stay whole. So is that a split starts switched off if it would share the condition of a closing prohibition, as in "shall log and shall not restart unless asked".
+- Proved of the final requirements: each has every condition of its sentence that comes before the first binding word. It can lack a later condition in just three cases: it has another in its place, it has a binding word after that condition, or the condition comes at the front of a later duty or clause ("and, if hot, open"). It can lack a negation only if its duty ends before the negation, or it has a binding word after it. Nothing in a list's item frees it from the lead-in, or from words after the list. If it has a condition, it has any negation just before that, as in "never when idle", and any other word there that was found to modify it, as in "other than when idle" and "5 ms after reset".
+- Proved of each split: each item of a list gets every word around the list. Within a sentence, a condition only takes another's place if it's in the piece's own duty, and only a clause with its own binding word starts afresh. A condition that opens a duty goes to the later duties of the same "shall", and one that opens a clause goes to the later clauses. A phrase between commas that's found after "and" or "but" is kept as a condition is.
+- Only tested: telling the kinds of condition apart, that the rest of a condition stays with its first word, which is all that the proofs follow, that an "and" inside a condition isn't cut, and that "shall not A and B", "only A and B", "other than A and B" and a list of conditions stay whole. So is that a split starts switched off if it would share the condition of a closing prohibition, as in "shall log and shall not restart unless asked".
 - Limits: a condition doesn't carry from another sentence or a heading by itself. In "If hot, the unit shall halt. It shall log the fault.", the second has none, though it would with "also" or "then". Nor does the heading "In safe mode" carry, or a later "Exception: …". Those have to be attached as context. Two conditions that say when are taken to be rivals, so "log the fault during boot and halt if the key is held" gives each duty one. An "and" is taken to be inside an "if" if a plural or a verb such as "misses" suggests it, and the "if" isn't repeated. So "halt if tasks overrun and miss the tick when busy" stays whole, but with a second "if" it's split.
 
 **A closing phrase with "on" or "at" is never taken from a bare duty unasked.** If the last duty or object has such a phrase, and an earlier one has neither such a phrase nor a condition of its own, the split starts switched off and says why, even if "shall" is repeated. Switched on, the phrase stays with the last. So "stop the motor and apply the brake on an emergency stop signal" stays whole, and "stop the motor on overcurrent and apply the brake on overspeed" gives two.
@@ -58,7 +58,7 @@ Below, a requirement's *sentence* is all that's outside any list, along with its
 - Limits: the rule goes by the two words alone. It asks about "run on ARM", "at most 32 kB" and an "on" inside an example or a description too, and takes an earlier "turn on the lamp" to have a phrase of its own. A known condition such as "on reset" is shared, and so is a phrase that closes what the pieces share, as in "detect and report overruns on the bus". After bare verbs, as in "halt and restart on overcurrent", the split starts switched off and shares the phrase if switched on. A phrase in a list's last item, or at the margin after it, is that item's alone. A split that's in doubt for another reason gives that one.
 
 **No requirement gets a later clause's binding word without that clause's subject,** as far as the words show one. The limits here and under the next rule say where they don't. A condition between a clause's own subject and its binding word belongs to that subject, and earlier clauses go without it. So "the pump shall stop and the current during start-up shall be low" gives "The pump shall stop". Where it's unclear that a subject is there, the sentence stays whole.
-- Proved of each split between clauses: every piece has a binding word to itself. If nothing before that could be a subject, then no earlier clause had a subject to itself either, so it's among the words that they share. A binding word in a shared ending, other than in an example or a description, comes with a subject of its own, if any later clause has one.
+- Proved of each split between clauses: every piece has a binding word to itself. A piece with no subject of its own is never cut off from the subject of an earlier clause. A binding word in a shared ending, other than in an example or a description, comes with a subject of its own, if any later clause has one.
 - Only tested: where a clause starts, that a binding word isn't a condition's own, and whether the words before its binding word really are a subject. The proof takes any word for one, other than an adverb or a phrase that was found after "and". Drawn sentences of up to four clauses are checked by how they were built.
 - Limits: a subject is unclear if it could be a verb or a delay ("and restart after reset shall", "and 5 ms after reset shall"), or if the binding word could be the condition's own ("and the time when the host must wait"), or if a lone comma follows it ("and the time, shall"). So is one that may be an object or a duty with a clause inside it ("and the cause that the host shall read", "and halt should power fail"). A binding word other than "shall" or the one before may go on with an earlier "if" or "that", unless a comma comes between, so "shall halt if the fan is off and the pump must run" stays whole. The sentence also stays whole if the condition has an "and" in it and isn't between commas, or if another subject's clause follows. A later clause with no "shall", "must" or "should" ("and the host will retry") stays with the duty before it, and is only told from an object by a verb such as "will", "can" or "is". A subject with an "and" in it can still be cut there if the duty before it has an object, by a split that starts switched off. A doubtful split keeps its switch, so switched on, "log the fault and the fan and the pump shall stop" gives "log the fan".
 
@@ -68,8 +68,8 @@ Below, a requirement's *sentence* is all that's outside any list, along with its
 - Other words that plainly hold no subject are treated the same way, as in "and thus shall" and "and by default, shall". So is a phrase after a mere semicolon, though there a plural that it can do without is taken for the subject, as in "; during boot interrupts shall". Any other words before a binding word are taken for its subject.
 
 **Alternatives joined by "or" are never split.**
-- Proved: after any number of splits, a requirement has every "or" of its sentence, and the words on either side of each. No switch overrides this, so "shall log A or B, and shall halt" stays whole too.
-- Only tested: that "one of the following", "at least two", "; or, failing that,", an "or" between items or at the margin after them, and a next sentence starting "Alternatively" keep their alternatives together. So does a sentence straight after a list that opens with "Either" or "Any one". If a list's last item has an "or", and the item before ends in a comma, the list starts switched off and says why.
+- Proved: after any number of splits, a requirement has every "or" of its sentence, with the word just before it and the word just after. No switch overrides this, so "shall log A or B, and shall halt" stays whole too.
+- Only tested: that the rest of each alternative stays with its "or", and that "one of the following", "at least two", "; or, failing that,", an "or" between items or at the margin after them, and a next sentence starting "Alternatively" keep their alternatives together. So does a sentence straight after a list that opens with "Either" or "Any one". If a list's last item has an "or", and the item before ends in a comma, the list starts switched off and says why.
 - Limits: with no comma, the bullets "CAN" and "SPI or USB" are two duties, and the "or" of "5 ms or less" doesn't count. "Either channel shall halt" holds a list before it too, as does a capitalized "Either" further on in its last item, or in a middle one that has no "or". Bullets with no lead-in are separate sentences, which those words don't gather.
 
 **A phrase between commas straight after a binding word is in every requirement that answers to that word.** "Shall, on an alarm, stop and brake" gives "on an alarm" to both duties, whatever its words are, and it's never a requirement itself. If it speaks of an order, as "in turn" does and "in order to" doesn't, the split starts switched off.
@@ -103,7 +103,7 @@ Below, a requirement's *sentence* is all that's outside any list, along with its
 - Limits: the word has to be among the objects, so one in a subject, a condition, brackets or a list's lead-in doesn't count. Nor does "listing faults", which has no article. Switched on, a word in a later object shares nothing, so its last items become objects, and one in the first object goes to every piece even if the objects were separate. The older rules come first. So "the log using the key and the image using the token" gives each its own, a last item that looks like a verb is read as a duty unless the first does too ("including start and halt"), and a split that was in doubt for a closing limit, an order or a word such as "both" gives that reason.
 
 **However the switches are set, a requirement has all of its context, which points to its exact source words.** A *row* is a heading, or a sentence with any list. A requirement's context is the whole of each other row that's attached to its own row or to a heading above it, each once, in the text's order. That's the customer's words on one line, without clause numbers or skipped page lines. It isn't passed on from row to row, and nothing is attached by itself.
-- Proved: a row's words are the source's text at each of its words' places, spaces and capitals aside, and its positions take in just those words. The rows that govern another are just those that are attached to it or to one of its headings, other than itself, each once and in order. Every piece of a row has the words and the positions of just those rows, and an edition is issued with them.
+- Proved: a requirement's context is just the other rows that are attached to its row or to one of its headings, each once and in order, however its sentence is split. Each is in the customer's words, spaces and capitals aside, and its source positions cover just those words. An edition is issued with that context.
 - Only tested: finding rows and the headings above them, which words are clause numbers, finding the rows that an attachment stands for, and what's shown, lit up and exported. Drawn sessions are compared with a plain model.
 - Limits: a Markdown title stands for the whole text. A title or a heading with no number or level only stands for what comes before the next heading, and the dialog says how many requirements each is over. A heading with no words can't be used. The numbers of a list's items, such as "1)", count as clause numbers, so context leaves them out and renumbering them lapses nothing. Bullets and letters stay.
 
@@ -112,14 +112,14 @@ Below, a requirement's *sentence* is all that's outside any list, along with its
 - Limits: the rule goes by those words alone. It misses "Day mode follows", "Maintenance only", "Exceptions", "not applicable" and a limit such as "within 5 ms", and it marks "The lamp is off during boot" and "Paint is hard to apply". A row that binds anywhere is never marked, even if the next "It shall…" depends on it. Nor is a sentence such as "This does not apply during boot" or "These apply only in flight" straight after one that binds, since it's read as part of that row. A row that's attached once loses its mark, even if it governs more. One that only has others attached to it, or whose attachments are all loose, keeps it.
 
 **No edition is issued without an attachment that the engineer made, and none moves to other words unasked.** Only removing it, dropping it or discarding its draft takes one away. When the text changes, an attachment carries over if each of its rows occurs exactly once with the same words under the same headings, in both the old text and the new. Any other is loose. It gives no context, and issuing is refused until it's pointed at rows of the new text or dropped.
-- Proved: whatever else is done to a specification, each attachment is still there with the same words, and there are no fewer. Removing or pointing one leaves the others. An edition is issued with just its draft's attachments, and none of them is loose. Carrying one over follows a row just when it occurs once in each text, and then to the same words under the same headings.
+- Proved: no attachment goes or changes its words, unless the engineer removes it, points it elsewhere or discards the draft. Removing or pointing one leaves the others. An edition is issued with just its draft's attachments, and none of them is loose. Carrying one over follows a row just when it occurs once in each text, and then to the same words under the same headings.
 - Only tested: that pasting carries them over between the right two texts, that clause numbers, line wraps and page breaks make no difference, that discarding restores the issued ones, and reloads and backups.
 - Limits: any change to the text, even in a draft, loosens the attachments of a row that has a twin. So does a wrap that makes the text read as other rows, such as "These apply only in" before a line that starts with a capital, where the first line is taken for a heading. A loose attachment keeps whichever of its rows did carry over, and either can be pointed elsewhere. One also comes loose if a newer version of the page cuts its rows differently. It stays loose until the engineer acts, even if a later edit restores its rows. So after pasting the wrong text, discard the draft. A first draft can't be discarded, and each attachment has to be pointed again.
 
 **A retired identifier is never given to a different requirement, and an unchanged requirement keeps its own.** So does one whose context alone changes, though its result lapses. Where a heading has one wording twice, each keeps the identifier that had its context, and a retired identifier only comes back with the same context.
-- Proved: whatever is done to a specification, a retired identifier can come back only for the very same wording under the same heading with the same context, and an issued edition never changes, though the newest can be taken back. No two requirements of an edition are given the same identifier. A row of the checklist is passed only if a pass was recorded for its present wording, heading and context.
-- Proved: a requirement with the same wording under the same heading keeps its identifier in the next edition, whatever its context is and whatever matches the engineer overrules. If a heading has one wording twice, the proof lets the twins change places. That rests on the identifiers in force being just those of the last edition. Nothing that's done to a specification upsets that, and a backup in which it isn't so is refused, but what's already in the browser's storage is trusted.
-- Only tested: that twins are told apart by their context, that the same sentence gives the same wording again, that a requirement which moves to another heading keeps its identifier, which rewordings count as the same requirement, and saving, backups and all that the page draws.
+- Proved: whatever is done to a specification, a retired identifier can come back only for the very same wording under the same heading with the same context. Once it's back, it can be reworded like any other. An issued edition never changes, though the newest can be taken back. No two requirements of an edition are given the same identifier. A row of the checklist is passed only if a pass was recorded for its present wording, heading and context.
+- Proved: a requirement with the same wording under the same heading keeps its identifier in the next edition, whatever its context is and whatever matches the engineer overrules. If a heading has one wording twice, the proof lets the twins change places. This needs the saved identifiers to agree with the last edition. The page keeps them so, and refuses a backup in which they don't, but it trusts what's already in the browser's storage.
+- Only tested: that twins are told apart by their context, that the same sentence gives the same wording again, that a requirement which moves to another heading keeps its identifier, which rewordings count as the same requirement, recording a result or a note, and saving, backups and all that the page draws.
 - A twin whose context changed keeps the identifier whose context has the most rows in common with its own, or else the one in its old place. A requirement that gets the context of a retired twin keeps its own identifier, unless another twin can have that. Overruling a match for a twin leaves those with other context alone, and has to be done again if its context changes.
 - A rewording with a different subject is only proposed if it looks like a renaming: no requirement of the new edition has the old subject, and none of the last edition had the new one. Articles, capitals, conditions and a "no" aren't part of a subject, and "it" or "they" matches any. *It's a rewording of…* still joins any two. This is only tested, on drawn editions too.
 - Limits: a match across a negation stands, so "shall open" passes its identifier to "shall not open" unless that's overruled, and the result lapses. "It shall stop" under one heading is always one requirement, whatever "it" is. A subject is the words before the binding word, so "each task" isn't "every task". If the fan's only requirement gives way to a like one about a new pump, that looks like a renaming. A condition with no comma or article after it is taken for part of the subject, as in "if hot channel A shall", and so is a phrase that isn't known for one, as in "the monitor on overcurrent shall". Of a series of subjects, only what follows the last comma counts.
@@ -127,10 +127,10 @@ Below, a requirement's *sentence* is all that's outside any list, along with its
 - The rule is about one saved specification. A restored backup is a separate copy that numbers on from where it was made, and if two tabs save at the same instant, the later save wins.
 
 **Taking an edition back changes no edition before it, and issuing it again untouched gives the very same checklist.** The draft has the edition's text, switches, attachments and overruled matches. The identifiers of the edition before are in force again, and no result or note is erased. An identifier that only the taken-back edition had may be in somebody's spreadsheet already, so it's retired, and isn't given to a different requirement.
-- Proved: taking back removes just the newest edition, and does nothing while there's a draft. It goes ahead if the page reads that edition as it was issued, and the one before can have its identifiers back. The draft has its text, switches and attachments, and the overruled matches that were saved with it. An identifier that it retires stays with the requirement that it had, so what's proved above of retired ones holds. No note changes, and no result is made up, dropped or moved to other words or context.
-- Proved: issuing it again untouched gives the same text, requirements, identifiers, results and notes. That takes an edition that has no loose attachment and left each unchanged requirement its identifier, as every one does when this version issues it. If this version is found to name the headings of the edition before differently, the heading that's kept with a result is left out of the proof.
-- Only tested: that the edition before can always have its identifiers back, unless a backup was edited by hand. So are finding headings that are named differently and keeping their results, working out the overruled matches of an older edition, which didn't save them, reloads and backups, and the page. Drawn sessions take back and issue again at every edition.
-- Limits: an identifier that the edition added only comes back for the same wording, heading and context, as any retired one does. So if a requirement was new in that edition, and the draft rewords it, splits it or changes its context, it gets a new identifier, and its result and note stay with the old one. In a first edition, every requirement is new. Once the draft's requirements change, or a match is overruled, it's matched as any draft is, so twins with the same context may change places. An edition that a newer version of the page breaks down differently already has a draft, so it can't be taken back.
+- Proved: taking back removes just the newest edition, and does nothing while there's a draft. Otherwise it's only refused if the page now reads that edition differently, or the one before can't have its identifiers back. The draft has the edition's text, switches and attachments, and the overruled matches that were saved with it. An identifier that only that edition had is retired, and can only come back for the same requirement. No note changes, and no result is made up, dropped or moved to other words or context.
+- Proved: issuing it again untouched gives the same text, requirements, identifiers, results and notes. That holds of any edition that this version issued, and of an older one that has no loose attachment and left each unchanged requirement its identifier. But if the page finds that an older version named the headings of the edition before differently, the proof doesn't say that the results still count.
+- Only tested: that once the draft is changed, a requirement that was new in the edition and is still the same gets its identifier back. So is that the edition before can always have its identifiers back, unless a backup was edited by hand. So are finding headings that are named differently and keeping their results, working out the overruled matches of an older edition, which didn't save them, reloads and backups, and the page. Drawn sessions take back and issue again at every edition.
+- Limits: an identifier that the edition added only comes back for the same wording, heading and context, as any retired one does. So if a requirement was new in that edition, and the draft rewords it, splits it or changes its context, it gets a new identifier, and its result and note stay with the old one, where the page doesn't show them. In a first edition, every requirement is new. Once the draft is changed, even by a blank line, or a match is overruled, twins with the same context may swap identifiers and results. An edition that a newer version of the page breaks down differently already has a draft, so it can't be taken back.
 
 ## The code
 
