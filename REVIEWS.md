@@ -68,3 +68,85 @@ Reading the text. In each of these, a requirement says something else than the c
 Matching:
 
 11. "The valve shall not open" takes the identifier of "The valve shall open", unless that's overruled.
+
+## 2027-01-09, a second review, of 4bc2a73
+
+The program hasn't changed since the review above, whose findings stand and aren't repeated. A "/" marks a new line, and "//" a blank line.
+
+### What was tried
+
+This one looked at matching across revisions, lists of conditions, full stops inside a sentence, sentences that get joined, vague timing, and the page as a place to work. About 450 texts and revisions were written by hand, and over a million random texts were run for crashes. Each bug below was then seen on the built page in Chromium.
+
+No bug was found in saving. That covers two tabs typing notes in turn, a tab that slept through a new edition, a result recorded while another tab asks about taking back, closing a tab straight after typing, a write that fails, and a backup that's cut short. Nor was one found in printing, or in a double click on *Pass* in a filtered or sorted checklist. A list of 2,000 items and a paragraph of 2,000 sentences each took about a second.
+
+### Bugs, worst first
+
+**1. A list of conditions is split if one of them has a word such as "needs to", "will" or "must".** Paste "The heater shall start if all of the following are true: / a) the door is closed; / b) the water needs to be heated."
+- Right: one requirement, as there is with "b) the water is cold". README.md says that a list of conditions stays whole, and SPEC.md that a requirement retains its conditions.
+- Seen: "The heater shall start if all of the following are true: the door is closed." and "…are true: the water needs to be heated." The second has the heater start with the door open. The switch starts on.
+- Likewise with "The heater shall start when: / a) the door is closed; and / b) the tank must be full."
+
+**2. A sentence is cut at an abbreviation or inside a quotation, and loses a negation, a condition or a duty.** Paste "No Aux. Pump shall run during boot."
+- Right: the whole sentence. README.md says that an abbreviation doesn't end a sentence that's plainly unfinished.
+- Seen: "Pump shall run during boot." The ban has become an order, and no row is marked.
+- "The unit shall stop when the Ext. Power signal is low." gives "The unit shall stop when the Ext." And "If the limit in App. B is exceeded, the unit shall stop." gives "B is exceeded, the unit shall stop."
+- `The unit shall display the message "Fault. Call service." and stop the pump.` gives just `The unit shall display the message "Fault.` Stopping the pump isn't in the checklist. A "!" in the message does the same.
+
+**3. Items of a list are left out of the checklist.** Paste "If the door is open, the unit shall: // Stop the pump. // Open the valve. // Sound the horn."
+- Right: three requirements, as there are with no blank lines. README.md says that a list needs no bullets.
+- Seen: the pump and the valve, but no horn, and no row is marked. "The unit shall support: // CAN // SPI // USB" gives only "The unit shall support CAN."
+- "If the door is open, the unit shall take these actions. / a) Stop the pump. / b) Open the valve." gives only "If the door is open, the unit shall take these actions." Neither action is in any requirement.
+
+**4. A separately numbered clause that says "instead of" shares conditions with the clause before.** Paste "3.1 In maintenance mode, the unit shall disable the watchdog. // 3.2 The kernel shall use mutexes instead of semaphores."
+- Right: 3.2 as it's written, in clause 3.2. README.md says that a condition doesn't carry from another sentence.
+- Seen: "In maintenance mode, the kernel shall use mutexes instead of semaphores.", in clause 3.1. The same happens to "3.2 This controller shall apply the brake." and "3.2 In this system, all frames shall have a CRC."
+- It goes backwards too. "3.1 The unit shall log all faults. // 3.2 The kernel shall use mutexes instead of semaphores during boot." gives "The unit shall log all faults during boot."
+
+**5. A duty gets the opposite of its own condition as well.** Paste "When the door opens, the unit shall stop the pump and shall restart the pump when the door closes."
+- Right: each duty with its own condition, or else the whole sentence, with the split refused or switched off.
+- Seen: "When the door opens, the unit shall stop the pump when the door closes." and "When the door opens, the unit shall restart the pump when the door closes." The switch starts on. What's proved allows this, since it only forbids losing a condition.
+- "In mode A, the unit shall stop the pump and, in mode B, start the fan." gives "In mode A, the unit shall, in mode B, start the fan." And "If hot, the unit shall stop the pump, and if cold, start the fan." gives "If hot, the unit shall if cold, start the fan."
+
+**6. Changing only the figures can swap two requirements' identifiers and notes.** Issue "3.1 The kernel shall run task A every 10 ms. / 3.2 The kernel shall run task B every 20 ms.", and fail REQ-002 with a note. Revise the periods to 20 ms and 40 ms.
+- Right: task A keeps REQ-001 and task B keeps REQ-002. Both survive, in the same clauses and the same order, and SPEC.md says that survivors keep their identifiers.
+- Seen: Changes says "2 reworded", and issuing asks nothing. Task A is REQ-002, with task B's note, and task B is REQ-001, untested. It can be overruled, if the engineer notices.
+- The same happens with "If the door is open, the fan shall stop within 10 ms." and "If the key is held, the fan shall stop within 20 ms." It happens across headings too, when "1 Fan / It shall stop in 5 s. / 2 Pump / It shall stop in 9 s." is revised to 9 s and 12 s.
+
+**7. A heading after a numbered list becomes one of its items.** Paste "3. Logging // The unit shall log: / 1. the time / 2. the cause // 4. Safety // The fan shall run."
+- Right: two things to log, and the fan in clause 4, under "Safety". The number goes on from the headings, and not from the list.
+- Seen: a third requirement, "The unit shall log Safety.", and the fan in clause 3, under "Logging".
+
+**8. An exception becomes a duty.** Paste "The unit shall log all faults besides the overrun and the underrun."
+- Right: the whole sentence, as with "other than".
+- Seen: "The unit shall log all faults besides the overrun." and "The unit shall log the underrun." Likewise, "The unit shall accept all commands but reset and halt." gives "The unit shall halt." Both splits start on.
+
+**9. The first of three alternatives becomes a duty.** Paste "a) The unit shall use CAN. / b) The unit shall use SPI, or / c) The unit shall use USB."
+- Right: one requirement, since README.md says that an "or" between items keeps the alternatives together.
+- Seen: "The unit shall use CAN." by itself, and a second for SPI or USB. No switch joins them.
+
+**10. Vague timing isn't marked if the vague word comes after its noun.** Paste "The jitter shall be negligible. The response time shall be acceptable. The latency shall be as low as possible."
+- Right: all three are marked, as "The unit shall have negligible jitter" is. SPEC.md says that vague timing phrases are marked.
+- Seen: none is, so none becomes a question for the customer. Nor is "as soon as reasonably practicable".
+
+**11. Typing a note freezes the page while a draft rewords many requirements.** Issue 2,000 one-line requirements about "the controller", paste a revision that calls it "the ECU", and leave that as a draft. In Checklist, type the note "took 7 ms on the second run".
+- Right: it keeps up with the typing. With no draft, that note took 0.3 s.
+- Seen: 53 s, or 2 s for each key, and 2 s for a *Pass*. It took 17 s with 1,000 requirements, and 4 s with 500. With 2,000 that are much alike, each key took 7 s.
+
+**12. An empty bullet joins a list to the heading above, and can crash the page.** Paste "3 Fan / • / a) The fan shall run."
+- Right: "The fan shall run.", under "Fan".
+- Seen: "Fan the fan shall run.", under the heading "Fan a) The fan shall run."
+- With a lone "#" in place of "3 Fan", the page shows only "Something went wrong", even after a reload, and the text can't be edited. That specification can still be deleted. Pasted as a revision, the text gives the same message, and the saved work is unharmed. Each crash that was traced from the random texts was this one, and those with no "#" gave none.
+
+### For the owner to decide
+
+Each was tried, and could hurt a user. README.md gives the first four as limits or rules, and doesn't mention the rest.
+
+1. **A pass can move to something that was never tested.** Issue "3.1 The fan shall start. It shall stop within 5 ms. / 3.2 The pump shall start. It shall stop within 9 ms.", and pass both "It shall stop…". Swap the two figures in a revision. Changes says "4 unchanged", and the pump is passed for 5 ms, on the fan's test.
+2. A closing condition goes to an unrelated clause before it. "The unit shall log every command; the fan shall run if the case is hot." gives "The unit shall log every command if the case is hot."
+3. "In under 5 ms" at the margin after a list goes to its last item alone, and the switch starts on.
+4. In a list whose lead-in is a bullet like its items, "- tell the host it must wait" ends the list. It and the later items lose the lead-in's "If hot".
+5. A split that the engineer switched off comes back on, unannounced, when any word of its sentence changes, such as "5 ms" to "8 ms". And where two headings have the same sentence, one's switch sets both.
+6. "Stop the pump and close the valve immediately" gives a bare "The unit shall stop the pump." A closing "for 5 s" or "every second" is likewise left with the last duty unasked, though "every 1 s" starts switched off.
+7. "Tasks with no deadline may be delayed." is exported as mandatory, and "A watchdog is required." isn't in the checklist.
+8. Rows copied from a table run together. "1 If hot, the unit shall stop. / 2 The fan shall run." is one requirement, and a last column such as "Test" starts the next row's wording.
+9. If one tab takes edition 2 back while another has *Paste a revision* open, that paste replaces edition 2's text without asking.
