@@ -1,0 +1,25 @@
+import ../tracking/requirements
+
+// Each requirement's wording, after any clause number and headings that it has.
+pub fn placed(source: Str) -> List<Text> {
+  requirements.as_proposed(source).map(it => {
+    place = "{it.clause} {it.section}".trim()
+    if place.is_empty() { it.wording } else { "[{place}] {it.wording}" }
+  })
+}
+
+// Each line is broken wherever its next word wouldn't fit.
+pub fn wrapped(text: Str, width: Int) -> Text {
+  var lines = List<Text>()
+  for line in text.split('\n') {
+    lines.push("")
+    for word in line.words() {
+      longer = "{lines[lines.size - 1]} {word}".trim()
+      if longer.char_count() > width { lines.push(word) } else { lines[lines.size - 1] = longer }
+    }
+  }
+
+  lines.join("\n")
+}
+
+pub fn pick(choices: [Text], number: u8) -> Text { choices[number % choices.size] }
