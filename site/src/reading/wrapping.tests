@@ -1,5 +1,5 @@
 // Where a text's lines wrap makes no difference to its requirements.
-import ./helpers { placed, wrapped }
+import ./helpers { pick, placed, wrapped }
 
 const ban = "No application partition other than the designated Health Monitoring Partition "
   + "shall write to the watchdog register."
@@ -17,4 +17,48 @@ test "a short line, or a chapter's long one, is still a heading" {
     each("Timing", "3 Timing requirements for the Health Monitoring Partition and its watchdog")
   expect placed("{heading}\nTasks shall start within 5 ms.")
     == ["[{heading}] Tasks shall start within 5 ms."]
+}
+
+type Width = Int where 56 <= it <= 100
+
+// What comes before a sentence, and how that's numbered.
+const places: List<Text> = [
+  "", "Timing\n", "3 Timing\n\n", "3.1 ", "3 Timing\n3.1.2 ", "4. ", "a) ", "• ", "[SRS-7] ",
+  "The fan shall run.\n", "It is small. ", "The fan shall run.\n\n",
+]
+
+// A name goes at each star.
+const sentences: List<Text> = [
+  "No partition other than the * shall write to the * log.",
+  "Upon detection of an unrecoverable failure with the *, the * shall halt.",
+  "Unauthenticated maintenance messages from * shall not reach the *.",
+  "If communication with * is interrupted, * shall log the fault and halt.",
+  "The * shall not start unless * has released the brake.",
+]
+
+const name_parts: List<Text> = [
+  "Health", "Monitoring", "Partition", "CAN", "Telecommunications", "redundant", "primary",
+  "Émetteur",
+]
+
+data Prose { place: u8, sentence: u8, name: List<u8> }
+
+fn Prose.text(self) -> Text {
+  name = @name.first_items(8).map(part => "{pick(name_parts, part)} ").join("")
+  pick(places, @place) + pick(sentences, @sentence).replace("*", "{name}Unit")
+}
+
+test "wrapping a sentence changes no requirement, clause number or heading" (
+  prose: Prose,
+  width: Width,
+) {
+  for wider in 0..8 {
+    expect placed(wrapped(prose.text(), width + wider)) == placed(prose.text())
+  }
+}
+
+test "nor does it in capitals, or where a page ends" (prose: Prose, width: Width) {
+  text = if each(true, false) { prose.text().upper_ascii() } else { prose.text() }
+  line_end = each("\r\n", "\nPage 3\n")
+  expect placed(wrapped(text, width).replace("\n", line_end)) == placed(text)
 }
