@@ -29,6 +29,10 @@ The proofs about splitting start from the text as the page has read it. **That r
 
 A list can have bullets, letters, clause numbers or none, and a condition or an "or" at the margin after its last item is about all of it. With none, either all of its lines have a binding word or none has. An abbreviation such as "No." or "max." doesn't end a sentence that's plainly unfinished, and a line that plainly opens a sentence needs no full stop before it. All of that is only tested too.
 
+**A sentence keeps its words wherever it's wrapped, at 56 columns or more.** A line is *full* if the next line's first word wouldn't have fitted on it in 56 columns. A full line that looks like a heading is read as the start of a sentence, unless a blank line, a subheading or a plain opening such as "The", "If" or "In flight" follows it, or it has a chapter's number such as "3" and no such opening of its own.
+- Only tested, on drawn sentences too.
+- Limits: a long heading straight above "Tasks shall…" goes into that requirement's wording, even if it's numbered "3.1". In a narrower text, a first line with no binding word is still taken for a heading if the next starts with a capital. So is one that's numbered like a chapter, as in "3 Partitions other than the…". A name that looks like a plain opening, such as "The Hague", starts a new sentence if it starts a line.
+
 Where a bullet that binds leads in to bullets of the same style and indent, its list ends before the first that has a binding word of its own.
 - Only tested, on drawn lists too.
 - Limits: a binding word isn't a bullet's own if it comes straight after "that", "which" or "who", or if the bullet opens with a plain order such as "log the fault". Any other ends the list, and the items after it lose their lead-in. So does a bullet such as "When hot:" whose own first item binds. But if the lead-in has a condition, a limit, a negation or a choice, and its very first item binds, the list doesn't end, so that no item loses that.

@@ -61,11 +61,20 @@ fn spans_page(before: Line, line: Line) -> Bool {
   if line.marker is none and not line.words[0].is_capitalized { return true }
   last = lower_at(before.words, before.words.size - 1)
   if awaits_word(before.words) or last is "," | "and" | "but" { return true }
-  marked = Block { marker: line.marker, indent: line.indent, words: line.after_marker() }
+  marked = with_marker(line)
+  may_be_heading = with_marker(before).looks_like_heading()
+  if may_be_heading and line.marker is none and is_wrapped(with_marker(before), line) {
+    return true
+  }
+
   before.size >= shortest_wrapped_line
     and ends_in_word(before.words)
     and not (marked.has_likely_marker(false) or marked.looks_like_heading())
     and not (line.words[0].is_capitalized and mentions_duty(line.words))
+}
+
+fn with_marker(line: Line) -> Block {
+  Block { marker: line.marker, indent: line.indent, words: line.after_marker() }
 }
 
 fn ends_in_word(all: [Word]) -> Bool {
@@ -141,7 +150,7 @@ table is_condition_word(lower: Str) -> Bool {
 // The block that a line starts, or none if it goes on from the one before.
 fn start_block(before: read Block?, line: Line, last_size: Int) -> Block? {
   paragraph = Block { marker: none, indent: line.indent, words: line.words }
-  marked = Block { marker: line.marker, indent: line.indent, words: line.after_marker() }
+  marked = with_marker(line)
   previous = before else return if marked.has_likely_marker(false) { marked } else { paragraph }
 
   if is_lone_conjunction(line) { return none }
@@ -213,25 +222,55 @@ fn is_order(all: [Word]) -> Bool {
 fn goes_on(previous: Block, line: Line) -> Bool {
   first = line.words[0]
   if line.follows_gap or first.lower == "#" or lower_at(previous.words, 0) == "#" { return false }
-  if first.is_capitalized and previous.looks_like_heading() { return false }
+  if first.is_capitalized and previous.looks_like_heading() { return is_wrapped(previous, line) }
   if previous.marker is not none and line.indent > previous.indent { return true }
   if previous.marker is not none and closes_list(previous, line) { return false }
   if not first.is_capitalized { return true }
   if is_next_duty(previous, line) { return false }
-  previous.last_word() != "." and not (first.lower == "the" and previous.last_word() != ",")
+  is_new = first.lower == "the" and (opens_sentence(line.words) or not line.follows_full_line)
+  previous.last_word() != "." and not (is_new and previous.last_word() != ",")
+}
+
+// A long line that looks like a heading may be the start of a sentence, whose words mustn't be
+// lost. It's only taken for a heading if it has a chapter's number, or something new plainly
+// follows it.
+fn is_wrapped(start: Block, line: Line) -> Bool {
+  if not line.follows_full_line or opens_sentence(line.words) { return false }
+  is_subheading = not line.is_full and with_marker(line).looks_like_heading()
+  match start.marker?.style {
+    some(:clause(0)) => opens_sentence(start.words) and not is_subheading
+    none | some(:clause(_)) => not is_subheading
+    else => true
+  }
+}
+
+// Whether a capital is plainly a sentence's. It may be a name's in "All Stop" or "Channel A is",
+// and in text that's all capitals there's no telling.
+fn opens_sentence(all: [Word]) -> Bool {
+  [first, second, ..] = all else return false
+  if not first.is_capitalized or first.lower == "a" or second.lower == "." { return false }
+  if first.lower == "the" or is_condition_word(first.lower) { return all.any(is_in_lower_case) }
+  is_small = lexicon.is_determiner(first.lower)
+    or lexicon.is_pronoun(first.lower)
+    or lexicon.is_preposition(first.lower)
+    or first.lower is "there" | "upon" | "after" | "before" | "where"
+  is_small and is_in_lower_case(second)
+}
+
+fn is_in_lower_case(word: Word) -> Bool {
+  not word.is_capitalized and word.lower.get(0) is some('a'..='z')
 }
 
 // Cells of a spreadsheet often have no full stops. In text that's all capitals, there's no telling.
 fn is_next_duty(previous: Block, line: Line) -> Bool {
   first = line.words[0].lower[..]
-  opens_sentence =
-    is_condition_word(first) or lexicon.is_pronoun(first) or lexicon.is_determiner(first)
+  may_open = is_condition_word(first) or lexicon.is_pronoun(first) or lexicon.is_determiner(first)
   awaits_more = previous.last_word() is "," | "and" | "or" | "but" | "that" | "then"
     or is_condition_word(previous.last_word())
     or previous.breaks_off(0)
     or (is_condition_word(lower_at(previous.words, 0))
       and previous.words.all(word => word.lower != ","))
-  opens_sentence
+  may_open
     and first != "a"
     and line.words.get(1)?.is_capitalized == false
     and mentions_duty(line.words)

@@ -24,7 +24,14 @@ pub data Line {
   marker: Marker?,
   follows_gap: Bool,
   follows_page: Bool,
+  // Whether the next line's first word may have had no room on this one, and likewise of the line
+  // before.
+  is_full: Bool = false,
+  follows_full_line: Bool,
 }
+
+// No text is taken to be wrapped at fewer columns than this.
+const narrowest_page = 56
 
 pub fn Line.after_marker(self) -> List<Word> {
   end = @marker?.word.span.to else 0
@@ -57,6 +64,12 @@ pub fn read(source: Str) -> List<Line> {
       indent = source[spans[at].from..found[0].span.from].replace("\t", "    ").char_count()
       marker = marker_of(source, found, last_label)
       if marker is some(it) { last_label = label_of(it.word.lower) }
+      first_size = found[first_space(found) - 1].span.to - found[0].span.from
+      if edit lines.last() is some(last) {
+        last.is_full = last.size + 1 + first_size > narrowest_page
+      }
+
+      follows_full_line = lines.last()?.is_full == true
       lines.push(Line {
         indent,
         size: spans[at].size(),
@@ -64,6 +77,7 @@ pub fn read(source: Str) -> List<Line> {
         marker,
         follows_gap,
         follows_page,
+        follows_full_line,
       })
 
       (follows_gap, follows_page) = (false, false)
@@ -79,11 +93,17 @@ pub fn marker_of(source: Str, line: [Word], last_label: Str) -> Marker? {
   }
 
   // Any other marker is all that comes before the line's first space.
-  var end = 1
-  while end < line.size and line[end].span.from == line[end - 1].span.to { end += 1 }
+  end = first_space(line)
   if end == line.size { return none }
   word = words.word_at(source, Span { from: line[0].span.from, to: line[end - 1].span.to })
   Marker { word, style: try style_of(source[word.span.from..word.span.to], last_label) }
+}
+
+// How many of a line's words come before its first space.
+fn first_space(line: [Word]) -> Int {
+  var end = 1
+  while end < line.size and line[end].span.from == line[end - 1].span.to { end += 1 }
+  end
 }
 
 fn style_of(text: Str, last_label: Str) -> Style? {

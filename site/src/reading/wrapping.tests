@@ -57,8 +57,29 @@ test "wrapping a sentence changes no requirement, clause number or heading" (
   }
 }
 
-test "nor does it in capitals, or where a page ends" (prose: Prose, width: Width) {
+test "nor does it in capitals, or where a page ends" (prose: Prose, width: Width, at: u8) {
   text = if each(true, false) { prose.text().upper_ascii() } else { prose.text() }
-  line_end = each("\r\n", "\nPage 3\n")
-  expect placed(wrapped(text, width).replace("\n", line_end)) == placed(text)
+  var lines = wrapped(text, width).lines().map(line => "{line}")
+  lines.insert(at % lines.size, "Page 3")
+  expect placed(lines.join(each("\n", "\r\n"))) == placed(text)
+}
+
+test "so is a long line before a blank one, a subheading or a sentence that plainly starts" {
+  title = "Timing requirements for the Health Monitoring Partition"
+  heading = each(title, "3.1 {title}")
+  duty = each("The CPU shall start.", "If CAN fails, it shall halt.", "In flight, it shall hum.")
+  expect placed("{heading}\n{duty}") == ["[{heading}] {duty}"]
+  expect placed("{heading}\n\nTasks shall start.") == ["[{heading}] Tasks shall start."]
+  expect placed("{title}\nTasks\nTasks shall start.") == ["[Tasks] Tasks shall start."]
+}
+
+test "a wrap keeps the end of a list's item, and the start of a chapter's sentence" {
+  item = "Stop the pump that feeds the header tank of the Primary Boiler"
+  expect placed(wrapped("It shall:\na) {item}\nb) Halt", 60))
+    == ["It shall {item.replace("Stop", "stop")}.", "It shall halt."]
+  expect placed(wrapped("3 {ban}", 60)) == ["[3] {ban}"]
+}
+
+test "blank lines at the end of a page don't make a heading of a sentence's first line" {
+  expect placed(wrapped(ban, 72).replace("\n", "\n\nPage 3\n\n")) == [ban]
 }
