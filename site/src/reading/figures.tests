@@ -1,7 +1,7 @@
 // A figure that starts a line stays in its requirement.
 import ../tracking/checklist
 import ../tracking/helpers as tracking { after }
-import ./helpers { placed }
+import ./helpers { pick, placed, wrapped }
 
 const speeds = "The port shall support these speeds:"
 
@@ -38,4 +38,75 @@ test "a plain clause number is still left out" {
     == ["The unit shall log the time.", "The unit shall log the cause."]
   expect placed("The unit shall stop\n3.2 The fan shall run.")
     == ["The unit shall stop.", "[3.2] The fan shall run."]
+}
+
+const numbers: List<Text> = ["1", "2", "4", "10", "100", "1.5", "2.5", "3.2", "3.3"]
+
+const units: List<Text> = [
+  "A", "V", "W", "Mbps", "MB/s", "GHz", "Ω", "Volts", "ms", "Nm", "UARTs", "CAN ports", "GPIO",
+]
+
+data Amount { number: u8, unit: u8 }
+
+fn Amount.text(self) -> Text { "{pick(numbers, @number)} {pick(units, @unit)}" }
+
+// Their numbers are such that a figure may seem to go on from them.
+const before: List<Text> = ["", "2.4 ", "3 Limits\n3.1 ", "1 Limits\n\n"]
+
+const behind: List<Text> = [
+  "",
+  "\nThe fan shall run.",
+  "\n\nThe fan shall run.",
+  "\n\n5 Safety\n\nThe fan shall run.",
+]
+
+test "a list of amounts gives the same requirements with no bullets as with them" (
+  first: Amount,
+  later: List<Amount>,
+  start: u8,
+  end: u8,
+) {
+  items = ([first].list() + later.first_items(3)).map(amount => "\n{amount.text()}").join("")
+  (lead_in, rest) = ("{pick(before, start)}It shall provide:", pick(behind, end))
+  expect placed(lead_in + items + rest) == placed(lead_in + items.replace("\n", "\n• ") + rest)
+}
+
+// The line is broken before the amount that goes at the star.
+const measured: List<Text> = [
+  "The breaker shall trip if the load exceeds*for more than 10 ms.",
+  "The supply shall carry between 1 W and*unless it is hot.",
+  "If the load exceeds*, the breaker shall trip.",
+  "If the load exceeds*the breaker shall trip.",
+  "The supply shall provide*and shall log it.",
+  "The supply shall provide*.",
+  "Loads above*shall be refused.",
+  "It shall:\n- halt if the load exceeds*for a second\n- hum",
+]
+
+test "a line can be broken before any amount, and no requirement changes" (
+  sentence: u8,
+  amount: Amount,
+  start: u8,
+  end: u8,
+) {
+  source = pick(before, start) + pick(measured, sentence) + pick(behind, end)
+  expect placed(source.replace("*", "\n{amount.text()} "))
+    == placed(source.replace("*", " {amount.text()} "))
+}
+
+// Each could be taken for a marker if it started a line.
+const endings: List<Text> = [
+  "10. The fan shall run.",
+  "5 V. The fan shall run.",
+  "channel B. The fan shall run.",
+  "version 3.2.1 of the law.",
+  "three (3) times.",
+  "[ICD-3] and the law.",
+  "5, 8 and 10. It is big.",
+]
+
+test "nor is any number or letter lost where a full line wraps" (ending: u8, start: u8, more: u8) {
+  source = "{pick(before, start)}The unit shall keep a{"a".repeat(more % 20)} log of the link for "
+    + pick(endings, ending)
+  for width in 56..80 { expect placed(wrapped(source, width)) == placed(source) }
 }
