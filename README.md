@@ -33,6 +33,10 @@ A list can have bullets, letters, clause numbers or none, and a condition or an 
 - Only tested, on drawn sentences too.
 - Limits: a long heading straight above "Tasks shall…" goes into that requirement's wording, even if it's numbered "3.1". In a narrower text, a first line with no binding word is still taken for a heading if the next starts with a capital. So is one that's numbered like a chapter, as in "3 Partitions other than the…". A name that looks like a plain opening, such as "The Hague", starts a new sentence if it starts a line.
 
+**A number that starts a line is kept, unless it's plainly a clause number.** Before a known unit, as in "10 Mbps" or "2.5 A for", it's always a figure. In an unfinished sentence, after a colon or in a list with no bullets, it's a clause number only if what follows it opens a sentence or an order, has a binding word of its own, or is a heading over something, or if it's one of a series such as 3.1 and 3.2. After a full line, "10.", "(3)" and "B." are kept too, unless they're in a series.
+- Only tested, on drawn lists and sentences too.
+- Limits: at the start of a sentence, "2.5 A loads shall" loses its figure, since it looks like "3.2 A task shall". So do the items "802.1 Bridging" and "802.2 Link", which are a series. A last item such as "4 Digital input" is taken for a heading if a sentence follows it, and so is "4 Timers" in chapter 3, unless the item before has a figure too. A heading such as "4 Diagnostics" or "4 CAN bus" is taken for a last item if neither chapter 3 nor 5 is there and no extra blank line sets it apart. A wrapped line that starts with "(b)", or with a dash or a plus and a space, is still taken for an item. A blank line ends a sentence, even before a figure.
+
 Where a bullet that binds leads in to bullets of the same style and indent, its list ends before the first that has a binding word of its own.
 - Only tested, on drawn lists too.
 - Limits: a binding word isn't a bullet's own if it comes straight after "that", "which" or "who", or if the bullet opens with a plain order such as "log the fault". Any other ends the list, and the items after it lose their lead-in. So does a bullet such as "When hot:" whose own first item binds. But if the lead-in has a condition, a limit, a negation or a choice, and its very first item binds, the list doesn't end, so that no item loses that.

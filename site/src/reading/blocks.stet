@@ -1,5 +1,6 @@
 // Gathers lines into headings, paragraphs and list items, and works out how the lists nest.
 import unicode
+import ./figures
 import ./lexicon
 import ./lines { Line, Marker, Style }
 import ./roles
@@ -17,6 +18,8 @@ pub data Block {
   item: Span = Span { from: 0, to: 0 },
   // Whether it's a bullet that binds, and so ends a list of bullets just like it.
   ends_flat_list: Bool = false,
+  // Whether it's an item with no bullet, and with no blank line between it and the item before.
+  is_packed: Bool = false,
 }
 
 const longest_heading = 10
@@ -31,7 +34,12 @@ pub fn read(source: Str) -> List<Block> {
     if all[at].follows_page and spans_page(all[at - 1], all[at]) { all[at].follows_gap = false }
   }
 
-  for at, line in all {
+  for at in 0..all.size {
+    if blocks.last() is some(last) and figures.starts_line(source, last, all, at) {
+      all[at].marker = none
+    }
+
+    line = all[at]
     if edit blocks.last() is some(last) and starts_with_minus(last, all, at) {
       last.words.extend(line.words)
     } else if follows_list(blocks.last(), line, all.get(at + 1), last_size) {
@@ -73,7 +81,7 @@ fn spans_page(before: Line, line: Line) -> Bool {
     and not (line.words[0].is_capitalized and mentions_duty(line.words))
 }
 
-fn with_marker(line: Line) -> Block {
+pub fn with_marker(line: Line) -> Block {
   Block { marker: line.marker, indent: line.indent, words: line.after_marker() }
 }
 
@@ -82,7 +90,7 @@ fn ends_in_word(all: [Word]) -> Bool {
 }
 
 // Whether some words end in one such as "the", "to" or "unless". The "A" of "Channel A" is a name.
-fn awaits_word(all: [Word]) -> Bool {
+pub fn awaits_word(all: [Word]) -> Bool {
   last = all.last() else return false
   not last.is_capitalized
     and (is_condition_word(last.lower)
@@ -142,7 +150,7 @@ fn may_be_item(line: read Line?, style: Style) -> Bool {
 }
 
 // Words have no roles yet.
-table is_condition_word(lower: Str) -> Bool {
+pub table is_condition_word(lower: Str) -> Bool {
   "if" or "when" or "whenever" or "while" or "unless" or "until" or "during" or "within" => true
   else => false
 }
@@ -159,7 +167,8 @@ fn start_block(before: read Block?, line: Line, last_size: Int) -> Block? {
   if not is_mid_sentence and is_unmarked_item(previous, line) {
     from = line.words[0].span.from
     nothing = Word { span: Span { from, to: from }, lower: "" }
-    return Block { ..paragraph, marker: Marker { word: nothing, style: :unmarked } }
+    marker = Marker { word: nothing, style: :unmarked }
+    return Block { ..paragraph, marker, is_packed: previous.is_unmarked() and not line.follows_gap }
   }
 
   if goes_on(previous, line) { none } else { paragraph }
@@ -177,23 +186,24 @@ fn Block.has_likely_marker(self, is_mid_sentence: Bool) -> Bool {
     :bullet(_) => true
     :letter(_) | :roman => marker.word.lower.ends_with(")") or not is_mid_sentence
     :clause(0) => not is_mid_sentence and @looks_like_heading()
-    :clause(dots) => not is_mid_sentence and (dots > 1 or @starts_sentence())
+    :clause(dots) => not is_mid_sentence and (dots > 1 or @words[0].is_capitalized)
     else => not is_mid_sentence
   }
 }
 
-// A unit can have a capital too, and "3.3 V" is no clause number.
-fn Block.starts_sentence(self) -> Bool {
-  first = @words.first() else return false
-  first.is_capitalized and first.lower is not "v" | "w" | "hz" | "mhz" | "ghz" | "mb" | "gb"
-}
-
 fn Block.breaks_off(self, last_size: Int) -> Bool {
-  if @last_word() is "the" | "a" | "an" | "of" | "to" | "than" | "section" | "clause" {
+  if @ends_in_article() or @last_word() is "of" | "to" | "than" | "section" | "clause" {
     return true
   }
 
   last_size >= shortest_wrapped_line and @last_word() is not "." | ":" | ";" | "," | "and" | "or"
+}
+
+// The "A" of "2.5 A" is a unit.
+fn Block.ends_in_article(self) -> Bool {
+  is_unit =
+    @words.get(@words.size - 2)?.is_number() == true and @words.last()?.is_capitalized == true
+  @last_word() is "the" | "a" | "an" and not is_unit
 }
 
 fn is_unmarked_item(previous: Block, line: Line) -> Bool {
@@ -202,7 +212,7 @@ fn is_unmarked_item(previous: Block, line: Line) -> Bool {
   // Either the lead-in binds, or else all of its items do.
   (binds, previous_binds) = (mentions_duty(line.words), mentions_duty(previous.words))
   if previous.last_word() == ":" { return not (binds and previous_binds) }
-  previous.marker?.style == :unmarked
+  previous.is_unmarked()
     and binds == previous_binds
     and (not line.follows_gap or is_next_item(previous, line))
     and not closes_list(previous, line)
@@ -215,8 +225,12 @@ fn is_next_item(item: Block, line: Line) -> Bool {
 }
 
 fn is_order(all: [Word]) -> Bool {
-  (verb, object) = (lower_at(all, 0), lower_at(all, 1))
-  lexicon.is_only_verb(verb) or (lexicon.is_verb(verb) and lexicon.is_determiner(object))
+  lexicon.is_only_verb(lower_at(all, 0)) or opens_with_object(all)
+}
+
+// "Stop the pump"
+pub fn opens_with_object(all: [Word]) -> Bool {
+  lexicon.is_verb(lower_at(all, 0)) and lexicon.is_determiner(lower_at(all, 1))
 }
 
 fn goes_on(previous: Block, line: Line) -> Bool {
@@ -227,6 +241,8 @@ fn goes_on(previous: Block, line: Line) -> Bool {
   if previous.marker is not none and closes_list(previous, line) { return false }
   if not first.is_capitalized { return true }
   if is_next_duty(previous, line) { return false }
+  is_amount = previous.is_unmarked() and previous.words[0].is_number()
+  if is_amount and not (line.follows_full_line or awaits_word(previous.words)) { return false }
   is_new = first.lower == "the" and (opens_sentence(line.words) or not line.follows_full_line)
   previous.last_word() != "." and not (is_new and previous.last_word() != ",")
 }
@@ -235,7 +251,8 @@ fn goes_on(previous: Block, line: Line) -> Bool {
 // lost. It's only taken for a heading if it has a chapter's number, or something new plainly
 // follows it.
 fn is_wrapped(start: Block, line: Line) -> Bool {
-  if not line.follows_full_line or opens_sentence(line.words) { return false }
+  if opens_sentence(line.words) { return false }
+  if not line.follows_full_line { return start.marker is none and start.words[0].is_number() }
   is_subheading = not line.is_full and with_marker(line).looks_like_heading()
   match start.marker?.style {
     some(:clause(0)) => opens_sentence(start.words) and not is_subheading
@@ -246,19 +263,18 @@ fn is_wrapped(start: Block, line: Line) -> Bool {
 
 // Whether a capital is plainly a sentence's. It may be a name's in "All Stop" or "Channel A is",
 // and in text that's all capitals there's no telling.
-fn opens_sentence(all: [Word]) -> Bool {
+pub fn opens_sentence(all: [Word]) -> Bool {
   [first, second, ..] = all else return false
   if not first.is_capitalized or first.lower == "a" or second.lower == "." { return false }
-  if first.lower == "the" or is_condition_word(first.lower) { return all.any(is_in_lower_case) }
+  if first.lower == "the" or is_condition_word(first.lower) {
+    return all.any(word => word.is_in_lower_case())
+  }
+
   is_small = lexicon.is_determiner(first.lower)
     or lexicon.is_pronoun(first.lower)
     or lexicon.is_preposition(first.lower)
     or first.lower is "there" | "upon" | "after" | "before" | "where"
-  is_small and is_in_lower_case(second)
-}
-
-fn is_in_lower_case(word: Word) -> Bool {
-  not word.is_capitalized and word.lower.get(0) is some('a'..='z')
+  is_small and second.is_in_lower_case()
 }
 
 // Cells of a spreadsheet often have no full stops. In text that's all capitals, there's no telling.
@@ -280,23 +296,46 @@ fn is_next_duty(previous: Block, line: Line) -> Bool {
 
 // Words at the margin after a list are about all of it, and not just its last item.
 fn closes_list(item: Block, line: Line) -> Bool {
-  line.words[0].lower is "unless" | "except" | "provided" | "then" | "whichever"
-    or (item.last_word() is "," | ";" and item.marker?.style != :unmarked)
+  if line.words[0].lower is "unless" | "except" | "provided" | "then" | "whichever" { return true }
+
+  // A line can wrap after a comma too, and a name or a figure would be left on its own.
+  is_wrapped_name = line.follows_full_line
+    and not (line.words[0].is_in_lower_case() or opens_sentence(line.words))
+    and (mentions_duty(item.words) or not mentions_duty(line.words))
+  item.last_word() is "," | ";" and not item.is_unmarked() and not is_wrapped_name
 }
 
-fn mentions_duty(line: [Word]) -> Bool {
+pub fn mentions_duty(line: [Word]) -> Bool {
   line.any(word => word.lower is "shall" | "must" | "should" | "will" | "may")
 }
 
-fn Block.last_word(self) -> Str { lower_at(@words, @words.size - 1) }
+pub fn Block.last_word(self) -> Str { lower_at(@words, @words.size - 1) }
 
-fn Block.looks_like_heading(self) -> Bool {
+pub fn Block.last_sentence(self) -> [Word] {
+  stop = @words[..@words.size - 1].find_last_where(word => word.lower == ".")
+  @words[(stop else -1) + 1..]
+}
+
+// An item can end in "; and".
+pub fn Block.is_finished(self) -> Bool {
+  @words.last_where(word => word.lower is not "and" | "or" | ")" | "\"" | "”")?.lower
+    is some("." | ":" | ";" | "!" | "?")
+}
+
+pub fn Block.has_list_marker(self) -> Bool {
+  @marker?.style is some(:bullet(_) | :letter(_) | :roman | :number(_))
+}
+
+pub fn Block.is_unmarked(self) -> Bool { @marker?.style == :unmarked }
+
+pub fn Block.looks_like_heading(self) -> Bool {
   first = @words.first() else return false
   if mentions_duty(@words) { return false }
   if first.lower == "#" { return true }
   if @marker?.style is some(:bullet(_)) { return false }
   if @marker is none and first.lower is "if" | "when" | "while" | "unless" | "or" { return false }
-  first.is_capitalized
+  is_amount = first.is_number() and @words.size > 1 and figures.starts_with_unit(@words[1..])
+  (first.is_capitalized or (is_amount and @words[1].is_capitalized))
     and @words.size <= longest_heading
     and @last_word() is not "." | ":" | ";" | "," | "the" | "a" | "an" | "of" | "or" | "and"
 }

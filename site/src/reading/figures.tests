@@ -40,15 +40,40 @@ test "a plain clause number is still left out" {
     == ["The unit shall stop.", "[3.2] The fan shall run."]
 }
 
-const numbers: List<Text> = ["1", "2", "4", "10", "100", "1.5", "2.5", "3.2", "3.3"]
+test "so is one that opens a duty, or numbers a series or a heading" {
+  duty = each("A task shall yield.", "CAN frames shall be sent.", "RAM and ROM shall be tested.")
+  expect placed("It shall stop\n3.2 {duty}") == ["It shall stop.", "[3.2] {duty}"]
+  expect placed("It shall log:\n3.1 Time\n3.2 A cause")
+    == ["It shall log Time.", "It shall log a cause."]
+  (bullet, heading) = (each("", "- "), each("Safety", "Diagnostics", "CAN interface"))
+  expect placed("3 Buses\nIt shall use:\n{bullet}CAN\n{bullet}SPI\n4 {heading}\n{duty}").last()
+    == "[4 {heading}] {duty}"
+}
 
-const units: List<Text> = [
-  "A", "V", "W", "Mbps", "MB/s", "GHz", "Ω", "Volts", "ms", "Nm", "UARTs", "CAN ports", "GPIO",
-]
+test "a number that may be either is kept" {
+  items = each(
+    ["2 CAN ports", "1 Ethernet port"],
+    ["802.3 Ethernet", "802.11 WLAN"],
+    ["3.1 A timestamp", "3.2 The cause"],
+  )
+  expect placed("It shall have:\n{items.join("\n")}\nIt shall hum.")
+    == items.map(item => "It shall have {item}.") + ["It shall hum."]
+  expect placed("10 Mbps mode\n\nIt shall hum.") == ["[10 Mbps mode] It shall hum."]
+}
 
-data Amount { number: u8, unit: u8 }
+const whole_numbers: List<Text> = ["1", "2", "4", "10", "100"]
+const fractions: List<Text> = ["1.5", "2.5", "3.2", "3.3"]
+const units: List<Text> = ["A", "V", "W", "Mbps", "MB/s", "GHz", "Ω", "Volts", "ms", "Nm"]
+const things: List<Text> = ["UARTs", "CAN ports", "GPIO lines", "Timers"]
 
-fn Amount.text(self) -> Text { "{pick(numbers, @number)} {pick(units, @unit)}" }
+type Amount = measure(number: u8, unit: u8) | count(number: u8, thing: u8)
+
+fn Amount.text(self) -> Text {
+  match self {
+    :measure(number, unit) => "{pick(whole_numbers + fractions, number)} {pick(units, unit)}"
+    :count(number, thing) => "{pick(whole_numbers, number)} {pick(things, thing)}"
+  }
+}
 
 // Their numbers are such that a figure may seem to go on from them.
 const before: List<Text> = ["", "2.4 ", "3 Limits\n3.1 ", "1 Limits\n\n"]
@@ -57,7 +82,7 @@ const behind: List<Text> = [
   "",
   "\nThe fan shall run.",
   "\n\nThe fan shall run.",
-  "\n\n5 Safety\n\nThe fan shall run.",
+  "\n\n7 Safety\n\nThe fan shall run.",
 ]
 
 test "a list of amounts gives the same requirements with no bullets as with them" (

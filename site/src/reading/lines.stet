@@ -1,5 +1,6 @@
 // Reads a text's lines, and the bullet or the number that each may start with.
 import unicode
+import ./figures
 import ./pages
 import ./span { Span }
 import ./words { Word }
@@ -28,6 +29,8 @@ pub data Line {
   // before.
   is_full: Bool = false,
   follows_full_line: Bool,
+  // Whether the nearest marker of the same style, on either side, is one away from its own.
+  is_in_series: Bool = false,
 }
 
 // No text is taken to be wrapped at fewer columns than this.
@@ -84,7 +87,32 @@ pub fn read(source: Str) -> List<Line> {
     }
   }
 
+  mark_series(edit lines)
   lines
+}
+
+fn mark_series(edit all: [Line]) {
+  var latest = Map<Style, (Int, Text)>()
+  for at in 0..all.size {
+    marker = copy all[at].marker else continue
+    if latest.get(marker.style) is some((earlier, text)) and comes_after(text, marker.word.lower) {
+      (all[earlier].is_in_series, all[at].is_in_series) = (true, true)
+    }
+
+    latest[marker.style] = (at, marker.word.lower)
+  }
+}
+
+const roman_numbers: List<Text> = ["i", "ii", "iii", "iv", "v", "vi", "vii", "viii", "ix", "x"]
+
+// Whether the second marker is the next after the first. In Markdown, every item can be "1."
+pub fn comes_after(first: Str, second: Str) -> Bool {
+  (was, now) = (label_of(first), label_of(second))
+  if roman_numbers.find(was) is some(n) and roman_numbers.get(n + 1) == now { return true }
+  if was.size == 1 and now.size == 1 and Int(was[0]) + 1 == now[0] { return true }
+  end = (now.find_last('.') else -1) + 1
+  number = now[end..].parse_digits(10) else return false
+  was == "{now[..end]}{number - 1}" or (first == "1." and second == "1.")
 }
 
 pub fn marker_of(source: Str, line: [Word], last_label: Str) -> Marker? {
@@ -96,7 +124,9 @@ pub fn marker_of(source: Str, line: [Word], last_label: Str) -> Marker? {
   end = first_space(line)
   if end == line.size { return none }
   word = words.word_at(source, Span { from: line[0].span.from, to: line[end - 1].span.to })
-  Marker { word, style: try style_of(source[word.span.from..word.span.to], last_label) }
+  style = try style_of(source[word.span.from..word.span.to], last_label)
+  is_amount = end == 1 and style is :clause(0 | 1) and figures.starts_with_unit(line[end..])
+  if is_amount { none } else { Marker { word, style } }
 }
 
 // How many of a line's words come before its first space.

@@ -156,8 +156,9 @@ fn is_alternative(previous: [Word], sentence: [Word]) -> Bool {
 
 // A page break or a list can come in the middle of a sentence.
 fn is_rest_of(previous: [Word], sentence: [Word]) -> Bool {
-  awaits_duty = previous[0].role == :condition and not has_role(previous, :binding)
   last = previous[previous.size - 1]
+  awaits_duty =
+    (previous[0].role == :condition or last.lower == ",") and not has_role(previous, :binding)
   (last.lower != "." or last.depth > 0) and (awaits_duty or starts_in_lower_case(sentence))
 }
 

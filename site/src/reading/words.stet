@@ -85,6 +85,10 @@ pub fn Word.is_mark(self) -> Bool {
 
 pub fn Word.is_number(self) -> Bool { @lower.get(0) is some('0'..='9') }
 
+pub fn Word.is_in_lower_case(self) -> Bool {
+  not @is_capitalized and @lower.get(0) is some('a'..='z')
+}
+
 // The word at a position in lower case, or "" beyond either end.
 pub fn lower_at(words: [Word], at: Int) -> Str {
   if 0 <= at < words.size { words[at].lower } else { "" }

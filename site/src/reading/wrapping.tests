@@ -34,6 +34,7 @@ const sentences: List<Text> = [
   "Unauthenticated maintenance messages from * shall not reach the *.",
   "If communication with * is interrupted, * shall log the fault and halt.",
   "The * shall not start unless * has released the brake.",
+  "For frames from the *, * shall halt, * permitting.",
 ]
 
 const name_parts: List<Text> = [

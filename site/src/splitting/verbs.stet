@@ -175,6 +175,7 @@ pub fn may_be_verb(all: [Word], at: Int) -> Bool {
     or lexicon.is_determiner(word.lower)
     or word.lower is "that" | "which" | "both" | "only"
     or word.lower.ends_with("ing")
+    or word.is_number()
   lexicon.is_verb(word.lower)
     or (word.role == :plain and not is_small_word and lower_at(all, at + 1) is "the" | "a" | "an")
 }

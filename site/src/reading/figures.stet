@@ -1,0 +1,117 @@
+// Tells a figure that starts a line, as in "2.5 A", from a clause number. Inside a sentence or a
+// list it's a figure unless it plainly isn't, since a number too many does less harm than one too
+// few.
+import ./blocks { Block, awaits_word, mentions_duty, opens_sentence, with_marker }
+import ./lexicon
+import ./lines { Line }
+import ./words { Word, lower_at }
+
+// Whether what looks like a line's marker is one of its words. `previous` has the line before.
+pub fn starts_line(source: Str, previous: Block, all: [Line], at: Int) -> Bool {
+  line = all[at]
+  marker = line.marker else return false
+  is_unfinished = may_go_on(previous, all, at)
+  is_wrapped = is_unfinished and line.follows_full_line
+  match marker.style {
+    :bullet(_) | :unmarked => false
+    :clause(dots) => (is_unfinished or previous.last_word() == ":" or previous.is_unmarked())
+      and not is_clause_number(source, previous, all, at, dots)
+    :tag => is_wrapped and not line.after_marker()[0].is_capitalized
+    :letter(_) | :roman if marker.word.lower.ends_with(")") => false
+    else => is_wrapped
+      and not line.is_in_series
+      and not (with_marker(line).looks_like_heading() and not line.is_full and heads_next(all, at))
+  }
+}
+
+// A heading or a list's item needs no full stop, so it takes more than that to show it's
+// unfinished.
+fn may_go_on(previous: Block, all: [Line], at: Int) -> Bool {
+  line = all[at]
+  if line.follows_gap or previous.is_finished() { return false }
+  if line.follows_full_line or awaits_word(previous.words) { return true }
+  if previous.has_list_marker() {
+    return line.indent > previous.indent or all.get(at + 1)?.marker?.style == previous.marker?.style
+  }
+
+  not previous.looks_like_heading() or previous.words[0].lower == "if"
+}
+
+fn is_clause_number(source: Str, previous: Block, all: [Line], at: Int, dots: Int) -> Bool {
+  line = all[at]
+  rest = line.after_marker()
+  letters = source[rest[0].span.from..rest[0].span.to].char_list()
+  may_be_unit = letters.size <= 2
+  is_acronym = letters.size <= 5 and letters[1..].any(letter => letter is 'A'..='Z')
+  if has_own_duty(previous, rest, may_be_unit) { return true }
+
+  // Once a list has kept one number it keeps the next, or else that item would be lost.
+  follows_figure = previous.is_unmarked() and previous.words[0].is_number()
+  is_set_apart = line.follows_gap and previous.is_packed
+  if follows_figure and lines.comes_after(previous.words[0].lower, line.words[0].lower) {
+    return is_set_apart
+  }
+
+  if opens_sentence(rest) or blocks.opens_with_object(rest) { return true }
+  is_first_item = previous.last_word() == ":"
+  is_next_item = previous.marker?.style == line.marker?.style
+    and not (mentions_duty(previous.words) or mentions_duty(rest))
+  may_be_amount = dots == 0 or may_be_unit or (is_first_item and is_acronym)
+  if line.is_in_series and (is_next_item or not may_be_amount) { return true }
+
+  // That leaves a heading, such as "4 Safety". "4 UARTs" may just be the last item.
+  if is_first_item or awaits_word(previous.words) { return false }
+  if not with_marker(line).looks_like_heading() { return false }
+  may_count =
+    line.words[0].lower == "1" or (dots == 0 and rest.any(word => word.lower.ends_with("s")))
+  has_same_unit = follows_figure and lower_at(previous.words, 1) == rest[0].lower
+  if is_set_apart or not (may_be_unit or is_acronym or may_count or has_same_unit) {
+    return heads_next(all, at) or line.is_in_series
+  }
+
+  is_plainly_amount = follows_figure or may_be_unit or (is_acronym and may_count)
+  heads_next(all, at) and line.is_in_series and not is_plainly_amount
+}
+
+// The "shall" of "2.5 Nm and shall log it" or of "2.5 Nm, it shall" may be the sentence's before.
+fn has_own_duty(previous: Block, rest: [Word], may_be_unit: Bool) -> Bool {
+  front = rest[..rest.find_where(word => mentions_duty([word])) else return false]
+  if front.is_empty() or front.any(word => word.lower is "." | ";") { return false }
+  if front.find_last_where(word => word.lower is "and" | "but") is some(link) {
+    is_series = link + 1 < front.size and not lexicon.is_determiner(front[link + 1].lower)
+    if may_be_unit or not is_series { return false }
+  }
+
+  is_bound = mentions_duty(previous.last_sentence()) or previous.last_word() == ":"
+  is_bound or not (may_be_unit or front.any(word => word.lower == ","))
+}
+
+// Whether the next line is something for a heading to be over.
+fn heads_next(all: [Line], at: Int) -> Bool {
+  next = all.get(at + 1) else return false
+  is_prose = mentions_duty(next.words) or next.is_full or next.words.any(word => word.lower == ".")
+  next.marker?.style is some(:clause(1..)) or (is_prose and not next.words[0].is_in_lower_case())
+}
+
+// Whether the words after a number make it a figure, wherever it is. "A" can be an article too.
+pub fn starts_with_unit(rest: [Word]) -> Bool {
+  if rest[0].lower != "a" { return is_unit(rest[0].lower) }
+  next = rest.get(1) else return true
+  is_small = lexicon.is_preposition(next.lower)
+    or lexicon.is_determiner(next.lower)
+    or lexicon.is_pronoun(next.lower)
+    or lexicon.is_auxiliary(next.lower)
+    or blocks.is_condition_word(next.lower)
+    or mentions_duty([next])
+    or next.lower is "and" | "or" | "but" | "." | "," | ";" | "("
+  is_small and not next.is_capitalized
+}
+
+// A unit with no capital is never taken for the start of a clause.
+table is_unit(lower: Str) -> Bool {
+  "v" or "vdc" or "vac" or "w" or "wh" or "ω" or "hz" or "khz" or "mhz" or "ghz" => true
+  "kb" or "mb" or "gb" or "tb" or "kib" or "mib" or "gib" or "mb/s" or "gb/s" => true
+  "kbps" or "mbps" or "gbps" or "mbit" or "gbit" or "mbit/s" or "gbit/s" or "mbaud" => true
+  "volts" or "amps" or "watts" or "ohms" => true
+  else                                   => false
+}
