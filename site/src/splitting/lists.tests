@@ -1,3 +1,4 @@
+import ../reading/helpers as reading
 import ./helpers { doubts, is_held, split, split_fully }
 
 test "each item gets the lead-in, with its condition" {
@@ -222,4 +223,20 @@ test "a dash before a number is still a bullet after a colon or a heading, or be
   expect split("It shall support:\n- 40 tasks") == ["It shall support 40 tasks."]
   heading = each("Capacity", "3.1 Power On", "# what to plan for")
   expect split("{heading}\n- 40 tasks shall run.") == ["40 tasks shall run."]
+}
+
+test "blank lines between items with no bullets leave none out" {
+  source = "The unit shall support:\n\nCAN\n\nSPI\n\nUSB\n\n4 Safety\n\nThe fan shall run."
+  expect reading.placed(source)
+    == ["CAN", "SPI", "USB"].map(bus => "The unit shall support {bus}.")
+      + ["[4 Safety] The fan shall run."]
+  start = "If the door is open, the unit shall"
+  expect split("{start}:\n\nStop the pump.\n\nOpen the valve.\n\nSound the horn.")
+    == ["{start} stop the pump.", "{start} open the valve.", "{start} Sound the horn."]
+}
+
+test "a lead-in that ends in a full stop still has its lettered items" {
+  start = "If the door is open, the unit shall take these actions."
+  expect split("{start}\na) Stop the pump.\nb) Open the valve.")
+    == ["{start} stop the pump.", "{start} open the valve."]
 }
