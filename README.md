@@ -37,6 +37,10 @@ A list can have bullets, letters, clause numbers or none, and a condition or an 
 - Only tested, on drawn lists and sentences too.
 - Limits: at the start of a sentence, "2.5 A loads shall" loses its figure, since it looks like "3.2 A task shall". So do the items "802.1 Bridging" and "802.2 Link", which are a series. A last item such as "4 Digital input" is taken for a heading if a sentence follows it, and so is "4 Timers" in chapter 3, unless the item before has a figure too. A heading such as "4 Diagnostics" or "4 CAN bus" is taken for a last item if neither chapter 3 nor 5 is there and no extra blank line sets it apart. A wrapped line that starts with "(b)", or with a dash or a plus and a space, is still taken for an item. A blank line ends a sentence, even before a figure.
 
+**Where a list's end is unclear, it gets an extra item and doesn't lose one.** Under a lead-in that binds, items with no bullets go on over blank lines, until a paragraph that binds, a statement such as "It is small.", a numbered or Markdown heading, or a heading after items that had full stops or no blank lines between them. A sentence that binds and ends in a full stop leads in to a list as a colon would, if it says "these" or "following", or if its first item is a plain order, or has a letter and is neither a duty nor a statement. The wording keeps that full stop.
+- Only tested, on drawn lists too.
+- Limits: after "CAN" and "SPI" with blank lines between, the heading "Timing" is one more item, and so is a statement with no verb such as "is" or "applies". Items that have a binding word of their own still end at a blank line, so after "When the door is open, the following apply:" only the first such paragraph gets the condition, and no row is marked. A note at the margin between two items ends the list, and the later items are left out or lose their lead-in. With no bullets and no colon, only plain orders are items. With no bullets, the rest of a wrapped item can become an item of its own, if the line before has fewer than 60 characters.
+
 Where a bullet that binds leads in to bullets of the same style and indent, its list ends before the first that has a binding word of its own.
 - Only tested, on drawn lists too.
 - Limits: a binding word isn't a bullet's own if it comes straight after "that", "which" or "who", or if the bullet opens with a plain order such as "log the fault". Any other ends the list, and the items after it lose their lead-in. So does a bullet such as "When hot:" whose own first item binds. But if the lead-in has a condition, a limit, a negation or a choice, and its very first item binds, the list doesn't end, so that no item loses that.

@@ -1,6 +1,7 @@
 // Gathers lines into headings, paragraphs and list items, and works out how the lists nest.
 import unicode
 import ./figures
+import ./items
 import ./lexicon
 import ./lines { Line, Marker, Style }
 import ./roles
@@ -44,7 +45,7 @@ pub fn read(source: Str) -> List<Block> {
       last.words.extend(line.words)
     } else if follows_list(blocks.last(), line, all.get(at + 1), last_size) {
       blocks.push(Block { marker: none, indent: line.indent, words: line.words })
-    } else if start_block(blocks.last(), line, last_size) is some(block) {
+    } else if start_block(blocks, all, at, last_size) is some(block) {
       blocks.push(block)
     } else {
       blocks[blocks.size - 1].words.extend(line.words)
@@ -156,15 +157,17 @@ pub table is_condition_word(lower: Str) -> Bool {
 }
 
 // The block that a line starts, or none if it goes on from the one before.
-fn start_block(before: read Block?, line: Line, last_size: Int) -> Block? {
+fn start_block(before: [Block], all: [Line], at: Int, last_size: Int) -> Block? {
+  line = all[at]
   paragraph = Block { marker: none, indent: line.indent, words: line.words }
   marked = with_marker(line)
-  previous = before else return if marked.has_likely_marker(false) { marked } else { paragraph }
+  previous = before.last()
+    else return if marked.has_likely_marker(false) { marked } else { paragraph }
 
   if is_lone_conjunction(line) { return none }
   is_mid_sentence = not line.follows_gap and previous.breaks_off(last_size)
   if marked.has_likely_marker(is_mid_sentence) { return marked }
-  if not is_mid_sentence and is_unmarked_item(previous, line) {
+  if not is_mid_sentence and items.is_unmarked_item(before, all, at) {
     from = line.words[0].span.from
     nothing = Word { span: Span { from, to: from }, lower: "" }
     marker = Marker { word: nothing, style: :unmarked }
@@ -206,25 +209,7 @@ fn Block.ends_in_article(self) -> Bool {
   @last_word() is "the" | "a" | "an" and not is_unit
 }
 
-fn is_unmarked_item(previous: Block, line: Line) -> Bool {
-  if line.words[0].lower == "#" { return false }
-
-  // Either the lead-in binds, or else all of its items do.
-  (binds, previous_binds) = (mentions_duty(line.words), mentions_duty(previous.words))
-  if previous.last_word() == ":" { return not (binds and previous_binds) }
-  previous.is_unmarked()
-    and binds == previous_binds
-    and (not line.follows_gap or is_next_item(previous, line))
-    and not closes_list(previous, line)
-}
-
-// After a blank line, it takes an unfinished item or a plain order to show that a list goes on.
-fn is_next_item(item: Block, line: Line) -> Bool {
-  item.last_word() is ";" | "and"
-    or (is_order(line.words) and lexicon.is_verb(lower_at(item.words, 0)))
-}
-
-fn is_order(all: [Word]) -> Bool {
+pub fn is_order(all: [Word]) -> Bool {
   lexicon.is_only_verb(lower_at(all, 0)) or opens_with_object(all)
 }
 
@@ -295,7 +280,7 @@ fn is_next_duty(previous: Block, line: Line) -> Bool {
 }
 
 // Words at the margin after a list are about all of it, and not just its last item.
-fn closes_list(item: Block, line: Line) -> Bool {
+pub fn closes_list(item: Block, line: Line) -> Bool {
   if line.words[0].lower is "unless" | "except" | "provided" | "then" | "whichever" { return true }
 
   // A line can wrap after a comma too, and a name or a figure would be left on its own.
@@ -312,7 +297,7 @@ pub fn mentions_duty(line: [Word]) -> Bool {
 pub fn Block.last_word(self) -> Str { lower_at(@words, @words.size - 1) }
 
 pub fn Block.last_sentence(self) -> [Word] {
-  stop = @words[..@words.size - 1].find_last_where(word => word.lower == ".")
+  stop = @words[..max(@words.size - 1, 0)].find_last_where(word => word.lower == ".")
   @words[(stop else -1) + 1..]
 }
 
@@ -417,7 +402,7 @@ fn Block.binds(self) -> Bool {
   not is_order(@words) and roles.main_binding(@with_roles()) is not none
 }
 
-fn Block.governs(self) -> Bool {
+pub fn Block.governs(self) -> Bool {
   any at, word in @with_roles() {
     word.governs() or (word.lower is "one" | "any" and lower_at(@words, at + 1) == "of")
   }
@@ -442,7 +427,11 @@ fn depth_of(blocks: [Block], open: [Int], at: Int) -> Int {
   if previous.sets_condition_for(block) { return open.size }
   if style is :clause(_) | :tag { return 0 }
   if previous.depth == 0 {
-    return if previous.leads_in() { 1 } else { 0 }
+    return if previous.leads_in() or items.introduces(previous, block, blocks.get(at + 1)) {
+      1
+    } else {
+      0
+    }
   }
 
   if block.indent > previous.indent or style is not :number(_) { open.size } else { 0 }

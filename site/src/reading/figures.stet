@@ -87,7 +87,7 @@ fn has_own_duty(previous: Block, rest: [Word], may_be_unit: Bool) -> Bool {
 }
 
 // Whether the next line is something for a heading to be over.
-fn heads_next(all: [Line], at: Int) -> Bool {
+pub fn heads_next(all: [Line], at: Int) -> Bool {
   next = all.get(at + 1) else return false
   is_prose = mentions_duty(next.words) or next.is_full or next.words.any(word => word.lower == ".")
   next.marker?.style is some(:clause(1..)) or (is_prose and not next.words[0].is_in_lower_case())

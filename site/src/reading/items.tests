@@ -9,6 +9,26 @@ const orders: List<Text> = [
   "Stop the pump", "Sound the horn", "Halt", "purge lines", "Dim all lamps",
 ]
 
+test "a finished sentence doesn't lead in to a heading, a remark or a duty of its own" {
+  after =
+    each("A. Glossary", "4. Safety", "- Priority: high", "a) The fan is loud.", "a) It shall hum.")
+  expect placed("The fan shall run.\n{after}\n\nIt is small.")[0] == "The fan shall run."
+  expect placed("It shall log these faults.\n\n4. Safety\n\nThe fan shall run.")
+    == ["It shall log these faults.", "[4. Safety] The fan shall run."]
+}
+
+test "orders need no bullets after these actions, and can wrap" {
+  (start, order) =
+    ("It shall take these actions.", "the pump that feeds the header tank of the second boiler")
+  expect placed(wrapped("{start}\nStop {order}.\nOpen the valve.", 56))
+    == ["{start} stop {order}.", "{start} open the valve."]
+}
+
+test "a heading ends a list that had no blank lines" {
+  expect placed("It shall use:\nCAN\nSPI\n\nTiming\n\nIt shall hum.")
+    == ["It shall use CAN.", "It shall use SPI.", "[Timing] It shall hum."]
+}
+
 // What comes after the list.
 const sequels: List<Text> = [
   "",
@@ -17,6 +37,8 @@ const sequels: List<Text> = [
   "## Safety\n\nThe fan shall run.",
   "These requirements apply in flight.\n\nThe fan shall run.",
   "3.2 The fan shall run.",
+  "If hot:\n\nThe fan shall run.",
+  "The fan needs to run.",
   "Upon detection of an unrecoverable communication failure with the Flight Control Computer, "
     + "the actuator shall halt.",
 ]
@@ -25,7 +47,7 @@ data Listing { are_orders: Bool, first: u8, later: List<u8>, end: u8, sequel: u8
 
 // Each item comes after `start`, in which a star stands for its letter.
 fn Listing.text(self, start: Str) -> Text {
-  var text = if @are_orders { "If hot, it shall take these actions:" } else { "It shall provide:" }
+  var text = if @are_orders { "If hot, it shall take these actions:" } else { "It has to provide:" }
   items = [@first].list() + @later.first_items(4)
   for n, item in items {
     ends: List<Text> = if n + 1 < items.size { ["", ".", ";", ","] } else { ["", ".", ".", "."] }
@@ -54,4 +76,46 @@ test "a lead-in's full stop gives the same requirements as its colon does" (list
   source = Listing { ..listing, are_orders: true }.text(start).replace("these actions", ending)
   expect placed(source.replace("actions:", "actions."))
     == placed(source).map(it => it.replace("actions:", "actions."))
+}
+
+expect placed("▪\n1").is_empty()
+
+const scraps: List<Text> = [
+  "\n",
+  "\n",
+  "\n\n",
+  "•",
+  "-",
+  "a)",
+  "B.",
+  "1",
+  "2",
+  "2.5",
+  "3.1.1",
+  "10.",
+  "[X-1]",
+  "A",
+  "Mbps",
+  "CAN",
+  "The",
+  "shall",
+  "these",
+  "Stop the",
+  ".",
+  ":",
+  ",",
+  "and",
+  "No",
+  "Aux.",
+  "\"",
+  "'",
+  "Page 3",
+  "Fan",
+  "a long stretch of words",
+]
+
+test "any jumble of markers, figures and line breaks can be read" (picks: List<u8>) {
+  source = picks.map(it => pick(scraps, it)).join(each(" ", ""))
+  expect not placed("It shall hum {source}").is_empty()
+  _ = placed(source)
 }

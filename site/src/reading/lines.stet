@@ -103,6 +103,10 @@ fn mark_series(edit all: [Line]) {
   }
 }
 
+pub fn may_open_list(marker: Marker) -> Bool {
+  marker.style is :bullet(_) | :unmarked or label_of(marker.word.lower) is "a" | "i" | "1"
+}
+
 const roman_numbers: List<Text> = ["i", "ii", "iii", "iv", "v", "vi", "vii", "viii", "ix", "x"]
 
 // Whether the second marker is the next after the first. In Markdown, every item can be "1."
