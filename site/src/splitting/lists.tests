@@ -244,3 +244,8 @@ test "a lead-in that ends in a full stop still has its lettered items" {
   expect split("{start}\na) Stop the pump.\nb) Open the valve.")
     == ["{start} stop the pump.", "{start} open the valve."]
 }
+
+test "a bullet of another style doesn't run into the item before" {
+  expect split("The unit shall support:\na) CAN\nb) SPI\n- The fan shall run.")
+    == ["The unit shall support CAN.", "The unit shall support SPI.", "The fan shall run."]
+}
