@@ -81,41 +81,40 @@ test "a lead-in's full stop gives the same requirements as its colon does" (list
 expect placed("▪\n1").is_empty()
 
 const scraps: List<Text> = [
-  "\n",
-  "\n",
-  "\n\n",
-  "•",
-  "-",
-  "a)",
-  "B.",
-  "1",
-  "2",
-  "2.5",
-  "3.1.1",
-  "10.",
-  "[X-1]",
-  "A",
-  "Mbps",
-  "CAN",
-  "The",
-  "shall",
-  "these",
-  "Stop the",
-  ".",
-  ":",
-  ",",
-  "and",
-  "No",
-  "Aux.",
-  "\"",
-  "'",
-  "Page 3",
-  "Fan",
-  "a long stretch of words",
+  "\n", "\n", "\n\n", "•", "-", "a)", "B.", "1", "2", "2.5", "3.1.1", "10.", "[X-1]", "A", "Mbps",
+  "CAN", "The", "shall", "these", "Stop the", ".", ":", ",", "and", "No", "Aux.", "\"", "'",
+  "Page 3", "Fan", "long and wordy",
 ]
 
 test "any jumble of markers, figures and line breaks can be read" (picks: List<u8>) {
-  source = picks.map(it => pick(scraps, it)).join(each(" ", ""))
+  source = picks.map(it => pick(scraps, it)).join(each(" ", "", " ".repeat(12)))
   expect not placed("It shall hum {source}").is_empty()
   _ = placed(source)
+}
+
+// A star stands for the item's letter. The first has no marker at all.
+const styles: List<Text> = ["\n", "\n*) ", "\n- ", "\n• ", "\n(*) ", "\n  ◦ "]
+
+const other_styles: List<Text> = ["\n* ", "\n\n– ", "\n(i) ", "\nA) "]
+
+test "a duty in another style after a list is read as it is with no list" (
+  listing: Listing,
+  style: u8,
+  other: u8,
+) {
+  list = Listing { ..listing, sequel: 0 }.text(pick(styles, style)).trim()
+  duty = pick(other_styles, other) + each("The fan shall run.", "if hot, fans shall run")
+  expect placed(list + duty) == placed(list) + placed(duty)
+}
+
+test "a last item is read the same in another style" (style: u8, other: u8) {
+  (lead_in, items) = each(
+    ("It shall support:", ["CAN", "SPI", "USB"]),
+    ("If hot, it shall:", ["stop the pump;", "log it if idle;", "halt."]),
+    ("If hot:", ["the pump shall stop", "the lamp shall glow", "the fan shall run"]),
+  )
+  starts = ["a", "b", "c"].map(letter => pick(styles, style).replace("*", letter))
+  front = "{lead_in}{starts[0]}{items[0]}{starts[1]}{items[1]}"
+  expect placed(front + pick(other_styles, other) + items[2])
+    == placed(front + starts[2] + items[2])
 }
