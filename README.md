@@ -41,6 +41,10 @@ A list can have bullets, letters, clause numbers or none, and a condition or an 
 - Only tested, on drawn lists too.
 - Limits: after "CAN" and "SPI" with blank lines between, the heading "Timing" is one more item, and so is a statement with no verb such as "is" or "applies". Items that have a binding word of their own still end at a blank line, so after "When the door is open, the following apply:" only the first such paragraph gets the condition, and no row is marked. A note at the margin between two items ends the list, and the later items are left out or lose their lead-in. With no bullets and no colon, only plain orders are items. With no bullets, the rest of a wrapped item can become an item of its own, if the line before has fewer than 60 characters.
 
+A bullet or a letter of another style, with no more indent, doesn't run into the item before. If it binds, it stands beside the nearest item or lead-in that binds. If it doesn't, it's the list's next item, so long as it's the only one in its style or the item before ends in punctuation.
+- Only tested, on drawn lists too.
+- Limits: it's still inside the item before if that ends in a colon or "that", or is a bare condition, or if it comes between two items that don't both bind. So is one that doesn't bind and may complete the item, as "the time" does after "log". So are two such as "- USB" and "- I2C" after "b) SPI".
+
 Where a bullet that binds leads in to bullets of the same style and indent, its list ends before the first that has a binding word of its own.
 - Only tested, on drawn lists too.
 - Limits: a binding word isn't a bullet's own if it comes straight after "that", "which" or "who", or if the bullet opens with a plain order such as "log the fault". Any other ends the list, and the items after it lose their lead-in. So does a bullet such as "When hot:" whose own first item binds. But if the lead-in has a condition, a limit, a negation or a choice, and its very first item binds, the list doesn't end, so that no item loses that.

@@ -17,7 +17,7 @@ pub data Block {
   depth: Int = 0,
   // If it's in a list, its own position and those of the blocks that are nested in it.
   item: Span = Span { from: 0, to: 0 },
-  // Whether it's a bullet that binds, and so ends a list of bullets just like it.
+  // Whether it's a bullet that ends the list or the item before, though no indent shows that.
   ends_flat_list: Bool = false,
   // Whether it's an item with no bullet, and with no blank line between it and the item before.
   is_packed: Bool = false,
@@ -329,7 +329,7 @@ fn Block.leads_in(self) -> Bool {
   not @looks_like_heading() and (@last_word() != "." or @points_ahead())
 }
 
-fn Block.points_ahead(self) -> Bool {
+pub fn Block.points_ahead(self) -> Bool {
   @words.any(word => word.lower is "following" | "follows" | "below")
 }
 
@@ -343,7 +343,7 @@ fn Block.sets_condition_for(self, clause: Block) -> Bool {
     and not @looks_like_heading()
 }
 
-fn Block.is_sibling_of(self, other: Block) -> Bool {
+pub fn Block.is_sibling_of(self, other: Block) -> Bool {
   @marker?.style == other.marker?.style and (@indent - other.indent).abs() < 2
 }
 
@@ -353,7 +353,8 @@ fn nest(edit blocks: [Block]) {
   // The latest block at each depth, from the lead-in down.
   var open = List<Int>()
   for at in 0..blocks.size {
-    ended = flat_list_ended_by(blocks, bonds, open, at)
+    ended =
+      flat_list_ended_by(blocks, bonds, open, at) else items.depth_in_new_style(blocks, open, at)
     depth = ended else depth_of(blocks, open, at)
     (blocks[at].depth, blocks[at].ends_flat_list) = (depth, ended is not none)
     open.truncate(depth)
@@ -398,7 +399,7 @@ fn bonds_of_bullets(blocks: [Block]) -> List<Bond> {
 }
 
 // The "must" of "log the tasks that must wait" isn't the block's own.
-fn Block.binds(self) -> Bool {
+pub fn Block.binds(self) -> Bool {
   not is_order(@words) and roles.main_binding(@with_roles()) is not none
 }
 
@@ -408,7 +409,7 @@ pub fn Block.governs(self) -> Bool {
   }
 }
 
-fn Block.with_roles(self) -> List<Word> {
+pub fn Block.with_roles(self) -> List<Word> {
   var all = @words
   roles.assign(edit all)
   all

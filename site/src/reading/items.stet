@@ -109,3 +109,41 @@ fn says_these(lead_in: Block) -> Bool {
   lead_in.last_word() == "."
     and sentence[binding..].any(word => word.lower is "these" | "following")
 }
+
+// A bullet of another style with no indent is inside the item before only if that leads on to it.
+// This is its depth otherwise.
+pub fn depth_in_new_style(all: [Block], open: [Int], at: Int) -> Int? {
+  (block, previous) = (all[at], try all.get(at - 1))
+  is_new_style = block.marker?.style is some(:bullet(_) | :letter(_) | :roman)
+    and (previous.has_list_marker() or previous.is_unmarked())
+    and block.indent <= previous.indent
+    and not open.any(outer => all[outer].is_sibling_of(block))
+  if not is_new_style or leads_on(previous) { return none }
+
+  // It can't end a list whose later items would be left with no lead-in.
+  if all[at + 1..].first_where(it => not it.is_sibling_of(block)) is some(later)
+      and later.is_sibling_of(previous)
+      and not (previous.binds() and later.binds()) {
+    return none
+  }
+
+  if block.binds() { return open.find_last_where(outer => all[outer].binds()) }
+  if previous.depth == 0 or previous.binds() or previous.points_ahead() { return none }
+  if previous.is_finished() { return previous.depth }
+
+  // One bullet makes no inner list, unless it completes the item, as "to the host" would.
+  is_alone = all.get(at + 1)?.marker?.style != block.marker?.style
+  first = lower_at(block.words, 0)
+  completes = blocks.awaits_word(previous.words)
+    or lexicon.is_verb(previous.last_word())
+    or lexicon.is_preposition(first)
+    or blocks.is_condition_word(first)
+  if is_alone and not completes { previous.depth } else { none }
+}
+
+// "Log:", "ensure that" and "when hot"
+fn leads_on(item: Block) -> Bool {
+  is_condition =
+    item.with_roles().first()?.role == :condition and not (item.binds() or item.is_finished())
+  is_condition or item.last_word() is ":" | "that"
+}

@@ -118,3 +118,15 @@ test "a last item is read the same in another style" (style: u8, other: u8) {
   expect placed(front + pick(other_styles, other) + items[2])
     == placed(front + starts[2] + items[2])
 }
+
+expect placed("a) It shall hum\n- It shall spin\nb) It shall glow").size == 3
+
+test "another style is still an inner list if it's indented, led on to, or between two items" {
+  expect placed("It shall:\na) hum\nb) log\n- the time")
+    == ["It shall hum.", "It shall log the time."]
+  expect placed("It shall use:\na) SPI\n  - mode 0") == ["It shall use SPI mode 0."]
+  expect placed("It shall use:\na) SPI\n- mode 0\nb) CAN")
+    == ["It shall use SPI mode 0.", "It shall use CAN."]
+  expect placed("It shall meet these:\na) when hot\n- the fan shall run")
+    == ["It shall meet these: when hot the fan shall run."]
+}
