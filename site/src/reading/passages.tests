@@ -1,3 +1,5 @@
+import ./helpers { placed }
+
 fn texts(source: Str) -> List<Text> {
   read(source).map(passage => quoting.plain_text(source, passage.words))
 }
@@ -108,4 +110,21 @@ test "they still end one that has just lost its full stop" {
   start = each("It shall run", "It shall hum for as long as the door is open and the bus is down")
   expect texts("{start}\n\nPage 3\n\n{each("Timing", "3.2 Timing", "Channel A shall trip.")}").size
     == 2
+}
+
+test "an abbreviation before a name doesn't cut its sentence" {
+  source = each(
+    "No Aux. Pump shall run during boot.",
+    "The unit shall stop when the Ext. Power signal is low.",
+    "If the limit in App. B is exceeded, the unit shall stop.",
+  )
+  expect placed(source) == [source]
+}
+
+test "a quotation isn't cut, but can end its sentence" {
+  message = each(`"Fault. Call service."`, `"Fault! Call service."`)
+  expect placed("The unit shall display {message} and stop the pump.")
+    == ["The unit shall display {message}.", "The unit shall stop the pump."]
+  expect placed(`The unit shall display "Fault." The fan shall run.`)
+    == [`The unit shall display "Fault.".`, "The fan shall run."]
 }
