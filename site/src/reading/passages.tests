@@ -1,4 +1,4 @@
-import ./helpers { placed }
+import ./helpers { pick, placed, wrapped }
 
 fn texts(source: Str) -> List<Text> {
   read(source).map(passage => quoting.plain_text(source, passage.words))
@@ -127,4 +127,37 @@ test "a quotation isn't cut, but can end its sentence" {
     == ["The unit shall display {message}.", "The unit shall stop the pump."]
   expect placed(`The unit shall display "Fault." The fan shall run.`)
     == [`The unit shall display "Fault.".`, "The fan shall run."]
+}
+
+const names_with_stops: List<Text> = [
+  "Aux. Pump", "Ext. Power", "aux. CAN", "App. A", "App. B", "24 V Aux. Supply",
+  "Int. Temp. Sensor",
+  "Emerg. Stop", "Fig. A", "Ch. A", "Max. Torque", "Ref. No. E5",
+  `"Fault. Call service."`, `"Fault! The pump is off."`, "“Stop? Log the fault and halt.”",
+  "'Fault. Log the time and halt'", "‘Don’t stop. Wait.’", `("Limit. 2.5 A. Reset it.")`,
+]
+
+// A name goes at the star.
+const naming: List<Text> = [
+  "No * shall appear during boot.",
+  "If the * is shown, the unit shall stop the pump and open the valve.",
+  "The unit shall show the * and stop the pump.",
+  "The unit shall show the * and the time.",
+  "The unit shall stop when the * is shown and shall log it.",
+  "The unit shall stop and the * shall be shown.",
+  "The unit shall, on seeing the * twice, stop the pump and open the valve.",
+  "3.1 It is small. The unit shall:\n- show the * twice\n- halt",
+]
+
+test "a name or a message with full stops in it is read as one with none, wherever it wraps" (
+  sentence: u8,
+  name: u8,
+  padding: u8,
+) {
+  plain = pick(naming, sentence).replace("*", "{"x".repeat(padding % 50 + 1)} NAME")
+  written = pick(names_with_stops, name)
+  expected = placed(plain).map(it => it.replace("NAME", written))
+  for width in [56, 57, 64, 72, 200] {
+    expect placed(wrapped(plain.replace("NAME", written), width)) == expected
+  }
 }
