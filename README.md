@@ -27,7 +27,11 @@ English is read by rules of thumb, so those only *propose* a split or a match, a
 The proofs about splitting start from the text as the page has read it. **That reading is only tested:** finding headings, sentences, lists and their items, and telling which words are conditions, deadlines, negations, alternatives, clause numbers or mere punctuation. It goes by fixed lists of words, and no proof notices if it's wrong. A condition in unusual words can be missed. A wrapped line can be taken for a heading, or a figure for a clause number, and its words are then left out of the requirement. REVIEWS.md has the known cases. That's why every sentence is shown beside what came of it, including those that gave nothing. The proofs also don't rule out a crash or a hang while a text is broken down.
 - Limits: "cannot" doesn't bind, so "The unit cannot open the door" is no requirement. Beside a "shall", "will" only binds straight after "and" or "but", so "shall log and the host will retry" is one mandatory requirement.
 
-A list can have bullets, letters, clause numbers or none, and a condition or an "or" at the margin after its last item is about all of it. With none, either all of its lines have a binding word or none has. An abbreviation such as "No." or "max." doesn't end a sentence that's plainly unfinished, and a line that plainly opens a sentence needs no full stop before it. All of that is only tested too.
+A list can have bullets, letters, clause numbers or none, and a condition or an "or" at the margin after its last item is about all of it. With none, either all of its lines have a binding word or none has. A line that plainly opens a sentence needs no full stop before it. All of that is only tested too.
+
+**A sentence isn't cut inside a quotation, or at a known abbreviation.** That covers a quotation in double, single or angle marks that opens within a sentence and is closed, wherever it wraps. An abbreviation that comes before a name, such as "Aux.", "Ext." or a capitalized "App.", only ends a sentence before a plain opening such as "The" or "If". One such as "max." also ends it after a figure, or if both sides have a binding word.
+- Only tested, on drawn sentences too.
+- Limits: the abbreviations are fixed lists, in reading/abbreviations.stet. Any other cuts its sentence if a capital follows, and can lose a negation or a condition that way. So can "the max. Torque" between two binding words. "…shall close the App. Tasks shall wait." is read as one sentence, and so is "See the app. Tasks shall wait." A quotation has to close before the next blank line, and one in single marks ends at a plural's apostrophe. One that opens a sentence is still cut into sentences, unless a word in lower case follows it.
 
 **A sentence keeps its words wherever it's wrapped, at 56 columns or more.** A line is *full* if the next line's first word wouldn't have fitted on it in 56 columns. A full line that looks like a heading is read as the start of a sentence, unless a blank line, a subheading or a plain opening such as "The", "If" or "In flight" follows it, or it has a chapter's number such as "3" and no such opening of its own.
 - Only tested, on drawn sentences too.

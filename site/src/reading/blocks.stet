@@ -1,9 +1,11 @@
 // Gathers lines into headings, paragraphs and list items, and works out how the lists nest.
 import unicode
+import ./abbreviations
 import ./figures
 import ./items
 import ./lexicon
 import ./lines { Line, Marker, Style }
+import ./quotations
 import ./roles
 import ./span { Span }
 import ./words { Word, lower_at }
@@ -41,7 +43,8 @@ pub fn read(source: Str) -> List<Block> {
     }
 
     line = all[at]
-    if edit blocks.last() is some(last) and starts_with_minus(last, all, at) {
+    if edit blocks.last() is some(last)
+        and (line.words[0].is_quoted or starts_with_minus(last, all, at)) {
       last.words.extend(line.words)
     } else if follows_list(blocks.last(), line, all.get(at + 1), last_size) {
       blocks.push(Block { marker: none, indent: line.indent, words: line.words })
@@ -229,7 +232,22 @@ fn goes_on(previous: Block, line: Line) -> Bool {
   is_amount = previous.is_unmarked() and previous.words[0].is_number()
   if is_amount and not (line.follows_full_line or awaits_word(previous.words)) { return false }
   is_new = first.lower == "the" and (opens_sentence(line.words) or not line.follows_full_line)
-  previous.last_word() != "." and not (is_new and previous.last_word() != ",")
+  if previous.last_word() == "." { return wraps_at_abbreviation(previous, line) }
+  not is_new or previous.last_word() == ","
+}
+
+// If it's unclear, the lines are joined, and the sentence can still be found to end there.
+pub fn wraps_at_abbreviation(previous: Block, line: Line) -> Bool {
+  end = previous.words.last_items(4)
+  all = end.list() + line.words
+  abbreviations.is_inside_sentence(all, end.size - 1)
+    or (line.follows_full_line
+      and not is_short_heading(line)
+      and abbreviations.may_be_inside_sentence(all, end.size - 1))
+}
+
+fn is_short_heading(line: Line) -> Bool {
+  not line.is_full and with_marker(line).looks_like_heading()
 }
 
 // A long line that looks like a heading may be the start of a sentence, whose words mustn't be
@@ -238,10 +256,9 @@ fn goes_on(previous: Block, line: Line) -> Bool {
 fn is_wrapped(start: Block, line: Line) -> Bool {
   if opens_sentence(line.words) { return false }
   if not line.follows_full_line { return start.marker is none and start.words[0].is_number() }
-  is_subheading = not line.is_full and with_marker(line).looks_like_heading()
   match start.marker?.style {
-    some(:clause(0)) => opens_sentence(start.words) and not is_subheading
-    none | some(:clause(_)) => not is_subheading
+    some(:clause(0)) => opens_sentence(start.words) and not is_short_heading(line)
+    none | some(:clause(_)) => not is_short_heading(line)
     else => true
   }
 }
@@ -303,8 +320,11 @@ pub fn Block.last_sentence(self) -> [Word] {
 
 // An item can end in "; and".
 pub fn Block.is_finished(self) -> Bool {
-  @words.last_where(word => word.lower is not "and" | "or" | ")" | "\"" | "”")?.lower
-    is some("." | ":" | ";" | "!" | "?")
+  end = @words.find_last_where(
+    word => word.lower is not "and" | "or" and not quotations.is_closing(word.lower)
+  ) else return false
+  @words[end].lower is "." | ":" | ";" | "!" | "?"
+    and not abbreviations.is_inside_sentence(@words, end)
 }
 
 pub fn Block.has_list_marker(self) -> Bool {

@@ -21,9 +21,8 @@ pub fn is_unmarked_item(before: [Block], all: [Line], at: Int) -> Bool {
 
   if binds != previous_binds or blocks.closes_list(previous, line) { return false }
   if line.follows_gap { return follows_blank(before, all, at) }
-  not (line.follows_full_line
-    and line.words[0].is_in_lower_case()
-    and previous.words[0].is_capitalized)
+  is_rest = line.words[0].is_in_lower_case() and previous.words[0].is_capitalized
+  not (line.follows_full_line and (is_rest or blocks.wraps_at_abbreviation(previous, line)))
 }
 
 fn follows_blank(before: [Block], all: [Line], at: Int) -> Bool {

@@ -2,6 +2,7 @@
 import unicode
 import ./figures
 import ./pages
+import ./quotations
 import ./span { Span }
 import ./words { Word }
 
@@ -88,6 +89,7 @@ pub fn read(source: Str) -> List<Line> {
   }
 
   mark_series(edit lines)
+  quotations.mark(edit lines)
   lines
 }
 

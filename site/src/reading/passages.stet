@@ -1,7 +1,8 @@
 // A passage is the least that can be read on its own: a heading, or a sentence along with its list
 // and any sentences that qualify it. A requirement never takes words from two passages.
+import ./abbreviations
 import ./blocks { Block }
-import ./lexicon
+import ./quotations
 import ./quoting
 import ./roles
 import ./words { Word, has_role, lower_at }
@@ -93,46 +94,33 @@ fn sentences(block: Block) -> List<List<Word>> {
 }
 
 fn starts_sentence(all: [Word], at: Int) -> Bool {
-  if all[at].span.from == all[at - 1].span.to { return false }
-  stop = if all[at - 1].lower is ")" | "\"" | "”" { at - 2 } else { at - 1 }
+  if all[at].span.from == all[at - 1].span.to or all[at].is_quoted { return false }
+  stop = if quotations.is_closing(all[at - 1].lower) { at - 2 } else { at - 1 }
   first = if all[at].lower is "(" | "\"" | "“" { at + 1 } else { at }
   lower_at(all, stop) is "." | "!" | "?"
-    and not is_abbreviation(lower_at(all, stop - 1))
+    and not abbreviations.is_inside_sentence(all, stop)
     and (all.get(first)?.is_capitalized else false)
 }
 
-// An abbreviation such as "max." can end a sentence too. It doesn't if a condition before it still
-// has no duty, or if what comes after has none.
+// An abbreviation such as "max." can end a sentence too, but only if both sides have a duty. "Etc."
+// and a quotation usually do end one, unless a condition or a negation still has no duty.
 fn runs_on(all: [Word], from: Int, at: Int) -> Bool {
-  if not may_be_inside_sentence(all, at - 1) { return false }
+  ends_quotation = all[at - 1].is_quoted
+  if not (ends_quotation or abbreviations.may_be_inside_sentence(all, at - 1)) { return false }
   var before = all[from..at].list()
   roles.assign(edit before)
-  if not has_role(before, :binding) { return has_role(before, :condition) }
+  if not has_role(before, :binding) {
+    if not ends_quotation and all[at - 2].lower != "etc" { return true }
+    is_open = has_role(before, :condition) or has_role(before, :negation)
+    return is_open and not (ends_quotation and blocks.opens_sentence(all[at..]))
+  }
+
+  if ends_quotation { return false }
   var end = at + 1
   while end < all.size and not starts_sentence(all, end) { end += 1 }
   var after = all[at..end].list()
   roles.assign(edit after)
   not has_role(after, :binding)
-}
-
-// Whether a full stop may just be an abbreviation's. It isn't in "5 sec." or before "The".
-pub fn may_be_inside_sentence(all: [Word], stop: Int) -> Bool {
-  next = lower_at(all, stop + 1)
-  follows_figure = any at in stop - 3..stop - 1 { all.get(at)?.is_number() == true }
-  lower_at(all, stop) == "."
-    and may_be_abbreviation(lower_at(all, stop - 1))
-    and not (follows_figure or lexicon.is_determiner(next) or lexicon.is_pronoun(next))
-}
-
-table may_be_abbreviation(lower: Str) -> Bool {
-  "no" or "nos" or "sec" or "sect" or "para" or "ch" or "vol" or "ver" or "std" or "eq" => true
-  "max" or "min" or "nom" or "typ" or "temp" or "etc" or "u.s" or "u.k" or "dr" or "inc" => true
-  else => false
-}
-
-pub table is_abbreviation(lower: Str) -> Bool {
-  "e.g" or "i.e" or "cf" or "vs" or "fig" or "ref" or "incl" or "approx" or "rev" => true
-  else => false
 }
 
 // Whether a sentence would mislead if it were parted from the passage before it. `is_apart` says

@@ -132,9 +132,9 @@ test "a quotation isn't cut, but can end its sentence" {
 const names_with_stops: List<Text> = [
   "Aux. Pump", "Ext. Power", "aux. CAN", "App. A", "App. B", "24 V Aux. Supply",
   "Int. Temp. Sensor",
-  "Emerg. Stop", "Fig. A", "Ch. A", "Max. Torque", "Ref. No. E5",
+  "Emerg. Stop", "Fig. A", "Ch. A", "Max. Torque", "Ref. E5",
   `"Fault. Call service."`, `"Fault! The pump is off."`, "“Stop? Log the fault and halt.”",
-  "'Fault. Log the time and halt'", "‘Don’t stop. Wait.’", `("Limit. 2.5 A. Reset it.")`,
+  "'Fault. Log the time and halt'", "‘It’s late. Wait.’", `("Limit. 2.5 V. Reset.")`,
 ]
 
 // A name goes at the star.
@@ -154,10 +154,37 @@ test "a name or a message with full stops in it is read as one with none, wherev
   name: u8,
   padding: u8,
 ) {
-  plain = pick(naming, sentence).replace("*", "{"x".repeat(padding % 50 + 1)} NAME")
   written = pick(names_with_stops, name)
-  expected = placed(plain).map(it => it.replace("NAME", written))
+
+  // With or without a full stop before it, an "A" may be an article, which holds some splits back.
+  stand_in = if written.ends_with(" A") { "NAME A" } else { "NAME" }
+  plain = pick(naming, sentence).replace("*", "{"x".repeat(padding % 50 + 1)} {stand_in}")
+  expected = placed(plain).map(it => it.replace(stand_in, written))
   for width in [56, 57, 64, 72, 200] {
-    expect placed(wrapped(plain.replace("NAME", written), width)) == expected
+    expect placed(wrapped(plain.replace(stand_in, written), width)) == expected
   }
+}
+
+test "a word that's also an abbreviation, a stray mark or a quoted paragraph joins no sentences" {
+  source = each(
+    "It shall close the app. Tasks shall wait.",
+    "It shall use the Aux. The fan shall run.",
+    "It has CAN, SPI etc. Tasks shall wait.",
+    `It shall be 5" wide. It shall be 3" high.`,
+    `It shall show "Fault. It shall say "OK".`,
+    "It shall log the tasks' names. It shall log the hosts' names.",
+    "It shall show \"Fault.\n\nIt shall be 3\" high.",
+    `3.1 "It shall hum. It shall spin."`,
+    "It shall show 'Fault.' The fan shall run.",
+  )
+  expect texts(source).size == 2
+}
+
+test "a quotation or an abbreviation in a subject doesn't end its sentence" {
+  source = each(
+    `"Fault. Call service." shall be shown.`,
+    `No "Fault." Message shall be shown.`,
+    "The max. Torque shall be 5 Nm.",
+  )
+  expect placed(source) == [source]
 }

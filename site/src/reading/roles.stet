@@ -1,5 +1,6 @@
 // Finds the words that carry a sentence's logic: what binds, what negates, what sets a condition.
 import json { Json }
+import ./abbreviations
 import ./conditions
 import ./limits
 import ./words { Role, Word, has_phrase_at, lower_at }
@@ -85,6 +86,7 @@ fn role_at(sentence: [Word], at: Int) -> Role {
     "not" | "no" | "never" | "neither" | "nor" | "none" | "nothing" | "cannot" => :negation
     "unable" | "forbidden" | "prohibited" => :negation
     "and" | "but" => :conjunction
+    "." if abbreviations.is_inside_name(sentence, at) => :plain
     "," | ";" | ":" | "." => :separator
     else => :plain
   }

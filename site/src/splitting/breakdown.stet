@@ -1,6 +1,6 @@
 // Breaks a passage into single obligations, and records each split that was made, offered or
 // refused.
-import ../reading/passages
+import ../reading/abbreviations
 import ../reading/quoting
 import ../reading/words { Word, has_role }
 import ./amounts
@@ -107,7 +107,9 @@ fn is_under_binding(all: [Word], at: Int) -> Bool {
 // Whether a sentence, a bullet or a list's item starts at a position.
 fn starts_afresh(all: [Word], at: Int) -> Bool {
   (before, word) = (all[at - 1], all[at])
-  follows_stop = before.lower == "." and not passages.is_abbreviation(words.lower_at(all, at - 2))
+  follows_stop = before.lower == "."
+    and before.role == :separator
+    and not (word.is_quoted or abbreviations.is_inside_sentence(all, at - 1))
   word.depth != before.depth
     or word.role == :marker
     or before.role == :marker

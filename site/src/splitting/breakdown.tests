@@ -1,3 +1,4 @@
+import ../reading/passages
 import ./helpers { split, split_by, split_fully }
 
 type Link = comma | and_too | or_else

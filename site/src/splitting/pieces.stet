@@ -1,6 +1,6 @@
 // A sentence on its way to being single obligations, and the landmarks that proposals go by.
+import ../reading/abbreviations
 import ../reading/lexicon
-import ../reading/passages
 import ../reading/span { Span }
 import ../reading/words { Word, lower_at }
 import ./forks { Fork, Hold }
@@ -103,7 +103,7 @@ pub fn Piece.first_bullet(self) -> Int? {
 pub fn Piece.exposed(self, from: Int, to: Int) -> List<Int> {
   var found = List<Int>(), brackets = 0, is_quoted = false
   for at in 0..min(to, @first_bullet() else to) {
-    is_hidden = brackets > 0 or is_quoted or @words[at].is_set_off()
+    is_hidden = brackets > 0 or is_quoted or @words[at].is_quoted or @words[at].is_set_off()
     if at >= from and not is_hidden { found.push(at) }
     match lower_at(@words, at) {
       "(" | "[" | "“" => brackets += 1
@@ -159,7 +159,8 @@ pub fn Piece.sentence_end(self, from: Int) -> Int {
   @exposed(from + 1, @own.to - 1).first_where(at => {
     @words[at].lower == "."
       and @words[at + 1].is_capitalized
-      and not passages.may_be_inside_sentence(@words, at)
+      and @words[at].role == :separator
+      and not abbreviations.may_be_inside_sentence(@words, at)
   }) else @own.to
 }
 
