@@ -1,5 +1,7 @@
 // Renumbering a heading changes nothing but its requirements' clause.
-import ./checklist
+import ../reading/text_rows
+import ./attachments
+import ./checklist { Row }
 import ./helpers { attach, drafted, loose_in }
 import ./specification { Specification, from_backup }
 
@@ -45,4 +47,46 @@ test "renumbering a Markdown heading lapses no result, and loosens no attachment
   expect loose_in(kept).is_empty()
   kept.issue()
   expect rows(kept) == ["REQ-001 passed ran|4|Maintenance|{scope}"]
+}
+
+// A star stands for the chapter's number.
+const numberings: List<Text> = ["*", "*.", "*.0", "1.*", "2.1.*", "*)"]
+
+const names: List<Text> = ["In service", "Timing", "**Safety**", "CAN ports", "10 Mbps mode"]
+
+data Outline { numbering: u8, chapters: List<(u8, Bool)> }
+
+// The chapters are numbered from `first`, and some have a subheading.
+fn Outline.text(self, first: Int) -> Text {
+  var text = "# Spec\n\n"
+  for n, (name, has_subheading) in @chapters.first_items(4) {
+    number = numberings[@numbering % numberings.size].replace("*", "{first + n}")
+    text.add("## {number} {names[name % names.size]} {n}\n\n")
+    if has_subheading { text.add("### {first + n}.1 Limits\n\n") }
+    text.add("It is mode {n}. It shall stop.\n\n")
+  }
+
+  text + "It shall hum."
+}
+
+test "however Markdown headings are renumbered, identifiers, results and context stay" (
+  outline: Outline,
+  links: List<(u8, u8)>,
+  first: u8,
+) {
+  var kept = drafted(outline.text(1))
+  all = text_rows.read(outline.text(1))
+  for (context, target) in links.first_items(4) {
+    targets = attachments.rows_for(:target, context % all.size, all)
+    attach(edit kept, context % all.size, targets[target % targets.size])
+  }
+
+  kept.issue()
+  for row in checklist.rows(kept.in_force(), kept.log) { kept.log.mark(row, :passed) }
+  before = checklist.rows(kept.in_force(), kept.log)
+  kept.paste(outline.text(Int(first) + 2))
+  expect loose_in(kept).is_empty()
+  kept.issue()
+  expect checklist.rows(kept.in_force(), kept.log).map(row => Row { ..row, clause: "" })
+    == before.map(row => Row { ..row, clause: "" })
 }
