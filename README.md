@@ -143,7 +143,7 @@ Below, a requirement's *sentence* is all that's outside any list, along with its
 - A twin whose context changed keeps the identifier whose context has the most rows in common with its own, or else the one in its old place. A requirement that gets the context of a retired twin keeps its own identifier, unless another twin can have that. Overruling a match for a twin leaves those with other context alone, and has to be done again if its context changes.
 - A rewording with a different subject is only proposed if it looks like a renaming: no requirement of the new edition has the old subject, and none of the last edition had the new one. Articles, capitals, conditions and a "no" aren't part of a subject, and "it" or "they" matches any. *It's a rewording of…* still joins any two. This is only tested, on drawn editions too.
 - Limits: a match across a negation stands, so "shall open" passes its identifier to "shall not open" unless that's overruled, and the result lapses. "It shall stop" under one heading is always one requirement, whatever "it" is. A subject is the words before the binding word, so "each task" isn't "every task". If the fan's only requirement gives way to a like one about a new pump, that looks like a renaming. A condition with no comma or article after it is taken for part of the subject, as in "if hot channel A shall", and so is a phrase that isn't known for one, as in "the monitor on overcurrent shall". Of a series of subjects, only what follows the last comma counts.
-- A requirement's *heading* is all the headings that it's under, as in "Fan › Timing", going by their numbers or their Markdown levels. One with neither is under the last numbered one, and the document's title is left out. So renaming a chapter lapses the results under it. Finding them is only tested, and so is that a result outlasts a newer version of the page naming the same headings differently.
+- A requirement's *heading* is all the headings that it's under, as in "Fan › Timing", going by their numbers or their Markdown levels. One with neither is under the last numbered one, and the document's title is left out. So renaming a chapter lapses the results under it, and renumbering it doesn't, even in Markdown. Work that was saved while a Markdown heading's number was part of its name has that taken out as it's opened. A number before a unit or a word in lower case, as in "## 5 ms tick" or "## 3.1 mq_send", may be a figure, and stays in the name. Finding headings is only tested, and so is that a result outlasts a newer version of the page naming the same headings differently.
 - The rule is about one saved specification. A restored backup is a separate copy that numbers on from where it was made, and if two tabs save at the same instant, the later save wins.
 
 **Taking an edition back changes no edition before it, and issuing it again untouched gives the very same checklist.** The draft has the edition's text, switches, attachments and overruled matches. The identifiers of the edition before are in force again, and no result or note is erased. An identifier that only the taken-back edition had may be in somebody's spreadsheet already, so it's retired, and isn't given to a different requirement.

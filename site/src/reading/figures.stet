@@ -108,7 +108,7 @@ pub fn starts_with_unit(rest: [Word]) -> Bool {
 }
 
 // A unit with no capital is never taken for the start of a clause.
-table is_unit(lower: Str) -> Bool {
+pub table is_unit(lower: Str) -> Bool {
   "v" or "vdc" or "vac" or "w" or "wh" or "ω" or "hz" or "khz" or "mhz" or "ghz" => true
   "kb" or "mb" or "gb" or "tb" or "kib" or "mib" or "gib" or "mb/s" or "gb/s" => true
   "kbps" or "mbps" or "gbps" or "mbit" or "gbit" or "mbit/s" or "gbit/s" or "mbaud" => true

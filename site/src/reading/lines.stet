@@ -135,6 +135,20 @@ pub fn marker_of(source: Str, line: [Word], last_label: Str) -> Marker? {
   if is_amount { none } else { Marker { word, style } }
 }
 
+// The number that a Markdown heading's words start with. That of "5 ms tick" is a figure.
+pub fn heading_number(title: Str) -> Str? {
+  (number, some(name)) = title.cut(' ') else return none
+  first = name.cut(' ').0.trim_chars(emphasis_marks)
+  is_name = words.starts_with_capital(first) and not figures.is_unit(unicode.lower(first))
+  match try style_of(number, "") {
+    :bullet(_) => none
+    :clause(0 | 1) if not is_name and first.get(0) is not some('0'..='9') => none
+    else => number
+  }
+}
+
+const emphasis_marks = ascii_set("*_`\"")
+
 // How many of a line's words come before its first space.
 fn first_space(line: [Word]) -> Int {
   var end = 1

@@ -2,9 +2,11 @@
 // and any sentences that qualify it. A requirement never takes words from two passages.
 import ./abbreviations
 import ./blocks { Block }
+import ./lines
 import ./quotations
 import ./quoting
 import ./roles
+import ./span { Span }
 import ./words { Word, has_role, lower_at }
 
 // `marker` is the number or the bullet that the customer gave it, if any, and `label` is its text.
@@ -20,15 +22,13 @@ pub data Passage {
 pub fn read(source: Str) -> List<Passage> {
   var passages = List<Passage>()
   for block in blocks.read(source) {
-    marker = marker_words(block)
-    label = quoting.plain_text(source, marker)
     if block.is_heading {
-      title = block.words.filter(word => word.lower != "#")
-      level = block.words.find_where(word => word.lower != "#") else 0
-      passages.push(Passage { label, marker, words: title, is_heading: true, level })
+      passages.push(heading_of(source, block))
       continue
     }
 
+    marker = marker_words(block)
+    label = quoting.plain_text(source, marker)
     for i, sentence in sentences(block) {
       is_apart = i == 0 and block.ends_flat_list and sentence[0].role != :binding
       if edit passages.last() is some(last)
@@ -47,6 +47,26 @@ pub fn read(source: Str) -> List<Passage> {
   }
 
   passages
+}
+
+// In Markdown, a heading's number comes after its "#" signs.
+fn heading_of(source: Str, block: Block) -> Passage {
+  level = block.words.find_where(word => word.lower != "#") else 0
+  var title = block.words.filter(word => word.lower != "#"), marker = marker_words(block)
+  text = quoting.plain_text(source, title)
+  if level > 0 and marker.is_empty() and lines.heading_number(text) is some(number) {
+    span = Span { from: title[0].span.from, to: title[0].span.from + number.size }
+    marker = [Word { ..words.word_at(source, span), role: :marker }]
+    title.retain(word => word.span.from >= span.to)
+  }
+
+  Passage {
+    label: quoting.plain_text(source, marker),
+    marker,
+    words: title,
+    is_heading: true,
+    level,
+  }
 }
 
 // In "(a) …; (b) …; or (c) …" with no lead-in, only the "or" shows that (a) was an alternative.

@@ -25,6 +25,9 @@ pub spec fn keeps_retired(before: [Entry], after: [Entry]) -> Bool {
 
 pub fn Register.new() -> Register { Register {} }
 
+// This is only for upgrading saved work.
+pub fn restored(take entries: List<Entry>) -> Register { Register { entries } }
+
 pub fn label(id: Int) -> Text { "REQ-{(id + 1).zero_pad(3)}" }
 
 // Numbers an edition's requirements, and retires the identifiers that none of them got.

@@ -1,4 +1,5 @@
 // Renumbering a heading changes nothing but its requirements' clause.
+import json
 import ../reading/text_rows
 import ./attachments
 import ./checklist { Row }
@@ -47,6 +48,46 @@ test "renumbering a Markdown heading lapses no result, and loosens no attachment
   expect loose_in(kept).is_empty()
   kept.issue()
   expect rows(kept) == ["REQ-001 passed ran|4|Maintenance|{scope}"]
+}
+
+test "that backup opens just as if this version had made it" {
+  expect from_backup(earlier_backup()) == issued_and_passed()
+}
+
+// That version saved this too. It has a heading as context, one wording under two headings, a
+// retired identifier, and a draft with an overruled match.
+const two_editions: Str = embed "golden/numbered_headings.json"
+
+test "so does one with more in it, and all of that outlasts a renumbering" {
+  var kept = from_backup(two_editions) else panic("the backup is sound")
+  expect from_backup(json.encode(kept)) == kept
+  var overruled = copy kept
+  overruled.issue()
+  expect overruled.in_force().map(item => item.id) == [4, 0, 2]
+
+  kept.discard_draft()
+  text = kept.working_draft().text
+  kept.issue()
+  expect kept.issued.size == 2
+  kept.paste(
+    text.replace("# 2", "# 6").replace("3  In service\n\n", "7 In service\n\nIt shall rust. ")
+  )
+  kept.issue()
+  expect rows(kept) == [
+    "REQ-004 failed slow|6.1|Pump › Timing|",
+    "REQ-002 untested |7|In service|In service",
+    "REQ-001 passed |7|In service|In service",
+    "REQ-003 passed ||5 ms tick|",
+  ]
+}
+
+test "a changed figure in a heading still lapses the results under it" {
+  text = "## 5 {each("ms tick", "V rail", "Mbps mode", "°C operation")}\n\nIt shall hum."
+  var kept = helpers.after([text])
+  kept.log.mark(checklist.rows(kept.in_force(), kept.log)[0], :passed)
+  kept.paste(text.replace("5", "12"))
+  kept.issue()
+  expect rows(kept)[0].starts_with("REQ-001 retest")
 }
 
 // A star stands for the chapter's number.

@@ -8,6 +8,7 @@ import ../splitting/breakdown { Choices }
 import ./attachments { Attachment }
 import ./checklist { Renaming, TestLog }
 import ./editions { Edition, Numbered }
+import ./heading_numbers
 import ./matching { Rulings }
 import ./register { Entry, Register }
 import ./requirements { Requirement }
@@ -81,7 +82,37 @@ spec fn shows_in_force(items: [Numbered], entries: [Entry]) -> Bool {
   }
 }
 
-pub Specification is Json
+pub Specification is Json {
+  is_saved = true
+  version = 2
+
+  fn upgrade(take old: SpecificationV1) -> Specification {
+    headings = heading_numbers.found_in(old.issued.map(it => it.text) + [old.draft?.text else ""])
+    last_text = old.issued.last()?.text else ""
+    entries = old.identifiers.entries.map(it => {
+      Entry { ..it, requirement: headings.requirement(it.requirement, last_text) }
+    })
+
+    Specification {
+      title: old.title,
+      log: headings.log(old.log),
+      draft: old.draft.map(it => headings.draft(it)),
+      issued: old.issued.map(it => headings.edition(it)),
+      identifiers: register.restored(entries),
+    }
+  }
+}
+
+// In this version, a Markdown heading's number was part of its name.
+data SpecificationV1 {
+  title: Text = "",
+  log: TestLog = TestLog {},
+  draft: Draft? = none,
+  issued: List<Edition> = [],
+  identifiers: Register = Register(),
+}
+
+pub SpecificationV1 is Json
 
 pub fn Specification.new() -> Specification {
   claim agrees(result.issued, result.identifiers.entries)
