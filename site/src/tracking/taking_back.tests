@@ -66,6 +66,31 @@ test "a first edition's identifiers aren't given to the text that replaces it" {
   expect ids(kept) == [2, 1] and kept.issued.size == 1
 }
 
+test "a corrected requirement keeps the identifier that its taken-back edition gave it" {
+  var kept = after(["The fan shall start within 8 ms. The lamp shall glow."])
+  kept.log.mark(checklist.rows(kept.in_force(), kept.log)[0], :failed)
+  kept.log.notes[0] = "took 9 ms"
+  kept.take_back()
+  kept.paste("The fan shall start within 6 ms. The lamp shall glow.")
+  kept.issue()
+  expect results(kept) == ["0 retest took 9 ms", "1 untested"] and kept.issued.size == 1
+}
+
+test "so does one that's given the context that was forgotten" {
+  var kept = after([
+    "3 Maintenance\nThese requirements apply only in maintenance mode.\n"
+      + "The unit shall accept the firmware and disable the watchdog.\nThe fan shall run.",
+  ])
+  pass_all(edit kept)
+  kept.take_back()
+  attach(edit kept, 1, 0)
+  kept.issue()
+  expect results(kept) == ["0 retest", "1 retest", "2 retest"]
+  for item in kept.in_force() {
+    expect item.requirement.context == ["These requirements apply only in maintenance mode."]
+  }
+}
+
 test "editions are taken back in turn, and what each retired is in force again" {
   (fan, lamp) = ("The fan shall start in 5 ms.", "The lamp shall glow.")
   var kept = after(["{fan} {lamp}", fan.replace("5", "8"), "{lamp} The door shall lock."])
