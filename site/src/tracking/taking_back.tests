@@ -1,5 +1,6 @@
 import json
 import ../analysis
+import ../reading/text_rows
 import ./checklist
 import ./editions { Edition }
 import ./helpers { after, attach, drafted }
@@ -285,5 +286,41 @@ test "in any session, taking back can be undone, and no identifier goes to anoth
     _ = editions.pop()
     if turn.then == :take_back_and_discard { kept.discard_draft() }
     for item in kept.in_force() { last_shown[item.id] = item.requirement }
+  }
+}
+
+// The heading or the title is attached to the last requirement, if it's to have context.
+fn correct(edit kept: Specification, turn: Turn, has_context: Bool) {
+  edit_draft(edit kept, Turn { ..turn, ruling: none })
+  if has_context {
+    attach(edit kept, 0, text_rows.read(kept.working_draft().text).size - 1)
+  }
+}
+
+test "a correction gives what the edition added to the same requirements as a revision would" (
+  earlier: List<Turn>,
+  mistake: Turn,
+  correction: Turn,
+  has_context: Bool,
+) {
+  var revised = Specification()
+  for turn in earlier.first_items(2) + [mistake] {
+    edit_draft(edit revised, Turn { ..turn, ruling: none })
+    revised.issue()
+  }
+
+  before = revised.issued[..revised.issued.size - 1].flat_map(it => it.ids())
+  added = ids(revised).filter(id => not before.has(id))
+  var corrected = copy revised
+  corrected.take_back()
+  in_force = copy corrected.in_force()
+  correct(edit revised, correction, has_context)
+  correct(edit corrected, correction, has_context)
+  revised.issue()
+  corrected.issue()
+  for n, item in revised.in_force() {
+    // What the edition before has word for word keeps its identifier from there.
+    is_older = in_force.any(it => it.requirement.is_twin_of(item.requirement))
+    if added.has(item.id) and not is_older { expect ids(corrected)[n] == item.id }
   }
 }
