@@ -3,6 +3,7 @@ import ../reading/lexicon
 import ../reading/span { Span }
 import ../reading/words
 import ./actors { Cast }
+import ./editions { Numbered }
 import ./register { Entry }
 import ./requirements { Requirement }
 
@@ -84,7 +85,13 @@ fn Pairing.offer(edit self, n: Int, id: Int) {
 fn Pairing.is_open(self, n: Int, id: Int) -> Bool { @ids[n] is none and not @taken.has(id) }
 
 // The surest evidence goes first, so a lookalike can't take an identifier from a survivor.
-pub fn propose(entries: [Entry], edition: [Requirement], rulings: Rulings) -> List<Int?> {
+// `corrected` is from `corrections`.
+pub fn propose(
+  entries: [Entry],
+  edition: [Requirement],
+  rulings: Rulings,
+  corrected: [Int?] = [],
+) -> List<Int?> {
   claim is_one_each(result)
   claim keeps_unchanged(entries, edition, result)
 
@@ -100,17 +107,54 @@ pub fn propose(entries: [Entry], edition: [Requirement], rulings: Rulings) -> Li
     }
   }
 
+  for n, wish in corrected {
+    invariant extends(unchanged, pairing.ids)
+
+    if wish is some(id) { pairing.offer(n, id) }
+  }
+
   left = twins.filter(((n, id)) => pairing.is_open(n, id))
   for (n, id) in left.sorted_by(((n, id)) => distance(entries[id].requirement, edition[n])) {
     invariant extends(unchanged, pairing.ids)
 
     is_back = entries[id].requirement.is_same_as(edition[n])
-    has_moved = not entries[id].is_retired and ruling_on(edition[n], rulings) is none
+    is_open = not entries[id].is_retired or corrected.has(id)
+    has_moved = is_open and ruling_on(edition[n], rulings) is none
     if is_back or has_moved { pairing.offer(n, id) }
   }
 
   pair_lookalikes(edit pairing, entries, edition, rulings)
   pairing.ids
+}
+
+// The pending identifier, if any, that each requirement would have in a revision of the edition
+// that was taken back.
+pub fn corrections(
+  entries: [Entry],
+  taken_back: [Numbered],
+  pending: Set<Int>,
+  edition: [Requirement],
+  rulings: Rulings,
+) -> List<Int?> {
+  if pending.is_empty() { return [] }
+  issued = Map.of(taken_back, item => (item.id, Entry { requirement: item.requirement }))
+  as_issued = List.filled_by(entries.size, id => issued.get(id)
+    else Entry { ..entries[id], is_retired: true })
+  revised = propose(as_issued, edition, rulings)
+
+  // What that edition has word for word can still be ruled on, since it isn't in force.
+  ruled = edition.map(it => ruling_on(it, rulings) else none)
+  spoken_for =
+    Set.of(List.filled_by(edition.size, n => if ruled[n] is none { revised[n] } else { none }))
+  List.filled_by(edition.size, n => {
+    wish = if spoken_for.has(ruled[n]) or not pending.has(ruled[n] else -1) {
+      revised[n]
+    } else {
+      ruled[n]
+    }
+
+    if pending.has(wish else -1) { wish } else { none }
+  })
 }
 
 // Whether identifiers that weren't proposed here keep the rules that a proposal does.

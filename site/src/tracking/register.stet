@@ -2,20 +2,20 @@
 import json { Json }
 import ./requirements { Requirement }
 
-// An identifier's requirement as it was last issued.
+// An identifier's requirement as it was last issued. One that's pending is marked as retired too,
+// which it will be unless the draft that was taken back is issued with it.
 pub data Entry is Json { requirement: Requirement, is_retired: Bool = false }
 
 // An identifier is a position in `entries`, which never gets shorter.
 pub type Register { pub readonly entries: List<Entry> = [] }
-  claim every method { keeps_retired(old @entries, @entries) }
 
 pub Register is Json
 
 // No identifier is forgotten, and one that's retired stays with the same words, heading and
 // context.
-pub spec fn keeps_retired(before: [Entry], after: [Entry]) -> Bool {
+pub spec fn keeps_retired(before: [Entry], after: [Entry], pending: Set<Int>) -> Bool {
   after.size >= before.size and every id, was in before {
-    if was.is_retired {
+    if was.is_retired and not pending.has(id) {
       after[id].requirement.wording == was.requirement.wording
         and after[id].requirement.section == was.requirement.section
         and after[id].requirement.context == was.requirement.context
@@ -30,20 +30,28 @@ pub fn restored(take entries: List<Entry>) -> Register { Register { entries } }
 
 pub fn label(id: Int) -> Text { "REQ-{(id + 1).zero_pad(3)}" }
 
-// Numbers an edition's requirements, and retires the identifiers that none of them got.
-pub fn Register.issue(edit self, edition: [Requirement], proposed: [Int?]) -> List<Int> {
+// Numbers an edition's requirements, and retires the identifiers that none of them got. Those
+// that are `pending` can be reworded, as those in force can.
+pub fn Register.issue(
+  edit self,
+  edition: [Requirement],
+  proposed: [Int?],
+  pending: Set<Int> = Set(),
+) -> List<Int> {
   require proposed.size == edition.size
-  claim keeps_retired(old @entries, @entries)
+  claim keeps_retired(old @entries, @entries, pending)
   claim result.size == edition.size
   claim every n, id in result { @entries.get(id) == Entry { requirement: edition[n] } }
   claim every n, id in result { not result[..n].has(id) }
   claim every id, entry in @entries { entry.is_retired == not result.has(id) }
 
-  // An identifier is reused only if that was proposed, and always if it's in force and still free.
+  // An identifier is reused only if that was proposed, and always if it's in force or pending, and
+  // is still free.
   claim every n, id in result { id >= old @entries.size or proposed[n] == id }
   claim every n, wish in proposed {
     if wish is some(id)
-        and (old @entries).get(id)?.is_retired == false
+        and (old @entries).get(id) is some(entry)
+        and (not entry.is_retired or pending.has(id))
         and not result[..n].has(id) {
       result[n] == id
     }
@@ -60,7 +68,9 @@ pub fn Register.issue(edit self, edition: [Requirement], proposed: [Int?]) -> Li
   @entries = before.map(entry => Entry { ..entry, is_retired: true })
   var ids = List<Int>()
   for n, requirement in edition {
-    if proposed[n] is some(id) and may_reuse(before, id, requirement) and @entries[id].is_retired {
+    if proposed[n] is some(id)
+        and may_reuse(before, pending, id, requirement)
+        and @entries[id].is_retired {
       @entries[id] = Entry { requirement }
       ids.push(id)
     } else {
@@ -82,7 +92,7 @@ pub spec fn can_give(entries: [Entry], edition: [Requirement], ids: [Int?]) -> B
   }
 }
 
-fn may_reuse(entries: [Entry], id: Int, requirement: Requirement) -> Bool {
+fn may_reuse(entries: [Entry], pending: Set<Int>, id: Int, requirement: Requirement) -> Bool {
   entry = entries.get(id) else return false
-  not entry.is_retired or entry.requirement.is_same_as(requirement)
+  not entry.is_retired or pending.has(id) or entry.requirement.is_same_as(requirement)
 }

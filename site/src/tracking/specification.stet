@@ -21,9 +21,10 @@ pub data Draft is Json {
   choices: Choices = Map(),
   rulings: Rulings = Map(),
   attachments: List<Attachment> = [],
-  // The requirements of the edition that it was, if that was taken back, until a match is
-  // overruled.
+  // The requirements of the edition that it was, if that was taken back, and whether a match has
+  // been overruled since.
   taken_back: List<Numbered> = [],
+  is_overruled: Bool = false,
 }
 
 pub type Specification {
@@ -35,7 +36,21 @@ pub type Specification {
 }
   // Nothing that can be done to a specification gives a retired identifier to another requirement.
   claim every method {
-    register.keeps_retired(old @identifiers.entries, @identifiers.entries)
+    register.keeps_retired(
+      old @identifiers.entries,
+      @identifiers.entries,
+      pending_ids(old @draft, old @issued),
+    )
+  }
+  // Only an identifier in force becomes pending, so one that's retired stays retired.
+  claim every method except [set_draft] {
+    if agrees(old @issued, old @identifiers.entries) {
+      every id, was in old @identifiers.entries {
+        if was.is_retired and is_pending(@draft, @issued, id) {
+          is_pending(old @draft, old @issued, id)
+        }
+      }
+    }
   }
   // An edition that has been issued is never altered, though the newest can be taken back.
   claim every method except [take_back] {
@@ -50,6 +65,24 @@ pub type Specification {
   claim every method except [detach, point, discard_draft, set_draft] {
     keeps_attachments(attached_in(old @draft, old @issued), attached_in(@draft, @issued))
   }
+
+// An identifier that only a taken-back edition had is neither in force nor retired while its draft
+// stands. One that an earlier edition had retired goes back to being so.
+spec fn is_pending(draft: read Draft?, issued: [Edition], id: Int) -> Bool {
+  it = draft else return false
+  it.taken_back.any(item => item.id == id) and every edition in issued {
+    every item in edition.items { item.id != id }
+  }
+}
+
+fn pending_ids(draft: read Draft?, issued: [Edition]) -> Set<Int> {
+  claim every id: Int { result.has(id) == is_pending(draft, issued, id) }
+
+  it = draft else return Set()
+  if it.taken_back.is_empty() { return Set() }
+  given = Set.of(issued.flat_map(edition => edition.ids()))
+  Set.of(it.taken_back.map(item => item.id).filter(id => not given.has(id)))
+}
 
 // The attachments that the next edition would have.
 spec fn attached_in(draft: read Draft?, issued: [Edition]) -> [Attachment] {
@@ -167,7 +200,11 @@ fn Specification.as_issued(self) -> Draft {
 }
 
 fn Specification.set_draft(edit self, draft: Draft) {
-  @draft = if (Draft { ..draft, taken_back: [] }) == @as_issued() { none } else { draft }
+  @draft = if (Draft { ..draft, taken_back: [], is_overruled: false }) == @as_issued() {
+    none
+  } else {
+    draft
+  }
 }
 
 pub fn Specification.paste(edit self, text: Str) {
@@ -246,7 +283,7 @@ pub fn Specification.rule(edit self, key: Str, id: Int?) {
   var draft = @working_draft()
   draft.rulings.retain((_, other) => other is none or other != id)
   draft.rulings[key] = id
-  draft.taken_back = []
+  draft.is_overruled = not draft.taken_back.is_empty()
   @draft = draft
 }
 
@@ -285,7 +322,8 @@ pub fn Specification.issue(edit self) {
   found = found_in(draft)
   if not @has_more_to_issue(found) { return }
   @log.follow_headings(@renamings(draft.taken_back))
-  @issued.push(number(edit @identifiers, draft, found))
+  pending = pending_ids(@draft, @issued)
+  @issued.push(number(edit @identifiers, draft, pending, found))
   @draft = none
 }
 
@@ -308,7 +346,8 @@ pub fn Specification.take_back(edit self) {
     @draft is some(draft) and is_draft_of(draft, last)
   }
 
-  // No identifier is freed, and one that's now retired stays with the requirement that it had.
+  // No identifier is freed, and one that's no longer in force stays with the requirement that it
+  // had.
   claim every id, was in old @identifiers.entries {
     now = @identifiers.entries[id]
     if now.is_retired { now.requirement == was.requirement }
@@ -325,7 +364,7 @@ pub fn Specification.take_back(edit self) {
   if @has_more_to_issue(found_in(@as_issued())) { return }
   @identifiers = with_in_force(copy @identifiers, items_before(@issued)) else return
   prove if agrees(old @issued, old @identifiers.entries) and follows_rules(@issued) {
-    is_untouched(@identifiers.entries, last.items, last.items.map(item => item.requirement))
+    keeps_rules(@identifiers.entries, last.items)
   } by {
     keeps_its_identifiers(items_before(@issued), last.items, @identifiers.entries)
   }
@@ -361,8 +400,7 @@ spec fn follows_rules(issued: [Edition]) -> Bool {
 
 spec fn can_be_as_before(draft: Draft, entries: [Entry]) -> Bool {
   opaque
-  is_untouched(entries, draft.taken_back, found_in(draft))
-    and can_have_back(draft.taken_back, entries)
+  is_untouched(entries, draft, found_in(draft)) and can_have_back(draft.taken_back, entries)
 }
 
 spec fn is_draft_of(draft: Draft, edition: Edition) -> Bool {
@@ -371,6 +409,7 @@ spec fn is_draft_of(draft: Draft, edition: Edition) -> Bool {
     and draft.attachments == edition.attachments
     and (edition.rulings is none or edition.rulings == draft.rulings)
     and draft.taken_back == edition.items
+    and not draft.is_overruled
 }
 
 // Taking an edition back and issuing it again gives the same text, requirements, identifiers,
@@ -412,12 +451,13 @@ fn rulings_behind(edition: Edition, earlier: [Edition], entries: [Entry]) -> Rul
   matching.rulings_behind(entries.first_items(used), found, edition.ids())
 }
 
-// Every other identifier is retired and not freed, since it may have been exported or tested.
+// Every other identifier goes out of force and isn't freed, since it may have been exported or
+// tested.
 fn with_in_force(take identifiers: Register, items: [Numbered]) -> Register? {
   claim if can_have_back(items, old identifiers.entries) { result is not none }
   claim if result is some(it) {
     shows_in_force(items, it.entries)
-      and register.keeps_retired(old identifiers.entries, it.entries)
+      and register.keeps_retired(old identifiers.entries, it.entries, Set())
       and every id, was in old identifiers.entries {
         if it.entries[id].is_retired { it.entries[id].requirement == was.requirement }
       }
@@ -475,32 +515,50 @@ pub fn Specification.in_force(self) -> List<Numbered> {
   @issued.last_items(1).flat_map(last => last.items)
 }
 
+// What a taken-back edition added, while its draft stands.
+pub fn Specification.pending(self) -> List<Numbered> {
+  ids = pending_ids(@draft, @issued)
+  (@draft?.taken_back else []).filter(item => ids.has(item.id))
+}
+
 // The edition that the draft would be, or else the last to be issued.
 pub fn Specification.newest(self, found: [Requirement]) -> Edition {
   if not @has_more_to_issue(found) { return @issued.last() else Edition {} }
   var scratch = copy @identifiers
-  number(edit scratch, @working_draft(), found)
+  number(edit scratch, @working_draft(), pending_ids(@draft, @issued), found)
 }
 
-fn number(edit identifiers: Register, draft: Draft, found: [Requirement]) -> Edition {
+fn number(
+  edit identifiers: Register,
+  draft: Draft,
+  pending: Set<Int>,
+  found: [Requirement],
+) -> Edition {
   claim result.text == draft.text and result.attachments == draft.attachments
   claim result.items.size == found.size
   claim every n, item in result.items { item.requirement == found[n] }
   claim shows_in_force(result.items, identifiers.entries)
+  claim register.keeps_retired(old identifiers.entries, identifiers.entries, pending)
   claim matching.keeps_unchanged(
     old identifiers.entries,
     found,
     result.items.map(item => some(item.id)),
   )
 
-  claim if is_untouched(old identifiers.entries, draft.taken_back, found)
+  claim if is_untouched(old identifiers.entries, draft, found)
       and can_have_back(draft.taken_back, old identifiers.entries) {
     result.items == draft.taken_back
   }
 
-  proposed = ids_as_before(identifiers.entries, draft.taken_back, found)
-    else matching.propose(identifiers.entries, found, draft.rulings)
-  ids = identifiers.issue(found, proposed)
+  proposed = ids_as_before(identifiers.entries, draft, found) else matching.propose(
+    identifiers.entries,
+    found,
+    draft.rulings,
+    corrected: matching.corrections(
+      identifiers.entries, draft.taken_back, pending, found, draft.rulings,
+    ),
+  )
+  ids = identifiers.issue(found, proposed, pending: pending)
   items = List.filled_by(found.size, n => Numbered { id: ids[n], requirement: found[n] })
   Edition {
     text: draft.text,
@@ -513,22 +571,27 @@ fn number(edit identifiers: Register, draft: Draft, found: [Requirement]) -> Edi
 
 // An edition that was taken back and has the same requirements isn't matched afresh, which could
 // swap twins. But even that can't take an identifier from a requirement that hasn't changed.
-fn ids_as_before(entries: [Entry], taken_back: [Numbered], found: [Requirement]) -> List<Int?>? {
-  claim (result is not none) == is_untouched(entries, taken_back, found)
+fn ids_as_before(entries: [Entry], draft: Draft, found: [Requirement]) -> List<Int?>? {
+  claim (result is not none) == is_untouched(entries, draft, found)
   claim if result is some(ids) {
-    ids == taken_back.map(item => some(item.id))
+    ids == draft.taken_back.map(item => some(item.id))
       and matching.is_one_each(ids)
       and matching.keeps_unchanged(entries, found, ids)
   }
 
-  if taken_back.map(item => item.requirement) != found { return none }
-  ids = taken_back.map(item => some(item.id))
+  if draft.is_overruled or draft.taken_back.map(item => item.requirement) != found { return none }
+  ids = draft.taken_back.map(item => some(item.id))
   if matching.is_sound(entries, found, ids) { ids } else { none }
 }
 
-spec fn is_untouched(entries: [Entry], taken_back: [Numbered], found: [Requirement]) -> Bool {
-  ids = taken_back.map(item => some(item.id))
-  taken_back.map(item => item.requirement) == found
-    and matching.is_one_each(ids)
-    and matching.keeps_unchanged(entries, found, ids)
+spec fn is_untouched(entries: [Entry], draft: Draft, found: [Requirement]) -> Bool {
+  not draft.is_overruled
+    and draft.taken_back.map(item => item.requirement) == found
+    and keeps_rules(entries, draft.taken_back)
+}
+
+spec fn keeps_rules(entries: [Entry], items: [Numbered]) -> Bool {
+  ids = items.map(item => some(item.id))
+  matching.is_one_each(ids)
+    and matching.keeps_unchanged(entries, items.map(item => item.requirement), ids)
 }

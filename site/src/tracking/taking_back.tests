@@ -92,6 +92,68 @@ test "so does one that's given the context that was forgotten" {
   }
 }
 
+fn fan(ms: Int) -> Text { "The fan shall start within {ms} ms." }
+
+test "an identifier that was added is retired once its draft ends without it" {
+  lamp = "The lamp shall glow."
+  var kept = after([lamp, "{lamp} {fan(8)}"])
+  kept.take_back()
+  match each("discard", "undo", "issue") {
+    "discard" => kept.discard_draft()
+    "undo" => kept.paste(lamp)
+    else => {
+      kept.paste("{lamp} It is red.")
+      kept.issue()
+      if each(true, false) { kept.take_back() }
+    }
+  }
+
+  kept.paste("{lamp} {fan(6)}")
+  if each(true, false) { kept.rule(fan(6), 1) }
+  kept.issue()
+  expect ids(kept) == [0, 2]
+}
+
+test "one that an earlier edition had retired isn't reworded by a correction" {
+  var kept = after([fan(8), "The lamp shall glow.", fan(8)])
+  kept.take_back()
+  kept.paste(fan(6))
+  kept.issue()
+  expect ids(kept) == [2]
+}
+
+test "overruling one correction leaves the others, and can be undone" {
+  var kept = after(["{fan(8)} The lamp shall glow for 2 s."])
+  kept.take_back()
+  kept.paste("{fan(6)} The lamp shall glow for 3 s.")
+  kept.rule(fan(6), none)
+  is_undone = each(true, false)
+  if is_undone { kept.rule(fan(6), 0) }
+  kept = from_backup(json.encode(kept)) else panic("the backup is sound")
+  kept.issue()
+  expect ids(kept) == [if is_undone { 0 } else { 2 }, 1]
+}
+
+test "a correction follows the edition's own identifier, and not one that it had overruled" {
+  var kept = after([fan(5)])
+  kept.paste(fan(8))
+  kept.rule(fan(8), none)
+  kept.issue()
+  kept.take_back()
+  kept.paste(fan(6))
+  kept.issue()
+  expect ids(kept) == [1]
+}
+
+test "what was added can be ruled a rewording of something else that was" {
+  var kept = after(["The lamp shall glow.", "The lamp shall glow. {fan(8)} The door shall lock."])
+  kept.take_back()
+  kept.paste("The lamp shall glow. The door shall lock.")
+  kept.rule("The door shall lock.", 1)
+  kept.issue()
+  expect ids(kept) == [0, 1]
+}
+
 test "editions are taken back in turn, and what each retired is in force again" {
   (fan, lamp) = ("The fan shall start in 5 ms.", "The lamp shall glow.")
   var kept = after(["{fan} {lamp}", fan.replace("5", "8"), "{lamp} The door shall lock."])
@@ -178,7 +240,7 @@ test "overruled matches outlast edits and new context, even if the edition didn'
   kept.paste("{text} The door shall lock.")
   for target in 1..=3 { attach(edit kept, 0, target) }
   kept.issue()
-  expect ids(kept) == [0, 4, 5, 6]
+  expect ids(kept) == [0, 2, 3, 4]
 }
 
 test "a match that nobody overruled is made afresh when an older edition is edited" {
@@ -254,10 +316,13 @@ test "in any session, taking back can be undone, and no identifier goes to anoth
   turns: List<Turn>,
 ) {
   var kept = Specification(), editions = List<Edition>(), last_shown = Map<Int, Requirement>()
+  var pending = List<Int>()
   for turn in turns.first_items(8) {
     edit_draft(edit kept, turn)
+    if kept.working_draft().taken_back.is_empty() { pending.clear() }
     if turn.then == :keep { continue }
-    in_force = ids(kept)
+    in_force = ids(kept) + pending
+    pending.clear()
     kept.issue()
     if kept.issued.size > editions.size { editions.push(kept.issued[editions.size]) }
     for item in kept.in_force() {
@@ -283,8 +348,13 @@ test "in any session, taking back can be undone, and no identifier goes to anoth
     expect again.in_force() == kept.in_force() and again.log == kept.log
     if turn.then == :issue { continue }
     kept = taken
-    _ = editions.pop()
-    if turn.then == :take_back_and_discard { kept.discard_draft() }
+    mistake = editions.pop() else panic("it was just issued")
+    if turn.then == :take_back_and_discard {
+      kept.discard_draft()
+    } else {
+      pending = mistake.ids().filter(id => editions.all(it => not it.ids().has(id)))
+    }
+
     for item in kept.in_force() { last_shown[item.id] = item.requirement }
   }
 }
