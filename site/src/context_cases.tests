@@ -2,6 +2,7 @@
 import csv
 import test_tabs { BrowserTab, css, open_tab, wait }
 import ./helpers { attach, contexts, drop, listed, maintenance, pasted, pick, point, revise }
+import ./tracking/renumbering
 
 with test_tabs
 
@@ -152,4 +153,27 @@ test "twins keep, lose and get back their identifiers by their context" {
   attach(tab, day, "REQ-003")
   expect tab.texts(css(".requirements :is(.id, .badge)")) == ["REQ-002", "REQ-001", "Reinstated"]
   expect contexts(tab) == [night, day]
+}
+
+test "renumbering a Markdown heading keeps a result and its context, even from an older backup" {
+  set_time_limit(120s)
+  tab = open_tab("/")
+  if each(true, false) {
+    drop(tab, "backup.json", renumbering.earlier_backup())
+    tab.click("Checklist")
+  } else {
+    tab.type("The customer’s text", renumbering.chapter)
+    tab.click("Break it down")
+    attach(tab, scope, "3 Maintenance")
+    tab.click("Issue edition 1")
+    tab.click("Pass REQ-001")
+  }
+
+  expect tab.is_visible("Edition 1, issued")
+  revise(tab, renumbering.chapter.replace("## 3", "## 4"))
+  expect not tab.has_text(css("main"), "loose")
+  tab.click("Issue edition 2")
+  expect tab.texts(css(".duty :is(.wording, dd, small)"))
+    == ["The fan shall run.", scope, "4 Maintenance"]
+  expect tab.attribute("Pass REQ-001", "aria-pressed") == "true"
 }

@@ -131,7 +131,75 @@ test "a requirement that replaces a mistaken one doesn't get its identifier or i
   take_back(tab, 1)
   edit_text(tab, "The door shall lock.")
   tab.click("Issue edition 1")
+  tab.click("Retire and issue")
   expect results(tab) == ["REQ-002 The door shall lock. Untested"]
+}
+
+fn changes(tab: BrowserTab) -> List<Text> {
+  tab.click("Changes")
+  tab.texts(css(".change :is(.id, .badge, del, ins)"))
+}
+
+// Its first edition has been taken back, and the fan's sentence replaced.
+fn corrected(sentence: Str) -> BrowserTab {
+  tab = issued("{fan(8)} {lamp}")
+  tab.click("Fail REQ-001")
+  tab.type("Note on REQ-001", "took 9 ms")
+  take_back(tab, 1)
+  edit_text(tab, "{sentence} {lamp}")
+  tab.reload()
+  tab
+}
+
+test "a first edition's correction is shown as a rewording, and keeps its identifier and note" {
+  set_time_limit(120s)
+  tab = corrected(fan(6))
+  expect changes(tab) == ["REQ-001", "Reworded", "8", "6"]
+  expect tab.texts(css(".tally")) == ["1 reworded · 1 unchanged"]
+  tab.click("Issue edition 1")
+  expect tab.is_visible("Edition 1, issued")
+  expect results(tab) == ["REQ-001 {fan(6)} To retest took 9 ms", "REQ-002 {lamp} Untested"]
+  tab.click("Changes")
+  expect tab.is_visible("Nothing to compare yet")
+}
+
+test "a correction that's overruled, or is unlike what it replaces, gets a new identifier" {
+  set_time_limit(120s)
+  sentence = each(fan(6), "Every frame shall have a CRC.")
+  tab = corrected(sentence)
+  tab.click("Changes")
+  if sentence == fan(6) { tab.click("Not the same requirement as REQ-001") }
+  expect changes(tab) == ["REQ-003", "New", "REQ-001", "Retired"]
+  expect tab.is_visible("REQ-003 is a rewording of")
+  tab.click("Issue edition 1")
+  tab.click("Retire and issue")
+  expect results(tab) == ["REQ-003 {sentence} Untested", "REQ-002 {lamp} Untested"]
+}
+
+test "what a later edition added is still new, unless the correction changes it" {
+  set_time_limit(120s)
+  tab = issued(lamp)
+  revise(tab, "{lamp} {fan(8)} The door shall lock.")
+  tab.click("Issue edition 2")
+  take_back(tab, 2)
+  expect changes(tab) == ["REQ-002", "New", "REQ-003", "New"]
+  edit_text(tab, "{lamp} {fan(6)} The door shall lock.")
+  expect changes(tab) == ["REQ-002", "Reworded", "8", "6", "REQ-003", "New"]
+  expect tab.is_visible("It was new in the edition that was taken back.")
+}
+
+test "context that was forgotten is attached with no change of identifier" {
+  set_time_limit(120s)
+  scope = "These requirements apply only in maintenance mode."
+  unit = "The unit shall accept the firmware and disable the watchdog."
+  tab = issued("3 Maintenance\n{scope}\n{unit}\nThe fan shall run.")
+  for n in 1..=3 { tab.click("Pass REQ-00{n}") }
+  take_back(tab, 1)
+  tab.click("Breakdown")
+  attach(tab, scope, "3 Maintenance")
+  tab.click("Issue edition 1")
+  expect csv.rows(spreadsheet(tab), ',')[1..].map(row => "{row[0]} {row[6]} {row[10]}")
+    == [1, 2, 3].map(n => "REQ-00{n} To retest {scope}")
 }
 
 test "an edition that another tab has issued meanwhile isn't taken back unseen" {

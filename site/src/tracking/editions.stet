@@ -27,21 +27,34 @@ pub table Fate | label: Str {
   unchanged    | "Unchanged"
 }
 
-// `requirement` is the identifier's latest, and `before` is what it had in the previous edition.
-pub data Change { key id: Int, fate: Fate, requirement: Requirement, before: Requirement? }
+// `requirement` is the identifier's latest, and `before` is what it had in the previous edition. If
+// it's pending, that's the edition that was taken back.
+pub data Change {
+  key id: Int,
+  fate: Fate,
+  requirement: Requirement,
+  before: Requirement?,
+  is_pending: Bool = false,
+}
 
 // What became of each identifier. Those in the edition come first, in its order.
-pub fn changes(earlier: [Edition], edition: Edition) -> List<Change> {
-  previous = earlier.last_items(1).flat_map(last => last.items)
+pub fn changes(earlier: [Edition], edition: Edition, pending: [Numbered] = []) -> List<Change> {
+  previous = earlier.last_items(1).flat_map(last => last.items) + pending
+  pending_ids = Set.of(pending.map(item => item.id))
   previous_by_id = Map.of(previous, item => (item.id, item.requirement))
   ever_issued = Set.of(earlier.flat_map(it => it.ids()))
   var found = edition.items.map(item => {
     before = copy previous_by_id.get(item.id)
+    (fate, is_pending) = (fate_of(item, before, ever_issued), pending_ids.has(item.id))
+
+    // To whoever has the edition before, it's still new.
+    is_new = is_pending and fate == :unchanged and not earlier.is_empty()
     Change {
       id: item.id,
-      fate: fate_of(item, before, ever_issued),
+      fate: if is_new { :added } else { fate },
       requirement: item.requirement,
       before,
+      is_pending,
     }
   })
 
@@ -53,6 +66,7 @@ pub fn changes(earlier: [Edition], edition: Edition) -> List<Change> {
       fate: :retired,
       requirement: item.requirement,
       before: item.requirement,
+      is_pending: pending_ids.has(item.id),
     })
   }
 

@@ -8,7 +8,7 @@ import ./specification { Specification, from_backup }
 
 const scope = "These requirements apply only in maintenance mode."
 
-const chapter = "# Spec\n\n## 3 Maintenance\n\n{scope}\n\nThe fan shall run."
+pub const chapter = "# Spec\n\n## 3 Maintenance\n\n{scope}\n\nThe fan shall run."
 
 fn rows(kept: Specification) -> List<Text> {
   checklist.rows(kept.in_force(), kept.log).map(row => {

@@ -88,7 +88,7 @@ view Row(finding: Finding, edit traces: Traces, governs: Bool, on.attach) {
   } else {
     <PassageRow
       source={desk.source}
-      shows_fates={desk.newest_number > 1}
+      shows_fates={desk.has_changes}
       finding={finding}
       traces={edit @traces}
       governs={governs}

@@ -12,23 +12,29 @@ pub view ChangesView() {
   var chosen: Int? = none
   live number = min(@chosen else desk.newest_number, desk.newest_number)
   live edition = desk.open.issued.get(@number - 1) else desk.newest
-  live changes = editions.changes(desk.open.issued.first_items(max(@number - 1, 0)), @edition)
+  live changes = if @number == desk.newest_number { desk.changes } else {
+    editions.changes(desk.open.issued.first_items(@number - 1), @edition)
+  }
   live retiring = @changes.filter(change => change.fate == :retired)
   live shown =
     @changes.filter(change => change.fate != :unchanged).sorted_by(change => Int(change.fate))
 
-  if desk.open.issued.get(@number - 2) is some(previous) {
+  if desk.has_changes {
     <div class="row">
-      <select
-        class="compared"
-        aria-label="Editions to compare"
-        value={"{@number}"}
-        on.change={@chosen = value.to_int()}
-      >
-        for later in reverse 2..=desk.newest_number {
-          <option value="{later}">"From edition {later - 1} to {later}"</option>
-        }
-      </select>
+      if @number == 1 {
+        <p>"From the edition that was taken back to this draft"</p>
+      } else {
+        <select
+          class="compared"
+          aria-label="Editions to compare"
+          value={"{@number}"}
+          on.change={@chosen = value.to_int()}
+          >
+          for later in reverse 2..=desk.newest_number {
+            <option value="{later}">"From edition {later - 1} to {later}"</option>
+          }
+        </select>
+      }
       <p class="tally">{tally(@changes)}</p>
     </div>
     <div class="paper">
@@ -41,7 +47,9 @@ pub view ChangesView() {
         }
       </ul>
     </div>
-    <TextChanges before={previous.text} after={@edition.text}/>
+    if desk.open.issued.get(@number - 2) is some(previous) {
+      <TextChanges before={previous.text} after={@edition.text}/>
+    }
   } else {
     <div class="paper empty">
       <h2>"Nothing to compare yet"</h2>
@@ -71,7 +79,7 @@ view ChangeRow(change: Change, children: view()) {
           before={prose_diff.from_text(before.wording)}
           after={prose_diff.from_text(now.wording)}
           whole_text={true}
-        />
+          />
       } else {
         <p>{now.wording}</p>
       }
@@ -86,6 +94,9 @@ view ChangeRow(change: Change, children: view()) {
           "It was under {heading(before.section)}, and is now under {heading(now.section)}."
         </small>
       }
+      if change.is_pending and change.fate != :added and desk.newest_number > 1 {
+        <p><small class="muted">"It was new in the edition that was taken back."</small></p>
+      }
     </div>
     <div class="ruling">children()</div>
   </li>
@@ -97,16 +108,17 @@ fn heading(section: Str) -> Text {
 
 view Ruling(change: Change, retiring: [Change]) {
   name = register.label(change.id)
+  is_new = change.fate == :added or (change.is_pending and change.fate == :new_context)
 
   if change.fate is :reworded | :moved {
     <button
       class="small"
       aria-label="Not the same requirement as {name}"
       on.click={desk.rule(change.requirement, none)}
-    >
+      >
       "Not the same requirement"
     </button>
-  } else if change.fate == :added and not retiring.is_empty() {
+  } else if is_new and not retiring.is_empty() {
     <menus.Menu class="small" aria-label="{name} is a rewording of" popup_class="candidates">
       view label() { "It’s a rewording of…" }
       for other in retiring {
@@ -133,6 +145,6 @@ view TextChanges(before: Str, after: Str) {
       class="paper whole-text"
       before={prose_diff.from_text(before)}
       after={prose_diff.from_text(after)}
-    />
+      />
   }
 }
