@@ -155,18 +155,22 @@ test "twins keep, lose and get back their identifiers by their context" {
   expect contexts(tab) == [night, day]
 }
 
-test "renumbering a Markdown heading keeps a result and its context, even from an older backup" {
+test "renumbering a Markdown heading keeps a result and its context, even in older saved work" {
   set_time_limit(120s)
   tab = open_tab("/")
-  if each(true, false) {
-    drop(tab, "backup.json", renumbering.earlier_backup())
-    tab.click("Checklist")
-  } else {
-    tab.type("The customer’s text", renumbering.chapter)
-    tab.click("Break it down")
-    attach(tab, scope, "3 Maintenance")
-    tab.click("Issue edition 1")
-    tab.click("Pass REQ-001")
+  match each("backup", "storage", "paste") {
+    "backup" => drop(tab, "backup.json", renumbering.earlier_backup())
+    "storage" => {
+      tab.store_file("specifications/older", renumbering.earlier_backup())
+      tab.reload()
+    }
+    else => {
+      tab.type("The customer’s text", renumbering.chapter)
+      tab.click("Break it down")
+      attach(tab, scope, "3 Maintenance")
+      tab.click("Issue edition 1")
+      tab.click("Pass REQ-001")
+    }
   }
 
   expect tab.is_visible("Edition 1, issued")

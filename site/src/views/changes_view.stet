@@ -95,7 +95,7 @@ view ChangeRow(change: Change, children: view()) {
         </small>
       }
       if change.is_pending and change.fate != :added and desk.newest_number > 1 {
-        <p><small class="muted">"It was new in the edition that was taken back."</small></p>
+        <div><small class="muted">"It was new in the edition that was taken back."</small></div>
       }
     </div>
     <div class="ruling">children()</div>
