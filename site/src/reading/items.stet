@@ -19,10 +19,25 @@ pub fn is_unmarked_item(before: [Block], all: [Line], at: Int) -> Bool {
     return says_these(previous) and is_order(line.words) and not binds
   }
 
-  if binds != previous_binds or blocks.closes_list(previous, line) { return false }
+  // A sentence's binding word may have wrapped to a later line.
+  is_new = blocks.opens_sentence(line.words) or (previous_binds and previous.is_finished())
+  item_binds = binds or (is_new and line.is_full and binds_from(all, at))
+  if item_binds != previous_binds or blocks.closes_list(previous, line) { return false }
   if line.follows_gap { return follows_blank(before, all, at) }
-  is_rest = line.words[0].is_in_lower_case() and previous.words[0].is_capitalized
-  not (line.follows_full_line and (is_rest or blocks.wraps_at_abbreviation(previous, line)))
+  is_new or not line.follows_full_line or not is_rest_of(previous, all, at)
+}
+
+// Whether a line goes on with the item that filled the line before.
+fn is_rest_of(item: Block, all: [Line], at: Int) -> Bool {
+  is_sentence =
+    mentions_duty(item.words) or (blocks.opens_sentence(item.words) and binds_from(all, at))
+  (is_sentence and not item.is_finished())
+    or (all[at].words[0].is_in_lower_case() and item.words[0].is_capitalized)
+    or blocks.wraps_at_abbreviation(item, all[at])
+}
+
+fn binds_from(all: [Line], at: Int) -> Bool {
+  all[at..paragraph_end(all, at)].any(line => mentions_duty(line.words))
 }
 
 fn follows_blank(before: [Block], all: [Line], at: Int) -> Bool {

@@ -42,11 +42,14 @@ const name_parts: List<Text> = [
   "Émetteur",
 ]
 
-data Prose { place: u8, sentence: u8, name: List<u8> }
+data Prose { place: u8, sentence: u8, parts: List<u8> }
+
+fn Prose.name(self) -> Text {
+  @parts.first_items(8).map(part => "{pick(name_parts, part)} ").join("") + "Unit"
+}
 
 fn Prose.text(self) -> Text {
-  name = @name.first_items(8).map(part => "{pick(name_parts, part)} ").join("")
-  pick(places, @place) + pick(sentences, @sentence).replace("*", "{name}Unit")
+  pick(places, @place) + pick(sentences, @sentence).replace("*", @name())
 }
 
 test "wrapping a sentence changes no requirement, clause number or heading" (
@@ -83,4 +86,13 @@ test "a wrap keeps the end of a list's item, and the start of a chapter's senten
 
 test "blank lines at the end of a page don't make a heading of a sentence's first line" {
   expect placed(wrapped(ban, 72).replace("\n", "\n\nPage 3\n\n")) == [ban]
+}
+
+test "nor does a wrap before a binding word take a sentence out of a list, or put it into one" (
+  prose: Prose,
+  width: Width,
+) {
+  text = each("When idle:\nThe fan shall run.\n", "It shall use:\nCAN\nSPI\n")
+    + "No task of the {prose.name()} shall write."
+  expect placed(wrapped(text, width)) == placed(text)
 }
