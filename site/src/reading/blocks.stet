@@ -373,8 +373,8 @@ fn nest(edit blocks: [Block]) {
   // The latest block at each depth, from the lead-in down.
   var open = List<Int>()
   for at in 0..blocks.size {
-    ended =
-      flat_list_ended_by(blocks, bonds, open, at) else items.depth_in_new_style(blocks, open, at)
+    ended = flat_list_ended_by(blocks, bonds, open, at)
+      else items.depth_in_new_style(blocks, open, at, bonds[at] == :leads_to_duty)
     depth = ended else depth_of(blocks, open, at)
     (blocks[at].depth, blocks[at].ends_flat_list) = (depth, ended is not none)
     open.truncate(depth)

@@ -54,7 +54,8 @@ fn follows_blank(before: [Block], all: [Line], at: Int) -> Bool {
   is_own_lead_in = lower_at(paragraph, paragraph.size - 1) is ":" | ","
     and mentions_duty(all.get(end)?.words else [])
     and (item.last_word() != "," or lower_at(paragraph, paragraph.size - 1) == ":")
-  if is_own_lead_in or is_remark(paragraph) { return false }
+  awaits_verb = mentions_duty(lead_in.words.last_items(2))
+  if is_own_lead_in or is_remark(paragraph, awaits_verb) { return false }
   if is_statement(paragraph) and not is_statement(item.words) { return false }
 
   // It takes a change of layout to tell a heading from one more item.
@@ -79,10 +80,12 @@ fn binding_in(sentence: [Word]) -> Int? {
   words.find_role(all, :binding)
 }
 
-// "These apply in flight."
-fn is_remark(all: [Word]) -> Bool {
-  lower_at(all, 0) is "this" | "these" | "that" | "it" | "they" | "there" | "note" | "rationale"
-    and lower_at(all, all.size - 1) == "."
+// "These apply in flight." After "shall:", so is "The pump takes a second."
+fn is_remark(all: [Word], awaits_verb: Bool) -> Bool {
+  first = lower_at(all, 0)
+  is_no_item = first is "this" | "these" | "that" | "it" | "they" | "there" | "note" | "rationale"
+    or (awaits_verb and lexicon.is_determiner(first))
+  is_no_item and lower_at(all, all.size - 1) == "."
 }
 
 // "The pump is slow." The "is" of "the time when it is hot." doesn't count.
@@ -126,10 +129,10 @@ fn says_these(lead_in: Block) -> Bool {
 
 // A bullet of another style with no indent is inside the item before only if that leads on to it.
 // This is its depth otherwise.
-pub fn depth_in_new_style(all: [Block], open: [Int], at: Int) -> Int? {
+pub fn depth_in_new_style(all: [Block], open: [Int], at: Int, leads_to_duty: Bool) -> Int? {
   (block, previous) = (all[at], try all.get(at - 1))
   is_new_style = block.marker?.style is some(:bullet(_) | :letter(_) | :roman)
-    and (previous.has_list_marker() or previous.is_unmarked())
+    and (previous.has_list_marker() or previous.depth > 0)
     and block.indent <= previous.indent
     and not open.any(outer => all[outer].is_sibling_of(block))
   if not is_new_style or leads_on(previous) { return none }
@@ -141,7 +144,7 @@ pub fn depth_in_new_style(all: [Block], open: [Int], at: Int) -> Int? {
     return none
   }
 
-  if block.binds() { return open.find_last_where(outer => all[outer].binds()) }
+  if block.binds() or leads_to_duty { return open.find_last_where(outer => all[outer].binds()) }
   if previous.depth == 0 or previous.binds() or previous.points_ahead() { return none }
   if previous.is_finished() { return previous.depth }
 

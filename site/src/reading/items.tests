@@ -24,6 +24,8 @@ test "orders need no bullets after these actions, and can wrap" {
     == ["{start} stop {order}.", "{start} open the valve."]
 }
 
+expect placed("It shall:\n\nHalt.\n\nThe pump takes a second.") == ["It shall halt."]
+
 test "a heading ends a list that had no blank lines" {
   expect placed("It shall use:\nCAN\nSPI\n\nTiming\n\nIt shall hum.")
     == ["It shall use CAN.", "It shall use SPI.", "[Timing] It shall hum."]
@@ -120,6 +122,12 @@ test "a last item is read the same in another style" (style: u8, other: u8) {
 }
 
 expect placed("a) It shall hum\n- It shall spin\nb) It shall glow").size == 3
+
+test "a duty in another style ends numbered items too, and can have a lead-in of its own" {
+  list = "It shall log:{each("\n3.1 The time\n3.2 The cause", "\na) The time\nb) The cause")}"
+  duty = each("\n- The fan shall run.", "\n- When hot:\n- the fan shall run.")
+  expect placed(list + duty) == placed(list) + placed(duty)
+}
 
 test "another style is still an inner list if it's indented, led on to, or between two items" {
   expect placed("It shall:\na) hum\nb) log\n- the time")
