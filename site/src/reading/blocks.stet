@@ -108,7 +108,7 @@ pub fn awaits_word(all: [Word]) -> Bool {
 fn starts_with_minus(previous: Block, all: [Line], at: Int) -> Bool {
   (before, line) = (all[at - 1], all[at])
   if not line.may_start_with_minus() or not ends_in_word(before.words) { return false }
-  is_unfinished = awaits_word(before.words) and lower_at(previous.words, 0) != "#"
+  is_unfinished = awaits_word(before.words) and not previous.is_markdown_heading()
   is_item = previous.marker is some(it) and (it.style == :unmarked or it.word.lower.ends_with(")"))
   is_set_apart =
     (previous.looks_like_heading() and not is_item) or (line.follows_gap and not line.follows_page)
@@ -198,6 +198,7 @@ fn Block.has_likely_marker(self, is_mid_sentence: Bool) -> Bool {
 }
 
 fn Block.breaks_off(self, last_size: Int) -> Bool {
+  if @is_markdown_heading() { return false }
   if @ends_in_article() or @last_word() is "of" | "to" | "than" | "section" | "clause" {
     return true
   }
@@ -223,7 +224,7 @@ pub fn opens_with_object(all: [Word]) -> Bool {
 
 fn goes_on(previous: Block, line: Line) -> Bool {
   first = line.words[0]
-  if line.follows_gap or first.lower == "#" or lower_at(previous.words, 0) == "#" { return false }
+  if line.follows_gap or first.lower == "#" or previous.is_markdown_heading() { return false }
   if first.is_capitalized and previous.looks_like_heading() { return is_wrapped(previous, line) }
   if previous.marker is not none and line.indent > previous.indent { return true }
   if previous.marker is not none and closes_list(previous, line) { return false }
@@ -330,6 +331,8 @@ pub fn Block.is_finished(self) -> Bool {
 pub fn Block.has_list_marker(self) -> Bool {
   @marker?.style is some(:bullet(_) | :letter(_) | :roman | :number(_))
 }
+
+pub fn Block.is_markdown_heading(self) -> Bool { lower_at(@words, 0) == "#" }
 
 pub fn Block.is_unmarked(self) -> Bool { @marker?.style == :unmarked }
 

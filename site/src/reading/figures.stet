@@ -28,7 +28,8 @@ pub fn starts_line(source: Str, previous: Block, all: [Line], at: Int) -> Bool {
 // unfinished.
 fn may_go_on(previous: Block, all: [Line], at: Int) -> Bool {
   line = all[at]
-  if line.follows_gap or previous.is_finished() { return false }
+  if line.follows_gap or previous.is_finished() or previous.is_markdown_heading() { return false }
+
   if line.follows_full_line or awaits_word(previous.words) { return true }
   if previous.has_list_marker() {
     return line.indent > previous.indent or all.get(at + 1)?.marker?.style == previous.marker?.style

@@ -50,6 +50,9 @@ test "so is one that opens a duty, or numbers a series or a heading" {
     == "[4 {heading}] {duty}"
 }
 
+expect placed("# {"Long ".repeat(12)}title\n4 Interfaces\nIt shall hum.")
+  == ["[4 Interfaces] It shall hum."]
+
 test "a number that may be either is kept" {
   items = each(
     ["2 CAN ports", "1 Ethernet port"],
