@@ -14,20 +14,23 @@ A web page that breaks a customer's specification into single numbered obligatio
 4. **Issue the edition.** That fixes its identifiers. Until then it's a draft, and uses none up.
 5. **Work through the checklist.** Pass or fail each requirement, and export a spreadsheet, Markdown, or the timing questions for the customer.
 6. **Paste a revision.** *Changes* shows what becomes of each identifier, and lets you overrule a match before you issue it. A result lapses if its requirement is reworded, moves to another heading or has its context changed. An attachment that can't be carried over is *loose*, and has to be pointed at the new text or dropped first.
-7. **Take back an edition** that was issued by mistake. While there's no draft, *Take back edition N* asks, and then turns the newest into the draft again, under the same number. Meanwhile the checklist and the exports are those of the edition before.
+7. **Take back an edition** that was issued by mistake. While there's no draft, *Take back edition N* asks, and then turns the newest into the draft again, under the same number. Meanwhile the checklist and the exports are those of the edition before. Correct the text or attach what was forgotten, and *Changes* shows what becomes of the identifiers that the edition added, as it does for a revision.
 
 If a newer version of the page breaks an issued text down differently, the issued edition and its checklist stay as they were, and the new breakdown appears as the next draft.
 
-The *Specifications* menu switches between customers' texts and downloads a backup. Open a backup from *Start another*.
+The *Specifications* menu switches between customers' texts and downloads a backup. Open a backup from *Start another*. An earlier version of the page can't read what this one saves.
 
 ## The rules, and how each is kept
 
 English is read by rules of thumb, so those only *propose* a split or a match, and small proved functions decide. `forks.divide` checks each split, `audit.check` holds each new piece against its whole sentence, and `Register.issue` gives out identifiers. The first two run on every split, and refuse one that would break a rule. So what's proved of splitting holds however the switches are set, but it would hold too if nothing were ever split. **That safe splits are made at all is only tested.**
 
-The proofs about splitting start from the text as the page has read it. **That reading is only tested:** finding headings, sentences, lists and their items, and telling which words are conditions, deadlines, negations, alternatives, clause numbers or mere punctuation. It goes by fixed lists of words, and no proof notices if it's wrong. A condition in unusual words can be missed. A wrapped line can be taken for a heading, or a figure for a clause number, and its words are then left out of the requirement. REVIEWS.md has the known cases. That's why every sentence is shown beside what came of it, including those that gave nothing. The proofs also don't rule out a crash or a hang while a text is broken down.
-- Limits: "cannot" doesn't bind, so "The unit cannot open the door" is no requirement. Beside a "shall", "will" only binds straight after "and" or "but", so "shall log and the host will retry" is one mandatory requirement.
+The proofs about splitting start from the text as the page has read it. **That reading is only tested:** finding headings, sentences, lists and their items, and telling which words are conditions, deadlines, negations, alternatives, clause numbers or mere punctuation. It goes by fixed lists of words, and no proof notices if it's wrong. A condition in unusual words can be missed. Within the limits below, a wrapped line can be taken for a heading, or a figure for a clause number, and its words are then left out of the requirement. That's why every sentence is shown beside what came of it, including those that gave nothing. The proofs also don't rule out a crash or a hang while a text is broken down.
+- Limits: "cannot" doesn't bind, so "The unit cannot open the door" is no requirement. Beside a "shall", "will" only binds straight after "and" or "but", so "shall log and the host will retry" is one mandatory requirement. "A watchdog is required" is no requirement either, and "Tasks with no deadline may be delayed" is taken to be mandatory.
+- A sentence that starts in lower case or with a figure is read as part of the one before, and can get its condition, as "mq_receive shall…" and "64 levels shall…" do. Rows copied from a table run together in that way. A sentence with "instead" in it, or one that opens as "This controller shall apply…" or "In this system" does, is joined to the one before even if it has its own number, and each can get the other's condition.
+- A heading that ends in "A", as "3 Channel A" does, is missed, so what's under it gets the heading and the context before. "4. Safety" after the items "1." and "2." becomes one more item. A bullet with no words joins the list after it to the heading above. After a lone "#" it crashes the page, and a first draft with that in it can only be deleted.
+- Vague timing isn't marked if the vague word comes after its noun, as in "The jitter shall be negligible", and nor is "as soon as reasonably practicable".
 
-A list can have bullets, letters, clause numbers or none, and a condition or an "or" at the margin after its last item is about all of it. With none, either all of its lines have a binding word or none has. A line that plainly opens a sentence needs no full stop before it. All of that is only tested too.
+A list can have bullets, letters, clause numbers or none, and a condition or an "or" at the margin after its last item is about all of it, even if it has only wrapped there after a comma. With none, either all of its lines have a binding word or none has. A line that plainly opens a sentence needs no full stop before it. All of that is only tested too.
 
 **A sentence isn't cut inside a quotation, or at a known abbreviation.** That covers a quotation in double, single or angle marks that opens within a sentence and is closed, wherever it wraps. An abbreviation that comes before a name, such as "Aux.", "Ext." or a capitalized "App.", only ends a sentence before a plain opening such as "The" or "If". One such as "max." also ends it after a figure, or if both sides have a binding word.
 - Only tested, on drawn sentences too.
@@ -47,11 +50,11 @@ A list can have bullets, letters, clause numbers or none, and a condition or an 
 
 A bullet or a letter of another style, with no more indent, doesn't run into the item before. If it binds, it stands beside the nearest item or lead-in that binds. If it doesn't, it's the list's next item, so long as it's the only one in its style or the item before ends in punctuation.
 - Only tested, on drawn lists too.
-- Limits: it's still inside the item before if that ends in a colon or "that", or is a bare condition, or if it comes between two items that don't both bind. So is one that doesn't bind and may complete the item, as "the time" does after "log". So are two such as "- USB" and "- I2C" after "b) SPI".
+- Limits: it's still inside the item before if that ends in a colon or "that", or is a bare condition, or if it comes between two items that don't both bind. So is one that doesn't bind and may complete the item, as "the time" does after "log". So are two such as "- USB" and "- I2C" after "b) SPI". A paragraph with no full stop is taken to lead in to any bullet after it.
 
 Where a bullet that binds leads in to bullets of the same style and indent, its list ends before the first that has a binding word of its own.
 - Only tested, on drawn lists too.
-- Limits: a binding word isn't a bullet's own if it comes straight after "that", "which" or "who", or if the bullet opens with a plain order such as "log the fault". Any other ends the list, and the items after it lose their lead-in. So does a bullet such as "When hot:" whose own first item binds. But if the lead-in has a condition, a limit, a negation or a choice, and its very first item binds, the list doesn't end, so that no item loses that.
+- Limits: a binding word isn't a bullet's own if it comes straight after "that", "which" or "who", or if the bullet opens with a plain order such as "log the fault". Any other ends the list, as in "tell the host it must wait", and that item and those after it lose their lead-in and its condition. So does a bullet such as "When hot:" whose own first item binds. But if the lead-in has a condition, a limit, a negation or a choice, and its very first item binds, the list doesn't end, so that no item loses that.
 
 A hyphen or a dash that starts a line, before a number, stays in the wording if the line before ends in a word, isn't a heading, and neither neighboring line is a bullet.
 - Only tested, on drawn lines too.
@@ -72,6 +75,7 @@ Below, a requirement's *sentence* is all that's outside any list, along with its
 - Proved of each split: each item of a list gets every word around the list. Within a sentence, a condition only takes another's place if it's in the piece's own duty, and only a clause with its own binding word starts afresh. A condition that opens a duty goes to the later duties of the same "shall", and one that opens a clause goes to the later clauses. A phrase between commas that's found after "and" or "but" is kept as a condition is.
 - Only tested: telling the kinds of condition apart, that the rest of a condition stays with its first word, which is all that the proofs follow, that an "and" inside a condition isn't cut, and that "shall not A and B", "only A and B", "other than A and B" and a list of conditions stay whole. So is that a split starts switched off if it would share the condition of a closing prohibition, as in "shall log and shall not restart unless asked".
 - Limits: a condition doesn't carry from another sentence or a heading by itself. In "If hot, the unit shall halt. It shall log the fault.", the second has none, though it would with "also" or "then". Nor does the heading "In safe mode" carry, or a later "Exception: …". Those have to be attached as context. Two conditions that say when are taken to be rivals, so "log the fault during boot and halt if the key is held" gives each duty one. An "and" is taken to be inside an "if" if a plural or a verb such as "misses" suggests it, and the "if" isn't repeated. So "halt if tasks overrun and miss the tick when busy" stays whole, but with a second "if" it's split.
+- These splits are wrong, and start switched on. A list of conditions is split if an item has a word such as "must", "will" or "needs to", so that one condition alone seems to be enough. A duty can get a condition that isn't its own, even the opposite one, as in "When the door opens, it shall stop and shall restart when the door closes" or "It shall log every command; the fan shall run if hot". An exception after "besides" or "but" can become a duty, as in "accept all commands but reset and halt". A closing "in an emergency", "any time the door opens", "immediately", "for 5 s" or "every second" stays with the last duty alone.
 
 **A closing phrase with "on" or "at" is never taken from a bare duty unasked.** If the last duty or object has such a phrase, and an earlier one has neither such a phrase nor a condition of its own, the split starts switched off and says why, even if "shall" is repeated. Switched on, the phrase stays with the last. So "stop the motor and apply the brake on an emergency stop signal" stays whole, and "stop the motor on overcurrent and apply the brake on overspeed" gives two.
 - Only tested: all of this, on drawn sentences too.
@@ -90,7 +94,7 @@ Below, a requirement's *sentence* is all that's outside any list, along with its
 **Alternatives joined by "or" are never split.**
 - Proved: after any number of splits, a requirement has every "or" of its sentence, with the word just before it and the word just after. No switch overrides this, so "shall log A or B, and shall halt" stays whole too.
 - Only tested: that the rest of each alternative stays with its "or", and that "one of the following", "at least two", "; or, failing that,", an "or" between items or at the margin after them, and a next sentence starting "Alternatively" keep their alternatives together. So does a sentence straight after a list that opens with "Either" or "Any one". If a list's last item has an "or", and the item before ends in a comma, the list starts switched off and says why.
-- Limits: with no comma, the bullets "CAN" and "SPI or USB" are two duties, and the "or" of "5 ms or less" doesn't count. "Either channel shall halt" holds a list before it too, as does a capitalized "Either" further on in its last item, or in a middle one that has no "or". Bullets with no lead-in are separate sentences, which those words don't gather.
+- Limits: with no comma, the bullets "CAN" and "SPI or USB" are two duties, and the "or" of "5 ms or less" doesn't count. "Either channel shall halt" holds a list before it too, as does a capitalized "Either" further on in its last item, or in a middle one that has no "or". Bullets with no lead-in are separate sentences, which those words don't gather, and in "a) …. b) …, or c) …." the first is a duty by itself. So are the numbered clauses after "…one of the following requirements.", and the items after "chosen from:".
 
 **A phrase between commas straight after a binding word is in every requirement that answers to that word.** "Shall, on an alarm, stop and brake" gives "on an alarm" to both duties, whatever its words are, and it's never a requirement itself. If it speaks of an order, as "in turn" does and "in order to" doesn't, the split starts switched off.
 - Proved: however the switches are set, a split within a sentence gives a piece the whole of a phrase that was found, if it gives it the word before. A sentence in which a phrase's end was found unclear isn't split, apart from its list.
@@ -134,31 +138,33 @@ Below, a requirement's *sentence* is all that's outside any list, along with its
 **No edition is issued without an attachment that the engineer made, and none moves to other words unasked.** Only removing it, dropping it or discarding its draft takes one away. When the text changes, an attachment carries over if each of its rows occurs exactly once with the same words under the same headings, in both the old text and the new. Any other is loose. It gives no context, and issuing is refused until it's pointed at rows of the new text or dropped.
 - Proved: no attachment goes or changes its words, unless the engineer removes it, points it elsewhere or discards the draft. Removing or pointing one leaves the others. An edition is issued with just its draft's attachments, and none of them is loose. Carrying one over follows a row just when it occurs once in each text, and then to the same words under the same headings.
 - Only tested: that pasting carries them over between the right two texts, that clause numbers, line wraps and page breaks make no difference, that discarding restores the issued ones, and reloads and backups.
-- Limits: any change to the text, even in a draft, loosens the attachments of a row that has a twin. So does a wrap that makes the text read as other rows, such as "These apply only in" before a line that starts with a capital, where the first line is taken for a heading. A loose attachment keeps whichever of its rows did carry over, and either can be pointed elsewhere. One also comes loose if a newer version of the page cuts its rows differently. It stays loose until the engineer acts, even if a later edit restores its rows. So after pasting the wrong text, discard the draft. A first draft can't be discarded, and each attachment has to be pointed again.
+- Limits: any change to the text, even in a draft, loosens the attachments of a row that has a twin. So does a wrap that makes the text read as other rows, such as a short "These apply only in" before a line that starts with a capital, where the first line is taken for a heading. A loose attachment keeps whichever of its rows did carry over, and either can be pointed elsewhere. One also comes loose if a newer version of the page cuts its rows differently. It stays loose until the engineer acts, even if a later edit restores its rows. So after pasting the wrong text, discard the draft. A first draft can't be discarded, and each attachment has to be pointed again.
 
 **A retired identifier is never given to a different requirement, and an unchanged requirement keeps its own.** So does one whose context alone changes, though its result lapses. Where a heading has one wording twice, each keeps the identifier that had its context, and a retired identifier only comes back with the same context.
-- Proved: whatever is done to a specification, a retired identifier can come back only for the very same wording under the same heading with the same context. Once it's back, it can be reworded like any other. An issued edition never changes, though the newest can be taken back. No two requirements of an edition are given the same identifier. A row of the checklist is passed only if a pass was recorded for its present wording, heading and context.
+- Proved: whatever is done to a specification, a retired identifier can come back only for the very same wording under the same heading with the same context. Once it's back, it can be reworded like any other. One that a taken-back edition added isn't retired until its draft ends, as the next rule says. An issued edition never changes, though the newest can be taken back, and opening older work takes the numbers out of its Markdown headings' names. No two requirements of an edition are given the same identifier. A row of the checklist is passed only if a pass was recorded for its present wording, heading and context.
 - Proved: a requirement with the same wording under the same heading keeps its identifier in the next edition, whatever its context is and whatever matches the engineer overrules. If a heading has one wording twice, the proof lets the twins change places. This needs the saved identifiers to agree with the last edition. The page keeps them so, and refuses a backup in which they don't, but it trusts what's already in the browser's storage.
 - Only tested: that twins are told apart by their context, that the same sentence gives the same wording again, that a requirement which moves to another heading keeps its identifier, which rewordings count as the same requirement, recording a result or a note, and saving, backups and all that the page draws.
 - A twin whose context changed keeps the identifier whose context has the most rows in common with its own, or else the one in its old place. A requirement that gets the context of a retired twin keeps its own identifier, unless another twin can have that. Overruling a match for a twin leaves those with other context alone, and has to be done again if its context changes.
 - A rewording with a different subject is only proposed if it looks like a renaming: no requirement of the new edition has the old subject, and none of the last edition had the new one. Articles, capitals, conditions and a "no" aren't part of a subject, and "it" or "they" matches any. *It's a rewording of…* still joins any two. This is only tested, on drawn editions too.
-- Limits: a match across a negation stands, so "shall open" passes its identifier to "shall not open" unless that's overruled, and the result lapses. "It shall stop" under one heading is always one requirement, whatever "it" is. A subject is the words before the binding word, so "each task" isn't "every task". If the fan's only requirement gives way to a like one about a new pump, that looks like a renaming. A condition with no comma or article after it is taken for part of the subject, as in "if hot channel A shall", and so is a phrase that isn't known for one, as in "the monitor on overcurrent shall". Of a series of subjects, only what follows the last comma counts.
-- A requirement's *heading* is all the headings that it's under, as in "Fan › Timing", going by their numbers or their Markdown levels. One with neither is under the last numbered one, and the document's title is left out. So renaming a chapter lapses the results under it, and renumbering it doesn't, even in Markdown. Work that was saved while a Markdown heading's number was part of its name has that taken out as it's opened. A number before a unit or a word in lower case, as in "## 5 ms tick" or "## 3.1 mq_send", may be a figure, and stays in the name. Finding headings is only tested, and so is that a result outlasts a newer version of the page naming the same headings differently.
-- The rule is about one saved specification. A restored backup is a separate copy that numbers on from where it was made, and if two tabs save at the same instant, the later save wins.
+- Limits: a match across a negation stands, so "shall open" passes its identifier to "shall not open" unless that's overruled, and the result lapses. "It shall stop" under one heading is always one requirement, whatever "it" is, so if two such sentences swap figures, each pass goes with its figure to a part that wasn't tested for it. Two like requirements can swap identifiers and notes if one's new figure is the other's old one, as when 10 and 20 ms become 20 and 40 ms, unless that's overruled. A subject is the words before the binding word, so "each task" isn't "every task". If the fan's only requirement gives way to a like one about a new pump, that looks like a renaming. A condition with no comma or article after it is taken for part of the subject, as in "if hot channel A shall", and so is a phrase that isn't known for one, as in "the monitor on overcurrent shall". Of a series of subjects, only what follows the last comma counts.
+- A requirement's *heading* is all the headings that it's under, as in "Fan › Timing", going by their numbers or their Markdown levels. One with neither is under the last numbered one, and the document's title is left out. So renaming a chapter lapses the results under it, and renumbering it doesn't, even in Markdown. Work that was saved while a Markdown heading's number was part of its name has that taken out as it's opened. A number before a unit or a word in lower case, as in "## 5 ms tick" or "## 3.1 mq_send", may be a figure, and stays in the name. Finding headings is only tested, and so are that upgrade and that a result outlasts a newer version of the page naming the same headings differently.
+- The rule is about one saved specification. A restored backup is a separate copy that numbers on from where it was made, and if two tabs save at the same instant, the later save wins. If one tab takes an edition back while another has *Paste a revision* open, that paste replaces its text unasked.
+- A switch goes by its sentence's words. It's back as it was proposed, unannounced, once any of them changes, and it sets the same sentence under every heading.
+- While a draft rewords hundreds of requirements, recording a result or typing a note is slow. With 2,000, each key takes 2 s or more.
 
-**Taking an edition back changes no edition before it, and issuing it again untouched gives the very same checklist.** The draft has the edition's text, switches, attachments and overruled matches. The identifiers of the edition before are in force again, and no result or note is erased. An identifier that only the taken-back edition had may be in somebody's spreadsheet already, so it's retired, and isn't given to a different requirement.
-- Proved: taking back removes just the newest edition, and does nothing while there's a draft. Otherwise it's only refused if the page now reads that edition differently, or the one before can't have its identifiers back. The draft has the edition's text, switches and attachments, and the overruled matches that were saved with it. An identifier that only that edition had is retired, and can only come back for the same requirement. No note changes, and no result is made up, dropped or moved to other words or context.
+**Taking an edition back changes no edition before it, and issuing it again untouched gives the very same checklist.** The draft has the edition's text, switches, attachments and overruled matches. The identifiers of the edition before are in force again, and no result or note is erased. An identifier that only the taken-back edition had is *pending* while the draft stands. It's matched as in a revision of that edition, so a corrected requirement keeps it and its note, and is to retest. *Changes* shows each such rewording, which can be overruled. It may be in somebody's spreadsheet already, so once the draft is discarded, or is issued without it, it's retired.
+- Proved: taking back removes just the newest edition, and does nothing while there's a draft. Otherwise it's only refused if the page now reads that edition differently, or the one before can't have its identifiers back. The draft has the edition's text, switches and attachments, and the overruled matches that were saved with it. An identifier is only pending while a taken-back draft has it and no issued edition does. One that's retired never becomes pending, so long as the saved identifiers agree with the last edition. No note changes, and no result is made up, dropped or moved to other words or context.
 - Proved: issuing it again untouched gives the same text, requirements, identifiers, results and notes. That holds of any edition that this version issued, and of an older one that has no loose attachment and left each unchanged requirement its identifier. But if the page finds that an older version named the headings of the edition before differently, the proof doesn't say that the results still count.
-- Only tested: that once the draft is changed, a requirement that was new in the edition and is still the same gets its identifier back. So is that the edition before can always have its identifiers back, unless a backup was edited by hand. So are finding headings that are named differently and keeping their results, working out the overruled matches of an older edition, which didn't save them, reloads and backups, and the page. Drawn sessions take back and issue again at every edition.
-- Limits: an identifier that the edition added only comes back for the same wording, heading and context, as any retired one does. So if a requirement was new in that edition, and the draft rewords it, splits it or changes its context, it gets a new identifier, and its result and note stay with the old one, where the page doesn't show them. In a first edition, every requirement is new. Once the draft is changed, even by a blank line, or a match is overruled, twins with the same context may swap identifiers and results. An edition that a newer version of the page breaks down differently already has a draft, so it can't be taken back.
+- Only tested: that once the draft is changed, the pending identifiers go where a revision would put them, on drawn corrections too. So is that the edition before can always have its identifiers back, unless a backup was edited by hand. So are finding headings that are named differently and keeping their results, working out the overruled matches of an older edition, which didn't save them, reloads and backups, and the page. Drawn sessions take back and issue again at every edition.
+- Limits: an identifier that the edition only brought back from retirement is retired again at once, so rewording its requirement gives a new one. What the edition before has word for word keeps that edition's identifier. A draft that's edited to be the edition before ends, as if it were discarded. A retired identifier's result and note are kept, but the page doesn't show them. A result that was recorded for the taken-back edition has replaced the one before. Once the draft is changed, even by a blank line, or a match is overruled, twins with the same context may swap identifiers and results. An edition that a newer version of the page breaks down differently already has a draft, so it can't be taken back.
 
 ## The code
 
 | In site/src | |
 |-|-|
-| reading/ | Text into words, roles, page headers, lists, passages, rows, headings, kinds of condition, limits and vague timing |
+| reading/ | Text into words, roles, page headers, figures, abbreviations, quotations, lists, passages, rows, headings, kinds of condition, limits and vague timing |
 | splitting/ | Finding asides, openers, examples, descriptions, exclusions, closing phrases and subjects, the proposals, and forks.stet and audit.stet, which decide. promises.stet says what's proved of one split, and guarantees.stet of the final pieces |
-| tracking/ | Attachments, the register, matching by wording and subject, editions and taking them back, the checklist and exports |
+| tracking/ | Attachments, the register, matching by wording and subject, editions and taking them back, the checklist, exports, and upgrading older saved work |
 | analysis.stet, highlights.stet | Running the stages, and coloring what they found |
 | desk.stet, views/ | The page's state, and its views |
 
