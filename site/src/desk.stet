@@ -52,7 +52,8 @@ pub live is_draft = @open.has_more_to_issue(@found)
 pub live newest_number = @open.issued.size + (if @is_draft { 1 } else { 0 })
 live pending = @open.pending()
 
-pub live changes = editions.changes(@open.issued.first_items(max(@newest_number - 1, 0)), @newest, pending: @pending)
+pub live changes =
+  editions.changes(@open.issued.first_items(max(@newest_number - 1, 0)), @newest, pending: @pending)
 
 // Even a first edition has something to be compared with, once it's been taken back.
 pub live has_changes = @newest_number > 1 or not @pending.is_empty()

@@ -12,9 +12,12 @@ pub view ChangesView() {
   var chosen: Int? = none
   live number = min(@chosen else desk.newest_number, desk.newest_number)
   live edition = desk.open.issued.get(@number - 1) else desk.newest
-  live changes = if @number == desk.newest_number { desk.changes } else {
+  live changes = if @number == desk.newest_number {
+    desk.changes
+  } else {
     editions.changes(desk.open.issued.first_items(@number - 1), @edition)
   }
+
   live retiring = @changes.filter(change => change.fate == :retired)
   live shown =
     @changes.filter(change => change.fate != :unchanged).sorted_by(change => Int(change.fate))
@@ -29,7 +32,7 @@ pub view ChangesView() {
           aria-label="Editions to compare"
           value={"{@number}"}
           on.change={@chosen = value.to_int()}
-          >
+        >
           for later in reverse 2..=desk.newest_number {
             <option value="{later}">"From edition {later - 1} to {later}"</option>
           }
@@ -79,7 +82,7 @@ view ChangeRow(change: Change, children: view()) {
           before={prose_diff.from_text(before.wording)}
           after={prose_diff.from_text(now.wording)}
           whole_text={true}
-          />
+        />
       } else {
         <p>{now.wording}</p>
       }
@@ -115,7 +118,7 @@ view Ruling(change: Change, retiring: [Change]) {
       class="small"
       aria-label="Not the same requirement as {name}"
       on.click={desk.rule(change.requirement, none)}
-      >
+    >
       "Not the same requirement"
     </button>
   } else if is_new and not retiring.is_empty() {
@@ -145,6 +148,6 @@ view TextChanges(before: Str, after: Str) {
       class="paper whole-text"
       before={prose_diff.from_text(before)}
       after={prose_diff.from_text(after)}
-      />
+    />
   }
 }
