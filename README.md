@@ -30,7 +30,7 @@ The proofs about splitting start from the text as the page has read it. **That r
 - A heading that ends in "A", as "3 Channel A" does, is missed, so what's under it gets the heading and the context before. "4. Safety" after the items "1." and "2." becomes one more item. A bullet with no words joins the list after it to the heading above. After a lone "#" it crashes the page, and a first draft with that in it can only be deleted.
 - Vague timing isn't marked if the vague word comes after its noun, as in "The jitter shall be negligible", and nor is "as soon as reasonably practicable".
 
-A list can have bullets, letters, clause numbers or none, and a condition or an "or" at the margin after its last item is about all of it, even if it has only wrapped there after a comma. With none, either all of its lines have a binding word or none has. A line that plainly opens a sentence needs no full stop before it. All of that is only tested too.
+A list can have bullets, letters, clause numbers or none, and a condition or an "or" at the margin after its last item is about all of it, even if it has only wrapped there after a comma. But if the last item's line has 60 characters or more, it's taken to have wrapped, and a condition such as "during a test" goes to that item alone. With none, either all of its lines have a binding word or none has. A line that plainly opens a sentence needs no full stop before it. All of that is only tested too.
 
 **A sentence isn't cut inside a quotation, or at a known abbreviation.** That covers a quotation in double, single or angle marks that opens within a sentence and is closed, wherever it wraps. An abbreviation that comes before a name, such as "Aux.", "Ext." or a capitalized "App.", only ends a sentence before a plain opening such as "The" or "If". One such as "max." also ends it after a figure, or if both sides have a binding word.
 - Only tested, on drawn sentences too.

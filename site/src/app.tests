@@ -42,3 +42,18 @@ test "clicking about at random breaks nothing" {
   revise(tab, "It shall log the task and halt within 2 ms. It shall glow.")
   expect tab.run_random_steps(40) succeeds
 }
+
+test "a long first line is cut short for the title, and loses its Markdown sign" {
+  heading = "# Software Requirements Specification for the Flight Control Computer, Issue 4"
+  expect pasted("{heading}\n\nThe fan shall run.").texts(css("h1"))
+    == ["Software Requirements Specification for the Flight Control …"]
+}
+
+test "a saved record that can't be read is left untouched, and the others still open" {
+  tab = issued("It shall spin.")
+  tab.store_file("specifications/damaged", "not json")
+  tab.reload()
+  expect tab.is_visible("A saved specification can’t be read, and has been left untouched.")
+  expect tab.is_visible("Edition 1, issued") and listed(tab) == ["REQ-001 It shall spin."]
+  expect tab.stored_file("specifications/damaged")?.text() == "not json"
+}

@@ -1,7 +1,7 @@
 // Whole sessions with context, from attaching it to the editions after.
 import csv
 import test_tabs { BrowserTab, css, open_tab, wait }
-import ./helpers { attach, contexts, drop, listed, maintenance, pasted, pick, point, revise }
+import ./helpers { attach, contexts, drop, exported, listed, maintenance, pasted, pick, point, revise }
 import ./tracking/renumbering
 
 with test_tabs
@@ -20,12 +20,6 @@ const renumbered = """
   6 Running
   The fan shall run.
   """
-
-fn exported(tab: BrowserTab, item: Str) -> List<Text> {
-  tab.click("Export")
-  tab.click(item)
-  (tab.copied() else "").lines().map(line => "{line}")
-}
 
 fn ids(tab: BrowserTab, rows: Str) -> List<Text> { tab.texts(css("{rows} .id")) }
 

@@ -1,5 +1,7 @@
 import test_tabs { BrowserTab, css, open_tab }
 
+pub const three_forces = "The fan shall start promptly. The lamp should glow. The horn may sound."
+
 pub const maintenance = """
   3 Maintenance
   These requirements apply only in maintenance mode.
@@ -70,4 +72,11 @@ pub fn drop(tab: BrowserTab, name: Str, contents: [u8]) {
 pub fn point(tab: BrowserTab, side: Str, context: Str, target: Str, at: Str) {
   tab.click("Point the {side} of “{context}” for “{target}”")
   pick_row(tab, at)
+}
+
+// The lines that an item of the Export menu copies.
+pub fn exported(tab: BrowserTab, item: Str) -> List<Text> {
+  tab.click("Export")
+  tab.click(item)
+  (tab.copied() else "").lines().map(line => "{line}")
 }

@@ -188,3 +188,18 @@ test "a quotation or an abbreviation in a subject doesn't end its sentence" {
   )
   expect placed(source) == [source]
 }
+
+test "a tag is a clause number, before a quotation in angle marks or a list with Roman numbers" {
+  source = """
+    [SRS-12] The unit shall show «Panne. Appelez le service.» and stop the pump.
+    SRS-13: If hot, the unit shall:
+    i. stop the pump
+    ii. open the valve
+    """
+  expect placed(source) == [
+    "[[SRS-12]] The unit shall show «Panne. Appelez le service.».",
+    "[[SRS-12]] The unit shall stop the pump.",
+    "[SRS-13:] If hot, the unit shall stop the pump.",
+    "[SRS-13:] If hot, the unit shall open the valve.",
+  ]
+}

@@ -96,3 +96,17 @@ test "nor does a wrap before a binding word take a sentence out of a list, or pu
     + "No task of the {prose.name()} shall write."
   expect placed(wrapped(text, width)) == placed(text)
 }
+
+test "a condition at the margin is the last item's alone if that item's line is long" {
+  list = "The unit shall log:\n- the cause\n- {last_item("main")}\nduring a test."
+  expect placed(list) == [
+    "The unit shall log the cause during a test.",
+    "The unit shall log {last_item("main")} during a test.",
+  ]
+  expect placed(list.replace("main", "service")) == [
+    "The unit shall log the cause.",
+    "The unit shall log {last_item("service")} during a test.",
+  ]
+}
+
+fn last_item(door: Str) -> Text { "the time at which the operator opened the rear {door} door" }

@@ -102,3 +102,13 @@ fn summary(source: Str) -> List<Text> {
     "{it.clause} {it.section}: {it.wording} {it.quotation(source).replace(" […]", "")}"
   })
 }
+
+test "needs to is mandatory, ought to is recommended, and whilst sets a condition" {
+  source = "Whilst docked, the unit needs to charge the battery and log the voltage. "
+    + "The lamp ought to glow."
+  expect as_proposed(source).map(it => "{it.force.label}: {it.wording}") == [
+    "Mandatory: Whilst docked, the unit needs to charge the battery.",
+    "Mandatory: Whilst docked, the unit needs to log the voltage.",
+    "Recommended: The lamp ought to glow.",
+  ]
+}

@@ -1,5 +1,5 @@
-import test_tabs { becomes_true, css, open_tab }
-import ../helpers { attach, issued, pasted, revise }
+import test_tabs { becomes_true, css, open_tab, role }
+import ../helpers { attach, exported, issued, pasted, revise, three_forces }
 
 with test_tabs
 
@@ -79,4 +79,19 @@ test "an identifier opens its context's words too, without a page's lines" {
   tab.click("Issue edition 1")
   tab.click("Source of REQ-001")
   expect tab.texts(css(".excerpt mark")) == ["It shall spin", "Exception: the key", "is in."]
+}
+
+test "the checklist is filtered by timing or by force, and is still exported whole" {
+  tab = issued(three_forces)
+  (column, option, shown) =
+    each(("Timing", "Vague", "REQ-001"), ("Force", "Recommended", "REQ-002"))
+  tab.click("Filter by {column}")
+  tab.click(role(:checkbox, option))
+  tab.press("escape")
+  expect tab.texts(css("td .id")) == [shown]
+  expect exported(tab, "Copy as Markdown") == [
+    "- [ ] **REQ-001** The fan shall start promptly.",
+    "- [ ] **REQ-002** The lamp should glow.",
+    "- [ ] **REQ-003** The horn may sound.",
+  ]
 }

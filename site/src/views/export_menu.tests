@@ -1,6 +1,6 @@
 import csv
 import test_tabs
-import ../helpers { issued }
+import ../helpers { exported, issued, revise, three_forces }
 
 with test_tabs
 
@@ -25,16 +25,27 @@ test "the Markdown ticks what passed, and the questions quote what's vague" {
   tab = issued(text)
   tab.click("Pass REQ-001")
   tab.click("Fail REQ-002")
-  tab.click("Export")
-  tab.click("Copy as Markdown")
-  expect (tab.copied() else "").lines() == [
+  expect exported(tab, "Copy as Markdown") == [
     `- [x] **REQ-001** If hot, it should log the \*heat\* promptly.`,
     "- [ ] **REQ-002** If hot, it should halt. (Failed)",
   ]
-  tab.click("Export")
-  tab.click("Copy questions for the customer")
-  expect (tab.copied() else "").lines() == [
+  expect exported(tab, "Copy questions for the customer") == [
     "REQ-001 (your 2.1): If hot, it should log the *heat* promptly.",
     "  “promptly”: How soon, and measured from which event?",
   ]
+}
+
+test "a revision that answers the last question leaves none, and a note is never a formula" {
+  tab = issued(three_forces)
+  tab.click("Pass REQ-001")
+  tab.type("Note on REQ-002", "=1+1")
+  revise(tab, three_forces.replace("promptly", "within 5 ms"))
+  tab.click("Issue edition 2")
+  tab.click("Export")
+  expect tab.is_visible("Copy as Markdown")
+  expect not tab.is_visible("Copy questions for the customer")
+  tab.click("Download a spreadsheet")
+  expect csv.rows(tab.downloads()[0].body.utf8_lossy(), ',')[2][7] == "'=1+1"
+  expect exported(tab, "Copy as Markdown")[0]
+    == "- [ ] **REQ-001** The fan shall start within 5 ms. (To retest)"
 }
