@@ -1,7 +1,9 @@
 // Whole sessions with context, from attaching it to the editions after.
 import csv
 import test_tabs { BrowserTab, css, open_tab, wait }
-import ./helpers { attach, contexts, drop, exported, listed, maintenance, pasted, pick, point, revise }
+import ./helpers {
+  attach, contexts, drop, exported, listed, maintenance, pasted, pick, point, revise,
+}
 import ./tracking/renumbering
 
 with test_tabs

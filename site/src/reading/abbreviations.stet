@@ -1,5 +1,5 @@
 // Tells the full stop of an abbreviation from one that ends a sentence. It goes by fixed lists.
-import ./blocks
+import ./cues
 import ./lexicon
 import ./words { Word, lower_at }
 
@@ -10,7 +10,7 @@ pub fn is_inside_sentence(all: [Word], stop: Int) -> Bool {
   if never_ends_sentence(word.lower) { return true }
   is_name = comes_before_name(word.lower)
     or (word.is_capitalized and may_come_before_name(word.lower) and not follows_figure(all, stop))
-  is_name and not blocks.opens_sentence(all[stop + 1..])
+  is_name and not cues.opens_sentence(all[stop + 1..])
 }
 
 // Whether a full stop may just be an abbreviation's. It isn't in "5 sec." or before "The".

@@ -1,5 +1,5 @@
 // Gathers lines into headings, paragraphs and list items, and works out how the lists nest.
-import unicode
+import ./cues { awaits_word, ends_in_word, is_order, mentions_duty, opens_sentence }
 import ./abbreviations
 import ./figures
 import ./items
@@ -60,7 +60,7 @@ pub fn read(source: Str) -> List<Block> {
   nest(edit blocks)
   var follows_item = false
   for edit block in blocks {
-    is_choice = follows_item and block.marker is none and words.opens_with_choice(block.words)
+    is_choice = follows_item and block.marker is none and cues.opens_with_choice(block.words)
     block.is_heading = block.depth == 0 and block.looks_like_heading() and not is_choice
     follows_item = block.depth > 0
   }
@@ -87,21 +87,6 @@ fn spans_page(before: Line, line: Line) -> Bool {
 
 pub fn with_marker(line: Line) -> Block {
   Block { marker: line.marker, indent: line.indent, words: line.after_marker() }
-}
-
-fn ends_in_word(all: [Word]) -> Bool {
-  lower_at(all, all.size - 1).first_chars(1).char_list().any(unicode.is_word_char)
-}
-
-// Whether some words end in one such as "the", "to" or "unless". The "A" of "Channel A" is a name.
-pub fn awaits_word(all: [Word]) -> Bool {
-  last = all.last() else return false
-  not last.is_capitalized
-    and (is_condition_word(last.lower)
-      or lexicon.is_determiner(last.lower)
-      or lexicon.is_preposition(last.lower)
-      or lexicon.is_auxiliary(last.lower)
-      or last.lower is "than" | "above" | "below" | "after" | "before" | "not" | "shall" | "must")
 }
 
 // Whether a line's dash isn't a bullet, but that of a "- 40 C" which goes on from the block before.
@@ -136,14 +121,14 @@ fn follows_list(before: read Block?, line: Line, next: read Line?, last_size: In
   }
 
   if first.lower is "or" | "and/or" { return not is_lone_conjunction(line) }
-  if first.is_capitalized and words.opens_with_choice(line.words) {
+  if first.is_capitalized and cues.opens_with_choice(line.words) {
     return line.words.last()?.lower == "." and next?.marker is none
   }
 
   // With no bullets, "if hot, stop the fan" is just another item.
   has_duty =
     mentions_duty(line.words) or (style == :unmarked and line.words.any(word => word.lower == ","))
-  is_condition_word(first.lower) and not first.is_capitalized and not has_duty
+  lexicon.is_plain_condition(first.lower) and not first.is_capitalized and not has_duty
 }
 
 // Whether a line may go on with a list in this style, or with one that it's inside.
@@ -151,12 +136,6 @@ fn may_be_item(line: read Line?, style: Style) -> Bool {
   it = line else return false
   marker = it.marker else return style == :unmarked and not it.follows_gap
   marker.style == style or marker.style is :bullet(_) | :letter(_) | :roman
-}
-
-// Words have no roles yet.
-pub table is_condition_word(lower: Str) -> Bool {
-  "if" or "when" or "whenever" or "while" or "unless" or "until" or "during" or "within" => true
-  else => false
 }
 
 // The block that a line starts, or none if it goes on from the one before.
@@ -213,15 +192,6 @@ fn Block.ends_in_article(self) -> Bool {
   @last_word() is "the" | "a" | "an" and not is_unit
 }
 
-pub fn is_order(all: [Word]) -> Bool {
-  lexicon.is_only_verb(lower_at(all, 0)) or opens_with_object(all)
-}
-
-// "Stop the pump"
-pub fn opens_with_object(all: [Word]) -> Bool {
-  lexicon.is_verb(lower_at(all, 0)) and lexicon.is_determiner(lower_at(all, 1))
-}
-
 fn goes_on(previous: Block, line: Line) -> Bool {
   first = line.words[0]
   if line.follows_gap or first.lower == "#" or previous.is_markdown_heading() { return false }
@@ -264,30 +234,15 @@ fn is_wrapped(start: Block, line: Line) -> Bool {
   }
 }
 
-// Whether a capital is plainly a sentence's. It may be a name's in "All Stop" or "Channel A is",
-// and in text that's all capitals there's no telling.
-pub fn opens_sentence(all: [Word]) -> Bool {
-  [first, second, ..] = all else return false
-  if not first.is_capitalized or first.lower == "a" or second.lower == "." { return false }
-  if first.lower == "the" or is_condition_word(first.lower) {
-    return all.any(word => word.is_in_lower_case())
-  }
-
-  is_small = lexicon.is_determiner(first.lower)
-    or lexicon.is_pronoun(first.lower)
-    or lexicon.is_preposition(first.lower)
-    or first.lower is "there" | "upon" | "after" | "before" | "where"
-  is_small and second.is_in_lower_case()
-}
-
 // Cells of a spreadsheet often have no full stops. In text that's all capitals, there's no telling.
 fn is_next_duty(previous: Block, line: Line) -> Bool {
   first = line.words[0].lower[..]
-  may_open = is_condition_word(first) or lexicon.is_pronoun(first) or lexicon.is_determiner(first)
+  may_open =
+    lexicon.is_plain_condition(first) or lexicon.is_pronoun(first) or lexicon.is_determiner(first)
   awaits_more = previous.last_word() is "," | "and" | "or" | "but" | "that" | "then"
-    or is_condition_word(previous.last_word())
+    or lexicon.is_plain_condition(previous.last_word())
     or previous.breaks_off(0)
-    or (is_condition_word(lower_at(previous.words, 0))
+    or (lexicon.is_plain_condition(lower_at(previous.words, 0))
       and previous.words.all(word => word.lower != ","))
   may_open
     and first != "a"
@@ -306,10 +261,6 @@ pub fn closes_list(item: Block, line: Line) -> Bool {
     and not (line.words[0].is_in_lower_case() or opens_sentence(line.words))
     and (mentions_duty(item.words) or not mentions_duty(line.words))
   item.last_word() is "," | ";" and not item.is_unmarked() and not is_wrapped_name
-}
-
-pub fn mentions_duty(line: [Word]) -> Bool {
-  line.any(word => word.lower is "shall" | "must" | "should" | "will" | "may")
 }
 
 pub fn Block.last_word(self) -> Str { lower_at(@words, @words.size - 1) }
@@ -342,7 +293,7 @@ pub fn Block.looks_like_heading(self) -> Bool {
   if first.lower == "#" { return true }
   if @marker?.style is some(:bullet(_)) { return false }
   if @marker is none and first.lower is "if" | "when" | "while" | "unless" | "or" { return false }
-  is_amount = first.is_number() and @words.size > 1 and figures.starts_with_unit(@words[1..])
+  is_amount = first.is_number() and @words.size > 1 and cues.opens_with_unit(@words[1..])
   (first.is_capitalized or (is_amount and @words[1].is_capitalized))
     and @words.size <= longest_heading
     and @last_word() is not "." | ":" | ";" | "," | "the" | "a" | "an" | "of" | "or" | "and"
@@ -362,7 +313,7 @@ fn Block.sets_condition_for(self, clause: Block) -> Bool {
     (@marker?.style, clause.marker?.style) else return false
   inner > outer
     and @points_ahead()
-    and is_condition_word(lower_at(@words, 0))
+    and lexicon.is_plain_condition(lower_at(@words, 0))
     and not @looks_like_heading()
 }
 

@@ -1,7 +1,8 @@
 // Tells a figure that starts a line, as in "2.5 A", from a clause number. Inside a sentence or a
 // list it's a figure unless it plainly isn't, since a number too many does less harm than one too
 // few.
-import ./blocks { Block, awaits_word, mentions_duty, opens_sentence, with_marker }
+import ./blocks { Block, with_marker }
+import ./cues { awaits_word, mentions_duty, opens_sentence }
 import ./lexicon
 import ./lines { Line }
 import ./words { Word, lower_at }
@@ -53,7 +54,7 @@ fn is_clause_number(source: Str, previous: Block, all: [Line], at: Int, dots: In
     return is_set_apart
   }
 
-  if opens_sentence(rest) or blocks.opens_with_object(rest) { return true }
+  if opens_sentence(rest) or cues.is_order_with_object(rest) { return true }
   is_first_item = previous.last_word() == ":"
   is_next_item = previous.marker?.style == line.marker?.style
     and not (mentions_duty(previous.words) or mentions_duty(rest))
@@ -76,7 +77,7 @@ fn is_clause_number(source: Str, previous: Block, all: [Line], at: Int, dots: In
 
 // The "shall" of "2.5 Nm and shall log it" or of "2.5 Nm, it shall" may be the sentence's before.
 fn has_own_duty(previous: Block, rest: [Word], may_be_unit: Bool) -> Bool {
-  front = rest[..rest.find_where(word => mentions_duty([word])) else return false]
+  front = rest[..rest.find_where(word => lexicon.is_modal(word.lower)) else return false]
   if front.is_empty() or front.any(word => word.lower is "." | ";") { return false }
   if front.find_last_where(word => word.lower is "and" | "but") is some(link) {
     is_series = link + 1 < front.size and not lexicon.is_determiner(front[link + 1].lower)
@@ -92,27 +93,4 @@ pub fn heads_next(all: [Line], at: Int) -> Bool {
   next = all.get(at + 1) else return false
   is_prose = mentions_duty(next.words) or next.is_full or next.words.any(word => word.lower == ".")
   next.marker?.style is some(:clause(1..)) or (is_prose and not next.words[0].is_in_lower_case())
-}
-
-// Whether the words after a number make it a figure, wherever it is. "A" can be an article too.
-pub fn starts_with_unit(rest: [Word]) -> Bool {
-  if rest[0].lower != "a" { return is_unit(rest[0].lower) }
-  next = rest.get(1) else return true
-  is_small = lexicon.is_preposition(next.lower)
-    or lexicon.is_determiner(next.lower)
-    or lexicon.is_pronoun(next.lower)
-    or lexicon.is_auxiliary(next.lower)
-    or blocks.is_condition_word(next.lower)
-    or mentions_duty([next])
-    or next.lower is "and" | "or" | "but" | "." | "," | ";" | "("
-  is_small and not next.is_capitalized
-}
-
-// A unit with no capital is never taken for the start of a clause.
-pub table is_unit(lower: Str) -> Bool {
-  "v" or "vdc" or "vac" or "w" or "wh" or "ω" or "hz" or "khz" or "mhz" or "ghz" => true
-  "kb" or "mb" or "gb" or "tb" or "kib" or "mib" or "gib" or "mb/s" or "gb/s" => true
-  "kbps" or "mbps" or "gbps" or "mbit" or "gbit" or "mbit/s" or "gbit/s" or "mbaud" => true
-  "volts" or "amps" or "watts" or "ohms" => true
-  else                                   => false
 }

@@ -1,6 +1,7 @@
 // Finds the items that no bullet or no colon gives away. Where a list's end is unclear, an extra
 // item is better than a missing one.
-import ./blocks { Block, is_order, mentions_duty, with_marker }
+import ./blocks { Block, with_marker }
+import ./cues { awaits_word, is_order, mentions_duty, opens_sentence }
 import ./figures
 import ./lexicon
 import ./lines { Line }
@@ -20,7 +21,7 @@ pub fn is_unmarked_item(before: [Block], all: [Line], at: Int) -> Bool {
   }
 
   // A sentence's binding word may have wrapped to a later line.
-  is_new = blocks.opens_sentence(line.words) or (previous_binds and previous.is_finished())
+  is_new = opens_sentence(line.words) or (previous_binds and previous.is_finished())
   item_binds = binds or (is_new and line.is_full and binds_from(all, at))
   if item_binds != previous_binds or blocks.closes_list(previous, line) { return false }
   if line.follows_gap { return follows_blank(before, all, at) }
@@ -29,8 +30,7 @@ pub fn is_unmarked_item(before: [Block], all: [Line], at: Int) -> Bool {
 
 // Whether a line goes on with the item that filled the line before.
 fn is_rest_of(item: Block, all: [Line], at: Int) -> Bool {
-  is_sentence =
-    mentions_duty(item.words) or (blocks.opens_sentence(item.words) and binds_from(all, at))
+  is_sentence = mentions_duty(item.words) or (opens_sentence(item.words) and binds_from(all, at))
   (is_sentence and not item.is_finished())
     or (all[at].words[0].is_in_lower_case() and item.words[0].is_capitalized)
     or blocks.wraps_at_abbreviation(item, all[at])
@@ -68,7 +68,7 @@ fn paragraph_end(all: [Line], at: Int) -> Int {
   for end in at + 1..all.size {
     line = all[end]
     is_wrapped = line.follows_full_line or line.words[0].is_in_lower_case()
-    if line.follows_gap or not is_wrapped or blocks.opens_sentence(line.words) { return end }
+    if line.follows_gap or not is_wrapped or opens_sentence(line.words) { return end }
   }
 
   all.size
@@ -91,7 +91,7 @@ fn is_remark(all: [Word], awaits_verb: Bool) -> Bool {
 // "The pump is slow." The "is" of "the time when it is hot." doesn't count.
 fn is_statement(all: [Word]) -> Bool {
   end = all.find_where(word => {
-    blocks.is_condition_word(word.lower) or word.lower is "that" | "which" | "where" | "whether"
+    lexicon.is_plain_condition(word.lower) or word.lower is "that" | "which" | "where" | "whether"
   })
 
   has_verb = all[..end else all.size].any(word => {
@@ -115,7 +115,7 @@ pub fn introduces(lead_in: Block, item: Block, next: read Block?) -> Bool {
     and marker.word.lower.ends_with(".")
     and next?.marker?.style != marker.style
   says_these(lead_in)
-    or blocks.opens_with_object(item.words)
+    or cues.is_order_with_object(item.words)
     or (marker.style is :letter(_) | :roman and not may_be_heading and not is_statement(item.words))
 }
 
@@ -151,10 +151,10 @@ pub fn depth_in_new_style(all: [Block], open: [Int], at: Int, leads_to_duty: Boo
   // One bullet makes no inner list, unless it completes the item, as "to the host" would.
   is_alone = all.get(at + 1)?.marker?.style != block.marker?.style
   first = lower_at(block.words, 0)
-  completes = blocks.awaits_word(previous.words)
+  completes = awaits_word(previous.words)
     or lexicon.is_verb(previous.last_word())
     or lexicon.is_preposition(first)
-    or blocks.is_condition_word(first)
+    or lexicon.is_plain_condition(first)
   if is_alone and not completes { previous.depth } else { none }
 }
 

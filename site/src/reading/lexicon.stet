@@ -1,5 +1,14 @@
-// The kinds of English word that help to tell where one duty ends and the next begins. Each
-// function takes a word in lower case.
+// The kinds of English word that help to tell where a sentence, a phrase or a duty ends and the
+// next begins. Each function takes one word in lower case.
+
+// These nearly always bind. `roles.assign` knows more, but needs a whole sentence.
+pub fn is_modal(lower: Str) -> Bool { lower is "shall" | "must" | "should" | "will" | "may" }
+
+// These set a condition or a limit wherever they are. `roles.assign` knows more of them too.
+pub table is_plain_condition(lower: Str) -> Bool {
+  "if" or "when" or "whenever" or "while" or "unless" or "until" or "during" or "within" => true
+  else => false
+}
 
 pub table is_determiner(lower: Str) -> Bool {
   "the" or "a" or "an" or "each" or "every" or "all" or "any" or "no" => true
@@ -61,6 +70,15 @@ pub table is_collective(lower: Str) -> Bool {
   "compare" or "combine" or "merge" or "swap" or "exchange" or "separate" or "connect" => true
   "synchronize" or "synchronise" or "distinguish" or "correlate" or "add" or "multiply" => true
   else => false
+}
+
+// A unit with no capital is never taken for the start of a clause.
+pub table is_unit(lower: Str) -> Bool {
+  "v" or "vdc" or "vac" or "w" or "wh" or "ω" or "hz" or "khz" or "mhz" or "ghz" => true
+  "kb" or "mb" or "gb" or "tb" or "kib" or "mib" or "gib" or "mb/s" or "gb/s" => true
+  "kbps" or "mbps" or "gbps" or "mbit" or "gbit" or "mbit/s" or "gbit/s" or "mbaud" => true
+  "volts" or "amps" or "watts" or "ohms" => true
+  else                                   => false
 }
 
 // The lists needn't be complete. A verb that they lack is usually given away by the "the" after it.

@@ -1,6 +1,7 @@
 // Reads a text's lines, and the bullet or the number that each may start with.
 import unicode
-import ./figures
+import ./cues
+import ./lexicon
 import ./pages
 import ./quotations
 import ./span { Span }
@@ -131,7 +132,7 @@ pub fn marker_of(source: Str, line: [Word], last_label: Str) -> Marker? {
   if end == line.size { return none }
   word = words.word_at(source, Span { from: line[0].span.from, to: line[end - 1].span.to })
   style = try style_of(source[word.span.from..word.span.to], last_label)
-  is_amount = end == 1 and style is :clause(0 | 1) and figures.starts_with_unit(line[end..])
+  is_amount = end == 1 and style is :clause(0 | 1) and cues.opens_with_unit(line[end..])
   if is_amount { none } else { Marker { word, style } }
 }
 
@@ -139,7 +140,7 @@ pub fn marker_of(source: Str, line: [Word], last_label: Str) -> Marker? {
 pub fn heading_number(title: Str) -> Str? {
   (number, some(name)) = title.cut(' ') else return none
   first = name.cut(' ').0.trim_chars(emphasis_marks)
-  is_name = words.starts_with_capital(first) and not figures.is_unit(unicode.lower(first))
+  is_name = words.starts_with_capital(first) and not lexicon.is_unit(unicode.lower(first))
   match try style_of(number, "") {
     :bullet(_) => none
     :clause(0 | 1) if not is_name and first.get(0) is not some('0'..='9') => none

@@ -1,7 +1,7 @@
 // Finds the page numbers and running headers that text from a PDF has wherever a page ended, even
 // in the middle of a sentence.
 import ./lines
-import ./passages
+import ./cues
 import ./quoting
 import ./roles
 import ./words { Word, has_role }
@@ -54,7 +54,7 @@ fn may_be_condition(line: [Word], is_item: Bool) -> Bool {
   last = line[line.size - 1]
   governs = line.any(word => word.governs())
   if first.role is :condition | :alternative { return true }
-  if passages.starts_in_lower_case(line) { return governs or is_item or last.role == :separator }
+  if cues.opens_with_small_letters(line) { return governs or is_item or last.role == :separator }
   governs
     and (is_item
       or last.lower is "," | ";" | ":"

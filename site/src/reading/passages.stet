@@ -8,6 +8,7 @@ import ./quoting
 import ./roles
 import ./span { Span }
 import ./words { Word, has_role, lower_at }
+import ./cues
 
 // `marker` is the number or the bullet that the customer gave it, if any, and `label` is its text.
 pub data Passage {
@@ -132,7 +133,7 @@ fn runs_on(all: [Word], from: Int, at: Int) -> Bool {
   if not has_role(before, :binding) {
     if not ends_quotation and all[at - 2].lower != "etc" { return true }
     is_open = has_role(before, :condition) or has_role(before, :negation)
-    return is_open and not (ends_quotation and blocks.opens_sentence(all[at..]))
+    return is_open and not (ends_quotation and cues.opens_sentence(all[at..]))
   }
 
   if ends_quotation { return false }
@@ -156,7 +157,7 @@ fn continues(previous: Passage, sentence: [Word], is_apart: Bool) -> Bool {
 fn is_alternative(previous: [Word], sentence: [Word]) -> Bool {
   ends_with_alternative(previous)
     or opens_with_or(sentence)
-    or (previous[previous.size - 1].depth > 0 and words.opens_with_choice(sentence))
+    or (previous[previous.size - 1].depth > 0 and cues.opens_with_choice(sentence))
     or sentence.any(word => word.lower is "alternatively" | "instead")
     or sentence[0].lower == "otherwise"
     or words.has_phrase_at(sentence, 0, "failing that")
@@ -167,11 +168,7 @@ fn is_rest_of(previous: [Word], sentence: [Word]) -> Bool {
   last = previous[previous.size - 1]
   awaits_duty =
     (previous[0].role == :condition or last.lower == ",") and not has_role(previous, :binding)
-  (last.lower != "." or last.depth > 0) and (awaits_duty or starts_in_lower_case(sentence))
-}
-
-pub fn starts_in_lower_case(sentence: [Word]) -> Bool {
-  not sentence[0].is_capitalized and sentence[0].lower.bytes.all(c => c is 'a'..='z')
+  (last.lower != "." or last.depth > 0) and (awaits_duty or cues.opens_with_small_letters(sentence))
 }
 
 // "This does not apply during boot."

@@ -107,12 +107,6 @@ pub fn follows_link(words: [Word], at: Int) -> Bool {
   words.get(link)?.role == :conjunction
 }
 
-// Whether some words open as "Either is acceptable" or "Any one will do" does.
-pub fn opens_with_choice(words: [Word]) -> Bool {
-  at = words.find_where(word => not word.is_mark()) else return false
-  words[at].lower == "either" or has_phrase_at(words, at, "any one")
-}
-
 // Whether a phrase, given in lower case, starts at a position.
 pub fn has_phrase_at(words: [Word], at: Int, phrase: Str) -> Bool {
   var next = at

@@ -103,10 +103,8 @@ test "a condition at the margin is the last item's alone if that item's line is 
     "The unit shall log the cause during a test.",
     "The unit shall log {last_item("main")} during a test.",
   ]
-  expect placed(list.replace("main", "service")) == [
-    "The unit shall log the cause.",
-    "The unit shall log {last_item("service")} during a test.",
-  ]
+  expect placed(list.replace("main", "service"))
+    == ["The unit shall log the cause.", "The unit shall log {last_item("service")} during a test."]
 }
 
 fn last_item(door: Str) -> Text { "the time at which the operator opened the rear {door} door" }

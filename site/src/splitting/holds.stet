@@ -9,6 +9,7 @@ import ./forks { Fork, Hold }
 import ./openers
 import ./pieces { Piece }
 import ./verbs
+import ../reading/cues
 
 pub fn check(piece: Piece, fork: Fork) fails Hold {
   head = piece.words[..fork.head]
@@ -197,7 +198,7 @@ fn has_choice_after_items(all: [Word], fork: Fork) -> Bool {
   [first, .., last] = fork.branches else return false
   for at in first.to..all.size {
     follows_bullet = all[at - 1].role == :marker and all[at - 1].span.size() > 0
-    if follows_bullet or not (all[at].is_capitalized and words.opens_with_choice(all[at..])) {
+    if follows_bullet or not (all[at].is_capitalized and cues.opens_with_choice(all[at..])) {
       continue
     }
 

@@ -368,7 +368,7 @@ data Gist { subject: Text?, whole: Set<Text>, duty: Set<Text> }
 
 fn gist(requirement: Requirement) -> Gist {
   own = lower_words(requirement.own_words)
-  duty = own[(own.find_where(is_modal) else -1) + 1..]
+  duty = own[(own.find_where(word => lexicon.is_modal(word)) else -1) + 1..]
 
   // A vague phrase is expected to give way to a number, so it doesn't count.
   vague = requirement.queries.flat_map(query => lower_words(query.phrase))
@@ -387,10 +387,8 @@ fn lower_words(text: Str) -> List<Text> {
   words.scan(text, Span { from: 0, to: text.size }).map(word => word.lower)
 }
 
-fn is_modal(lower: Text) -> Bool { lower is "shall" | "must" | "should" | "will" | "may" }
-
 fn is_telling(lower: Text) -> Bool {
-  not is_modal(lower)
+  not lexicon.is_modal(lower)
     and not lexicon.is_preposition(lower)
     and lower is not "the" | "a" | "an" | "be" | "." | "," | ":" | ";"
 }
