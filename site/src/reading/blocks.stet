@@ -374,19 +374,13 @@ fn bonds_of_bullets(blocks: [Block]) -> List<Bond> {
 
 // The "must" of "log the tasks that must wait" isn't the block's own.
 pub fn Block.binds(self) -> Bool {
-  not is_order(@words) and roles.main_binding(@with_roles()) is not none
+  not is_order(@words) and roles.main_binding(roles.assigned(@words)) is not none
 }
 
 pub fn Block.governs(self) -> Bool {
-  any at, word in @with_roles() {
+  any at, word in roles.assigned(@words) {
     word.governs() or (word.lower is "one" | "any" and lower_at(@words, at + 1) == "of")
   }
-}
-
-pub fn Block.with_roles(self) -> List<Word> {
-  var all = @words
-  roles.assign(edit all)
-  all
 }
 
 fn depth_of(blocks: [Block], open: [Int], at: Int) -> Int {

@@ -74,11 +74,7 @@ fn paragraph_end(all: [Line], at: Int) -> Int {
   all.size
 }
 
-fn binding_in(sentence: [Word]) -> Int? {
-  var all = sentence.list()
-  roles.assign(edit all)
-  words.find_role(all, :binding)
-}
+fn binding_in(sentence: [Word]) -> Int? { words.find_role(roles.assigned(sentence), :binding) }
 
 // "These apply in flight." After "shall:", so is "The pump takes a second."
 fn is_remark(all: [Word], awaits_verb: Bool) -> Bool {
@@ -160,7 +156,7 @@ pub fn depth_in_new_style(all: [Block], open: [Int], at: Int, leads_to_duty: Boo
 
 // "Log:", "ensure that" and "when hot"
 fn leads_on(item: Block) -> Bool {
-  is_condition =
-    item.with_roles().first()?.role == :condition and not (item.binds() or item.is_finished())
+  is_condition = roles.assigned(item.words).first()?.role == :condition
+    and not (item.binds() or item.is_finished())
   is_condition or item.last_word() is ":" | "that"
 }

@@ -1,10 +1,10 @@
 // The kinds of English word that help to tell where a sentence, a phrase or a duty ends and the
 // next begins. Each function takes one word in lower case.
 
-// These nearly always bind. `roles.assign` knows more, but needs a whole sentence.
+// These nearly always bind. `roles.assigned` knows more, but needs a whole sentence.
 pub fn is_modal(lower: Str) -> Bool { lower is "shall" | "must" | "should" | "will" | "may" }
 
-// These set a condition or a limit wherever they are. `roles.assign` knows more of them too.
+// These set a condition or a limit wherever they are. `roles.assigned` knows more of them too.
 pub table is_plain_condition(lower: Str) -> Bool {
   "if" or "when" or "whenever" or "while" or "unless" or "until" or "during" or "within" => true
   else => false

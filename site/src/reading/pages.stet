@@ -41,8 +41,7 @@ fn count_neighbors(source: Str, all: [List<Word>]) -> Map<Text, Int> {
 fn is_header(source: Str, line: [Word], counts: Map<Text, Int>) -> Bool {
   if counts.is_empty() or (counts.get(quoting.plain_text(source, line)) else 0) < 2 { return false }
   marker = lines.marker_of(source, line, "")
-  var rest = line.filter(word => word.span.from >= (marker?.word.span.to else 0))
-  roles.assign(edit rest)
+  rest = roles.assigned(line.filter(word => word.span.from >= (marker?.word.span.to else 0)))
   is_item = marker?.style is some(:bullet(_) | :letter(_) | :roman | :number(_))
   not (has_role(rest, :binding) or may_be_condition(rest, is_item))
 }

@@ -104,10 +104,9 @@ fn sentences(block: Block) -> List<List<Word>> {
       continue
     }
 
-    var sentence =
+    sentence =
       block.words[from..to].map(word => Word { ..word, depth: block.depth, item: block.item })
-    roles.assign(edit sentence)
-    found.push(sentence)
+    found.push(roles.assigned(sentence))
     from = to
   }
 
@@ -128,8 +127,7 @@ fn starts_sentence(all: [Word], at: Int) -> Bool {
 fn runs_on(all: [Word], from: Int, at: Int) -> Bool {
   ends_quotation = all[at - 1].is_quoted
   if not (ends_quotation or abbreviations.may_be_inside_sentence(all, at - 1)) { return false }
-  var before = all[from..at].list()
-  roles.assign(edit before)
+  before = roles.assigned(all[from..at])
   if not has_role(before, :binding) {
     if not ends_quotation and all[at - 2].lower != "etc" { return true }
     is_open = has_role(before, :condition) or has_role(before, :negation)
@@ -139,9 +137,7 @@ fn runs_on(all: [Word], from: Int, at: Int) -> Bool {
   if ends_quotation { return false }
   var end = at + 1
   while end < all.size and not starts_sentence(all, end) { end += 1 }
-  var after = all[at..end].list()
-  roles.assign(edit after)
-  not has_role(after, :binding)
+  not has_role(roles.assigned(all[at..end]), :binding)
 }
 
 // Whether a sentence would mislead if it were parted from the passage before it. `is_apart` says

@@ -61,8 +61,8 @@ fn forbids(words: [Word], may: Int) -> Bool {
     or words[..may].any(word => word.lower is "no" | "only")
 }
 
-// Gives each word of one sentence its role.
-pub fn assign(edit sentence: [Word]) {
+// The words of one sentence, each with its role.
+pub fn assigned(take sentence: List<Word>) -> List<Word> {
   for at in 0..sentence.size { sentence[at].role = role_at(sentence, at) }
 
   // Beside a "shall", a milder word usually just describes, as in "if a task will overrun".
@@ -73,6 +73,8 @@ pub fn assign(edit sentence: [Word]) {
       sentence[at].role = :binding
     }
   }
+
+  sentence
 }
 
 fn role_at(sentence: [Word], at: Int) -> Role {

@@ -1,9 +1,7 @@
 import ./span { Span }
 
 fn read(source: Str) -> List<Word> {
-  var sentence = words.scan(source, Span { from: 0, to: source.size })
-  assign(edit sentence)
-  sentence
+  assigned(words.scan(source, Span { from: 0, to: source.size }))
 }
 
 fn with_role(role: Role, source: Str) -> List<Text> {

@@ -58,9 +58,7 @@ pub fn is_clause_number(word: Word) -> Bool {
 }
 
 fn speaks_of_scope(passage: Passage) -> Bool {
-  var all = passage.words
-
   // A heading's words have no roles yet.
-  if passage.is_heading { roles.assign(edit all) }
+  all = if passage.is_heading { roles.assigned(passage.words) } else { passage.words }
   all.any(word => word.role == :condition or word.lower is "apply" | "applies" | "exception")
 }

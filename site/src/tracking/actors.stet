@@ -19,8 +19,7 @@ pub fn Cast.allows(self, was: Text?, now: Text?) -> Bool {
 
 // It's in lower case, with no articles or conditions. It's none for "it" and "they".
 pub fn subject_of(wording: Str) -> Text? {
-  var all = words.scan(wording, Span { from: 0, to: wording.size })
-  roles.assign(edit all)
+  all = roles.assigned(words.scan(wording, Span { from: 0, to: wording.size }))
   front = all[..try roles.main_binding(all)]
   parts = stretches(front).map(it => front[it.from..it.to])
   names = parts.map(part => name_of(without_conditions(part)))
