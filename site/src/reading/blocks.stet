@@ -189,7 +189,7 @@ fn Block.breaks_off(self, last_size: Int) -> Bool {
 fn Block.ends_in_article(self) -> Bool {
   is_unit =
     @words.get(@words.size - 2)?.is_number() == true and @words.last()?.is_capitalized == true
-  @last_word() is "the" | "a" | "an" and not is_unit
+  lexicon.is_article(@last_word()) and not is_unit
 }
 
 fn goes_on(previous: Block, line: Line) -> Bool {

@@ -16,6 +16,10 @@ pub table is_determiner(lower: Str) -> Bool {
   else => false
 }
 
+pub fn is_article(lower: Str) -> Bool { lower is "the" | "a" | "an" }
+
+pub fn is_relative(lower: Str) -> Bool { lower is "that" | "which" | "who" }
+
 pub fn is_pronoun(lower: Str) -> Bool { lower is "it" | "they" | "them" }
 
 pub table is_preposition(lower: Str) -> Bool {
@@ -31,6 +35,11 @@ pub table is_rarer_preposition(lower: Str) -> Bool {
   "around" or "about" or "towards" or "toward" or "despite" or "since" or "without" => true
   "like" or "unlike" => true
   else               => false
+}
+
+// Words that open a remark on what came before, as in "unlike CAN", "e.g. CAN" or "which is slow".
+pub fn opens_remark(lower: Str) -> Bool {
+  is_rarer_preposition(lower) or lower is "such" | "e.g" | "i.e" | "that" | "which" | "("
 }
 
 // Words that can come between "and" and the verb that it introduces.

@@ -4,6 +4,7 @@ import ./abbreviations
 import ./conditions
 import ./limits
 import ./words { Role, Word, has_phrase_at, lower_at }
+import ./lexicon
 
 // How firmly a requirement binds, from the firmest down.
 pub table Force | label: Str {
@@ -40,8 +41,8 @@ pub fn force(sentence: [Word]) -> Force? {
 // The first binding word that isn't in an opening condition, or straight after "that".
 pub fn main_binding(sentence: [Word]) -> Int? {
   for at in main_clause(sentence)..sentence.size {
-    is_relative = lower_at(sentence, at - 1) is "that" | "which" | "who"
-    if sentence[at].role == :binding and not is_relative { return at }
+    follows_relative = lexicon.is_relative(lower_at(sentence, at - 1))
+    if sentence[at].role == :binding and not follows_relative { return at }
   }
 
   none
@@ -100,7 +101,7 @@ const rulings: List<Text> = [
 
 pub fn binds_mildly(sentence: [Word], at: Int) -> Bool {
   (before, after) = (lower_at(sentence, at - 1), lower_at(sentence, at + 1))
-  if before is "that" | "which" | "who" or is_quoted(sentence, at) { return false }
+  if lexicon.is_relative(before) or is_quoted(sentence, at) { return false }
   match lower_at(sentence, at) {
     "will" | "won't" => before != "at"
     "may" => before is not "in" | "of" | "by" and not (sentence.get(at + 1)?.is_number() else false)

@@ -71,6 +71,12 @@ pub fn Word.may_be_subject(self) -> Bool {
     or @lower is "is" | "are")
 }
 
+// Whether it could name a thing, as a number or a word such as "the" or "to" doesn't.
+pub fn Word.is_full_word(self) -> Bool {
+  @role == :plain
+    and not (@is_number() or lexicon.is_preposition(@lower) or lexicon.is_determiner(@lower))
+}
+
 // Whether a clause with its own subject could come next.
 pub fn Word.may_open_clause(self) -> Bool { @is_link() or @lower is "(" | "[" | "“" | "\"" }
 
@@ -116,6 +122,12 @@ pub fn has_phrase_at(words: [Word], at: Int, phrase: Str) -> Bool {
   }
 
   true
+}
+
+// The position after the first of some phrases that starts at a position.
+pub fn after_any_phrase(words: [Word], at: Int, phrases: [Text]) -> Int? {
+  phrase = try phrases.first_where(phrase => has_phrase_at(words, at, phrase))
+  at + phrase.count(" ") + 1
 }
 
 // The words in one stretch of the source. They have no roles yet.

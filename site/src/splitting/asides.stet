@@ -7,6 +7,7 @@ import ../reading/words { Word, has_phrase_at, lower_at }
 import ./guarantees
 import ./pieces { Piece }
 import ./verbs
+import ../reading/phrases
 
 // `leads_in` says whether a list follows the sentence.
 pub fn mark(edit sentence: [Word], leads_in: Bool) {
@@ -60,16 +61,12 @@ pub fn follows_stray_comma(all: [Word], at: Int) -> Bool {
 
 // The first word after any adverbs, unless it's one that can't be a verb.
 fn possible_verb(all: [Word], from: Int) -> Int? {
-  at = from + try all[from..].find_where(word => not lexicon.is_adverb(word.lower))
-  word = all[at]
+  at = phrases.after_common_adverbs(all, from)
+  word = try all.get(at)
   is_small_word = lexicon.is_preposition(word.lower)
     or lexicon.is_determiner(word.lower)
-    or opens_phrase(word.lower)
+    or lexicon.opens_remark(word.lower)
   if word.role == :plain and not is_small_word and not word.is_number() { at } else { none }
-}
-
-pub fn opens_phrase(lower: Str) -> Bool {
-  lexicon.is_rarer_preposition(lower) or lower is "such" | "e.g" | "i.e" | "that" | "which" | "("
 }
 
 // Whether a later comma could be the one that closes the aside, as in "shall, on start, reset and

@@ -85,7 +85,7 @@ pub fn cut_between(piece: Piece, previous: Int, binding: Int) -> Cut? {
 
   // In "shall halt and the fan and the pump shall", there's no object for "the fan" to follow.
   is_all_subject = links.first()?.from == previous + 2
-    and links.all(link => lower_at(piece.words, link.to) is "the" | "a" | "an")
+    and links.all(link => lexicon.is_article(lower_at(piece.words, link.to)))
   joint = if is_all_subject { links[0] } else { try links.last() }
   Cut { joint, has_new_subject: true, doubt }
 }

@@ -10,17 +10,7 @@ import ./examples { Unclear }
 import ./guarantees
 import ./pieces { Piece, Proposal }
 import ./verbs
-
-const openings: List<Text> = [
-  "including", "namely", "like", "especially", "in particular", "other than", "apart from", "which",
-]
-
-// The prepositions that the lexicon has no other use for.
-const more_prepositions: List<Text> = [
-  "according to", "alongside", "amid", "amongst", "because of", "beneath", "beside", "besides",
-  "concerning", "due to", "instead of", "next to", "out of", "regarding", "together with",
-  "underneath", "up to", "versus",
-]
+import ../reading/phrases { after_description_opening, after_preposition }
 
 // The sentence's asides, openers and examples have to be marked already.
 pub fn mark(edit sentence: [Word]) {
@@ -45,21 +35,10 @@ pub fn mark(edit sentence: [Word]) {
 // A preposition that sets a condition or leads up to a limit is left to the rules for those.
 fn opens_after_comma(all: [Word], at: Int) -> Bool {
   if at >= all.size or all[at - 1].lower != "," or all[at].is_in_opener { return false }
-  after_phrase(all, at, openings) is not none
+  after_description_opening(all, at) is not none
     or (all[at].role == :plain
       and after_preposition(all, at) is some(next)
       and all.get(next)?.role != :limit)
-}
-
-fn after_phrase(all: [Word], at: Int, phrases: [Text]) -> Int? {
-  phrase = try phrases.first_where(phrase => has_phrase_at(all, at, phrase))
-  at + phrase.count(" ") + 1
-}
-
-pub fn after_preposition(all: [Word], at: Int) -> Int? {
-  lower = lower_at(all, at)
-  if lexicon.is_preposition(lower) or lexicon.is_rarer_preposition(lower) { return at + 1 }
-  after_phrase(all, at, more_prepositions)
 }
 
 // It's none if the comma isn't among objects, or only comes before the next of them.
@@ -67,7 +46,7 @@ fn find_end(piece: Piece, comma: Int) -> Int? fails Unclear {
   all = piece.words
   first = try first_object(piece, comma)
   is_parallel =
-    after_phrase(all, comma + 1, openings) is none and after_preposition(all, first) is not none
+    after_description_opening(all, comma + 1) is none and after_preposition(all, first) is not none
   if first >= comma or all[comma - 1].is_glue() or is_parallel { return none }
   last = pieces.trim(all, comma, all.size).to
   start = contents_start(all, comma + 1)
@@ -88,7 +67,7 @@ fn contents_start(all: [Word], opening: Int) -> Int {
       and opening + 1 < all.size
       and verbs.may_be_verb(all, opening + 1))
   if has_verb { return opening }
-  after_phrase(all, opening, openings)
+  after_description_opening(all, opening)
     else after_preposition(all, opening)
     else panic("a description has an opening")
 }
@@ -171,9 +150,6 @@ pub fn with_their_doubts(piece: Piece, proposal: Proposal) -> Proposal {
 pub fn is_plain_opening(all: [Word], at: Int) -> Bool {
   has_phrase_at(all, at, "in particular") or has_phrase_at(all, at - 1, "apart from")
 }
-
-// Whether one of the listed openings is at a position.
-pub fn is_opening(all: [Word], at: Int) -> Bool { after_phrase(all, at, openings) is not none }
 
 // Whether an amount is inside a description, or completes one, as in "a heap, with room for no more
 // than 32 kB".

@@ -15,7 +15,7 @@ pub fn propose(piece: Piece, kind: Kind, head: Int, cuts: [Span]) -> Proposal {
   end = piece.sentence_end(from)
   shared = first_shared(piece, kind, piece.words[head..last], Span { from, to: end })
   tail = shared.map(at => with_modifiers(piece.words, last, at)) else end
-  fork = Fork { kind, head, branches: pieces.between(head, cuts, tail), tail }
+  fork = Fork { kind, head, branches: span.between(head, cuts, tail), tail }
   is_clear = shared.map(at => {
     is_clear_condition(piece.words[at].lower) and not closes_prohibition(piece, fork)
   }) else true

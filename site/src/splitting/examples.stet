@@ -11,6 +11,7 @@ import ./forks { Fork }
 import ./guarantees
 import ./pieces { Piece, Proposal }
 import ./verbs
+import ../reading/phrases { after_description_opening, after_example_opening }
 
 // Proposes a split as if the examples weren't there. Each then goes with the word before it.
 pub fn propose_around(piece: Piece, propose: fn(Piece) -> Proposal?) -> Proposal? {
@@ -53,7 +54,7 @@ fn may_hide_ending(piece: Piece, fork: Fork) -> Bool {
     word.is_attached()
       and lexicon.is_preposition(word.lower)
       and word.lower is not "as" | "of"
-      and after_opening(last, at) is none
+      and after_example_opening(last, at) is none
       and not (word.part == :description and descriptions.is_plain_opening(last, at))
   }
 }
@@ -62,12 +63,12 @@ fn may_hide_ending(piece: Piece, fork: Fork) -> Bool {
 pub fn mark(edit sentence: [Word]) {
   claim guarantees.are_same_words(old sentence, sentence)
 
-  has_example = any at in 0..sentence.size { after_opening(sentence, at) is not none }
+  has_example = any at in 0..sentence.size { after_example_opening(sentence, at) is not none }
   if not has_example { return }
   piece = Piece { words: sentence, own: Span { from: 0, to: sentence.size } }
   for at in 0..sentence.size {
     if sentence[at].part == :example { continue }
-    content = after_opening(sentence, at) else continue
+    content = after_example_opening(sentence, at) else continue
     found = find(piece, at, content) catch Unclear(_) {
       sentence[at].part = :unclear
       continue
@@ -100,15 +101,6 @@ pub fn mark_list(edit all: [Word], list: Int) {
 }
 
 pub data Unclear {}
-
-// The position after the words that open an example, if they start here.
-pub fn after_opening(all: [Word], at: Int) -> Int? {
-  match (all[at].lower[..], lower_at(all, at + 1)) {
-    ("e.g" | "i.e", _) => at + 1
-    ("such", "as") | ("for", "example" | "instance") => at + 2
-    else => none
-  }
-}
 
 // An example starts with the comma or the bracket before it. There are none inside quotes.
 fn find(piece: Piece, opening: Int, content: Int) -> Span? fails Unclear {
@@ -198,8 +190,8 @@ fn end_in_predicate(piece: Piece, start: Int, end: Int) -> Int? {
     }
 
     is_complement = lexicon.is_preposition(next.lower)
-      and after_opening(all, joint.to) is none
-      and not descriptions.is_opening(all, joint.to)
+      and after_example_opening(all, joint.to) is none
+      and after_description_opening(all, joint.to) is none
     if is_complement and names_things(all[start..joint.from]) { return joint.to }
   }
 

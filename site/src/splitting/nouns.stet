@@ -30,7 +30,7 @@ pub fn propose_objects(piece: Piece) -> Proposal? {
   are_complete = has_preposition(all[from..first.to]) and has_preposition(piece.at(last))
   head = if are_complete or from > start { from } else { after_shared_start(all, first) }
   tail = if are_complete { end } else { before_shared_end(piece, last, all[head..first.to]) }
-  fork = Fork { kind: :objects, head, branches: pieces.between(head, cuts, tail), tail }
+  fork = Fork { kind: :objects, head, branches: span.between(head, cuts, tail), tail }
   Proposal { fork, doubt: doubt_about(piece, fork, Span { from: start - 1, to: end }) }
 }
 
@@ -42,7 +42,7 @@ fn propose_lettered(piece: Piece, start: Int) -> Proposal? {
   })
 
   if cuts.is_empty() { return none }
-  branches = pieces.between(start, cuts, end)
+  branches = span.between(start, cuts, end)
   Proposal { fork: Fork { kind: :verbs, head: start, branches, tail: end }, doubt: :ambiguous }
 }
 
@@ -52,7 +52,7 @@ pub fn propose_subjects(piece: Piece) -> Proposal? {
   if not piece.own.has(binding) { return none }
   head = piece.subject_start(piece.own.from, binding)
   cuts = series(piece, head, binding)
-  branches = pieces.between(head, cuts, binding)
+  branches = span.between(head, cuts, binding)
   are_plain = branches.all(branch => {
     lexicon.is_determiner(lower_at(piece.words, branch.from))
       and piece.at(branch).all(word => word.role == :plain and not starts_complement(word))

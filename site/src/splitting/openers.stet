@@ -9,6 +9,9 @@ import ./forks { Fork }
 import ./guarantees
 import ./pieces { Piece }
 import ./verbs
+import ../reading/phrases {
+  after_common_adverbs, after_example_opening, opens_phrase_between_commas,
+}
 
 // The sentence's asides have to be marked already.
 pub fn mark(edit sentence: [Word]) {
@@ -45,7 +48,7 @@ fn find(piece: Piece, link: Int, start: Int) -> Span? {
   if piece.exposed(link, link + 1).is_empty() { return none }
   commas = closing_commas(piece, start)
   first = try commas.first()
-  if all[start].is_glue() or examples.after_opening(all, start) is not none { return none }
+  if all[start].is_glue() or after_example_opening(all, start) is not none { return none }
 
   // A phrase may follow a phrase, as in "and, on an alarm, if idle, halt".
   last = commas.first_where(comma => not goes_on(all, comma + 1)) else first
@@ -64,7 +67,7 @@ fn find(piece: Piece, link: Int, start: Int) -> Span? {
 // first comma doesn't close it.
 fn may_end_later(piece: Piece, opener: Span) -> Bool {
   all = piece.words
-  next = after_adverbs(all, opener.to)
+  next = after_common_adverbs(all, opener.to)
   is_verb = is_verb_at(all, next)
   if is_verb and asides.may_be_more_aside(piece, next) { return true }
   is_duty = is_verb and verbs.is_surely_verb(all, next)
@@ -92,7 +95,7 @@ fn may_end_later(piece: Piece, opener: Span) -> Bool {
 fn may_hold_subject(all: [Word], opener: Span) -> Bool {
   all[opener.from - 1].lower != ","
     and all[opener.from..opener.to].count(word => word.lower == ",") > 1
-    and all.get(after_adverbs(all, opener.to))?.role == :binding
+    and all.get(after_common_adverbs(all, opener.to))?.role == :binding
 }
 
 fn closing_commas(piece: Piece, start: Int) -> List<Int> {
@@ -103,17 +106,7 @@ fn closing_commas(piece: Piece, start: Int) -> List<Int> {
 
 fn goes_on(all: [Word], from: Int) -> Bool {
   is_linked = all.get(from)?.role is some(:conjunction | :alternative)
-  opens_like_phrase(all, if is_linked { from + 1 } else { from })
-}
-
-fn opens_like_phrase(all: [Word], from: Int) -> Bool {
-  at = after_adverbs(all, from)
-  word = all.get(at) else return false
-  word.role is :condition | :limit
-    or lexicon.is_preposition(word.lower)
-    or asides.opens_phrase(word.lower)
-    or word.lower is "," | "however" | "twice"
-    or lower_at(all, at + 1) == "permitting"
+  opens_phrase_between_commas(all, if is_linked { from + 1 } else { from })
 }
 
 // With no comma of its own before it, what follows ", and" may be a duty, a subject or an object.
@@ -126,7 +119,7 @@ fn is_phrase_after_link(piece: Piece, link: Int, opener: Span) -> Bool {
     if inside[at].lower == "shall" or not has_role(inside[..at], :condition) { return false }
   }
 
-  if opens_like_phrase(all, opener.from) {
+  if opens_phrase_between_commas(all, opener.from) {
     // "Is required to log, and by default, to halt"
     repeats_to = all[opener.to].lower == "to"
       and is_verb_at(all, opener.to + 1)
@@ -135,16 +128,16 @@ fn is_phrase_after_link(piece: Piece, link: Int, opener: Span) -> Bool {
   }
 
   // Other words need a duty straight after them. Before a "shall", they're its subject.
-  next = after_adverbs(all, opener.to)
+  next = after_common_adverbs(all, opener.to)
   is_before_duty =
     is_verb_at(all, next) or (all.get(next)?.role != :binding and starts_clause(piece, next))
   has_own_series = verbs.has_inner_clause(inside) or any at, word in inside {
-    word.lower == "," or examples.after_opening(inside, at) is not none
+    word.lower == "," or after_example_opening(inside, at) is not none
   }
 
   is_before_duty
     and not has_own_series
-    and not lexicon.is_verb(all[after_adverbs(all, opener.from)].lower)
+    and not lexicon.is_verb(all[after_common_adverbs(all, opener.from)].lower)
     and not ends_series(piece, link)
 }
 
@@ -154,8 +147,10 @@ fn ends_series(piece: Piece, link: Int) -> Bool {
   before = piece.exposed(0, link - 1)
       .last_where(at => all[at].is_glue() or all[at].role == :binding)
     else return false
-  item = after_adverbs(all, before + 1)
-  all[before].lower == "," and not opens_like_phrase(all, item) and not is_verb_at(all, item)
+  item = after_common_adverbs(all, before + 1)
+  all[before].lower == ","
+    and not opens_phrase_between_commas(all, item)
+    and not is_verb_at(all, item)
 }
 
 // Whether a binding word comes at a position, or after a plain subject that starts there.
@@ -168,13 +163,7 @@ fn starts_clause(piece: Piece, from: Int) -> Bool {
 }
 
 fn is_verb_at(all: [Word], at: Int) -> Bool {
-  at < all.size and verbs.may_be_verb(all, at) and not opens_like_phrase(all, at)
-}
-
-fn after_adverbs(all: [Word], from: Int) -> Int {
-  var at = from
-  while lexicon.is_adverb(lower_at(all, at)) { at += 1 }
-  at
+  at < all.size and verbs.may_be_verb(all, at) and not opens_phrase_between_commas(all, at)
 }
 
 // Whether a cut between clauses may be inside the subject that an opener opens, as in "and, by
@@ -186,7 +175,7 @@ pub fn may_cut_subject(piece: Piece, fork: Fork) -> Bool {
 fn runs_into(piece: Piece, clause: Span, next: Span) -> Bool {
   all = piece.words
   last = piece.at(clause).find_last_where(word => word.is_in_opener) else return false
-  opened = after_adverbs(all, clause.from + last + 1)
+  opened = after_common_adverbs(all, clause.from + last + 1)
   opened < clause.to
     and not is_verb_at(all, opened)
     and not has_role(all[opened..clause.to], :binding)

@@ -116,6 +116,10 @@ pub fn Piece.exposed(self, from: Int, to: Int) -> List<Int> {
   found
 }
 
+pub fn Piece.exposed_words(self, from: Int, to: Int) -> List<Word> {
+  @exposed(from, to).map(at => @words[at])
+}
+
 // Each run of glue in a stretch, such as ", and". Only the piece's own words can be cut.
 pub fn Piece.joints(self, from: Int, to: Int) -> List<Span> {
   var found = List<Span>()
@@ -191,12 +195,4 @@ pub fn Piece.subject_start(self, clause: Int, binding: Int) -> Int {
   }
 
   clause
-}
-
-// The stretches that are left between two positions when the cuts are taken out.
-pub fn between(from: Int, cuts: [Span], to: Int) -> List<Span> {
-  List.filled_by(cuts.size + 1, n => Span {
-    from: if n == 0 { from } else { cuts[n - 1].to },
-    to: if n == cuts.size { to } else { cuts[n].from },
-  })
 }

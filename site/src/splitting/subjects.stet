@@ -6,11 +6,13 @@ import ../reading/limits
 import ../reading/span { Span }
 import ../reading/words { Word, lower_at }
 import ./clauses
-import ./descriptions
 import ./embedded
 import ./guarantees
 import ./pieces { Piece }
 import ./verbs
+import ../reading/phrases {
+  after_leading_adverbs, may_follow_phrase, opens_phrase_before_subject, starts_noun,
+}
 
 // A front with no subject is marked as an opener, so that it's kept as it would be between commas.
 // The sentence's other parts have to be marked already. `is_bound` says whether it's an item under
@@ -46,14 +48,14 @@ pub fn lacks_commas(piece: Piece, link: Span, binding: Int) -> Bool {
 
 // Whether a front opens with a phrase that no comma closes, or else has nothing but phrases.
 pub fn leads_to_phrase(piece: Piece, link: Span, binding: Int) -> Bool {
-  front = exposed_words(piece, link.to, binding)
+  front = piece.exposed_words(link.to, binding)
   has_comma = piece.words[link.to - 1].lower == "," or front.any(word => word.lower == ",")
   has_and = words.has_role(piece.at(link), :conjunction)
-  has_only_phrases(front) or (has_and and not has_comma and opens_phrase(front))
+  has_only_phrases(front) or (has_and and not has_comma and opens_phrase_before_subject(front))
 }
 
 pub fn lacks_subject(piece: Piece, link: Span, binding: Int) -> Bool {
-  front = exposed_words(piece, link.to, binding)
+  front = piece.exposed_words(link.to, binding)
   has_and = words.has_role(piece.at(link), :conjunction)
   has_only_phrases(front) and (has_and or not ends_in_plural(front))
 }
@@ -71,9 +73,9 @@ fn ends_in_plural(front: [Word]) -> Bool {
   if not lower_at(front, front.size - 1).ends_with("s") { return false }
   phrase = front[..front.size - 1]
   if conditions.opens_clause(lower_at(phrase, 0)) and starts_noun(phrase[1..]) {
-    has_verb(phrase, counts_plurals: true)
+    verbs.has_verb(phrase, counts_plurals: true)
   } else {
-    phrase.any(is_full_word)
+    phrase.any(word => word.is_full_word())
   }
 }
 
@@ -84,24 +86,6 @@ fn holds_subject(phrase: [Word]) -> Bool {
   }
 }
 
-// Whether the phrase before a position could end there.
-pub fn may_follow_phrase(all: [Word], at: Int) -> Bool {
-  descriptions.after_preposition(all, at - 1) != at and not ends_opening(all, at - 1)
-}
-
-const long_openings: List<Text> = [
-  "provided that", "providing that", "given that", "assuming that", "except that", "in case",
-  "in the event that", "on condition that", "on the condition that", "each time", "every time",
-  "whether or not",
-]
-
-// Whether the words that open a condition or a limit end at a position.
-fn ends_opening(all: [Word], at: Int) -> Bool {
-  all[at].role is :condition | :limit
-    or (all.get(at - 2)?.role == :limit and all[at].lower == "than")
-    or long_openings.any(it => words.has_phrase_at(all, at - it.count(" "), it))
-}
-
 // Whether the phrase after one of some links is part of what comes before it, and opens no clause.
 pub fn goes_on_with_earlier(
   piece: Piece,
@@ -110,7 +94,7 @@ pub fn goes_on_with_earlier(
   n: Int,
   binding: Int,
 ) -> Bool {
-  stretches = pieces.between(previous + 1, links, binding)
+  stretches = span.between(previous + 1, links, binding)
   (before, phrase) = (piece.at(stretches[n]), piece.at(stretches[n + 1]))
   repeats = before.any(word => word.lower == lower_at(phrase, 0))
 
@@ -120,7 +104,8 @@ pub fn goes_on_with_earlier(
   // Otherwise the clause has to be able to start at the last link.
   last = piece.at(stretches[links.size])
   is_plural = lower_at(last, last.size - 1).ends_with("s")
-  if n + 1 == links.size or not (starts_noun(last) or opens_phrase(last) or is_plural) {
+  if n + 1 == links.size
+      or not (starts_noun(last) or opens_phrase_before_subject(last) or is_plural) {
     return false
   }
 
@@ -136,7 +121,7 @@ pub fn goes_on_with_earlier(
 // Whether a front that's taken to hold a subject may not. A condition in it is only its clause's
 // own if one plainly comes first.
 fn is_unclear(piece: Piece, previous: Int, link: Span, binding: Int) -> Bool {
-  front = exposed_words(piece, link.to, binding)
+  front = piece.exposed_words(link.to, binding)
   is_parted_phrase = leads_to_phrase(piece, link, binding) and lacks_subject(piece, link, binding)
   if is_parted_phrase or may_continue_subject(piece, previous, link, front) { return true }
   start = between_commas(front).first_where(it => not is_phrase(front[it.from..it.to]))?.from
@@ -153,48 +138,21 @@ fn is_unclear(piece: Piece, previous: Int, link: Span, binding: Int) -> Bool {
     and (not is_plain_subject(rest[..at]) or may_be_in_condition(rest, piece.words[binding]))
 }
 
-pub fn exposed_words(piece: Piece, from: Int, to: Int) -> List<Word> {
-  piece.exposed(from, to).map(at => piece.words[at])
-}
-
 fn between_commas(front: [Word]) -> List<Span> {
   commas = List
     .filled_by(front.size, at => Span { from: at, to: at + 1 })
     .filter(it => front[it.from].lower == ",")
-  pieces.between(0, commas, front.size)
+  span.between(0, commas, front.size)
 }
 
-fn is_phrase(all: [Word]) -> Bool { after_adverbs(all) == all.size or opens_phrase(all) }
-
-pub fn opens_phrase(all: [Word]) -> Bool {
-  at = after_adverbs(all)
-  word = all.get(at) else return false
-  word.role is :condition | :limit
-    or word.lower is "thereafter" | "therefore"
-    or descriptions.after_preposition(all, at) is not none
-}
-
-pub fn is_full_word(word: Word) -> Bool {
-  word.role == :plain
-    and not (word.is_number()
-      or lexicon.is_preposition(word.lower)
-      or lexicon.is_determiner(word.lower))
-}
-
-pub fn after_adverbs(all: [Word]) -> Int {
-  all.find_where(word => not is_adverb(word)) else all.size
-}
-
-// The "not" of "not later than" and the "so" of "so long as" aren't adverbs.
-fn is_adverb(word: Word) -> Bool {
-  word.role is not :condition | :limit
-    and (lexicon.is_adverb(word.lower) or lexicon.is_rarer_adverb(word.lower))
+fn is_phrase(all: [Word]) -> Bool {
+  after_leading_adverbs(all) == all.size or opens_phrase_before_subject(all)
 }
 
 // "Restart after reset shall" and "5 ms after reset shall" may have none.
 fn is_plain_subject(all: [Word]) -> Bool {
   if is_phrase(all) { return false }
-  start = after_adverbs(all)
+  start = after_leading_adverbs(all)
   is_delay = all[start].lower != "the" and limits.is_time_unit(all[all.size - 1].lower)
   not (is_delay or all[start].is_number() or verbs.may_be_verb(all, start))
 }
@@ -205,39 +163,24 @@ fn may_be_in_condition(front: [Word], binding: Word) -> Bool {
   at = front.find_last_where(word => word.role == :condition or word.lower == ",") else return false
   (opening, rest) = (front[at].lower[..], front[at + 1..])
   is_shall = binding.lower == "shall"
-  if has_verb(rest, counts_plurals: is_shall) { return false }
+  if verbs.has_verb(rest, counts_plurals: is_shall) { return false }
   if conditions.opens_clause(opening) { return starts_noun(rest) or not is_shall }
   opening is "after" | "before" and starts_noun(rest) and not is_shall
 }
 
 // In "and the current during start-up and shutdown shall", the clause may start at the first "and".
 fn may_continue_subject(piece: Piece, previous: Int, link: Span, front: [Word]) -> Bool {
-  is_plain = if opens_phrase(front) {
+  is_plain = if opens_phrase_before_subject(front) {
     holds_subject(front)
   } else {
-    starts_noun(front) and not has_verb(front, counts_plurals: true)
+    starts_noun(front) and not verbs.has_verb(front, counts_plurals: true)
   }
 
   if is_plain or piece.words[link.from].role == :separator { return false }
   piece.joints(previous + 1, link.from).any(joint => {
-    earlier = exposed_words(piece, joint.to, link.from)
+    earlier = piece.exposed_words(joint.to, link.from)
     piece.is_link(joint)
       and words.find_role(earlier, :condition) is some(at)
       and between_commas(earlier[..at]).any(it => is_plain_subject(earlier[it.from..it.to]))
   })
-}
-
-pub fn starts_noun(all: [Word]) -> Bool {
-  first = lower_at(all, after_adverbs(all))
-  lexicon.is_determiner(first) or lexicon.is_pronoun(first)
-}
-
-// The "starts" of "the motor starts" looks just like a plural.
-pub fn has_verb(all: [Word], counts_plurals: Bool) -> Bool {
-  any at, word in all {
-    follows_noun = at > 0 and not lexicon.is_determiner(all[at - 1].lower)
-    word.lower is "is" | "are" | "was" | "were" | "has" | "have"
-      or (at == all.size - 1 and verbs.is_participle(word.lower))
-      or (counts_plurals and follows_noun and word.lower.ends_with("s"))
-  }
 }

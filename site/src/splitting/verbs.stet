@@ -177,7 +177,7 @@ pub fn may_be_verb(all: [Word], at: Int) -> Bool {
     or word.lower.ends_with("ing")
     or word.is_number()
   lexicon.is_verb(word.lower)
-    or (word.role == :plain and not is_small_word and lower_at(all, at + 1) is "the" | "a" | "an")
+    or (word.role == :plain and not is_small_word and lexicon.is_article(lower_at(all, at + 1)))
 }
 
 // Many verbs are nouns too, as in "start and stop commands".
@@ -206,11 +206,21 @@ fn has_object(piece: Piece, verb: Int) -> Bool {
 // "Shall detect and report overruns"
 fn share_object(piece: Piece, start: Int, cuts: [Cut]) -> Proposal {
   tail = cuts[cuts.size - 1].verb + 1
-  branches = pieces.between(start, cuts.map(cut => cut.joint), tail)
+  branches = span.between(start, cuts.map(cut => cut.joint), tail)
   may_not_share = lexicon.is_preposition(piece.words[tail].lower)
     or branches[..cuts.size].any(branch => lexicon.stands_alone(piece.words[branch.to - 1].lower))
   Proposal {
     fork: Fork { kind: :verbs, head: start, branches, tail },
     doubt: if may_not_share { :reach } else { none },
+  }
+}
+
+// The "starts" of "the motor starts" looks just like a plural.
+pub fn has_verb(all: [Word], counts_plurals: Bool) -> Bool {
+  any at, word in all {
+    follows_noun = at > 0 and not lexicon.is_determiner(all[at - 1].lower)
+    word.lower is "is" | "are" | "was" | "were" | "has" | "have"
+      or (at == all.size - 1 and is_participle(word.lower))
+      or (counts_plurals and follows_noun and word.lower.ends_with("s"))
   }
 }

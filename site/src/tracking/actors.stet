@@ -4,10 +4,7 @@ import ../reading/lexicon
 import ../reading/roles
 import ../reading/span { Span }
 import ../reading/words { Word, lower_at }
-import ../splitting/asides
-import ../splitting/descriptions
-import ../splitting/pieces
-import ../splitting/subjects
+import ../reading/phrases
 
 // The subjects of the last edition, and of the new one.
 pub data Cast { before: Set<Text?>, after: Set<Text?> }
@@ -35,24 +32,25 @@ fn stretches(front: [Word]) -> List<Span> {
   cuts = List
     .filled_by(front.size, at => Span { from: at, to: at + 1 })
     .filter(it => front[it.from].lower is "," | ":" | "then")
-  found = pieces.between(0, cuts, front.size)
+  found = span.between(0, cuts, front.size)
   is_set_off = found.size > 2 and lower_at(front, front.size - 1) == ","
   if is_set_off { found[..found.size - 2] } else { found }
 }
 
 fn without_conditions(stretch: [Word]) -> [Word] {
-  if asides.opens_phrase(lower_at(stretch, 0)) or descriptions.is_opening(stretch, 0) { return [] }
-  start = if subjects.opens_phrase(stretch) { after_phrase(stretch) } else { 0 }
+  is_remark = lexicon.opens_remark(lower_at(stretch, 0))
+    or phrases.after_description_opening(stretch, 0) is not none
+  if is_remark { return [] }
+  start = if phrases.opens_phrase_before_subject(stretch) { subject_start(stretch) } else { 0 }
   rest = stretch[start..]
   rest[..rest.find_where(word => word.role is :condition | :limit) else rest.size]
 }
 
 // Where the subject starts in "if the check fails the host", or else the end.
-fn after_phrase(all: [Word]) -> Int {
+fn subject_start(all: [Word]) -> Int {
   for at in reverse 1..all.size {
     is_determiner = lexicon.is_determiner(all[at].lower) and at + 1 < all.size
-    if (is_determiner or lexicon.is_pronoun(all[at].lower))
-        and subjects.may_follow_phrase(all, at) {
+    if (is_determiner or lexicon.is_pronoun(all[at].lower)) and phrases.may_follow_phrase(all, at) {
       return at
     }
   }
@@ -65,14 +63,14 @@ fn name_of(subject: [Word]) -> Text {
   for at, word in subject {
     // "No fan" is still about the fan, and the "is" is that of "is required to".
     is_small = word.is_mark() or word.negates() or word.lower is "is" | "are" | "also" | "only"
-    if not (is_small or is_article(subject, at)) { kept.push(word.lower) }
+    if not (is_small or stands_as_article(subject, at)) { kept.push(word.lower) }
   }
 
   kept.join(" ")
 }
 
 // The "A" of "channel A" is a name.
-fn is_article(subject: [Word], at: Int) -> Bool {
+fn stands_as_article(subject: [Word], at: Int) -> Bool {
   if subject[at].lower != "a" { return subject[at].lower is "the" | "an" }
-  at + 1 < subject.size and (at == 0 or not subjects.is_full_word(subject[at - 1]))
+  at + 1 < subject.size and (at == 0 or not subject[at - 1].is_full_word())
 }
