@@ -27,12 +27,10 @@ pub data Block {
 
 const longest_heading = 10
 
-// A line that's shorter than this wasn't broken for lack of room.
-const shortest_wrapped_line = 60
-
 pub fn read(source: Str) -> List<Block> {
-  var blocks = List<Block>(), last_size = 0
+  var blocks = List<Block>()
   var all = lines.read(source)
+  quotations.mark(edit all)
   for at in 1..all.size {
     if all[at].follows_page and spans_page(all[at - 1], all[at]) { all[at].follows_gap = false }
   }
@@ -46,15 +44,13 @@ pub fn read(source: Str) -> List<Block> {
     if edit blocks.last() is some(last)
         and (line.words[0].is_quoted or starts_with_minus(last, all, at)) {
       last.words.extend(line.words)
-    } else if follows_list(blocks.last(), line, all.get(at + 1), last_size) {
+    } else if follows_list(blocks.last(), line, all.get(at + 1)) {
       blocks.push(Block { marker: none, indent: line.indent, words: line.words })
-    } else if start_block(blocks, all, at, last_size) is some(block) {
+    } else if start_block(blocks, all, at) is some(block) {
       blocks.push(block)
     } else {
       blocks[blocks.size - 1].words.extend(line.words)
     }
-
-    last_size = line.size
   }
 
   nest(edit blocks)
@@ -79,7 +75,7 @@ fn spans_page(before: Line, line: Line) -> Bool {
     return true
   }
 
-  before.size >= shortest_wrapped_line
+  line.follows_long_line
     and ends_in_word(before.words)
     and not (marked.has_likely_marker(false) or marked.looks_like_heading())
     and not (line.words[0].is_capitalized and mentions_duty(line.words))
@@ -111,14 +107,12 @@ fn starts_with_minus(previous: Block, all: [Line], at: Int) -> Bool {
 
 // An "or", a choice or a condition at the margin after a list is about all of it, unless the last
 // item may have wrapped.
-fn follows_list(before: read Block?, line: Line, next: read Line?, last_size: Int) -> Bool {
+fn follows_list(before: read Block?, line: Line, next: read Line?) -> Bool {
   item = before else return false
   style = item.marker?.style else return false
   first = line.words.first_where(word => not word.is_mark()) else return false
   is_at_margin = line.marker is none and line.indent <= item.indent
-  if not is_at_margin or last_size >= shortest_wrapped_line or may_be_item(next, style) {
-    return false
-  }
+  if not is_at_margin or line.follows_long_line or may_be_item(next, style) { return false }
 
   if first.lower is "or" | "and/or" { return not is_lone_conjunction(line) }
   if first.is_capitalized and cues.opens_with_choice(line.words) {
@@ -139,7 +133,7 @@ fn may_be_item(line: read Line?, style: Style) -> Bool {
 }
 
 // The block that a line starts, or none if it goes on from the one before.
-fn start_block(before: [Block], all: [Line], at: Int, last_size: Int) -> Block? {
+fn start_block(before: [Block], all: [Line], at: Int) -> Block? {
   line = all[at]
   paragraph = Block { marker: none, indent: line.indent, words: line.words }
   marked = with_marker(line)
@@ -147,7 +141,7 @@ fn start_block(before: [Block], all: [Line], at: Int, last_size: Int) -> Block? 
     else return if marked.has_likely_marker(false) { marked } else { paragraph }
 
   if is_lone_conjunction(line) { return none }
-  is_mid_sentence = not line.follows_gap and previous.breaks_off(last_size)
+  is_mid_sentence = is_in_mid_sentence(previous, line)
   if marked.has_likely_marker(is_mid_sentence) { return marked }
   if not is_mid_sentence and items.is_unmarked_item(before, all, at) {
     from = line.words[0].span.from
@@ -176,13 +170,16 @@ fn Block.has_likely_marker(self, is_mid_sentence: Bool) -> Bool {
   }
 }
 
-fn Block.breaks_off(self, last_size: Int) -> Bool {
-  if @is_markdown_heading() { return false }
-  if @ends_in_article() or @last_word() is "of" | "to" | "than" | "section" | "clause" {
-    return true
-  }
+// Whether the block before plainly breaks off, so that a line's "2." or "B." is no marker.
+fn is_in_mid_sentence(previous: Block, line: Line) -> Bool {
+  if line.follows_gap or previous.is_markdown_heading() { return false }
+  previous.ends_in_mid_phrase()
+    or (line.follows_long_line and previous.last_word() is not "." | ":" | ";" | "," | "and" | "or")
+}
 
-  last_size >= shortest_wrapped_line and @last_word() is not "." | ":" | ";" | "," | "and" | "or"
+// "…less than" and "…shall obey section" go on, however short their lines are.
+fn Block.ends_in_mid_phrase(self) -> Bool {
+  @ends_in_article() or @last_word() is "of" | "to" | "than" | "section" | "clause"
 }
 
 // The "A" of "2.5 A" is a unit.
@@ -241,7 +238,7 @@ fn is_next_duty(previous: Block, line: Line) -> Bool {
     lexicon.is_plain_condition(first) or lexicon.is_pronoun(first) or lexicon.is_determiner(first)
   awaits_more = previous.last_word() is "," | "and" | "or" | "but" | "that" | "then"
     or lexicon.is_plain_condition(previous.last_word())
-    or previous.breaks_off(0)
+    or previous.ends_in_mid_phrase()
     or (lexicon.is_plain_condition(lower_at(previous.words, 0))
       and previous.words.all(word => word.lower != ","))
   may_open

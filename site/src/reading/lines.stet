@@ -3,7 +3,6 @@ import unicode
 import ./cues
 import ./lexicon
 import ./pages
-import ./quotations
 import ./span { Span }
 import ./words { Word }
 
@@ -22,21 +21,28 @@ pub data Marker { word: Word, style: Style }
 // `words` has the whole line, since what looks like a marker may only be a wrapped "2.5".
 pub data Line {
   indent: Int,
-  size: Int,
   words: List<Word>,
   marker: Marker?,
   follows_gap: Bool,
   follows_page: Bool,
-  // Whether the next line's first word may have had no room on this one, and likewise of the line
-  // before.
+  // A *full* line may have wrapped, and a *long* one probably did. The constants below say which is
+  // asked where.
   is_full: Bool = false,
   follows_full_line: Bool,
+  follows_long_line: Bool,
   // Whether the nearest marker of the same style, on either side, is one away from its own.
   is_in_series: Bool = false,
 }
 
-// No text is taken to be wrapped at fewer columns than this.
+// A line is full if the next one's first word wouldn't have fitted on it in this many columns. That
+// errs toward a wrap, so it's asked where missing one would lose words, as when a sentence's first
+// line is taken for a heading, or its "2.5" for a clause number.
 const narrowest_page = 56
+
+// A line is long if it has this many bytes, whatever comes next, so a long line is always full.
+// That errs toward a break, so it's asked where a wrong wrap would run two things together, as when
+// an item swallows the next one, or a condition that's meant for its whole list.
+const shortest_long_line = 60
 
 pub fn Line.after_marker(self) -> List<Word> {
   end = @marker?.word.span.to else 0
@@ -60,6 +66,7 @@ pub fn read(source: Str) -> List<Line> {
   all = spans.map(span => words.scan(source, span))
   is_furniture = pages.find_furniture(source, all)
   var lines = List<Line>(), follows_gap = true, follows_page = false, last_label = ""
+  var size_before = 0
   for at, found in all {
     if found.is_empty() {
       follows_gap = true
@@ -71,26 +78,24 @@ pub fn read(source: Str) -> List<Line> {
       if marker is some(it) { last_label = label_of(it.word.lower) }
       first_size = found[first_space(found) - 1].span.to - found[0].span.from
       if edit lines.last() is some(last) {
-        last.is_full = last.size + 1 + first_size > narrowest_page
+        last.is_full = size_before + 1 + first_size > narrowest_page
       }
 
-      follows_full_line = lines.last()?.is_full == true
       lines.push(Line {
         indent,
-        size: spans[at].size(),
         words: found,
         marker,
         follows_gap,
         follows_page,
-        follows_full_line,
+        follows_full_line: lines.last()?.is_full == true,
+        follows_long_line: size_before >= shortest_long_line,
       })
 
-      (follows_gap, follows_page) = (false, false)
+      (follows_gap, follows_page, size_before) = (false, false, spans[at].size())
     }
   }
 
   mark_series(edit lines)
-  quotations.mark(edit lines)
   lines
 }
 
