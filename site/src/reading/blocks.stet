@@ -9,6 +9,7 @@ import ./quotations
 import ./roles
 import ./span { Span }
 import ./words { Word, lower_at }
+import ./nesting
 
 pub data Block {
   marker: Marker?,
@@ -53,7 +54,7 @@ pub fn read(source: Str) -> List<Block> {
     }
   }
 
-  nest(edit blocks)
+  nesting.nest(edit blocks)
   var follows_item = false
   for edit block in blocks {
     is_choice = follows_item and block.marker is none and cues.opens_with_choice(block.words)
@@ -296,77 +297,20 @@ pub fn Block.looks_like_heading(self) -> Bool {
     and @last_word() is not "." | ":" | ";" | "," | "the" | "a" | "an" | "of" | "or" | "and"
 }
 
-fn Block.leads_in(self) -> Bool {
-  not @looks_like_heading() and (@last_word() != "." or @points_ahead())
+// "…shall take these actions."
+pub fn Block.binds_to_these(self) -> Bool {
+  sentence = @last_sentence()
+  binding = roles.binding_in(sentence) else return false
+  @last_word() == "." and sentence[binding..].any(word => word.lower is "these" | "following")
 }
 
+// "…the following apply."
 pub fn Block.points_ahead(self) -> Bool {
   @words.any(word => word.lower is "following" | "follows" | "below")
 }
 
-// "3.1 If it is hot, the following apply." governs 3.1.1, as it would with a colon.
-fn Block.sets_condition_for(self, clause: Block) -> Bool {
-  (some(:clause(outer)), some(:clause(inner))) =
-    (@marker?.style, clause.marker?.style) else return false
-  inner > outer
-    and @points_ahead()
-    and lexicon.is_plain_condition(lower_at(@words, 0))
-    and not @looks_like_heading()
-}
-
 pub fn Block.is_sibling_of(self, other: Block) -> Bool {
   @marker?.style == other.marker?.style and (@indent - other.indent).abs() < 2
-}
-
-fn nest(edit blocks: [Block]) {
-  bonds = bonds_of_bullets(blocks)
-
-  // The latest block at each depth, from the lead-in down.
-  var open = List<Int>()
-  for at in 0..blocks.size {
-    ended = flat_list_ended_by(blocks, bonds, open, at)
-      else items.depth_in_new_style(blocks, open, at, bonds[at] == :leads_to_duty)
-    depth = ended else depth_of(blocks, open, at)
-    (blocks[at].depth, blocks[at].ends_flat_list) = (depth, ended is not none)
-    open.truncate(depth)
-    open.push(at)
-    if depth > 0 { blocks[at].item.from = at }
-    for outer in open[1..] { blocks[outer].item.to = at + 1 }
-  }
-}
-
-// A list whose lead-in is a bullet just like its items has no other sign of where it ends. If the
-// lead-in binds, it ends before a bullet that does too. This is the depth of that lead-in.
-fn flat_list_ended_by(blocks: [Block], bonds: [Bond], open: [Int], at: Int) -> Int? {
-  block = blocks[at]
-  if bonds[at] == :free { return none }
-  for depth, outer in open {
-    (lead_in, first) = (blocks[outer], blocks[outer + 1])
-    if bonds[outer] != :binds or lead_in.last_word() != ":" { continue }
-    if not (lead_in.is_sibling_of(block) and first.is_sibling_of(block)) { continue }
-
-    // The items of "If hot, these shall hold:" all bind, and mustn't lose the condition.
-    if bonds[outer + 1] == :free or not lead_in.governs() { return depth }
-  }
-
-  none
-}
-
-// A bullet such as "When hot:" doesn't bind, but goes with the next if that does.
-type Bond = free | binds | leads_to_duty
-
-fn bonds_of_bullets(blocks: [Block]) -> List<Bond> {
-  var bonds = List.filled(blocks.size, Bond.free)
-  for at, block in reverse blocks {
-    if block.marker?.style is not some(:bullet(_)) { continue }
-    if block.binds() {
-      bonds[at] = :binds
-    } else if block.last_word() == ":" and bonds.get(at + 1) is some(:binds | :leads_to_duty) {
-      bonds[at] = :leads_to_duty
-    }
-  }
-
-  bonds
 }
 
 // The "must" of "log the tasks that must wait" isn't the block's own.
@@ -378,27 +322,4 @@ pub fn Block.governs(self) -> Bool {
   any at, word in roles.assigned(@words) {
     word.governs() or (word.lower is "one" | "any" and lower_at(@words, at + 1) == "of")
   }
-}
-
-fn depth_of(blocks: [Block], open: [Int], at: Int) -> Int {
-  block = blocks[at]
-  style = block.marker?.style else return 0
-  previous = blocks.get(at - 1) else return 0
-  sibling = open.find_last_where(other => blocks[other].is_sibling_of(block))
-  if previous.last_word() == ":" and (sibling is none or style is :bullet(_) | :unmarked) {
-    return open.size
-  }
-
-  if sibling is some(depth) { return depth }
-  if previous.sets_condition_for(block) { return open.size }
-  if style is :clause(_) | :tag { return 0 }
-  if previous.depth == 0 {
-    return if previous.leads_in() or items.introduces(previous, block, blocks.get(at + 1)) {
-      1
-    } else {
-      0
-    }
-  }
-
-  if block.indent > previous.indent or style is not :number(_) { open.size } else { 0 }
 }

@@ -73,3 +73,17 @@ pub fn awaits_word(all: [Word]) -> Bool {
       or lexicon.is_auxiliary(last.lower)
       or last.lower is "than" | "above" | "below" | "after" | "before" | "not" | "shall" | "must")
 }
+
+// "The pump is slow." The "is" of "the time when it is hot." doesn't count.
+pub fn is_statement(all: [Word]) -> Bool {
+  end = all.find_where(word => {
+    lexicon.is_plain_condition(word.lower) or word.lower is "that" | "which" | "where" | "whether"
+  })
+
+  has_verb = all[..end else all.size].any(word => {
+    word.is_in_lower_case()
+      and (lexicon.is_auxiliary(word.lower) or word.lower is "apply" | "applies")
+  })
+
+  has_verb and not is_order(all) and lower_at(all, all.size - 1) is "." | ":"
+}

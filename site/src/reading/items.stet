@@ -17,7 +17,7 @@ pub fn is_unmarked_item(before: [Block], all: [Line], at: Int) -> Bool {
   (binds, previous_binds) = (mentions_duty(line.words), mentions_duty(previous.words))
   if previous.last_word() == ":" { return not (binds and previous_binds) }
   if not previous.is_unmarked() {
-    return says_these(previous) and is_order(line.words) and not binds
+    return previous.binds_to_these() and is_order(line.words) and not binds
   }
 
   // A sentence's binding word may have wrapped to a later line.
@@ -50,13 +50,16 @@ fn follows_blank(before: [Block], all: [Line], at: Int) -> Bool {
 
   // Only the items of a lead-in that binds would be missed, and never one that binds itself.
   lead_in = before.last_where(block => not block.is_unmarked()) else return false
-  if binding_in(lead_in.words) is none or binding_in(paragraph) is not none { return false }
+  if roles.binding_in(lead_in.words) is none or roles.binding_in(paragraph) is not none {
+    return false
+  }
+
   is_own_lead_in = lower_at(paragraph, paragraph.size - 1) is ":" | ","
     and mentions_duty(all.get(end)?.words else [])
     and (item.last_word() != "," or lower_at(paragraph, paragraph.size - 1) == ":")
   awaits_verb = mentions_duty(lead_in.words.last_items(2))
   if is_own_lead_in or is_remark(paragraph, awaits_verb) { return false }
-  if is_statement(paragraph) and not is_statement(item.words) { return false }
+  if cues.is_statement(paragraph) and not cues.is_statement(item.words) { return false }
 
   // It takes a change of layout to tell a heading from one more item.
   is_heading = with_marker(line).looks_like_heading() and figures.heads_next(all, at)
@@ -74,89 +77,10 @@ fn paragraph_end(all: [Line], at: Int) -> Int {
   all.size
 }
 
-fn binding_in(sentence: [Word]) -> Int? { words.find_role(roles.assigned(sentence), :binding) }
-
 // "These apply in flight." After "shall:", so is "The pump takes a second."
 fn is_remark(all: [Word], awaits_verb: Bool) -> Bool {
   first = lower_at(all, 0)
   is_no_item = first is "this" | "these" | "that" | "it" | "they" | "there" | "note" | "rationale"
     or (awaits_verb and lexicon.is_determiner(first))
   is_no_item and lower_at(all, all.size - 1) == "."
-}
-
-// "The pump is slow." The "is" of "the time when it is hot." doesn't count.
-fn is_statement(all: [Word]) -> Bool {
-  end = all.find_where(word => {
-    lexicon.is_plain_condition(word.lower) or word.lower is "that" | "which" | "where" | "whether"
-  })
-
-  has_verb = all[..end else all.size].any(word => {
-    word.is_in_lower_case()
-      and (lexicon.is_auxiliary(word.lower) or word.lower is "apply" | "applies")
-  })
-
-  has_verb and not is_order(all) and lower_at(all, all.size - 1) is "." | ":"
-}
-
-// Whether a sentence that binds leads in to a list, though it ends in a full stop.
-pub fn introduces(lead_in: Block, item: Block, next: read Block?) -> Bool {
-  marker = item.marker else return false
-  if binding_in(lead_in.last_sentence()) is none or not lines.may_open_list(marker) { return false }
-  if binding_in(item.words) is not none {
-    return says_these(lead_in) and (marker.style is not :bullet(_) or lead_in.governs())
-  }
-
-  // "A. Glossary" may be a heading, and "- Priority: high" is no duty.
-  may_be_heading = item.looks_like_heading()
-    and marker.word.lower.ends_with(".")
-    and next?.marker?.style != marker.style
-  says_these(lead_in)
-    or cues.is_order_with_object(item.words)
-    or (marker.style is :letter(_) | :roman and not may_be_heading and not is_statement(item.words))
-}
-
-// "…shall take these actions."
-fn says_these(lead_in: Block) -> Bool {
-  sentence = lead_in.last_sentence()
-  binding = binding_in(sentence) else return false
-  lead_in.last_word() == "."
-    and sentence[binding..].any(word => word.lower is "these" | "following")
-}
-
-// A bullet of another style with no indent is inside the item before only if that leads on to it.
-// This is its depth otherwise.
-pub fn depth_in_new_style(all: [Block], open: [Int], at: Int, leads_to_duty: Bool) -> Int? {
-  (block, previous) = (all[at], try all.get(at - 1))
-  is_new_style = block.marker?.style is some(:bullet(_) | :letter(_) | :roman)
-    and (previous.has_list_marker() or previous.depth > 0)
-    and block.indent <= previous.indent
-    and not open.any(outer => all[outer].is_sibling_of(block))
-  if not is_new_style or leads_on(previous) { return none }
-
-  // It can't end a list whose later items would be left with no lead-in.
-  if all[at + 1..].first_where(it => not it.is_sibling_of(block)) is some(later)
-      and later.is_sibling_of(previous)
-      and not (previous.binds() and later.binds()) {
-    return none
-  }
-
-  if block.binds() or leads_to_duty { return open.find_last_where(outer => all[outer].binds()) }
-  if previous.depth == 0 or previous.binds() or previous.points_ahead() { return none }
-  if previous.is_finished() { return previous.depth }
-
-  // One bullet makes no inner list, unless it completes the item, as "to the host" would.
-  is_alone = all.get(at + 1)?.marker?.style != block.marker?.style
-  first = lower_at(block.words, 0)
-  completes = awaits_word(previous.words)
-    or lexicon.is_verb(previous.last_word())
-    or lexicon.is_preposition(first)
-    or lexicon.is_plain_condition(first)
-  if is_alone and not completes { previous.depth } else { none }
-}
-
-// "Log:", "ensure that" and "when hot"
-fn leads_on(item: Block) -> Bool {
-  is_condition = roles.assigned(item.words).first()?.role == :condition
-    and not (item.binds() or item.is_finished())
-  is_condition or item.last_word() is ":" | "that"
 }

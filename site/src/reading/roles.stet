@@ -48,6 +48,9 @@ pub fn main_binding(sentence: [Word]) -> Int? {
   none
 }
 
+// The first binding word of a sentence whose words have no roles yet.
+pub fn binding_in(sentence: [Word]) -> Int? { words.find_role(assigned(sentence), :binding) }
+
 // Where the main clause starts, if it plainly follows a condition such as "If no task must wait,".
 fn main_clause(sentence: [Word]) -> Int {
   if not conditions.opens_clause(lower_at(sentence, 0)) { return 0 }
