@@ -2,10 +2,11 @@
 // list it's a figure unless it plainly isn't, since a number too many does less harm than one too
 // few.
 import ./blocks { Block, with_marker }
-import ./cues { awaits_word, mentions_duty, opens_sentence }
+import ./cues { awaits_word, ends_in_word, mentions_duty, opens_sentence }
 import ./lexicon
 import ./lines { Line }
 import ./words { Word, lower_at }
+import ./headings { heads_next, is_short_heading, looks_like_heading }
 
 // Whether what looks like a line's marker is one of its words. `previous` has the line before.
 pub fn starts_line(source: Str, previous: Block, all: [Line], at: Int) -> Bool {
@@ -19,9 +20,8 @@ pub fn starts_line(source: Str, previous: Block, all: [Line], at: Int) -> Bool {
       and not is_clause_number(source, previous, all, at, dots)
     :tag => is_wrapped and not line.after_marker()[0].is_capitalized
     :letter(_) | :roman if marker.word.lower.ends_with(")") => false
-    else => is_wrapped
-      and not line.is_in_series
-      and not (with_marker(line).looks_like_heading() and not line.is_full and heads_next(all, at))
+    else =>
+      is_wrapped and not line.is_in_series and not (is_short_heading(line) and heads_next(all, at))
   }
 }
 
@@ -36,7 +36,7 @@ fn may_go_on(previous: Block, all: [Line], at: Int) -> Bool {
     return line.indent > previous.indent or all.get(at + 1)?.marker?.style == previous.marker?.style
   }
 
-  not previous.looks_like_heading() or previous.words[0].lower == "if"
+  not looks_like_heading(previous) or previous.words[0].lower == "if"
 }
 
 fn is_clause_number(source: Str, previous: Block, all: [Line], at: Int, dots: Int) -> Bool {
@@ -63,7 +63,7 @@ fn is_clause_number(source: Str, previous: Block, all: [Line], at: Int, dots: In
 
   // That leaves a heading, such as "4 Safety". "4 UARTs" may just be the last item.
   if is_first_item or awaits_word(previous.words) { return false }
-  if not with_marker(line).looks_like_heading() { return false }
+  if not looks_like_heading(with_marker(line)) { return false }
   may_count =
     line.words[0].lower == "1" or (dots == 0 and rest.any(word => word.lower.ends_with("s")))
   has_same_unit = follows_figure and lower_at(previous.words, 1) == rest[0].lower
@@ -88,9 +88,35 @@ fn has_own_duty(previous: Block, rest: [Word], may_be_unit: Bool) -> Bool {
   is_bound or not (may_be_unit or front.any(word => word.lower == ","))
 }
 
-// Whether the next line is something for a heading to be over.
-pub fn heads_next(all: [Line], at: Int) -> Bool {
-  next = all.get(at + 1) else return false
-  is_prose = mentions_duty(next.words) or next.is_full or next.words.any(word => word.lower == ".")
-  next.marker?.style is some(:clause(1..)) or (is_prose and not next.words[0].is_in_lower_case())
+// Whether a marker is likely to be one, going by its style. In the middle of a sentence, only a
+// bullet or a letter with a bracket is.
+pub fn is_likely_marker(block: Block, is_mid_sentence: Bool = false) -> Bool {
+  marker = block.marker else return false
+  match marker.style {
+    :bullet(_) => true
+    :letter(_) | :roman => marker.word.lower.ends_with(")") or not is_mid_sentence
+    :clause(0) => not is_mid_sentence and looks_like_heading(block)
+    :clause(dots) => not is_mid_sentence and (dots > 1 or block.words[0].is_capitalized)
+    else => not is_mid_sentence
+  }
+}
+
+// Whether a line's dash isn't a bullet, but that of a "- 40 C" which goes on from the block before.
+pub fn starts_with_minus(previous: Block, all: [Line], at: Int) -> Bool {
+  (before, line) = (all[at - 1], all[at])
+  if not line.may_start_with_minus() or not ends_in_word(before.words) { return false }
+  is_unfinished = awaits_word(before.words) and not previous.is_markdown_heading()
+  is_item = previous.marker is some(it) and (it.style == :unmarked or it.word.lower.ends_with(")"))
+  is_set_apart =
+    (looks_like_heading(previous) and not is_item) or (line.follows_gap and not line.follows_page)
+  follows_bullet = before.has_bullet() and before.marker == previous.marker
+  if follows_bullet or (is_set_apart and not is_unfinished) { return false }
+
+  // A bullet can have more lines than its first.
+  dash = Block { marker: line.marker, indent: line.indent, words: [] }
+  if previous.is_sibling_of(dash) and not is_unfinished { return false }
+  next = all[at + 1..].first_where(it => it.marker is not none or it.indent <= line.indent)
+    else return true
+  if next.may_start_with_minus() and awaits_word(line.words) { return true }
+  not next.has_bullet() or (next.follows_gap and next.marker?.style != line.marker?.style)
 }

@@ -1,10 +1,11 @@
-// Finds the items that no bullet or no colon gives away. Where a list's end is unclear, an extra
-// item is better than a missing one.
+// Finds the items that no bullet gives away, and the line that comes after a list. Where a list's
+// end is unclear, an extra item is better than a missing one.
 import ./blocks { Block, with_marker }
 import ./cues { awaits_word, is_order, mentions_duty, opens_sentence }
-import ./figures
+import ./headings { heads_next, looks_like_heading }
+import ./wrapping
 import ./lexicon
-import ./lines { Line }
+import ./lines { Line, Style }
 import ./roles
 import ./words { Word, lower_at }
 
@@ -23,7 +24,7 @@ pub fn is_unmarked_item(before: [Block], all: [Line], at: Int) -> Bool {
   // A sentence's binding word may have wrapped to a later line.
   is_new = opens_sentence(line.words) or (previous_binds and previous.is_finished())
   item_binds = binds or (is_new and line.is_full and binds_from(all, at))
-  if item_binds != previous_binds or blocks.closes_list(previous, line) { return false }
+  if item_binds != previous_binds or wrapping.closes_list(previous, line) { return false }
   if line.follows_gap { return follows_blank(before, all, at) }
   is_new or not line.follows_full_line or not is_rest_of(previous, all, at)
 }
@@ -33,7 +34,7 @@ fn is_rest_of(item: Block, all: [Line], at: Int) -> Bool {
   is_sentence = mentions_duty(item.words) or (opens_sentence(item.words) and binds_from(all, at))
   (is_sentence and not item.is_finished())
     or (all[at].words[0].is_in_lower_case() and item.words[0].is_capitalized)
-    or blocks.wraps_at_abbreviation(item, all[at])
+    or wrapping.wraps_at_abbreviation(item, all[at])
 }
 
 fn binds_from(all: [Line], at: Int) -> Bool {
@@ -62,7 +63,7 @@ fn follows_blank(before: [Block], all: [Line], at: Int) -> Bool {
   if cues.is_statement(paragraph) and not cues.is_statement(item.words) { return false }
 
   // It takes a change of layout to tell a heading from one more item.
-  is_heading = with_marker(line).looks_like_heading() and figures.heads_next(all, at)
+  is_heading = looks_like_heading(with_marker(line)) and heads_next(all, at)
   not (is_heading and (item.is_packed or item.last_word() == ".") and not is_order(line.words))
 }
 
@@ -83,4 +84,36 @@ fn is_remark(all: [Word], awaits_verb: Bool) -> Bool {
   is_no_item = first is "this" | "these" | "that" | "it" | "they" | "there" | "note" | "rationale"
     or (awaits_verb and lexicon.is_determiner(first))
   is_no_item and lower_at(all, all.size - 1) == "."
+}
+
+// An "or", a choice or a condition at the margin after a list is about all of it, unless the last
+// item may have wrapped.
+pub fn follows_list(item: Block, line: Line, next: read Line?) -> Bool {
+  style = item.marker?.style else return false
+  first = line.words.first_where(word => not word.is_mark()) else return false
+  is_at_margin = line.marker is none and line.indent <= item.indent
+  if not is_at_margin or line.follows_long_line or may_be_item(next, style) { return false }
+
+  if first.lower is "or" | "and/or" { return not is_lone_conjunction(line) }
+  if first.is_capitalized and cues.opens_with_choice(line.words) {
+    return line.words.last()?.lower == "." and next?.marker is none
+  }
+
+  // With no bullets, "if hot, stop the fan" is just another item.
+  has_duty =
+    mentions_duty(line.words) or (style == :unmarked and line.words.any(word => word.lower == ","))
+  lexicon.is_plain_condition(first.lower) and not first.is_capitalized and not has_duty
+}
+
+// Whether a line may go on with a list in this style, or with one that it's inside.
+fn may_be_item(line: read Line?, style: Style) -> Bool {
+  it = line else return false
+  marker = it.marker else return style == :unmarked and not it.follows_gap
+  marker.style == style or marker.style is :bullet(_) | :letter(_) | :roman
+}
+
+// An "or" often has a line to itself, between two items.
+pub fn is_lone_conjunction(line: Line) -> Bool {
+  spoken = line.words.filter(word => not word.is_mark() and word.lower is not "," | ";" | ":")
+  spoken.size == 1 and spoken[0].lower is "or" | "and" | "and/or"
 }

@@ -5,6 +5,7 @@ import ./lexicon
 import ./lines
 import ./roles
 import ./words { lower_at }
+import ./headings { looks_like_heading }
 
 pub fn nest(edit blocks: [Block]) {
   bonds = bonds_of_bullets(blocks)
@@ -52,12 +53,12 @@ fn sets_condition_for(lead_in: Block, clause: Block) -> Bool {
   inner > outer
     and lead_in.points_ahead()
     and lexicon.is_plain_condition(lower_at(lead_in.words, 0))
-    and not lead_in.looks_like_heading()
+    and not looks_like_heading(lead_in)
 }
 
 // "The unit shall support" and "The following apply."
 fn leads_in(paragraph: Block) -> Bool {
-  not paragraph.looks_like_heading() and (paragraph.last_word() != "." or paragraph.points_ahead())
+  not looks_like_heading(paragraph) and (paragraph.last_word() != "." or paragraph.points_ahead())
 }
 
 // Whether a sentence that binds leads in to a list, though it ends in a full stop.
@@ -72,7 +73,7 @@ fn introduces(lead_in: Block, item: Block, next: read Block?) -> Bool {
   }
 
   // "A. Glossary" may be a heading, and "- Priority: high" is no duty.
-  may_be_heading = item.looks_like_heading()
+  may_be_heading = looks_like_heading(item)
     and marker.word.lower.ends_with(".")
     and next?.marker?.style != marker.style
   lead_in.binds_to_these()

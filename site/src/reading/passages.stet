@@ -9,6 +9,7 @@ import ./roles
 import ./span { Span }
 import ./words { Word, has_role, lower_at }
 import ./cues
+import ./layout
 
 // `marker` is the number or the bullet that the customer gave it, if any, and `label` is its text.
 pub data Passage {
@@ -22,7 +23,7 @@ pub data Passage {
 
 pub fn read(source: Str) -> List<Passage> {
   var passages = List<Passage>()
-  for block in blocks.read(source) {
+  for block in layout.read(source) {
     if block.is_heading {
       passages.push(heading_of(source, block))
       continue
