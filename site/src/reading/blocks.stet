@@ -57,6 +57,9 @@ pub fn Block.is_markdown_heading(self) -> Bool { lower_at(@words, 0) == "#" }
 
 pub fn Block.is_unmarked(self) -> Bool { @marker?.style == :unmarked }
 
+// Whether it's an item with no bullet that starts with a figure, as "100 Mbps" does.
+pub fn Block.is_amount(self) -> Bool { @is_unmarked() and @words[0].is_number() }
+
 // "…shall take these actions."
 pub fn Block.binds_to_these(self) -> Bool {
   sentence = @last_sentence()

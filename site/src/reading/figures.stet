@@ -1,6 +1,6 @@
 // Tells a figure that starts a line, as in "2.5 A", from a clause number. Inside a sentence or a
 // list it's a figure unless it plainly isn't, since a number too many does less harm than one too
-// few.
+// few. In these comments, a "/" is a line break.
 import ./blocks { Block, with_marker }
 import ./cues { awaits_word, ends_in_word, mentions_duty, opens_sentence }
 import ./lexicon
@@ -16,8 +16,8 @@ pub fn starts_line(source: Str, previous: Block, all: [Line], at: Int) -> Bool {
   is_wrapped = is_unfinished and line.follows_full_line
   match marker.style {
     :bullet(_) | :unmarked => false
-    :clause(dots) => (is_unfinished or previous.last_word() == ":" or previous.is_unmarked())
-      and not is_clause_number(source, previous, all, at, dots)
+    :clause(_) => (is_unfinished or previous.last_word() == ":" or previous.is_unmarked())
+      and not is_clause_number(source, previous, all, at)
     :tag => is_wrapped and not line.after_marker()[0].is_capitalized
     :letter(_) | :roman if marker.word.lower.ends_with(")") => false
     else =>
@@ -39,54 +39,90 @@ fn may_go_on(previous: Block, all: [Line], at: Int) -> Bool {
   not looks_like_heading(previous) or previous.words[0].lower == "if"
 }
 
-fn is_clause_number(source: Str, previous: Block, all: [Line], at: Int, dots: Int) -> Bool {
+// What the word after a number may be, by its letters: "Nm", "UARTs" or "Safety".
+type Noun = unit | acronym | other
+
+fn noun_of(source: Str, word: Word) -> Noun {
+  letters = source[word.span.from..word.span.to].char_list()
+  if letters.size <= 2 { return :unit }
+  is_acronym = letters.size <= 5 and letters[1..].any(letter => letter is 'A'..='Z')
+  if is_acronym { :acronym } else { :other }
+}
+
+// Whether a number such as "4" or "3.2" is plainly a clause's, where a sentence or a list may go
+// on.
+fn is_clause_number(source: Str, previous: Block, all: [Line], at: Int) -> Bool {
   line = all[at]
   rest = line.after_marker()
-  letters = source[rest[0].span.from..rest[0].span.to].char_list()
-  may_be_unit = letters.size <= 2
-  is_acronym = letters.size <= 5 and letters[1..].any(letter => letter is 'A'..='Z')
-  if has_own_duty(previous, rest, may_be_unit) { return true }
+  noun = noun_of(source, rest[0])
 
-  // Once a list has kept one number it keeps the next, or else that item would be lost.
-  follows_figure = previous.is_unmarked() and previous.words[0].is_number()
-  is_set_apart = line.follows_gap and previous.is_packed
-  if follows_figure and lines.comes_after(previous.words[0].lower, line.words[0].lower) {
-    return is_set_apart
+  // "It shall stop / 3.2 CAN frames shall be sent."
+  if has_own_duty(previous, rest, noun) { return true }
+
+  // "1 UART / 2 Timers". Once a list has kept one number it keeps the next, or else that item would
+  // be lost.
+  if previous.is_amount() and lines.comes_after(previous.words[0].lower, line.words[0].lower) {
+    return is_set_apart(previous, line)
   }
 
-  if opens_sentence(rest) or cues.is_order_with_object(rest) { return true }
-  is_first_item = previous.last_word() == ":"
-  is_next_item = previous.marker?.style == line.marker?.style
-    and not (mentions_duty(previous.words) or mentions_duty(rest))
-  may_be_amount = dots == 0 or may_be_unit or (is_first_item and is_acronym)
-  if line.is_in_series and (is_next_item or not may_be_amount) { return true }
-
-  // That leaves a heading, such as "4 Safety". "4 UARTs" may just be the last item.
-  if is_first_item or awaits_word(previous.words) { return false }
-  if not looks_like_heading(with_marker(line)) { return false }
-  may_count =
-    line.words[0].lower == "1" or (dots == 0 and rest.any(word => word.lower.ends_with("s")))
-  has_same_unit = follows_figure and lower_at(previous.words, 1) == rest[0].lower
-  if is_set_apart or not (may_be_unit or is_acronym or may_count or has_same_unit) {
-    return heads_next(all, at) or line.is_in_series
-  }
-
-  is_plainly_amount = follows_figure or may_be_unit or (is_acronym and may_count)
-  heads_next(all, at) and line.is_in_series and not is_plainly_amount
+  // "3.2 The cause" and "3.2 Stop the pump"
+  opens_sentence(rest)
+    or cues.is_order_with_object(rest)
+    or numbers_series(previous, line, rest, noun)
+    or numbers_heading(previous, all, at, noun)
 }
 
 // The "shall" of "2.5 Nm and shall log it" or of "2.5 Nm, it shall" may be the sentence's before.
-fn has_own_duty(previous: Block, rest: [Word], may_be_unit: Bool) -> Bool {
+fn has_own_duty(previous: Block, rest: [Word], noun: Noun) -> Bool {
   front = rest[..rest.find_where(word => lexicon.is_modal(word.lower)) else return false]
   if front.is_empty() or front.any(word => word.lower is "." | ";") { return false }
   if front.find_last_where(word => word.lower is "and" | "but") is some(link) {
     is_series = link + 1 < front.size and not lexicon.is_determiner(front[link + 1].lower)
-    if may_be_unit or not is_series { return false }
+    if noun == :unit or not is_series { return false }
   }
 
   is_bound = mentions_duty(previous.last_sentence()) or previous.last_word() == ":"
-  is_bound or not (may_be_unit or front.any(word => word.lower == ","))
+  is_bound or not (noun == :unit or front.any(word => word.lower == ","))
 }
+
+// "It shall log: / 3.1 Time / 3.2 Cause". But "2 CAN ports / 3 UARTs" and "3.2 Nm / 3.3 Nm" count
+// up too, so those take an item before them that's known to be numbered.
+fn numbers_series(previous: Block, line: Line, rest: [Word], noun: Noun) -> Bool {
+  is_next_item = previous.marker?.style == line.marker?.style
+    and not (mentions_duty(previous.words) or mentions_duty(rest))
+  may_be_amount =
+    has_whole_number(line) or noun == :unit or (noun == :acronym and previous.last_word() == ":")
+  line.is_in_series and (is_next_item or not may_be_amount)
+}
+
+// "…SPI / 4 Safety / The fan shall run." The more it looks like a last item, the more it takes to
+// show that it's a heading.
+fn numbers_heading(previous: Block, all: [Line], at: Int, noun: Noun) -> Bool {
+  line = all[at]
+  if previous.last_word() == ":" or awaits_word(previous.words) { return false }
+  heading = with_marker(line)
+  if not looks_like_heading(heading) { return false }
+
+  // "1 Timer" and "4 Timers"
+  may_count = line.words[0].lower == "1"
+    or (has_whole_number(line) and heading.words.any(word => word.lower.ends_with("s")))
+
+  // "10 Baud / 20 Baud"
+  has_same_unit = previous.is_amount() and lower_at(previous.words, 1) == heading.words[0].lower
+  may_be_item = noun != :other or may_count or has_same_unit
+  if is_set_apart(previous, line) or not may_be_item {
+    return heads_next(all, at) or line.is_in_series
+  }
+
+  // That leaves "4 CAN bus" before chapter 5. "4 Nm", "4 UARTs" and one after an amount stay items.
+  is_plainly_item = previous.is_amount() or noun == :unit or (noun == :acronym and may_count)
+  heads_next(all, at) and line.is_in_series and not is_plainly_item
+}
+
+fn has_whole_number(line: Line) -> Bool { line.marker?.style == :clause(0) }
+
+// Whether a blank line comes before a line, after items that had none between them.
+fn is_set_apart(item: Block, line: Line) -> Bool { line.follows_gap and item.is_packed }
 
 // Whether a marker is likely to be one, going by its style. In the middle of a sentence, only a
 // bullet or a letter with a bracket is.
@@ -107,10 +143,10 @@ pub fn starts_with_minus(previous: Block, all: [Line], at: Int) -> Bool {
   if not line.may_start_with_minus() or not ends_in_word(before.words) { return false }
   is_unfinished = awaits_word(before.words) and not previous.is_markdown_heading()
   is_item = previous.marker is some(it) and (it.style == :unmarked or it.word.lower.ends_with(")"))
-  is_set_apart =
+  stands_alone =
     (looks_like_heading(previous) and not is_item) or (line.follows_gap and not line.follows_page)
   follows_bullet = before.has_bullet() and before.marker == previous.marker
-  if follows_bullet or (is_set_apart and not is_unfinished) { return false }
+  if follows_bullet or (stands_alone and not is_unfinished) { return false }
 
   // A bullet can have more lines than its first.
   dash = Block { marker: line.marker, indent: line.indent, words: [] }

@@ -58,9 +58,7 @@ fn is_next_duty(previous: Block, line: Line) -> Bool {
 
 // "100 Mbps / Tasks shall wait." An item that's a figure with no bullet is seldom more than a line.
 fn ends_with_amount(item: Block, line: Line) -> Bool {
-  item.is_unmarked()
-    and item.words[0].is_number()
-    and not (line.follows_full_line or awaits_word(item.words))
+  item.is_amount() and not (line.follows_full_line or awaits_word(item.words))
 }
 
 // "…the bus / The fan runs." In text that's all capitals, a full line can wrap before any "THE".
