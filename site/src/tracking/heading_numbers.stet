@@ -5,10 +5,10 @@ import ../reading/lines
 import ../reading/words
 import ./attachments { Attachment, End }
 import ./checklist { TestLog, Verdict }
+import ./drafts { Draft }
 import ./editions { Edition, Numbered }
 import ./matching { Rulings }
 import ./requirements { Requirement }
-import ./specification { Draft }
 
 // The Markdown headings of all of a specification's texts, with no blanks or "#" signs.
 pub type Headings { squeezed: Set<List<Char>> }

@@ -55,7 +55,7 @@ spec fn extends(before: [Int?], after: [Int?]) -> Bool {
 // Whether a requirement is just what an identifier in force stands for, context aside.
 pub spec fn is_unchanged(entries: [Entry], id: Int?, requirement: Requirement) -> Bool {
   entry = entries.get(id else -1) else return false
-  not entry.is_retired
+  not entry.is_out_of_force
     and entry.requirement.wording == requirement.wording
     and entry.requirement.section == requirement.section
 }
@@ -102,7 +102,8 @@ pub fn propose(
     // The later passes only fill gaps.
     invariant extends(unchanged, pairing.ids)
 
-    if ruling_on(requirement, rulings) is some(some(id)) and entries.get(id)?.is_retired == false {
+    if ruling_on(requirement, rulings) is some(some(id))
+        and entries.get(id)?.is_in_force() == true {
       pairing.offer(n, id)
     }
   }
@@ -118,7 +119,7 @@ pub fn propose(
     invariant extends(unchanged, pairing.ids)
 
     is_back = entries[id].requirement.is_same_as(edition[n])
-    is_open = not entries[id].is_retired or corrected.has(id)
+    is_open = entries[id].is_in_force() or corrected.has(id)
     has_moved = is_open and ruling_on(edition[n], rulings) is none
     if is_back or has_moved { pairing.offer(n, id) }
   }
@@ -139,7 +140,7 @@ pub fn corrections(
   if pending.is_empty() { return [] }
   issued = Map.of(taken_back, item => (item.id, Entry { requirement: item.requirement }))
   as_issued = List.filled_by(entries.size, id => issued.get(id)
-    else Entry { ..entries[id], is_retired: true })
+    else Entry { ..entries[id], is_out_of_force: true })
   revised = propose(as_issued, edition, rulings)
 
   // What that edition has word for word can still be ruled on, since it isn't in force.
@@ -185,7 +186,7 @@ pub fn is_sound(entries: [Entry], edition: [Requirement], ids: [Int?]) -> Bool {
   }
 
   every id, entry in entries {
-    entry.is_retired
+    entry.is_out_of_force
       or kept.has(id)
       or not others.has((entry.requirement.wording, entry.requirement.section))
   }
@@ -209,7 +210,7 @@ pub fn rulings_behind(entries: [Entry], edition: [Requirement], ids: [Int]) -> R
 }
 
 fn if_in_force(entries: [Entry], id: Int?) -> Int? {
-  if entries.get(try id)?.is_retired == false { id } else { none }
+  if entries.get(try id)?.is_in_force() == true { id } else { none }
 }
 
 fn pair_unchanged(entries: [Entry], edition: [Requirement], twins: [(Int, Int)]) -> Pairing {
@@ -241,7 +242,7 @@ fn pair_unchanged(entries: [Entry], edition: [Requirement], twins: [(Int, Int)])
 }
 
 fn is_in_force_for(entry: Entry, requirement: Requirement) -> Bool {
-  not entry.is_retired and entry.requirement.is_twin_of(requirement)
+  entry.is_in_force() and entry.requirement.is_twin_of(requirement)
 }
 
 // Context tells twins apart. Where it can't, an identifier goes first to one that has no retired
@@ -249,7 +250,8 @@ fn is_in_force_for(entry: Entry, requirement: Requirement) -> Bool {
 fn surest_first(entries: [Entry], edition: [Requirement], pairs: [(Int, Int)]) -> List<(Int, Int)> {
   claim is_permutation(result, pairs)
 
-  retired = Set.of(entries.filter(it => it.is_retired).map(it => key_with_context(it.requirement)))
+  retired =
+    Set.of(entries.filter(it => it.is_out_of_force).map(it => key_with_context(it.requirement)))
   can_come_back = edition.map(it => retired.has(key_with_context(it)))
   in_place = ids_by_place(entries, edition)
   pairs.sorted_by(((n, id)) => {
@@ -263,7 +265,7 @@ fn surest_first(entries: [Entry], edition: [Requirement], pairs: [(Int, Int)]) -
 fn ids_by_place(entries: [Entry], edition: [Requirement]) -> List<Int?> {
   var before = Map<Text, List<Int>>(), now = Map<Text, List<Int>>()
   for id, entry in entries {
-    if not entry.is_retired {
+    if entry.is_in_force() {
       before.get_or_insert(plain_key(entry.requirement), []).push(id)
     }
   }
@@ -330,14 +332,14 @@ fn pair_lookalikes(
 
   var leaving = List<(Int, Gist)>()
   for id, entry in entries {
-    if not entry.is_retired and not pairing.taken.has(id) {
+    if entry.is_in_force() and not pairing.taken.has(id) {
       leaving.push((id, gist(entry.requirement)))
     }
   }
 
   if leaving.is_empty() { return }
   cast = Cast {
-    before: Set.of(entries.filter(it => not it.is_retired).map(it => subject_of(it.requirement))),
+    before: Set.of(entries.filter(it => it.is_in_force()).map(it => subject_of(it.requirement))),
     after: Set.of(edition.map(subject_of)),
   }
 

@@ -2,9 +2,12 @@
 import json { Json }
 import ./requirements { Requirement }
 
-// An identifier's requirement as it was last issued. One that's pending is marked as retired too,
-// which it will be unless the draft that was taken back is issued with it.
-pub data Entry is Json { requirement: Requirement, is_retired: Bool = false }
+// An identifier's requirement as it was last issued. One that's out of force is retired, unless
+// it's pending, as pending.stet says.
+pub data Entry { requirement: Requirement, is_out_of_force: Bool = false }
+pub Entry is Json { is_out_of_force as "is_retired" }
+
+pub fn Entry.is_in_force(self) -> Bool { not @is_out_of_force }
 
 // An identifier is a position in `entries`, which never gets shorter.
 pub type Register { pub readonly entries: List<Entry> = [] }
@@ -15,7 +18,7 @@ pub Register is Json
 // context.
 pub spec fn keeps_retired(before: [Entry], after: [Entry], pending: Set<Int>) -> Bool {
   after.size >= before.size and every id, was in before {
-    if was.is_retired and not pending.has(id) {
+    if was.is_out_of_force and not pending.has(id) {
       after[id].requirement.wording == was.requirement.wording
         and after[id].requirement.section == was.requirement.section
         and after[id].requirement.context == was.requirement.context
@@ -43,7 +46,7 @@ pub fn Register.issue(
   claim result.size == edition.size
   claim every n, id in result { @entries.get(id) == Entry { requirement: edition[n] } }
   claim every n, id in result { not result[..n].has(id) }
-  claim every id, entry in @entries { entry.is_retired == not result.has(id) }
+  claim every id, entry in @entries { entry.is_out_of_force == not result.has(id) }
 
   // An identifier is reused only if that was proposed, and always if it's in force or pending, and
   // is still free.
@@ -51,7 +54,7 @@ pub fn Register.issue(
   claim every n, wish in proposed {
     if wish is some(id)
         and (old @entries).get(id) is some(entry)
-        and (not entry.is_retired or pending.has(id))
+        and (not entry.is_out_of_force or pending.has(id))
         and not result[..n].has(id) {
       result[n] == id
     }
@@ -65,12 +68,12 @@ pub fn Register.issue(
   }
 
   before = copy @entries
-  @entries = before.map(entry => Entry { ..entry, is_retired: true })
+  @entries = before.map(entry => Entry { ..entry, is_out_of_force: true })
   var ids = List<Int>()
   for n, requirement in edition {
     if proposed[n] is some(id)
         and may_reuse(before, pending, id, requirement)
-        and @entries[id].is_retired {
+        and @entries[id].is_out_of_force {
       @entries[id] = Entry { requirement }
       ids.push(id)
     } else {
@@ -87,12 +90,12 @@ pub spec fn can_give(entries: [Entry], edition: [Requirement], ids: [Int?]) -> B
   every n, wish in ids {
     wish is some(id)
       and entries.get(id) is some(entry)
-      and (not entry.is_retired or entry.requirement.is_same_as(edition[n]))
+      and (not entry.is_out_of_force or entry.requirement.is_same_as(edition[n]))
       and every earlier in 0..n { ids[earlier] != wish }
   }
 }
 
 fn may_reuse(entries: [Entry], pending: Set<Int>, id: Int, requirement: Requirement) -> Bool {
   entry = entries.get(id) else return false
-  not entry.is_retired or pending.has(id) or entry.requirement.is_same_as(requirement)
+  entry.is_in_force() or pending.has(id) or entry.requirement.is_same_as(requirement)
 }

@@ -8,7 +8,7 @@ test "a retired identifier comes back only for the same words under the same hea
   expect register.issue([worded("b, reworded")], [1]) == [1]
   expect register.issue([worded("c"), worded("a", section: "Other")], [0, 0]) == [2, 3]
   expect register.issue([worded("a")], [0]) == [0]
-  expect register.entries.map(entry => entry.is_retired) == [false, true, true, true]
+  expect register.entries.map(entry => entry.is_out_of_force) == [false, true, true, true]
 }
 
 test "an identifier that's proposed twice, or was never given, isn't used" {

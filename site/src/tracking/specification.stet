@@ -12,20 +12,11 @@ import ./heading_numbers
 import ./matching { Rulings }
 import ./register { Entry, Register }
 import ./requirements { Requirement }
+import ./drafts { Draft, found_in, has_loose }
+import ./pending { is_pending, pending_ids }
 
 const longest_title = 60
 const heading_marks = ascii_set("# \t\r")
-
-pub data Draft is Json {
-  text: Text,
-  choices: Choices = Map(),
-  rulings: Rulings = Map(),
-  attachments: List<Attachment> = [],
-  // The requirements of the edition that it was, if that was taken back, and whether a match has
-  // been overruled since.
-  taken_back: List<Numbered> = [],
-  is_overruled: Bool = false,
-}
 
 pub type Specification {
   pub title: Text = "",
@@ -46,7 +37,7 @@ pub type Specification {
   claim every method except [set_draft] {
     if agrees(old @issued, old @identifiers.entries) {
       every id, was in old @identifiers.entries {
-        if was.is_retired and is_pending(@draft, @issued, id) {
+        if was.is_out_of_force and is_pending(@draft, @issued, id) {
           is_pending(old @draft, old @issued, id)
         }
       }
@@ -65,24 +56,6 @@ pub type Specification {
   claim every method except [detach, point, discard_draft, set_draft] {
     keeps_attachments(attached_in(old @draft, old @issued), attached_in(@draft, @issued))
   }
-
-// An identifier that only a taken-back edition had is neither in force nor retired while its draft
-// stands. One that an earlier edition had retired goes back to being so.
-spec fn is_pending(draft: read Draft?, issued: [Edition], id: Int) -> Bool {
-  it = draft else return false
-  it.taken_back.any(item => item.id == id) and every edition in issued {
-    every item in edition.items { item.id != id }
-  }
-}
-
-fn pending_ids(draft: read Draft?, issued: [Edition]) -> Set<Int> {
-  claim every id: Int { result.has(id) == is_pending(draft, issued, id) }
-
-  it = draft else return Set()
-  if it.taken_back.is_empty() { return Set() }
-  given = Set.of(issued.flat_map(edition => edition.ids()))
-  Set.of(it.taken_back.map(item => item.id).filter(id => not given.has(id)))
-}
 
 // The attachments that the next edition would have.
 spec fn attached_in(draft: read Draft?, issued: [Edition]) -> [Attachment] {
@@ -103,12 +76,15 @@ spec fn keeps_all_but(gone: Attachment, before: [Attachment], after: [Attachment
 
 // The identifiers in force are just those of the last edition, and stand for the same requirements.
 spec fn agrees(issued: [Edition], entries: [Entry]) -> Bool {
-  last = issued.last() else return every entry in entries { entry.is_retired }
+  last = issued.last() else return every entry in entries { entry.is_out_of_force }
   shows_in_force(last.items, entries)
 }
 
 spec fn shows_in_force(items: [Numbered], entries: [Entry]) -> Bool {
-  are_listed = every id, entry in entries { entry.is_retired or items.any(item => item.id == id) }
+  are_listed = every id, entry in entries {
+    entry.is_out_of_force or items.any(item => item.id == id)
+  }
+
   are_listed and every n, item in items {
     entries.get(item.id) == Entry { requirement: item.requirement }
       and every earlier in 0..n { items[earlier].id != item.id }
@@ -188,7 +164,7 @@ fn fits_register(items: [Numbered], entries: [Entry]) -> Bool {
     seen.add(item.id)
   }
 
-  every id, entry in entries { entry.is_retired or seen.has(id) }
+  every id, entry in entries { entry.is_out_of_force or seen.has(id) }
 }
 
 // The draft, or else one that would change nothing.
@@ -350,7 +326,7 @@ pub fn Specification.take_back(edit self) {
   // had.
   claim every id, was in old @identifiers.entries {
     now = @identifiers.entries[id]
-    if now.is_retired { now.requirement == was.requirement }
+    if now.is_out_of_force { now.requirement == was.requirement }
   }
 
   // The draft meets what `issue` asks, to give it the same identifiers again.
@@ -459,23 +435,12 @@ fn with_in_force(take identifiers: Register, items: [Numbered]) -> Register? {
     shows_in_force(items, it.entries)
       and register.keeps_retired(old identifiers.entries, it.entries, Set())
       and every id, was in old identifiers.entries {
-        if it.entries[id].is_retired { it.entries[id].requirement == was.requirement }
+        if it.entries[id].is_out_of_force { it.entries[id].requirement == was.requirement }
       }
   }
 
   ids = identifiers.issue(items.map(item => item.requirement), items.map(item => some(item.id)))
   if ids == items.map(item => item.id) { identifiers } else { none }
-}
-
-fn has_loose(draft: Draft) -> Bool {
-  if draft.attachments.is_empty() { return false }
-  rows = text_rows.read(draft.text)
-  draft.attachments.any(it => it.link_in(rows) is none)
-}
-
-fn found_in(draft: Draft) -> List<Requirement> {
-  (findings, rows) = (analysis.analyze(draft.text, draft.choices), text_rows.read(draft.text))
-  requirements.gather(draft.text, findings, rows, attachments.governing(draft.attachments, rows))
 }
 
 spec fn is_edition_of(edition: Edition, draft: Draft) -> Bool {
