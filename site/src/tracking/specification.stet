@@ -14,6 +14,10 @@ import ./register { Entry, Register }
 import ./requirements { Requirement }
 import ./drafts { Draft, found_in, has_loose }
 import ./pending { is_pending, pending_ids }
+import ./numbering {
+  agrees, can_be_put_in_force, fits_register, is_allowed_numbering, keeps_identifiers,
+  keeps_its_identifiers, needs_no_matching, number, with_in_force,
+}
 
 const longest_title = 60
 const heading_marks = ascii_set("# \t\r")
@@ -74,23 +78,6 @@ spec fn keeps_all_but(gone: Attachment, before: [Attachment], after: [Attachment
   after.size >= before.size - 1 and every was in before { was == gone or after.has(was) }
 }
 
-// The identifiers in force are just those of the last edition, and stand for the same requirements.
-spec fn agrees(issued: [Edition], entries: [Entry]) -> Bool {
-  last = issued.last() else return every entry in entries { entry.is_out_of_force }
-  shows_in_force(last.items, entries)
-}
-
-spec fn shows_in_force(items: [Numbered], entries: [Entry]) -> Bool {
-  are_listed = every id, entry in entries {
-    entry.is_out_of_force or items.any(item => item.id == id)
-  }
-
-  are_listed and every n, item in items {
-    entries.get(item.id) == Entry { requirement: item.requirement }
-      and every earlier in 0..n { items[earlier].id != item.id }
-  }
-}
-
 pub Specification is Json {
   is_saved = true
   version = 2
@@ -146,25 +133,6 @@ pub fn from_backup(text: Str) -> Specification? {
   }
 
   if restored.working_draft().text.is_blank() { none } else { restored }
-}
-
-fn fits_register(items: [Numbered], entries: [Entry]) -> Bool {
-  claim if result { shows_in_force(items, entries) }
-
-  var seen = Set<Int>()
-  for n, item in items {
-    invariant every id: Int {
-      seen.has(id) == any done in items[..n] { done.id == id }
-    }
-
-    if seen.has(item.id) or entries.get(item.id) != (Entry { requirement: item.requirement }) {
-      return false
-    }
-
-    seen.add(item.id)
-  }
-
-  every id, entry in entries { entry.is_out_of_force or seen.has(id) }
 }
 
 // The draft, or else one that would change nothing.
@@ -287,7 +255,7 @@ pub fn Specification.issue(edit self) {
   // A draft that was taken back, and is untouched, gets the identifiers that it had.
   claim if old @draft is some(it)
       and not has_loose(it)
-      and can_be_as_before(it, old @identifiers.entries) {
+      and gets_its_ids_again(it, old @identifiers.entries) {
     @issued.size == old @issued.size + 1
       and @issued.last() is some(edition)
       and edition.items == it.taken_back
@@ -310,7 +278,7 @@ pub fn Specification.take_back(edit self) {
   claim if old @draft is not none { identical(self, old self) }
   claim if (old @issued).size > 0
       and not old @has_more_to_issue(found_in(@as_issued()))
-      and can_have_back(items_before(old @issued), old @identifiers.entries) {
+      and can_be_put_in_force(items_before(old @issued), old @identifiers.entries) {
     @issued.size == old @issued.size - 1
   }
 
@@ -332,15 +300,15 @@ pub fn Specification.take_back(edit self) {
   // The draft meets what `issue` asks, to give it the same identifiers again.
   claim if @issued.size != old @issued.size
       and agrees(old @issued, old @identifiers.entries)
-      and follows_rules(old @issued) {
-    @draft is some(draft) and can_be_as_before(draft, @identifiers.entries)
+      and newest_kept_identifiers(old @issued) {
+    @draft is some(draft) and gets_its_ids_again(draft, @identifiers.entries)
   }
 
   last = copy @issued.last() else return
   if @has_more_to_issue(found_in(@as_issued())) { return }
   @identifiers = with_in_force(copy @identifiers, items_before(@issued)) else return
-  prove if agrees(old @issued, old @identifiers.entries) and follows_rules(@issued) {
-    keeps_rules(@identifiers.entries, last.items)
+  prove if agrees(old @issued, old @identifiers.entries) and newest_kept_identifiers(@issued) {
+    is_allowed_numbering(@identifiers.entries, last.items)
   } by {
     keeps_its_identifiers(items_before(@issued), last.items, @identifiers.entries)
   }
@@ -355,28 +323,16 @@ pub fn Specification.take_back(edit self) {
 // The requirements of the edition before the newest.
 fn items_before(issued: [Edition]) -> List<Numbered> { issued.get(issued.size - 2)?.items else [] }
 
-spec fn can_have_back(items: [Numbered], entries: [Entry]) -> Bool {
-  register.can_give(entries, items.map(item => item.requirement), items.map(item => some(item.id)))
-}
-
-proof fn keeps_its_identifiers(before: [Numbered], after: [Numbered], entries: [Entry]) {
-  claim if shows_in_force(before, entries) and keeps_identifiers(before, after) {
-    matching.keeps_unchanged(
-      entries,
-      after.map(item => item.requirement),
-      after.map(item => some(item.id)),
-    )
-  }
-}
-
 // The newest edition left each unchanged requirement its identifier, as `issue` always does.
-spec fn follows_rules(issued: [Edition]) -> Bool {
+spec fn newest_kept_identifiers(issued: [Edition]) -> Bool {
   keeps_identifiers(items_before(issued), issued.last()?.items else [])
 }
 
-spec fn can_be_as_before(draft: Draft, entries: [Entry]) -> Bool {
+// Issuing this draft would give each requirement the identifier that it had when it was taken back.
+spec fn gets_its_ids_again(draft: Draft, entries: [Entry]) -> Bool {
   opaque
-  is_untouched(entries, draft, found_in(draft)) and can_have_back(draft.taken_back, entries)
+  needs_no_matching(entries, draft, found_in(draft))
+    and can_be_put_in_force(draft.taken_back, entries)
 }
 
 spec fn is_draft_of(draft: Draft, edition: Edition) -> Bool {
@@ -404,7 +360,8 @@ pub fn is_issued_again(before: Specification) -> ProofOnly<Bool> {
 
   is_renamed = not taken.renamings(taken.working_draft().taken_back).is_empty()
   proof_only(
-    if agrees(before.issued, before.identifiers.entries) and follows_rules(before.issued) {
+    if agrees(before.issued, before.identifiers.entries)
+        and newest_kept_identifiers(before.issued) {
       again.issued.size == before.issued.size
         and again.issued.last() is some(it)
         and it.text == last.text
@@ -427,22 +384,6 @@ fn rulings_behind(edition: Edition, earlier: [Edition], entries: [Entry]) -> Rul
   matching.rulings_behind(entries.first_items(used), found, edition.ids())
 }
 
-// Every other identifier goes out of force and isn't freed, since it may have been exported or
-// tested.
-fn with_in_force(take identifiers: Register, items: [Numbered]) -> Register? {
-  claim if can_have_back(items, old identifiers.entries) { result is not none }
-  claim if result is some(it) {
-    shows_in_force(items, it.entries)
-      and register.keeps_retired(old identifiers.entries, it.entries, Set())
-      and every id, was in old identifiers.entries {
-        if it.entries[id].is_out_of_force { it.entries[id].requirement == was.requirement }
-      }
-  }
-
-  ids = identifiers.issue(items.map(item => item.requirement), items.map(item => some(item.id)))
-  if ids == items.map(item => item.id) { identifiers } else { none }
-}
-
 spec fn is_edition_of(edition: Edition, draft: Draft) -> Bool {
   (findings, rows) = (analysis.analyze(draft.text, draft.choices), text_rows.read(draft.text))
   governing = attachments.governing(draft.attachments, rows)
@@ -450,23 +391,6 @@ spec fn is_edition_of(edition: Edition, draft: Draft) -> Bool {
   edition.text == draft.text
     and edition.attachments == draft.attachments
     and edition.items.map(item => item.requirement) == found
-}
-
-// A requirement with the same wording under the same heading keeps its identifier. If a heading has
-// that wording twice, in either edition, the twins may change places.
-pub spec fn keeps_identifiers(before: [Numbered], after: [Numbered]) -> Bool {
-  every was in before {
-    every now in after {
-      if are_alike(was, now) {
-        before.any(twin => twin.id == now.id and are_alike(twin, now))
-          or after.any(twin => twin.id == was.id and are_alike(twin, was))
-      }
-    }
-  }
-}
-
-spec fn are_alike(a: Numbered, b: Numbered) -> Bool {
-  a.requirement.wording == b.requirement.wording and a.requirement.section == b.requirement.section
 }
 
 // `found` has the working draft's requirements. If a later version of the page reads the issued
@@ -491,72 +415,4 @@ pub fn Specification.newest(self, found: [Requirement]) -> Edition {
   if not @has_more_to_issue(found) { return @issued.last() else Edition {} }
   var scratch = copy @identifiers
   number(edit scratch, @working_draft(), pending_ids(@draft, @issued), found)
-}
-
-fn number(
-  edit identifiers: Register,
-  draft: Draft,
-  pending: Set<Int>,
-  found: [Requirement],
-) -> Edition {
-  claim result.text == draft.text and result.attachments == draft.attachments
-  claim result.items.size == found.size
-  claim every n, item in result.items { item.requirement == found[n] }
-  claim shows_in_force(result.items, identifiers.entries)
-  claim register.keeps_retired(old identifiers.entries, identifiers.entries, pending)
-  claim matching.keeps_unchanged(
-    old identifiers.entries,
-    found,
-    result.items.map(item => some(item.id)),
-  )
-
-  claim if is_untouched(old identifiers.entries, draft, found)
-      and can_have_back(draft.taken_back, old identifiers.entries) {
-    result.items == draft.taken_back
-  }
-
-  proposed = ids_as_before(identifiers.entries, draft, found) else matching.propose(
-    identifiers.entries,
-    found,
-    draft.rulings,
-    corrected: matching.corrections(
-      identifiers.entries, draft.taken_back, pending, found, draft.rulings,
-    ),
-  )
-  ids = identifiers.issue(found, proposed, pending: pending)
-  items = List.filled_by(found.size, n => Numbered { id: ids[n], requirement: found[n] })
-  Edition {
-    text: draft.text,
-    choices: draft.choices,
-    rulings: draft.rulings,
-    attachments: draft.attachments,
-    items,
-  }
-}
-
-// An edition that was taken back and has the same requirements isn't matched afresh, which could
-// swap twins. But even that can't take an identifier from a requirement that hasn't changed.
-fn ids_as_before(entries: [Entry], draft: Draft, found: [Requirement]) -> List<Int?>? {
-  claim (result is not none) == is_untouched(entries, draft, found)
-  claim if result is some(ids) {
-    ids == draft.taken_back.map(item => some(item.id))
-      and matching.is_one_each(ids)
-      and matching.keeps_unchanged(entries, found, ids)
-  }
-
-  if draft.is_overruled or draft.taken_back.map(item => item.requirement) != found { return none }
-  ids = draft.taken_back.map(item => some(item.id))
-  if matching.is_sound(entries, found, ids) { ids } else { none }
-}
-
-spec fn is_untouched(entries: [Entry], draft: Draft, found: [Requirement]) -> Bool {
-  not draft.is_overruled
-    and draft.taken_back.map(item => item.requirement) == found
-    and keeps_rules(entries, draft.taken_back)
-}
-
-spec fn keeps_rules(entries: [Entry], items: [Numbered]) -> Bool {
-  ids = items.map(item => some(item.id))
-  matching.is_one_each(ids)
-    and matching.keeps_unchanged(entries, items.map(item => item.requirement), ids)
 }
