@@ -3,10 +3,10 @@
 // few. In these comments, a "/" is a line break.
 import ./blocks { Block, with_marker }
 import ./cues { awaits_word, ends_in_word, mentions_duty, opens_sentence }
+import ./headings { heads_next, is_short_heading, looks_like_heading }
 import ./lexicon
 import ./lines { Line }
 import ./words { Word, lower_at }
-import ./headings { heads_next, is_short_heading, looks_like_heading }
 
 // Whether what looks like a line's marker is one of its words. `previous` has the line before.
 pub fn starts_line(source: Str, previous: Block, all: [Line], at: Int) -> Bool {

@@ -3,11 +3,11 @@
 import ./blocks { Block, with_marker }
 import ./cues { awaits_word, is_order, mentions_duty, opens_sentence }
 import ./headings { heads_next, looks_like_heading }
-import ./wrapping
 import ./lexicon
 import ./lines { Line, Style }
 import ./roles
 import ./words { Word, lower_at }
+import ./wrapping
 
 // Whether a line with no bullet is an item. The last of `before` has the line before it.
 pub fn is_unmarked_item(before: [Block], all: [Line], at: Int) -> Bool {

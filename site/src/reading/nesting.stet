@@ -1,11 +1,11 @@
 // Works out how many lists each block is inside, from the markers, the indents and the lead-ins.
 import ./blocks { Block }
 import ./cues { awaits_word }
+import ./headings { looks_like_heading }
 import ./lexicon
 import ./lines
 import ./roles
 import ./words { lower_at }
-import ./headings { looks_like_heading }
 
 pub fn nest(edit blocks: [Block]) {
   bonds = bonds_of_bullets(blocks)

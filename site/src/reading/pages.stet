@@ -1,7 +1,7 @@
 // Finds the page numbers and running headers that text from a PDF has wherever a page ended, even
 // in the middle of a sentence.
-import ./lines
 import ./cues
+import ./lines
 import ./quoting
 import ./roles
 import ./words { Word, has_role }

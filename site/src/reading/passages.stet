@@ -2,14 +2,14 @@
 // and any sentences that qualify it. A requirement never takes words from two passages.
 import ./abbreviations
 import ./blocks { Block }
+import ./cues
+import ./layout
 import ./lines
 import ./quotations
 import ./quoting
 import ./roles
 import ./span { Span }
 import ./words { Word, has_role, lower_at }
-import ./cues
-import ./layout
 
 // `marker` is the number or the bullet that the customer gave it, if any, and `label` is its text.
 pub data Passage {

@@ -2,9 +2,9 @@
 import json { Json }
 import ./abbreviations
 import ./conditions
+import ./lexicon
 import ./limits
 import ./words { Role, Word, has_phrase_at, lower_at }
-import ./lexicon
 
 // How firmly a requirement binds, from the firmest down.
 pub table Force | label: Str {

@@ -1,13 +1,13 @@
 // Finds each aside, which is a phrase between commas straight after a binding word, as in "shall,
 // by default, halt". Its words can be anything, so it's known by where the verb after it starts.
 import ../reading/lexicon
+import ../reading/phrases
 import ../reading/roles
 import ../reading/span { Span }
 import ../reading/words { Word, has_phrase_at, lower_at }
 import ./guarantees
 import ./pieces { Piece }
 import ./verbs
-import ../reading/phrases
 
 // `leads_in` says whether a list follows the sentence.
 pub fn mark(edit sentence: [Word], leads_in: Bool) {

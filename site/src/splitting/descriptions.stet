@@ -2,6 +2,7 @@
 // in "buses, including CAN". It ends where an example would, and is kept whole in the same way.
 import ../reading/lexicon
 import ../reading/limits { limit_at }
+import ../reading/phrases { after_description_opening, after_preposition }
 import ../reading/span { Span }
 import ../reading/words { Word, has_phrase_at, lower_at }
 import ./clauses
@@ -10,7 +11,6 @@ import ./examples { Unclear }
 import ./guarantees
 import ./pieces { Piece, Proposal }
 import ./verbs
-import ../reading/phrases { after_description_opening, after_preposition }
 
 // The sentence's asides, openers and examples have to be marked already.
 pub fn mark(edit sentence: [Word]) {

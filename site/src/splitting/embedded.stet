@@ -2,11 +2,11 @@
 // clause of its own, as in "log the time and the cause that the host shall read".
 import ../reading/conditions
 import ../reading/lexicon
+import ../reading/phrases { after_leading_adverbs, opens_phrase_before_subject, starts_noun }
 import ../reading/span { Span }
 import ../reading/words { Word, lower_at }
 import ./pieces { Piece }
 import ./verbs
-import ../reading/phrases { after_leading_adverbs, opens_phrase_before_subject, starts_noun }
 
 // `link` is where its clause would start, and `previous` is the binding word before it, if any.
 pub fn may_be(piece: Piece, previous: Int, link: Span, binding: Int) -> Bool {

@@ -3,6 +3,7 @@
 // Once its start is found, a description is treated as an example here too.
 import ../reading/conditions
 import ../reading/lexicon
+import ../reading/phrases { after_description_opening, after_example_opening }
 import ../reading/span { Span }
 import ../reading/words { Part, Word, has_role, lower_at }
 import ./descriptions
@@ -11,7 +12,6 @@ import ./forks { Fork }
 import ./guarantees
 import ./pieces { Piece, Proposal }
 import ./verbs
-import ../reading/phrases { after_description_opening, after_example_opening }
 
 // Proposes a split as if the examples weren't there. Each then goes with the word before it.
 pub fn propose_around(piece: Piece, propose: fn(Piece) -> Proposal?) -> Proposal? {

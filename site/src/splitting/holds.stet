@@ -1,5 +1,6 @@
 // A fork can keep every word and still change the sense, as when "one of the following" is repeated
 // for each item. These are the wordings that are known to do that.
+import ../reading/cues
 import ../reading/lexicon
 import ../reading/limits
 import ../reading/words { Word, has_phrase_at, has_role, lower_at }
@@ -9,7 +10,6 @@ import ./forks { Fork, Hold }
 import ./openers
 import ./pieces { Piece }
 import ./verbs
-import ../reading/cues
 
 pub fn check(piece: Piece, fork: Fork) fails Hold {
   head = piece.words[..fork.head]

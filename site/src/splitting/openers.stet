@@ -1,6 +1,9 @@
 // Finds each opener, which is a phrase between commas that opens what comes after "and" or "but",
 // as in "and, by default, halt". Whatever its words are, it's treated as a condition.
 import ../reading/lexicon
+import ../reading/phrases {
+  after_common_adverbs, after_example_opening, opens_phrase_between_commas,
+}
 import ../reading/span { Span }
 import ../reading/words { Word, has_role, lower_at }
 import ./asides
@@ -9,9 +12,6 @@ import ./forks { Fork }
 import ./guarantees
 import ./pieces { Piece }
 import ./verbs
-import ../reading/phrases {
-  after_common_adverbs, after_example_opening, opens_phrase_between_commas,
-}
 
 // The sentence's asides have to be marked already.
 pub fn mark(edit sentence: [Word]) {

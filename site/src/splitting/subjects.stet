@@ -3,6 +3,9 @@
 import ../reading/conditions
 import ../reading/lexicon
 import ../reading/limits
+import ../reading/phrases {
+  after_leading_adverbs, may_follow_phrase, opens_phrase_before_subject, starts_noun,
+}
 import ../reading/span { Span }
 import ../reading/words { Word, lower_at }
 import ./clauses
@@ -10,9 +13,6 @@ import ./embedded
 import ./guarantees
 import ./pieces { Piece }
 import ./verbs
-import ../reading/phrases {
-  after_leading_adverbs, may_follow_phrase, opens_phrase_before_subject, starts_noun,
-}
 
 // A front with no subject is marked as an opener, so that it's kept as it would be between commas.
 // The sentence's other parts have to be marked already. `is_bound` says whether it's an item under

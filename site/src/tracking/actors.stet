@@ -1,10 +1,10 @@
 // Tells whether a rewording can be about the same thing as before, by the subjects of the two. It
 // goes by wordings, since those are all that's saved of an earlier edition.
 import ../reading/lexicon
+import ../reading/phrases
 import ../reading/roles
 import ../reading/span { Span }
 import ../reading/words { Word, lower_at }
-import ../reading/phrases
 
 // The subjects of the last edition, and of the new one.
 pub data Cast { before: Set<Text?>, after: Set<Text?> }

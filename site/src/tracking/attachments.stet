@@ -168,6 +168,15 @@ pub spec fn have_same_words(a: Attachment, b: Attachment) -> Bool {
   a.context.words == b.context.words and a.target.words == b.target.words
 }
 
+pub spec fn keeps_attachments(before: [Attachment], after: [Attachment]) -> Bool {
+  after.size >= before.size and every was in before { after.any(now => have_same_words(was, now)) }
+}
+
+// Every one is still there, other than a single one like `gone`.
+pub spec fn keeps_all_but(gone: Attachment, before: [Attachment], after: [Attachment]) -> Bool {
+  after.size >= before.size - 1 and every was in before { was == gone or after.has(was) }
+}
+
 // A row is followed if it occurs just once in each text, with the same words under the same
 // headings, and is otherwise lost.
 spec fn is_carried(was: End, now: End, before: [TextRow], after: [TextRow]) -> Bool {

@@ -5,7 +5,7 @@ import ../analysis
 import ../reading/text_rows
 import ../splitting/breakdown { Choices }
 import ./attachments { Attachment }
-import ./editions { Numbered }
+import ./editions { Edition, Numbered }
 import ./matching { Rulings }
 import ./requirements { Requirement }
 
@@ -31,4 +31,11 @@ pub fn has_loose(draft: Draft) -> Bool {
 pub fn found_in(draft: Draft) -> List<Requirement> {
   (findings, rows) = (analysis.analyze(draft.text, draft.choices), text_rows.read(draft.text))
   requirements.gather(draft.text, findings, rows, attachments.governing(draft.attachments, rows))
+}
+
+// The attachments that the next edition would have.
+pub spec fn attached_in(draft: read Draft?, issued: [Edition]) -> [Attachment] {
+  if draft is some(it) { return it.attachments }
+  last = issued.last() else return []
+  last.attachments
 }
