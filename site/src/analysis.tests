@@ -1,8 +1,8 @@
-import ./reading/quoting
+import ./reading/spelling
 import ./samples/samples
 
 fn wordings(finding: Finding) -> List<Text> {
-  finding.pieces.map(piece => quoting.sentence(samples.first, piece.words))
+  finding.pieces.map(piece => spelling.sentence(samples.first, piece.words))
 }
 
 test "one sentence of the sample hides five obligations" {

@@ -1,6 +1,6 @@
 // Works out how to color a passage and its requirements, and which source words to light up.
 import ./analysis { Finding }
-import ./reading/quoting { Quoted }
+import ./reading/spelling { Spelled }
 import ./reading/text_rows
 import ./reading/timing { Vague }
 import ./reading/words { Word }
@@ -50,8 +50,8 @@ pub fn source_lines(
 ) -> List<Line> {
   all = finding.passage.words
   var lines = List<Line>()
-  for at, quoted in quoting.quote(source, all) {
-    word = quoted.word
+  for at, spelled in spelling.spell(source, all) {
+    word = spelled.word
     if word.role == :marker or lines.last()?.depth != word.depth {
       lines.push(Line { depth: word.depth, runs: [] })
     }
@@ -63,7 +63,7 @@ pub fn source_lines(
     }
 
     if share == :apart and governs and not text_rows.is_clause_number(word) { share = :governing }
-    add_word(edit lines[lines.size - 1].runs, quoted, ink_of(all, at, finding.vague), share)
+    add_word(edit lines[lines.size - 1].runs, spelled, ink_of(all, at, finding.vague), share)
   }
 
   lines
@@ -72,10 +72,10 @@ pub fn source_lines(
 pub fn wording_runs(source: Str, piece: Piece) -> List<Run> {
   vague = timing.find_vague(piece.words)
   var runs = List<Run>()
-  for at, quoted in quoting.quote_as_sentence(source, piece.words) {
+  for at, spelled in spelling.spell_as_sentence(source, piece.words) {
     add_word(
       edit runs,
-      quoted,
+      spelled,
       ink_of(piece.words, at, vague),
       if piece.own.has(at) { :own } else { :inherited },
     )
@@ -103,8 +103,8 @@ fn ink_of(all: [Word], at: Int, vague: [Vague]) -> Ink {
   }
 }
 
-fn add_word(edit runs: List<Run>, quoted: Quoted, ink: Ink, share: Share) {
-  if quoted.follows_space and runs.last() is some(last) {
+fn add_word(edit runs: List<Run>, spelled: Spelled, ink: Ink, share: Share) {
+  if spelled.follows_space and runs.last() is some(last) {
     space = Run {
       text: " ",
       ink: if last.ink == ink { ink } else { :plain },
@@ -114,7 +114,7 @@ fn add_word(edit runs: List<Run>, quoted: Quoted, ink: Ink, share: Share) {
     add_run(edit runs, space)
   }
 
-  add_run(edit runs, Run { text: quoted.text, ink, share })
+  add_run(edit runs, Run { text: spelled.text, ink, share })
 }
 
 fn add_run(edit runs: List<Run>, run: Run) {

@@ -43,7 +43,7 @@ fn start_block(before: [Block], all: [Line], at: Int) -> Block? {
   previous = before.last()
     else return if figures.is_likely_marker(marked) { marked } else { without_marker(line) }
 
-  if line.words[0].is_quoted or figures.starts_with_minus(previous, all, at) { return none }
+  if line.words[0].is_in_quotation or figures.starts_with_minus(previous, all, at) { return none }
   if items.follows_list(previous, line, all.get(at + 1)) { return without_marker(line) }
   if items.is_lone_conjunction(line) { return none }
   is_mid_sentence = wrapping.is_in_mid_sentence(previous, line)

@@ -1,6 +1,6 @@
 // Works out which headings a passage is under, from their numbers or their Markdown levels.
 import ./passages { Passage }
-import ./quoting
+import ./spelling
 
 // `at` is its position among the passages. `number` is "2.1." for "2.1 Timing", and is empty if the
 // heading has none.
@@ -32,7 +32,7 @@ pub fn sections(source: Str, all: [Passage]) -> List<Text> {
 
   // A document's title is left out, since it often names the edition.
   has_title = all.count(passage => passage.level == 1) == 1
-  names = all.map(it => if it.is_heading { quoting.plain_text(source, it.words) } else { "" })
+  names = all.map(it => if it.is_heading { spelling.plain_text(source, it.words) } else { "" })
   headings(all).map(above => {
     named = above.filter(at => at == above.last() or not (has_title and all[at].level == 1))
     named.map(at => names[at]).join(" › ")

@@ -2,8 +2,8 @@
 // in the middle of a sentence.
 import ./cues
 import ./lines
-import ./quoting
 import ./roles
+import ./spelling
 import ./words { Word, has_role }
 
 // Whether each line is one of them. A blank line has no words.
@@ -29,7 +29,7 @@ fn count_neighbors(source: Str, all: [List<Word>]) -> Map<Text, Int> {
   for n, at in filled {
     if not is_page_number(all[at]) { continue }
     neighbors = [n + 1, n - 1].filter_map(it => filled.get(it)).filter(it => not counted.has(it))
-    for text, line in Map.of(neighbors, it => (quoting.plain_text(source, all[it]), it)) {
+    for text, line in Map.of(neighbors, it => (spelling.plain_text(source, all[it]), it)) {
       counts.get_or_insert(text, 0) += 1
       counted.add(line)
     }
@@ -39,7 +39,10 @@ fn count_neighbors(source: Str, all: [List<Word>]) -> Map<Text, Int> {
 }
 
 fn is_header(source: Str, line: [Word], counts: Map<Text, Int>) -> Bool {
-  if counts.is_empty() or (counts.get(quoting.plain_text(source, line)) else 0) < 2 { return false }
+  if counts.is_empty() or (counts.get(spelling.plain_text(source, line)) else 0) < 2 {
+    return false
+  }
+
   marker = lines.marker_of(source, line, "")
   rest = roles.assigned(line.filter(word => word.span.from >= (marker?.word.span.to else 0)))
   is_item = marker?.style is some(:bullet(_) | :letter(_) | :roman | :number(_))

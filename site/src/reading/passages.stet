@@ -6,9 +6,9 @@ import ./cues
 import ./layout
 import ./lines
 import ./quotations
-import ./quoting
 import ./roles
 import ./span { Span }
+import ./spelling
 import ./words { Word, has_role, lower_at }
 
 // `marker` is the number or the bullet that the customer gave it, if any, and `label` is its text.
@@ -30,7 +30,7 @@ pub fn read(source: Str) -> List<Passage> {
     }
 
     marker = marker_words(block)
-    label = quoting.plain_text(source, marker)
+    label = spelling.plain_text(source, marker)
     for i, sentence in sentences(block) {
       is_apart = i == 0 and block.ends_flat_list and sentence[0].role != :binding
       if edit passages.last() is some(last)
@@ -55,7 +55,7 @@ pub fn read(source: Str) -> List<Passage> {
 fn heading_of(source: Str, block: Block) -> Passage {
   level = block.words.find_where(word => word.lower != "#") else 0
   var title = block.words.filter(word => word.lower != "#"), marker = marker_words(block)
-  text = quoting.plain_text(source, title)
+  text = spelling.plain_text(source, title)
   if level > 0 and marker.is_empty() and lines.heading_number(text) is some(number) {
     span = Span { from: title[0].span.from, to: title[0].span.from + number.size }
     marker = [Word { ..words.word_at(source, span), role: :marker }]
@@ -63,7 +63,7 @@ fn heading_of(source: Str, block: Block) -> Passage {
   }
 
   Passage {
-    label: quoting.plain_text(source, marker),
+    label: spelling.plain_text(source, marker),
     marker,
     words: title,
     is_heading: true,
@@ -115,7 +115,7 @@ fn sentences(block: Block) -> List<List<Word>> {
 }
 
 fn starts_sentence(all: [Word], at: Int) -> Bool {
-  if all[at].span.from == all[at - 1].span.to or all[at].is_quoted { return false }
+  if all[at].span.from == all[at - 1].span.to or all[at].is_in_quotation { return false }
   stop = if quotations.is_closing(all[at - 1].lower) { at - 2 } else { at - 1 }
   first = if all[at].lower is "(" | "\"" | "“" { at + 1 } else { at }
   lower_at(all, stop) is "." | "!" | "?"
@@ -126,7 +126,7 @@ fn starts_sentence(all: [Word], at: Int) -> Bool {
 // An abbreviation such as "max." can end a sentence too, but only if both sides have a duty. "Etc."
 // and a quotation usually do end one, unless a condition or a negation still has no duty.
 fn runs_on(all: [Word], from: Int, at: Int) -> Bool {
-  ends_quotation = all[at - 1].is_quoted
+  ends_quotation = all[at - 1].is_in_quotation
   if not (ends_quotation or abbreviations.may_be_inside_sentence(all, at - 1)) { return false }
   before = roles.assigned(all[from..at])
   if not has_role(before, :binding) {

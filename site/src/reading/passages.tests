@@ -1,7 +1,7 @@
 import ./helpers { pick, placed, wrapped }
 
 fn texts(source: Str) -> List<Text> {
-  read(source).map(passage => quoting.plain_text(source, passage.words))
+  read(source).map(passage => spelling.plain_text(source, passage.words))
 }
 
 test "a paragraph is cut into sentences" {

@@ -20,7 +20,7 @@ fn mark_paragraph(edit paragraph: [Line]) {
   for edit line in paragraph {
     for edit word in line.words {
       if found.get(next) is some(span) and span.to <= word.span.from { next += 1 }
-      word.is_quoted = found.get(next)?.has(word.span.from) == true
+      word.is_in_quotation = found.get(next)?.has(word.span.from) == true
     }
   }
 }

@@ -87,7 +87,7 @@ fn role_at(sentence: [Word], at: Int) -> Role {
   if offers_alternative(sentence, at) { return :alternative }
   match lower_at(sentence, at) {
     "shall" | "must" | "should" | "shan't" | "mustn't" | "shouldn't" => {
-      if is_quoted(sentence, at) { :plain } else { :binding }
+      if is_only_mentioned(sentence, at) { :plain } else { :binding }
     }
     "not" | "no" | "never" | "neither" | "nor" | "none" | "nothing" | "cannot" => :negation
     "unable" | "forbidden" | "prohibited" => :negation
@@ -98,25 +98,26 @@ fn role_at(sentence: [Word], at: Int) -> Role {
   }
 }
 
-const rulings: List<Text> = [
+// "Is" and "are" bind before these, as in "logging is mandatory".
+const binding_after_is: List<Text> = [
   "to be", "mandatory", "forbidden", "prohibited", "not allowed", "not permitted",
 ]
 
 pub fn binds_mildly(sentence: [Word], at: Int) -> Bool {
   (before, after) = (lower_at(sentence, at - 1), lower_at(sentence, at + 1))
-  if lexicon.is_relative(before) or is_quoted(sentence, at) { return false }
+  if lexicon.is_relative(before) or is_only_mentioned(sentence, at) { return false }
   match lower_at(sentence, at) {
     "will" | "won't" => before != "at"
     "may" => before is not "in" | "of" | "by" and not (sentence.get(at + 1)?.is_number() else false)
     "required" => before is "is" | "are" and after is "to" | "that"
     "has" | "have" | "needs" | "need" | "ought" => after == "to" and before != "not"
-    "is" | "are" => rulings.any(phrase => has_phrase_at(sentence, at + 1, phrase))
+    "is" | "are" => binding_after_is.any(phrase => has_phrase_at(sentence, at + 1, phrase))
     else => false
   }
 }
 
 // A specification often explains the word "shall" before it uses it.
-fn is_quoted(sentence: [Word], at: Int) -> Bool {
+fn is_only_mentioned(sentence: [Word], at: Int) -> Bool {
   lower_at(sentence, at - 1) is "\"" | "“" | "'" | "‘"
     and lower_at(sentence, at + 1) is "\"" | "”" | "'" | "’"
 }

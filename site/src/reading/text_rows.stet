@@ -1,9 +1,9 @@
 // A text's passages as rows that can be attached to each other. No switch has any effect on them.
 import ./outline
 import ./passages { Passage }
-import ./quoting
 import ./roles
 import ./span { Span }
+import ./spelling
 import ./words { Word, has_role }
 
 pub data TextRow {
@@ -33,7 +33,7 @@ pub fn read(source: Str) -> List<TextRow> {
 spec fn is_whole_of(source: Str, passage: Passage, row: TextRow) -> Bool {
   opaque
   chosen = passage.words.filter(word => not is_clause_number(word))
-  quoting.copies(source, chosen, row.words) and quoting.marks_exactly(source, chosen, row.spans)
+  spelling.copies(source, chosen, row.words) and spelling.marks_exactly(source, chosen, row.spans)
 }
 
 fn row_of(source: Str, passage: Passage, section: Str, headings: [Int]) -> TextRow {
@@ -42,8 +42,8 @@ fn row_of(source: Str, passage: Passage, section: Str, headings: [Int]) -> TextR
   chosen = passage.words.filter(word => not is_clause_number(word))
   binds = has_role(passage.words, :binding)
   TextRow {
-    words: quoting.one_line(source, chosen),
-    spans: quoting.spans(source, chosen),
+    words: spelling.one_line(source, chosen),
+    spans: spelling.spans(source, chosen),
     section,
     headings,
     is_heading: passage.is_heading,

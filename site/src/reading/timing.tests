@@ -1,9 +1,9 @@
-import ./quoting
+import ./spelling
 
 fn marked(source: Str) -> List<Text> {
   all = words.scan(source, Span { from: 0, to: source.size })
   find_vague(all)
-    .map(it => "{quoting.plain_text(source, all[it.at.from..it.at.to])}: {it.gap.name}")
+    .map(it => "{spelling.plain_text(source, all[it.at.from..it.at.to])}: {it.gap.name}")
 }
 
 test "each vague phrase is marked once, with what it leaves out" {

@@ -29,7 +29,7 @@ pub data Word {
   lower: Text,
   is_capitalized: Bool = false,
   // Whether it's in a quotation inside a sentence, or is the mark that closes that.
-  is_quoted: Bool = false,
+  is_in_quotation: Bool = false,
   role: Role = :plain,
   part: Part = :main,
   // Whether it's in the "by default," of "and, by default, halt", which an example can contain.

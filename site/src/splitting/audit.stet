@@ -165,7 +165,7 @@ fn needs_limit(all: [Word], places: [Int], at: Int, first_binding: Int) -> Bool 
 }
 
 fn binds_after(all: [Word], places: [Int], at: Int) -> Bool {
-  claim if result { guarantees.starts_afresh(all, places, at) }
+  claim if result { guarantees.has_binding_after(all, places, at) }
 
   places.any(
     place => place > at and all[place].role == :binding and all[place].item == all[at].item

@@ -1,7 +1,7 @@
 // Breaks a passage into single obligations, and records each split that was made, offered or
 // refused.
 import ../reading/abbreviations
-import ../reading/quoting
+import ../reading/spelling
 import ../reading/words { Word, has_role }
 import ./amounts
 import ./asides
@@ -81,7 +81,7 @@ fn with_parts(passage: [Word]) -> List<Word> {
 
   var all = passage.list(), from = 0
   for to in 1..=all.size {
-    if to < all.size and not starts_afresh(all, to) { continue }
+    if to < all.size and not starts_sentence_or_item(all, to) { continue }
     leads_in = to < all.size and all[to].depth > all[from].depth
     asides.mark(edit all[from..to], leads_in)
     openers.mark(edit all[from..to])
@@ -105,11 +105,11 @@ fn is_under_binding(all: [Word], at: Int) -> Bool {
 }
 
 // Whether a sentence, a bullet or a list's item starts at a position.
-fn starts_afresh(all: [Word], at: Int) -> Bool {
+fn starts_sentence_or_item(all: [Word], at: Int) -> Bool {
   (before, word) = (all[at - 1], all[at])
   follows_stop = before.lower == "."
     and before.role == :separator
-    and not (word.is_quoted or abbreviations.is_inside_sentence(all, at - 1))
+    and not (word.is_in_quotation or abbreviations.is_inside_sentence(all, at - 1))
   word.depth != before.depth
     or word.role == :marker
     or before.role == :marker
@@ -189,11 +189,11 @@ fn describe(source: Str, piece: Piece, proposal: Proposal) -> Split {
   trimmed = pieces.trim(ending, 0, ending.size)
   is_ordered = asides.speaks_of_order(asides.before(piece, fork.head) + openers.around(piece, fork))
   Split {
-    key: "{fork.kind.name}: {quoting.plain_text(source, piece.words)}",
+    key: "{fork.kind.name}: {spelling.plain_text(source, piece.words)}",
     kind: fork.kind,
     outcome: :not_made,
     doubt: if is_ordered and proposal.doubt != :amount { :order } else { proposal.doubt },
-    branches: fork.branches.map(branch => quoting.plain_text(source, piece.at(branch))),
-    shared_ending: quoting.plain_text(source, ending[trimmed.from..trimmed.to]),
+    branches: fork.branches.map(branch => spelling.plain_text(source, piece.at(branch))),
+    shared_ending: spelling.plain_text(source, ending[trimmed.from..trimmed.to]),
   }
 }

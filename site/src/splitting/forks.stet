@@ -129,17 +129,17 @@ fn loses_negation(all: [Word], fork: Fork, branch: Span) -> Bool {
     if at < branch.from and word.negates() { fork.keeps(branch, at) }
   }
 
-  not starts_afresh(all, fork, branch) and any at, word in all {
+  not is_own_clause(all, fork, branch) and any at, word in all {
     word.negates() and at < branch.from and not fork.keeps(branch, at)
   }
 }
 
 fn loses_opener(all: [Word], fork: Fork, branch: Span) -> Bool {
-  is_afresh = starts_afresh(all, fork, branch)
+  is_clause = is_own_clause(all, fork, branch)
   any at, word in all {
     word.is_in_opener
       and (parts_opener(all, fork, branch, at)
-        or not (fork.keeps(branch, at) or at >= branch.to or is_afresh))
+        or not (fork.keeps(branch, at) or at >= branch.to or is_clause))
   }
 }
 
@@ -152,7 +152,7 @@ fn parts_opener(all: [Word], fork: Fork, branch: Span, at: Int) -> Bool {
 fn loses_subject(all: [Word], fork: Fork, branch: Span) -> Bool {
   claim result or promises.keeps_subjects(all, fork, branch)
 
-  if not starts_afresh(all, fork, branch) { return true }
+  if not is_own_clause(all, fork, branch) { return true }
   takes_earlier = not names_subject(all, branch.from, branch.to)
     and fork.branches.any(
       other => other.from < branch.from and names_subject(all, other.from, other.to)
@@ -206,7 +206,7 @@ fn may_govern(all: [Word], fork: Fork, at: Int, branch: Span) -> Bool {
   is_up_front = opens_home
     or binds(all, at, min(home.to, all.size))
     or (fork.kind != :clauses and words.follows_link(all, at))
-  is_up_front or not (has_its_own or starts_afresh(all, fork, branch))
+  is_up_front or not (has_its_own or is_own_clause(all, fork, branch))
 }
 
 fn precedes_binding(all: [Word], fork: Fork, clause: Span, at: Int) -> Bool {
@@ -277,7 +277,7 @@ fn leads(all: [Word], fork: Fork, home: Span, at: Int) -> Bool {
 }
 
 // The "shall" of "notify the host, which shall wait" doesn't make a clause of it.
-fn starts_afresh(all: [Word], fork: Fork, branch: Span) -> Bool {
+fn is_own_clause(all: [Word], fork: Fork, branch: Span) -> Bool {
   fork.kind == :clauses and binds(all, branch.from, branch.to)
 }
 

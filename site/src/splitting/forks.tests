@@ -1,5 +1,5 @@
 import ../reading/passages
-import ../reading/quoting
+import ../reading/spelling
 
 // Divides a sentence whose branches are marked by square brackets.
 fn divided(marked: Str, kind: Kind = :verbs) -> List<Text> {
@@ -13,7 +13,7 @@ fn divided(marked: Str, kind: Kind = :verbs) -> List<Text> {
 
   head = words.find_role(all, :marker) else branches[0].from
   fork = Fork { kind, head, branches, tail: branches[branches.size - 1].to }
-  divide(all, fork).map(piece => quoting.plain_text(source, piece.map(at => all[at])))
+  divide(all, fork).map(piece => spelling.plain_text(source, piece.map(at => all[at])))
 }
 
 test "each piece gets what comes before and after the branches" {

@@ -52,7 +52,7 @@ pub spec fn keeps_word(all: [Word], places: [Int], at: Int) -> Bool {
   places.has(at)
     or ((if word.role == :binding { has_binding(all, places) })
       and (if word.negates() {
-        starts_afresh(all, places, at) or is_cut_before(all, places, at)
+        has_binding_after(all, places, at) or is_cut_before(all, places, at)
       })
       and (if word.is_condition() { may_lack_condition(all, places, at) })
       and (if word.role == :limit { may_lack_limit(all, places, at) }))
@@ -91,7 +91,7 @@ pub spec fn may_lack_condition(all: [Word], places: [Int], at: Int) -> Bool {
   opens_duty = all.get(at)?.is_in_opener == true
     or all.get(at - 1)?.is_glue() == true
     or is_in_later_subject(all, places, at)
-  is_later = starts_afresh(all, places, at) and not opens_its_clause(all, places, at)
+  is_later = has_binding_after(all, places, at) and not opens_its_clause(all, places, at)
   follows_binding(all, places, at)
     and (has_its_own or is_later or (opens_duty and is_cut_before(all, places, at)))
 }
@@ -153,7 +153,7 @@ pub spec fn follows_binding(all: [Word], places: [Int], at: Int) -> Bool {
 }
 
 // It has a binding word after a position. One in a list's item doesn't free it from the lead-in.
-pub spec fn starts_afresh(all: [Word], places: [Int], at: Int) -> Bool {
+pub spec fn has_binding_after(all: [Word], places: [Int], at: Int) -> Bool {
   any place in places {
     place > at and all.get(place)?.role == :binding and share_item(all, place, at)
   }

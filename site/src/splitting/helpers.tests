@@ -1,5 +1,5 @@
 import ../reading/passages
-import ../reading/quoting
+import ../reading/spelling
 import ./breakdown { Breakdown, Choices, Outcome }
 import ./forks { Hold }
 import ./pieces { Doubt }
@@ -11,7 +11,7 @@ fn break_all(source: Str, choices: Choices) -> List<Breakdown> {
 // The requirements that come of a text if nobody steps in.
 pub fn split(source: Str, choices: Choices = Map()) -> List<Text> {
   break_all(source, choices).flat_map(found => {
-    found.pieces.map(piece => quoting.sentence(source, piece.words))
+    found.pieces.map(piece => spelling.sentence(source, piece.words))
   })
 }
 

@@ -101,14 +101,15 @@ pub fn Piece.first_bullet(self) -> Int? {
 // The positions in a stretch, without those in brackets, in quotes, in an aside, in an opener or in
 // a list that's still whole.
 pub fn Piece.exposed(self, from: Int, to: Int) -> List<Int> {
-  var found = List<Int>(), brackets = 0, is_quoted = false
+  var found = List<Int>(), brackets = 0, is_in_straight_quotes = false
   for at in 0..min(to, @first_bullet() else to) {
-    is_hidden = brackets > 0 or is_quoted or @words[at].is_quoted or @words[at].is_set_off()
+    is_hidden =
+      brackets > 0 or is_in_straight_quotes or @words[at].is_in_quotation or @words[at].is_set_off()
     if at >= from and not is_hidden { found.push(at) }
     match lower_at(@words, at) {
       "(" | "[" | "“" => brackets += 1
       ")" | "]" | "”" => brackets = max(brackets - 1, 0)
-      "\"" => is_quoted = not is_quoted
+      "\"" => is_in_straight_quotes = not is_in_straight_quotes
       else => {}
     }
   }

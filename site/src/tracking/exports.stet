@@ -24,7 +24,7 @@ pub fn spreadsheet(edition: Edition, log: TestLog) -> Text {
       row.status.label,
       row.note,
       "{requirement.line(edition.text)}",
-      requirement.quotation(edition.text),
+      requirement.source_words(edition.text),
       row.context.join(between_rows),
     ])
   }

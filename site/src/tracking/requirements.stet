@@ -1,8 +1,8 @@
 import json { Json }
 import ../analysis { Finding }
-import ../reading/quoting
 import ../reading/roles { Force }
 import ../reading/span { Span }
+import ../reading/spelling
 import ../reading/text_rows { TextRow }
 import ../reading/timing { Gap }
 import ../reading/words { Word }
@@ -37,7 +37,7 @@ pub fn Requirement.is_twin_of(self, other: Requirement) -> Bool {
 }
 
 // The customer's own words, with a gap marked wherever some were left out.
-pub fn Requirement.quotation(self, source: Str) -> Text {
+pub fn Requirement.source_words(self, source: Str) -> Text {
   @spans
     .map(span => source[span.from..span.to].words().list().map(word => "{word}").join(" "))
     .join(" […] ")
@@ -103,8 +103,8 @@ pub fn as_proposed(source: Str) -> List<Requirement> {
 // Its wording and its positions are both those of these words.
 pub spec fn points_to(source: Str, chosen: [Word], requirement: Requirement) -> Bool {
   opaque
-  quoting.spells(source, chosen, requirement.wording)
-    and quoting.marks_exactly(source, chosen, requirement.spans)
+  spelling.spells(source, chosen, requirement.wording)
+    and spelling.marks_exactly(source, chosen, requirement.spans)
 }
 
 // Its context has the words and the positions of just the chosen rows, in their order.
@@ -120,14 +120,14 @@ fn requirement_of(source: Str, finding: Finding, piece: Piece, context: [TextRow
   claim points_to(source, piece.words, result)
 
   Requirement {
-    wording: quoting.sentence(source, piece.words),
-    own_words: quoting.plain_text(source, piece.at(piece.own)),
+    wording: spelling.sentence(source, piece.words),
+    own_words: spelling.plain_text(source, piece.at(piece.own)),
     section: finding.section,
     clause: finding.clause,
     force: roles.force(piece.words) else panic("every piece has a binding word"),
-    spans: quoting.spans(source, piece.words),
+    spans: spelling.spans(source, piece.words),
     queries: timing.find_vague(piece.words).map(vague => Query {
-      phrase: quoting.plain_text(source, piece.at(vague.at)),
+      phrase: spelling.plain_text(source, piece.at(vague.at)),
       gap: vague.gap,
     }),
     context: context.map(row => row.words),

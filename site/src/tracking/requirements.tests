@@ -7,20 +7,20 @@ fn letters(text: Str) -> List<u8> {
 test "a requirement points to its source words, even after letters of several bytes" {
   source = "5 µs is short. If hot, it should log it\nall promptly."
   [requirement] = as_proposed(source) else panic("only one sentence binds")
-  expect requirement.quotation(source) == "If hot, it should log it all promptly"
+  expect requirement.source_words(source) == "If hot, it should log it all promptly"
   expect requirement.force == :recommended
   expect requirement.queries == [Query { phrase: "promptly", gap: :deadline }]
 }
 
 test "a quotation marks the words that were left out" {
   source = "It shall log the task and halt if hot."
-  expect as_proposed(source).map(it => it.quotation(source))
+  expect as_proposed(source).map(it => it.source_words(source))
     == ["It shall log the task […] if hot", "It shall […] halt if hot"]
 }
 
 test "every wording is the words that it points to" {
   for it in as_proposed(samples.first) {
-    expect letters(it.wording) == letters(it.quotation(samples.first))
+    expect letters(it.wording) == letters(it.source_words(samples.first))
   }
 }
 
@@ -41,7 +41,7 @@ test "a running header is neither a heading nor part of a requirement" {
     "The pump shall start within 8 ms unless the door is open.",
   ]
   expect found.all(it => it.section == "Timing" and it.clause == "3.1")
-  expect found.map(it => it.quotation(source)) == [
+  expect found.map(it => it.source_words(source)) == [
     "The fan shall start within 5 ms",
     "The pump shall start within 8 ms unless […] the door is open",
   ]
@@ -99,7 +99,7 @@ test "where the pages break changes no requirement, nor its heading or its sourc
 
 fn summary(source: Str) -> List<Text> {
   as_proposed(source).map(it => {
-    "{it.clause} {it.section}: {it.wording} {it.quotation(source).replace(" […]", "")}"
+    "{it.clause} {it.section}: {it.wording} {it.source_words(source).replace(" […]", "")}"
   })
 }
 

@@ -2,7 +2,7 @@
 import ../analysis { Finding, Stage }
 import ../desk
 import ../highlights { Ink, Traces }
-import ../reading/quoting
+import ../reading/spelling
 import ./attaching { Attachments, MarkCount, TargetPicker }
 import ./passage { PassageRow }
 import ./splits { Splits }
@@ -81,7 +81,7 @@ view Row(finding: Finding, edit traces: Traces, governs: Bool, on.attach) {
     <div class="heading-row">
       <h3 class="heading">
         <span class="clause">{passage.label}</span>
-        <span class.governing={governs}>{quoting.plain_text(desk.source, passage.words)}</span>
+        <span class.governing={governs}>{spelling.plain_text(desk.source, passage.words)}</span>
       </h3>
       <Attachments row={finding.index} on.attach={on.attach()}/>
     </div>

@@ -3,16 +3,17 @@ import ./lexicon
 import ./span { Span }
 import ./words { Word, lower_at }
 
-pub data Quoted { word: Word, text: Text, follows_space: Bool }
+// A word with its text from the source.
+pub data Spelled { word: Word, text: Text, follows_space: Bool }
 
 // Each word just as the customer wrote it.
-pub fn quote(source: Str, chosen: [Word]) -> List<Quoted> {
+pub fn spell(source: Str, chosen: [Word]) -> List<Spelled> {
   claim result.size == chosen.size
   claim every at, it in result {
     it.word == chosen[at] and it.text == source[it.word.span.from..it.word.span.to]
   }
 
-  List.filled_by(chosen.size, at => Quoted {
+  List.filled_by(chosen.size, at => Spelled {
     word: chosen[at],
     text: source[chosen[at].span.from..chosen[at].span.to],
     follows_space: follows_space(chosen, at),
@@ -20,31 +21,31 @@ pub fn quote(source: Str, chosen: [Word]) -> List<Quoted> {
 }
 
 // The same, but with the capitals that suit a sentence which was put together from several places.
-pub fn quote_as_sentence(source: Str, chosen: [Word]) -> List<Quoted> {
+pub fn spell_as_sentence(source: Str, chosen: [Word]) -> List<Spelled> {
   claim result.size == chosen.size
   claim every at, it in result {
     it.word == chosen[at]
       and it.text.equals_no_case_ascii(source[it.word.span.from..it.word.span.to])
   }
 
-  quoted = quote(source, chosen)
-  List.filled_by(quoted.size, at => Quoted {
-    ..quoted[at],
-    text: recase(quoted[at].text, chosen, at),
+  spelled = spell(source, chosen)
+  List.filled_by(spelled.size, at => Spelled {
+    ..spelled[at],
+    text: recase(spelled[at].text, chosen, at),
   })
 }
 
-pub fn plain_text(source: Str, chosen: [Word]) -> Text { join(quote(source, chosen)) }
+pub fn plain_text(source: Str, chosen: [Word]) -> Text { join(spell(source, chosen)) }
 
 // The text as it would be if no line were wrapped.
 pub fn one_line(source: Str, chosen: [Word]) -> Text {
   claim copies(source, chosen, result)
   claim every word in chosen { word.span.from <= word.span.to }
 
-  quoted = quote(source, chosen)
-  unwrapped = List.filled_by(quoted.size, at => Quoted {
-    ..quoted[at],
-    follows_space: quoted[at].follows_space and not is_wrapped_inside_word(source, chosen, at),
+  spelled = spell(source, chosen)
+  unwrapped = List.filled_by(spelled.size, at => Spelled {
+    ..spelled[at],
+    follows_space: spelled[at].follows_space and not is_wrapped_inside_word(source, chosen, at),
   })
 
   proof flat_map_same(
@@ -77,20 +78,20 @@ pub fn sentence(source: Str, chosen: [Word]) -> Text {
   claim spells(source, chosen, result)
   claim every word in chosen { word.span.from <= word.span.to }
 
-  quoted = quote_as_sentence(source, chosen)
-  prove every at, it in quoted {
+  spelled = spell_as_sentence(source, chosen)
+  prove every at, it in spelled {
     letters(it.text) == letters(text_at(source, chosen[at].span))
   } by {
     same_letters(it.text, text_at(source, chosen[at].span))
   }
 
   proof flat_map_same(
-    quoted,
+    spelled,
     it => letters(it.text),
     chosen,
     word => letters(text_at(source, word.span)),
   )
-  "{join(quoted)}."
+  "{join(spelled)}."
 }
 
 // Spaces and capitals aside, a wording is the source's text at each word's place, and a full stop.
@@ -106,11 +107,11 @@ spec fn letters(text: [u8]) -> [u8] {
   text.filter(c => c != ' ').map(c => if c is 'A'..='Z' { c + 32 } else { c })
 }
 
-fn join(quoted: [Quoted]) -> Text {
-  claim letters(result) == quoted.flat_map(it => letters(it.text))
+fn join(spelled: [Spelled]) -> Text {
+  claim letters(result) == spelled.flat_map(it => letters(it.text))
 
   var text = ""
-  for it in quoted {
+  for it in spelled {
     if it.follows_space { text.add(" ") }
     text.add(it.text)
   }
