@@ -6,6 +6,7 @@ import ../reading/words { Word, has_role }
 import ./amounts
 import ./asides
 import ./audit
+import ./bare_proposals
 import ./clauses
 import ./closing_phrases
 import ./descriptions
@@ -127,7 +128,7 @@ fn split_once(
   proved require is_taken_from(all, piece) and audit.are_landmarks(all, landmarks)
   claim if result is some(parts) { is_fair_split(all, piece, parts) }
 
-  if examples.propose_around(piece, propose_within_sentence) is some(proposal) {
+  if bare_proposals.propose_around(piece, propose_within_sentence) is some(proposal) {
     var tidied = Proposal { ..proposal, fork: piece.without_doubled_commas(proposal.fork) }
     if tidied.doubt is none and closing_phrases.may_be_lost(piece, proposal.fork) {
       tidied.doubt = :closing

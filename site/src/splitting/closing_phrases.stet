@@ -4,8 +4,8 @@
 import ../reading/limits { limit_at }
 import ../reading/span { Span }
 import ../reading/words { Word }
+import ./bare_proposals
 import ./clauses
-import ./examples
 import ./forks { Fork }
 import ./pieces { Piece }
 import ./verbs
@@ -34,7 +34,7 @@ fn before_list(all: [Word]) -> List<Word> {
 
 // The words before `shared` are in every one of them.
 fn duties(piece: Piece, shared: Int) -> List<Piece> {
-  proposal = examples.propose_around(piece, it => clauses.propose(it) else verbs.propose(it))
+  proposal = bare_proposals.propose_around(piece, it => clauses.propose(it) else verbs.propose(it))
     else return [piece]
   if proposal.fork.head < shared { return [piece] }
   proposal.fork.branches.flat_map(branch => duties(piece.part(proposal.fork, branch), shared))

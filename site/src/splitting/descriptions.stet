@@ -4,12 +4,11 @@ import ../reading/lexicon
 import ../reading/limits { limit_at }
 import ../reading/phrases { after_description_opening, after_preposition }
 import ../reading/span { Span }
-import ../reading/words { Word, has_phrase_at, lower_at }
+import ../reading/words { Word, lower_at }
 import ./clauses
-import ./endings
-import ./examples { Unclear }
 import ./guarantees
-import ./pieces { Piece, Proposal }
+import ./phrase_ends { Unclear }
+import ./pieces { Piece }
 import ./verbs
 
 // The sentence's asides, openers and examples have to be marked already.
@@ -26,7 +25,7 @@ pub fn mark(edit sentence: [Word]) {
       continue
     }
 
-    examples.attach(edit piece.words[comma..end else comma], :description)
+    phrase_ends.attach(edit piece.words[comma..end else comma], :description)
   }
 
   for at, word in piece.words { sentence[at].part = word.part }
@@ -50,8 +49,8 @@ fn find_end(piece: Piece, comma: Int) -> Int? fails Unclear {
   if first >= comma or all[comma - 1].is_glue() or is_parallel { return none }
   last = pieces.trim(all, comma, all.size).to
   start = contents_start(all, comma + 1)
-  if is_in_subject(piece, comma, examples.next_binding(piece, start, last)) { return none }
-  end = examples.find_end(piece, Span { from: comma, to: start }, last)
+  if is_in_subject(piece, comma, phrase_ends.next_binding(piece, start, last)) { return none }
+  end = phrase_ends.find_end(piece, Span { from: comma, to: start }, last)
 
   // In "shall log the fault, with its time, shall halt…", the comma is needed between the clauses.
   to = if all.get(end)?.role == :binding { pieces.trim(all, comma, end).to } else { end }
@@ -113,7 +112,7 @@ fn is_in_subject(piece: Piece, comma: Int, later: Int?) -> Bool {
 // Some commas end a description though they wouldn't end an example.
 fn leads_to_duty(piece: Piece, start: Int, joint: Span, is_passive: Bool) -> Bool {
   all = piece.words
-  is_closed = examples.closes(piece, start, joint)
+  is_closed = phrase_ends.closes(piece, start, joint)
   after = all.get(joint.to + 1)
   if all[joint.from].role != :separator { return false }
 
@@ -133,22 +132,6 @@ fn leads_to_duty(piece: Piece, start: Int, joint: Span, is_passive: Bool) -> Boo
     and piece.joints(start, joint.from).is_empty()
     and after?.is_glue() == false
     and is_plain_link(piece, start, link)
-}
-
-// A proposal is made without the descriptions, but their words are still grounds for doubt.
-pub fn with_their_doubts(piece: Piece, proposal: Proposal) -> Proposal {
-  fork = proposal.fork
-  last = piece.at(fork.branches[fork.branches.size - 1])
-  if fork.kind != :clauses and has_amount(last) { return Proposal { fork, doubt: :amount } }
-  later = piece.words[fork.branches[0].to..fork.tail].filter(word => word.part == :description)
-  is_collective = fork.kind == :objects and later.any(word => lexicon.is_collective(word.lower))
-  if proposal.doubt is not none { return proposal }
-  Proposal { fork, doubt: if is_collective { :together } else { endings.doubt_about(later) } }
-}
-
-// Whether a word is part of an opening that can only be about the object before it.
-pub fn is_plain_opening(all: [Word], at: Int) -> Bool {
-  has_phrase_at(all, at, "in particular") or has_phrase_at(all, at - 1, "apart from")
 }
 
 // Whether an amount is inside a description, or completes one, as in "a heap, with room for no more

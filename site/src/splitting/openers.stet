@@ -7,9 +7,9 @@ import ../reading/phrases {
 import ../reading/span { Span }
 import ../reading/words { Word, has_role, lower_at }
 import ./asides
-import ./examples
 import ./forks { Fork }
 import ./guarantees
+import ./phrase_ends
 import ./pieces { Piece }
 import ./verbs
 
@@ -180,7 +180,7 @@ fn runs_into(piece: Piece, clause: Span, next: Span) -> Bool {
     and not is_verb_at(all, opened)
     and not has_role(all[opened..clause.to], :binding)
     and all.get(verbs.skip_asides(all, next.from))?.role != :binding
-    and not examples.closes(piece, opened, Span { from: clause.to, to: next.from })
+    and not phrase_ends.closes(piece, opened, Span { from: clause.to, to: next.from })
 }
 
 // The words of any opener that all of a fork's pieces inherit, or that starts one of its branches.
