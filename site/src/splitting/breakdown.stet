@@ -162,6 +162,8 @@ fn attempt(
   claim if result is some(parts) { is_fair_split(all, piece, parts) }
 
   split = describe(source, piece, proposal)
+
+  // The first of these to refuse the fork gives the reason that's shown.
   parts = {
     holds.check(piece, proposal.fork)
     divided = piece.divide(all, proposal.fork)

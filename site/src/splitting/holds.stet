@@ -11,41 +11,69 @@ import ./openers
 import ./pieces { Piece }
 import ./verbs
 
+// A fork often fails several checks, and the engineer is only shown the reason of the first. So
+// their order matters, here and in each function that this calls, though it never changes whether a
+// fork is refused.
 pub fn check(piece: Piece, fork: Fork) fails Hold {
-  head = piece.words[..fork.head]
+  main = main_clause(piece, fork)
+  if offers_choice(main) or tail_offers_choice(piece.words[fork.tail..]) { fail Hold.alternatives }
+  check_cuts(piece, fork)
+  if fork.kind != :clauses and allows_no_others(main) { fail Hold.negation }
+  if exclusions.may_be_cut(piece, fork) { fail Hold.negation }
+  match fork.kind {
+    :list => check_list(piece, fork, main)
+    :clauses => check_clauses(piece, fork)
+    :verbs | :objects | :subjects => check_series(piece, fork, main)
+  }
+}
 
+// The words that govern every branch, without the phrases that are simply carried into each piece.
+fn main_clause(piece: Piece, fork: Fork) -> List<Word> {
   // The start of the first object can govern them all, as in "use only CAN and SPI".
-  main_end = if fork.kind == :objects { fork.branches[0].to } else { fork.head }
-  clause = without_conditions(piece.words[main_clause_start(piece, fork)..main_end])
+  end = if fork.kind == :objects { fork.branches[0].to } else { fork.head }
+  clause = without_conditions(piece.words[main_clause_start(piece, fork)..end])
 
   // A lead-in's aside can be what introduces its list, as in "shall, by one of these means,
   // report".
-  main = if fork.kind == :list { clause } else { without_asides(clause) }
-  tail = piece.words[fork.tail..]
-  if offers_choice(main) or tail_offers_choice(tail) { fail Hold.alternatives }
+  if fork.kind == :list { clause } else { without_asides(clause) }
+}
+
+// Refuses a cut that may fall inside a condition, a clause or a phrase.
+fn check_cuts(piece: Piece, fork: Fork) fails Hold {
   if may_cut_condition(piece.words, fork) { fail Hold.condition }
+  if fork.kind is not :verbs | :objects { return }
   if fork.kind == :verbs and verbs.may_cut_condition(piece, fork) { fail Hold.condition }
-  if fork.kind is :verbs | :objects and cuts_unbound_clause(piece, fork) { fail Hold.subject }
+  if cuts_unbound_clause(piece, fork) { fail Hold.subject }
   if fork.kind == :verbs and verbs.may_cut_timing(piece, fork) { fail Hold.timing }
 
   // In "measure and report the load, with an error of no more than 2 kg", the description would go
   // to both verbs, and its amount to just the last.
+  tail = piece.words[fork.tail..]
   shared = tail[..words.find_role(tail, :condition) else tail.size]
-  if fork.kind is :verbs | :objects and descriptions.has_amount(shared) { fail Hold.phrase }
+  if descriptions.has_amount(shared) { fail Hold.phrase }
+}
 
-  if fork.kind != :clauses and allows_no_others(main) { fail Hold.negation }
-  if exclusions.may_be_cut(piece, fork) { fail Hold.negation }
-  if fork.kind == :list {
-    if fork.branches.any(item => links_to_next(piece.at(item))) { fail Hold.alternatives }
-    if has_choice_after_items(piece.words, fork) { fail Hold.alternatives }
-    if asks_for_some(main) { fail Hold.alternatives }
-    if lists_conditions(head, piece.words[fork.head..fork.tail]) { fail Hold.condition }
-    if has_role(tail, :marker) { fail Hold.tangled }
-  } else if fork.kind == :clauses {
-    if has_unshared_opening(piece.at(fork.branches[0])) { fail Hold.condition }
-    if openers.may_cut_subject(piece, fork) { fail Hold.condition }
-  } else if main.any(word => word.negates()) or opens_with_never(head) {
-    // "Shall not A and B" may forbid only the two together.
+// Refuses a list whose items aren't each a duty.
+fn check_list(piece: Piece, fork: Fork, main: [Word]) fails Hold {
+  all = piece.words
+  is_choice = fork.branches.any(item => links_to_next(piece.at(item)))
+    or has_choice_after_items(all, fork)
+    or asks_for_some(main)
+  if is_choice { fail Hold.alternatives }
+  if lists_conditions(all[..fork.head], all[fork.head..fork.tail]) { fail Hold.condition }
+  if has_role(all[fork.tail..], :marker) { fail Hold.tangled }
+}
+
+// Refuses to part a clause from a phrase that may open it.
+fn check_clauses(piece: Piece, fork: Fork) fails Hold {
+  if has_unshared_opening(piece.at(fork.branches[0])) or openers.may_cut_subject(piece, fork) {
+    fail Hold.condition
+  }
+}
+
+// "Shall not A and B" may forbid only the two together.
+fn check_series(piece: Piece, fork: Fork, main: [Word]) fails Hold {
+  if main.any(word => word.negates()) or opens_with_never(piece.words[..fork.head]) {
     fail Hold.negation
   }
 }
@@ -109,7 +137,8 @@ fn main_clause_start(piece: Piece, fork: Fork) -> Int {
   piece.words[..fork.head].find_last_where(word => word.lower == ",") else fork.head
 }
 
-// So is one in a condition between commas, as in "shall, if not idle, halt".
+// An "or" or a "not" in a condition between commas is carried into each piece too, as in "shall, if
+// not idle, halt".
 fn without_conditions(clause: [Word]) -> List<Word> {
   var kept = List<Word>(), at = 0
   while at < clause.size {
@@ -125,8 +154,8 @@ fn without_conditions(clause: [Word]) -> List<Word> {
   kept
 }
 
-// So is one in any other aside or opener, unless it's about the duties, as in "shall, at no time,
-// halt".
+// An "or" or a "not" in any other aside or opener is carried too, unless it's about the duties, as
+// in "shall, at no time, halt".
 fn without_asides(clause: [Word]) -> List<Word> {
   var kept = List<Word>()
   for at, word in clause {

@@ -34,3 +34,12 @@ test "an exclusion that's plainly closed doesn't stop a split" {
   )
   expect split(source).size == 2
 }
+
+test "of several reasons to keep a sentence whole, the first to be checked is shown" {
+  (source, reason): (Text, Hold) = each(
+    ("It shall use only one of:\n- CAN\n- SPI", :alternatives),
+    ("It shall not halt if tasks overrun and miss the tick during boot.", :condition),
+    ("It shall only halt when:\n- it is hot\n- it is idle", :negation),
+  )
+  expect is_held(source, reason)
+}
