@@ -2,7 +2,7 @@
 import csv
 import test_tabs { BrowserTab, css, open_tab, wait }
 import ./helpers {
-  attach, contexts, drop, exported, listed, maintenance, pasted, pick, point, revise,
+  attach, contexts, drop, exported, listed, maintenance, pasted, point, revise, use_menu,
 }
 import ./tracking/renumbering
 
@@ -48,7 +48,7 @@ test "a scope sentence is attached, carried over, pointed at new words and remov
   revise(tab, renumbered.replace("maintenance mode", "flight mode"))
   expect tab.is_disabled("Issue edition 3")
   tab.reload()
-  pick(tab, "Download a backup")
+  use_menu(tab, "Download a backup")
   other = open_tab("/", browser: "colleague")
   drop(other, "backup.json", tab.downloads()[0].body)
   for it in [tab, other] {

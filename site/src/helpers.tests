@@ -1,4 +1,4 @@
-import test_tabs { BrowserTab, css, open_tab }
+import test_tabs { BrowserTab, css, open_tab, wait }
 
 pub const three_forces = "The fan shall start promptly. The lamp should glow. The horn may sound."
 
@@ -39,6 +39,15 @@ pub fn revise(tab: BrowserTab, text: Str) {
   tab.click("Break it down")
 }
 
+// Replaces a draft's text.
+pub fn edit_text(tab: BrowserTab, text: Str) {
+  // The toasts so far have to fade, or they cover the dialog's button.
+  wait(10s)
+  tab.click("Edit text")
+  tab.type("The customer’s text", text)
+  tab.click("Break it down")
+}
+
 // Picks the row with these words, or this identifier, in the dialog that's open.
 pub fn pick_row(tab: BrowserTab, search: Str) {
   tab.type("Find a row", search)
@@ -57,8 +66,8 @@ pub fn contexts(tab: BrowserTab) -> List<Text> {
   })
 }
 
-// Picks from the Specifications menu.
-pub fn pick(tab: BrowserTab, item: Str) {
+// Presses an item of the Specifications menu.
+pub fn use_menu(tab: BrowserTab, item: Str) {
   tab.click("Specifications")
   tab.click(item)
 }

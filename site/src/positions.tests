@@ -2,6 +2,7 @@
 import csv
 import json
 import ./analysis
+import ./drawing { pick }
 import ./highlights
 import ./reading/passages
 import ./tracking/exports
@@ -28,11 +29,9 @@ data Document { paragraphs: List<Paragraph>, is_from_windows: Bool } where 1 <= 
 fn Document.text(self) -> Text {
   var text = if @is_from_windows { "\u{feff}" } else { "" }
   for number, paragraph in @paragraphs {
-    template = templates[paragraph.kind % templates.size].replace("*", "{number}")
+    template = pick(templates, paragraph.kind).replace("*", "{number}")
     for n, part in template.split(' ').list() {
-      if n > 0 {
-        text.add(blanks[(paragraph.blanks.get(n) else 0) % blanks.size])
-      }
+      if n > 0 { text.add(pick(blanks, paragraph.blanks.get(n) else 0)) }
 
       text.add(part)
     }

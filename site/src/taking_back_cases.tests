@@ -1,7 +1,7 @@
 // Whole sessions in which an edition is taken back.
 import csv
-import test_tabs { BrowserTab, becomes_true, css, open_tab, wait }
-import ./helpers { attach, contexts, drop, issued, listed, pasted, pick, revise }
+import test_tabs { BrowserTab, becomes_true, css, open_tab }
+import ./helpers { attach, contexts, drop, edit_text, issued, listed, pasted, revise, use_menu }
 
 with test_tabs
 
@@ -12,14 +12,6 @@ fn fan(ms: Int) -> Text { "The fan shall start within {ms} ms." }
 fn take_back(tab: BrowserTab, number: Int) {
   tab.click("Take back edition {number}")
   tab.click("Take back")
-}
-
-fn edit_text(tab: BrowserTab, text: Str) {
-  // The toasts so far have to fade, or they cover the dialog's button.
-  wait(10s)
-  tab.click("Edit text")
-  tab.type("The customer’s text", text)
-  tab.click("Break it down")
 }
 
 fn spreadsheet(tab: BrowserTab) -> Text {
@@ -45,7 +37,7 @@ test "a mistaken edition is taken back, corrected, tested and taken back again" 
   expect tab.is_visible("Edition 2, issued")
   expect results(tab) == ["REQ-001 {fan(8)} To retest", "REQ-002 {lamp} Passed"]
   take_back(tab, 2)
-  pick(tab, "Download a backup")
+  use_menu(tab, "Download a backup")
   other = open_tab("/", browser: "colleague")
   drop(other, "backup.json", tab.downloads()[1].body)
   for n, it in [tab, tab, other] {

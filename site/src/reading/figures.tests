@@ -1,7 +1,7 @@
 // A figure that starts a line stays in its requirement.
-import ../tracking/checklist
-import ../tracking/helpers as tracking { after }
-import ./helpers { pick, placed, wrapped }
+import ../drawing { pick }
+import ../tracking/helpers as tracking { after, checklist_of, pass_all }
+import ./helpers { placed, wrapped }
 
 const speeds = "The port shall support these speeds:"
 
@@ -15,10 +15,10 @@ test "each item of a list keeps its figure" {
 
 test "a pass stays with the speed that was tested" {
   var kept = after(["{speeds}\n10 Mbps\n100 Mbps"])
-  for row in checklist.rows(kept.in_force(), kept.log) { kept.log.mark(row, :passed) }
+  pass_all(edit kept)
   kept.paste("{speeds}\n100 Mbps\n1000 Mbps")
   kept.issue()
-  rows = checklist.rows(kept.in_force(), kept.log)
+  rows = checklist_of(kept)
   expect rows.map(row => (row.wording, row.status == :passed))
     == [("{speeds} 100 Mbps.", true), ("{speeds} 1000 Mbps.", false)]
   expect rows[0].label == "REQ-002"

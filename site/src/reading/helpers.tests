@@ -21,5 +21,3 @@ pub fn wrapped(text: Str, width: Int) -> Text {
 
   lines.join("\n")
 }
-
-pub fn pick(choices: [Text], number: u8) -> Text { choices[number % choices.size] }

@@ -1,5 +1,6 @@
 // However a list is laid out, each of its items is one requirement.
-import ./helpers { pick, placed, wrapped }
+import ../drawing { pick }
+import ./helpers { placed, wrapped }
 
 const nouns: List<Text> = [
   "CAN", "Ethernet", "The time", "a log", "4 UARTs", "3.3 V", "Power saving",

@@ -1,3 +1,5 @@
+import ../drawing { pick }
+
 // Each block as its depth, or # for a heading, and then its words.
 fn outline(source: Str) -> List<Text> {
   read(source).map(block => {
@@ -61,6 +63,6 @@ const unstopped: List<Text> = [
 ]
 
 test "any lines that each bind are as many blocks, with or without full stops" (picks: List<u8>) {
-  chosen = picks.map(pick => unstopped[pick % unstopped.size])
+  chosen = picks.map(it => pick(unstopped, it))
   expect read(chosen.join(each("\n", ".\n", "\r\n"))).size == chosen.size
 }

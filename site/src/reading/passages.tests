@@ -1,4 +1,5 @@
-import ./helpers { pick, placed, wrapped }
+import ../drawing { pick }
+import ./helpers { placed, wrapped }
 
 fn texts(source: Str) -> List<Text> {
   read(source).map(passage => spelling.plain_text(source, passage.words))

@@ -1,5 +1,6 @@
 // Where a text's lines wrap makes no difference to its requirements.
-import ./helpers { pick, placed, wrapped }
+import ../drawing { pick }
+import ./helpers { placed, wrapped }
 
 const ban = "No application partition other than the designated Health Monitoring Partition "
   + "shall write to the watchdog register."

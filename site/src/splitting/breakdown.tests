@@ -1,9 +1,9 @@
+import ../drawing { Few, pick }
 import ../reading/passages
 import ./helpers { split, split_by, split_fully }
 
 type Link = comma | and_too | or_else
 type Shape = one_shall | a_shall_each | a_subject_each | bullets | letters
-type Few = Int where 0 <= it <= 3
 
 data Duty { link: Link, is_negated: Bool }
 
@@ -222,8 +222,6 @@ test "every item is a requirement with its list's conditions, however the list i
     expect wording.starts_with("If hot, it shall log the thing{n}") and wording.contains(last)
   }
 }
-
-fn pick(choices: [Text], number: u8) -> Text { choices[number % choices.size] }
 
 // Each has the duty's number in it, in place of the star.
 const own_conditions: List<Text> = [
@@ -920,7 +918,7 @@ const soup: List<Text> = [
 ]
 
 test "any jumble of words can be broken down" (picks: List<u8>) {
-  jumble = picks.map(pick => soup[pick % soup.size]).join(" ")
+  jumble = picks.map(it => pick(soup, it)).join(" ")
   _ = split_fully(jumble)
   expect not split_fully("It shall {jumble}").is_empty()
 }

@@ -1,8 +1,7 @@
 // Draws an engineer's sessions, and compares them with a plain model that never reads a text.
 import json
 import ../analysis
-import ./checklist
-import ./helpers { between, loose_in }
+import ./helpers { between, checklist_of, loose_in }
 import ./specification { Specification }
 
 type Two = Int where 0 <= it <= 1
@@ -127,7 +126,7 @@ test "context, loose attachments and passes are what the model says" (steps: Lis
         if model.loose > 0 { expect kept == before }
         if kept.issued.size > editions.size { editions.push(model) }
       }
-      :pass_all => for row in checklist.rows(kept.in_force(), kept.log) {
+      :pass_all => for row in checklist_of(kept) {
         kept.log.mark(row, :passed)
         passed.push((row.id, row.wording, row.section, row.context))
       }
@@ -145,7 +144,7 @@ test "context, loose attachments and passes are what the model says" (steps: Lis
     model = model.revised(next)
     kept.paste(model.text())
     expect_same(kept, model)
-    for row in checklist.rows(kept.in_force(), kept.log) {
+    for row in checklist_of(kept) {
       if row.status == :passed {
         expect passed.has((row.id, row.wording, row.section, row.context))
       }

@@ -1,5 +1,6 @@
 import ../reading/text_rows
 import ./attachments { Attachment }
+import ./checklist { Row, Status }
 import ./specification { Specification }
 
 pub fn drafted(text: Str) -> Specification {
@@ -35,4 +36,16 @@ pub fn attach(edit kept: Specification, context: Int, target: Int) {
 pub fn loose_in(kept: Specification) -> List<Attachment> {
   draft = kept.working_draft()
   attachments.loose(draft.attachments, text_rows.read(draft.text))
+}
+
+// The checklist of the last edition to be issued.
+pub fn checklist_of(kept: Specification) -> List<Row> { checklist.rows(kept.in_force(), kept.log) }
+
+// Records a result for the checklist's row at a position.
+pub fn mark(edit kept: Specification, at: Int, status: Status) {
+  kept.log.mark(checklist_of(kept)[at], status)
+}
+
+pub fn pass_all(edit kept: Specification) {
+  for row in checklist_of(kept) { kept.log.mark(row, :passed) }
 }

@@ -1,3 +1,4 @@
+import ../drawing { Few, pick }
 import ./register { Register }
 
 fn issue(edit numbered: Register, source: Str, rulings: Rulings = Map()) -> List<Int> {
@@ -53,8 +54,6 @@ test "the engineer can overrule a match, or make one" {
     == [1]
   expect ids_after("It shall boot within 5 s.", "Startup must be quick.", rulings: rulings) == [0]
 }
-
-type Few = Int where 0 <= it <= 3
 
 test "through any run of editions, survivors keep their identifiers and retired ones stay put" (
   editions: List<Set<(Few, Few)>>,
@@ -157,7 +156,7 @@ data Drawn { subject: Few, phrasing: u8, figure: Few }
 // Any two of these are alike enough to be matched, but for their subjects.
 fn drawn_text(edition: [Drawn]) -> Text {
   sentences = edition.map(it => {
-    start = phrasings[it.phrasing % phrasings.size].replace("*", subjects[it.subject])
+    start = pick(phrasings, it.phrasing).replace("*", subjects[it.subject])
     "{start} trip its main output relay at 9{it.figure} degrees within 5 ms, with no manual reset."
   })
 

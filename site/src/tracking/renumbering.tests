@@ -1,9 +1,10 @@
 // Renumbering a heading changes nothing but its requirements' clause.
 import json
+import ../drawing { pick }
 import ../reading/text_rows
 import ./attachments
 import ./checklist { Row }
-import ./helpers { attach, drafted, loose_in }
+import ./helpers { attach, checklist_of, drafted, loose_in, mark, pass_all }
 import ./specification { Specification, from_backup }
 
 const scope = "These requirements apply only in maintenance mode."
@@ -11,7 +12,7 @@ const scope = "These requirements apply only in maintenance mode."
 pub const chapter = "# Spec\n\n## 3 Maintenance\n\n{scope}\n\nThe fan shall run."
 
 fn rows(kept: Specification) -> List<Text> {
-  checklist.rows(kept.in_force(), kept.log).map(row => {
+  checklist_of(kept).map(row => {
     "{row.label} {row.status.name} {row.note}|{row.clause}|{row.section}|{row.context.join("+")}"
   })
 }
@@ -20,7 +21,7 @@ fn issued_and_passed() -> Specification {
   var kept = drafted(chapter)
   attach(edit kept, 2, 1)
   kept.issue()
-  kept.log.mark(checklist.rows(kept.in_force(), kept.log)[0], :passed)
+  mark(edit kept, 0, :passed)
   kept.log.notes[0] = "ran"
   kept
 }
@@ -84,7 +85,7 @@ test "so does one with more in it, and all of that outlasts a renumbering" {
 test "a changed figure in a heading still lapses the results under it" {
   text = "## 5 {each("ms tick", "V rail", "Mbps mode", "°C operation")}\n\nIt shall hum."
   var kept = helpers.after([text])
-  kept.log.mark(checklist.rows(kept.in_force(), kept.log)[0], :passed)
+  mark(edit kept, 0, :passed)
   kept.paste(text.replace("5", "12"))
   kept.issue()
   expect rows(kept)[0].starts_with("REQ-001 retest")
@@ -101,8 +102,8 @@ data Outline { numbering: u8, chapters: List<(u8, Bool)> }
 fn Outline.text(self, first: Int) -> Text {
   var text = "# Spec\n\n"
   for n, (name, has_subheading) in @chapters.first_items(4) {
-    number = numberings[@numbering % numberings.size].replace("*", "{first + n}")
-    text.add("## {number} {names[name % names.size]} {n}\n\n")
+    number = pick(numberings, @numbering).replace("*", "{first + n}")
+    text.add("## {number} {pick(names, name)} {n}\n\n")
     if has_subheading { text.add("### {first + n}.1 Limits\n\n") }
     text.add("It is mode {n}. It shall stop.\n\n")
   }
@@ -123,11 +124,11 @@ test "however Markdown headings are renumbered, identifiers, results and context
   }
 
   kept.issue()
-  for row in checklist.rows(kept.in_force(), kept.log) { kept.log.mark(row, :passed) }
-  before = checklist.rows(kept.in_force(), kept.log)
+  pass_all(edit kept)
+  before = checklist_of(kept)
   kept.paste(outline.text(Int(first) + 2))
   expect loose_in(kept).is_empty()
   kept.issue()
-  expect checklist.rows(kept.in_force(), kept.log).map(row => Row { ..row, clause: "" })
+  expect checklist_of(kept).map(row => Row { ..row, clause: "" })
     == before.map(row => Row { ..row, clause: "" })
 }

@@ -1,3 +1,4 @@
+import ../drawing { pick }
 import ../samples/samples
 
 fn letters(text: Str) -> List<u8> {
@@ -85,7 +86,7 @@ test "where the pages break changes no requirement, nor its heading or its sourc
   has_gaps: Bool,
 ) {
   breaks = ([first].list() + later).map(it => it % (paged_lines.size - 1))
-  plain_break = page_breaks[layout % page_breaks.size]
+  plain_break = pick(page_breaks, layout)
   page_break = if has_gaps { "\n{plain_break.replace("\n", "\n\n")}\n" } else { plain_break }
   var source = ""
   for at, line in paged_lines {

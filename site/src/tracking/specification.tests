@@ -1,5 +1,5 @@
 import ../reading/span { Span }
-import ./helpers { after, attach, between, drafted, loose_in }
+import ./helpers { after, attach, between, checklist_of, drafted, loose_in, mark }
 
 fn last_changes(kept: Specification) -> List<Text> {
   last = kept.issued.size - 1
@@ -118,7 +118,7 @@ test "a pass never shows under a chapter that wasn't tested, and a chapter keeps
     present = [0, 1, 2].filter(unit => units[unit])
     kept.paste(chapters_text(units, numbering))
     kept.issue()
-    rows = checklist.rows(kept.in_force(), kept.log)
+    rows = checklist_of(kept)
     for n, unit in present {
       if unit == 0 { kept.log.mark(rows[n], :passed) } else { expect rows[n].status != :passed }
       if ids.get(unit) is some(id) { expect rows[n].id == id }
@@ -131,9 +131,8 @@ test "a pass never shows under a chapter that wasn't tested, and a chapter keeps
 test "results that were recorded under just the nearest heading stay with their own chapters" {
   (fan, pump) = ("1 Fan\n1.1 Timing\nIt shall stop.\n", "2 Pump\n2.1 Timing\nIt shall stop.\n")
   var tested = after([fan + pump])
-  rows = checklist.rows(tested.in_force(), tested.log)
-  tested.log.mark(rows[0], :passed)
-  tested.log.mark(rows[1], :failed)
+  mark(edit tested, 0, :passed)
+  mark(edit tested, 1, :failed)
   earlier = json.encode(tested).replace("Fan › ", "").replace("Pump › ", "")
   var kept = from_backup(earlier) else panic("the backup is sound")
   (text, statuses): (Text, List<Text>) =
@@ -141,7 +140,7 @@ test "results that were recorded under just the nearest heading stay with their 
   kept.paste(text)
   kept.issue()
   expect kept.issued.size == 2
-  expect checklist.rows(kept.in_force(), kept.log).map(row => "{row.status.name}") == statuses
+  expect statuses_of(kept) == statuses
 }
 
 const service = "Service\nThe key is in. It shall log the task and halt."
@@ -223,12 +222,12 @@ test "a change of context alone is a fate of its own" {
 }
 
 fn statuses_of(kept: Specification) -> List<Text> {
-  checklist.rows(kept.in_force(), kept.log).map(row => "{row.status.name}")
+  checklist_of(kept).map(row => "{row.status.name}")
 }
 
 test "a result only counts for the context that was tested" {
   var kept = issued_with_context()
-  rows = checklist.rows(kept.in_force(), kept.log)
+  rows = checklist_of(kept)
   kept.log.mark(rows[0], :passed)
   kept.log.mark(rows[1], :failed)
   kept.detach(between(kept, 0, 2))

@@ -1,9 +1,9 @@
 import json
 import ../analysis
+import ../drawing { pick }
 import ../reading/text_rows
-import ./checklist
 import ./editions { Edition }
-import ./helpers { after, attach, drafted }
+import ./helpers { after, attach, checklist_of, drafted, mark, pass_all }
 import ./matching
 import ./requirements { Requirement }
 import ./specification { Specification, from_backup }
@@ -11,12 +11,7 @@ import ./specification { Specification, from_backup }
 fn ids(kept: Specification) -> List<Int> { kept.in_force().map(item => item.id) }
 
 fn results(kept: Specification) -> List<Text> {
-  checklist.rows(kept.in_force(), kept.log)
-    .map(row => "{row.id} {row.status.name} {row.note}".trim())
-}
-
-fn pass_all(edit kept: Specification) {
-  for row in checklist.rows(kept.in_force(), kept.log) { kept.log.mark(row, :passed) }
+  checklist_of(kept).map(row => "{row.id} {row.status.name} {row.note}".trim())
 }
 
 test "taking an edition back gives the draft that it was issued from" {
@@ -69,7 +64,7 @@ test "a first edition's identifiers aren't given to the text that replaces it" {
 
 test "a corrected requirement keeps the identifier that its taken-back edition gave it" {
   var kept = after(["The fan shall start within 8 ms. The lamp shall glow."])
-  kept.log.mark(checklist.rows(kept.in_force(), kept.log)[0], :failed)
+  mark(edit kept, 0, :failed)
   kept.log.notes[0] = "took 9 ms"
   kept.take_back()
   kept.paste("The fan shall start within 6 ms. The lamp shall glow.")
@@ -292,7 +287,7 @@ test "a result stays as it is where two headings have had the same name" {
 }
 
 // So few lines make twins, rewordings, moves and returns common.
-const lines = [
+const lines: List<Text> = [
   "The fan shall stop in 5 s.", "The fan shall stop in 2 s.", "The fan shall stop in 3 s.",
   "The lamp shall glow.", "The door shall lock.", "Fan", "Pump",
 ]
@@ -303,7 +298,7 @@ type Then = keep | issue | take_back | take_back_and_discard | take_back_older
 data Turn { picks: List<u8>, ruling: (u8, u8?)?, result: (u8, Bool)?, then: Then }
 
 fn edit_draft(edit kept: Specification, turn: Turn) {
-  chosen = turn.picks.first_items(4).map(n => "{lines[n % lines.size]}\n\n")
+  chosen = turn.picks.first_items(4).map(n => "{pick(lines, n)}\n\n")
   text = "Title\n\n{chosen.join("")}It shall hum."
   kept.paste(text)
   (at, id) = turn.ruling else return
@@ -334,7 +329,7 @@ test "in any session, taking back can be undone, and no identifier goes to anoth
     }
 
     if turn.result is some((at, has_passed)) {
-      rows = checklist.rows(kept.in_force(), kept.log)
+      rows = checklist_of(kept)
       kept.log.mark(rows[at % rows.size], if has_passed { :passed } else { :failed })
       kept.log.notes[rows[at % rows.size].id] = "note {at}"
     }

@@ -1,5 +1,5 @@
 import test_tabs { becomes_true, css, open_tab }
-import ../helpers { attach, contexts, listed, maintenance, pasted }
+import ../helpers { attach, contexts, edit_text, listed, maintenance, pasted }
 
 with test_tabs
 
@@ -53,9 +53,7 @@ test "the dialog closes if another tab changes the text" {
   tab.click("Attach “It is day.” to…")
   expect tab.is_visible("Find a row")
   other = open_tab("/")
-  other.click("Edit text")
-  other.type("The customer’s text", "It is night. It shall glow.")
-  other.click("Break it down")
+  edit_text(other, "It is night. It shall glow.")
   expect becomes_true(5s, () => not tab.is_visible("Find a row"))
   expect contexts(tab) == [""]
 }
@@ -66,9 +64,7 @@ test "nothing breaks if another tab cuts away the rows that are attached, pinned
   tab.click("Trace REQ-002")
   tab.click("Attach “It is dry.” to…")
   other = open_tab("/")
-  other.click("Edit text")
-  other.type("The customer’s text", "It shall spin.")
-  other.click("Break it down")
+  edit_text(other, "It shall spin.")
   expect becomes_true(5s, () => tab.is_visible("1 loose attachment"))
   expect listed(tab) == ["REQ-001 It shall spin."] and tab.count(css("dialog, .governing")) == 0
 }

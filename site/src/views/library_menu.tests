@@ -1,18 +1,18 @@
 import test_tabs { css, open_tab }
-import ../helpers { drop, issued, listed, pasted, pick, revise }
+import ../helpers { drop, issued, listed, pasted, revise, use_menu }
 
 with test_tabs
 
 test "each specification has its own identifiers, and can be deleted alone" {
   tab = issued("Fan\nIt shall spin.")
-  pick(tab, "Start another")
+  use_menu(tab, "Start another")
   drop(tab, "lamp.txt", "Lamp\nIt shall glow.")
   tab.click("Break it down")
   expect listed(tab) == ["REQ-001 It shall glow."]
-  pick(tab, "Fan")
+  use_menu(tab, "Fan")
   tab.reload()
   expect listed(tab) == ["REQ-001 It shall spin."]
-  pick(tab, "Delete this one")
+  use_menu(tab, "Delete this one")
   tab.click("Delete")
   expect listed(tab) == ["REQ-001 It shall glow."]
 }
@@ -22,7 +22,7 @@ test "a backup takes the retired identifiers to another browser" {
   revise(tab, "It shall spin.")
   tab.click("Issue edition 2")
   tab.click("Retire and issue")
-  pick(tab, "Download a backup")
+  use_menu(tab, "Download a backup")
   other = open_tab("/", browser: "colleague")
   drop(other, "backup.json", tab.downloads()[0].body)
   revise(other, "It shall spin. It shall glow.")

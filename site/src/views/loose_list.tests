@@ -1,5 +1,5 @@
 import test_tabs { BrowserTab, css, open_tab }
-import ../helpers { attach, contexts, drop, pasted, pick, point, revise }
+import ../helpers { attach, contexts, drop, edit_text, pasted, point, revise, use_menu }
 
 with test_tabs
 
@@ -14,7 +14,7 @@ fn with_loose() -> BrowserTab {
 test "a loose attachment is listed with its old words, and stops an edition from being issued" {
   tab = with_loose()
   tab.reload()
-  pick(tab, "Download a backup")
+  use_menu(tab, "Download a backup")
   other = open_tab("/", browser: "colleague")
   drop(other, "backup.json", tab.downloads()[0].body)
   for it in [tab, other] {
@@ -53,9 +53,7 @@ test "discarding a draft brings a dropped attachment back" {
 test "a first draft's attachments come loose too" {
   tab = pasted("It is day. It shall flash.")
   attach(tab, "It is day.", "flash")
-  tab.click("Edit text")
-  tab.type("The customer’s text", "It is day. It shall glow.")
-  tab.click("Break it down")
+  edit_text(tab, "It is day. It shall glow.")
   tab.click("Changes")
   expect tab.is_visible("1 loose attachment") and tab.is_disabled("Issue edition 1")
 }

@@ -1,5 +1,5 @@
 import test_tabs { becomes_true, css, open_tab }
-import ../helpers { issued, listed, pasted, revise }
+import ../helpers { edit_text, issued, listed, pasted, revise }
 
 with test_tabs
 
@@ -64,9 +64,7 @@ test "a draft that another tab has changed isn't issued unseen" {
   revise(tab, "It shall spin.")
   tab.click("Issue edition 2")
   other = open_tab("/")
-  other.click("Edit text")
-  other.type("The customer’s text", "It shall glow.")
-  other.click("Break it down")
+  edit_text(other, "It shall glow.")
   expect becomes_true(5s, () => tab.has_text(css("main"), "glow"))
   tab.click("Retire and issue")
   expect tab.texts(css(".edition")) == ["Edition 2, draft"]
@@ -77,9 +75,7 @@ test "text that another tab has saved isn't replaced unasked" {
   tab.click("Edit text")
   tab.type("The customer’s text", "It shall hum.")
   other = open_tab("/")
-  other.click("Edit text")
-  other.type("The customer’s text", "It shall glow.")
-  other.click("Break it down")
+  edit_text(other, "It shall glow.")
   expect becomes_true(5s, () => tab.has_text(css("main"), "glow"))
   tab.click("Break it down")
   expect listed(tab) == ["REQ-001 It shall glow."]
