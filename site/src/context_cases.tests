@@ -155,9 +155,9 @@ test "renumbering a Markdown heading keeps a result and its context, even in old
   set_time_limit(120s)
   tab = open_tab("/")
   match each("backup", "storage", "paste") {
-    "backup" => drop(tab, "backup.json", renumbering.earlier_backup())
+    "backup" => drop(tab, "backup.json", renumbering.number_in_heading_name)
     "storage" => {
-      tab.store_file("specifications/older", renumbering.earlier_backup())
+      tab.store_file("specifications/older", renumbering.number_in_heading_name)
       tab.reload()
     }
     else => {

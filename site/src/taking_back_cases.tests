@@ -220,20 +220,12 @@ test "two tabs that agree to take an edition back only take back one" {
 }
 
 // This was saved before editions could be taken back, with a match that had been overruled.
-fn earlier_backup() -> Text {
-  glow = `{"wording":"It shall glow.","own_words":"It shall glow","section":"","clause":"",`
-    + `"force":"mandatory","spans":[{"from":0,"to":13}],"queries":[]}`
-  template = `{"title":"Lamp","log":{"verdicts":[],"notes":[[0,"seen"]]},"issued":[`
-    + `{"text":"It shall glow.","choices":{},"items":[{"id":0,"requirement":GLOW}]},`
-    + `{"text":"It shall burn.","choices":{},"items":[{"id":0,"requirement":BURN}]}],`
-    + `"identifiers":{"entries":[{"requirement":BURN,"is_retired":false}]}}`
-  template.replace("GLOW", glow).replace("BURN", glow.replace("glow", "burn"))
-}
+const before_taking_back: Str = embed "tracking/golden/before_taking_back.json"
 
 test "an edition of an older backup is taken back with its overruled match" {
   set_time_limit(120s)
   tab = open_tab("/")
-  drop(tab, "backup.json", earlier_backup())
+  drop(tab, "backup.json", before_taking_back)
   take_back(tab, 2)
   edit_text(tab, "The door shall lock. It shall burn.")
   tab.click("Issue edition 2")
@@ -245,7 +237,7 @@ test "the page says so if a damaged backup's edition can't be taken back" {
   tab = open_tab("/")
   item = `{"id":0,"requirement":{"wording":"It shall hum.","own_words":"hum"}},`
   glow = `{"id":0,"requirement":{"wording":"It shall glow."`
-  drop(tab, "backup.json", earlier_backup().replace(glow, item + glow))
+  drop(tab, "backup.json", before_taking_back.replace(glow, item + glow))
   take_back(tab, 2)
   expect tab.has_text(css(".toasts"), "Edition 2 can’t be taken back")
   expect tab.is_visible("Edition 2, issued")

@@ -27,39 +27,25 @@ fn issued_and_passed() -> Specification {
 }
 
 // The same, as it was saved while a Markdown heading's number was part of its name.
-pub fn earlier_backup() -> Text {
-  fan = `{"wording":"The fan shall run.","own_words":"The fan shall run",HEADING,"clause":"",`
-    + `"force":"mandatory","spans":[{"from":78,"to":95}],"queries":[],"context":[SCOPE],`
-    + `"context_spans":[[{"from":26,"to":76}]]}`
-  template = `{"title":"","log":{"verdicts":[[0,{"has_passed":true,"wording":"The fan shall run.",`
-    + `HEADING,"context":[SCOPE]}]],"notes":[[0,"ran"]]},"issued":[{"text":"TEXT","choices":{},`
-    + `"rulings":{},"attachments":[{"context":{"at":26,"words":SCOPE,HEADING},`
-    + `"target":{"at":11,"words":"3 Maintenance",HEADING}}],"items":[{"id":0,"requirement":FAN}]}],`
-    + `"identifiers":{"entries":[{"requirement":FAN,"is_retired":false}]}}`
-  template
-    .replace("FAN", fan)
-    .replace("HEADING", `"section":"3 Maintenance"`)
-    .replace("SCOPE", "\"{scope}\"")
-    .replace("TEXT", chapter.replace("\n", `\n`))
-}
+pub const number_in_heading_name: Str = embed "golden/number_in_heading_name.json"
 
 test "renumbering a Markdown heading lapses no result, and loosens no attachment" {
-  var kept = each(issued_and_passed(), from_backup(earlier_backup()) else panic("it's sound"))
+  var kept = each(issued_and_passed(), from_backup(number_in_heading_name) else panic("it's sound"))
   kept.paste(chapter.replace("## 3", "## 4"))
   expect loose_in(kept).is_empty()
   kept.issue()
   expect rows(kept) == ["REQ-001 passed ran|4|Maintenance|{scope}"]
 }
 
-test "that backup opens just as if this version had made it" {
-  expect from_backup(earlier_backup()) == issued_and_passed()
+test "a backup with a number in a heading's name opens just as if this version had made it" {
+  expect from_backup(number_in_heading_name) == issued_and_passed()
 }
 
-// That version saved this too. It has a heading as context, one wording under two headings, a
-// retired identifier, and a draft with an overruled match.
+// This too was saved while a heading's number was part of its name. It has a heading as context,
+// one wording under two headings, a retired identifier, and a draft with an overruled match.
 const two_editions: Str = embed "golden/numbered_headings.json"
 
-test "so does one with more in it, and all of that outlasts a renumbering" {
+test "a backup of two editions with numbered headings opens, and all of it outlasts a renumbering" {
   var kept = from_backup(two_editions) else panic("the backup is sound")
   expect from_backup(json.encode(kept)) == kept
   var overruled = copy kept

@@ -240,14 +240,10 @@ test "a result only counts for the context that was tested" {
   expect statuses_of(kept) == ["retest", "retest"]
 }
 
+const before_context: Str = embed "golden/before_context.json"
+
 test "work that was saved before there was context opens with none, and its results stand" {
-  spin = `{"wording":"It shall spin.","own_words":"It shall spin","section":"","clause":"",`
-    + `"force":"mandatory","spans":[{"from":0,"to":13}],"queries":[]}`
-  backup = `{"title":"Fan","log":{"verdicts":[[0,{"has_passed":true,"wording":"It shall spin.",`
-    + `"section":""}]],"notes":[]},"issued":[{"text":"It shall spin.","choices":{},`
-    + `"items":[{"id":0,"requirement":SPIN}]}],`
-    + `"identifiers":{"entries":[{"requirement":SPIN,"is_retired":false}]}}`
-  var kept = from_backup(backup.replace("SPIN", spin)) else panic("the backup is sound")
+  var kept = from_backup(before_context) else panic("the backup is sound")
   expect not kept.has_more_to_issue(found_in(kept.working_draft()))
   expect statuses_of(kept) == ["passed"]
   kept.paste("It shall spin. It shall hum.")

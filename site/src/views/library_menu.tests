@@ -39,21 +39,11 @@ test "a file that isn't text, or a damaged backup, is refused" {
 }
 
 // This is a backup from a version of the page that copied the amount onto both duties.
-fn earlier_backup() -> Text {
-  hum = `{"wording":"It shall hum no more than 5 W.","own_words":"hum","section":"","clause":"",`
-    + `"force":"mandatory","spans":[{"from":0,"to":12},{"from":21,"to":37}],"queries":[]}`
-  use = `{"wording":"It shall use no more than 5 W.","own_words":"use","section":"","clause":"",`
-    + `"force":"mandatory","spans":[{"from":0,"to":8},{"from":17,"to":37}],"queries":[]}`
-  template = `{"title":"Fan","log":{"verdicts":[],"notes":[]},"issued":[{`
-    + `"text":"It shall hum and use no more than 5 W.","choices":{},`
-    + `"items":[{"id":0,"requirement":HUM},{"id":1,"requirement":USE}]}],"identifiers":{"entries":`
-    + `[{"requirement":HUM,"is_retired":false},{"requirement":USE,"is_retired":false}]}}`
-  template.replace("HUM", hum).replace("USE", use)
-}
+const amount_on_both_duties: Str = embed "../tracking/golden/amount_on_both_duties.json"
 
 test "an edition that was split by earlier rules stays as issued, and the new reading is a draft" {
   tab = open_tab("/")
-  drop(tab, "backup.json", earlier_backup())
+  drop(tab, "backup.json", amount_on_both_duties)
   expect tab.is_visible("Edition 2, draft")
   tab.click("Split 2 actions: hum / use no more than 5 W")
   expect listed(tab) == ["REQ-001 It shall hum.", "REQ-002 It shall use no more than 5 W."]
@@ -65,7 +55,7 @@ test "an edition that was split by earlier rules stays as issued, and the new re
 
 test "a match can be overruled in a draft that only comes of a new reading" {
   tab = open_tab("/")
-  drop(tab, "backup.json", earlier_backup())
+  drop(tab, "backup.json", amount_on_both_duties)
   tab.click("Changes")
   expect tab.count(css(".fate-reworded")) == 1
   tab.click(css(".fate-reworded button"))
