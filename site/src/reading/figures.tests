@@ -1,5 +1,6 @@
 // A figure that starts a line stays in its requirement.
 import ../drawing { pick }
+import ../splitting/helpers as splitting { split }
 import ../tracking/helpers as tracking { after, checklist_of, pass_all }
 import ./helpers { placed, wrapped }
 
@@ -137,4 +138,49 @@ test "nor is any number or letter lost where a full line wraps" (ending: u8, sta
   source = "{pick(before, start)}The unit shall keep a{"a".repeat(more % 20)} log of the link for "
     + pick(endings, ending)
   for width in 56..80 { expect placed(wrapped(source, width)) == placed(source) }
+}
+
+test "a minus at the start of a wrapped line is no bullet" {
+  minus = each("-", "–", "—")
+  expect split("The unit shall operate down to\n{minus} 40 C without a heater.")
+    == ["The unit shall operate down to {minus} 40 C without a heater."]
+}
+
+test "a dash before a number is still a bullet after a colon or a heading, or beside another" {
+  source = each(
+    "The unit shall support:\n- 40 tasks\n- 8 timers",
+    "The unit shall support\n- 40 tasks\n- 8 timers",
+    "The unit shall support\n\n- 40 tasks\n\n- 8 timers",
+    "The unit shall support\n- 40\n  tasks\n- 8 timers",
+  )
+  expect split(source) == ["The unit shall support 40 tasks.", "The unit shall support 8 timers."]
+  expect split("It shall support:\n- 40 tasks") == ["It shall support 40 tasks."]
+  heading = each("Capacity", "3.1 Power On", "# what to plan for")
+  expect split("{heading}\n- 40 tasks shall run.") == ["40 tasks shall run."]
+}
+
+// A line is wrapped at the star, just before a minus.
+const wrapped_before_minus: List<Text> = [
+  "It shall operate down to*40 C without a heater.",
+  "It shall tolerate*40 C.",
+  "It shall run from*40 C to*5 C.",
+  "It shall operate between 85 C and*40 C.",
+  "Temperatures down to*40 C shall be tolerated.",
+  "If it is colder than*40 C, it shall log the fault and halt.",
+  "Limits\n3.1 It shall supply\nthe rail at*5 V.\n3.2 It shall hum.",
+  "It shall:\n(a) operate at*40 C;\n(b) hum.",
+  "It shall:\n(a) Hum\n(b) Tolerate*40 C",
+  "Where the limit is*40 C, it shall heat.",
+  "It shall:\n- operate\n  down to*40 C.",
+  "It shall store*40 C.\n\n• The fan shall run.",
+]
+
+test "a line can be wrapped before any minus, and no requirement changes" (
+  sentence: u8,
+  wrap: u8,
+  dash: u8,
+) {
+  (source, minus) = (pick(wrapped_before_minus, sentence), pick(["- ", "– ", "— ", "-"], dash))
+  line_end = pick(["\n", "\r\n", "\n    ", "\nPage 3\n", "\n\nPage 3\n\n"], wrap)
+  expect split(source.replace("*", line_end + minus)) == split(source.replace("*", " " + minus))
 }

@@ -1,4 +1,5 @@
 import ../tracking/requirements
+import ./layout
 
 // Each requirement's wording, after any clause number and headings that it has.
 pub fn placed(source: Str) -> List<Text> {
@@ -20,4 +21,15 @@ pub fn wrapped(text: Str, width: Int) -> Text {
   }
 
   lines.join("\n")
+}
+
+// The ways to start a list's item. The star stands for its number.
+pub const item_starts: List<Text> = ["\n- ", "\n\n• ", "\n*) ", "\n3.1.* ", "\n", "\n\n"]
+
+// Each block as its depth, or # for a heading, and then its words.
+pub fn depths(source: Str) -> List<Text> {
+  layout.read(source).map(block => {
+    level = if block.is_heading { "#" } else { "{block.depth}" }
+    "{level} {block.words.map(word => word.lower).join(" ")}"
+  })
 }

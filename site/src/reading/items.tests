@@ -1,14 +1,43 @@
 // However a list is laid out, each of its items is one requirement.
-import ../drawing { pick }
-import ./helpers { placed, wrapped }
+import ../drawing { Few, pick }
+import ../splitting/helpers as splitting { split }
+import ./helpers { depths, item_starts, placed, wrapped }
 
-const nouns: List<Text> = [
-  "CAN", "Ethernet", "The time", "a log", "4 UARTs", "3.3 V", "Power saving",
-]
+test "a list that has lost its bullets is still a list" {
+  expect depths("It shall:\nLog.\nHalt.\n\nThat is all.")
+    == ["0 it shall :", "1 log .", "1 halt .", "0 that is all ."]
+}
 
-const orders: List<Text> = [
-  "Stop the pump", "Sound the horn", "Halt", "purge lines", "Dim all lamps",
-]
+test "a condition reaches every line under it, even with no bullets" {
+  expect split("When idle:\nThe unit shall log.\nThe fan shall stop.\n\nIt shall hum.")
+    == ["When idle: the unit shall log.", "When idle: the fan shall stop.", "It shall hum."]
+}
+
+test "items with no bullets can have blank lines between them" {
+  items = each("Log it.\n\nHalt the fan.", "log it;\n\nhalt the fan.", "Log it\n\nHalt the fan")
+
+  // With no full stops, there's no telling a heading from one more item.
+  var duties: List<Text> = ["log it", "halt the fan"]
+  if not items.has('.') { duties.push("test results") }
+  expect split("If hot, it shall:\n\n{items}\n\nTest results\n\nIt is small.")
+    == duties.map(duty => "If hot, it shall {duty}.")
+}
+
+test "blank lines between items with no bullets leave none out" {
+  source = "The unit shall support:\n\nCAN\n\nSPI\n\nUSB\n\n4 Safety\n\nThe fan shall run."
+  expect placed(source)
+    == ["CAN", "SPI", "USB"].map(bus => "The unit shall support {bus}.")
+      + ["[4 Safety] The fan shall run."]
+  start = "If the door is open, the unit shall"
+  expect split("{start}:\n\nStop the pump.\n\nOpen the valve.\n\nSound the horn.")
+    == ["{start} stop the pump.", "{start} open the valve.", "{start} Sound the horn."]
+}
+
+test "a lead-in that ends in a full stop still has its lettered items" {
+  start = "If the door is open, the unit shall take these actions."
+  expect split("{start}\na) Stop the pump.\nb) Open the valve.")
+    == ["{start} stop the pump.", "{start} open the valve."]
+}
 
 test "a finished sentence doesn't lead in to a heading, a remark or a duty of its own" {
   after =
@@ -32,6 +61,45 @@ test "a heading ends a list that had no blank lines" {
     == ["It shall use CAN.", "It shall use SPI.", "[Timing] It shall hum."]
 }
 
+test "an exception at the margin isn't part of the last item" {
+  expect depths("It shall:\n- x\n- y\nunless z") == ["0 it shall :", "1 x", "1 y", "0 unless z"]
+}
+
+test "each item gets a condition at the margin after the list" {
+  ending = each("if the key is held", "when idle", "within 5 ms")
+  expect split("It shall:\n- log\n- halt\n{ending}.")
+    == ["It shall log {ending}.", "It shall halt {ending}."]
+  expect split("It shall:\n- log\nif hot\n- halt\n  if idle")
+    == ["It shall log if hot.", "It shall halt if idle."]
+  expect split("It shall:\nif hot, log\nif cold, halt")
+    == ["It shall if hot, log.", "It shall if cold, halt."]
+}
+
+test "every item is a requirement with its list's conditions, however the list is laid out" (
+  start: u8,
+  end: u8,
+  closing: u8,
+  extra_items: Few,
+) {
+  marker = pick(item_starts, start)
+  items = List.filled_by(extra_items + 2, n => "{marker.replace("*", "{n + 1}")}log the thing{n}")
+  last = pick(["", "unless idle", "if wet", "during boot", "within 5 ms"], closing)
+  source = "3.1 If hot, it shall:{items.join(pick(["", ";", "."], end))}\n{last}"
+  found = split(source)
+  expect found.size == items.size
+  for n, wording in found {
+    expect wording.starts_with("If hot, it shall log the thing{n}") and wording.contains(last)
+  }
+}
+
+const nouns: List<Text> = [
+  "CAN", "Ethernet", "The time", "a log", "4 UARTs", "3.3 V", "Power saving",
+]
+
+const orders: List<Text> = [
+  "Stop the pump", "Sound the horn", "Halt", "purge lines", "Dim all lamps",
+]
+
 // What comes after the list.
 const sequels: List<Text> = [
   "",
@@ -46,10 +114,10 @@ const sequels: List<Text> = [
     + "the actuator shall halt.",
 ]
 
-data Listing { are_orders: Bool, first: u8, later: List<u8>, end: u8, sequel: u8 }
+pub data Listing { are_orders: Bool, first: u8, later: List<u8>, end: u8, sequel: u8 }
 
 // Each item comes after `start`, in which a star stands for its letter.
-fn Listing.text(self, start: Str) -> Text {
+pub fn Listing.text(self, start: Str) -> Text {
   var text = if @are_orders { "If hot, it shall take these actions:" } else { "It has to provide:" }
   items = [@first].list() + @later.first_items(4)
   for n, item in items {
@@ -93,49 +161,4 @@ test "any jumble of markers, figures and line breaks can be read" (picks: List<u
   source = picks.map(it => pick(scraps, it)).join(each(" ", "", " ".repeat(12)))
   expect not placed("It shall hum {source}").is_empty()
   _ = placed(source)
-}
-
-// A star stands for the item's letter. The first has no marker at all.
-const styles: List<Text> = ["\n", "\n*) ", "\n- ", "\n• ", "\n(*) ", "\n  ◦ "]
-
-const other_styles: List<Text> = ["\n* ", "\n\n– ", "\n(i) ", "\nA) "]
-
-test "a duty in another style after a list is read as it is with no list" (
-  listing: Listing,
-  style: u8,
-  other: u8,
-) {
-  list = Listing { ..listing, sequel: 0 }.text(pick(styles, style)).trim()
-  duty = pick(other_styles, other) + each("The fan shall run.", "if hot, fans shall run")
-  expect placed(list + duty) == placed(list) + placed(duty)
-}
-
-test "a last item is read the same in another style" (style: u8, other: u8) {
-  (lead_in, items) = each(
-    ("It shall support:", ["CAN", "SPI", "USB"]),
-    ("If hot, it shall:", ["stop the pump;", "log it if idle;", "halt."]),
-    ("If hot:", ["the pump shall stop", "the lamp shall glow", "the fan shall run"]),
-  )
-  starts = ["a", "b", "c"].map(letter => pick(styles, style).replace("*", letter))
-  front = "{lead_in}{starts[0]}{items[0]}{starts[1]}{items[1]}"
-  expect placed(front + pick(other_styles, other) + items[2])
-    == placed(front + starts[2] + items[2])
-}
-
-expect placed("a) It shall hum\n- It shall spin\nb) It shall glow").size == 3
-
-test "a duty in another style ends numbered items too, and can have a lead-in of its own" {
-  list = "It shall log:{each("\n3.1 The time\n3.2 The cause", "\na) The time\nb) The cause")}"
-  duty = each("\n- The fan shall run.", "\n- When hot:\n- the fan shall run.")
-  expect placed(list + duty) == placed(list) + placed(duty)
-}
-
-test "another style is still an inner list if it's indented, led on to, or between two items" {
-  expect placed("It shall:\na) hum\nb) log\n- the time")
-    == ["It shall hum.", "It shall log the time."]
-  expect placed("It shall use:\na) SPI\n  - mode 0") == ["It shall use SPI mode 0."]
-  expect placed("It shall use:\na) SPI\n- mode 0\nb) CAN")
-    == ["It shall use SPI mode 0.", "It shall use CAN."]
-  expect placed("It shall meet these:\na) when hot\n- the fan shall run")
-    == ["It shall meet these: when hot the fan shall run."]
 }

@@ -89,140 +89,6 @@ test "unasked, a prohibition's closing condition only goes to pieces that forbid
   }
 }
 
-// Each goes between the last two items. The star stands for the last one's marker.
-const last_links: List<Text> = [
-  " OR\n* ", "; OR\n* ", "\nOR\n* ", "\n\nOR\n\n* ", "\n* OR ", ";\n* OR ", "\nOR ", ",\nOR ",
-]
-
-const written_ors: List<Text> = ["or", "Or", "OR", "**or**", "_or_", "[or]", "(or)", "and/or"]
-
-test "a list stays whole however the or before its last item is written" (
-  link: u8,
-  word: u8,
-  extra_items: Few,
-  has_letters: Bool,
-) {
-  markers = "abcde".char_list().map(it => if has_letters { "({it})" } else { "-" })
-  items = List.filled_by(extra_items + 1, n => "\n{markers[n]} log the thing{n}").join("")
-  last = pick(last_links, link)
-    .replace("*", markers[extra_items + 1])
-    .replace("OR", pick(written_ors, word))
-  expect split_fully("It shall:{items}{last}halt.").map(it => it.contains("halt")) == [true]
-}
-
-// The star stands for an item's number.
-const item_starts: List<Text> = ["\n- ", "\n\n• ", "\n*) ", "\n3.1.* ", "\n", "\n\n"]
-
-fn list_of(items: [Text], start: u8) -> Text {
-  marker = pick(item_starts + ["\n  - ", "\n(*) "], start)
-  List.filled_by(items.size, n => marker.replace("*", "{n + 1}") + items[n]).join("")
-}
-
-test "unasked, a series that ends in an or stays whole, wherever its bullets fall" (
-  start: u8,
-  word: u8,
-  extra_items: Few,
-  are_clauses: Bool,
-) {
-  (lead_in, subject) = if are_clauses { ("If hot:", "it shall ") } else { ("It shall:", "") }
-  items = List.filled_by(extra_items + 1, n => "{subject}log the thing{n},")
-  last = "{subject}log the time {pick(written_ors, word)} halt."
-  expect split(lead_in + list_of(items + [last], start)).size == 1
-}
-
-const choices_after_lists: List<Text> = [
-  "Either is acceptable.", "Either is acceptable", "Either CAN or SPI may be used.",
-  "**Either** will do.", "Any one is enough.", "Any one of these shall suffice.",
-  "Alternatively, it shall halt.",
-]
-
-test "no switch parts a list from the choice that follows it, however it's laid out" (
-  start: u8,
-  end: u8,
-  gap: u8,
-  choice: u8,
-  extra_items: Few,
-  switches: u8,
-) {
-  items = List.filled_by(extra_items + 2, n => "Log the thing{n}{pick(["", ";", "."], end)}")
-  after = pick(["\n", "\n\n", "\n  ", ". "], gap) + pick(choices_after_lists, choice)
-  source = "3.1 It shall:{list_of(items, start)}{after}{each("", "\n\n- The fan shall run.")}"
-
-  // With no bullet, a line that has a binding word anywhere in it isn't one of these items.
-  last_line = source.lines().last_where(line => line.starts_with("Log")) else ""
-  if [" shall", " will", " may"].any(word => last_line.contains(word)) { return }
-  expect split_by(source, switches).count(it => it.contains("thing")) == 1
-}
-
-// A bullet that binds, and leads in to some bullets that don't.
-data Bullet { binding: u8, items: Few, is_in_lower_case: Bool }
-
-test "in a run of like bullets, each duty has the subject of the nearest one that binds" (
-  run: List<Bullet>,
-  marker: u8,
-  is_under_condition: Bool,
-) {
-  start = pick(["\n• ", "\n- ", "\n\n* ", "\n  - "], marker)
-  opening = if is_under_condition { "If hot: " } else { "" }
-  var source = if is_under_condition { "{start}If hot:" } else { "" }, expected = List<Text>()
-  for n, bullet in run.first_items(4) {
-    binding = pick(["shall", "must", "should", "will", "has to", "is required to"], bullet.binding)
-
-    // Only a list can be relied on to end the sentence before.
-    follows_list = run.get(n - 1)?.items is some(1..=3)
-    subject = if bullet.is_in_lower_case and follows_list { "the" } else { "The" }
-    duties = List.filled_by(max(bullet.items, 1), it => "log the thing{n}{it}")
-    rest = if bullet.items == 0 { " {duties[0]}" } else { ":{start}{duties.join(";{start}")}" }
-    source.add("{start}{subject} unit{n} {binding}{rest}.")
-    expected.extend(duties.map(duty => "{opening}the unit{n} {binding} {duty}.".lower_ascii()))
-  }
-
-  expect split(source).map(it => it.lower_ascii()) == expected
-}
-
-// A line is wrapped at the star, just before a minus.
-const wrapped_before_minus: List<Text> = [
-  "It shall operate down to*40 C without a heater.",
-  "It shall tolerate*40 C.",
-  "It shall run from*40 C to*5 C.",
-  "It shall operate between 85 C and*40 C.",
-  "Temperatures down to*40 C shall be tolerated.",
-  "If it is colder than*40 C, it shall log the fault and halt.",
-  "Limits\n3.1 It shall supply\nthe rail at*5 V.\n3.2 It shall hum.",
-  "It shall:\n(a) operate at*40 C;\n(b) hum.",
-  "It shall:\n(a) Hum\n(b) Tolerate*40 C",
-  "Where the limit is*40 C, it shall heat.",
-  "It shall:\n- operate\n  down to*40 C.",
-  "It shall store*40 C.\n\n• The fan shall run.",
-]
-
-test "a line can be wrapped before any minus, and no requirement changes" (
-  sentence: u8,
-  wrap: u8,
-  dash: u8,
-) {
-  (source, minus) = (pick(wrapped_before_minus, sentence), pick(["- ", "– ", "— ", "-"], dash))
-  line_end = pick(["\n", "\r\n", "\n    ", "\nPage 3\n", "\n\nPage 3\n\n"], wrap)
-  expect split(source.replace("*", line_end + minus)) == split(source.replace("*", " " + minus))
-}
-
-test "every item is a requirement with its list's conditions, however the list is laid out" (
-  start: u8,
-  end: u8,
-  closing: u8,
-  extra_items: Few,
-) {
-  marker = pick(item_starts, start)
-  items = List.filled_by(extra_items + 2, n => "{marker.replace("*", "{n + 1}")}log the thing{n}")
-  last = pick(["", "unless idle", "if wet", "during boot", "within 5 ms"], closing)
-  source = "3.1 If hot, it shall:{items.join(pick(["", ";", "."], end))}\n{last}"
-  found = split(source)
-  expect found.size == items.size
-  for n, wording in found {
-    expect wording.starts_with("If hot, it shall log the thing{n}") and wording.contains(last)
-  }
-}
-
 // Each has the duty's number in it, in place of the star.
 const own_conditions: List<Text> = [
   "", "", " if hot*", " during boot*", " unless idle*", " within 1* ms",

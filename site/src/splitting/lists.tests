@@ -1,5 +1,8 @@
-import ../reading/helpers as reading
-import ./helpers { doubts, is_held, split, split_fully }
+// Whether a list is expanded, and what each item inherits. How its lines are read is tested in
+// reading/items.tests and reading/nesting.tests.
+import ../drawing { Few, pick }
+import ../reading/helpers as reading { item_starts }
+import ./helpers { doubts, is_held, split, split_by, split_fully }
 
 test "each item gets the lead-in, with its condition" {
   expect split("If A or B fails, the unit shall:\n(a) log it; and\n(b) halt.")
@@ -78,11 +81,6 @@ test "steps in an order are only expanded on request" {
   expect split(source).size == 1 and split_fully(source).size == 2
 }
 
-test "a condition reaches every line under it, even with no bullets" {
-  expect split("When idle:\nThe unit shall log.\nThe fan shall stop.\n\nIt shall hum.")
-    == ["When idle: the unit shall log.", "When idle: the fan shall stop.", "It shall hum."]
-}
-
 test "an or holds a list together from the margin, or from inside marks" {
   source = each(
     "It shall support:\n- CAN\n- SPI\nor Ethernet.",
@@ -105,34 +103,6 @@ test "an or that's inside an item, or a bound that's no choice, doesn't hold it"
     "It shall, for at least 5 s, hold:\n- the brake\n- the door",
   )
   expect split(source).size == 2
-}
-
-test "items with no bullets can have blank lines between them" {
-  items = each("Log it.\n\nHalt the fan.", "log it;\n\nhalt the fan.", "Log it\n\nHalt the fan")
-
-  // With no full stops, there's no telling a heading from one more item.
-  var duties: List<Text> = ["log it", "halt the fan"]
-  if not items.has('.') { duties.push("test results") }
-  expect split("If hot, it shall:\n\n{items}\n\nTest results\n\nIt is small.")
-    == duties.map(duty => "If hot, it shall {duty}.")
-}
-
-test "each item gets a condition at the margin after the list" {
-  ending = each("if the key is held", "when idle", "within 5 ms")
-  expect split("It shall:\n- log\n- halt\n{ending}.")
-    == ["It shall log {ending}.", "It shall halt {ending}."]
-  expect split("It shall:\n- log\nif hot\n- halt\n  if idle")
-    == ["It shall log if hot.", "It shall halt if idle."]
-  expect split("It shall:\nif hot, log\nif cold, halt")
-    == ["It shall if hot, log.", "It shall if cold, halt."]
-}
-
-test "numbered clauses get the condition of a clause above that points to them" {
-  rest = "\n3.1.1 It shall log.\n3.1.2 It shall halt.\n3.2 It shall hum."
-  expect split("3.1 If hot, the following apply.{rest}").map(it => it.contains("If hot"))
-    == [true, true, false]
-  expect split("3.1 The following clauses are new.{rest}")
-    == ["It shall log.", "It shall halt.", "It shall hum."]
 }
 
 test "a list whose last item may end a series of alternatives is only expanded on request" {
@@ -170,82 +140,64 @@ test "a choice that's about one item doesn't stop the others from being expanded
   expect found.map(it => it.contains("CAN") and it.contains("SPI")) == [false, true, false]
 }
 
-test "a flat list under a bullet that binds ends before the next bullet that does" {
-  source =
-    "• The controller shall:\n• log the fault;\n• stop the motor.\n• The fan shall run at 2000 rpm."
-  expect split(source) == [
-    "The controller shall log the fault.",
-    "The controller shall stop the motor.",
-    "The fan shall run at 2000 rpm.",
-  ]
-  expect split("• It shall meet these:\n• the fan shall run.\n• The pump shall stop.")
-    == ["It shall meet these.", "The fan shall run.", "The pump shall stop."]
+// Each goes between the last two items. The star stands for the last one's marker.
+const last_links: List<Text> = [
+  " OR\n* ", "; OR\n* ", "\nOR\n* ", "\n\nOR\n\n* ", "\n* OR ", ";\n* OR ", "\nOR ", ",\nOR ",
+]
+
+const written_ors: List<Text> = ["or", "Or", "OR", "**or**", "_or_", "[or]", "(or)", "and/or"]
+
+test "a list stays whole however the or before its last item is written" (
+  link: u8,
+  word: u8,
+  extra_items: Few,
+  has_letters: Bool,
+) {
+  markers = "abcde".char_list().map(it => if has_letters { "({it})" } else { "-" })
+  items = List.filled_by(extra_items + 1, n => "\n{markers[n]} log the thing{n}").join("")
+  last = pick(last_links, link)
+    .replace("*", markers[extra_items + 1])
+    .replace("OR", pick(written_ors, word))
+  expect split_fully("It shall:{items}{last}halt.").map(it => it.contains("halt")) == [true]
 }
 
-test "bullets that bind are still a flat list under a condition or a choice" {
-  items = "\n• the fan shall stop;\n• the lamp shall glow."
-  lead_in = each("When the door is open:", "When it is open, these shall all hold:")
-  expect split("• {lead_in}{items}")
-    == ["{lead_in} the fan shall stop.", "{lead_in} the lamp shall glow."]
-  expect is_held("• One of the following shall apply:{items}", :alternatives)
+fn list_of(items: [Text], start: u8) -> Text {
+  marker = pick(item_starts + ["\n  - ", "\n(*) "], start)
+  List.filled_by(items.size, n => marker.replace("*", "{n + 1}") + items[n]).join("")
 }
 
-test "an indented bullet that binds is still an item, and a bare shall keeps its subject" {
-  expect split("• It shall ensure that:\n  • the fan shall stop\n  • it is cool")
-    == ["It shall ensure that the fan shall stop.", "It shall ensure that it is cool."]
-  for wording in split_fully("• The unit shall:\n• log the fault;\n• shall halt.") {
-    expect wording.starts_with("The unit")
-  }
+test "unasked, a series that ends in an or stays whole, wherever its bullets fall" (
+  start: u8,
+  word: u8,
+  extra_items: Few,
+  are_clauses: Bool,
+) {
+  (lead_in, subject) = if are_clauses { ("If hot:", "it shall ") } else { ("It shall:", "") }
+  items = List.filled_by(extra_items + 1, n => "{subject}log the thing{n},")
+  last = "{subject}log the time {pick(written_ors, word)} halt."
+  expect split(lead_in + list_of(items + [last], start)).size == 1
 }
 
-test "a binding word inside an item's duty doesn't end a flat list" {
-  item = each("log tasks that must wait", "halt unless the host must wait")
-  expect split("• It shall:\n• {item};\n• hum.") == ["It shall {item}.", "It shall hum."]
-}
+const choices_after_lists: List<Text> = [
+  "Either is acceptable.", "Either is acceptable", "Either CAN or SPI may be used.",
+  "**Either** will do.", "Any one is enough.", "Any one of these shall suffice.",
+  "Alternatively, it shall halt.",
+]
 
-test "a flat list ends before a condition whose own items bind" {
-  expect split("• It shall:\n• log;\n• When hot:\n• the fan shall run;\n• the lamp shall glow.")
-    == ["It shall log.", "When hot: the fan shall run.", "When hot: the lamp shall glow."]
-  expect split("• It shall:\n• when hot:\n• log;\n• The fan shall run.")
-    == ["It shall when hot: log.", "The fan shall run."]
-}
+test "no switch parts a list from the choice that follows it, however it's laid out" (
+  start: u8,
+  end: u8,
+  gap: u8,
+  choice: u8,
+  extra_items: Few,
+  switches: u8,
+) {
+  items = List.filled_by(extra_items + 2, n => "Log the thing{n}{pick(["", ";", "."], end)}")
+  after = pick(["\n", "\n\n", "\n  ", ". "], gap) + pick(choices_after_lists, choice)
+  source = "3.1 It shall:{list_of(items, start)}{after}{each("", "\n\n- The fan shall run.")}"
 
-test "a minus at the start of a wrapped line is no bullet" {
-  minus = each("-", "–", "—")
-  expect split("The unit shall operate down to\n{minus} 40 C without a heater.")
-    == ["The unit shall operate down to {minus} 40 C without a heater."]
-}
-
-test "a dash before a number is still a bullet after a colon or a heading, or beside another" {
-  source = each(
-    "The unit shall support:\n- 40 tasks\n- 8 timers",
-    "The unit shall support\n- 40 tasks\n- 8 timers",
-    "The unit shall support\n\n- 40 tasks\n\n- 8 timers",
-    "The unit shall support\n- 40\n  tasks\n- 8 timers",
-  )
-  expect split(source) == ["The unit shall support 40 tasks.", "The unit shall support 8 timers."]
-  expect split("It shall support:\n- 40 tasks") == ["It shall support 40 tasks."]
-  heading = each("Capacity", "3.1 Power On", "# what to plan for")
-  expect split("{heading}\n- 40 tasks shall run.") == ["40 tasks shall run."]
-}
-
-test "blank lines between items with no bullets leave none out" {
-  source = "The unit shall support:\n\nCAN\n\nSPI\n\nUSB\n\n4 Safety\n\nThe fan shall run."
-  expect reading.placed(source)
-    == ["CAN", "SPI", "USB"].map(bus => "The unit shall support {bus}.")
-      + ["[4 Safety] The fan shall run."]
-  start = "If the door is open, the unit shall"
-  expect split("{start}:\n\nStop the pump.\n\nOpen the valve.\n\nSound the horn.")
-    == ["{start} stop the pump.", "{start} open the valve.", "{start} Sound the horn."]
-}
-
-test "a lead-in that ends in a full stop still has its lettered items" {
-  start = "If the door is open, the unit shall take these actions."
-  expect split("{start}\na) Stop the pump.\nb) Open the valve.")
-    == ["{start} stop the pump.", "{start} open the valve."]
-}
-
-test "a bullet of another style doesn't run into the item before" {
-  expect split("The unit shall support:\na) CAN\nb) SPI\n- The fan shall run.")
-    == ["The unit shall support CAN.", "The unit shall support SPI.", "The fan shall run."]
+  // With no bullet, a line that has a binding word anywhere in it isn't one of these items.
+  last_line = source.lines().last_where(line => line.starts_with("Log")) else ""
+  if [" shall", " will", " may"].any(word => last_line.contains(word)) { return }
+  expect split_by(source, switches).count(it => it.contains("thing")) == 1
 }

@@ -1,6 +1,8 @@
+import ./lines
+
 // How many lines are read of a text in which a line comes once before each of some page numbers.
 fn times_read(line: Str, pages: Int) -> Int {
-  read(List.filled_by(pages, n => "{line}\nPage {n + 1}\nText {n}").join("\n")).size - pages
+  lines.read(List.filled_by(pages, n => "{line}\nPage {n + 1}\nText {n}").join("\n")).size - pages
 }
 
 test "a line is skipped if it stands next to two page numbers" {
@@ -17,12 +19,12 @@ test "a line is skipped if it stands next to two page numbers" {
 }
 
 test "a header is skipped on a page that has no number too, whatever its blanks are" {
-  expect read("ACME Ltd\nText\nPage 1\n\n ACME  Ltd\r\nMore\nPage 2\nACME Ltd").size == 2
+  expect lines.read("ACME Ltd\nText\nPage 1\n\n ACME  Ltd\r\nMore\nPage 2\nACME Ltd").size == 2
 }
 
 test "a line on both sides of one page number, or alone on its page, is no header" {
-  expect read("Timing\nPage 1\nTiming").size == 2
-  expect read("It shall run unless\nPage 1\nChannel A is idle.\nPage 2").size == 2
+  expect lines.read("Timing\nPage 1\nTiming").size == 2
+  expect lines.read("It shall run unless\nPage 1\nChannel A is idle.\nPage 2").size == 2
 }
 
 test "a line that binds, or may hold some of a sentence's conditions, is never skipped" {
