@@ -1,4 +1,5 @@
-import ./helpers { doubts, is_held, split, split_fully }
+import ../drawing { pick }
+import ./helpers { doubts, is_held, split, split_by, split_fully }
 
 test "a closing amount is left with the last duty, and the split is only offered" {
   source = "The kernel shall support 64 tasks and use no more than 32 kB of RAM."
@@ -120,4 +121,82 @@ test "a sentence stays whole if leaving out its amount could lose a condition or
   expect is_held("It shall start the pump and keep the load during boot within 2 kg.", :condition)
   expect is_held("It shall start the pump and keep the load within 2 kg or 5 %.", :alternatives)
   expect is_held("It shall open the valve at no less than 5 bar and close the vent.", :condition)
+}
+
+// In each, the last duty is the one with thing1.
+const pairs_of_duties: List<Text> = [
+  "start the thing0 and keep the thing1",
+  "start the thing0, log the time, and keep the thing1",
+  "start the thing0 within 1 ms and keep the thing1",
+  "start the thing0 and, if idle, keep the thing1",
+  "start the thing0 and keep, if idle, the thing1",
+  "start the thing0 and shall keep the thing1",
+  "keep the thing0 and the thing1",
+  "send the thing0 and the thing1 to the host",
+  "send the thing0 to the disk and the thing1 to the host",
+  "detect and report1 the thing0",
+]
+
+const closing_amounts: List<Text> = [
+  "within 77 bar of the setpoint",
+  "no more than 77 kB",
+  "not less than 77 V",
+  "within zone 77",
+  "at not less than 77 bar",
+  "using no fewer than 77 bits",
+  "to within 77 m",
+  "no longer than 77 ms",
+  "no more than once every 77 ms",
+]
+
+const before_amounts: List<Text> = ["", " within 2 ms", " every 5 ms", ", when hot,", " on reset"]
+
+const after_amounts: List<Text> = [
+  "",
+  " within 3 s",
+  " unless the key is held",
+  ". It shall then hum",
+]
+
+test "a duty's amount stays with that duty, and no other gets it" (
+  duties: u8,
+  before: u8,
+  amount: u8,
+  after: u8,
+  switches: u8,
+) {
+  limit = pick(closing_amounts, amount)
+  ending = "{pick(before_amounts, before)} {limit}{pick(after_amounts, after)}"
+  for wording in split_by("It shall {pick(pairs_of_duties, duties)}{ending}.", switches) {
+    is_last_duty = wording.contains("thing1") or wording.contains("report1")
+    expect if is_last_duty { wording.contains(limit) } else { not wording.contains("77") }
+    if ending.contains("unless") { expect wording.contains("unless the key is held") }
+  }
+}
+
+const deadlines_with_in: List<Text> = [
+  "in 5 ms",
+  "in less than 5 ms",
+  "in under 5 ms",
+  "in 500µs",
+  "in less than ten (10) clock cycles",
+]
+
+const before_deadlines: List<Text> = [",", " on overcurrent", " to within 2 kg", " if hot"]
+
+test "in 5 ms is split just as not later than 5 ms is" (
+  duties: u8,
+  before: u8,
+  deadline: u8,
+  after: u8,
+  switches: u8,
+) {
+  start =
+    "It shall {pick(pairs_of_duties, duties)}{pick(before_amounts + before_deadlines, before)}"
+  (written, known) = (pick(deadlines_with_in, deadline), "not later than 5 ms")
+  source = "{start} {written}{pick(after_amounts, after)}."
+  model = source.replace(written, known)
+  expect split(source).map(it => it.replace(written, known)) == split(model)
+  expect split_by(source, switches).map(it => it.replace(written, known))
+    == split_by(model, switches)
 }

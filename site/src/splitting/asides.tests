@@ -1,4 +1,5 @@
-import ./helpers { doubts, is_held, split, split_fully }
+import ../drawing { pick }
+import ./helpers { doubts, is_held, phrase_parts, split, split_by, split_fully }
 
 test "an aside may have its own commas, and its own and, or, only or no" {
   phrase = each(
@@ -69,3 +70,31 @@ test "any split under an aside that speaks of an order is only offered" {
 }
 
 expect doubts("It shall, one after the other, stop the motor and halt.") == [:order]
+
+const bindings: List<Text> = ["shall", "must also", "will", "is required to", "shall be able to"]
+
+const predicates: List<Text> = [
+  "stop the thing0 and apply the thing1",
+  "log thing0, quiesce the thing1 and notify the thing2 if idle",
+  "record the thing0, the thing1 and the thing2",
+  "detect and report the thing0",
+  "be logged and counted as thing0",
+  "provide the following:\n- the thing0 and the thing1\n- the thing2",
+]
+
+test "a phrase after a binding word is in all of that word's requirements, and is never one itself" (
+  binding: u8,
+  first_part: u8,
+  second_part: u8?,
+  predicate: u8,
+  follows_clause: Bool,
+  switches: u8,
+) {
+  rest = second_part.map(it => ", {pick(phrase_parts, it)}") else ""
+  start = "unit {pick(bindings, binding)}, {pick(phrase_parts, first_part)}{rest}, "
+  opening = if follows_clause { "The fan shall spin, and the" } else { "The" }
+  for wording in split_by("{opening} {start}{pick(predicates, predicate)}.", switches) {
+    if wording is "The fan shall spin." | "The fan shall spin if idle." { continue }
+    expect wording.contains(start) and wording.contains("thing")
+  }
+}

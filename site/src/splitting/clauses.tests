@@ -1,4 +1,5 @@
-import ./helpers { doubts, is_held, split, split_fully }
+import ../drawing { pick }
+import ./helpers { doubts, is_held, split, split_by, split_fully }
 
 test "a second shall inherits the subject and the opening condition" {
   expect split("If hot or wet, the unit shall log the fault and shall not restart.") == [
@@ -146,4 +147,35 @@ test "a clause that only looks like one of those is still split off" {
 
 test "the rows of a table are still parted" {
   expect split("| R1 | The fan shall run. |\n| R2 | The pump shall stop. |").size == 2
+}
+
+// A binding word goes at the star. It's never a clause's own, and "inner" is in the same phrase.
+const inner_clauses: List<Text> = [
+  " and the inner cause that the host * read",
+  ", and the inner cause to which a host * reply",
+  " and the inner events the host * read",
+  " and ensure that the inner pump * stop",
+  ", and tell the inner host that it * wait",
+  " but indicate which inner task * wait",
+  " if the fan is off and the inner pump * run",
+  " when tasks overrun and * miss the inner tick",
+  " that is late and * be an inner fault",
+]
+
+const inner_bindings: List<Text> = ["must", "should", "may", "will", "has to"]
+
+test "a binding word inside a phrase never comes without the sentence's subject and its shall" (
+  start: u8,
+  inner: u8,
+  binding: u8,
+  switches: u8,
+) {
+  first = pick(["The unit", "If hot, the unit", "The fan shall spin and the unit"], start)
+  rest = pick(inner_clauses, inner).replace("*", pick(inner_bindings, binding))
+  for wording in split_by("{first} shall log the frame{rest}.", switches) {
+    if wording.contains("inner") {
+      expect wording.contains("unit shall")
+        or wording.starts_with("The fan shall spin {rest.trim()}")
+    }
+  }
 }

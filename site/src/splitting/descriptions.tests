@@ -1,4 +1,5 @@
-import ./helpers { doubts, is_held, split, split_fully }
+import ../drawing { pick }
+import ./helpers { doubts, is_held, split, split_by, split_fully }
 
 test "a phrase that describes an object stays whole with it, and so do later objects" {
   source = each(
@@ -125,4 +126,72 @@ test "a closing with may be meant for every object" {
     "The unit shall encrypt the log.",
     "The unit shall encrypt the configuration, with AES-256.",
   ]
+}
+
+const description_openings: List<Text> = [
+  "including", "namely", "like", "especially", "in particular", "other than", "apart from",
+  "which hold", "which is", "which shall hold", "with", "for", "inside", "according to",
+]
+
+// Every item has "detail" in it.
+const description_series: List<Text> = [
+  "detail0",
+  "the detail0 and the detail1",
+  "detail0, detail1 and detail2",
+  "the detail0, and the detail1",
+  "the detail0, with detail1, and the detail2",
+  "the detail0, in particular detail1",
+  "the detail0, such as detail1 and detail2",
+  "detail0, read detail1 and write detail2",
+  "detail0 that log the detail1 and clear the detail2",
+]
+
+// A description goes at the star.
+const described: List<Text> = [
+  "It shall provide the things*.",
+  "It shall log the fault and provide the things*.",
+  "It shall provide the things*, and log the fault.",
+  "It shall provide the time and the things*, unless the key is held.",
+  "It shall run on ARM and provide queues, timers and things*.",
+  "It shall provide queues, support for things*.",
+  "It shall detect and report the things*.",
+  "It shall provide the things*, and the host shall log the fault.",
+  "It shall hum and shall, by default, provide the things*.",
+  "It shall log the fault and, by default, provide the time and the things*.",
+  "It shall be told of the things*.",
+  "It shall:\n- provide the things*\n- log the fault",
+  "It shall provide:\n- things*\n- queues",
+]
+
+test "a description stays whole with its object, and is in no other requirement" (
+  sentence: u8,
+  opening: u8,
+  series: u8,
+  switches: u8,
+) {
+  description = ", {pick(description_openings, opening)} {pick(description_series, series)}"
+  found = split_by(pick(described, sentence).replace("*", description), switches)
+  expect found.any(wording => wording.contains("things{description}"))
+  for wording in found {
+    if wording.contains("things") or wording.contains("detail") {
+      expect wording.contains("things{description}")
+    }
+  }
+}
+
+const prepositions: List<Text> = [
+  "with", "to", "in", "into", "on", "at", "by", "for", "from", "via", "over", "through", "using",
+  "per", "across", "against",
+]
+
+test "unasked, no object goes without a closing phrase, whatever preposition opens it" (
+  preposition: u8,
+  series: u8,
+) {
+  start = each("It shall send", "If hot, it shall hum and shall send", "It shall send:\n-")
+  objects = each("the thing0 and the thing1", "the thing0, the thing1, and the thing2")
+  phrase = ", {pick(prepositions, preposition)} {pick(description_series, series)}"
+  for wording in split("{start} {objects}{phrase}.") {
+    if wording.contains("thing") { expect wording.contains(phrase) }
+  }
 }

@@ -1,4 +1,5 @@
-import ./helpers { doubts, is_held, split, split_fully }
+import ../drawing { pick }
+import ./helpers { doubts, is_held, split, split_by, split_fully }
 
 test "a closing condition is shared along with the words that modify it" {
   ending = each(", but never when idle", " solely when idle", " just before shutdown")
@@ -58,4 +59,101 @@ test "an on that closes no duty doesn't stop a split" {
     "It shall:\n- stop the motor\n- apply the brake on overspeed",
   )
   expect split(source).size == 2
+}
+
+// Each has the duty's number in it, in place of the star.
+const own_conditions: List<Text> = [
+  "", "", " if hot*", " during boot*", " unless idle*", " within 1* ms",
+]
+
+const duty_links: List<Text> = [" and", ", and", " but", " and shall", ", and the host shall"]
+
+// None of these says when a duty applies. Those with commas go before their duty.
+const harmless_phrases: List<Text> = [
+  ", for safety,", ", if possible,", ", for each task,", ", as a result,", " without delay",
+  " without braking", " as soon as possible", " where necessary", " for each task",
+]
+
+data Conditioned { link: u8, condition: u8 }
+
+type Series = List<Conditioned> where 2 <= it.size <= 4
+
+fn condition_of(n: Int, duty: Conditioned) -> Text {
+  pick(own_conditions, duty.condition).replace("*", "{n}")
+}
+
+fn series_text(duties: [Conditioned], phrase: Str, position: Int) -> Text {
+  var text = "It shall"
+  for n, duty in duties {
+    added = if n == position { phrase } else { "" }
+    (before, after) = if added.ends_with(",") { (added, "") } else { ("", added) }
+    if n > 0 { text.add(pick(duty_links, duty.link)) }
+    text.add("{before} log the thing{n}{after}{condition_of(n, duty)}")
+  }
+
+  "{text}."
+}
+
+test "a harmless phrase never frees a duty from a condition or a deadline" (
+  duties: Series,
+  phrase: u8,
+  position: u8,
+) {
+  plain = split_fully(series_text(duties, "", 0))
+  source = series_text(duties, pick(harmless_phrases, phrase), position % duties.size)
+  found = split_fully(source)
+  for n in 0..duties.size {
+    was = plain.first_where(it => it.contains("thing{n}")) else panic("no duty is lost")
+    now = found.first_where(it => it.contains("thing{n}")) else panic("no duty is lost")
+    for other, duty in duties {
+      condition = condition_of(other, duty)
+      expect now.contains(condition) or not was.contains(condition)
+    }
+  }
+}
+
+// Each has the duty's number in it, in place of the star. None is a condition that's known.
+const unknown_conditions: List<Text> = [
+  " on signal*", " at level*", ", on a signal*", " (at level*)",
+]
+
+data Phrased { link: u8, phrase: u8? }
+
+fn phrase_of(n: Int, duty: Phrased) -> Text {
+  duty.phrase.map(it => pick(unknown_conditions, it).replace("*", "{n}")) else ""
+}
+
+test "unasked, only a duty with a phrase of its own goes without the one that closes its sentence" (
+  first: Phrased,
+  later: List<Phrased>,
+  switches: u8,
+) {
+  duties = [first].list() + later.first_items(3)
+  var source = "It shall"
+  for n, duty in duties {
+    if n > 0 { source.add(pick(duty_links, duty.link)) }
+    source.add(" log the thing{n}{phrase_of(n, duty)}")
+  }
+
+  last = duties.size - 1
+  closing = phrase_of(last, duties[last])
+  for n, duty in duties {
+    home = split(source).first_where(it => it.contains("thing{n}")) else panic("no duty is lost")
+    expect home.contains(closing) or duty.phrase is not none
+  }
+
+  for wording in split_by(source, switches) {
+    if not closing.is_empty() {
+      expect wording.contains(closing) == wording.contains("thing{last}")
+    }
+  }
+}
+
+test "unasked, no object goes without the phrase that closes its series" (phrase: u8) {
+  first = each("the thing0", "the thing0 to the disk")
+  last = each("the thing1", "the thing1 to the host")
+  closing = pick(unknown_conditions, phrase).replace("*", "1")
+  for wording in split("It shall send {first} and {last}{closing}.") {
+    expect wording.contains(closing)
+  }
 }

@@ -1,4 +1,5 @@
-import ./helpers { doubts, is_held, split, split_fully }
+import ../drawing { pick }
+import ./helpers { doubts, is_held, split, split_by, split_fully }
 
 test "examples are never parted, from each other or from what they illustrate" {
   source = each(
@@ -89,4 +90,56 @@ test "an example's or, its condition or its unclear end keeps the sentence whole
 test "a list of examples is still expanded, and each item says that it's an example" {
   expect split_fully("It shall support buses such as:\n- CAN and SPI\n- USB")
     == ["It shall support buses such as CAN and SPI.", "It shall support buses such as USB."]
+}
+
+const example_openings: List<Text> = [
+  " such as", ", such as", ", e.g.", ", e.g.,", " i.e.", ", for example,", ", for instance",
+]
+
+// Every item has "sample" in it.
+const example_series: List<Text> = [
+  "sample0",
+  "Sample0 and sample1",
+  "sample0, sample1 and sample2",
+  "the sample0, the sample1, and the sample2",
+  "sample0 and sample1 timers to the sample2",
+  "the sample0, in particular sample1, and the sample2",
+  "stop the sample0, within 2 ms, and apply the sample1",
+  "sample0, read sample1 and write sample2",
+  "sample0 that log the sample1 and clear the sample2",
+  "stop the sample0, log the sample1, and apply the sample2",
+  "when sample0, when sample1 and when sample2",
+]
+
+// An example goes at the star.
+const illustrated: List<Text> = [
+  "It shall provide the things*.",
+  "It shall log the fault and provide the things*.",
+  "It shall provide the things*, and log the fault.",
+  "It shall provide the time and the things*, unless the key is held.",
+  "It shall detect and report the things*.",
+  "It shall provide the things*, and the host shall log the fault.",
+  "It shall log the fault, and the things* shall be counted.",
+  "The things* shall be logged and counted.",
+  "It shall, for the things*, log the fault and halt.",
+  "It shall log the fault and halt if it has the things*.",
+  "It shall:\n- provide the things*\n- log the fault",
+]
+
+test "an example stays whole with what it illustrates, and is in no other requirement" (
+  sentence: u8,
+  opening: u8,
+  series: u8,
+  is_in_brackets: Bool,
+  switches: u8,
+) {
+  bare = "{pick(example_openings, opening)} {pick(example_series, series)}"
+  example = if is_in_brackets { " ({bare.cut(' ').1 else bare})" } else { bare }
+  found = split_by(pick(illustrated, sentence).replace("*", example), switches)
+  expect found.any(wording => wording.contains("things{example}"))
+  for wording in found {
+    if wording.contains("things") or wording.contains("ample") {
+      expect wording.contains("things{example}")
+    }
+  }
 }

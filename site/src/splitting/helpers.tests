@@ -40,3 +40,25 @@ pub fn is_held(source: Str, hold: Hold) -> Bool {
 pub fn doubts(source: Str) -> List<Doubt> {
   break_all(source, Map()).flat_map(found => found.splits.filter_map(it => it.doubt))
 }
+
+// A drawn phrase between commas is made of one or two of these.
+pub const phrase_parts: List<Text> = [
+  "on a watchdog alarm",
+  "by default",
+  "if hot",
+  "however",
+  "within 2 bar",
+  "time permitting",
+  "with the door open and the key held",
+  "with no operator present",
+  "on an alarm or a stall",
+  "only on Mondays",
+  "to protect the motor",
+  "in a safe, controlled manner",
+  "in turn",
+  "on start, reset and shutdown",
+  "for tasks, timers and queues",
+  "where the host must wait",
+  "to limit the current, protect the motor and avoid the stall",
+  "for faults (slips, stalls)",
+]

@@ -1,4 +1,5 @@
-import ./helpers { doubts, is_held, split }
+import ../drawing { pick }
+import ./helpers { doubts, is_held, split, split_by }
 
 test "what's excluded is never split into duties" {
   source = each(
@@ -42,4 +43,43 @@ test "of several reasons to keep a sentence whole, the first to be checked is sh
     ("It shall only halt when:\n- it is hot\n- it is idle", :negation),
   )
   expect is_held(source, reason)
+}
+
+const exclusion_words: List<Text> = [
+  " other than", ", other than", " apart from", " aside from", " rather than", " instead of",
+  " with the exception of", " save for", " except", " excluding", " but",
+]
+
+// Every item has "exempt" in it.
+const exempt_series: List<Text> = [
+  " the exempt0 and the exempt1",
+  " exempt0, exempt1 and exempt2",
+  " the exempt0 of the day and the exempt1 of the night",
+  ":\n- the exempt0\n- the exempt1",
+  " the following:\n(a) exempt0; and\n(b) exempt1",
+]
+
+// What's excluded goes at the star.
+const excluding: List<Text> = [
+  "It shall log the things*.",
+  "It shall log the time and the things*.",
+  "If hot, it shall stop the fan and log the things*.",
+  "It shall hum, and the host shall, by default, detect and report the things*.",
+]
+
+test "whatever is excluded together stays together, and with what it's excluded from" (
+  sentence: u8,
+  exclusion: u8,
+  series: u8,
+  switches: u8,
+) {
+  excluded = pick(exclusion_words, exclusion) + pick(exempt_series, series)
+  for wording in split_by(pick(excluding, sentence).replace("*", excluded), switches) {
+    if wording.contains("exempt") or wording.contains("things") {
+      expect wording.contains(excluded.replace("\n", " "))
+
+      // A closing condition goes to every piece.
+      expect wording.contains("things") or excluded.starts_with(" exc")
+    }
+  }
 }

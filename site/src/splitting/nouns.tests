@@ -1,4 +1,5 @@
-import ./helpers { doubts, is_held, split, split_fully }
+import ../drawing { pick }
+import ./helpers { doubts, is_held, split, split_by, split_fully }
 
 test "each object inherits the verb, and what follows the last" {
   expect split("It shall send the task, the time and the cause to the host if idle.") == [
@@ -165,4 +166,76 @@ test "the ending that objects share never starts inside a bracket or a quotation
     == ["It shall send the log (to the host).", "It shall send the status (to the host)."]
   expect split("It shall show the time and the word “Ready to run”.")
     == ["It shall show the time.", "It shall show the word “Ready to run”."]
+}
+
+const finite_verbs: List<Text> = [
+  "will", "may", "can", "cannot", "won't", "could", "has to", "is required to", "is to", "does not",
+]
+
+test "a later clause with any other verb is never given to the first duty as its object" (
+  first: u8,
+  link: u8,
+  verb: u8,
+  switches: u8,
+) {
+  duty =
+    pick(["log the fault", "log the fault, the time", "halt and send the log to the disk"], first)
+  clause = "the host {pick(finite_verbs, verb)} retry"
+  for wording in split_by("It shall {duty}{pick([" and", ", and"], link)} {clause}.", switches) {
+    if wording.contains("retry") { expect wording.contains("and {clause}") }
+  }
+}
+
+const containing_words: List<Text> = [
+  "including", "containing", "comprising", "listing", "describing", "using", "summarizing",
+]
+
+// Every item has "detail" in it.
+const contents_series: List<Text> = [
+  "the detail0 and the detail1",
+  "a detail0, an extra detail1 and a detail2",
+  "its detail0, and its detail1",
+  "their detail0 of the day and the detail1",
+  "the detail0 from the disk and the detail1 from the bus",
+  "an old detail0 and a detail1, such as detail2",
+]
+
+// The contents go at the star. In all but the last two, they're in the first object.
+const containers: List<Text> = [
+  "It shall provide the things*.",
+  "It shall send the things* to the host if idle.",
+  "It shall send to the host the things*.",
+  "It shall log the fault and provide the things*, and raise an alarm.",
+  "It shall provide the things* within 2 kg.",
+  "It shall hum, and the host shall, by default, provide the things*.",
+  "It shall provide:\n- the things*\n- queues",
+  "It shall provide the time and the things*.",
+  "It shall provide queues, timers and things*.",
+]
+
+test "what an object contains is never split unasked, and isn't parted from a first object" (
+  sentence: u8,
+  word: u8,
+  series: u8,
+  switches: u8,
+) {
+  container = "things {pick(containing_words, word)} "
+  contents = pick(contents_series, series)
+  source = pick(containers, sentence).replace("things*", container + contents)
+  expect split(source)
+      .filter(it => it.contains("detail"))
+      .map(it => it.contains(container + contents))
+    == [true]
+  if sentence % containers.size >= containers.size - 2 { return }
+  for wording in split_by(source, switches) {
+    expect wording.contains("detail") == wording.contains(container)
+  }
+}
+
+test "unasked, contents stay whole even if each could be a verb" (word: u8, items: List<u8>) {
+  names = items.first_items(4).map(it => pick(["start", "halt", "reset", "read", "verify"], it))
+  if names.size < 2 { return }
+  series = "{names[..names.size - 1].join(", ")} and {names[names.size - 1]}"
+  source = "It shall provide things {pick(containing_words.first_items(3), word)} {series}."
+  expect split(source) == [source]
 }

@@ -1,4 +1,5 @@
-import ./helpers { doubts, is_held, split, split_by, split_fully }
+import ../drawing { pick }
+import ./helpers { doubts, is_held, phrase_parts, split, split_by, split_fully }
 
 test "a sentence stays whole if more duties may fall under a phrase after and" {
   phrase = each("on a watchdog alarm", "for critical tasks", "with the door open", "by default")
@@ -167,4 +168,42 @@ test "one comma comes between a phrase after shall and a phrase after and" {
 
 test "a clause that's all condition may follow a phrase" {
   expect not split_fully("It shall:\n- , and , up to but and , to ; if shall , namely").is_empty()
+}
+
+// A phrase goes at the star. Whatever it opens or may govern has "thing" in it.
+const continued: List<Text> = [
+  "It shall log the fault* restart the thing0.",
+  "It shall log the fault* restart the thing0 and notify the thing1.",
+  "It shall log the fault, notify the host* record the thing0 and the thing1 if idle.",
+  "It shall log the fault if cold* restart the thing0 and notify the thing1 if wet.",
+  "It shall log the fault* shall stop the thing0 and apply the thing1.",
+  "It shall log the fault* shall stop the thing0 and shall apply the thing1.",
+  "It shall log the fault* the thing0 shall stop the motor and apply the brake.",
+  "It shall log the fault* the thing0 and the thing1 shall run.",
+  "It shall hum and shall log the fault* restart the thing0.",
+  "It shall, at a minimum, log the fault* restart the thing0.",
+  "It shall support buses such as CAN* stop thing0 and notify the thing1.",
+  "It shall:\n- log the fault* stop the thing0 and apply the thing1\n- hum",
+  "It shall support mutexes* thing0 and thing1.",
+  "It shall support the mutexes and the queues* the thing0.",
+  "It shall log the fault and support mutexes* thing0, thing1 and thing2.",
+  "Faults shall be logged* sent to thing0 and written to thing1.",
+]
+
+const links_to_phrases: List<Text> = [" and,", " but,", ", and,", ", and", ", but", " and also,"]
+
+test "a phrase after and is with all that it opens, and with nothing else" (
+  sentence: u8,
+  link: u8,
+  first_part: u8,
+  second_part: u8?,
+  switches: u8,
+) {
+  rest = second_part.map(it => ", {pick(phrase_parts, it)}") else ""
+  phrase = "{pick(phrase_parts, first_part)}{rest}, "
+  source = pick(continued, sentence).replace("* ", "{pick(links_to_phrases, link)} {phrase}")
+  for wording in split_by(source, switches) {
+    expect wording.lower_ascii().contains(phrase.lower_ascii()) == wording.contains("thing")
+    expect wording.contains("thing") or not wording.contains(pick(phrase_parts, first_part))
+  }
 }

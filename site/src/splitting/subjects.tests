@@ -1,4 +1,5 @@
-import ./helpers { doubts, is_held, split, split_fully }
+import ../drawing { pick }
+import ./helpers { doubts, is_held, split, split_by, split_fully }
 
 test "a clause with only a phrase before its shall waits, and then takes the earlier subject" {
   source = "The bootloader shall verify the signature and if the check fails shall erase the image."
@@ -123,4 +124,90 @@ test "a subject with an and in it isn't cut where no object could be" {
     == ["The unit shall halt.", "The fan shall stop.", "The pump shall stop."]
   source = "It shall log and by default, the current during start-up and shutdown shall be low."
   expect split_fully(source) == [source]
+}
+
+// In each of these, the clause's number goes at the star.
+const after_subjects: List<Text> = [
+  "", "", " during phase*", " after phase*", ", when in phase*,", " when the phase* starts",
+  " in mode phase*", ", unless the phase* is over and done,", " during phase* and phase*b",
+]
+
+const after_duties: List<Text> = ["", "", "", " if hot*", " unless idle*", " within 1* ms"]
+
+const clause_links: List<Text> = [" and", " and", ", and", " but", ";"]
+
+// These go straight after "and" or "but".
+const bare_openings: List<Text> = [
+  " if the check* fails", " on overcurrent*", " within 2* ms of a fault", " by default*",
+  " thereafter", " therefore", " provided that it is hot*", " only after step*", " if hot* and wet",
+  " no later than the tick*", " according to plan*",
+]
+
+const other_openings: List<Text> = [
+  ", by default*,",
+  " by default*,",
+  ", if hot*, within 2* ms",
+  " thus",
+]
+
+data Clause { link: u8, opening: u8?, has_subject: Bool, after_subject: u8, after_duty: u8 }
+
+type Clauses = List<Clause> where 2 <= it.size <= 4
+
+// A clause with no subject has that of the nearest before it.
+fn subject_of(clauses: [Clause], n: Int) -> Text {
+  owner = clauses[..n + 1].find_last_where(clause => clause.has_subject) else 0
+  "unit{owner}{pick(after_subjects, clauses[owner].after_subject).replace("*", "{owner}")}"
+}
+
+fn opening_of(clause: Clause) -> Text {
+  if pick(clause_links, clause.link) == ";" { return "" }
+  clause.opening.map(it => pick(bare_openings + other_openings, it)) else ""
+}
+
+fn clauses_text(clauses: [Clause]) -> Text {
+  var text = "The {subject_of(clauses, 0)}"
+  for n, clause in clauses {
+    if n > 0 { text.add(pick(clause_links, clause.link)) }
+    if n > 0 { text.add(opening_of(clause).replace("*", "{n}")) }
+    if n > 0 and clause.has_subject { text.add(" the {subject_of(clauses, n)}") }
+    text.add(" shall log the thing{n}{pick(after_duties, clause.after_duty).replace("*", "{n}")}")
+  }
+
+  "{text}."
+}
+
+test "a clause's shall never comes without its whole subject" (clauses: Clauses, switches: u8) {
+  for wording in split_by(clauses_text(clauses), switches) {
+    for n in 0..clauses.size {
+      if wording.contains("thing{n}") { expect wording.contains(subject_of(clauses, n)) }
+      if wording.contains("phase{n}") { expect wording.contains("unit{n}") }
+    }
+  }
+}
+
+test "a clause keeps the phrase that opens it, and isn't split off unasked if that has no comma" (
+  clauses: Clauses,
+  switches: u8,
+) {
+  source = clauses_text(clauses)
+  for n in 1..clauses.size {
+    opening = opening_of(clauses[n])
+    phrase = (opening.strip_prefix(",") else opening).trim().replace("*", "{n}")
+    for wording in split_by(source, switches) {
+      if wording.contains("thing{n}") { expect wording.lower_ascii().contains(phrase) }
+    }
+
+    has_comma = clauses[n].has_subject and subject_of(clauses, n).has(',')
+    if bare_openings.has(opening) and not has_comma {
+      expect split(source).all(it => it.contains("thing{n}") == it.contains("thing{n - 1}"))
+    }
+  }
+}
+
+test "no phrase after a semicolon is taken for a subject" (opening: u8, switches: u8) {
+  phrase = pick(bare_openings, opening).replace("*", " of step 1")
+  for wording in split_by("The unit shall log the fault;{phrase} shall halt.", switches) {
+    expect wording.starts_with("The unit")
+  }
 }

@@ -1,4 +1,5 @@
-import ./helpers { doubts, is_held, split, split_fully }
+import ../drawing { pick }
+import ./helpers { doubts, is_held, split, split_by, split_fully }
 
 test "each verb inherits the subject and the conditions at both ends" {
   expect split("If late, it shall log the task, reset counters and quiesce the bus only when idle.")
@@ -221,4 +222,17 @@ test "a closing condition in other words isn't lost to the first duty" {
   expect split(source).all(wording => wording.contains(condition))
   expect split_fully(source)
     == ["It shall log the fault {condition}.", "It shall stop the motor {condition}."]
+}
+
+test "a timing in front of a duty is never lost to the next, whatever leads up to it" (
+  link: u8,
+  timing: u8,
+  switches: u8,
+) {
+  start = "It shall log the fault{pick([",", ";", " and", ", and", ", then", " and then"], link)}"
+  limit =
+    pick(["within 5 ms", "within 5 ms of a stall", "no later than noon", "every 5 ms"], timing)
+  for wording in split_by("{start} {limit} stop the thing0 and apply the thing1.", switches) {
+    if wording.contains("thing") { expect wording.contains(limit) }
+  }
 }
