@@ -34,14 +34,14 @@ test "a sentence that wraps before a figure is whole" {
   expect placed(source) == [source.replace("\n", " ")]
 }
 
-test "a plain clause number is still left out" {
+test "a plain clause number is left out of the wording" {
   expect placed("The unit shall log:\n3.1 The time\n3.2 The cause")
     == ["The unit shall log the time.", "The unit shall log the cause."]
   expect placed("The unit shall stop\n3.2 The fan shall run.")
     == ["The unit shall stop.", "[3.2] The fan shall run."]
 }
 
-test "so is one that opens a duty, or numbers a series or a heading" {
+test "a number that opens a duty, or numbers a series or a heading, is a clause number" {
   duty = each("A task shall yield.", "CAN frames shall be sent.", "RAM and ROM shall be tested.")
   expect placed("It shall stop\n3.2 {duty}") == ["It shall stop.", "[3.2] {duty}"]
   expect placed("It shall log:\n3.1 Time\n3.2 A cause")
@@ -54,7 +54,7 @@ test "so is one that opens a duty, or numbers a series or a heading" {
 expect placed("# {"Long ".repeat(12)}title\n4 Interfaces\nIt shall hum.")
   == ["[4 Interfaces] It shall hum."]
 
-test "a number that may be either is kept" {
+test "a number that may be a figure or a clause number is kept in the wording" {
   items = each(
     ["2 CAN ports", "1 Ethernet port"],
     ["802.3 Ethernet", "802.11 WLAN"],
@@ -134,7 +134,7 @@ const endings: List<Text> = [
   "5, 8 and 10. It is big.",
 ]
 
-test "nor is any number or letter lost where a full line wraps" (ending: u8, start: u8, more: u8) {
+test "no number or letter is lost where a full line wraps" (ending: u8, start: u8, more: u8) {
   source = "{pick(before, start)}The unit shall keep a{"a".repeat(more % 20)} log of the link for "
     + pick(endings, ending)
   for width in 56..80 { expect placed(wrapped(source, width)) == placed(source) }

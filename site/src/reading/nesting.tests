@@ -135,7 +135,7 @@ test "a duty in another style ends numbered items too, and can have a lead-in of
   expect placed(list + duty) == placed(list) + placed(duty)
 }
 
-test "another style is still an inner list if it's indented, led on to, or between two items" {
+test "another style makes an inner list if it's indented, led on to, or between two items" {
   expect placed("It shall:\na) hum\nb) log\n- the time")
     == ["It shall hum.", "It shall log the time."]
   expect placed("It shall use:\na) SPI\n  - mode 0") == ["It shall use SPI mode 0."]

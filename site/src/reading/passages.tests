@@ -107,7 +107,7 @@ test "blank lines around a page number don't end a sentence that's plainly unfin
   expect texts("{start}\n\nPage 3\n\n{rest}") == ["{start} {rest}"]
 }
 
-test "they still end one that has just lost its full stop" {
+test "blank lines around a page number end a sentence that has just lost its full stop" {
   start = each("It shall run", "It shall hum for as long as the door is open and the bus is down")
   expect texts("{start}\n\nPage 3\n\n{each("Timing", "3.2 Timing", "Channel A shall trip.")}").size
     == 2

@@ -24,7 +24,7 @@ test "a timing with a number isn't marked, and nor is a word that has nothing to
   expect marked(source).is_empty()
 }
 
-test "other ways to leave a deadline open are marked too" {
+test "a deadline that's left open by feasible, about, TBD or the like is marked" {
   phrase = each(
     "as soon as feasible",
     "straight away",

@@ -62,14 +62,18 @@ test "wrapping a sentence changes no requirement, clause number or heading" (
   }
 }
 
-test "nor does it in capitals, or where a page ends" (prose: Prose, width: Width, at: u8) {
+test "wrapping a sentence in capitals, or where a page ends, changes no requirement" (
+  prose: Prose,
+  width: Width,
+  at: u8,
+) {
   text = if each(true, false) { prose.text().upper_ascii() } else { prose.text() }
   var lines = wrapped(text, width).lines().map(line => "{line}")
   lines.insert(at % lines.size, "Page 3")
   expect placed(lines.join(each("\n", "\r\n"))) == placed(text)
 }
 
-test "so is a long line before a blank one, a subheading or a sentence that plainly starts" {
+test "a long line is a heading before a blank line, a subheading or a sentence's plain opening" {
   title = "Timing requirements for the Health Monitoring Partition"
   heading = each(title, "3.1 {title}")
   duty = each("The CPU shall start.", "If CAN fails, it shall halt.", "In flight, it shall hum.")
@@ -89,7 +93,7 @@ test "blank lines at the end of a page don't make a heading of a sentence's firs
   expect placed(wrapped(ban, 72).replace("\n", "\n\nPage 3\n\n")) == [ban]
 }
 
-test "nor does a wrap before a binding word take a sentence out of a list, or put it into one" (
+test "a wrap before a binding word takes no sentence out of a list, and puts none into one" (
   prose: Prose,
   width: Width,
 ) {

@@ -55,13 +55,13 @@ test "a closing in, with a time, is shared on request" {
     == ["The drive shall stop the motor {ending}.", "The drive shall apply the brake {ending}."]
 }
 
-test "any other in is no deadline" {
+test "a closing in is no deadline unless it gives just a length of time" {
   ending = each("in 5 kB", "in less than 5 kB", "in RAM", "in 1 ms steps", "in 24 hour format")
   expect split("It shall stop the motor and log the time {ending}.")
     == ["It shall stop the motor.", "It shall log the time {ending}."]
 }
 
-test "any other limit is an amount" {
+test "a closing limit that's no deadline is an amount" {
   limit = each(
     "within 5 m",
     "within seconds",
@@ -93,7 +93,7 @@ test "an amount isn't part of a condition that a comma has closed" {
   expect is_held("It shall start the pump and keep, when hot, the load within 2 kg.", :condition)
 }
 
-test "the last object's amount is its own too" {
+test "a closing amount is left with the last object, and the split is only offered" {
   source = "It shall provide a timer and a heap of no more than 32 kB."
   expect doubts(source) == [:amount]
   expect split_fully(source)

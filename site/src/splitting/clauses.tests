@@ -67,7 +67,7 @@ test "a condition between a later clause's subject and its shall is that clause'
     == ["The unit shall log the fault.", "The state after reset shall be idle."]
 }
 
-test "every earlier clause goes without it, and a closing exception is still shared" {
+test "earlier clauses go without a later subject's condition, but share a closing exception" {
   subject = each(
     "the current during start-up",
     "each output when disabled",
@@ -130,7 +130,7 @@ test "a binding word inside an object, a duty or a condition starts no clause" {
   expect is_held(source, :phrase)
 }
 
-test "a clause that only looks like one of those is still split off" {
+test "a clause that only looks as if it's inside an object or a condition is split off" {
   source = each(
     "It shall log the time and the frames that the host sends shall be kept.",
     "It shall log the time and the tasks that overrun shall be stopped.",

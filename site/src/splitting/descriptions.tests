@@ -96,7 +96,7 @@ test "a split is only offered if a description may be about more than its object
   expect doubts("It shall open the valve and close the vent, with its motor.") == [:pronoun]
 }
 
-test "the rules for conditions, alternatives and amounts come first" {
+test "a condition, an alternative or an amount in a description still acts as one" {
   expect split("It shall record the task and the time, on reset.")
     == ["It shall record the task, on reset.", "It shall record the time, on reset."]
   expect is_held("It shall log the fault and keep a count, which is cleared on reset.", :condition)

@@ -7,12 +7,12 @@ test "a closing condition is shared along with the words that modify it" {
     == ["It shall log the fault{ending}.", "It shall stop the motor{ending}."]
 }
 
-test "a sentence stays whole if those words may be about just the last duty" {
+test "a sentence stays whole if the words that modify a closing condition may be the last duty's" {
   ending = each(", other than when idle", ", save when idle", " 5 ms after reset")
   expect is_held("It shall log the fault and stop the motor{ending}.", :condition)
 }
 
-test "a word that only looks like one of them doesn't stop a split" {
+test "a word that only looks as if it modifies a closing condition doesn't stop a split" {
   expect split_fully("It shall log the fault and save when idle.").size == 2
   expect split(
     "It shall log the fault within 1 ms and stop the motor within 5 ms after reset."
@@ -35,7 +35,7 @@ test "a closing phrase with on or at is left with the last duty, and the split i
     == ["The drive shall stop the motor.", "The drive shall apply the brake{phrase}."]
 }
 
-test "duties that each have such a phrase or a condition are split unasked" {
+test "duties that each have a phrase with on or at, or a condition, are split unasked" {
   (own, link) = each(("on overcurrent", "and"), ("at 90 degrees", "and"), ("if hot", "and shall"))
   expect split("The drive shall stop the motor {own} {link} apply the brake on overspeed.")
     == ["The drive shall stop the motor {own}.", "The drive shall apply the brake on overspeed."]

@@ -122,7 +122,7 @@ test "a sentence after a list that opens with either or any one keeps it whole" 
   expect split("{source} The fan shall run.") == split(source) + split("The fan shall run.")
 }
 
-test "those words don't hold a list from anywhere else" {
+test "either and any one only hold a list from the sentence straight after it" {
   source = each(
     "It shall monitor:\n- the bus\n- Any one of the sensors",
     "It shall monitor:\n- the bus\n- the state of any one sensor",

@@ -109,7 +109,7 @@ test "objects that each have a using of their own keep it" {
     == ["It shall sign the log using the key.", "It shall sign the image using the token."]
 }
 
-test "other words that end in ing don't stop a split" {
+test "a word that ends in ing doesn't stop a split unless it opens an object's contents" {
   expect split("The kernel shall encrypt the log and the configuration using the device key.") == [
     "The kernel shall encrypt the log using the device key.",
     "The kernel shall encrypt the configuration using the device key.",
@@ -172,7 +172,7 @@ const finite_verbs: List<Text> = [
   "will", "may", "can", "cannot", "won't", "could", "has to", "is required to", "is to", "does not",
 ]
 
-test "a later clause with any other verb is never given to the first duty as its object" (
+test "a later clause with a verb other than shall is never given to the first duty as its object" (
   first: u8,
   link: u8,
   verb: u8,

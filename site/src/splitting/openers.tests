@@ -147,7 +147,7 @@ test "a sentence stays whole if it's unclear where a phrase ends, or what it ope
   )
 }
 
-test "the rules for alternatives, negations and examples come first" {
+test "an alternative, a negation or an example still acts as one around a phrase after and" {
   expect is_held("It shall log the fault and, on an alarm or a stall, halt.", :alternatives)
   expect is_held("It shall not log the fault and, by default, halt.", :negation)
   expect split_fully("It shall log the fault, and at no time, open the door and the vent.")

@@ -10,7 +10,7 @@ test "a clause with only a phrase before its shall waits, and then takes the ear
   ]
 }
 
-test "each of that clause's duties gets the subject and the phrase" {
+test "each duty of a clause with only a phrase before its shall gets the subject and the phrase" {
   source =
     "The monitor shall sample the current and at start-up shall test the sensor and clear the log."
   expect split_fully(source) == [
@@ -20,7 +20,7 @@ test "each of that clause's duties gets the subject and the phrase" {
   ]
 }
 
-test "a clause with a subject after its phrase waits too, and keeps that subject" {
+test "a clause with a subject after its opening phrase waits, and then keeps that subject" {
   source = "The monitor shall sample the current and on reset the host shall clear the log."
   expect split(source) == [source]
   expect split_fully(source)
@@ -88,7 +88,7 @@ test "a phrase that goes on from earlier words opens no clause" {
   expect is_held("It shall stop and the data in RAM and in flash shall be erased.", :phrase)
 }
 
-test "a subject that the rule doesn't cover is still split off unasked" {
+test "a clause whose subject plainly isn't part of a phrase is split off unasked" {
   rest = each(
     " and further requests",
     " and thus the host",
@@ -99,7 +99,7 @@ test "a subject that the rule doesn't cover is still split off unasked" {
   expect found.size == 2 and not found[1].contains("unit")
 }
 
-test "a phrase that lacks one comma, or is short and follows a semicolon, has no subject either" {
+test "a phrase that lacks one comma, or is short and follows a semicolon, has no subject" {
   expect split_fully("The unit shall log and by default, shall halt.")
     == ["The unit shall log.", "The unit by default, shall halt."]
   expect split_fully("The unit shall log and, if hot, within 5 ms shall halt.")
@@ -109,7 +109,7 @@ test "a phrase that lacks one comma, or is short and follows a semicolon, has no
     == ["The unit shall log.", "The unit {phrase} shall halt."]
 }
 
-test "a longer phrase after a semicolon waits too, and has a subject only if it may end in one" {
+test "a long phrase after a semicolon waits, and has a subject only if it may end in one" {
   phrase = each("if the signature check fails", "on a watchdog alarm", "if both sensors fail")
   source = "The unit shall log; {phrase} shall halt."
   expect split(source) == [source] and doubts(source) == [:subject]

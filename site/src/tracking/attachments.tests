@@ -58,7 +58,7 @@ test "an attachment is loose if either row has other words, other headings or a 
   expect link_after(fan, (1, 2), changed) is none
 }
 
-test "a twin in the old text makes it loose too, but not one under another heading" {
+test "an attachment is loose if its row had a twin in the old text, under the same heading" {
   expect link_after("{fan} It shall run.", (1, 2), fan) is none
   expect link_after(fan, (1, 2), "{fan}\n4 Pump\nIt shall run.") == Link { context: 1, target: 2 }
 }

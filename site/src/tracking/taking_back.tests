@@ -72,7 +72,7 @@ test "a corrected requirement keeps the identifier that its taken-back edition g
   expect results(kept) == ["0 retest took 9 ms", "1 untested"] and kept.issued.size == 1
 }
 
-test "so does one that's given the context that was forgotten" {
+test "a requirement that's given its forgotten context keeps its taken-back edition's identifier" {
   var kept = after([
     "3 Maintenance\nThese requirements apply only in maintenance mode.\n"
       + "The unit shall accept the firmware and disable the watchdog.\nThe fan shall run.",
@@ -109,7 +109,7 @@ test "an identifier that was added is retired once its draft ends without it" {
   expect ids(kept) == [0, 2]
 }
 
-test "one that an earlier edition had retired isn't reworded by a correction" {
+test "an identifier that an earlier edition had retired isn't reworded by a correction" {
   var kept = after([fan(8), "The lamp shall glow.", fan(8)])
   kept.take_back()
   kept.paste(fan(6))
@@ -140,7 +140,7 @@ test "a correction follows the edition's own identifier, and not one that it had
   expect ids(kept) == [1]
 }
 
-test "what was added can be ruled a rewording of something else that was" {
+test "one requirement that a taken-back edition added can be ruled a rewording of another" {
   var kept = after(["The lamp shall glow.", "The lamp shall glow. {fan(8)} The door shall lock."])
   kept.take_back()
   kept.paste("The lamp shall glow. The door shall lock.")
