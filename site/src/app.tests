@@ -1,5 +1,5 @@
 import test_tabs { css, open_tab }
-import ./helpers { issued, listed, pasted, revise }
+import ./helpers { exported, issued, listed, pasted, revise }
 
 with test_tabs
 
@@ -56,4 +56,20 @@ test "a saved record that can't be read is left untouched, and the others still 
   expect tab.is_visible("A saved specification can’t be read, and has been left untouched.")
   expect tab.is_visible("Edition 1, issued") and listed(tab) == ["REQ-001 It shall spin."]
   expect tab.stored_file("specifications/damaged")?.text() == "not json"
+}
+
+const readme: Str = embed "../../README.md"
+
+// The lines of README.md's first fenced block of this kind.
+fn shown_in_readme(kind: Str) -> Text {
+  block = readme.cut_text("```{kind}\n").1 else panic("README.md has a {kind} block")
+  "{block.cut_text("\n```").0}"
+}
+
+test "the text in README.md gives the checklist that's shown there" {
+  tab = issued(shown_in_readme("text"))
+  tab.click("Checklist")
+  expect exported(tab, "Copy as Markdown").join("\n") == shown_in_readme("markdown")
+  expect exported(tab, "Copy questions for the customer").filter(it => it.starts_with("REQ-"))
+    == ["REQ-005 (your 3.3): The controller shall report a stall promptly."]
 }
